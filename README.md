@@ -1,0 +1,3 @@
+# blitter
+
+Copies rectangles between surfaces of different pixel depths and orientations.
