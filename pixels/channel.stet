@@ -21,6 +21,8 @@ pub fn Channel.of_mask(mask: u32) -> Channel? {
 
 pub fn Channel.mask(self) -> u32 { u32.wrap(((u64(1) << @width) - 1) << @shift) }
 
+pub fn Channel.is_apart(self, other: Channel) -> Bool { @mask() & other.mask() == 0 }
+
 // Widens this channel of a pixel by repeating its bits, so that zero stays zero and full stays
 // full. A missing channel is zero.
 pub fn Channel.level(self, pixel: u32) -> Level {

@@ -1,7 +1,9 @@
 // How a pixel is stored, and what color each of its values stands for.
 
-import ./channel { Channel }
-import ./color { Color, Palette }
+part convert, round_trip
+
+import ./channel { Channel, Level, full, widening_is_undone }
+import ./color { Color, Levels, Palette, nearest }
 
 // The number of bits in a pixel.
 pub type Depth = Int where it is 1 | 2 | 4 | 8 | 16 | 24 | 32
@@ -11,7 +13,14 @@ pub type Depth = Int where it is 1 | 2 | 4 | 8 | 16 | 24 | 32
 pub type Order = low_first | high_first
 
 pub data Rgb { red: Channel, green: Channel, blue: Channel, alpha: Channel }
-pub data Gray { level: Channel, alpha: Channel }
+  where red.is_apart(green)
+    and red.is_apart(blue)
+    and red.is_apart(alpha)
+    and green.is_apart(blue)
+    and green.is_apart(alpha)
+    and blue.is_apart(alpha)
+
+pub data Gray { level: Channel, alpha: Channel } where level.is_apart(alpha)
 pub type Colors = rgb(Rgb) | gray(Gray) | indexed(Palette)
 
 pub type Format {
