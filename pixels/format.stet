@@ -26,7 +26,7 @@ pub type Colors = rgb(Rgb) | gray(Gray) | indexed(Palette)
 pub type Format {
   pub readonly depth: Depth,
   pub readonly order: Order,
-  pub readonly colors: Colors,
+  internal readonly colors: Colors,
 }
 
 pub type FormatError =
@@ -53,7 +53,8 @@ FormatError is Shown {
 }
 
 // A format with a mask for each channel. A mask of 0 leaves its channel out.
-pub fn Format.rgb(depth: Int, red: u32, green: u32, blue: u32, alpha: u32 = 0) -> Format {
+pub fn Format.rgb(depth: Int, red: u32, green: u32, blue: u32, alpha: u32 = 0) -> Format
+    fails FormatError {
   bits = checked_depth(depth)
   check_masks(bits, [red, green, blue, alpha])
   with_usual_order(bits, :rgb(Rgb {
@@ -65,7 +66,7 @@ pub fn Format.rgb(depth: Int, red: u32, green: u32, blue: u32, alpha: u32 = 0) -
 }
 
 // A format of grays, in which 0 is black. By default, the level has every bit that alpha doesn't.
-pub fn Format.gray(depth: Int, level: u32? = none, alpha: u32 = 0) -> Format {
+pub fn Format.gray(depth: Int, level: u32? = none, alpha: u32 = 0) -> Format fails FormatError {
   bits = checked_depth(depth)
   level_mask = level else (largest_value(bits) & ~alpha)
   check_masks(bits, [level_mask, alpha])
@@ -73,7 +74,7 @@ pub fn Format.gray(depth: Int, level: u32? = none, alpha: u32 = 0) -> Format {
 }
 
 // A format whose pixels are indexes into a palette.
-pub fn Format.indexed(depth: Int, palette: [Color]) -> Format {
+pub fn Format.indexed(depth: Int, palette: [Color]) -> Format fails FormatError {
   bits = checked_depth(depth)
   if bits > 8 { fail FormatError.palette_too_deep(depth) }
   if not (1 <= palette.size <= 1 << bits) { fail FormatError.bad_palette_size(palette.size) }
