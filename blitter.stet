@@ -5,6 +5,7 @@ pub module
 import ./geometry
 import ./pixels/color
 import ./pixels/format
+import ./plan
 import ./surface
 
 pub type Color = color.Color
@@ -13,7 +14,9 @@ pub type Format = format.Format
 pub type FormatError = format.FormatError
 pub type Length = geometry.Length
 pub type Order = format.Order
+pub type Plan = plan.Plan
 pub type Rect = geometry.Rect
+pub type ShortBuffer = plan.ShortBuffer
 pub type Surface = surface.Surface
 pub type SurfaceError = surface.SurfaceError
 pub type Turn = geometry.Turn

@@ -40,6 +40,11 @@ pub fn Turn.apply(self, area: Rect, width: Int, height: Int) -> Rect {
 pub type Length = Int where 0 <= it < 1 << 31
 pub data Extent { width: Length, height: Length }
 
+// Returns the part of a rectangle that is on a surface, which may be empty.
+internal fn Rect.within(self, extent: Extent) -> Rect {
+  clip(self, extent, :upright, @x, @y, extent)?.from else Rect { width: 0, height: 0 }
+}
+
 // The pixels that a copy reads, and those that it writes.
 pub data Clipped { from: Rect, to: Rect }
 

@@ -1,0 +1,80 @@
+// Copies that were worked out by hand.
+
+import blitter { Format, Plan, Rect, Surface, Turn, gray1, gray8, rgb565, xrgb8888 }
+
+// Turns the letters   abc
+//                     def   and returns the rows of the result.
+fn turned_letters(turn: Turn) -> Text {
+  (width, height) = if turn.is_sideways { (2, 3) } else { (3, 2) }
+  var letters = List.filled(6, u8('.'))
+  plan = Plan(Surface(gray8, 3, 2), Surface(gray8, width, height), turn)
+  expect plan.update("abcdef", edit letters) == Rect { width, height }
+  letters.chunks(width).map(row => row.utf8_lossy()).join(" ")
+}
+
+test "the eight turns" {
+  expect turned_letters(:upright) == "abc def"
+  expect turned_letters(:clockwise) == "da eb fc"
+  expect turned_letters(:upside_down) == "fed cba"
+  expect turned_letters(:counterclockwise) == "cf be ad"
+  expect turned_letters(:mirrored) == "cba fed"
+  expect turned_letters(:flipped) == "def abc"
+  expect turned_letters(:transposed) == "ad be cf"
+  expect turned_letters(:antitransposed) == "fc eb da"
+}
+
+test "a picture is converted for a big-endian panel that is mounted sideways" {
+  red_then_blue: List<u8> = [0, 0, 255, 0, 255, 0, 0, 0]
+  panel = Surface(rgb565.with_order(:high_first), 1, 2, stride: 3)
+  var bytes: List<u8> = [7, 7, 7, 7, 7]
+  _ = Plan(Surface(xrgb8888, 2, 1), panel, :clockwise).update(red_then_blue, edit bytes)
+  expect bytes == [0xf8, 0x00, 7, 0x00, 0x1f]
+}
+
+test "pixels that share a byte with the rectangle are untouched" {
+  plan = Plan(Surface(gray1, 16, 1), Surface(gray1, 16, 1))
+  var bytes: List<u8> = [0xff, 0xff]
+  _ = plan.blit([0, 0], edit bytes, Rect { x: 1, width: 3, height: 1 }, 2, 0)
+  expect bytes == [0b1100_0111, 0xff]
+  _ = plan.blit([0, 0], edit bytes, Rect { width: 2, height: 1 }, 7, 0)
+  expect bytes == [0b1100_0110, 0b0111_1111]
+}
+
+test "a rectangle that sticks out is clipped, and the rest doesn't move" {
+  plan = Plan(Surface(gray8, 3, 2), Surface(gray8, 3, 3), :clockwise)
+  var bytes = List.filled(9, u8('.'))
+  written = plan.blit("abcdef", edit bytes, Rect { x: -1, width: 9, height: 2 }, 2, 0)
+  expect written == Rect { x: 2, y: 1, width: 1, height: 2 }
+  expect bytes.utf8_lossy() == "..." + "..d" + "..e"
+  expect plan.blit("abcdef", edit bytes, plan.source.bounds(), 3, 0) is none
+}
+
+test "an update puts a changed area where it belongs in the whole" {
+  plan = Plan(Surface(gray8, 3, 2), Surface(gray8, 2, 3), :clockwise)
+  var bytes = List.filled(6, u8('.'))
+  changed = Rect { x: 1, y: -5, width: Int.max_value(), height: 6 }
+  expect plan.update("abcdef", edit bytes, changed) == Rect { x: 1, y: 1, width: 1, height: 2 }
+  expect bytes.utf8_lossy() == ".." + ".b" + ".c"
+  expect plan.update("abcdef", edit bytes, Rect { x: Int.min_value(), width: 1, height: 1 }) is none
+}
+
+test "a buffer can be scrolled onto itself" {
+  surface = Surface(gray8, 2, 3)
+  var bytes = copy "abcdef".bytes
+  _ = Plan(surface, surface).blit(copy bytes, edit bytes, surface.bounds(), 0, 1)
+  expect bytes.utf8_lossy() == "ababcd"
+}
+
+test "a short buffer is refused, and nothing is written" {
+  plan = Plan(Surface(gray8, 2, 2), Surface(Format.gray(16), 2, 2))
+  var short = List.filled(7, u8(0)), enough = List.filled(8, u8(0))
+  expect plan.update("abcd", edit short) fails :target(8)
+  expect plan.update("abc", edit enough) fails :source(4)
+  expect (short + enough).all(byte => byte == 0)
+}
+
+test "an empty surface needs no buffer" {
+  var bytes = List<u8>()
+  plan = Plan(Surface(gray8, 0, 5), Surface(gray1, 5, 0), each(Turn.all))
+  expect plan.update([], edit bytes) is none
+}
