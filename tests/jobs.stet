@@ -1,0 +1,98 @@
+// Makes up copies, and runs them through both the package and the plain version.
+
+import blitter { Color, Format, Plan, Rect, Surface, Turn }
+import random { Rng }
+import ./plain { Job, Kind, Layout, Sheet }
+
+pub const depths = [1, 2, 4, 8, 16, 24, 32]
+
+pub fn format_of(layout: Layout) -> Format {
+  format = match layout.kind {
+    :rgb([red, green, blue, alpha]) => Format.rgb(layout.depth, red, green, blue, alpha)
+    :gray([level, alpha]) => Format.gray(layout.depth, level, alpha)
+    :indexed(palette) => Format.indexed(layout.depth, palette)
+  }
+
+  format.with_order(if layout.is_high_first { :high_first } else { :low_first })
+}
+
+pub fn surface_of(sheet: Sheet) -> Surface {
+  Surface(format_of(sheet.layout), sheet.width, sheet.height, sheet.stride)
+}
+
+// Whether the package and the plain version leave the same bytes. Both buffers start as noise, and
+// have no spare bytes at the end.
+pub fn agrees(edit rng: Rng, job: Job) -> Bool {
+  plan = Plan(surface_of(job.source), surface_of(job.target), job.turn)
+  from = rng.bytes(plan.source.min_bytes())
+  var fast = rng.bytes(plan.target.min_bytes())
+  var slow = copy fast
+  _ = plan.blit(from, edit fast, job.area, job.x, job.y)
+  plain.blit(job, from, edit slow)
+  fast == slow
+}
+
+// A copy of an area of the given size, at any offset within a byte. It sometimes sticks out.
+pub fn any_job(
+  edit rng: Rng,
+  from: Layout,
+  to: Layout,
+  turn: Turn,
+  width: Int,
+  height: Int,
+) -> Job {
+  area = Rect { x: rng.between(-1, 9), y: rng.between(-1, 2), width, height }
+  (x, y) = (rng.between(-1, 9), rng.between(-1, 2))
+  (across, down) = if turn.is_sideways { (height, width) } else { (width, height) }
+  source = any_sheet(edit rng, from, area.x + width, area.y + height)
+  target = any_sheet(edit rng, to, x + across, y + down)
+  Job { source, target, turn, area, x, y }
+}
+
+fn any_sheet(edit rng: Rng, layout: Layout, right: Int, bottom: Int) -> Sheet {
+  width = max(right + pick(edit rng, [-1, 0, 0, 1, 9]), 0)
+  height = max(bottom + pick(edit rng, [-1, 0, 0, 1]), 0)
+  padding = pick(edit rng, [0, 0, 1, 7])
+  Sheet { layout, width, height, stride: (width * layout.depth + 7) / 8 + padding }
+}
+
+pub fn any_layout(edit rng: Rng, depth: Int) -> Layout {
+  kind: Kind = match rng.below(if depth <= 8 { 3 } else { 2 }) {
+    0 => :rgb(any_masks<4>(edit rng, depth))
+    1 => :gray(any_masks<2>(edit rng, depth))
+    else => :indexed(any_palette(edit rng, rng.between(1, min(1 << depth, 20))))
+  }
+
+  Layout { depth, is_high_first: depth != 8 and rng.chance(0.5), kind }
+}
+
+// Cuts a pixel into runs, and deals them out. Some channels get no bits, and some bits no channel.
+fn any_masks<n>(edit rng: Rng, depth: Int) -> [u32; n] {
+  cuts = (List.filled_by(n - 1, _ => rng.between(0, depth)) + [0, depth]).sorted()
+  var masks = [u32(0); n]
+  for i in 0..n {
+    unused = if cuts[i + 1] - cuts[i] > 1 { pick(edit rng, [0, 0, 1]) } else { 0 }
+    masks[i] = u32((1 << cuts[i + 1]) - (1 << (cuts[i] + unused)))
+  }
+
+  rng.shuffle(edit masks)
+  masks
+}
+
+// Half of these palettes are made of a few levels, so that they have ties and repeated colors.
+pub fn any_palette(edit rng: Rng, size: Int) -> List<Color> {
+  is_coarse = rng.chance(0.5)
+  has_alpha = rng.chance(0.3)
+  List.filled_by(size, _ => Color {
+    red: any_level(edit rng, is_coarse),
+    green: any_level(edit rng, is_coarse),
+    blue: any_level(edit rng, is_coarse),
+    alpha: if has_alpha { any_level(edit rng, is_coarse) } else { 255 },
+  })
+}
+
+fn any_level(edit rng: Rng, is_coarse: Bool) -> u8 {
+  u8(if is_coarse { pick(edit rng, [0, 32, 255]) } else { rng.below(256) })
+}
+
+pub fn pick<T: Copy>(edit rng: Rng, choices: [T]) -> T { choices[rng.below(choices.size)] }

@@ -1,0 +1,146 @@
+// The plain version: a slow copy, pixel by pixel and often bit by bit, which follows the README.
+// It has its own description of a surface, and calls nothing in the package.
+
+import blitter { Color, Rect, Turn }
+
+// The masks are red, green, blue and alpha, or level and alpha.
+pub type Kind = rgb([u32; 4]) | gray([u32; 2]) | indexed(List<Color>)
+
+pub data Layout { depth: Int, is_high_first: Bool, kind: Kind }
+pub data Sheet { layout: Layout, width: Int, height: Int, stride: Int }
+pub data Job { source: Sheet, target: Sheet, turn: Turn, area: Rect, x: Int, y: Int }
+
+pub fn blit(job: Job, from: [u8], edit to: [u8]) {
+  (source, target) = (job.source.layout, job.target.layout)
+  is_same = source == target
+  for row in 0..job.area.height {
+    for column in 0..job.area.width {
+      (right, down) = turned(job.turn, column, row, job.area.width - 1, job.area.height - 1)
+      (from_x, from_y) = (job.area.x + column, job.area.y + row)
+      (to_x, to_y) = (job.x + right, job.y + down)
+      if job.source.has(from_x, from_y) and job.target.has(to_x, to_y) {
+        value = job.source.get(from, from_x, from_y)
+        job.target.set(
+          edit to,
+          to_x,
+          to_y,
+          if is_same { value } else { convert(value, source, target) },
+        )
+      }
+    }
+  }
+}
+
+fn turned(turn: Turn, x: Int, y: Int, last_x: Int, last_y: Int) -> (Int, Int) {
+  match turn {
+    :upright => (x, y)
+    :clockwise => (last_y - y, x)
+    :upside_down => (last_x - x, last_y - y)
+    :counterclockwise => (y, last_x - x)
+    :mirrored => (last_x - x, y)
+    :flipped => (x, last_y - y)
+    :transposed => (y, x)
+    :antitransposed => (last_y - y, last_x - x)
+  }
+}
+
+fn Sheet.has(self, x: Int, y: Int) -> Bool { 0 <= x < @width and 0 <= y < @height }
+
+// Returns which byte of the buffer holds one bit of a pixel's value, and which bit of that byte.
+pub fn Sheet.locate(self, x: Int, y: Int, bit: Int) -> (Int, Int) {
+  depth = @layout.depth
+  if @layout.is_high_first {
+    position = x * depth + depth - 1 - bit
+    (y * @stride + position / 8, 7 - position % 8)
+  } else {
+    position = x * depth + bit
+    (y * @stride + position / 8, position % 8)
+  }
+}
+
+fn Sheet.get(self, bytes: [u8], x: Int, y: Int) -> Int {
+  var value = 0
+  for bit in 0..@layout.depth {
+    (at, shift) = @locate(x, y, bit)
+    value |= Int((bytes[at] >> shift) & 1) << bit
+  }
+
+  value
+}
+
+fn Sheet.set(self, edit bytes: [u8], x: Int, y: Int, value: Int) {
+  for bit in 0..@layout.depth {
+    (at, shift) = @locate(x, y, bit)
+    bytes[at] = (bytes[at] & ~(u8(1) << shift)) | (u8((value >> bit) & 1) << shift)
+  }
+}
+
+data Sample { value: Int, bits: Int }
+
+// Writes a sample's bits over and over, until there are enough, and then drops the extra ones.
+fn Sample.resized(self, bits: Int) -> Int {
+  if @bits == 0 { return 0 }
+  var repeated = @value, count = @bits
+  while count < bits {
+    (repeated, count) = ((repeated << @bits) | @value, count + @bits)
+  }
+
+  repeated >> (count - bits)
+}
+
+fn Sample.under(self, mask: u32) -> Int {
+  if mask == 0 { 0 } else { @resized(mask.count_ones()) << mask.trailing_zeros() }
+}
+
+fn sample(value: Int, mask: u32) -> Sample {
+  Sample { value: (value & mask) >> mask.trailing_zeros(), bits: mask.count_ones() }
+}
+
+fn alpha_sample(value: Int, mask: u32) -> Sample {
+  if mask == 0 { Sample { value: 1, bits: 1 } } else { sample(value, mask) }
+}
+
+fn samples(value: Int, kind: Kind) -> [Sample; 4] {
+  match kind {
+    :rgb([r, g, b, a]) => [
+      sample(value, r),
+      sample(value, g),
+      sample(value, b),
+      alpha_sample(value, a),
+    ]
+    :gray([v, a]) => [sample(value, v), sample(value, v), sample(value, v), alpha_sample(value, a)]
+    :indexed(palette) => {
+      color = palette.get(value) else Color { red: 0, green: 0, blue: 0 }
+      [byte(color.red), byte(color.green), byte(color.blue), byte(color.alpha)]
+    }
+  }
+}
+
+fn byte(value: u8) -> Sample { Sample { value, bits: 8 } }
+
+fn convert(value: Int, from: Layout, to: Layout) -> Int {
+  [red, green, blue, alpha] = samples(value, from.kind)
+  match to.kind {
+    :rgb([r, g, b, a]) => red.under(r) + green.under(g) + blue.under(b) + alpha.under(a)
+    :gray([v, a]) => {
+      sum = 19_595 * red.resized(16) + 38_470 * green.resized(16) + 7_471 * blue.resized(16)
+      level = if from.kind is :gray(_) { red } else { Sample { value: sum / 65_536, bits: 16 } }
+      level.under(v) + alpha.under(a)
+    }
+    :indexed(palette) => {
+      if from.kind is :indexed(own) and value < own.size and palette.get(value) == own[value] {
+        return value
+      }
+
+      (r, g, b, a) = (red.resized(8), green.resized(8), blue.resized(8), alpha.resized(8))
+      palette.find_min_by(entry => {
+        square(r - entry.red)
+          + square(g - entry.green)
+          + square(b - entry.blue)
+          + 4 * square(a - entry.alpha)
+      }) else panic("a palette isn't empty")
+    }
+  }
+}
+
+fn square(n: Int) -> Int { n * n }
