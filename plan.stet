@@ -1,6 +1,8 @@
 // A plan for copying from one surface to another, which is made once and used for many copies.
 
 import ./geometry { Clipped, Rect, Turn, clip }
+import ./loops/rows { Converter, converter_for }
+import ./loops/walk { Walk }
 import ./pixels/format { convert }
 import ./surface { Surface }
 
@@ -8,6 +10,7 @@ pub type Plan {
   pub readonly source: Surface,
   pub readonly target: Surface,
   pub readonly turn: Turn,
+  converter: Converter?,
 }
 
 // Each case has the number of bytes that the surface needs.
@@ -23,7 +26,8 @@ ShortBuffer is Shown {
 }
 
 pub fn Plan.new(take source: Surface, take target: Surface, turn: Turn = :upright) -> Plan {
-  Plan { source, target, turn }
+  converter = converter_for(source.format, target.format)
+  Plan { source, target, turn, converter }
 }
 
 // Turns an area of the source, and copies it so that its new top left corner is at (x, y) in the
@@ -37,7 +41,12 @@ pub fn Plan.blit(self, from: [u8], edit to: [u8], area: Rect, x: Int, y: Int) ->
   if from.size < @source.min_bytes() { fail ShortBuffer.source(@source.min_bytes()) }
   if to.size < @target.min_bytes() { fail ShortBuffer.target(@target.min_bytes()) }
   kept = try clip(area, @source.extent(), @turn, x, y, @target.extent())
-  @copy_pixels(from, edit to, kept)
+  if @converter is some(converter) and not @turn.is_sideways and not @turn.reverses_x {
+    Walk(@source, @target, kept, @turn).run(converter, from, edit to)
+  } else {
+    @copy_pixels(from, edit to, kept)
+  }
+
   kept.to
 }
 

@@ -1,0 +1,39 @@
+// Walks over a rectangle in the order that suits its turn, and hands its rows to a Converter.
+
+import ../geometry { Clipped, Rect, Turn }
+import ../surface { Surface }
+import ./rows { Converter }
+
+// Some rows of a buffer, by the position in bits of the first one's first pixel, and the distance
+// to the next. That's negative if they're taken from the bottom up.
+data Rows { start: Int, step: Int }
+
+fn rows_of(surface: Surface, area: Rect, is_bottom_up: Bool) -> Rows {
+  y = if is_bottom_up { area.y + area.height - 1 } else { area.y }
+  Rows {
+    start: 8 * y * surface.stride + area.x * surface.format.depth,
+    step: if is_bottom_up { -8 * surface.stride } else { 8 * surface.stride },
+  }
+}
+
+fn Rows.at(self, row: Int) -> Size { @start + row * @step }
+
+// A copy, with its size as the source sees it. The source's rows are in the order that they have
+// in the target, whether they're rows or columns there.
+pub type Walk { from: Rows, to: Rows, width: Size, height: Size, turn: Turn }
+
+pub fn Walk.new(source: Surface, target: Surface, kept: Clipped, turn: Turn) -> Walk {
+  Walk {
+    from: rows_of(source, kept.from, turn.reverses_y),
+    to: rows_of(target, kept.to, turn.is_sideways and turn.reverses_x),
+    width: kept.from.width,
+    height: kept.from.height,
+    turn,
+  }
+}
+
+pub fn Walk.run(self, converter: Converter, from: [u8], edit to: [u8]) {
+  for y in 0..@height {
+    converter.write_row(from, @from.at(y), edit to, @to.at(y), @width)
+  }
+}

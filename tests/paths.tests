@@ -1,0 +1,42 @@
+// Each fast path against the plain version, at the sizes and offsets where it changes gear.
+
+import blitter { Rect, Turn }
+import random
+import ./jobs { agrees, any_job, any_layout, depths }
+import ./plain { Job, Layout, Sheet }
+
+fn gray(depth: Int, is_high_first: Bool) -> Layout {
+  Layout { depth, is_high_first, kind: :gray([u32((1 << depth) - 1), 0]) }
+}
+
+// Tries every pair of offsets within a byte, in buffers that end where the row does.
+fn agrees_at_every_offset(from: Layout, to: Layout, turn: Turn) -> Bool {
+  var rng = random.new(2)
+  for from_x in 0..max(8 / from.depth, 1) {
+    for to_x in 0..max(8 / to.depth, 1) {
+      for width in [1, 2, 3, 7, 8, 9, 16, 17, 25, 70] {
+        job = Job {
+          source: one_row(from, from_x + width),
+          target: one_row(to, to_x + width),
+          turn,
+          area: Rect { x: from_x, width, height: 1 },
+          x: to_x,
+          y: 0,
+        }
+
+        if not agrees(edit rng, job) { return false }
+      }
+    }
+  }
+
+  true
+}
+
+fn one_row(layout: Layout, width: Int) -> Sheet {
+  Sheet { layout, width, height: 1, stride: (width * layout.depth + 7) / 8 }
+}
+
+test "slices, at every offset" {
+  layout = gray(each(depths), each(true, false))
+  expect agrees_at_every_offset(layout, layout, :upright)
+}
