@@ -5,7 +5,7 @@ import ./bits { BitOffset, blend, copy_bits, first_bits }
 
 type Loop = slices
 
-pub type Converter { from: Packing, to: Packing, inner: Loop }
+pub type Converter { pub readonly from: Packing, pub readonly to: Packing, inner: Loop }
 
 pub data Packing { depth: Depth, order: Order }
 

@@ -2,6 +2,7 @@
 
 import ../geometry { Clipped, Rect, Turn }
 import ../surface { Surface }
+import ./mirror { reverse_pixels }
 import ./rows { Converter }
 
 // Some rows of a buffer, by the position in bits of the first one's first pixel, and the distance
@@ -33,7 +34,36 @@ pub fn Walk.new(source: Surface, target: Surface, kept: Clipped, turn: Turn) -> 
 }
 
 pub fn Walk.run(self, converter: Converter, from: [u8], edit to: [u8]) {
+  if @turn.reverses_x {
+    @run_mirrored(converter, from, edit to)
+  } else {
+    for y in 0..@height {
+      converter.write_row(from, @from.at(y), edit to, @to.at(y), @width)
+    }
+  }
+}
+
+// How many pixels are reversed at a time.
+const mirror_size = 512
+
+fn Walk.run_mirrored(self, converter: Converter, from: [u8], edit to: [u8]) {
+  depth = converter.from.depth
+  var reversed = [u8(0); 4 * mirror_size]
   for y in 0..@height {
-    converter.write_row(from, @from.at(y), edit to, @to.at(y), @width)
+    for x in 0..@width by mirror_size {
+      count = min(mirror_size, @width - x)
+      end = @from.at(y) + (@width - x) * depth
+      (first, past) = ((end - count * depth) / 8, (end + 7) / 8)
+      reverse_pixels(from[first..past], edit reversed[..past - first], depth)
+
+      // What followed the pixels in their last byte now comes before them.
+      converter.write_row(
+        reversed,
+        8 * past - end,
+        edit to,
+        @to.at(y) + x * converter.to.depth,
+        count,
+      )
+    }
   }
 }

@@ -40,3 +40,15 @@ test "slices, at every offset" {
   layout = gray(each(depths), each(true, false))
   expect agrees_at_every_offset(layout, layout, :upright)
 }
+
+test "mirroring, at every offset" {
+  layout = gray(each(depths), each(true, false))
+  expect agrees_at_every_offset(layout, layout, :mirrored)
+}
+
+test "mirroring rows that are longer than its buffer" {
+  var rng = random.new(3)
+  layout = gray(each(depths), each(true, false))
+  job = any_job(edit rng, layout, layout, :upside_down, each(511, 512, 513, 1100), 3)
+  expect agrees(edit rng, job)
+}
