@@ -41,7 +41,7 @@ pub fn Plan.blit(self, from: [u8], edit to: [u8], area: Rect, x: Int, y: Int) ->
   if from.size < @source.min_bytes() { fail ShortBuffer.source(@source.min_bytes()) }
   if to.size < @target.min_bytes() { fail ShortBuffer.target(@target.min_bytes()) }
   kept = try clip(area, @source.extent(), @turn, x, y, @target.extent())
-  if @converter is some(converter) and not @turn.is_sideways {
+  if @converter is some(converter) {
     Walk(@source, @target, kept, @turn).run(converter, from, edit to)
   } else {
     @copy_pixels(from, edit to, kept)

@@ -1,9 +1,10 @@
 // Walks over a rectangle in the order that suits its turn, and hands its rows to a Converter.
 
 import ../geometry { Clipped, Rect, Turn }
-import ../surface { Surface }
+import ../surface { Surface, bytes_for }
 import ./mirror { reverse_pixels }
 import ./rows { Converter }
+import ./transpose { Patch, tile_columns, tile_pitch, tile_rows, tile_size, transpose }
 
 // Some rows of a buffer, by the position in bits of the first one's first pixel, and the distance
 // to the next. That's negative if they're taken from the bottom up.
@@ -34,7 +35,9 @@ pub fn Walk.new(source: Surface, target: Surface, kept: Clipped, turn: Turn) -> 
 }
 
 pub fn Walk.run(self, converter: Converter, from: [u8], edit to: [u8]) {
-  if @turn.reverses_x {
+  if @turn.is_sideways {
+    @run_sideways(converter, from, edit to)
+  } else if @turn.reverses_x {
     @run_mirrored(converter, from, edit to)
   } else {
     for y in 0..@height {
@@ -64,6 +67,31 @@ fn Walk.run_mirrored(self, converter: Converter, from: [u8], edit to: [u8]) {
         @to.at(y) + x * converter.to.depth,
         count,
       )
+    }
+  }
+}
+
+fn Walk.run_sideways(self, converter: Converter, from: [u8], edit to: [u8]) {
+  depth = converter.from.depth
+  var tile = [u8(0); tile_size]
+
+  // Tiles begin at a whole byte, which may hold some pixels to the left of the rectangle.
+  lead = @from.start % 8 / depth
+  for left in -lead..@width by tile_columns(depth) {
+    right = min(left + tile_columns(depth), @width)
+    for top in 0..@height by tile_rows(depth) {
+      patch = Patch {
+        start: (@from.at(top) + left * depth) / 8,
+        step: @from.step / 8,
+        bytes: bytes_for(right - left, depth),
+        rows: min(tile_rows(depth), @height - top),
+      }
+
+      transpose(from, patch, depth, converter.from.order, edit tile)
+      for x in max(left, 0)..right {
+        to_bit = @to.at(x) + top * converter.to.depth
+        converter.write_row(tile, 8 * (x - left) * tile_pitch(depth), edit to, to_bit, patch.rows)
+      }
     }
   }
 }

@@ -52,3 +52,34 @@ test "mirroring rows that are longer than its buffer" {
   job = any_job(edit rng, layout, layout, :upside_down, each(511, 512, 513, 1100), 3)
   expect agrees(edit rng, job)
 }
+
+const sideways: [Turn; 4] = [:clockwise, :counterclockwise, :transposed, :antitransposed]
+
+// The first two sizes cross a tile's edge in each direction, and the third has whole blocks.
+test "transposing more than a tile" {
+  var rng = random.new(4)
+  layout = gray(each(depths), each(true, false))
+  columns = max(32, 512 / layout.depth)
+  for i, (width, height) in [(columns + 3, 5), (9, 530), (columns / 2 + 9, 131)] {
+    for turn in sideways[i % 2 * 2..i % 2 * 2 + 2] {
+      job = any_job(edit rng, layout, layout, turn, width, height)
+      expect agrees(edit rng, job)
+    }
+  }
+}
+
+test "transposing whole blocks that reach the end of the buffer" {
+  var rng = random.new(5)
+  layout = gray(each(depths), true)
+  (width, height) = (8, 128)
+  job = Job {
+    source: Sheet { ..one_row(layout, width), height },
+    target: Sheet { ..one_row(layout, height), height: width },
+    turn: each(sideways),
+    area: Rect { width, height },
+    x: 0,
+    y: 0,
+  }
+
+  expect agrees(edit rng, job)
+}
