@@ -1,23 +1,52 @@
 // Converts rows of pixels, by an inner loop that is chosen once for a pair of formats.
 
-import ../pixels/format { Depth, Format, Order }
+import ../pixels/format { Format, Gray, Rgb, colors_of }
 import ./bits { BitOffset, blend, copy_bits, first_bits }
+import ./packing { Packing, pack, packing_of, unpack }
+import ./shifts { Shifts, group_size }
 
-type Loop = slices
+type Loop = slices | shifts(Shifts)
 
 pub type Converter { pub readonly from: Packing, pub readonly to: Packing, inner: Loop }
 
-pub data Packing { depth: Depth, order: Order }
-
-pub fn packing_of(format: Format) -> Packing {
-  Packing { depth: format.depth, order: format.order }
-}
-
 // Returns none if there's no fast loop for these formats.
 pub fn converter_for(from: Format, to: Format) -> Converter? {
-  if from != to { return none }
-  Converter { from: packing_of(from), to: packing_of(to), inner: :slices }
+  Converter { from: packing_of(from), to: packing_of(to), inner: try choose_loop(from, to) }
 }
+
+fn choose_loop(from: Format, to: Format) -> Loop? {
+  if from == to { return :slices }
+  match (colors_of(from), colors_of(to)) {
+    (:rgb(source), :rgb(target)) => :shifts(rgb_to_rgb(source, target))
+    (:gray(source), :rgb(target)) => :shifts(gray_to_rgb(source, target))
+    (:gray(source), :gray(target)) =>
+      :shifts(Shifts([(source.level, target.level)], source.alpha, target.alpha))
+    else => none
+  }
+}
+
+fn rgb_to_rgb(from: Rgb, to: Rgb) -> Shifts {
+  Shifts([(from.red, to.red), (from.green, to.green), (from.blue, to.blue)], from.alpha, to.alpha)
+}
+
+fn gray_to_rgb(from: Gray, to: Rgb) -> Shifts {
+  Shifts(
+    [(from.level, to.red), (from.level, to.green), (from.level, to.blue)],
+    from.alpha,
+    to.alpha,
+  )
+}
+
+// A row is converted in strips of this many pixels, which stay in the first-level cache.
+const strip_size = 512
+
+// The room on each side of a strip, for the pixels that share its first and last bytes.
+const margin = 8
+
+// The working memory for a strip. A copy makes one on the stack, and uses it for all of its rows.
+pub type Scratch { values: [u32; margin + strip_size + margin] }
+
+pub fn Scratch.new() -> Scratch { Scratch { values: [0; margin + strip_size + margin] } }
 
 // Converts `count` pixels. `from_bit` and `to_bit` are the positions of the first one.
 pub fn Converter.write_row(
@@ -27,21 +56,70 @@ pub fn Converter.write_row(
   edit to: [u8],
   to_bit: Size,
   count: Size,
+  edit scratch: Scratch,
 ) {
   require count > 0
 
-  end = to_bit + count * @to.depth
-  (first, last) = (to_bit / 8, (end - 1) / 8)
+  step = if @inner is :slices { count } else { strip_size }
+  for done in 0..count by step {
+    size = min(step, count - done)
+    start = to_bit + done * @to.depth
+    end = start + size * @to.depth
+    (first, last) = (start / 8, (end - 1) / 8)
 
-  // The inner loops write whole bytes, so the neighbors that share one are put back afterward.
-  (first_byte, last_byte) = (to[first], to[last])
-  @fill(from, from_bit, edit to[first..last + 1], to_bit % 8)
-  to[first] = blend(first_byte, to[first], first_bits(to_bit % 8, @to.order))
-  to[last] = blend(to[last], last_byte, first_bits(end - 8 * last, @to.order))
+    // The inner loops write whole bytes, so the neighbors that share one are put back afterward.
+    (first_byte, last_byte) = (to[first], to[last])
+    @fill(
+      from,
+      from_bit + done * @from.depth,
+      size,
+      edit to[first..last + 1],
+      start % 8,
+      edit scratch,
+    )
+    to[first] = blend(first_byte, to[first], first_bits(start % 8, @to.order))
+    to[last] = blend(to[last], last_byte, first_bits(end - 8 * last, @to.order))
+  }
 }
 
-fn Converter.fill(self, from: [u8], from_bit: Size, edit to: [u8], lead: BitOffset) {
+// Writes a strip's pixels to `to`, beginning at its bit `lead`, and anything in its other bits.
+fn Converter.fill(
+  self,
+  from: [u8],
+  from_bit: Size,
+  count: Size,
+  edit to: [u8],
+  lead: BitOffset,
+  edit scratch: Scratch,
+) {
+  bytes = from[from_bit / 8..(from_bit + count * @from.depth + 7) / 8]
   match @inner {
-    :slices => copy_bits(from, from_bit, edit to, lead, @to.order)
+    :slices => copy_bits(bytes, from_bit % 8, edit to, lead, @to.order)
+    :shifts(shifts) => @through_values(
+      bytes,
+      from_bit % 8,
+      count,
+      edit to,
+      lead,
+      edit scratch,
+      (edit values) => shifts.apply(edit values),
+    )
   }
+}
+
+// Unpacks a strip, has `change` convert its values, and packs them. The strip's first pixel is at
+// `margin` in between, whatever its place in a byte is on each side.
+inline fn Converter.through_values(
+  self,
+  from: [u8],
+  from_lead: BitOffset,
+  count: Size,
+  edit to: [u8],
+  to_lead: BitOffset,
+  edit scratch: Scratch,
+  change: fn(edit [u32]),
+) {
+  unpack(from, @from, edit scratch.values[margin - from_lead / @from.depth..])
+  change(edit scratch.values[margin..margin + count.round_up(group_size)])
+  pack(scratch.values[margin - to_lead / @to.depth..], @to, edit to)
 }

@@ -3,7 +3,7 @@
 import ../geometry { Clipped, Rect, Turn }
 import ../surface { Surface, bytes_for }
 import ./mirror { reverse_pixels }
-import ./rows { Converter }
+import ./rows { Converter, Scratch }
 import ./transpose { Patch, tile_columns, tile_pitch, tile_rows, tile_size, transpose }
 
 // Some rows of a buffer, by the position in bits of the first one's first pixel, and the distance
@@ -35,13 +35,14 @@ pub fn Walk.new(source: Surface, target: Surface, kept: Clipped, turn: Turn) -> 
 }
 
 pub fn Walk.run(self, converter: Converter, from: [u8], edit to: [u8]) {
+  var scratch = Scratch()
   if @turn.is_sideways {
-    @run_sideways(converter, from, edit to)
+    @run_sideways(converter, from, edit to, edit scratch)
   } else if @turn.reverses_x {
-    @run_mirrored(converter, from, edit to)
+    @run_mirrored(converter, from, edit to, edit scratch)
   } else {
     for y in 0..@height {
-      converter.write_row(from, @from.at(y), edit to, @to.at(y), @width)
+      converter.write_row(from, @from.at(y), edit to, @to.at(y), @width, edit scratch)
     }
   }
 }
@@ -49,7 +50,7 @@ pub fn Walk.run(self, converter: Converter, from: [u8], edit to: [u8]) {
 // How many pixels are reversed at a time.
 const mirror_size = 512
 
-fn Walk.run_mirrored(self, converter: Converter, from: [u8], edit to: [u8]) {
+fn Walk.run_mirrored(self, converter: Converter, from: [u8], edit to: [u8], edit scratch: Scratch) {
   depth = converter.from.depth
   var reversed = [u8(0); 4 * mirror_size]
   for y in 0..@height {
@@ -60,18 +61,13 @@ fn Walk.run_mirrored(self, converter: Converter, from: [u8], edit to: [u8]) {
       reverse_pixels(from[first..past], edit reversed[..past - first], depth)
 
       // What followed the pixels in their last byte now comes before them.
-      converter.write_row(
-        reversed,
-        8 * past - end,
-        edit to,
-        @to.at(y) + x * converter.to.depth,
-        count,
-      )
+      to_bit = @to.at(y) + x * converter.to.depth
+      converter.write_row(reversed, 8 * past - end, edit to, to_bit, count, edit scratch)
     }
   }
 }
 
-fn Walk.run_sideways(self, converter: Converter, from: [u8], edit to: [u8]) {
+fn Walk.run_sideways(self, converter: Converter, from: [u8], edit to: [u8], edit scratch: Scratch) {
   depth = converter.from.depth
   var tile = [u8(0); tile_size]
 
@@ -90,7 +86,14 @@ fn Walk.run_sideways(self, converter: Converter, from: [u8], edit to: [u8]) {
       transpose(from, patch, depth, converter.from.order, edit tile)
       for x in max(left, 0)..right {
         to_bit = @to.at(x) + top * converter.to.depth
-        converter.write_row(tile, 8 * (x - left) * tile_pitch(depth), edit to, to_bit, patch.rows)
+        converter.write_row(
+          tile,
+          8 * (x - left) * tile_pitch(depth),
+          edit to,
+          to_bit,
+          patch.rows,
+          edit scratch,
+        )
       }
     }
   }

@@ -23,11 +23,7 @@ pub data Rgb { red: Channel, green: Channel, blue: Channel, alpha: Channel }
 pub data Gray { level: Channel, alpha: Channel } where level.is_apart(alpha)
 pub type Colors = rgb(Rgb) | gray(Gray) | indexed(Palette)
 
-pub type Format {
-  pub readonly depth: Depth,
-  pub readonly order: Order,
-  internal readonly colors: Colors,
-}
+pub type Format { pub readonly depth: Depth, pub readonly order: Order, colors: Colors }
 
 pub type FormatError =
   | unsupported_depth(Int)
@@ -85,6 +81,9 @@ pub fn Format.indexed(depth: Int, palette: [Color]) -> Format fails FormatError 
 pub fn Format.with_order(self, order: Order) -> Format {
   Format { ..self, order: if @depth == 8 { @order } else { order } }
 }
+
+// This isn't a method, so that Colors can stay out of the package's interface.
+pub fn colors_of(format: Format) -> read Colors { format.colors }
 
 pub fn largest_value(depth: Depth) -> u32 { u32((1 << depth) - 1) }
 

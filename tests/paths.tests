@@ -83,3 +83,34 @@ test "transposing whole blocks that reach the end of the buffer" {
 
   expect agrees(edit rng, job)
 }
+
+const rgb565 = Layout { depth: 16, is_high_first: true, kind: :rgb([0xf800, 0x07e0, 0x1f, 0]) }
+
+const argb8888 = Layout {
+  depth: 32,
+  is_high_first: false,
+  kind: :rgb([0xff_0000, 0xff00, 0xff, 0xff00_0000]),
+}
+
+test "converting between packed depths and orders, at every offset" {
+  from = gray(each(1, 2, 4), each(true, false))
+  expect agrees_at_every_offset(from, gray(each(1, 2, 4), each(true, false)), :upright)
+}
+
+// At three pixels into a byte, one strip ends in the byte where the next begins.
+fn agrees_across_strips(from: Layout, to: Layout) -> Bool {
+  var rng = random.new(6)
+  [509, 512, 513, 1100].all(width => agrees(edit rng, Job {
+    source: one_row(from, width + 5),
+    target: one_row(to, width + 4),
+    turn: :upright,
+    area: Rect { x: 5, width, height: 1 },
+    x: 3,
+    y: 0,
+  }))
+}
+
+test "shifting rows that are longer than a strip" {
+  expect agrees_across_strips(rgb565, argb8888) and agrees_across_strips(argb8888, rgb565)
+  expect agrees_across_strips(gray(4, true), gray(1, false))
+}
