@@ -1,11 +1,14 @@
 // Converts rows of pixels, by an inner loop that is chosen once for a pair of formats.
 
-import ../pixels/format { Format, Gray, Rgb, colors_of }
+import ../pixels/format { Format, Gray, Rgb, colors_of, convert }
 import ./bits { BitOffset, blend, copy_bits, first_bits }
 import ./packing { Packing, pack, packing_of, unpack }
 import ./shifts { Shifts, group_size }
+import ./tables { ByteTable, PixelTable, large_slot }
 
-type Loop = slices | shifts(Shifts)
+// The first two work on bytes as they're stored. The last unpacks the pixels and packs them again.
+type Loop = slices | byte_table(ByteTable) | by_value(Mapping)
+type Mapping = pixel_table(PixelTable) | shifts(Shifts)
 
 pub type Converter { pub readonly from: Packing, pub readonly to: Packing, inner: Loop }
 
@@ -16,13 +19,26 @@ pub fn converter_for(from: Format, to: Format) -> Converter? {
 
 fn choose_loop(from: Format, to: Format) -> Loop? {
   if from == to { return :slices }
+  if from.depth <= 8 and from.depth <= to.depth {
+    return :byte_table(ByteTable(table_of(from, to), packing_of(from), packing_of(to)))
+  }
+
+  :by_value(try choose_mapping(from, to))
+}
+
+fn choose_mapping(from: Format, to: Format) -> Mapping? {
   match (colors_of(from), colors_of(to)) {
     (:rgb(source), :rgb(target)) => :shifts(rgb_to_rgb(source, target))
     (:gray(source), :rgb(target)) => :shifts(gray_to_rgb(source, target))
     (:gray(source), :gray(target)) =>
       :shifts(Shifts([(source.level, target.level)], source.alpha, target.alpha))
+    _ if from.depth <= 8 => :pixel_table(table_of(from, to))
     else => none
   }
+}
+
+fn table_of(from: Format, to: Format) -> PixelTable {
+  PixelTable(List.filled_by(1 << from.depth, value => convert(u32(value), from, to)))
 }
 
 fn rgb_to_rgb(from: Rgb, to: Rgb) -> Shifts {
@@ -44,9 +60,12 @@ const strip_size = 512
 const margin = 8
 
 // The working memory for a strip. A copy makes one on the stack, and uses it for all of its rows.
-pub type Scratch { values: [u32; margin + strip_size + margin] }
+pub type Scratch { values: [u32; values_size], bytes: [u8; bytes_size] }
 
-pub fn Scratch.new() -> Scratch { Scratch { values: [0; margin + strip_size + margin] } }
+const values_size = margin + strip_size + margin
+const bytes_size = 4 * values_size + large_slot
+
+pub fn Scratch.new() -> Scratch { Scratch { values: [0; values_size], bytes: [0; bytes_size] } }
 
 // Converts `count` pixels. `from_bit` and `to_bit` are the positions of the first one.
 pub fn Converter.write_row(
@@ -93,33 +112,26 @@ fn Converter.fill(
   edit scratch: Scratch,
 ) {
   bytes = from[from_bit / 8..(from_bit + count * @from.depth + 7) / 8]
+  skipped = from_bit % 8 / @from.depth
   match @inner {
     :slices => copy_bits(bytes, from_bit % 8, edit to, lead, @to.order)
-    :shifts(shifts) => @through_values(
-      bytes,
-      from_bit % 8,
-      count,
-      edit to,
-      lead,
-      edit scratch,
-      (edit values) => shifts.apply(edit values),
-    )
+    :byte_table(lookup) => {
+      lookup.expand(bytes, edit scratch.bytes)
+      copy_bits(scratch.bytes, skipped * @to.depth, edit to, lead, @to.order)
+    }
+    :by_value(mapping) => {
+      // The strip's first pixel goes at `margin`, whatever its place in a byte is on each side.
+      unpack(bytes, @from, edit scratch.values[margin - skipped..])
+      mapping.apply(edit scratch.values[margin..], count)
+      pack(scratch.values[margin - lead / @to.depth..], @to, edit to)
+    }
   }
 }
 
-// Unpacks a strip, has `change` convert its values, and packs them. The strip's first pixel is at
-// `margin` in between, whatever its place in a byte is on each side.
-inline fn Converter.through_values(
-  self,
-  from: [u8],
-  from_lead: BitOffset,
-  count: Size,
-  edit to: [u8],
-  to_lead: BitOffset,
-  edit scratch: Scratch,
-  change: fn(edit [u32]),
-) {
-  unpack(from, @from, edit scratch.values[margin - from_lead / @from.depth..])
-  change(edit scratch.values[margin..margin + count.round_up(group_size)])
-  pack(scratch.values[margin - to_lead / @to.depth..], @to, edit to)
+// Converts the first `count` values. The vector loops go on to the end of their last group.
+fn Mapping.apply(self, edit values: [u32], count: Size) {
+  match self {
+    :pixel_table(lookup) => lookup.apply(edit values[..count])
+    :shifts(shifts) => shifts.apply(edit values[..count.round_up(group_size)])
+  }
 }

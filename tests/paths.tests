@@ -2,7 +2,7 @@
 
 import blitter { Rect, Turn }
 import random
-import ./jobs { agrees, any_job, any_layout, depths }
+import ./jobs { agrees, any_job, any_palette, depths }
 import ./plain { Job, Layout, Sheet }
 
 fn gray(depth: Int, is_high_first: Bool) -> Layout {
@@ -113,4 +113,18 @@ fn agrees_across_strips(from: Layout, to: Layout) -> Bool {
 test "shifting rows that are longer than a strip" {
   expect agrees_across_strips(rgb565, argb8888) and agrees_across_strips(argb8888, rgb565)
   expect agrees_across_strips(gray(4, true), gray(1, false))
+}
+
+fn indexed(depth: Int, size: Int) -> Layout {
+  var rng = random.new(size)
+  Layout { depth, is_high_first: depth < 8, kind: :indexed(any_palette(edit rng, size)) }
+}
+
+test "a table of bytes, with every size of entry" {
+  (from, to) = (each(1, 2, 4, 8), each(depths))
+  expect agrees_across_strips(indexed(from, (1 << from) - 1), gray(to, false))
+}
+
+test "a table of pixels" {
+  expect agrees_across_strips(indexed(8, 256), each(indexed(4, 16), gray(2, true)))
 }
