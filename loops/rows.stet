@@ -2,13 +2,14 @@
 
 import ../pixels/format { Format, Gray, Rgb, colors_of, convert }
 import ./bits { BitOffset, blend, copy_bits, first_bits }
+import ./luma { Luma }
 import ./packing { Packing, pack, packing_of, unpack }
 import ./shifts { Shifts, group_size }
 import ./tables { ByteTable, PixelTable, large_slot }
 
 // The first two work on bytes as they're stored. The last unpacks the pixels and packs them again.
 type Loop = slices | byte_table(ByteTable) | by_value(Mapping)
-type Mapping = pixel_table(PixelTable) | shifts(Shifts)
+type Mapping = pixel_table(PixelTable) | shifts(Shifts) | luma(Luma)
 
 pub type Converter { pub readonly from: Packing, pub readonly to: Packing, inner: Loop }
 
@@ -32,6 +33,7 @@ fn choose_mapping(from: Format, to: Format) -> Mapping? {
     (:gray(source), :rgb(target)) => :shifts(gray_to_rgb(source, target))
     (:gray(source), :gray(target)) =>
       :shifts(Shifts([(source.level, target.level)], source.alpha, target.alpha))
+    (:rgb(source), :gray(target)) => :luma(Luma(source, target))
     _ if from.depth <= 8 => :pixel_table(table_of(from, to))
     else => none
   }
@@ -133,5 +135,6 @@ fn Mapping.apply(self, edit values: [u32], count: Size) {
   match self {
     :pixel_table(lookup) => lookup.apply(edit values[..count])
     :shifts(shifts) => shifts.apply(edit values[..count.round_up(group_size)])
+    :luma(luma) => luma.apply(edit values[..count.round_up(group_size)])
   }
 }

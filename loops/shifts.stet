@@ -10,7 +10,7 @@ pub const group_size = 32
 pub type Group = [u32; group_size]
 
 data Move { distance: Distance, mask: u32 }
-type Distance = Int where 0 <= it < 32
+pub type Distance = Int where 0 <= it < 32
 
 // `ones` has the bits that are set whatever the source is.
 pub type Shifts { ones: u32, left: List<Move>, right: List<Move> }

@@ -128,3 +128,15 @@ test "a table of bytes, with every size of entry" {
 test "a table of pixels" {
   expect agrees_across_strips(indexed(8, 256), each(indexed(4, 16), gray(2, true)))
 }
+
+test "brightness, from channels of every width" {
+  var rng = random.new(7)
+  width = each(0..=30)
+  from = Layout { ..argb8888, kind: :rgb([0x8000_0000, u32((1 << width) - 1), 0x4000_0000, 0]) }
+  job = any_job(edit rng, from, gray(24, true), :upright, 70, 3)
+  expect agrees(edit rng, job)
+}
+
+test "brightness, in rows that are longer than a strip" {
+  expect agrees_across_strips(each(rgb565, argb8888), gray(each(1, 4, 8), true))
+}
