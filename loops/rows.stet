@@ -1,42 +1,56 @@
 // Converts rows of pixels, by an inner loop that is chosen once for a pair of formats.
 
-import ../pixels/format { Format, Gray, Rgb, colors_of, convert }
+import ../pixels/channel { Channel }
+import ../pixels/color { Palette }
+import ../pixels/format { Depth, Format, Gray, Rgb, colors_of, convert }
 import ./bits { BitOffset, blend, copy_bits, first_bits }
 import ./luma { Luma }
 import ./packing { Packing, pack, packing_of, unpack }
+import ./search { Search, search_channels }
 import ./shifts { Shifts, group_size }
 import ./tables { ByteTable, PixelTable, large_slot }
 
 // The first two work on bytes as they're stored. The last unpacks the pixels and packs them again.
 type Loop = slices | byte_table(ByteTable) | by_value(Mapping)
-type Mapping = pixel_table(PixelTable) | shifts(Shifts) | luma(Luma)
+type Mapping = pixel_table(PixelTable) | shifts(Shifts) | luma(Luma) | search(Shifts, Search)
 
 pub type Converter { pub readonly from: Packing, pub readonly to: Packing, inner: Loop }
 
-// Returns none if there's no fast loop for these formats.
-pub fn converter_for(from: Format, to: Format) -> Converter? {
-  Converter { from: packing_of(from), to: packing_of(to), inner: try choose_loop(from, to) }
+pub fn Converter.new(from: Format, to: Format) -> Converter {
+  Converter { from: packing_of(from), to: packing_of(to), inner: choose_loop(from, to) }
 }
 
-fn choose_loop(from: Format, to: Format) -> Loop? {
-  if from == to { return :slices }
-  if from.depth <= 8 and from.depth <= to.depth {
-    return :byte_table(ByteTable(table_of(from, to), packing_of(from), packing_of(to)))
+fn choose_loop(from: Format, to: Format) -> Loop {
+  if from == to {
+    :slices
+  } else if from.depth <= 8 and from.depth <= to.depth {
+    :byte_table(ByteTable(table_of(from, to), packing_of(from), packing_of(to)))
+  } else {
+    :by_value(choose_mapping(from, to))
   }
-
-  :by_value(try choose_mapping(from, to))
 }
 
-fn choose_mapping(from: Format, to: Format) -> Mapping? {
+fn choose_mapping(from: Format, to: Format) -> Mapping {
   match (colors_of(from), colors_of(to)) {
     (:rgb(source), :rgb(target)) => :shifts(rgb_to_rgb(source, target))
     (:gray(source), :rgb(target)) => :shifts(gray_to_rgb(source, target))
-    (:gray(source), :gray(target)) =>
-      :shifts(Shifts([(source.level, target.level)], source.alpha, target.alpha))
+    (:gray(source), :gray(target)) => :shifts(gray_to_gray(source, target))
     (:rgb(source), :gray(target)) => :luma(Luma(source, target))
-    _ if from.depth <= 8 => :pixel_table(table_of(from, to))
-    else => none
+    (:rgb(source), :indexed(palette)) if from.depth > 8 =>
+      palette_mapping(from.depth, rgb_to_rgb(source, search_channels), source.alpha, palette)
+    (:gray(source), :indexed(palette)) if from.depth > 8 =>
+      palette_mapping(from.depth, gray_to_rgb(source, search_channels), source.alpha, palette)
+    (:indexed(_), _) | (_, :indexed(_)) => :pixel_table(table_of(from, to))
   }
+}
+
+// A source of 16 bits has few enough values to search for them all now.
+fn palette_mapping(depth: Depth, take shifts: Shifts, alpha: Channel, palette: Palette) -> Mapping {
+  search = Mapping.search(shifts, Search(palette, is_opaque: alpha.width == 0))
+  if depth > 16 { return search }
+  var entries = List.filled_by(1 << 16, value => u32(value))
+  search.apply(edit entries, 1 << 16)
+  :pixel_table(PixelTable(entries))
 }
 
 fn table_of(from: Format, to: Format) -> PixelTable {
@@ -53,6 +67,10 @@ fn gray_to_rgb(from: Gray, to: Rgb) -> Shifts {
     from.alpha,
     to.alpha,
   )
+}
+
+fn gray_to_gray(from: Gray, to: Gray) -> Shifts {
+  Shifts([(from.level, to.level)], from.alpha, to.alpha)
 }
 
 // A row is converted in strips of this many pixels, which stay in the first-level cache.
@@ -136,5 +154,9 @@ fn Mapping.apply(self, edit values: [u32], count: Size) {
     :pixel_table(lookup) => lookup.apply(edit values[..count])
     :shifts(shifts) => shifts.apply(edit values[..count.round_up(group_size)])
     :luma(luma) => luma.apply(edit values[..count.round_up(group_size)])
+    :search(shifts, search) => {
+      shifts.apply(edit values[..count.round_up(group_size)])
+      search.apply(edit values[..count])
+    }
   }
 }

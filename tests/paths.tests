@@ -140,3 +140,7 @@ test "brightness, from channels of every width" {
 test "brightness, in rows that are longer than a strip" {
   expect agrees_across_strips(each(rgb565, argb8888), gray(each(1, 4, 8), true))
 }
+
+test "matching deep pixels to a full palette" {
+  expect agrees_across_strips(each(rgb565, argb8888, gray(24, false)), indexed(8, 256))
+}
