@@ -1,0 +1,46 @@
+// Compares the built package with the plain version, on whole screens and on many small copies.
+// Ordinary tests run vector code a lane at a time, so this is what tries the real instructions.
+
+import blitter { Rect, Turn }
+import random { Rng }
+import ../tests/jobs { agrees, any_job, any_layout, depths, pick }
+import ../tests/plain { Job, Layout }
+
+const xrgb8888 = Layout {
+  depth: 32,
+  is_high_first: false,
+  kind: :rgb([0xff_0000, 0xff00, 0xff, 0]),
+}
+
+const rgb565 = Layout { depth: 16, is_high_first: true, kind: :rgb([0xf800, 0x07e0, 0x1f, 0]) }
+
+fn made_up_job(edit rng: Rng, width: Int, height: Int) -> Job {
+  from = any_layout(edit rng, pick(edit rng, depths))
+  to = if rng.chance(0.3) { copy from } else { any_layout(edit rng, pick(edit rng, depths)) }
+  any_job(edit rng, from, to, pick(edit rng, Turn.all), width, height)
+}
+
+fn main() -> u8 {
+  var rng = random.new(1)
+  var all_jobs: List<Job> = [any_job(edit rng, xrgb8888, rgb565, :clockwise, 3840, 2160)]
+  for depth in depths {
+    layout = any_layout(edit rng, depth)
+    all_jobs.push(any_job(edit rng, layout, layout, :counterclockwise, 1280, 720))
+  }
+
+  for _ in 0..1000 {
+    (long, short) = (rng.below(1200), rng.below(12))
+    all_jobs.push(made_up_job(edit rng, long, short))
+    all_jobs.push(made_up_job(edit rng, short, long))
+    all_jobs.push(made_up_job(edit rng, rng.below(150), rng.below(150)))
+  }
+
+  for job in all_jobs {
+    if not agrees(edit rng, job) {
+      Console.print("differs from the plain version: {job}")
+      return 1
+    }
+  }
+
+  0
+}
