@@ -39,7 +39,7 @@ inline fn unpack_in_order(bytes: [u8], depth: Depth, order: Order, edit values: 
 
 inline fn pack_in_order(values: [u32], depth: Depth, order: Order, edit bytes: [u8]) {
   match depth {
-    1 => pack_shared<8>(values, order, edit bytes)
+    1 => pack_bits(values, order, edit bytes)
     2 => pack_shared<4>(values, order, edit bytes)
     4 => pack_shared<2>(values, order, edit bytes)
     8 => pack_whole<1>(values, order, edit bytes)
@@ -78,6 +78,24 @@ inline fn pack_shared<n>(values: [u32], order: Order, edit bytes: [u8]) {
 
     bytes[i] = byte
   }
+}
+
+// Gathers a bit from each of 32 values, which is one instruction once they've been narrowed.
+inline fn pack_bits(values: [u32], order: Order, edit bytes: [u8]) {
+  require values.size >= 8 * bytes.size
+
+  words = bytes.size / 4
+  for i in 0..words {
+    var narrowed = [u8(0); 32], word = u32(0)
+    for k in 0..32 { narrowed[k] = u8.wrap(values[32 * i + k]) <<% 7 }
+    for k in 0..32 {
+      word |= if narrowed[k / 8 * 8 + from_low<8>(k % 8, order)] >= 0x80 { u32(1) << k } else { 0 }
+    }
+
+    bytes.store_le32(4 * i, word)
+  }
+
+  pack_shared<8>(values[32 * words..], order, edit bytes[4 * words..])
 }
 
 // For n bytes to a pixel.
