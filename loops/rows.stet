@@ -87,54 +87,46 @@ const bytes_size = 4 * values_size + large_slot
 
 pub fn Scratch.new() -> Scratch { Scratch { values: [0; values_size], bytes: [0; bytes_size] } }
 
-// Converts `count` pixels. `from_bit` and `to_bit` are the positions of the first one.
-pub fn Converter.write_row(
-  self,
-  from: [u8],
-  from_bit: Size,
-  edit to: [u8],
-  to_bit: Size,
-  count: Size,
-  edit scratch: Scratch,
-) {
-  require count > 0
+// Some pixels of a row, by the position in bits of the first one.
+pub data Run { buffer: [u8], start: Size, count: Size } where count > 0
 
-  step = if @inner is :slices { count } else { strip_size }
-  for done in 0..count by step {
-    size = min(step, count - done)
-    start = to_bit + done * @to.depth
-    end = start + size * @to.depth
-    (first, last) = (start / 8, (end - 1) / 8)
+// Converts a run, and writes it at the position `start`.
+pub fn Converter.write_row(self, from: Run, edit to: [u8], start: Size, edit scratch: Scratch) {
+  step = if @inner is :slices { from.count } else { strip_size }
+  for done in 0..from.count by step {
+    strip = Run {
+      ..from,
+      start: from.start + done * @from.depth,
+      count: min(step, from.count - done),
+    }
 
-    // The inner loops write whole bytes, so the neighbors that share one are put back afterward.
-    (first_byte, last_byte) = (to[first], to[last])
-    @fill(
-      from,
-      from_bit + done * @from.depth,
-      size,
-      edit to[first..last + 1],
-      start % 8,
-      edit scratch,
-    )
-    to[first] = blend(first_byte, to[first], first_bits(start % 8, @to.order))
-    to[last] = blend(to[last], last_byte, first_bits(end - 8 * last, @to.order))
+    @write_strip(strip, edit to, start + done * @to.depth, edit scratch)
   }
 }
 
+// This is the only function that is given the target's buffer to write to.
+fn Converter.write_strip(self, from: Run, edit to: [u8], start: Size, edit scratch: Scratch) {
+  end = start + from.count * @to.depth
+  (first, last) = (start / 8, (end - 1) / 8)
+
+  // Reading a device's memory is slow, so it's only done where a byte is shared.
+  if start % 8 == 0 and end % 8 == 0 {
+    return @fill(from, edit to[first..last + 1], 0, edit scratch)
+  }
+
+  // The inner loops write whole bytes, so the neighbors that share one are put back afterward.
+  (first_byte, last_byte) = (to[first], to[last])
+  @fill(from, edit to[first..last + 1], start % 8, edit scratch)
+  to[first] = blend(first_byte, to[first], first_bits(start % 8, @to.order))
+  to[last] = blend(to[last], last_byte, first_bits(end - 8 * last, @to.order))
+}
+
 // Writes a strip's pixels to `to`, beginning at its bit `lead`, and anything in its other bits.
-fn Converter.fill(
-  self,
-  from: [u8],
-  from_bit: Size,
-  count: Size,
-  edit to: [u8],
-  lead: BitOffset,
-  edit scratch: Scratch,
-) {
-  bytes = from[from_bit / 8..(from_bit + count * @from.depth + 7) / 8]
-  skipped = from_bit % 8 / @from.depth
+fn Converter.fill(self, from: Run, edit to: [u8], lead: BitOffset, edit scratch: Scratch) {
+  bytes = from.buffer[from.start / 8..(from.start + from.count * @from.depth + 7) / 8]
+  skipped = pixels_before(from.start % 8, @from.depth)
   match @inner {
-    :slices => copy_bits(bytes, from_bit % 8, edit to, lead, @to.order)
+    :slices => copy_bits(bytes, from.start % 8, edit to, lead, @to.order)
     :byte_table(lookup) => {
       lookup.expand(bytes, edit scratch.bytes)
       copy_bits(scratch.bytes, skipped * @to.depth, edit to, lead, @to.order)
@@ -142,11 +134,14 @@ fn Converter.fill(
     :by_value(mapping) => {
       // The strip's first pixel goes at `margin`, whatever its place in a byte is on each side.
       unpack(bytes, @from, edit scratch.values[margin - skipped..])
-      mapping.apply(edit scratch.values[margin..], count)
-      pack(scratch.values[margin - lead / @to.depth..], @to, edit to)
+      mapping.apply(edit scratch.values[margin..], from.count)
+      pack(scratch.values[margin - pixels_before(lead, @to.depth)..], @to, edit to)
     }
   }
 }
+
+// This is offset / depth, without the division. The offset is 0 unless the depth is 1, 2 or 4.
+fn pixels_before(offset: BitOffset, depth: Depth) -> BitOffset { offset >> min(depth / 2, 3) }
 
 // Converts the first `count` values. The vector loops go on to the end of their last group.
 fn Mapping.apply(self, edit values: [u32], count: Size) {

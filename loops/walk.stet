@@ -3,7 +3,7 @@
 import ../geometry { Clipped, Rect, Turn }
 import ../surface { Surface, bytes_for }
 import ./mirror { reverse_pixels }
-import ./rows { Converter, Scratch }
+import ./rows { Converter, Run, Scratch }
 import ./transpose { Patch, tile_columns, tile_pitch, tile_rows, tile_size, transpose }
 
 // Some rows of a buffer, by the position in bits of the first one's first pixel, and the distance
@@ -42,7 +42,8 @@ pub fn Walk.run(self, converter: Converter, from: [u8], edit to: [u8]) {
     @run_mirrored(converter, from, edit to, edit scratch)
   } else {
     for y in 0..@height {
-      converter.write_row(from, @from.at(y), edit to, @to.at(y), @width, edit scratch)
+      run = Run { buffer: from, start: @from.at(y), count: @width }
+      converter.write_row(run, edit to, @to.at(y), edit scratch)
     }
   }
 }
@@ -61,8 +62,8 @@ fn Walk.run_mirrored(self, converter: Converter, from: [u8], edit to: [u8], edit
       reverse_pixels(from[first..past], edit reversed[..past - first], depth)
 
       // What followed the pixels in their last byte now comes before them.
-      to_bit = @to.at(y) + x * converter.to.depth
-      converter.write_row(reversed, 8 * past - end, edit to, to_bit, count, edit scratch)
+      run = Run { buffer: reversed, start: 8 * past - end, count }
+      converter.write_row(run, edit to, @to.at(y) + x * converter.to.depth, edit scratch)
     }
   }
 }
@@ -85,16 +86,18 @@ fn Walk.run_sideways(self, converter: Converter, from: [u8], edit to: [u8], edit
 
       transpose(from, patch, depth, converter.from.order, edit tile)
       for x in max(left, 0)..right {
-        to_bit = @to.at(x) + top * converter.to.depth
-        converter.write_row(
-          tile,
-          8 * (x - left) * tile_pitch(depth),
-          edit to,
-          to_bit,
-          patch.rows,
-          edit scratch,
-        )
+        start = @to.at(x) + top * converter.to.depth
+
+        // The processor can't foresee the jump to the next row, so it's told two rows ahead.
+        prefetch_bytes(to, (start + 2 * @to.step) / 8, bytes_for(patch.rows, converter.to.depth))
+        run = Run { buffer: tile, start: 8 * (x - left) * tile_pitch(depth), count: patch.rows }
+        converter.write_row(run, edit to, start, edit scratch)
       }
     }
   }
+}
+
+// A hint that is outside the buffer does nothing.
+fn prefetch_bytes(buffer: [u8], start: Int, count: Size) {
+  for at in start..start + count by 64 { buffer.prefetch(at) }
 }
