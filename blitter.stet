@@ -3,6 +3,7 @@
 pub module
 
 import ./geometry
+import ./loops/rows
 import ./pixels/color
 import ./pixels/format
 import ./plan
@@ -13,6 +14,7 @@ pub type Depth = format.Depth
 pub type Format = format.Format
 pub type FormatError = format.FormatError
 pub type Length = geometry.Length
+pub type Method = rows.Method
 pub type Order = format.Order
 pub type Plan = plan.Plan
 pub type Rect = geometry.Rect

@@ -1,7 +1,7 @@
 // A plan for copying from one surface to another, which is made once and used for many copies.
 
 import ./geometry { Rect, Turn, clip }
-import ./loops/rows { Converter }
+import ./loops/rows { Converter, Method }
 import ./loops/walk { Walk }
 import ./surface { Surface }
 
@@ -24,10 +24,15 @@ ShortBuffer is Shown {
   }
 }
 
+// Chooses the inner loop and builds its tables. That takes microseconds, or some milliseconds if
+// pixels of more than 8 bits have to be matched to a palette.
 pub fn Plan.new(take source: Surface, take target: Surface, turn: Turn = :upright) -> Plan {
   converter = Converter(source.format, target.format)
   Plan { source, target, turn, converter }
 }
+
+// The inner loop that converts each row. A sideways copy transposes its tiles first.
+pub fn Plan.method(self) -> Method { @converter.method() }
 
 // Turns an area of the source, and copies it so that its new top left corner is at (x, y) in the
 // target. What's outside either surface is left out. Returns the part of the target that was

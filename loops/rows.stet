@@ -20,6 +20,20 @@ pub fn Converter.new(from: Format, to: Format) -> Converter {
   Converter { from: packing_of(from), to: packing_of(to), inner: choose_loop(from, to) }
 }
 
+// The kinds of inner loop, for callers who want to know which one a plan chose.
+pub type Method = slices | byte_table | pixel_table | shifts | luma | palette_search
+
+pub fn Converter.method(self) -> Method {
+  match @inner {
+    :slices => :slices
+    :byte_table(_) => :byte_table
+    :by_value(:pixel_table(_)) => :pixel_table
+    :by_value(:shifts(_)) => :shifts
+    :by_value(:luma(_)) => :luma
+    :by_value(:search(_, _)) => :palette_search
+  }
+}
+
 fn choose_loop(from: Format, to: Format) -> Loop {
   if from == to {
     :slices

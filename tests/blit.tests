@@ -1,6 +1,6 @@
 // Copies that were worked out by hand.
 
-import blitter { Format, Plan, Rect, Surface, Turn, gray1, gray8, rgb565, xrgb8888 }
+import blitter { Color, Format, Method, Plan, Rect, Surface, Turn, gray1, gray8, rgb565, xrgb8888 }
 
 // Turns the letters   abc
 //                     def   and returns the rows of the result.
@@ -77,4 +77,18 @@ test "an empty surface needs no buffer" {
   var bytes = List<u8>()
   plan = Plan(Surface(gray8, 0, 5), Surface(gray1, 5, 0), each(Turn.all))
   expect plan.update([], edit bytes) is none
+}
+
+fn method(from: Format, to: Format) -> Method {
+  Plan(Surface(from, 8, 8), Surface(to, 8, 8)).method()
+}
+
+test "a plan chooses its inner loop by the two formats" {
+  red = Format.indexed(4, [Color { red: 255, green: 0, blue: 0 }])
+  expect method(rgb565, rgb565) == :slices
+  expect method(gray1, rgb565) == :byte_table and method(red, xrgb8888) == :byte_table
+  expect method(red, gray1) == :pixel_table and method(rgb565, red) == :pixel_table
+  expect method(xrgb8888, rgb565) == :shifts and method(gray8, gray1) == :shifts
+  expect method(xrgb8888, gray8) == :luma
+  expect method(xrgb8888, red) == :palette_search
 }
