@@ -41,6 +41,7 @@ pub fn Plan.blit(self, from: [u8], edit to: [u8], area: Rect, x: Int, y: Int) ->
     fails ShortBuffer {
   claim fails == (from.size < @source.min_bytes() or to.size < @target.min_bytes())
   claim if fails { to == old to }
+  claim never allocates
 
   if from.size < @source.min_bytes() { fail ShortBuffer.source(@source.min_bytes()) }
   if to.size < @target.min_bytes() { fail ShortBuffer.target(@target.min_bytes()) }

@@ -3,7 +3,9 @@
 import ../pixels/channel { Channel }
 import ../pixels/color { Palette }
 import ../pixels/format { Depth, Format, Gray, Rgb, colors_of, convert }
-import ./bits { BitOffset, blend, copy_bits, first_bits }
+import ./bits {
+  BitOffset, blend, copy_bits, mask_of_run, bits_between, is_same_except, is_same_outside,
+}
 import ./luma { Luma }
 import ./packing { Packing, pack, packing_of, unpack }
 import ./search { Search, search_channels }
@@ -120,19 +122,28 @@ pub fn Converter.write_row(self, from: Run, edit to: [u8], start: Size, edit scr
 
 // This is the only function that is given the target's buffer to write to.
 fn Converter.write_strip(self, from: Run, edit to: [u8], start: Size, edit scratch: Scratch) {
+  claim is_same_outside(old to, to, start, start + from.count * @to.depth, @to.order)
+
   end = start + from.count * @to.depth
   (first, last) = (start / 8, (end - 1) / 8)
 
   // Reading a device's memory is slow, so it's only done where a byte is shared.
-  if start % 8 == 0 and end % 8 == 0 {
-    return @fill(from, edit to[first..last + 1], 0, edit scratch)
-  }
+  shared = if start % 8 == 0 and end % 8 == 0 { none } else { (to[first], to[last]) }
 
   // The inner loops write whole bytes, so the neighbors that share one are put back afterward.
-  (first_byte, last_byte) = (to[first], to[last])
   @fill(from, edit to[first..last + 1], start % 8, edit scratch)
-  to[first] = blend(first_byte, to[first], first_bits(start % 8, @to.order))
-  to[last] = blend(to[last], last_byte, first_bits(end - 8 * last, @to.order))
+  if shared is some((first_byte, last_byte)) {
+    to[first] = blend(to[first], first_byte, mask_of_run(start, end, first, @to.order))
+    to[last] = blend(to[last], last_byte, mask_of_run(start, end, last, @to.order))
+  }
+
+  prove every i in 0..to.size {
+    if i < first or i > last { to[i] == (old to)[i] }
+  }
+
+  prove every i in first + 1..last { bits_between(start, end, i, @to.order) == 0xff }
+  prove is_same_except(to[first], (old to)[first], bits_between(start, end, first, @to.order))
+  prove is_same_except(to[last], (old to)[last], bits_between(start, end, last, @to.order))
 }
 
 // Writes a strip's pixels to `to`, beginning at its bit `lead`, and anything in its other bits.
