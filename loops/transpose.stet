@@ -1,7 +1,8 @@
 // Turns a tile's columns into rows, one block at a time, in vector registers.
 //
 // A tile takes at least a cache line's worth of bytes from each of a few hundred source rows, and
-// so gives the target long runs to write. It stays in the first-level cache between the two.
+// so gives the target long runs to write. It is about the size of a first-level cache. Half that
+// missed the cache a little less, but was 10 to 25% slower, since the runs were shorter.
 
 import ../pixels/format { Depth, Order }
 

@@ -1,10 +1,10 @@
 // Compares the built package with the plain version, on whole screens and on many small copies.
-// Ordinary tests run vector code a lane at a time, so this is what tries the real instructions.
+// test/optimized.sh builds and runs it.
 
 import blitter { Rect, Turn }
 import random { Rng }
-import ../tests/jobs { agrees, any_job, any_layout, depths, pick }
-import ../tests/plain { Job, Layout }
+import ./jobs { agrees, any_job, any_layout, depths, pick }
+import ./plain { Job, Layout }
 
 const xrgb8888 = Layout {
   depth: 32,
