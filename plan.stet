@@ -54,6 +54,10 @@ pub fn Plan.blit(self, from: [u8], edit to: [u8], area: Rect, x: Int, y: Int) ->
 // that area of the source, to where it belongs in the whole.
 pub fn Plan.update(self, from: [u8], edit to: [u8], changed: Rect? = none) -> Rect?
     fails ShortBuffer {
+  claim fails == (from.size < @source.min_bytes() or to.size < @target.min_bytes())
+  claim if fails { to == old to }
+  claim never allocates
+
   area = (changed else @source.bounds()).within(@source.extent())
   place = @turn.apply(area, @source.width, @source.height)
   @blit(from, edit to, area, place.x, place.y)
