@@ -15,3 +15,14 @@
 4. A sideways copy makes no temporary picture, and doesn't miss the cache for every pixel.
 5. A rectangle that sticks out loses only the part that sticks out, and the rest doesn't move.
 6. A description or a buffer that can't be right is refused before anything is written.
+
+## Other rules
+- A mask's bits are next to each other, inside the pixel, and in no other mask. Any mask may be
+  empty, but not all of them.
+- A palette has from 1 to 2^depth colors.
+- A width, height or stride is from 0 to 2^31 - 1. A picture that is stored from the bottom up has no
+  negative stride, and is copied with `:flipped`.
+- Every row starts at a whole byte. The last row needs no padding, and padding is never written.
+- A rectangle may be anywhere. One with a negative size is empty.
+- A buffer that is too short is refused even if the rectangle wouldn't have reached its end.
+- A copy's two buffers are separate. To scroll a buffer onto itself, the caller passes a copy of it.
