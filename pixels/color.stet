@@ -65,6 +65,8 @@ pub fn nearest(palette: Palette, color: Color) -> u8 {
   var best = u8(0), least = distance(palette[0], color)
   for index, entry in palette {
     invariant best < palette.size and least == distance(palette[best], color)
+
+    // No entry so far is nearer than the best one.
     invariant every earlier in palette[..index] { least <= distance(earlier, color) }
 
     gap = distance(entry, color)

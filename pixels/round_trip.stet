@@ -48,7 +48,7 @@ proof fn channels_stay_apart(rgb: Rgb, levels: Levels) {
   stays_under_mask(rgb.red, levels.red)
   stays_under_mask(rgb.green, levels.green)
   stays_under_mask(rgb.blue, levels.blue)
-  stays_under_mask(rgb.alpha, levels.alpha)
+  stays_under_mask(rgb.alpha, levels.alpha)  // Alpha is like the other three.
   masks_separate(
     red,
     green,
