@@ -92,3 +92,12 @@ test "a plan chooses its inner loop by the two formats" {
   expect method(xrgb8888, gray8) == :luma
   expect method(xrgb8888, red) == :palette_search
 }
+
+test "a refusal says what was wrong" {
+  expect "{blitter.FormatError.mask_has_gap(5)}"
+    == "the bits of mask 0x5 aren't all next to each other"
+  expect "{blitter.SurfaceError.stride_too_small(9)}"
+    == "the rows would overlap, since each needs 9 bytes"
+  expect "{blitter.ShortBuffer.target(8)}"
+    == "the target's buffer is shorter than its surface's 8 bytes"
+}

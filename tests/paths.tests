@@ -144,3 +144,10 @@ test "brightness, in rows that are longer than a strip" {
 test "matching deep pixels to a full palette" {
   expect agrees_across_strips(each(rgb565, argb8888, gray(24, false)), indexed(8, 256))
 }
+
+test "a palette with repeated colors keeps its indexes at another depth" {
+  colors = List.filled_by(4, i => blitter.Color { red: u8(i / 2), green: 0, blue: 0 })
+  small = Layout { depth: 2, is_high_first: true, kind: :indexed(colors) }
+  large = Layout { depth: 8, is_high_first: false, kind: :indexed(colors) }
+  expect agrees_across_strips(small, large) and agrees_across_strips(large, small)
+}

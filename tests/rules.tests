@@ -2,8 +2,7 @@
 
 import blitter { Plan, Surface, Turn }
 import random
-import ./jobs { agrees, any_job, any_layout, depths, format_of, pick, surface_of }
-import ./plain { Layout }
+import ./jobs { agrees, any_job, any_layout, depths, pick, surface_of }
 
 test "any copy matches the plain version" (seed: u64) {
   var rng = random.new(seed)
