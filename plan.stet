@@ -3,6 +3,8 @@
 import ./geometry { Rect, Turn, clip }
 import ./loops/rows { Converter, Method }
 import ./loops/walk { Walk }
+import ./stages/pipeline { Pipeline }
+import ./stages/tiles { copy_area }
 import ./surface { Surface }
 
 pub type Plan {
@@ -10,6 +12,7 @@ pub type Plan {
   pub readonly target: Surface,
   pub readonly turn: Turn,
   converter: Converter,
+  pipeline: Pipeline?,
 }
 
 // Each case has the number of bytes that the surface needs.
@@ -28,7 +31,8 @@ ShortBuffer is Shown {
 // pixels of more than 8 bits have to be matched to a palette.
 pub fn Plan.new(take source: Surface, take target: Surface, turn: Turn = :upright) -> Plan {
   converter = Converter(source.format, target.format)
-  Plan { source, target, turn, converter }
+  pipeline = Pipeline.of(source.format, target.format, turn)
+  Plan { source, target, turn, converter, pipeline }
 }
 
 // The inner loop that converts each row. A sideways copy transposes its tiles first.
@@ -46,7 +50,12 @@ pub fn Plan.blit(self, from: [u8], edit to: [u8], area: Rect, x: Int, y: Int) ->
   if from.size < @source.min_bytes() { fail ShortBuffer.source(@source.min_bytes()) }
   if to.size < @target.min_bytes() { fail ShortBuffer.target(@target.min_bytes()) }
   kept = try clip(area, @source.extent(), @turn, x, y, @target.extent())
-  Walk(@source, @target, kept, @turn).run(@converter, from, edit to)
+  if @pipeline is some(pipeline) {
+    copy_area(pipeline, @source, @target, kept, from, edit to)
+  } else {
+    Walk(@source, @target, kept, @turn).run(@converter, from, edit to)
+  }
+
   kept.to
 }
 

@@ -1,6 +1,6 @@
 // Times a display driver's work: 100 frames for each pair of formats, half of them sideways, with
 // 500 small copies after each. Its argument is how many times to repeat that, which is 1 by
-// default. It prints a hash of what was written, and logs the times.
+// default. It prints a hash of what was written, and logs the median times.
 
 import blitter { Format, Plan, Rect, Surface, Turn, bgr888, gray1, gray4, rgb565, rgb888, xrgb8888 }
 import io
@@ -56,6 +56,8 @@ fn small_copies(edit rng: Rng, plan: Plan, from: [u8], edit to: [u8]) {
   }
 }
 
+fn median(times: [Duration]) -> Int { times.sorted()[times.size / 2].micros() }
+
 // Returns a hash of the last frame that each plan wrote.
 fn run(pair: Pair, canvas: Surface, picture: [u8], repeats: Int) -> u64 {
   source = Surface(pair.from, width, height)
@@ -67,17 +69,17 @@ fn run(pair: Pair, canvas: Surface, picture: [u8], repeats: Int) -> u64 {
     plan = plan_for(pair, turn)
     count =
       repeats * (if turn.is_sideways { frames / 4 } else { frames / 6 + Int(turn != :upright) })
-    var frame_time = 0s, copy_time = 0s
+    var frame_times = List<Duration>(), copy_times = List<Duration>()
     for _ in 0..count {
       start = Clock.monotonic()
       _ = plan.update(from, edit to)
       middle = Clock.monotonic()
       small_copies(edit rng, plan, from, edit to)
-      frame_time += middle - start
-      copy_time += Clock.monotonic() - middle
+      copy_times.push(Clock.monotonic() - middle)
+      frame_times.push(middle - start)
     }
 
-    line.add("{frame_time.micros() / count} + {copy_time.micros() / count}".pad_start(15))
+    line.add("{median(frame_times)} + {median(copy_times)}".pad_start(15))
     for at in 0..to.size - 7 by 8 {
       hash = (hash.rotate_left(5) ^ to.load_le64(at)) *% 0x100_0193
     }

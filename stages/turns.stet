@@ -1,0 +1,119 @@
+// Mirrors and transposes pixels of 1, 2 or 4 bytes, in vector registers.
+
+import cpu/simd512
+import ../geometry { Length }
+import ./pass { Pass, Step, each_start }
+
+// Reverses the order of each row's pixels, which have `size` bytes.
+pub simd fn mirror<size>(from: [u8], edit to: [u8], pass: Pass) {
+  simd512.enable()
+  if pass.width >= 64 / size {
+    mirror_groups<size, 64 / size>(from, edit to, pass)
+  } else if pass.width >= 8 {
+    mirror_groups<size, 8>(from, edit to, pass)
+  } else {
+    mirror_groups<size, 1>(from, edit to, pass)
+  }
+}
+
+inline fn mirror_groups<size, n>(from: [u8], edit to: [u8], pass: Pass) {
+  require pass.width >= n
+
+  for y in 0..pass.height {
+    (source, target) = (pass.from.at(y), pass.to.at(y))
+    each_start<n>(pass.width, x => {
+      at = source + size * (pass.width - n - x)
+      group = from[at..at + size * n]
+      var bytes = [u8(0); size * n], reversed = [u8(0); size * n]
+      for k in 0..size * n { bytes[k] = group[k] }
+      for k in 0..size * n { reversed[k] = bytes[size * (n - 1 - k / size) + k % size] }
+      edit place = to[target + size * x..target + size * x + size * n]
+      for k in 0..size * n { place[k] = reversed[k] }
+    })
+  }
+}
+
+// Writes each column as a row.
+pub simd fn transpose<size>(from: [u8], edit to: [u8], pass: Pass) {
+  simd512.enable()
+  if pass.width >= 16 and pass.height >= 16 {
+    transpose_blocks<size, 16>(from, edit to, pass)
+  } else if pass.width >= 8 and pass.height >= 8 {
+    transpose_blocks<size, 8>(from, edit to, pass)
+  } else {
+    transpose_singly<size>(from, edit to, pass)
+  }
+}
+
+inline fn transpose_blocks<size, n>(from: [u8], edit to: [u8], pass: Pass) {
+  require pass.width >= n, pass.height >= n
+
+  each_start<n>(pass.height, y => each_start<n>(pass.width, x => {
+    (source, target) = (pass.from.at(y) + size * x, pass.to.at(x) + size * y)
+    if pass.from.ahead != 0 and size * x % 64 < size * n {
+      for k in 0..n { from.prefetch(source + pass.from.ahead + k * pass.from.step) }
+    }
+
+    if pass.to.ahead != 0 and size * y % 64 < size * n {
+      for k in 0..n { to.prefetch(target + pass.to.ahead + k * pass.to.step) }
+    }
+
+    transpose_block<size, n>(from, source, pass.from.step, edit to, target, pass.to.step)
+  }))
+}
+
+// Whether a buffer has a block's first and last rows, and so all of them.
+inline fn has_block(buffer: [u8], at: Size, step: Step, bytes: Length, rows: Length) -> Bool {
+  last = at + (rows - 1) * step
+  at + bytes <= buffer.size and 0 <= last and last + bytes <= buffer.size
+}
+
+inline fn transpose_block<size, n>(
+  from: [u8],
+  at: Size,
+  step: Step,
+  edit to: [u8],
+  start: Size,
+  pitch: Step,
+) {
+  require has_block(from, at, step, size * n, n), has_block(to, start, pitch, size * n, n)
+
+  if size == 4 {
+    var rows = [[u32(0); n]; n]
+    for y in 0..n {
+      for x in 0..n { rows[y][x] = from.load_le32(at + y * step + size * x) }
+    }
+
+    for x in 0..n {
+      for y in 0..n { to.store_le32(start + x * pitch + size * y, rows[y][x]) }
+    }
+  } else if size == 2 {
+    var rows = [[u16(0); n]; n]
+    for y in 0..n {
+      for x in 0..n { rows[y][x] = from.load_le16(at + y * step + size * x) }
+    }
+
+    for x in 0..n {
+      for y in 0..n { to.store_le16(start + x * pitch + size * y, rows[y][x]) }
+    }
+  } else {
+    var rows = [[u8(0); n]; n]
+    for y in 0..n {
+      for x in 0..n { rows[y][x] = from[at + y * step + x] }
+    }
+
+    for x in 0..n {
+      for y in 0..n { to[start + x * pitch + y] = rows[y][x] }
+    }
+  }
+}
+
+inline fn transpose_singly<size>(from: [u8], edit to: [u8], pass: Pass) {
+  for y in 0..pass.height {
+    row = from[pass.from.at(y)..pass.from.at(y) + size * pass.width]
+    for x in 0..pass.width {
+      at = pass.to.at(x) + size * y
+      to[at..at + size].copy_from(row[size * x..size * x + size])
+    }
+  }
+}
