@@ -57,3 +57,30 @@ pub inline fn map_groups<n, from_size, to_size, room>(
     }
   }
 }
+
+// Sixteen pixels, each as the little-endian number that its bytes make.
+pub type Group = [u32; 16]
+
+// Like `map_groups`, for pixels of 1 to 4 bytes that are converted as numbers. The high bytes of a
+// smaller pixel have no meaning, on the way in or out.
+pub inline fn map_values<from_size, to_size>(
+  from: [u8],
+  edit to: [u8],
+  pass: Pass,
+  convert: fn(Group) -> Group,
+) {
+  map_groups<16, from_size, to_size, 64>(from, edit to, pass, bytes => {
+    var spread = [u8(0); 64], group: Group = [0; 16]
+    for k in 0..64 {
+      spread[k] = bytes[k / 4 * from_size + min(k % 4, from_size - 1)]
+    }
+
+    for k in 0..16 { group[k] = spread.load_le32(4 * k) }
+    converted = convert(group)
+
+    var wide = [u8(0); 64], packed = [u8(0); 64]
+    for k in 0..16 { wide.store_le32(4 * k, converted[k]) }
+    for k in 0..64 { packed[k] = wide[(k / to_size * 4 + k % to_size) % 64] }
+    packed
+  })
+}

@@ -1,44 +1,97 @@
 // The stages that a copy's pixels go through, which are chosen once for two formats and a turn.
 
 import ../geometry { Turn }
-import ../pixels/format { Depth, Format }
-import ./pass { Pass }
-import ./slices { copy_bytes }
-import ./turns { mirror, transpose }
+import ../pixels/format { Depth, Format, Gray, Rgb, colors_of }
+import ./shifts { Packing, Routes, Shifts, packing_of, same_value, word }
+import ./stage { Action, Stage }
 
-type Action = slices | mirror | transpose
+pub type Pipeline {
+  pub readonly stages: List<Stage>,
+  pub readonly turn: Turn,
 
-// `from` and `to` are the depths that it reads and writes.
-pub data Stage { action: Action, from: Depth, to: Depth }
+  // The most bytes that a pixel has between two stages.
+  pub readonly pixel_size: PixelSize,
+}
 
-pub type Pipeline { pub readonly stages: List<Stage>, pub readonly turn: Turn }
+pub type PixelSize = Int where 1 <= it <= 4
 
 // Returns none if there are no stages yet for these formats.
 pub fn Pipeline.of(from: Format, to: Format, turn: Turn) -> Pipeline? {
-  if from != to or from.depth is not 8 | 16 | 32 { return none }
-  action: Action = if turn.is_sideways {
-    :transpose
-  } else if turn.reverses_x {
-    :mirror
-  } else {
-    :slices
+  if from.depth < 8 or to.depth < 8 { return none }
+  var stages = try conversion(from, to)
+  if turn.is_sideways or turn.reverses_x {
+    add_turn(edit stages, from.depth, if turn.is_sideways { :transpose } else { :mirror })
   }
 
-  Pipeline { stages: [Stage { action, from: from.depth, to: to.depth }], turn }
+  if stages.is_empty() {
+    stages.push(Stage { action: :slices, from: from.depth, to: to.depth })
+  }
+
+  pixel_size = stages[1..].map(stage => stage.from / 8).max() else 1
+  Pipeline { stages, turn, pixel_size }
 }
 
-pub fn Stage.run(self, from: [u8], edit to: [u8], pass: Pass) {
-  match @action {
-    :slices => copy_bytes(from, edit to, Pass { ..pass, width: pass.width * @from / 8 })
-    :mirror => match @from {
-      8 => mirror<1>(from, edit to, pass)
-      16 => mirror<2>(from, edit to, pass)
-      else => mirror<4>(from, edit to, pass)
-    }
-    :transpose => match @from {
-      8 => transpose<1>(from, edit to, pass)
-      16 => transpose<2>(from, edit to, pass)
-      else => transpose<4>(from, edit to, pass)
-    }
+// Pixels are turned where they're smallest, but not while they have three bytes.
+fn add_turn(edit stages: List<Stage>, depth: Depth, take action: Action) {
+  if stages.is_empty() and depth == 24 {
+    bytes = Packing { depth, order: :low_first }
+    stages = [repacking(bytes, word), repacking(word, bytes)]
   }
+
+  depths = [depth] + stages.map(stage => stage.to)
+  at = depths.find_min_by(bits => (bits == 24, bits)) else panic("there's a first depth")
+  stages.insert(at, Stage { action, from: depths[at], to: depths[at] })
+}
+
+// The stages that change one format's pixels to another's. There are none if the two are equal.
+fn conversion(from: Format, to: Format) -> List<Stage>? {
+  if from == to { return [] }
+  if from.depth <= 8 { return none }
+  (input, output) = (packing_of(from), packing_of(to))
+  match (colors_of(from), colors_of(to)) {
+    (:rgb(source), :rgb(target)) => shifting(rgb_to_rgb(source, target), input, output)
+    (:gray(source), :rgb(target)) => shifting(gray_to_rgb(source, target), input, output)
+    (:gray(source), :gray(target)) => shifting(gray_to_gray(source, target), input, output)
+    else => none
+  }
+}
+
+fn shifting(routes: Routes, from: Packing, to: Packing) -> List<Stage> {
+  direct = Shifts(routes, from, to)
+  if direct.has_few() and (from.depth, to.depth) != (24, 24) {
+    return [Stage { action: :few_shifts(direct), from: from.depth, to: to.depth }]
+  }
+
+  by_words(:shifts(Shifts(routes, word, word)), from, to)
+}
+
+// Surrounds an action on little-endian words with the stages that it needs for other pixels.
+fn by_words(take action: Action, from: Packing, to: Packing) -> List<Stage> {
+  var stages: List<Stage> = [Stage { action, from: 32, to: 32 }]
+  if from != word { stages.insert(0, repacking(from, word)) }
+  if to != word { stages.push(repacking(word, to)) }
+  stages
+}
+
+fn repacking(from: Packing, to: Packing) -> Stage {
+  shifts = Shifts(same_value(min(from.depth, to.depth)), from, to)
+  Stage { action: :few_shifts(shifts), from: from.depth, to: to.depth }
+}
+
+fn rgb_to_rgb(from: Rgb, to: Rgb) -> Routes {
+  Routes {
+    colors: [(from.red, to.red), (from.green, to.green), (from.blue, to.blue)],
+    alpha: (from.alpha, to.alpha),
+  }
+}
+
+fn gray_to_rgb(from: Gray, to: Rgb) -> Routes {
+  Routes {
+    colors: [(from.level, to.red), (from.level, to.green), (from.level, to.blue)],
+    alpha: (from.alpha, to.alpha),
+  }
+}
+
+fn gray_to_gray(from: Gray, to: Gray) -> Routes {
+  Routes { colors: [(from.level, to.level)], alpha: (from.alpha, to.alpha) }
 }

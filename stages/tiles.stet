@@ -1,4 +1,7 @@
 // Cuts a copy into tiles that fit the first-level cache, and sends each through the stages.
+//
+// The first stage reads the source and the last writes the target. Between them, a tile goes back
+// and forth between two buffers on the stack.
 
 import ../geometry { Clipped, Length, Rect }
 import ../pixels/format { Depth }
@@ -6,11 +9,18 @@ import ../surface { Surface }
 import ./pass { Pass, Rows, Step }
 import ./pipeline { Pipeline }
 
+// The bytes in each of the two buffers. They have to be cleared, so a small copy gets small ones.
+const small_tile = 1024
+const large_tile = 8192
+
+// A copy of up to this many pixels is fetched all at once.
+const small_copy = 4096
+
 // Where one side of a copy is: the position in bits of its first row's first pixel, and the bytes
 // from one row to the next.
 data Side { start: Size, step: Step, depth: Depth }
 
-fn side_of(surface: Surface, area: Rect, is_bottom_up: Bool) -> Side {
+inline fn side_of(surface: Surface, area: Rect, is_bottom_up: Bool) -> Side {
   y: Length = if is_bottom_up { area.y + area.height - 1 } else { area.y }
   x: Length = area.x
   Side {
@@ -20,7 +30,7 @@ fn side_of(surface: Surface, area: Rect, is_bottom_up: Bool) -> Side {
   }
 }
 
-inline fn Side.rows(self, x: Length, y: Length, ahead: Int) -> Rows {
+inline fn Side.rows(self, x: Length, y: Length, ahead: Int = 0) -> Rows {
   Rows { start: @start + y * @step + x * @depth / 8, step: @step, ahead }
 }
 
@@ -39,8 +49,9 @@ inline fn prefetch(buffer: [u8], side: Side, width: Length, height: Length) {
   }
 }
 
-const tile_rows = 32
-const tile_columns = 64
+// A copy, with its size as the source sees it. The source's rows are in the order that they have
+// in the target, whether they're rows or columns there.
+data Walk { from: Side, to: Side, width: Length, height: Length }
 
 pub fn copy_area(
   pipeline: Pipeline,
@@ -50,33 +61,106 @@ pub fn copy_area(
   from: [u8],
   edit to: [u8],
 ) {
-  // The source's rows are taken in the order that they have in the target, whether they're rows or
-  // columns there.
   turn = pipeline.turn
-  input = side_of(source, kept.from, turn.reverses_y)
-  output = side_of(target, kept.to, turn.is_sideways and turn.reverses_x)
-  width: Length = kept.from.width
-  height: Length = kept.from.height
-  if width * height <= 4096 {
-    prefetch(from, input, width, height)
-    prefetch(to, output, kept.to.width, kept.to.height)
+  walk = Walk {
+    from: side_of(source, kept.from, turn.reverses_y),
+    to: side_of(target, kept.to, turn.is_sideways and turn.reverses_x),
+    width: kept.from.width,
+    height: kept.from.height,
   }
 
-  if not turn.is_sideways or width * height <= 4096 {
-    pass = Pass { from: input.rows(0, 0, 0), to: output.rows(0, 0, 0), width, height }
-    return pipeline.stages[0].run(from, edit to, pass)
+  pixels = walk.width * walk.height
+  if pixels <= small_copy {
+    prefetch(from, walk.from, walk.width, walk.height)
+    prefetch(to, walk.to, kept.to.width, kept.to.height)
   }
 
-  for x in 0..width by tile_columns {
-    for y in 0..height by tile_rows {
-      pass = Pass {
-        from: input.rows(x, y, tile_rows * input.step),
-        to: output.rows(y, x, 128),
-        width: min(tile_columns, width - x),
-        height: min(tile_rows, height - y),
-      }
+  whole = Pass {
+    from: walk.from.rows(0, 0),
+    to: walk.to.rows(0, 0),
+    width: walk.width,
+    height: walk.height,
+  }
 
-      pipeline.stages[0].run(from, edit to, pass)
+  if pipeline.stages is [only] and (pixels <= small_copy or not turn.is_sideways) {
+    only.run(from, edit to, whole)
+  } else if pixels <= small_tile / pipeline.pixel_size {
+    var even = [u8(0); small_tile], odd = [u8(0); small_tile]
+    run_stages(pipeline, from, edit to, whole, edit even, edit odd)
+  } else {
+    var even = [u8(0); large_tile], odd = [u8(0); large_tile]
+    if pixels <= large_tile / pipeline.pixel_size {
+      run_stages(pipeline, from, edit to, whole, edit even, edit odd)
+    } else if turn.is_sideways {
+      walk.sideways_tiles(
+        pipeline,
+        pass => run_stages(pipeline, from, edit to, pass, edit even, edit odd),
+      )
+    } else {
+      walk.level_tiles(
+        pipeline,
+        pass => run_stages(pipeline, from, edit to, pass, edit even, edit odd),
+      )
     }
+  }
+}
+
+// Tiles are as wide as they can be, so that both pictures are visited in order.
+inline fn Walk.level_tiles(self, pipeline: Pipeline, visit: fn(Pass)) {
+  room = large_tile / pipeline.pixel_size / 64 * 64
+  columns = min(@width, room)
+  rows = room / columns
+  for y in 0..@height by rows {
+    for x in 0..@width by columns {
+      (width, height) = (min(columns, @width - x), min(rows, @height - y))
+      from_x = if pipeline.turn.reverses_x { @width - width - x } else { x }
+      visit(Pass { from: @from.rows(from_x, y), to: @to.rows(x, y), width, height })
+    }
+  }
+}
+
+// Goes down a band of the source's columns, and so along some of the target's rows.
+inline fn Walk.sideways_tiles(self, pipeline: Pipeline, visit: fn(Pass)) {
+  columns = 64
+  rows = if pipeline.pixel_size > 2 or @to.depth > 16 { 32 } else { 64 }
+  for x in 0..@width by columns {
+    for y in 0..@height by rows {
+      visit(Pass {
+        from: @from.rows(x, y, rows * @from.step),
+        to: @to.rows(y, x, 128),
+        width: min(columns, @width - x),
+        height: min(rows, @height - y),
+      })
+    }
+  }
+}
+
+fn run_stages(
+  pipeline: Pipeline,
+  from: [u8],
+  edit to: [u8],
+  tile: Pass,
+  edit even: [u8],
+  edit odd: [u8],
+) {
+  var pass = tile
+  last = pipeline.stages.size - 1
+  for i, stage in pipeline.stages {
+    (width, height) = if stage.action is :transpose {
+      (pass.height, pass.width)
+    } else {
+      (pass.width, pass.height)
+    }
+
+    pass.to = if i == last { tile.to } else { Rows { start: 0, step: width * stage.to / 8 } }
+    if i == last {
+      stage.run(if i == 0 { from } else if i % 2 == 1 { even } else { odd }, edit to, pass)
+    } else if i % 2 == 0 {
+      stage.run(if i == 0 { from } else { odd }, edit even, pass)
+    } else {
+      stage.run(even, edit odd, pass)
+    }
+
+    pass = Pass { ..pass, from: pass.to, width, height }
   }
 }

@@ -1,0 +1,163 @@
+// Converts between formats with masks, by shifting and masking many pixels at once.
+//
+// Widening repeats bits and narrowing drops them, so each bit of the result is a copy of one bit of
+// the source. The bits that move by the same distance share one shift, whatever their channel. A
+// byte order only changes where the bits are, so it costs at most a few more shifts.
+
+import cpu/simd512
+import ../pixels/channel { Channel }
+import ../pixels/format { Depth, Format, Order }
+import ./pass { Group, Pass, map_values }
+
+// How pixels are stored, apart from what they mean.
+pub data Packing { depth: Depth, order: Order }
+
+// Pixels that share a byte have been given one each by the time that they're converted.
+pub fn packing_of(format: Format) -> Packing {
+  Packing { depth: max(format.depth, 8), order: format.order }
+}
+
+pub const word = Packing { depth: 32, order: :low_first }
+
+// Where one of a pixel's bits is, when its bytes are read as a little-endian number.
+fn Packing.place_of(self, bit: Int) -> Distance {
+  if @order is :low_first { bit } else { @depth - 8 - bit / 8 * 8 + bit % 8 }
+}
+
+pub type Distance = Int where 0 <= it < 32
+data Move { distance: Distance, mask: u32 }
+
+// This many moves in each direction stay in registers, which is enough for the usual formats.
+const few = 4
+
+// `ones` has the bits that are set whatever the source is.
+pub type Shifts { ones: u32, left: List<Move>, right: List<Move> }
+
+// Each pair is a channel of the source, and the channel of the target that it becomes.
+pub data Routes { colors: List<(Channel, Channel)>, alpha: (Channel, Channel) }
+
+const no_channel = Channel { shift: 0, width: 0 }
+
+// The routes that leave a pixel's value as it is.
+pub fn same_value(depth: Depth) -> Routes {
+  all = Channel { shift: 0, width: depth }
+  Routes { colors: [(all, all)], alpha: (no_channel, no_channel) }
+}
+
+pub fn Shifts.new(routes: Routes, from: Packing, to: Packing) -> Shifts {
+  var shifts = Shifts { ones: 0, left: [], right: [] }
+  for (source, target) in routes.colors + [routes.alpha] {
+    if source.width == 0 { continue }
+    for below_top in 0..target.width {
+      shifts.add_bit(
+        from.place_of(source.shift + source.width - 1 - below_top % source.width),
+        to.place_of(target.shift + target.width - 1 - below_top),
+      )
+    }
+  }
+
+  (source, target) = routes.alpha
+  if source.width == 0 {
+    for bit in target.shift..target.shift + target.width {
+      shifts.ones |= u32(1) << to.place_of(bit)
+    }
+  }
+
+  shifts
+}
+
+fn Shifts.add_bit(edit self, from: Distance, to: Distance) {
+  edit moves = if to > from { @left } else { @right }
+  distance = (to - from).abs()
+  if edit moves.first_where(move => move.distance == distance) is some(move) {
+    move.mask |= u32(1) << to
+  } else {
+    moves.push(Move { distance, mask: u32(1) << to })
+  }
+}
+
+pub fn Shifts.has_few(self) -> Bool { @left.size <= few and @right.size <= few }
+
+pub fn Shifts.run_few(
+  self,
+  from: [u8],
+  from_depth: Depth,
+  edit to: [u8],
+  to_depth: Depth,
+  pass: Pass,
+) {
+  require @has_few()
+
+  match (from_depth, to_depth) {
+    (8, 8) => @run_sized<1, 1>(from, edit to, pass)
+    (16, 8) => @run_sized<2, 1>(from, edit to, pass)
+    (16, 16) => @run_sized<2, 2>(from, edit to, pass)
+    (16, 24) => @run_sized<2, 3>(from, edit to, pass)
+    (16, 32) => @run_sized<2, 4>(from, edit to, pass)
+    (24, 8) => @run_sized<3, 1>(from, edit to, pass)
+    (24, 16) => @run_sized<3, 2>(from, edit to, pass)
+    (24, 32) => @run_sized<3, 4>(from, edit to, pass)
+    (32, 8) => @run_sized<4, 1>(from, edit to, pass)
+    (32, 16) => @run_sized<4, 2>(from, edit to, pass)
+    (32, 24) => @run_sized<4, 3>(from, edit to, pass)
+    (32, 32) => @run_sized<4, 4>(from, edit to, pass)
+    else => panic("a pipeline doesn't shift between these depths")
+  }
+}
+
+simd fn Shifts.run_sized<from_size, to_size>(self, from: [u8], edit to: [u8], pass: Pass) {
+  simd512.enable()
+  (left, right) = (Lanes(@left), Lanes(@right))
+  map_values<from_size, to_size>(from, edit to, pass, group => {
+    var moved = [@ones; 16]
+    for i in 0..few {
+      if i >= left.count { break }
+      for k in 0..16 {
+        moved[k] |= (group[k] <<% Int(left.distances[i][k] & 31)) & left.masks[i][k]
+      }
+    }
+
+    for i in 0..few {
+      if i >= right.count { break }
+      for k in 0..16 {
+        moved[k] |= (group[k] >> Int(right.distances[i][k] & 31)) & right.masks[i][k]
+      }
+    }
+
+    moved
+  })
+}
+
+// A few moves, with a copy for each lane.
+data Lanes { count: Size, distances: [Group; few], masks: [Group; few] }
+
+inline fn Lanes.new(moves: [Move]) -> Lanes {
+  var lanes = Lanes { count: moves.size, distances: [[0; 16]; few], masks: [[0; 16]; few] }
+  for i in 0..few {
+    move = moves.get(i) else Move { distance: 0, mask: 0 }
+    for k in 0..16 {
+      (lanes.distances[i][k], lanes.masks[i][k]) = (u32(move.distance), move.mask)
+    }
+  }
+
+  lanes
+}
+
+// Makes any number of moves, from words to words.
+pub simd fn Shifts.run(self, from: [u8], edit to: [u8], pass: Pass) {
+  simd512.enable()
+  map_values<4, 4>(from, edit to, pass, group => @apply(group))
+}
+
+pub inline fn Shifts.apply(self, group: Group) -> Group {
+  var moved = [@ones; 16]
+  for move in @left {
+    for k in 0..16 { moved[k] |= (group[k] <<% move.distance) & move.mask }
+  }
+
+  for move in @right {
+    for k in 0..16 { moved[k] |= (group[k] >> move.distance) & move.mask }
+  }
+
+  moved
+}

@@ -1,0 +1,30 @@
+// One step of a copy, which reads a block of pixels and writes it in another form.
+
+import ../pixels/format { Depth }
+import ./pass { Pass }
+import ./shifts { Shifts }
+import ./slices { copy_bytes }
+import ./turns { mirror, transpose }
+
+pub type Action = slices | mirror | transpose | few_shifts(Shifts) | shifts(Shifts)
+
+// `from` and `to` are the depths that it reads and writes.
+pub data Stage { action: Action, from: Depth, to: Depth }
+
+pub fn Stage.run(self, from: [u8], edit to: [u8], pass: Pass) {
+  match @action {
+    :slices => copy_bytes(from, edit to, Pass { ..pass, width: pass.width * @from / 8 })
+    :mirror => match @from {
+      8 => mirror<1>(from, edit to, pass)
+      16 => mirror<2>(from, edit to, pass)
+      else => mirror<4>(from, edit to, pass)
+    }
+    :transpose => match @from {
+      8 => transpose<1>(from, edit to, pass)
+      16 => transpose<2>(from, edit to, pass)
+      else => transpose<4>(from, edit to, pass)
+    }
+    :few_shifts(shifts) => shifts.run_few(from, @from, edit to, @to, pass)
+    :shifts(shifts) => shifts.run(from, edit to, pass)
+  }
+}
