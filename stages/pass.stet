@@ -5,9 +5,12 @@ import ../geometry { Length }
 // The bytes from one row to the next, which is negative if the rows are taken from the bottom up.
 pub type Step = Int where -(1 << 31) < it < 1 << 31
 
-// Some rows of a buffer, by the byte of the first one's first pixel. As a stage goes, it prefetches
-// what is `ahead` bytes from where it is, since a processor can't foresee a walk down a column.
-pub data Rows { start: Size, step: Step, ahead: Distance = 0 }
+// Some rows of a buffer. The first one's first pixel is `lead` bits into the byte at `start`,
+// counting from the end that the format's order puts first. As a stage goes, it prefetches what is
+// `ahead` bytes from where it is, since a processor can't foresee a walk down a column.
+pub data Rows { start: Size, lead: BitOffset = 0, step: Step, ahead: Distance = 0 }
+
+pub type BitOffset = Int where 0 <= it < 8
 
 type Distance = Int where -(1 << 48) < it < 1 << 48
 
@@ -24,38 +27,45 @@ pub inline fn each_start<n>(count: Length, visit: fn(Length)) {
   for start in 0..count by n { visit(min(start, count - n)) }
 }
 
-// Converts a block n pixels at a time, from `from_size` bytes each to `to_size`. A group's bytes
-// are at the start of its array. If the rows have fewer than n pixels, the rest of the group is
-// zeros.
-pub inline fn map_groups<n, from_size, to_size, room>(
-  from: [u8],
-  edit to: [u8],
-  pass: Pass,
-  convert: fn([u8; room]) -> [u8; room],
-) {
-  require n * from_size <= room, n * to_size <= room
-
+// Goes through a block n pixels at a time, which have `from_size` bytes each and become `to_size`.
+// `visit` is given a group's place in each buffer, and its number of pixels. That's n, unless the
+// rows are shorter.
+pub inline fn each_group<n, from_size, to_size>(pass: Pass, visit: fn(Int, Int, Size)) {
   if pass.width >= n {
     for y in 0..pass.height {
       (source, target) = (pass.from.at(y), pass.to.at(y))
-      each_start<n>(pass.width, x => {
-        (at, place) = (source + from_size * x, target + to_size * x)
-        from.prefetch(at + pass.from.ahead)
-        to.prefetch(place + pass.to.ahead)
-        var group = [u8(0); room]
-        group[..n * from_size].copy_from(from[at..at + n * from_size])
-        to[place..place + n * to_size].copy_from(convert(group)[..n * to_size])
-      })
+      each_start<n>(pass.width, x => visit(source + from_size * x, target + to_size * x, n))
     }
   } else {
-    (from_bytes, to_bytes) = (pass.width * from_size, pass.width * to_size)
-    for y in 0..pass.height {
-      (at, place) = (pass.from.at(y), pass.to.at(y))
-      var group = [u8(0); room]
-      group[..from_bytes].copy_from(from[at..at + from_bytes])
-      to[place..place + to_bytes].copy_from(convert(group)[..to_bytes])
-    }
+    for y in 0..pass.height { visit(pass.from.at(y), pass.to.at(y), pass.width) }
   }
+}
+
+// Reads some bytes into the start of a vector. The rest of it is zeros.
+pub inline fn load(from: [u8], at: Int, count: Size) -> Vector {
+  var bytes: Vector = [0; 64]
+  bytes[..count].copy_from(from[at..at + count])
+  bytes
+}
+
+pub inline fn store(edit to: [u8], at: Int, count: Size, bytes: Vector) {
+  to[at..at + count].copy_from(bytes[..count])
+}
+
+pub type Vector = [u8; 64]
+
+// Converts each group of a block. Its bytes are at the start of the vector, before and after.
+pub inline fn map_groups<n, from_size, to_size>(
+  from: [u8],
+  edit to: [u8],
+  pass: Pass,
+  convert: fn(Vector) -> Vector,
+) {
+  each_group<n, from_size, to_size>(pass, (at, place, count) => {
+    from.prefetch(at + pass.from.ahead)
+    to.prefetch(place + pass.to.ahead)
+    store(edit to, place, count * to_size, convert(load(from, at, count * from_size)))
+  })
 }
 
 // Sixteen pixels, each as the little-endian number that its bytes make.
@@ -69,7 +79,7 @@ pub inline fn map_values<from_size, to_size>(
   pass: Pass,
   convert: fn(Group) -> Group,
 ) {
-  map_groups<16, from_size, to_size, 64>(from, edit to, pass, bytes => {
+  map_groups<16, from_size, to_size>(from, edit to, pass, bytes => {
     var spread = [u8(0); 64], group: Group = [0; 16]
     for k in 0..64 {
       spread[k] = bytes[k / 4 * from_size + min(k % 4, from_size - 1)]

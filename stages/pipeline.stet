@@ -17,17 +17,29 @@ pub type PixelSize = Int where 1 <= it <= 4
 
 // Returns none if there are no stages yet for these formats.
 pub fn Pipeline.of(from: Format, to: Format, turn: Turn) -> Pipeline? {
-  if from.depth < 8 or to.depth < 8 { return none }
   var stages = try conversion(from, to)
   if turn.is_sideways or turn.reverses_x {
-    add_turn(edit stages, from.depth, if turn.is_sideways { :transpose } else { :mirror })
+    add_turn(edit stages, max(from.depth, 8), if turn.is_sideways { :transpose } else { :mirror })
   }
 
-  if stages.is_empty() {
-    stages.push(Stage { action: :slices, from: from.depth, to: to.depth })
+  // Pixels that share a byte get one each while they're turned or converted.
+  if not stages.is_empty() {
+    if from.depth < 8 {
+      stages.insert(0, Stage { action: :unpack(from.order), from: from.depth, to: 8 })
+    }
+
+    if to.depth < 8 {
+      stages.push(Stage { action: :pack(to.order), from: 8, to: to.depth })
+    }
   }
 
-  pixel_size = stages[1..].map(stage => stage.from / 8).max() else 1
+  if to.depth < 8 {
+    stages.push(Stage { action: :bits(to.order), from: to.depth, to: to.depth })
+  } else if stages.is_empty() {
+    stages.push(Stage { action: :slices, from: to.depth, to: to.depth })
+  }
+
+  pixel_size = stages[1..].map(stage => max(stage.from / 8, 1)).max() else 1
   Pipeline { stages, turn, pixel_size }
 }
 
@@ -46,7 +58,7 @@ fn add_turn(edit stages: List<Stage>, depth: Depth, take action: Action) {
 // The stages that change one format's pixels to another's. There are none if the two are equal.
 fn conversion(from: Format, to: Format) -> List<Stage>? {
   if from == to { return [] }
-  if from.depth <= 8 { return none }
+  if from.depth <= 8 and from.depth <= to.depth { return none }
   (input, output) = (packing_of(from), packing_of(to))
   match (colors_of(from), colors_of(to)) {
     (:rgb(source), :rgb(target)) => shifting(rgb_to_rgb(source, target), input, output)

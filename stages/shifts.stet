@@ -14,9 +14,10 @@ pub data Packing { depth: Depth, order: Order }
 
 // Pixels that share a byte have been given one each by the time that they're converted.
 pub fn packing_of(format: Format) -> Packing {
-  Packing { depth: max(format.depth, 8), order: format.order }
+  if format.depth > 8 { Packing { depth: format.depth, order: format.order } } else { byte }
 }
 
+const byte = Packing { depth: 8, order: :low_first }
 pub const word = Packing { depth: 32, order: :low_first }
 
 // Where one of a pixel's bits is, when its bytes are read as a little-endian number.
@@ -90,6 +91,7 @@ pub fn Shifts.run_few(
 
   match (from_depth, to_depth) {
     (8, 8) => @run_sized<1, 1>(from, edit to, pass)
+    (8, 32) => @run_sized<1, 4>(from, edit to, pass)
     (16, 8) => @run_sized<2, 1>(from, edit to, pass)
     (16, 16) => @run_sized<2, 2>(from, edit to, pass)
     (16, 24) => @run_sized<2, 3>(from, edit to, pass)

@@ -7,7 +7,7 @@ import ./pass { Pass, map_groups }
 pub simd fn copy_bytes(from: [u8], edit to: [u8], pass: Pass) {
   simd512.enable()
   if pass.width < 1024 {
-    return map_groups<64, 1, 1, 64>(from, edit to, pass, bytes => bytes)
+    return map_groups<64, 1, 1>(from, edit to, pass, bytes => bytes)
   }
 
   for y in 0..pass.height {

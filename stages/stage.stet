@@ -1,12 +1,22 @@
 // One step of a copy, which reads a block of pixels and writes it in another form.
 
-import ../pixels/format { Depth }
+import ../pixels/format { Depth, Order }
+import ./bits { copy_bits }
+import ./packed { pack, unpack }
 import ./pass { Pass }
 import ./shifts { Shifts }
 import ./slices { copy_bytes }
 import ./turns { mirror, transpose }
 
-pub type Action = slices | mirror | transpose | few_shifts(Shifts) | shifts(Shifts)
+pub type Action =
+  | slices
+  | bits(Order)
+  | unpack(Order)
+  | pack(Order)
+  | mirror
+  | transpose
+  | few_shifts(Shifts)
+  | shifts(Shifts)
 
 // `from` and `to` are the depths that it reads and writes.
 pub data Stage { action: Action, from: Depth, to: Depth }
@@ -14,6 +24,17 @@ pub data Stage { action: Action, from: Depth, to: Depth }
 pub fn Stage.run(self, from: [u8], edit to: [u8], pass: Pass) {
   match @action {
     :slices => copy_bytes(from, edit to, Pass { ..pass, width: pass.width * @from / 8 })
+    :bits(order) => copy_bits(from, edit to, pass, pass.width * @from, order)
+    :unpack(order) => match @from {
+      1 => unpack<1>(from, edit to, pass, order)
+      2 => unpack<2>(from, edit to, pass, order)
+      else => unpack<4>(from, edit to, pass, order)
+    }
+    :pack(order) => match @to {
+      1 => pack<1>(from, edit to, pass, order)
+      2 => pack<2>(from, edit to, pass, order)
+      else => pack<4>(from, edit to, pass, order)
+    }
     :mirror => match @from {
       8 => mirror<1>(from, edit to, pass)
       16 => mirror<2>(from, edit to, pass)

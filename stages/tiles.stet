@@ -6,8 +6,9 @@
 import ../geometry { Clipped, Length, Rect }
 import ../pixels/format { Depth }
 import ../surface { Surface }
-import ./pass { Pass, Rows, Step }
+import ./pass { BitOffset, Pass, Rows, Step }
 import ./pipeline { Pipeline }
+import ./stage { Stage }
 
 // The bytes in each of the two buffers. They have to be cleared, so a small copy gets small ones.
 const small_tile = 1024
@@ -16,27 +17,31 @@ const large_tile = 8192
 // A copy of up to this many pixels is fetched all at once.
 const small_copy = 4096
 
-// Where one side of a copy is: the position in bits of its first row's first pixel, and the bytes
-// from one row to the next.
-data Side { start: Size, step: Step, depth: Depth }
+// Unpacking and packing work on whole bytes, so a row may have up to 7 more pixels at each end.
+const margin = 14
+
+// Where one side of a copy is. The fields are those of Rows.
+data Side { start: Size, lead: BitOffset, step: Step, depth: Depth }
 
 inline fn side_of(surface: Surface, area: Rect, is_bottom_up: Bool) -> Side {
   y: Length = if is_bottom_up { area.y + area.height - 1 } else { area.y }
   x: Length = area.x
   Side {
     start: y * surface.stride + x * surface.format.depth / 8,
+    lead: x * surface.format.depth % 8,
     step: if is_bottom_up { -surface.stride } else { surface.stride },
     depth: surface.format.depth,
   }
 }
 
 inline fn Side.rows(self, x: Length, y: Length, ahead: Int = 0) -> Rows {
-  Rows { start: @start + y * @step + x * @depth / 8, step: @step, ahead }
+  bits = @lead + x * @depth
+  Rows { start: @start + y * @step + bits / 8, lead: bits % 8, step: @step, ahead }
 }
 
 // Asks for all of a block's cache lines at once, so that the waits for them overlap.
 inline fn prefetch(buffer: [u8], side: Side, width: Length, height: Length) {
-  last = (width * side.depth + 7) / 8 - 1
+  last = (side.lead + width * side.depth - 1) >> 3
   for y in 0..height {
     start = side.start + y * side.step
     var x = 0
@@ -70,6 +75,7 @@ pub fn copy_area(
   }
 
   pixels = walk.width * walk.height
+  tile_size = walk.row_size(pipeline) * walk.height
   if pixels <= small_copy {
     prefetch(from, walk.from, walk.width, walk.height)
     prefetch(to, walk.to, kept.to.width, kept.to.height)
@@ -84,12 +90,12 @@ pub fn copy_area(
 
   if pipeline.stages is [only] and (pixels <= small_copy or not turn.is_sideways) {
     only.run(from, edit to, whole)
-  } else if pixels <= small_tile / pipeline.pixel_size {
-    var even = [u8(0); small_tile], odd = [u8(0); small_tile]
+  } else if tile_size <= small_tile {
+    var even = [u8(0); small_tile + 8], odd = [u8(0); small_tile + 8]
     run_stages(pipeline, from, edit to, whole, edit even, edit odd)
   } else {
-    var even = [u8(0); large_tile], odd = [u8(0); large_tile]
-    if pixels <= large_tile / pipeline.pixel_size {
+    var even = [u8(0); large_tile + 8], odd = [u8(0); large_tile + 8]
+    if tile_size <= large_tile {
       run_stages(pipeline, from, edit to, whole, edit even, edit odd)
     } else if turn.is_sideways {
       walk.sideways_tiles(
@@ -105,11 +111,15 @@ pub fn copy_area(
   }
 }
 
+// The most bytes that a row has between two stages.
+inline fn Walk.row_size(self, pipeline: Pipeline) -> Int {
+  max(@width * pipeline.pixel_size, if @from.depth < 8 { @width + margin } else { 0 })
+}
+
 // Tiles are as wide as they can be, so that both pictures are visited in order.
 inline fn Walk.level_tiles(self, pipeline: Pipeline, visit: fn(Pass)) {
-  room = large_tile / pipeline.pixel_size / 64 * 64
-  columns = min(@width, room)
-  rows = room / columns
+  columns = min(@width, large_tile / 4)
+  rows = max(large_tile / @row_size(pipeline), 1)
   for y in 0..@height by rows {
     for x in 0..@width by columns {
       (width, height) = (min(columns, @width - x), min(rows, @height - y))
@@ -143,24 +153,43 @@ fn run_stages(
   edit even: [u8],
   edit odd: [u8],
 ) {
+  // Packed rows that start and end with whole bytes can go straight to the target.
+  var stages = pipeline.stages[..]
+  if stages is [.., _, Stage { action: :bits(_), to: depth, .. }] {
+    width = if pipeline.turn.is_sideways { tile.height } else { tile.width }
+    if tile.to.lead == 0 and width * depth % 8 == 0 { stages = stages[..stages.size - 1] }
+  }
+
   var pass = tile
-  last = pipeline.stages.size - 1
-  for i, stage in pipeline.stages {
+  for i, stage in stages {
+    if i == stages.size - 1 {
+      pass.to = tile.to
+      return stage.run(if i == 0 { from } else if i % 2 == 1 { even } else { odd }, edit to, pass)
+    }
+
     (width, height) = if stage.action is :transpose {
       (pass.height, pass.width)
     } else {
       (pass.width, pass.height)
     }
 
-    pass.to = if i == last { tile.to } else { Rows { start: 0, step: width * stage.to / 8 } }
-    if i == last {
-      stage.run(if i == 0 { from } else if i % 2 == 1 { even } else { odd }, edit to, pass)
-    } else if i % 2 == 0 {
+    (skipped, step) = if stage.action is :unpack(_) {
+      per_byte = 3 - stage.from / 2
+      (
+        pass.from.lead >> (stage.from / 2),
+        ((pass.from.lead + width * stage.from + 7) / 8) << per_byte,
+      )
+    } else {
+      (0, (width * stage.to + 7) / 8)
+    }
+
+    pass.to = Rows { start: 0, step }
+    if i % 2 == 0 {
       stage.run(if i == 0 { from } else { odd }, edit even, pass)
     } else {
       stage.run(even, edit odd, pass)
     }
 
-    pass = Pass { ..pass, from: pass.to, width, height }
+    pass = Pass { ..pass, from: Rows { start: skipped, step }, width, height }
   }
 }
