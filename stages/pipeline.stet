@@ -2,6 +2,7 @@
 
 import ../geometry { Turn }
 import ../pixels/format { Depth, Format, Gray, Rgb, colors_of }
+import ./luma { ByteLuma, Luma }
 import ./shifts { Packing, Routes, Shifts, packing_of, same_value, word }
 import ./stage { Action, Stage }
 
@@ -64,6 +65,10 @@ fn conversion(from: Format, to: Format) -> List<Stage>? {
     (:rgb(source), :rgb(target)) => shifting(rgb_to_rgb(source, target), input, output)
     (:gray(source), :rgb(target)) => shifting(gray_to_rgb(source, target), input, output)
     (:gray(source), :gray(target)) => shifting(gray_to_gray(source, target), input, output)
+    (:rgb(source), :gray(target)) => match ByteLuma.of(source, input, target, output) {
+      some(luma) => [Stage { action: :byte_luma(luma), from: input.depth, to: 8 }]
+      none => by_words(:luma(Luma(source, target)), input, output)
+    }
     else => none
   }
 }

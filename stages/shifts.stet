@@ -21,7 +21,7 @@ const byte = Packing { depth: 8, order: :low_first }
 pub const word = Packing { depth: 32, order: :low_first }
 
 // Where one of a pixel's bits is, when its bytes are read as a little-endian number.
-fn Packing.place_of(self, bit: Int) -> Distance {
+pub fn Packing.place_of(self, bit: Int) -> Distance {
   if @order is :low_first { bit } else { @depth - 8 - bit / 8 * 8 + bit % 8 }
 }
 

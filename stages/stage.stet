@@ -2,6 +2,7 @@
 
 import ../pixels/format { Depth, Order }
 import ./bits { copy_bits }
+import ./luma { ByteLuma, Luma }
 import ./packed { pack, unpack }
 import ./pass { Pass }
 import ./shifts { Shifts }
@@ -17,6 +18,8 @@ pub type Action =
   | transpose
   | few_shifts(Shifts)
   | shifts(Shifts)
+  | byte_luma(ByteLuma)
+  | luma(Luma)
 
 // `from` and `to` are the depths that it reads and writes.
 pub data Stage { action: Action, from: Depth, to: Depth }
@@ -47,5 +50,8 @@ pub fn Stage.run(self, from: [u8], edit to: [u8], pass: Pass) {
     }
     :few_shifts(shifts) => shifts.run_few(from, @from, edit to, @to, pass)
     :shifts(shifts) => shifts.run(from, edit to, pass)
+    :byte_luma(luma) if @from == 24 => luma.run<3>(from, edit to, pass)
+    :byte_luma(luma) => luma.run<4>(from, edit to, pass)
+    :luma(luma) => luma.run(from, edit to, pass)
   }
 }

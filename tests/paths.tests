@@ -151,3 +151,10 @@ test "a palette with repeated colors keeps its indexes at another depth" {
   large = Layout { depth: 8, is_high_first: false, kind: :indexed(colors) }
   expect agrees_across_strips(small, large) and agrees_across_strips(large, small)
 }
+
+test "brightness, from whole bytes in any order" {
+  masks: [u32; 4] = each([0xff_0000, 0xff00, 0xff, 0], [0xff00, 0xff, 0xff_0000, 0])
+  from = Layout { depth: each(24, 32), is_high_first: each(true, false), kind: :rgb(masks) }
+  middle_bits = Layout { depth: 8, is_high_first: false, kind: :gray([0x3c, 0]) }
+  expect agrees_at_every_offset(from, each(gray(2, false), gray(8, false), middle_bits), :upright)
+}

@@ -1,0 +1,132 @@
+// Converts colors to grays, many pixels at once.
+
+import cpu/simd
+import cpu/simd512
+import ../pixels/channel { Channel }
+import ../pixels/color { blue_weight, green_weight, red_weight }
+import ../pixels/format { Gray, Rgb }
+import ./pass { Group, Pass, Vector, map_values }
+import ./shifts { Distance, Packing, Routes, Shifts, word }
+
+// The usual case, in which each color is a whole byte, and the gray fits in one and has no alpha.
+// `places` picks a pixel's red, green, blue and green again. Green is taken twice because half of
+// its weight fits in an i16, and then one instruction multiplies two colors and adds them.
+pub type ByteLuma { places: [u8; 4], level_mask: u32, level_shift: Distance }
+
+// Returns none if this isn't that case.
+pub fn ByteLuma.of(from: Rgb, input: Packing, to: Gray, output: Packing) -> ByteLuma? {
+  if output.depth > 8 or to.alpha.width > 0 { return none }
+  green = try byte_of(from.green, input)
+  ByteLuma {
+    places: [try byte_of(from.red, input), green, try byte_of(from.blue, input), green],
+    level_mask: to.level.mask(),
+    level_shift: to.level.mask().leading_zeros(),
+  }
+}
+
+fn byte_of(channel: Channel, packing: Packing) -> u8? {
+  if channel.width != 8 or channel.shift % 8 != 0 { return none }
+  u8(packing.place_of(channel.shift) / 8)
+}
+
+pub simd fn ByteLuma.run<size>(self, from: [u8], edit to: [u8], pass: Pass) {
+  simd512.enable()
+  var places: Vector = [0; 64], shifts: Group = [u32(@level_shift); 16]
+  for k in 0..16 {
+    places.store_le32(4 * k, @places.load_le32(0) +% u32(k % 4) * 0x0404_0404)
+  }
+
+  map_values<size, 1>(from, edit to, pass, group => {
+    var stored: Vector = [0; 64], even = [i16(0); 32], odd = [i16(0); 32], grays: Group = [0; 16]
+    for k in 0..16 { stored.store_le32(4 * k, group[k]) }
+    colors = simd.shuffle_u8x64(stored, places)
+    for k in 0..32 { even[k] = i16(colors.load_le16(2 * k) & 0xff) }
+    for k in 0..32 { odd[k] = i16(colors.load_le16(2 * k) >> 8) }
+
+    // Nothing here wraps, since the weights add up to 2^16. 257 widens a byte to 16 bits.
+    sums = add_products(even, i16(red_weight), i16(blue_weight))
+    greens = add_products(odd, i16(green_weight / 2), i16(green_weight / 2))
+    for k in 0..16 {
+      sum = sums[k] +% greens[k]
+      grays[k] = (((sum <<% 8) +% sum) >> Int(shifts[k] & 31)) & @level_mask
+    }
+
+    grays
+  })
+}
+
+inline fn add_products(pairs: [i16; 32], first: i16, second: i16) -> Group {
+  var weights = [i16(0); 32], sums: Group = [0; 16]
+  for k in 0..32 {
+    weights[k] = if k % 2 == 0 { first } else { second }
+  }
+
+  for k in 0..16 {
+    sums[k] = u32.wrap(
+      i32(pairs[2 * k]) *% i32(weights[2 * k]) +% i32(pairs[2 * k + 1]) *% i32(weights[2 * k + 1])
+    )
+  }
+
+  sums
+}
+
+// One channel's share of the brightness. Its highest 16 bits or fewer are taken from the pixel, and
+// repeated by a multiplication. The bits past 16 are then dropped.
+data Share { shift: Distance, mask: u32, repeat: u32, excess: Distance, weight: u32 }
+
+fn share_of(channel: Channel, weight: u32) -> Share {
+  if channel.width == 0 {
+    return Share { shift: 0, mask: 0, repeat: 0, excess: 0, weight }
+  }
+
+  width = min(channel.width, 16)
+  repeated_width = 16.round_up(width)
+  mask = u32((1 << width) - 1)
+  Share {
+    shift: channel.shift + channel.width - width,
+    mask,
+    repeat: u32(((1 << repeated_width) - 1) / mask),
+    excess: repeated_width - 16,
+    weight,
+  }
+}
+
+// Any other case, from words to words.
+pub type Luma { shares: [Share; 3], level_mask: u32, level_shift: Distance, alpha: Shifts }
+
+pub fn Luma.new(from: Rgb, to: Gray) -> Luma {
+  Luma {
+    shares: [
+      share_of(from.red, red_weight),
+      share_of(from.green, green_weight),
+      share_of(from.blue, blue_weight),
+    ],
+    level_mask: to.level.mask(),
+    level_shift: if to.level.width == 0 { 0 } else { to.level.mask().leading_zeros() },
+    alpha: Shifts(Routes { colors: [], alpha: (from.alpha, to.alpha) }, word, word),
+  }
+}
+
+// Nothing here wraps, since a share has 16 bits and the weights add up to 2^16. The wrapping
+// operators only keep checks out of the vector loop.
+pub simd fn Luma.run(self, from: [u8], edit to: [u8], pass: Pass) {
+  simd512.enable()
+  shares = copy @shares
+  map_values<4, 4>(from, edit to, pass, group => {
+    var sums: Group = [0; 16], grays = @alpha.apply(group)
+    for i in 0..3 {
+      share = shares[i]
+      for k in 0..16 {
+        repeated = ((group[k] >> share.shift) & share.mask) *% share.repeat
+        sums[k] +%= (repeated >> share.excess) *% share.weight
+      }
+    }
+
+    for k in 0..16 {
+      level = (sums[k] & 0xffff_0000) | (sums[k] >> 16)
+      grays[k] |= (level >> @level_shift) & @level_mask
+    }
+
+    grays
+  })
+}
