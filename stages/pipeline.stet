@@ -1,10 +1,11 @@
 // The stages that a copy's pixels go through, which are chosen once for two formats and a turn.
 
 import ../geometry { Turn }
-import ../pixels/format { Depth, Format, Gray, Rgb, colors_of }
+import ../pixels/format { Depth, Format, Gray, Rgb, colors_of, convert }
 import ./luma { ByteLuma, Luma }
 import ./shifts { Packing, Routes, Shifts, packing_of, same_value, word }
 import ./stage { Action, Stage }
+import ./tables { ByteTable, SmallTable }
 
 pub type Pipeline {
   pub readonly stages: List<Stage>,
@@ -59,7 +60,7 @@ fn add_turn(edit stages: List<Stage>, depth: Depth, take action: Action) {
 // The stages that change one format's pixels to another's. There are none if the two are equal.
 fn conversion(from: Format, to: Format) -> List<Stage>? {
   if from == to { return [] }
-  if from.depth <= 8 and from.depth <= to.depth { return none }
+  if from.depth <= 8 and from.depth <= to.depth { return [lookup(from, to)] }
   (input, output) = (packing_of(from), packing_of(to))
   match (colors_of(from), colors_of(to)) {
     (:rgb(source), :rgb(target)) => shifting(rgb_to_rgb(source, target), input, output)
@@ -69,8 +70,21 @@ fn conversion(from: Format, to: Format) -> List<Stage>? {
       some(luma) => [Stage { action: :byte_luma(luma), from: input.depth, to: 8 }]
       none => by_words(:luma(Luma(source, target)), input, output)
     }
-    else => none
+    (_, :indexed(_)) if from.depth > 8 => none
+    (:indexed(_), _) | (_, :indexed(_)) => [lookup(from, to)]
   }
+}
+
+fn lookup(from: Format, to: Format) -> Stage {
+  output = packing_of(to)
+  entries = List.filled_by(1 << from.depth, value => output.stored(convert(u32(value), from, to)))
+  action: Action = if from.depth < 8 {
+    :small_table(SmallTable(entries))
+  } else {
+    :byte_table(ByteTable(entries))
+  }
+
+  Stage { action, from: 8, to: output.depth }
 }
 
 fn shifting(routes: Routes, from: Packing, to: Packing) -> List<Stage> {

@@ -25,6 +25,11 @@ pub fn Packing.place_of(self, bit: Int) -> Distance {
   if @order is :low_first { bit } else { @depth - 8 - bit / 8 * 8 + bit % 8 }
 }
 
+// A pixel's bytes, read as a little-endian number.
+pub fn Packing.stored(self, value: u32) -> u32 {
+  if @order is :low_first { value } else { value.swap_bytes() >> (32 - @depth) }
+}
+
 pub type Distance = Int where 0 <= it < 32
 data Move { distance: Distance, mask: u32 }
 

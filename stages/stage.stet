@@ -7,6 +7,7 @@ import ./packed { pack, unpack }
 import ./pass { Pass }
 import ./shifts { Shifts }
 import ./slices { copy_bytes }
+import ./tables { ByteTable, SmallTable }
 import ./turns { mirror, transpose }
 
 pub type Action =
@@ -20,6 +21,8 @@ pub type Action =
   | shifts(Shifts)
   | byte_luma(ByteLuma)
   | luma(Luma)
+  | small_table(SmallTable)
+  | byte_table(ByteTable)
 
 // `from` and `to` are the depths that it reads and writes.
 pub data Stage { action: Action, from: Depth, to: Depth }
@@ -53,5 +56,17 @@ pub fn Stage.run(self, from: [u8], edit to: [u8], pass: Pass) {
     :byte_luma(luma) if @from == 24 => luma.run<3>(from, edit to, pass)
     :byte_luma(luma) => luma.run<4>(from, edit to, pass)
     :luma(luma) => luma.run(from, edit to, pass)
+    :small_table(lookup) => match @to {
+      8 => lookup.run<1>(from, edit to, pass)
+      16 => lookup.run<2>(from, edit to, pass)
+      24 => lookup.run<3>(from, edit to, pass)
+      else => lookup.run<4>(from, edit to, pass)
+    }
+    :byte_table(lookup) => match @to {
+      8 => lookup.run<1>(from, edit to, pass)
+      16 => lookup.run<2>(from, edit to, pass)
+      24 => lookup.run<3>(from, edit to, pass)
+      else => lookup.run<4>(from, edit to, pass)
+    }
   }
 }
