@@ -5,7 +5,7 @@ import cpu/simd512
 import ../pixels/channel { Channel }
 import ../pixels/color { blue_weight, green_weight, red_weight }
 import ../pixels/format { Gray, Rgb }
-import ./pass { Group, Pass, Vector, map_values }
+import ./pass { Group, Pass, Vector, add_products, map_values }
 import ./shifts { Distance, Packing, Routes, Shifts, word }
 
 // The usual case, in which each color is a whole byte, and the gray fits in one and has no alpha.
@@ -44,8 +44,8 @@ pub simd fn ByteLuma.run<size>(self, from: [u8], edit to: [u8], pass: Pass) {
     for k in 0..32 { odd[k] = i16(colors.load_le16(2 * k) >> 8) }
 
     // Nothing here wraps, since the weights add up to 2^16. 257 widens a byte to 16 bits.
-    sums = add_products(even, i16(red_weight), i16(blue_weight))
-    greens = add_products(odd, i16(green_weight / 2), i16(green_weight / 2))
+    sums = add_products(even, weights(red_weight, blue_weight))
+    greens = add_products(odd, weights(green_weight / 2, green_weight / 2))
     for k in 0..16 {
       sum = sums[k] +% greens[k]
       grays[k] = (((sum <<% 8) +% sum) >> Int(shifts[k] & 31)) & @level_mask
@@ -55,19 +55,13 @@ pub simd fn ByteLuma.run<size>(self, from: [u8], edit to: [u8], pass: Pass) {
   })
 }
 
-inline fn add_products(pairs: [i16; 32], first: i16, second: i16) -> Group {
-  var weights = [i16(0); 32], sums: Group = [0; 16]
+inline fn weights(first: u32, second: u32) -> [i16; 32] {
+  var pairs = [i16(0); 32]
   for k in 0..32 {
-    weights[k] = if k % 2 == 0 { first } else { second }
+    pairs[k] = i16(if k % 2 == 0 { first } else { second })
   }
 
-  for k in 0..16 {
-    sums[k] = u32.wrap(
-      i32(pairs[2 * k]) *% i32(weights[2 * k]) +% i32(pairs[2 * k + 1]) *% i32(weights[2 * k + 1])
-    )
-  }
-
-  sums
+  pairs
 }
 
 // One channel's share of the brightness. Its highest 16 bits or fewer are taken from the pixel, and

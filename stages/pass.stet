@@ -94,3 +94,13 @@ pub inline fn map_values<from_size, to_size>(
     packed
   })
 }
+
+// Multiplies lane by lane, and adds each pair of products. That's one instruction.
+pub inline fn add_products(a: [i16; 32], b: [i16; 32]) -> Group {
+  var sums: Group = [0; 16]
+  for k in 0..16 {
+    sums[k] = u32.wrap(i32(a[2 * k]) *% i32(b[2 * k]) +% i32(a[2 * k + 1]) *% i32(b[2 * k + 1]))
+  }
+
+  sums
+}

@@ -1,8 +1,11 @@
 // The stages that a copy's pixels go through, which are chosen once for two formats and a turn.
 
 import ../geometry { Turn }
+import ../pixels/channel { Channel }
+import ../pixels/color { Palette }
 import ../pixels/format { Depth, Format, Gray, Rgb, colors_of, convert }
 import ./luma { ByteLuma, Luma }
+import ./octree { Octree }
 import ./shifts { Packing, Routes, Shifts, packing_of, same_value, word }
 import ./stage { Action, Stage }
 import ./tables { ByteTable, SmallTable }
@@ -70,9 +73,29 @@ fn conversion(from: Format, to: Format) -> List<Stage>? {
       some(luma) => [Stage { action: :byte_luma(luma), from: input.depth, to: 8 }]
       none => by_words(:luma(Luma(source, target)), input, output)
     }
-    (_, :indexed(_)) if from.depth > 8 => none
+    (:rgb(source), :indexed(palette)) if from.depth > 8 =>
+      matching(rgb_to_rgb(source, search_channels), input, palette)
+    (:gray(source), :indexed(palette)) if from.depth > 8 =>
+      matching(gray_to_rgb(source, search_channels), input, palette)
     (:indexed(_), _) | (_, :indexed(_)) => [lookup(from, to)]
   }
+}
+
+// The channels that a search reads its colors from.
+const search_channels = Rgb {
+  red: Channel { shift: 16, width: 8 },
+  green: Channel { shift: 8, width: 8 },
+  blue: Channel { shift: 0, width: 8 },
+  alpha: Channel { shift: 24, width: 8 },
+}
+
+fn matching(routes: Routes, from: Packing, palette: Palette) -> List<Stage>? {
+  // If every entry has the same alpha, a pixel's alpha is equally far from them all.
+  ignores_alpha = routes.alpha.0.width == 0 or palette.all(entry => entry.alpha == palette[0].alpha)
+  if from.depth == 16 or not ignores_alpha { return none }
+  search = Stage { action: :octree(Octree(palette)), from: 32, to: 8 }
+  is_ready = from == word and routes.colors.all(((source, target)) => source == target)
+  if is_ready { [search] } else { shifting(routes, from, word) + [search] }
 }
 
 fn lookup(from: Format, to: Format) -> Stage {

@@ -3,6 +3,7 @@
 import ../pixels/format { Depth, Order }
 import ./bits { copy_bits }
 import ./luma { ByteLuma, Luma }
+import ./octree { Octree }
 import ./packed { pack, unpack }
 import ./pass { Pass }
 import ./shifts { Shifts }
@@ -23,6 +24,7 @@ pub type Action =
   | luma(Luma)
   | small_table(SmallTable)
   | byte_table(ByteTable)
+  | octree(Octree)
 
 // `from` and `to` are the depths that it reads and writes.
 pub data Stage { action: Action, from: Depth, to: Depth }
@@ -56,6 +58,7 @@ pub fn Stage.run(self, from: [u8], edit to: [u8], pass: Pass) {
     :byte_luma(luma) if @from == 24 => luma.run<3>(from, edit to, pass)
     :byte_luma(luma) => luma.run<4>(from, edit to, pass)
     :luma(luma) => luma.run(from, edit to, pass)
+    :octree(octree) => octree.run(from, edit to, pass)
     :small_table(lookup) => match @to {
       8 => lookup.run<1>(from, edit to, pass)
       16 => lookup.run<2>(from, edit to, pass)
