@@ -3,10 +3,10 @@
 pub module
 
 import ./geometry
-import ./loops/rows
 import ./pixels/color
 import ./pixels/format
 import ./plan
+import ./stages/conversion
 import ./surface
 
 pub type Color = color.Color
@@ -14,7 +14,7 @@ pub type Depth = format.Depth
 pub type Format = format.Format
 pub type FormatError = format.FormatError
 pub type Length = geometry.Length
-pub type Method = rows.Method
+pub type Method = conversion.Method
 pub type Order = format.Order
 pub type Plan = plan.Plan
 pub type Rect = geometry.Rect

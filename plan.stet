@@ -1,8 +1,7 @@
 // A plan for copying from one surface to another, which is made once and used for many copies.
 
 import ./geometry { Rect, Turn, clip }
-import ./loops/rows { Converter, Method }
-import ./loops/walk { Walk }
+import ./stages/conversion { Method }
 import ./stages/pipeline { Pipeline }
 import ./stages/tiles { copy_area }
 import ./surface { Surface }
@@ -11,8 +10,7 @@ pub type Plan {
   pub readonly source: Surface,
   pub readonly target: Surface,
   pub readonly turn: Turn,
-  converter: Converter,
-  pipeline: Pipeline?,
+  pipeline: Pipeline,
 }
 
 // Each case has the number of bytes that the surface needs.
@@ -30,13 +28,12 @@ ShortBuffer is Shown {
 // Chooses the inner loop and builds its tables. That takes microseconds, or some milliseconds if
 // pixels of more than 8 bits have to be matched to a palette.
 pub fn Plan.new(take source: Surface, take target: Surface, turn: Turn = :upright) -> Plan {
-  converter = Converter(source.format, target.format)
-  pipeline = Pipeline.of(source.format, target.format, turn)
-  Plan { source, target, turn, converter, pipeline }
+  pipeline = Pipeline(source.format, target.format, turn)
+  Plan { source, target, turn, pipeline }
 }
 
-// The inner loop that converts each row. A sideways copy transposes its tiles first.
-pub fn Plan.method(self) -> Method { @converter.method() }
+// The inner loop that converts each row.
+pub fn Plan.method(self) -> Method { @pipeline.method }
 
 // Turns an area of the source, and copies it so that its new top left corner is at (x, y) in the
 // target. What's outside either surface is left out. Returns the part of the target that was
@@ -50,12 +47,7 @@ pub fn Plan.blit(self, from: [u8], edit to: [u8], area: Rect, x: Int, y: Int) ->
   if from.size < @source.min_bytes() { fail ShortBuffer.source(@source.min_bytes()) }
   if to.size < @target.min_bytes() { fail ShortBuffer.target(@target.min_bytes()) }
   kept = try clip(area, @source.extent(), @turn, x, y, @target.extent())
-  if @pipeline is some(pipeline) {
-    copy_area(pipeline, @source, @target, kept, from, edit to)
-  } else {
-    Walk(@source, @target, kept, @turn).run(@converter, from, edit to)
-  }
-
+  copy_area(@pipeline, @source, @target, kept, from, edit to)
   kept.to
 }
 

@@ -149,7 +149,8 @@ inline fn Octree.find(self, colors: Group) -> Group {
   for k in 0..16 { nodes[k] = cells[root_of(colors[k])] }
 
   var bits = colors
-  while any_lane(k => is_branch(nodes[k])) {
+  for _ in 0..3 {
+    if not any_lane(k => is_branch(nodes[k])) { break }
     var places: Group = [0; 16], children: Group = [0; 16]
     for k in 0..16 {
       eighth = ((bits[k] >> 16) & 4) | ((bits[k] >> 9) & 2) | ((bits[k] >> 2) & 1)

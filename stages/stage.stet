@@ -6,9 +6,10 @@ import ./luma { ByteLuma, Luma }
 import ./octree { Octree }
 import ./packed { pack, unpack }
 import ./pass { Pass }
+import ./search { Search }
 import ./shifts { Shifts }
 import ./slices { copy_bytes }
-import ./tables { ByteTable, SmallTable }
+import ./tables { ByteTable, LargeTable, SmallTable }
 import ./turns { mirror, transpose }
 
 pub type Action =
@@ -24,7 +25,9 @@ pub type Action =
   | luma(Luma)
   | small_table(SmallTable)
   | byte_table(ByteTable)
+  | large_table(LargeTable)
   | octree(Octree)
+  | search(Search)
 
 // `from` and `to` are the depths that it reads and writes.
 pub data Stage { action: Action, from: Depth, to: Depth }
@@ -59,6 +62,8 @@ pub fn Stage.run(self, from: [u8], edit to: [u8], pass: Pass) {
     :byte_luma(luma) => luma.run<4>(from, edit to, pass)
     :luma(luma) => luma.run(from, edit to, pass)
     :octree(octree) => octree.run(from, edit to, pass)
+    :search(search) => search.run(from, edit to, pass)
+    :large_table(lookup) => lookup.run(from, edit to, pass)
     :small_table(lookup) => match @to {
       8 => lookup.run<1>(from, edit to, pass)
       16 => lookup.run<2>(from, edit to, pass)

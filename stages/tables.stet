@@ -55,3 +55,24 @@ pub simd fn ByteTable.run<size>(self, from: [u8], edit to: [u8], pass: Pass) {
     found
   })
 }
+
+// A table with a byte for each value of two bytes. It's gathered as words, so it has three to
+// spare.
+pub type LargeTable { entries: List<u8> } where entries.size == large_size + 3
+
+pub const large_size = 1 << 16
+
+pub fn LargeTable.new(entries: [u8]) -> LargeTable {
+  LargeTable { entries: concat([entries, [0, 0, 0]]) }
+}
+
+pub simd fn LargeTable.run(self, from: [u8], edit to: [u8], pass: Pass) {
+  simd512.enable()
+  simd.enable_gathers()
+  entries = @entries[..large_size + 3]
+  map_values<2, 1>(from, edit to, pass, group => {
+    var found: Group = [0; 16]
+    for k in 0..16 { found[k] = entries.load_le32(group[k] & 0xffff) }
+    found
+  })
+}

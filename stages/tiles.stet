@@ -129,18 +129,22 @@ inline fn Walk.level_tiles(self, pipeline: Pipeline, visit: fn(Pass)) {
   }
 }
 
-// Goes down a band of the source's columns, and so along some of the target's rows.
+// Goes down a band of the source's columns, and so along some of the target's rows. A band is at
+// least a cache line wide.
 inline fn Walk.sideways_tiles(self, pipeline: Pipeline, visit: fn(Pass)) {
   columns = 64
   rows = if pipeline.pixel_size > 2 or @to.depth > 16 { 32 } else { 64 }
-  for x in 0..@width by columns {
+  band = max(columns, 512 / @from.depth)
+  for left in 0..@width by band {
     for y in 0..@height by rows {
-      visit(Pass {
-        from: @from.rows(x, y, rows * @from.step),
-        to: @to.rows(y, x, 128),
-        width: min(columns, @width - x),
-        height: min(rows, @height - y),
-      })
+      for x in left..min(left + band, @width) by columns {
+        visit(Pass {
+          from: @from.rows(x, y, rows * @from.step),
+          to: @to.rows(y, x, 128),
+          width: min(columns, @width - x),
+          height: min(rows, @height - y),
+        })
+      }
     }
   }
 }

@@ -1,36 +1,28 @@
-// Finds the nearest entry of a palette, without looking at most of the entries.
+// Finds the nearest entry of a palette when alpha counts, which an octree of colors can't.
 //
 // The cube of colors is cut into 16 x 16 x 16 cells, and each lists the entries that could be the
 // nearest to some color in it. That's seldom more than a few, and the answer is still exact.
 
-import ../pixels/channel { Channel }
 import ../pixels/color { Color, Palette, alpha_weight, nearest }
-import ../pixels/format { Rgb }
+import ./octree { best_lead }
+import ./pass { Pass }
 import ./shifts { Distance }
-
-// The channels that a search reads its colors from.
-pub const search_channels = Rgb {
-  red: Channel { shift: 16, width: 8 },
-  green: Channel { shift: 8, width: 8 },
-  blue: Channel { shift: 0, width: 8 },
-  alpha: Channel { shift: 24, width: 8 },
-}
 
 // Candidates are compared this many at a time, which is enough for most cells.
 const lanes = 8
 
-// The colors are laid out as `search_channels` says. A batch that isn't full repeats an entry.
+// The colors have blue in their low byte, then green, red and alpha. A batch that isn't full
+// repeats an entry.
 data Batch { colors: [u32; lanes], indexes: [u8; lanes] }
 
 // A cell's batches go from its start to the next cell's.
 pub type Search { starts: List<u32>, batches: List<Batch> }
 
-// If `is_opaque`, it will only be asked about opaque colors, which lets it rule out more entries.
-pub fn Search.new(palette: Palette, is_opaque: Bool) -> Search {
+pub fn Search.new(palette: Palette) -> Search {
   var starts: List<u32> = [0], batches = List<Batch>(), candidates = List<u8>()
   for cell in 0..4096 {
     (red, green, blue) = (u8(cell / 256 * 16), u8(cell / 16 % 16 * 16), u8(cell % 16 * 16))
-    low = Color { red, green, blue, alpha: if is_opaque { 255 } else { 0 } }
+    low = Color { red, green, blue, alpha: 0 }
     high = Color { red: red + 15, green: green + 15, blue: blue + 15 }
 
     // Any entry would do as the rival, but the one nearest to the middle rules out the most.
@@ -60,28 +52,19 @@ fn batch_of(indexes: [u8], palette: Palette) -> Batch {
   batch
 }
 
-// Returns the most by which an entry is nearer than its rival, to any color from `low` to `high`.
-fn best_lead(entry: Color, rival: Color, low: Color, high: Color) -> Int {
-  channel_lead(entry.red, rival.red, low.red, high.red)
-    + channel_lead(entry.green, rival.green, low.green, high.green)
-    + channel_lead(entry.blue, rival.blue, low.blue, high.blue)
-    + alpha_weight * channel_lead(entry.alpha, rival.alpha, low.alpha, high.alpha)
-}
-
-// The difference between the two squared gaps is linear, so it's largest at one end of the range.
-fn channel_lead(entry: u8, rival: u8, low: u8, high: u8) -> Int {
-  end = if entry > rival { high } else { low }
-  (Int(entry) - rival) * (2 * Int(end) - entry - rival)
-}
-
-// Replaces each color with the index of its nearest entry.
-pub simd fn Search.apply(self, edit values: [u32]) {
+// Reads words, and writes their nearest entries.
+pub simd fn Search.run(self, from: [u8], edit to: [u8], pass: Pass) {
   // Screens are mostly runs of one color, so the last answer is kept.
-  var color = values.first() else return
+  var color = u32(0)
   var index = @find(color)
-  for edit value in values {
-    if value != color { (color, index) = (value, @find(value)) }
-    value = index
+  for y in 0..pass.height {
+    row = from[pass.from.at(y)..pass.from.at(y) + 4 * pass.width]
+    edit indexes = to[pass.to.at(y)..pass.to.at(y) + pass.width]
+    for x in 0..pass.width {
+      value = row.load_le32(4 * x)
+      if value != color { (color, index) = (value, @find(value)) }
+      indexes[x] = index
+    }
   }
 }
 

@@ -1,3 +1,5 @@
+import ./pass { Rows }
+
 // Few levels, on both sides of the cells' edges, so that ties are common.
 const levels: [u8; 8] = [0, 1, 15, 16, 17, 31, 32, 255]
 type Pick = Int where 0 <= it < 8
@@ -19,7 +21,9 @@ test "a search finds what looking at every entry does" (entries: [[Pick; 4]; 6],
     colors.push(color_at([i % 8, i / 8 % 8, i / 64, alpha]))
   }
 
-  var values = colors.map(color => [color.blue, color.green, color.red, color.alpha].load_le32(0))
-  Search(palette, is_opaque).apply(edit values)
-  expect values == colors.map(color => u32(nearest(palette, color)))
+  from = colors.flat_map(color => [color.blue, color.green, color.red, color.alpha])
+  var to = List.filled(512, u8(0))
+  rows = Rows { start: 0, step: 0 }
+  Search(palette).run(from, edit to, Pass { from: rows, to: rows, width: 512, height: 1 })
+  expect to == colors.map(color => nearest(palette, color))
 }
