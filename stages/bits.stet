@@ -1,44 +1,80 @@
-// Copies rows of bits that needn't start or end at the edge of a byte. This is the only stage that
-// writes a byte which the rectangle shares with its neighbors.
+// Copies rows of bits that needn't start or end at the edge of a byte.
 //
 // A position counts bits from the start of a row's first byte. Within a byte, it counts from the
 // end that the format's order puts first.
 
 import cpu/simd512
 import ../pixels/format { Order }
-import ./pass { BitOffset, Pass, Rows, Vector, each_group, load, store }
+import ./pass { BitOffset, Distance, Pass, Vector, each_group, load, store }
 import ./slices { copy_bytes }
+
+// The bits that each of the target's rows is given.
+pub data Run { start: BitOffset, end: Size } where start < end
+
+// The run's whole bytes are from `first_whole` up to `past_whole`, if there are any.
+pub inline fn Run.first_whole(self) -> Size { (@start + 7) / 8 }
+pub inline fn Run.past_whole(self) -> Size { @end / 8 }
+
+// Writes the bytes at the ends of each row that are shared with its neighbors. `source_of` says
+// where one of them comes from, which is the same for each row, and `value` gets it from a row.
+pub inline fn write_shared<Source: Plain>(
+  edit to: [u8],
+  pass: Pass,
+  run: Run,
+  order: Order,
+  source_of: fn(Size) -> Source,
+  value: fn(Int, Source) -> u8,
+) {
+  // Reading a device's memory is slow, so it's only done where a byte is shared.
+  if run.start == 0 and run.end % 8 == 0 { return }
+
+  left = if run.start > 0 { 0 } else { run.past_whole() }
+  right = if run.end % 8 > 0 { run.past_whole() } else { 0 }
+  for byte in left..=right by max(right - left, 1) {
+    (source, mask) = (source_of(byte), mask_of_run(run.start, run.end, byte, order))
+    for y in 0..pass.height {
+      place = pass.to.at(y) + byte
+      to[place] = blend(value(pass.from.at(y), source), to[place], mask)
+    }
+  }
+}
 
 // Copies the first `count` bits of each row.
 pub fn copy_bits(from: [u8], edit to: [u8], pass: Pass, count: Size, order: Order) {
-  require count > 0
+  run = Run { start: pass.to.lead, end: pass.to.lead + count }
+  offset = pass.from.lead - run.start
 
-  // The target's whole bytes are from `first` up to `past`.
-  (start, end) = (pass.to.lead, pass.to.lead + count)
-  (first, past) = ((start + 7) / 8, end / 8)
-  if first < past {
-    straddle = Straddle(pass.from.lead + 8 * first - start, order)
-    middle = Pass {
-      ..pass,
-      from: Rows { ..pass.from, start: pass.from.start + min(straddle.high, straddle.low) },
-      to: Rows { ..pass.to, start: pass.to.start + first },
-      width: past - first,
-    }
+  // A byte that is off either end of the source's row would only give bits outside the run.
+  last = (pass.from.lead + count - 1) / 8
+  write_shared(
+    edit to,
+    pass,
+    run,
+    order,
+    byte => {
+      straddle = Straddle(8 * byte + offset, order)
+      Straddle { ..straddle, high: straddle.high.clamp(0, last), low: straddle.low.clamp(0, last) }
+    },
+    (row, straddle) => {
+      u8.wrap(
+        ((u32(from[row + straddle.high]) << 8) | from[row + straddle.low]) >> (8 - straddle.shift)
+      )
+    },
+  )
 
-    if pass.from.lead == start {
-      copy_bytes(from, edit to, middle)
-    } else {
-      shift_bytes(from, edit to, middle, straddle)
-    }
+  (first, past) = (run.first_whole(), run.past_whole())
+  if first >= past { return }
+  middle = pass.part((8 * first + offset) >> 3, first, past - first)
+  if offset == 0 {
+    copy_bytes(from, edit to, middle)
+  } else {
+    shift_bytes(from, edit to, middle, Straddle(offset & 7, order))
   }
-
-  if first > 0 { copy_shared(from, edit to, pass, count, 0, order) }
-  if end % 8 > 0 and past >= first { copy_shared(from, edit to, pass, count, past, order) }
 }
 
 // How to get eight bits that may lie across two bytes: one gives the result's high bits, by a shift
 // to the left, and the other its low bits.
-data Straddle { high: Int, low: Int, shift: Shift }
+data Straddle { high: Distance, low: Distance, shift: Shift }
 type Shift = Int where 0 <= it <= 8
 
 inline fn Straddle.new(position: Int, order: Order) -> Straddle {
@@ -53,9 +89,8 @@ simd fn shift_bytes(from: [u8], edit to: [u8], pass: Pass, straddle: Straddle) {
   require 0 < straddle.shift < 8
 
   simd512.enable()
-  to_high = Int(straddle.high > straddle.low)
   each_group<64, 1, 1>(pass, (at, place, count) => {
-    (high, low) = (load(from, at + to_high, count), load(from, at + 1 - to_high, count))
+    (high, low) = (load(from, at + straddle.high, count), load(from, at + straddle.low, count))
     var bytes: Vector = [0; 64]
     for k in 0..64 {
       bytes[k] = (high[k] <<% straddle.shift) | (low[k] >> (8 - straddle.shift))
@@ -63,28 +98,6 @@ simd fn shift_bytes(from: [u8], edit to: [u8], pass: Pass, straddle: Straddle) {
 
     store(edit to, place, count, bytes)
   })
-}
-
-// Writes one byte of each of the target's rows, of which only some bits belong to the copy.
-inline fn copy_shared(
-  from: [u8],
-  edit to: [u8],
-  pass: Pass,
-  count: Size,
-  byte: Size,
-  order: Order,
-) {
-  mask = mask_of_run(pass.to.lead, pass.to.lead + count, byte, order)
-  straddle = Straddle(pass.from.lead + 8 * byte - pass.to.lead, order)
-
-  // A byte that is off either end of the source's row would only give bits outside the mask.
-  last = (pass.from.lead + count - 1) / 8
-  (high, low) = (straddle.high.clamp(0, last), straddle.low.clamp(0, last))
-  for y in 0..pass.height {
-    (at, place) = (pass.from.at(y), pass.to.at(y) + byte)
-    pair = (u32(from[at + high]) << 8) | from[at + low]
-    to[place] = blend(u8.wrap(pair >> (8 - straddle.shift)), to[place], mask)
-  }
 }
 
 // A mask of the bits that a run of positions has in one of the bytes that it touches.

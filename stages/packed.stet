@@ -1,8 +1,10 @@
 // Moves pixels of 1, 2 or 4 bits between their stored form and a byte each.
 
+import masks
 import cpu/simd
 import cpu/simd512
 import ../pixels/format { Order }
+import ./bits { Run, write_shared }
 import ./pass { Pass, Vector, map_groups }
 
 // The lowest bit of a byte's pixel number `place`.
@@ -41,7 +43,7 @@ pub simd fn unpack<depth>(from: [u8], edit to: [u8], pass: Pass, order: Order) {
     }
   }
 
-  in_bytes = Pass { ..pass, width: (pass.from.lead + pass.width * depth + 7) / 8 }
+  in_bytes = pass.part(0, 0, (pass.from.lead + pass.width * depth + 7) / 8)
   map_groups<8 * depth, 1, 8 / depth>(from, edit to, in_bytes, bytes => {
     var spread: Vector = [0; 64], pixels: Vector = [0; 64]
     for k in 0..64 { spread[k] = bytes[k * depth / 8] }
@@ -55,42 +57,63 @@ pub simd fn unpack<depth>(from: [u8], edit to: [u8], pass: Pass, order: Order) {
   })
 }
 
-// Packs rows into whole bytes. If a row's last byte isn't full, the rest of it has no meaning.
+// Multiplying a byte's pixels by this, as one number, moves them all to its top byte.
+inline fn gathering_factor<depth>(order: Order) -> u64 {
+  var factor = u64(0)
+  for place in 0..8 / depth {
+    factor |= u64(1) << (8 * (7 - place) + shift_of<depth>(place, order))
+  }
+
+  factor
+}
+
+// The source needs 8 bytes to spare on each side of its rows, whose values make no difference.
 pub simd fn pack<depth>(from: [u8], edit to: [u8], pass: Pass, order: Order) {
   simd512.enable()
-  in_bytes = Pass { ..pass, width: (pass.width * depth + 7) / 8 }
+  run = Run { start: pass.to.lead, end: pass.to.lead + pass.width * depth }
+  skipped = run.start / depth
+  mask = (u64.max_value() >> (64 - 64 / depth)) / 255 * ((u64(1) << depth) - 1)
+  factor = if order is :low_first {
+    gathering_factor<depth>(:low_first)
+  } else {
+    gathering_factor<depth>(:high_first)
+  }
+
+  write_shared(
+    edit to,
+    pass,
+    run,
+    order,
+    byte => 8 / depth * byte - skipped,
+    (row, x) => { u8(((from.load_le64(row + x) & mask) *% factor) >> 56) },
+  )
+
+  (first, past) = (run.first_whole(), run.past_whole())
+  if first >= past { return }
   var places: Vector = [0; 64]
-  for k in 0..64 {
-    places[k] = u8(k % 16) ^ if order is :low_first { 0 } else { 7 }
-  }
+  flip: u8 = if order is :low_first { 0 } else { 7 }
+  for k in 0..64 { places[k] = u8(k % 16) ^ flip }
 
-  // Multiplying the bytes of two or four pixels, as one number, moves them all to its top byte.
-  var factor = u32(0)
-  for place in 0..min(8 / depth, 4) {
-    factor |= u32(1) << (8 * (min(8 / depth, 4) - 1 - place) + shift_of<depth>(place, order))
-  }
-
-  map_groups<8 * depth, 8 / depth, 1>(from, edit to, in_bytes, pixels => {
+  middle = pass.part(8 / depth * first - skipped, first, past - first)
+  map_groups<8 * depth, 8 / depth, 1>(from, edit to, middle, pixels => {
     var bytes: Vector = [0; 64]
     if depth == 1 {
       ordered = simd.shuffle_u8x64(pixels, places)
-      var bits = u64(0)
-      for k in 0..64 {
-        bits |= if ordered[k] != 0 { u64(1) << k } else { 0 }
-      }
-
-      bytes.store_le64(0, bits)
-    } else if depth == 2 {
-      var fours = [u32(0); 16]
-      for k in 0..16 { fours[k] = (pixels.load_le32(4 * k) & 0x0303_0303) *% factor }
-      for k in 0..16 { bytes[k] = u8(fours[k] >> 24) }
+      words = [masks.bitmask_x64(k => ordered[k] != 0); 8]
+      for k in 0..8 { bytes.store_le64(8 * k, words[k]) }
     } else {
-      var pairs = [u16(0); 32]
-      for k in 0..32 {
-        pairs[k] = (pixels.load_le16(2 * k) & 0x0f0f) *% u16.wrap(factor)
+      var products: Vector = [0; 64]
+      if depth == 2 {
+        for k in 0..16 {
+          products.store_le32(4 * k, (pixels.load_le32(4 * k) & 0x0303_0303) *% u32(factor >> 32))
+        }
+      } else {
+        for k in 0..32 {
+          products.store_le16(2 * k, (pixels.load_le16(2 * k) & 0x0f0f) *% u16(factor >> 48))
+        }
       }
 
-      for k in 0..32 { bytes[k] = u8(pairs[k] >> 8) }
+      for k in 0..64 { bytes[k] = products[(8 / depth * (k + 1) - 1) % 64] }
     }
 
     bytes

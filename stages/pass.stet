@@ -12,12 +12,22 @@ pub data Rows { start: Size, lead: BitOffset = 0, step: Step, ahead: Distance = 
 
 pub type BitOffset = Int where 0 <= it < 8
 
-type Distance = Int where -(1 << 48) < it < 1 << 48
+pub type Distance = Int where -(1 << 48) < it < 1 << 48
 
 pub inline fn Rows.at(self, row: Length) -> Int { @start + row * @step }
 
 // The width and height are those of the block that is read.
 pub data Pass { from: Rows, to: Rows, width: Length, height: Length }
+
+// The same rows from further along, by some bytes in each buffer, and with another width.
+pub inline fn Pass.part(self, from_skip: Distance, to_skip: Distance, width: Length) -> Pass {
+  Pass {
+    from: Rows { start: @from.start + from_skip, step: @from.step, ahead: @from.ahead },
+    to: Rows { start: @to.start + to_skip, step: @to.step, ahead: @to.ahead },
+    width,
+    height: @height,
+  }
+}
 
 // Calls `visit` with the start of each group of n, out of `count`. The last group overlaps the one
 // before it, so that none is partial.

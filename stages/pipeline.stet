@@ -24,8 +24,11 @@ pub fn Pipeline.new(from: Format, to: Format, turn: Turn) -> Pipeline {
     add_turn(edit stages, max(from.depth, 8), if turn.is_sideways { :transpose } else { :mirror })
   }
 
-  // Pixels that share a byte get one each while they're turned or converted.
-  if not stages.is_empty() {
+  if stages.is_empty() {
+    action: Action = if to.depth < 8 { :bits(to.order) } else { :slices }
+    stages.push(Stage { action, from: to.depth, to: to.depth })
+  } else {
+    // Pixels that share a byte get one each while they're turned or converted.
     if from.depth < 8 {
       stages.insert(0, Stage { action: :unpack(from.order), from: from.depth, to: 8 })
     }
@@ -35,13 +38,7 @@ pub fn Pipeline.new(from: Format, to: Format, turn: Turn) -> Pipeline {
     }
   }
 
-  if to.depth < 8 {
-    stages.push(Stage { action: :bits(to.order), from: to.depth, to: to.depth })
-  } else if stages.is_empty() {
-    stages.push(Stage { action: :slices, from: to.depth, to: to.depth })
-  }
-
-  pixel_size = stages[1..].map(stage => max(stage.from / 8, 1)).max() else 1
+  pixel_size = stages[1..].map(stage => stage.from / 8).max() else 1
   Pipeline { stages, method: conversion.method, turn, pixel_size }
 }
 

@@ -34,7 +34,7 @@ pub data Stage { action: Action, from: Depth, to: Depth }
 
 pub fn Stage.run(self, from: [u8], edit to: [u8], pass: Pass) {
   match @action {
-    :slices => copy_bytes(from, edit to, Pass { ..pass, width: pass.width * @from / 8 })
+    :slices => copy_bytes(from, edit to, pass.part(0, 0, pass.width * @from / 8))
     :bits(order) => copy_bits(from, edit to, pass, pass.width * @from, order)
     :unpack(order) => match @from {
       1 => unpack<1>(from, edit to, pass, order)

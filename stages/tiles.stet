@@ -8,7 +8,6 @@ import ../pixels/format { Depth }
 import ../surface { Surface }
 import ./pass { BitOffset, Pass, Rows, Step }
 import ./pipeline { Pipeline }
-import ./stage { Stage }
 
 // The bytes in each of the two buffers. They have to be cleared, so a small copy gets small ones.
 const small_tile = 1024
@@ -91,10 +90,10 @@ pub fn copy_area(
   if pipeline.stages is [only] and (pixels <= small_copy or not turn.is_sideways) {
     only.run(from, edit to, whole)
   } else if tile_size <= small_tile {
-    var even = [u8(0); small_tile + 8], odd = [u8(0); small_tile + 8]
+    var even = [u8(0); small_tile + 128], odd = [u8(0); small_tile + 128]
     run_stages(pipeline, from, edit to, whole, edit even, edit odd)
   } else {
-    var even = [u8(0); large_tile + 8], odd = [u8(0); large_tile + 8]
+    var even = [u8(0); large_tile + 128], odd = [u8(0); large_tile + 128]
     if tile_size <= large_tile {
       run_stages(pipeline, from, edit to, whole, edit even, edit odd)
     } else if turn.is_sideways {
@@ -157,16 +156,10 @@ fn run_stages(
   edit even: [u8],
   edit odd: [u8],
 ) {
-  // Packed rows that start and end with whole bytes can go straight to the target.
-  var stages = pipeline.stages[..]
-  if stages is [.., _, Stage { action: :bits(_), to: depth, .. }] {
-    width = if pipeline.turn.is_sideways { tile.height } else { tile.width }
-    if tile.to.lead == 0 and width * depth % 8 == 0 { stages = stages[..stages.size - 1] }
-  }
-
   var pass = tile
-  for i, stage in stages {
-    if i == stages.size - 1 {
+  last = pipeline.stages.size - 1
+  for i, stage in pipeline.stages {
+    if i == last {
       pass.to = tile.to
       return stage.run(if i == 0 { from } else if i % 2 == 1 { even } else { odd }, edit to, pass)
     }
@@ -184,16 +177,16 @@ fn run_stages(
         ((pass.from.lead + width * stage.from + 7) / 8) << per_byte,
       )
     } else {
-      (0, (width * stage.to + 7) / 8)
+      (0, width * stage.to / 8)
     }
 
-    pass.to = Rows { start: 0, step }
+    pass.to = Rows { start: 64, step }
     if i % 2 == 0 {
       stage.run(if i == 0 { from } else { odd }, edit even, pass)
     } else {
       stage.run(even, edit odd, pass)
     }
 
-    pass = Pass { ..pass, from: Rows { start: skipped, step }, width, height }
+    pass = Pass { ..pass, from: Rows { start: 64 + skipped, step }, width, height }
   }
 }

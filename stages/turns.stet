@@ -33,32 +33,41 @@ inline fn mirror_groups<size, n>(from: [u8], edit to: [u8], pass: Pass) {
   }
 }
 
-// Writes each column as a row.
+// Writes each column as a row. A tall block gives each of the target's rows a whole vector.
 pub simd fn transpose<size>(from: [u8], edit to: [u8], pass: Pass) {
   simd512.enable()
-  if pass.width >= 16 and pass.height >= 16 {
-    transpose_blocks<size, 16>(from, edit to, pass)
+  if pass.width >= 16 and pass.height >= 64 / size {
+    transpose_blocks<size, 16 - size % 4 / 2 * 8, 64 / size>(from, edit to, pass)
+  } else if size < 4 and pass.width >= 16 and pass.height >= 16 {
+    transpose_blocks<size, 16, 16>(from, edit to, pass)
   } else if pass.width >= 8 and pass.height >= 8 {
-    transpose_blocks<size, 8>(from, edit to, pass)
+    transpose_blocks<size, 8, 8>(from, edit to, pass)
   } else {
     transpose_singly<size>(from, edit to, pass)
   }
 }
 
-inline fn transpose_blocks<size, n>(from: [u8], edit to: [u8], pass: Pass) {
-  require pass.width >= n, pass.height >= n
+inline fn transpose_blocks<size, columns, rows>(from: [u8], edit to: [u8], pass: Pass) {
+  require pass.width >= columns, pass.height >= rows
 
-  each_start<n>(pass.height, y => each_start<n>(pass.width, x => {
+  each_start<rows>(pass.height, y => each_start<columns>(pass.width, x => {
     (source, target) = (pass.from.at(y) + size * x, pass.to.at(x) + size * y)
-    if pass.from.ahead != 0 and size * x % 64 < size * n {
-      for k in 0..n { from.prefetch(source + pass.from.ahead + k * pass.from.step) }
+    if pass.from.ahead != 0 and size * x % 64 < size * columns {
+      for k in 0..rows { from.prefetch(source + pass.from.ahead + k * pass.from.step) }
     }
 
-    if pass.to.ahead != 0 and size * y % 64 < size * n {
-      for k in 0..n { to.prefetch(target + pass.to.ahead + k * pass.to.step) }
+    if pass.to.ahead != 0 {
+      for k in 0..columns { to.prefetch(target + pass.to.ahead + k * pass.to.step) }
     }
 
-    transpose_block<size, n>(from, source, pass.from.step, edit to, target, pass.to.step)
+    transpose_block<size, columns, rows>(
+      from,
+      source,
+      pass.from.step,
+      edit to,
+      target,
+      pass.to.step,
+    )
   }))
 }
 
@@ -68,7 +77,7 @@ inline fn has_block(buffer: [u8], at: Size, step: Step, bytes: Length, rows: Len
   at + bytes <= buffer.size and 0 <= last and last + bytes <= buffer.size
 }
 
-inline fn transpose_block<size, n>(
+inline fn transpose_block<size, columns, rows>(
   from: [u8],
   at: Size,
   step: Step,
@@ -76,34 +85,35 @@ inline fn transpose_block<size, n>(
   start: Size,
   pitch: Step,
 ) {
-  require has_block(from, at, step, size * n, n), has_block(to, start, pitch, size * n, n)
+  require has_block(from, at, step, size * columns, rows),
+    has_block(to, start, pitch, size * rows, columns)
 
   if size == 4 {
-    var rows = [[u32(0); n]; n]
-    for y in 0..n {
-      for x in 0..n { rows[y][x] = from.load_le32(at + y * step + size * x) }
+    var block = [[u32(0); columns]; rows]
+    for y in 0..rows {
+      for x in 0..columns { block[y][x] = from.load_le32(at + y * step + size * x) }
     }
 
-    for x in 0..n {
-      for y in 0..n { to.store_le32(start + x * pitch + size * y, rows[y][x]) }
+    for x in 0..columns {
+      for y in 0..rows { to.store_le32(start + x * pitch + size * y, block[y][x]) }
     }
   } else if size == 2 {
-    var rows = [[u16(0); n]; n]
-    for y in 0..n {
-      for x in 0..n { rows[y][x] = from.load_le16(at + y * step + size * x) }
+    var block = [[u16(0); columns]; rows]
+    for y in 0..rows {
+      for x in 0..columns { block[y][x] = from.load_le16(at + y * step + size * x) }
     }
 
-    for x in 0..n {
-      for y in 0..n { to.store_le16(start + x * pitch + size * y, rows[y][x]) }
+    for x in 0..columns {
+      for y in 0..rows { to.store_le16(start + x * pitch + size * y, block[y][x]) }
     }
   } else {
-    var rows = [[u8(0); n]; n]
-    for y in 0..n {
-      for x in 0..n { rows[y][x] = from[at + y * step + x] }
+    var block = [[u8(0); columns]; rows]
+    for y in 0..rows {
+      for x in 0..columns { block[y][x] = from[at + y * step + x] }
     }
 
-    for x in 0..n {
-      for y in 0..n { to[start + x * pitch + y] = rows[y][x] }
+    for x in 0..columns {
+      for y in 0..rows { to[start + x * pitch + y] = block[y][x] }
     }
   }
 }
