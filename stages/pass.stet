@@ -16,6 +16,11 @@ pub type Distance = Int where -(1 << 48) < it < 1 << 48
 
 pub inline fn Rows.at(self, row: Length) -> Int { @start + row * @step }
 
+// The rows from a pixel that is further along and further down.
+pub inline fn Rows.moved(self, bits: Size, y: Length, ahead: Distance) -> Rows {
+  Rows { start: @at(y) + (@lead + bits) / 8, lead: (@lead + bits) % 8, step: @step, ahead }
+}
+
 // The width and height are those of the block that is read.
 pub data Pass { from: Rows, to: Rows, width: Length, height: Length }
 

@@ -10,6 +10,8 @@ pub type Pipeline {
   pub readonly stages: List<Stage>,
   pub readonly method: Method,
   pub readonly turn: Turn,
+  pub readonly from: Depth,
+  pub readonly to: Depth,
 
   // The most bytes that a pixel has between two stages.
   pub readonly pixel_size: PixelSize,
@@ -39,7 +41,7 @@ pub fn Pipeline.new(from: Format, to: Format, turn: Turn) -> Pipeline {
   }
 
   pixel_size = stages[1..].map(stage => stage.from / 8).max() else 1
-  Pipeline { stages, method: conversion.method, turn, pixel_size }
+  Pipeline { stages, method: conversion.method, turn, from: from.depth, to: to.depth, pixel_size }
 }
 
 // Pixels are turned where they're smallest, but not while they have three bytes.

@@ -3,61 +3,63 @@
 // The first stage reads the source and the last writes the target. Between them, a tile goes back
 // and forth between two buffers on the stack.
 
+import hint
+import cpu/simd512
 import ../geometry { Clipped, Length, Rect }
-import ../pixels/format { Depth }
 import ../surface { Surface }
-import ./pass { BitOffset, Pass, Rows, Step }
+import ./pass { Distance, Pass, Rows }
 import ./pipeline { Pipeline }
 
-// The bytes in each of the two buffers. They have to be cleared, so a small copy gets small ones.
-const small_tile = 1024
-const large_tile = 8192
-
-// A copy of up to this many pixels is fetched all at once.
+// A copy of up to this many pixels is one tile, and is fetched all at once.
 const small_copy = 4096
 
-// Unpacking and packing work on whole bytes, so a row may have up to 7 more pixels at each end.
-const margin = 14
+// Unpacking works on whole bytes, so a row may have up to 7 more pixels at each end.
+const neighbors = 14
 
-// Where one side of a copy is. The fields are those of Rows.
-data Side { start: Size, lead: BitOffset, step: Step, depth: Depth }
+// Packing reads a little before and after a tile. A whole vector keeps the tile aligned.
+const margin = 64
 
-inline fn side_of(surface: Surface, area: Rect, is_bottom_up: Bool) -> Side {
+// Room for two buffers, each with 2,048 pixels of four bytes.
+const max_scratch = 2 * (8192 + 2 * margin)
+
+// How far a sideways copy prefetches, down the source and along the target.
+const rows_ahead = 16
+const bytes_ahead = 64
+
+inline fn rows_of(surface: Surface, area: Rect, is_bottom_up: Bool) -> Rows {
   y: Length = if is_bottom_up { area.y + area.height - 1 } else { area.y }
   x: Length = area.x
-  Side {
+  Rows {
     start: y * surface.stride + x * surface.format.depth / 8,
     lead: x * surface.format.depth % 8,
     step: if is_bottom_up { -surface.stride } else { surface.stride },
-    depth: surface.format.depth,
   }
-}
-
-inline fn Side.rows(self, x: Length, y: Length, ahead: Int = 0) -> Rows {
-  bits = @lead + x * @depth
-  Rows { start: @start + y * @step + bits / 8, lead: bits % 8, step: @step, ahead }
 }
 
 // Asks for all of a block's cache lines at once, so that the waits for them overlap.
-inline fn prefetch(buffer: [u8], side: Side, width: Length, height: Length) {
-  last = (side.lead + width * side.depth - 1) >> 3
-  for y in 0..height {
-    start = side.start + y * side.step
-    var x = 0
-    while x < last {
-      buffer.prefetch(start + x)
-      x += 64
-    }
-
-    buffer.prefetch(start + last)
+fn prefetch(buffer: [u8], rows: Rows, bits: Distance, height: Length) {
+  hint.no_inline()
+  last = (rows.lead + bits - 1) >> 3
+  if last < 64 {
+    prefetch_lines<1>(buffer, rows, last, height)
+  } else if last < 128 {
+    prefetch_lines<2>(buffer, rows, last, height)
+  } else if last < 192 {
+    prefetch_lines<3>(buffer, rows, last, height)
+  } else {
+    prefetch_lines<4>(buffer, rows, last, height)
   }
 }
 
-// A copy, with its size as the source sees it. The source's rows are in the order that they have
-// in the target, whether they're rows or columns there.
-data Walk { from: Side, to: Side, width: Length, height: Length }
+// The processor follows a longer row by itself.
+inline fn prefetch_lines<n>(buffer: [u8], rows: Rows, last: Distance, height: Length) {
+  for y in 0..height {
+    for k in 0..n { buffer.prefetch(rows.at(y) + 64 * k) }
+    buffer.prefetch(rows.at(y) + last)
+  }
+}
 
-pub fn copy_area(
+pub inline fn copy_area(
   pipeline: Pipeline,
   source: Surface,
   target: Surface,
@@ -65,128 +67,156 @@ pub fn copy_area(
   from: [u8],
   edit to: [u8],
 ) {
+  // The source's rows are in the order that they have in the target, whether they're rows or
+  // columns there.
   turn = pipeline.turn
-  walk = Walk {
-    from: side_of(source, kept.from, turn.reverses_y),
-    to: side_of(target, kept.to, turn.is_sideways and turn.reverses_x),
+  whole = Pass {
+    from: rows_of(source, kept.from, turn.reverses_y),
+    to: rows_of(target, kept.to, turn.is_sideways and turn.reverses_x),
     width: kept.from.width,
     height: kept.from.height,
   }
 
-  pixels = walk.width * walk.height
-  tile_size = walk.row_size(pipeline) * walk.height
-  if pixels <= small_copy {
-    prefetch(from, walk.from, walk.width, walk.height)
-    prefetch(to, walk.to, kept.to.width, kept.to.height)
+  is_small = whole.width * whole.height <= small_copy
+  if is_small {
+    prefetch(from, whole.from, whole.width * source.format.depth, whole.height)
+    prefetch(to, whole.to, kept.to.width * target.format.depth, kept.to.height)
   }
 
-  whole = Pass {
-    from: walk.from.rows(0, 0),
-    to: walk.to.rows(0, 0),
-    width: walk.width,
-    height: walk.height,
+  if pipeline.stages is [only] and (is_small or not turn.is_sideways) {
+    return only.run(from, edit to, whole)
   }
 
-  if pipeline.stages is [only] and (pixels <= small_copy or not turn.is_sideways) {
-    only.run(from, edit to, whole)
-  } else if tile_size <= small_tile {
-    var even = [u8(0); small_tile + 128], odd = [u8(0); small_tile + 128]
-    run_stages(pipeline, from, edit to, whole, edit even, edit odd)
+  // The buffers have to be cleared, so a small copy gets small ones.
+  needed = if is_small {
+    scratch_size(pipeline, whole.width, whole.height)
   } else {
-    var even = [u8(0); large_tile + 128], odd = [u8(0); large_tile + 128]
-    if tile_size <= large_tile {
-      run_stages(pipeline, from, edit to, whole, edit even, edit odd)
-    } else if turn.is_sideways {
-      walk.sideways_tiles(
-        pipeline,
-        pass => run_stages(pipeline, from, edit to, pass, edit even, edit odd),
-      )
-    } else {
-      walk.level_tiles(
-        pipeline,
-        pass => run_stages(pipeline, from, edit to, pass, edit even, edit odd),
-      )
-    }
+    max_scratch + 1
+  }
+
+  if needed <= 768 {
+    run_one_tile<768>(pipeline, from, edit to, whole)
+  } else if needed <= 2048 {
+    run_one_tile<2048>(pipeline, from, edit to, whole)
+  } else if needed <= 5120 {
+    run_one_tile<5120>(pipeline, from, edit to, whole)
+  } else if needed <= 10240 {
+    run_one_tile<10240>(pipeline, from, edit to, whole)
+  } else if needed <= max_scratch {
+    run_one_tile<max_scratch>(pipeline, from, edit to, whole)
+  } else {
+    run_tiles(pipeline, from, edit to, whole)
   }
 }
 
 // The most bytes that a row has between two stages.
-inline fn Walk.row_size(self, pipeline: Pipeline) -> Int {
-  max(@width * pipeline.pixel_size, if @from.depth < 8 { @width + margin } else { 0 })
+inline fn row_size(pipeline: Pipeline, width: Length) -> Int {
+  max(width * pipeline.pixel_size, if pipeline.from < 8 { width + neighbors } else { 0 })
+}
+
+inline fn scratch_size(pipeline: Pipeline, width: Length, height: Length) -> Int {
+  buffer = row_size(pipeline, width) * height + 2 * margin
+  if pipeline.stages.size > 2 { 2 * buffer } else { buffer }
+}
+
+simd fn run_one_tile<size>(pipeline: Pipeline, from: [u8], edit to: [u8], tile: Pass) {
+  simd512.enable()
+  var scratch = [u8(0); size]
+  run_stages(pipeline, from, edit to, tile, edit scratch)
+}
+
+simd fn run_tiles(pipeline: Pipeline, from: [u8], edit to: [u8], whole: Pass) {
+  simd512.enable()
+  var scratch = [u8(0); max_scratch]
+  if pipeline.turn.is_sideways {
+    run_sideways(pipeline, from, edit to, whole, edit scratch)
+  } else {
+    run_level(pipeline, from, edit to, whole, edit scratch)
+  }
 }
 
 // Tiles are as wide as they can be, so that both pictures are visited in order.
-inline fn Walk.level_tiles(self, pipeline: Pipeline, visit: fn(Pass)) {
-  columns = min(@width, large_tile / 4)
-  rows = max(large_tile / @row_size(pipeline), 1)
-  for y in 0..@height by rows {
-    for x in 0..@width by columns {
-      (width, height) = (min(columns, @width - x), min(rows, @height - y))
-      from_x = if pipeline.turn.reverses_x { @width - width - x } else { x }
-      visit(Pass { from: @from.rows(from_x, y), to: @to.rows(x, y), width, height })
+fn run_level(pipeline: Pipeline, from: [u8], edit to: [u8], whole: Pass, edit scratch: [u8]) {
+  hint.no_inline()
+  columns = min(whole.width, small_copy / 2)
+  rows = small_copy / 2 / columns
+  for y in 0..whole.height by rows {
+    for x in 0..whole.width by columns {
+      (width, height) = (min(columns, whole.width - x), min(rows, whole.height - y))
+      from_x = if pipeline.turn.reverses_x { whole.width - width - x } else { x }
+      tile = Pass {
+        from: whole.from.moved(from_x * pipeline.from, y, rows * whole.from.step),
+        to: whole.to.moved(x * pipeline.to, y, rows * whole.to.step),
+        width,
+        height,
+      }
+
+      run_stages(pipeline, from, edit to, tile, edit scratch)
     }
   }
 }
 
 // Goes down a band of the source's columns, and so along some of the target's rows. A band is at
 // least a cache line wide.
-inline fn Walk.sideways_tiles(self, pipeline: Pipeline, visit: fn(Pass)) {
+fn run_sideways(pipeline: Pipeline, from: [u8], edit to: [u8], whole: Pass, edit scratch: [u8]) {
+  hint.no_inline()
   columns = 64
-  rows = if pipeline.pixel_size > 2 or @to.depth > 16 { 32 } else { 64 }
-  band = max(columns, 512 / @from.depth)
-  for left in 0..@width by band {
-    for y in 0..@height by rows {
-      for x in left..min(left + band, @width) by columns {
-        visit(Pass {
-          from: @from.rows(x, y, rows * @from.step),
-          to: @to.rows(y, x, 128),
-          width: min(columns, @width - x),
-          height: min(rows, @height - y),
-        })
+
+  // Short tiles keep the prefetches of both pictures close together, but each stage has a cost.
+  rows = if pipeline.stages.size == 1 and pipeline.from > 8 {
+    16
+  } else if pipeline.pixel_size > 2 {
+    32
+  } else {
+    64
+  }
+
+  band = max(columns, 512 / pipeline.from)
+  for left in 0..whole.width by band {
+    for y in 0..whole.height by rows {
+      for x in left..min(left + band, whole.width) by columns {
+        tile = Pass {
+          from: whole.from.moved(x * pipeline.from, y, rows_ahead * whole.from.step),
+          to: whole.to.moved(y * pipeline.to, x, bytes_ahead),
+          width: min(columns, whole.width - x),
+          height: min(rows, whole.height - y),
+        }
+
+        run_stages(pipeline, from, edit to, tile, edit scratch)
       }
     }
   }
 }
 
-fn run_stages(
-  pipeline: Pipeline,
-  from: [u8],
-  edit to: [u8],
-  tile: Pass,
-  edit even: [u8],
-  edit odd: [u8],
-) {
-  var pass = tile
-  last = pipeline.stages.size - 1
+fn run_stages(pipeline: Pipeline, from: [u8], edit to: [u8], tile: Pass, edit scratch: [u8]) {
+  hint.no_inline()
+  half = if pipeline.stages.size > 2 { scratch.size / 2 } else { scratch.size }
+  var rows = tile.from, width = tile.width, height = tile.height
   for i, stage in pipeline.stages {
-    if i == last {
-      pass.to = tile.to
-      return stage.run(if i == 0 { from } else if i % 2 == 1 { even } else { odd }, edit to, pass)
+    if i == pipeline.stages.size - 1 {
+      input = if i == 0 { from } else if i % 2 == 1 { scratch[..half] } else { scratch[half..] }
+      return stage.run(input, edit to, Pass { from: rows, to: tile.to, width, height })
     }
 
-    (width, height) = if stage.action is :transpose {
-      (pass.height, pass.width)
-    } else {
-      (pass.width, pass.height)
-    }
-
-    (skipped, step) = if stage.action is :unpack(_) {
-      per_byte = 3 - stage.from / 2
-      (
-        pass.from.lead >> (stage.from / 2),
-        ((pass.from.lead + width * stage.from + 7) / 8) << per_byte,
+    (skipped, step) = match stage.action {
+      :transpose => (0, height * stage.to / 8)
+      :unpack(_) => (
+        rows.lead >> (stage.from / 2),
+        ((rows.lead + width * stage.from + 7) / 8) << (3 - stage.from / 2),
       )
-    } else {
-      (0, width * stage.to / 8)
+      else => (0, width * stage.to / 8)
     }
 
-    pass.to = Rows { start: 64, step }
-    if i % 2 == 0 {
-      stage.run(if i == 0 { from } else { odd }, edit even, pass)
+    pass = Pass { from: rows, to: Rows { start: margin, step }, width, height }
+    if i == 0 {
+      stage.run(from, edit scratch[..half], pass)
+    } else if i % 2 == 0 {
+      stage.run(scratch[half..], edit scratch[..half], pass)
     } else {
-      stage.run(even, edit odd, pass)
+      stage.run(scratch[..half], edit scratch[half..], pass)
     }
 
-    pass = Pass { ..pass, from: Rows { start: 64 + skipped, step }, width, height }
+    rows = Rows { start: margin + skipped, step }
+    if stage.action is :transpose { (width, height) = (height, width) }
   }
 }
