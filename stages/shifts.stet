@@ -34,7 +34,7 @@ pub type Distance = Int where 0 <= it < 32
 data Move { distance: Distance, mask: u32 }
 
 // This many moves in each direction stay in registers, which is enough for the usual formats.
-const few = 4
+const few = 3
 
 // `ones` has the bits that are set whatever the source is.
 pub type Shifts { ones: u32, left: List<Move>, right: List<Move> }
@@ -112,42 +112,36 @@ pub fn Shifts.run_few(
   }
 }
 
-simd fn Shifts.run_sized<from_size, to_size>(self, from: [u8], edit to: [u8], pass: Pass) {
+inline fn Shifts.run_sized<from_size, to_size>(self, from: [u8], edit to: [u8], pass: Pass) {
+  if @left.is_empty() {
+    @run_fixed<from_size, to_size, 0>(from, edit to, pass)
+  } else {
+    @run_fixed<from_size, to_size, few>(from, edit to, pass)
+  }
+}
+
+// A move that isn't needed has an empty mask, which costs less than a branch around it.
+simd fn Shifts.run_fixed<from_size, to_size, lefts>(self, from: [u8], edit to: [u8], pass: Pass) {
   simd512.enable()
-  (left, right) = (Lanes(@left), Lanes(@right))
+  left = first_moves(@left)
+  right = first_moves(@right)
   map_values<from_size, to_size>(from, edit to, pass, group => {
     var moved = [@ones; 16]
-    for i in 0..few {
-      if i >= left.count { break }
-      for k in 0..16 {
-        moved[k] |= (group[k] <<% Int(left.distances[i][k] & 31)) & left.masks[i][k]
-      }
+    for i in 0..lefts {
+      for k in 0..16 { moved[k] |= (group[k] <<% left[i].distance) & left[i].mask }
     }
 
     for i in 0..few {
-      if i >= right.count { break }
-      for k in 0..16 {
-        moved[k] |= (group[k] >> Int(right.distances[i][k] & 31)) & right.masks[i][k]
-      }
+      for k in 0..16 { moved[k] |= (group[k] >> right[i].distance) & right[i].mask }
     }
 
     moved
   })
 }
 
-// A few moves, with a copy for each lane.
-data Lanes { count: Size, distances: [Group; few], masks: [Group; few] }
-
-inline fn Lanes.new(moves: [Move]) -> Lanes {
-  var lanes = Lanes { count: moves.size, distances: [[0; 16]; few], masks: [[0; 16]; few] }
-  for i in 0..few {
-    move = moves.get(i) else Move { distance: 0, mask: 0 }
-    for k in 0..16 {
-      (lanes.distances[i][k], lanes.masks[i][k]) = (u32(move.distance), move.mask)
-    }
-  }
-
-  lanes
+inline fn first_moves(moves: [Move]) -> [Move; few] {
+  unused = Move { distance: 0, mask: 0 }
+  [moves.get(0) else unused, moves.get(1) else unused, moves.get(2) else unused]
 }
 
 // Makes any number of moves, from words to words.
