@@ -46,7 +46,11 @@ pub inline fn each_start<n>(count: Length, visit: fn(Length)) {
 // `visit` is given a group's place in each buffer, and its number of pixels. That's n, unless the
 // rows are shorter.
 pub inline fn each_group<n, from_size, to_size>(pass: Pass, visit: fn(Int, Int, Size)) {
-  if pass.width >= n {
+  if pass.width == 8 {
+    // A glyph's rows are moved at their own size, since a masked vector may touch one more cache
+    // line.
+    for y in 0..pass.height { visit(pass.from.at(y), pass.to.at(y), 8) }
+  } else if pass.width >= n {
     for y in 0..pass.height {
       (source, target) = (pass.from.at(y), pass.to.at(y))
       each_start<n>(pass.width, x => visit(source + from_size * x, target + to_size * x, n))

@@ -19,8 +19,10 @@ const neighbors = 14
 // Packing reads a little before and after a tile. A whole vector keeps the tile aligned.
 const margin = 64
 
-// Room for two buffers, each with 2,048 pixels of four bytes.
-const max_scratch = 2 * (8192 + 2 * margin)
+// The pixels in a tile that isn't sideways, and the most bytes that any tile has.
+const level_pixels = 2048
+const buffer_size = 4 * level_pixels
+const max_scratch = 2 * (buffer_size + 2 * margin)
 
 // How far a sideways copy prefetches, down the source and along the target.
 const rows_ahead = 16
@@ -138,8 +140,11 @@ simd fn run_tiles(pipeline: Pipeline, from: [u8], edit to: [u8], whole: Pass) {
 // Tiles are as wide as they can be, so that both pictures are visited in order.
 fn run_level(pipeline: Pipeline, from: [u8], edit to: [u8], whole: Pass, edit scratch: [u8]) {
   hint.no_inline()
-  columns = min(whole.width, small_copy / 2)
-  rows = small_copy / 2 / columns
+  columns = min(whole.width, level_pixels)
+
+  // A small tile lets reading and writing overlap, but packed pixels take little time to read.
+  room = if pipeline.from < 8 { buffer_size } else { level_pixels * pipeline.pixel_size }
+  rows = room / row_size(pipeline, columns)
   for y in 0..whole.height by rows {
     for x in 0..whole.width by columns {
       (width, height) = (min(columns, whole.width - x), min(rows, whole.height - y))

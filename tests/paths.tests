@@ -158,3 +158,15 @@ test "brightness, from whole bytes in any order" {
   middle_bits = Layout { depth: 8, is_high_first: false, kind: :gray([0x3c, 0]) }
   expect agrees_at_every_offset(from, each(gray(2, false), gray(8, false), middle_bits), :upright)
 }
+
+// Unpacking makes each of these rows a whole byte's worth of pixels wide.
+test "a column that is taller than a tile" {
+  var rng = random.new(8)
+  (from, to) = (each(gray(1, true), gray(4, false), argb8888), each(gray(1, true), rgb565))
+  turn = each(Turn.mirrored, Turn.clockwise)
+  area = Rect { width: 1, height: 2300 }
+  turned = turn.apply(area, 1, 2300)
+  source = Sheet { ..one_row(from, 1), height: 2300 }
+  target = Sheet { ..one_row(to, turned.width), height: turned.height }
+  expect agrees(edit rng, Job { source, target, turn, area, x: 0, y: 0 })
+}
