@@ -68,12 +68,19 @@ pub inline fn load(from: [u8], at: Int, count: Size) -> Vector {
 }
 
 pub inline fn store(edit to: [u8], at: Int, count: Size, bytes: Vector) {
-  to[at..at + count].copy_from(bytes[..count])
+  // Left to itself, AVX2 would send three quarters of a vector through the stack.
+  if count == 48 {
+    to[at..at + 32].copy_from(bytes[..32])
+    to[at + 32..at + 48].copy_from(bytes[32..48])
+  } else {
+    to[at..at + count].copy_from(bytes[..count])
+  }
 }
 
 pub type Vector = [u8; 64]
 
-// Converts each group of a block. Its bytes are at the start of the vector, before and after.
+// Converts each group of a block. Its bytes are at the start of the vector, before and after, and
+// the rest have no meaning.
 pub inline fn map_groups<n, from_size, to_size>(
   from: [u8],
   edit to: [u8],
@@ -83,7 +90,12 @@ pub inline fn map_groups<n, from_size, to_size>(
   each_group<n, from_size, to_size>(pass, (at, place, count) => {
     from.prefetch(at + pass.from.ahead)
     to.prefetch(place + pass.to.ahead)
-    store(edit to, place, count * to_size, convert(load(from, at, count * from_size)))
+
+    // Without AVX-512, it's much quicker to read past a short row than to read only part of a
+    // vector.
+    is_exact = count == 8 or count == n or at > from.size - 64
+    bytes = if is_exact { load(from, at, count * from_size) } else { load(from, at, 64) }
+    store(edit to, place, count * to_size, convert(bytes))
   })
 }
 

@@ -142,9 +142,14 @@ fn run_level(pipeline: Pipeline, from: [u8], edit to: [u8], whole: Pass, edit sc
   hint.no_inline()
   columns = min(whole.width, level_pixels)
 
-  // A small tile lets reading and writing overlap, but packed pixels take little time to read.
-  room = if pipeline.from < 8 { buffer_size } else { level_pixels * pipeline.pixel_size }
-  rows = room / row_size(pipeline, columns)
+  // A small tile lets reading and writing overlap, but packed pixels take little time for either.
+  room = if max(pipeline.from, pipeline.to) < 8 {
+    buffer_size
+  } else {
+    level_pixels * pipeline.pixel_size
+  }
+
+  rows = max(room / row_size(pipeline, columns), 1)
   for y in 0..whole.height by rows {
     for x in 0..whole.width by columns {
       (width, height) = (min(columns, whole.width - x), min(rows, whole.height - y))
