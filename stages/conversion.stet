@@ -103,12 +103,15 @@ fn lookup(from: Format, to: Format) -> Stage {
 }
 
 fn shifting(routes: Routes, from: Packing, to: Packing) -> List<Stage> {
-  direct = Shifts(routes, from, to)
-  if direct.has_few() and (from.depth, to.depth) != (24, 24) {
-    return [Stage { action: :few_shifts(direct), from: from.depth, to: to.depth }]
+  // Pixels of three bytes can't be turned, so there has to be a point where they have four.
+  middle = if from.depth == 24 and to.depth == 24 { word } else { to }
+  shifts = Shifts(routes, from, middle)
+  if not shifts.has_few(from.depth, middle.depth) {
+    return by_words(:shifts(Shifts(routes, word, word)), from, to)
   }
 
-  by_words(:shifts(Shifts(routes, word, word)), from, to)
+  first = Stage { action: :few_shifts(shifts), from: from.depth, to: middle.depth }
+  if middle == to { [first] } else { [first, repacking(middle, to)] }
 }
 
 // Surrounds an action on little-endian words with the stages that it needs for other pixels.

@@ -36,6 +36,9 @@ data Move { distance: Distance, mask: u32 }
 // This many moves in each direction stay in registers, which is enough for the usual formats.
 const few = 3
 
+// Widening moves most bits to the left, and repeats some.
+const widening_few = 5
+
 // `ones` has the bits that are set whatever the source is.
 pub type Shifts { ones: u32, left: List<Move>, right: List<Move> }
 
@@ -82,7 +85,10 @@ fn Shifts.add_bit(edit self, from: Distance, to: Distance) {
   }
 }
 
-pub fn Shifts.has_few(self) -> Bool { @left.size <= few and @right.size <= few }
+// Whether the moves fit in registers, between pixels of these depths.
+pub fn Shifts.has_few(self, from: Depth, to: Depth) -> Bool {
+  @left.size <= (if from < to { widening_few } else { few }) and @right.size <= few
+}
 
 pub fn Shifts.run_few(
   self,
@@ -92,7 +98,7 @@ pub fn Shifts.run_few(
   to_depth: Depth,
   pass: Pass,
 ) {
-  require @has_few()
+  require @has_few(from_depth, to_depth)
 
   match (from_depth, to_depth) {
     (8, 8) => @run_sized<1, 1>(from, edit to, pass)
@@ -115,6 +121,8 @@ pub fn Shifts.run_few(
 inline fn Shifts.run_sized<from_size, to_size>(self, from: [u8], edit to: [u8], pass: Pass) {
   if @left.is_empty() {
     @run_fixed<from_size, to_size, 0>(from, edit to, pass)
+  } else if from_size < to_size and @left.size > few {
+    @run_fixed<from_size, to_size, widening_few>(from, edit to, pass)
   } else {
     @run_fixed<from_size, to_size, few>(from, edit to, pass)
   }
@@ -123,8 +131,8 @@ inline fn Shifts.run_sized<from_size, to_size>(self, from: [u8], edit to: [u8], 
 // A move that isn't needed has an empty mask, which costs less than a branch around it.
 simd fn Shifts.run_fixed<from_size, to_size, lefts>(self, from: [u8], edit to: [u8], pass: Pass) {
   simd512.enable()
-  left = first_moves(@left)
-  right = first_moves(@right)
+  left = first_moves<lefts>(@left)
+  right = first_moves<few>(@right)
   map_values<from_size, to_size>(from, edit to, pass, group => {
     var moved = [@ones; 16]
     for i in 0..lefts {
@@ -139,9 +147,10 @@ simd fn Shifts.run_fixed<from_size, to_size, lefts>(self, from: [u8], edit to: [
   })
 }
 
-inline fn first_moves(moves: [Move]) -> [Move; few] {
-  unused = Move { distance: 0, mask: 0 }
-  [moves.get(0) else unused, moves.get(1) else unused, moves.get(2) else unused]
+inline fn first_moves<n>(moves: [Move]) -> [Move; n] {
+  var first = [Move { distance: 0, mask: 0 }; n]
+  for i in 0..n { first[i] = moves.get(i) else first[i] }
+  first
 }
 
 // Makes any number of moves, from words to words.

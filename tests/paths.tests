@@ -170,3 +170,18 @@ test "a column that is taller than a tile" {
   target = Sheet { ..one_row(to, turned.width), height: turned.height }
   expect agrees(edit rng, Job { source, target, turn, area, x: 0, y: 0 })
 }
+
+const rgb888 = Layout { depth: 24, is_high_first: false, kind: :rgb([0xff_0000, 0xff00, 0xff, 0]) }
+
+// These need no shift to the left, a few, as many as fit in registers, and more than that.
+test "shifting between the usual formats, in either byte order" {
+  argb4444 = Layout { ..rgb565, kind: :rgb([0xf00, 0xf0, 0xf, 0xf000]) }
+  argb1555 = Layout { ..rgb565, kind: :rgb([0x7c00, 0x3e0, 0x1f, 0x8000]) }
+  from = Layout {
+    ..each(rgb565, argb4444, argb1555, rgb888, argb8888),
+    is_high_first: each(true, false),
+  }
+
+  to = Layout { ..each(rgb565, rgb888, argb8888), is_high_first: each(true, false) }
+  expect agrees_at_every_offset(from, to, :mirrored)
+}
