@@ -119,3 +119,36 @@ pub simd fn pack<depth>(from: [u8], edit to: [u8], pass: Pass, order: Order) {
     bytes
   })
 }
+
+// Packed rows are mirrored this many bytes at a time.
+pub const mirror_chunk = 16
+
+// Reverses the pixels of each row's whole chunks. So the target's rows have to be whole chunks too,
+// and what followed the pixels in the last one then comes before them.
+pub simd fn mirror_packed<depth>(from: [u8], edit to: [u8], pass: Pass) {
+  size = (pass.from.lead + pass.width * depth + 7) / 8
+  for y in 0..pass.height {
+    (source, end) = (pass.from.at(y), pass.to.at(y) + size.round_up(mirror_chunk))
+    for x in 0..size by mirror_chunk {
+      var bytes = [u8(0); mirror_chunk], reversed = [u8(0); mirror_chunk]
+      if source + x + mirror_chunk <= from.size {
+        for k in 0..mirror_chunk { bytes[k] = from[source + x + k] }
+      } else {
+        bytes[..size - x].copy_from(from[source + x..source + size])
+      }
+
+      for k in 0..mirror_chunk {
+        reversed[k] = reverse_pixels<depth>(bytes[mirror_chunk - 1 - k])
+      }
+
+      to[end - x - mirror_chunk..end - x].copy_from(reversed)
+    }
+  }
+}
+
+inline fn reverse_pixels<depth>(byte: u8) -> u8 {
+  var pixels = (byte >> 4) | (byte <<% 4)
+  if depth <= 2 { pixels = ((pixels >> 2) & 0x33) | ((pixels & 0x33) << 2) }
+  if depth == 1 { pixels = ((pixels >> 1) & 0x55) | ((pixels & 0x55) << 1) }
+  pixels
+}

@@ -21,27 +21,41 @@ pub type PixelSize = Int where 1 <= it <= 4
 
 pub fn Pipeline.new(from: Format, to: Format, turn: Turn) -> Pipeline {
   conversion = Conversion(from, to)
-  var stages = take conversion.stages
+  stages = if from == to and from.depth < 8 and not turn.is_sideways {
+    bit_stages(from, turn)
+  } else {
+    byte_stages(take conversion.stages, from, to, turn)
+  }
+
+  pixel_size = stages[1..].map(stage => max(stage.from / 8, 1)).max() else 1
+  Pipeline { stages, method: conversion.method, turn, from: from.depth, to: to.depth, pixel_size }
+}
+
+// Pixels that share a byte stay packed, if they keep their values and their rows.
+fn bit_stages(format: Format, turn: Turn) -> List<Stage> {
+  bits = Stage { action: :bits(format.order), from: format.depth, to: format.depth }
+  if turn.reverses_x { [Stage { ..bits, action: :mirror }, bits] } else { [bits] }
+}
+
+// Otherwise they get a byte each, while they're turned or converted.
+fn byte_stages(take stages: List<Stage>, from: Format, to: Format, turn: Turn) -> List<Stage> {
   if turn.is_sideways or turn.reverses_x {
     add_turn(edit stages, max(from.depth, 8), if turn.is_sideways { :transpose } else { :mirror })
   }
 
   if stages.is_empty() {
-    action: Action = if to.depth < 8 { :bits(to.order) } else { :slices }
-    stages.push(Stage { action, from: to.depth, to: to.depth })
-  } else {
-    // Pixels that share a byte get one each while they're turned or converted.
-    if from.depth < 8 {
-      stages.insert(0, Stage { action: :unpack(from.order), from: from.depth, to: 8 })
-    }
-
-    if to.depth < 8 {
-      stages.push(Stage { action: :pack(to.order), from: 8, to: to.depth })
-    }
+    return [Stage { action: :slices, from: from.depth, to: to.depth }]
   }
 
-  pixel_size = stages[1..].map(stage => stage.from / 8).max() else 1
-  Pipeline { stages, method: conversion.method, turn, from: from.depth, to: to.depth, pixel_size }
+  if from.depth < 8 {
+    stages.insert(0, Stage { action: :unpack(from.order), from: from.depth, to: 8 })
+  }
+
+  if to.depth < 8 {
+    stages.push(Stage { action: :pack(to.order), from: 8, to: to.depth })
+  }
+
+  stages
 }
 
 // Pixels are turned where they're smallest, but not while they have three bytes.

@@ -1,11 +1,12 @@
 // One step of a copy, which reads a block of pixels and writes it in another form.
 
+import ../geometry { Length }
 import ../pixels/format { Depth, Order }
 import ./bits { copy_bits }
 import ./luma { ByteLuma, Luma }
 import ./octree { Octree }
-import ./packed { pack, unpack }
-import ./pass { Pass }
+import ./packed { mirror_chunk, mirror_packed, pack, unpack }
+import ./pass { BitOffset, Pass, Rows }
 import ./search { Search }
 import ./shifts { Shifts }
 import ./slices { copy_bytes }
@@ -32,6 +33,24 @@ pub type Action =
 // `from` and `to` are the depths that it reads and writes.
 pub data Stage { action: Action, from: Depth, to: Depth }
 
+// Where a block's pixels will be in a buffer that this stage fills from its start.
+pub inline fn Stage.output(self, lead: BitOffset, width: Length, height: Length) -> Rows {
+  if @from >= 8 {
+    return Rows { start: 0, step: (if @action is :transpose { height } else { width }) * @to / 8 }
+  }
+
+  // Packed pixels are taken in whole bytes, along with their neighbors there.
+  end = lead + width * @from
+  bytes = (end + 7) / 8
+  if @action is :mirror {
+    step = bytes.round_up(mirror_chunk)
+    Rows { start: step - bytes, lead: 8 * bytes - end, step }
+  } else {
+    // These shifts divide by the depth, which is 1, 2 or 4.
+    Rows { start: lead >> (@from / 2), step: (8 * bytes) >> (@from / 2) }
+  }
+}
+
 pub fn Stage.run(self, from: [u8], edit to: [u8], pass: Pass) {
   match @action {
     :slices => copy_bytes(from, edit to, pass.part(0, 0, pass.width * @from / 8))
@@ -47,6 +66,9 @@ pub fn Stage.run(self, from: [u8], edit to: [u8], pass: Pass) {
       else => pack<4>(from, edit to, pass, order)
     }
     :mirror => match @from {
+      1 => mirror_packed<1>(from, edit to, pass)
+      2 => mirror_packed<2>(from, edit to, pass)
+      4 => mirror_packed<4>(from, edit to, pass)
       8 => mirror<1>(from, edit to, pass)
       16 => mirror<2>(from, edit to, pass)
       else => mirror<4>(from, edit to, pass)

@@ -13,8 +13,9 @@ import ./pipeline { Pipeline }
 // A copy of up to this many pixels is one tile, and is fetched all at once.
 const small_copy = 4096
 
-// Unpacking works on whole bytes, so a row may have up to 7 more pixels at each end.
-const neighbors = 14
+// Unpacking works on whole bytes, so a row may have up to 7 more pixels at each end. Mirroring
+// packed pixels may add 15 bytes.
+const neighbors = 15
 
 // Packing reads a little before and after a tile. A whole vector keeps the tile aligned.
 const margin = 64
@@ -208,16 +209,8 @@ fn run_stages(pipeline: Pipeline, from: [u8], edit to: [u8], tile: Pass, edit sc
       return stage.run(input, edit to, Pass { from: rows, to: tile.to, width, height })
     }
 
-    (skipped, step) = match stage.action {
-      :transpose => (0, height * stage.to / 8)
-      :unpack(_) => (
-        rows.lead >> (stage.from / 2),
-        ((rows.lead + width * stage.from + 7) / 8) << (3 - stage.from / 2),
-      )
-      else => (0, width * stage.to / 8)
-    }
-
-    pass = Pass { from: rows, to: Rows { start: margin, step }, width, height }
+    output = stage.output(rows.lead, width, height)
+    pass = Pass { from: rows, to: Rows { start: margin, step: output.step }, width, height }
     if i == 0 {
       stage.run(from, edit scratch[..half], pass)
     } else if i % 2 == 0 {
@@ -226,7 +219,7 @@ fn run_stages(pipeline: Pipeline, from: [u8], edit to: [u8], tile: Pass, edit sc
       stage.run(scratch[..half], edit scratch[half..], pass)
     }
 
-    rows = Rows { start: margin + skipped, step }
+    rows = Rows { start: margin + output.start, lead: output.lead, step: output.step }
     if stage.action is :transpose { (width, height) = (height, width) }
   }
 }
