@@ -102,8 +102,24 @@ pub fn clip(area: Rect, source: Extent, turn: Turn, x: Int, y: Int, target: Exte
 
 data Span { from: Length, to: Length, length: Length }
 
+inline fn clip_axis(
+  from: Int,
+  length: Int,
+  source_size: Length,
+  is_reversed: Bool,
+  to: Int,
+  target_size: Length,
+) -> Span? {
+  // Most spans don't stick out at all.
+  if from >= 0 and to >= 0 and 0 < length <= min(source_size - from, target_size - to) {
+    return Span { from, to, length }
+  }
+
+  cut_axis(from, length, source_size, is_reversed, to, target_size)
+}
+
 // The sums are in 128 bits, so that no position is too far away to be clipped.
-fn clip_axis(
+fn cut_axis(
   from: i128,
   length: i128,
   source_size: Length,

@@ -126,6 +126,33 @@ pub inline fn map_values<from_size, to_size>(
   })
 }
 
+// Like `map_values`, for a conversion that is slow enough to skip if a group is the same as the
+// last. Screens are mostly runs of one color.
+pub inline fn map_changes<from_size, to_size>(
+  from: [u8],
+  edit to: [u8],
+  pass: Pass,
+  convert: fn(Group) -> Group,
+) {
+  var last: Group = [0; 16], converted: Group = [0; 16], is_first = true
+  map_values<from_size, to_size>(from, edit to, pass, group => {
+    if any_lane(k => group[k] != last[k]) or is_first {
+      (last, converted, is_first) = (group, convert(group), false)
+    }
+
+    converted
+  })
+}
+
+pub inline fn any_lane(test: fn(Int) -> Bool) -> Bool {
+  var lanes = u32(0)
+  for k in 0..16 {
+    lanes |= if test(k) { u32(1) << k } else { 0 }
+  }
+
+  lanes != 0
+}
+
 // Multiplies lane by lane, and adds each pair of products. That's one instruction.
 pub inline fn add_products(a: [i16; 32], b: [i16; 32]) -> Group {
   var sums: Group = [0; 16]
