@@ -9,7 +9,7 @@
 import cpu/simd
 import cpu/simd512
 import ../pixels/color { Color, Palette, alpha_weight, distance }
-import ./pass { Group, Pass, add_products, any_lane, map_changes }
+import ./pass { Group, Pass, add_products, map_values }
 
 // A leaf has the indexes of four entries in its bytes. They rise from the low byte, and the last is
 // repeated to fill it. So no leaf is from 1 to 2^24 - 1, and such a node is a branch, whose
@@ -123,7 +123,25 @@ inline fn root_of(color: u32) -> u32 {
 pub simd fn Octree.run(self, from: [u8], edit to: [u8], pass: Pass) {
   simd512.enable()
   simd.enable_gathers()
-  map_changes<4, 1>(from, edit to, pass, colors => @find(colors))
+
+  // Screens are mostly runs of one color, so the last answers are kept.
+  var last: Group = [0; 16], found: Group = [0; 16], is_first = true
+  map_values<4, 1>(from, edit to, pass, colors => {
+    if any_lane(k => colors[k] != last[k]) or is_first {
+      (last, found, is_first) = (colors, @find(colors), false)
+    }
+
+    found
+  })
+}
+
+inline fn any_lane(test: fn(Int) -> Bool) -> Bool {
+  var lanes = u32(0)
+  for k in 0..16 {
+    lanes |= if test(k) { u32(1) << k } else { 0 }
+  }
+
+  lanes != 0
 }
 
 inline fn is_branch(node: Node) -> Bool { node -% 1 < 0xff_ffff }

@@ -21,8 +21,9 @@ pub inline fn Rows.moved(self, bits: Size, y: Length, ahead: Distance) -> Rows {
   Rows { start: @at(y) + (@lead + bits) / 8, lead: (@lead + bits) % 8, step: @step, ahead }
 }
 
-// The width and height are those of the block that is read.
-pub data Pass { from: Rows, to: Rows, width: Length, height: Length }
+// The width and height are those of the block that is read. Only a stage that goes by `map_values`
+// can be asked to mirror the rows as it converts them.
+pub data Pass { from: Rows, to: Rows, width: Length, height: Length, is_mirrored: Bool = false }
 
 // The same rows from further along, by some bytes in each buffer, and with another width.
 pub inline fn Pass.part(self, from_skip: Distance, to_skip: Distance, width: Length) -> Pass {
@@ -44,8 +45,12 @@ pub inline fn each_start<n>(count: Length, visit: fn(Length)) {
 
 // Goes through a block n pixels at a time, which have `from_size` bytes each and become `to_size`.
 // `visit` is given a group's place in each buffer, and its number of pixels. That's n, unless the
-// rows are shorter.
-pub inline fn each_group<n, from_size, to_size>(pass: Pass, visit: fn(Int, Int, Size)) {
+// rows are shorter. If `is_backward`, a row's groups go to the target in the opposite order.
+pub inline fn each_group<n, from_size, to_size>(
+  pass: Pass,
+  is_backward: Bool,
+  visit: fn(Int, Int, Size),
+) {
   if pass.width == 8 {
     // A glyph's rows are moved at their own size, since a masked vector may touch one more cache
     // line.
@@ -53,7 +58,13 @@ pub inline fn each_group<n, from_size, to_size>(pass: Pass, visit: fn(Int, Int, 
   } else if pass.width >= n {
     for y in 0..pass.height {
       (source, target) = (pass.from.at(y), pass.to.at(y))
-      each_start<n>(pass.width, x => visit(source + from_size * x, target + to_size * x, n))
+      each_start<n>(pass.width, x => {
+        visit(
+          source + from_size * x,
+          target + to_size * (if is_backward { pass.width - n - x } else { x }),
+          n,
+        )
+      })
     }
   } else {
     for y in 0..pass.height { visit(pass.from.at(y), pass.to.at(y), pass.width) }
@@ -85,9 +96,10 @@ pub inline fn map_groups<n, from_size, to_size>(
   from: [u8],
   edit to: [u8],
   pass: Pass,
+  is_backward: Bool,
   convert: fn(Vector) -> Vector,
 ) {
-  each_group<n, from_size, to_size>(pass, (at, place, count) => {
+  each_group<n, from_size, to_size>(pass, is_backward, (at, place, count) => {
     from.prefetch(at + pass.from.ahead)
     to.prefetch(place + pass.to.ahead)
 
@@ -110,47 +122,36 @@ pub inline fn map_values<from_size, to_size>(
   pass: Pass,
   convert: fn(Group) -> Group,
 ) {
-  map_groups<16, from_size, to_size>(from, edit to, pass, bytes => {
-    var spread = [u8(0); 64], group: Group = [0; 16]
-    for k in 0..64 {
-      spread[k] = bytes[k / 4 * from_size + min(k % 4, from_size - 1)]
-    }
-
-    for k in 0..16 { group[k] = spread.load_le32(4 * k) }
-    converted = convert(group)
-
-    var wide = [u8(0); 64], packed = [u8(0); 64]
-    for k in 0..16 { wide.store_le32(4 * k, converted[k]) }
-    for k in 0..64 { packed[k] = wide[(k / to_size * 4 + k % to_size) % 64] }
-    packed
-  })
-}
-
-// Like `map_values`, for a conversion that is slow enough to skip if a group is the same as the
-// last. Screens are mostly runs of one color.
-pub inline fn map_changes<from_size, to_size>(
-  from: [u8],
-  edit to: [u8],
-  pass: Pass,
-  convert: fn(Group) -> Group,
-) {
-  var last: Group = [0; 16], converted: Group = [0; 16], is_first = true
-  map_values<from_size, to_size>(from, edit to, pass, group => {
-    if any_lane(k => group[k] != last[k]) or is_first {
-      (last, converted, is_first) = (group, convert(group), false)
-    }
-
-    converted
-  })
-}
-
-pub inline fn any_lane(test: fn(Int) -> Bool) -> Bool {
-  var lanes = u32(0)
-  for k in 0..16 {
-    lanes |= if test(k) { u32(1) << k } else { 0 }
+  // Each case gets its own loops, so that neither pays for the other.
+  if pass.is_mirrored {
+    var opposite: Group = [0; 16]
+    last = u32(min(pass.width, 16)) -% 1
+    for k in 0..16 { opposite[k] = last -% u32(k) }
+    map_groups<16, from_size, to_size>(from, edit to, pass, true, bytes => {
+      converted = convert(widen<from_size>(bytes))
+      var reversed: Group = [0; 16]
+      for k in 0..16 { reversed[k] = converted[opposite[k] & 15] }
+      narrow<to_size>(reversed)
+    })
+  } else {
+    map_groups<16, from_size, to_size>(from, edit to, pass, false, bytes => {
+      narrow<to_size>(convert(widen<from_size>(bytes)))
+    })
   }
+}
 
-  lanes != 0
+inline fn widen<size>(bytes: Vector) -> Group {
+  var spread: Vector = [0; 64], group: Group = [0; 16]
+  for k in 0..64 { spread[k] = bytes[k / 4 * size + min(k % 4, size - 1)] }
+  for k in 0..16 { group[k] = spread.load_le32(4 * k) }
+  group
+}
+
+inline fn narrow<size>(group: Group) -> Vector {
+  var wide: Vector = [0; 64], packed: Vector = [0; 64]
+  for k in 0..16 { wide.store_le32(4 * k, group[k]) }
+  for k in 0..64 { packed[k] = wide[(k / size * 4 + k % size) % 64] }
+  packed
 }
 
 // Multiplies lane by lane, and adds each pair of products. That's one instruction.

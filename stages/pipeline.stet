@@ -13,6 +13,9 @@ pub type Pipeline {
   pub readonly from: Depth,
   pub readonly to: Depth,
 
+  // Whether the first stage mirrors the rows, which saves a stage for that.
+  pub readonly first_mirrors: Bool,
+
   // The most bytes that a pixel has between two stages.
   pub readonly pixel_size: PixelSize,
 }
@@ -21,14 +24,27 @@ pub type PixelSize = Int where 1 <= it <= 4
 
 pub fn Pipeline.new(from: Format, to: Format, turn: Turn) -> Pipeline {
   conversion = Conversion(from, to)
+  first_mirrors = turn.reverses_x
+    and not turn.is_sideways
+    and from.depth >= 8
+    and conversion.stages.first() is some(first)
+    and first.action is not :search(_)
   stages = if from == to and from.depth < 8 and not turn.is_sideways {
     bit_stages(from, turn)
   } else {
-    byte_stages(take conversion.stages, from, to, turn)
+    byte_stages(take conversion.stages, from, to, if first_mirrors { :upright } else { turn })
   }
 
   pixel_size = stages[1..].map(stage => max(stage.from / 8, 1)).max() else 1
-  Pipeline { stages, method: conversion.method, turn, from: from.depth, to: to.depth, pixel_size }
+  Pipeline {
+    stages,
+    method: conversion.method,
+    turn,
+    from: from.depth,
+    to: to.depth,
+    first_mirrors,
+    pixel_size,
+  }
 }
 
 // Pixels that share a byte stay packed, if they keep their values and their rows.

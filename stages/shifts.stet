@@ -36,7 +36,7 @@ data Move { distance: Distance, mask: u32 }
 // This many moves in each direction stay in registers, which is enough for the usual formats.
 const few = 3
 
-// Widening moves most bits to the left, and repeats some.
+// Widening from 16 bits to 32 moves most bits to the left, and repeats some.
 const widening_few = 5
 
 // `ones` has the bits that are set whatever the source is.
@@ -87,7 +87,7 @@ fn Shifts.add_bit(edit self, from: Distance, to: Distance) {
 
 // Whether the moves fit in registers, between pixels of these depths.
 pub fn Shifts.has_few(self, from: Depth, to: Depth) -> Bool {
-  @left.size <= (if from < to { widening_few } else { few }) and @right.size <= few
+  @left.size <= (if (from, to) == (16, 32) { widening_few } else { few }) and @right.size <= few
 }
 
 pub fn Shifts.run_few(
@@ -118,10 +118,11 @@ pub fn Shifts.run_few(
   }
 }
 
+// Each shape is a copy of the loops, so only the sizes that often need one have it.
 inline fn Shifts.run_sized<from_size, to_size>(self, from: [u8], edit to: [u8], pass: Pass) {
-  if @left.is_empty() {
+  if from_size >= 3 and @left.is_empty() {
     @run_fixed<from_size, to_size, 0>(from, edit to, pass)
-  } else if from_size < to_size and @left.size > few {
+  } else if from_size == 2 and to_size == 4 and @left.size > few {
     @run_fixed<from_size, to_size, widening_few>(from, edit to, pass)
   } else {
     @run_fixed<from_size, to_size, few>(from, edit to, pass)

@@ -3,7 +3,7 @@
 
 import cpu/simd
 import cpu/simd512
-import ./pass { Group, Pass, Vector, map_changes, map_groups }
+import ./pass { Group, Pass, Vector, map_groups, map_values }
 
 // A table of up to 16 entries, which is kept in registers. Plane i has byte i of each entry.
 pub type SmallTable { planes: [[u8; 16]; 4] }
@@ -26,7 +26,7 @@ pub simd fn SmallTable.run<size>(self, from: [u8], edit to: [u8], pass: Pass) {
     for k in 0..64 { planes[i][k] = @planes[i][k % 16] }
   }
 
-  map_groups<16 * (4 / size), 1, size>(from, edit to, pass, values => {
+  map_groups<16 * (4 / size), 1, size>(from, edit to, pass, false, values => {
     var spread: Vector = [0; 64], bytes: Vector = [0; 64]
     for k in 0..64 { spread[k] = values[k / size] }
     for i in 0..size {
@@ -49,7 +49,7 @@ pub simd fn ByteTable.run<size>(self, from: [u8], edit to: [u8], pass: Pass) {
   simd512.enable()
   simd.enable_gathers()
   entries = @entries[..256]
-  map_changes<1, size>(from, edit to, pass, group => {
+  map_values<1, size>(from, edit to, pass, group => {
     var found: Group = [0; 16]
     for k in 0..16 { found[k] = entries[group[k] & 0xff] }
     found
@@ -70,7 +70,7 @@ pub simd fn LargeTable.run(self, from: [u8], edit to: [u8], pass: Pass) {
   simd512.enable()
   simd.enable_gathers()
   entries = @entries[..large_size + 3]
-  map_changes<2, 1>(from, edit to, pass, group => {
+  map_values<2, 1>(from, edit to, pass, group => {
     var found: Group = [0; 16]
     for k in 0..16 { found[k] = entries.load_le32(group[k] & 0xffff) }
     found

@@ -78,6 +78,7 @@ pub inline fn copy_area(
     to: rows_of(target, kept.to, turn.is_sideways and turn.reverses_x),
     width: kept.from.width,
     height: kept.from.height,
+    is_mirrored: pipeline.first_mirrors,
   }
 
   is_small = whole.width * whole.height <= small_copy
@@ -160,6 +161,7 @@ fn run_level(pipeline: Pipeline, from: [u8], edit to: [u8], whole: Pass, edit sc
         to: whole.to.moved(x * pipeline.to, y, rows * whole.to.step),
         width,
         height,
+        is_mirrored: whole.is_mirrored,
       }
 
       run_stages(pipeline, from, edit to, tile, edit scratch)
@@ -204,13 +206,21 @@ fn run_stages(pipeline: Pipeline, from: [u8], edit to: [u8], tile: Pass, edit sc
   half = if pipeline.stages.size > 2 { scratch.size / 2 } else { scratch.size }
   var rows = tile.from, width = tile.width, height = tile.height
   for i, stage in pipeline.stages {
+    is_mirrored = i == 0 and tile.is_mirrored
     if i == pipeline.stages.size - 1 {
       input = if i == 0 { from } else if i % 2 == 1 { scratch[..half] } else { scratch[half..] }
-      return stage.run(input, edit to, Pass { from: rows, to: tile.to, width, height })
+      return stage.run(input, edit to, Pass { from: rows, to: tile.to, width, height, is_mirrored })
     }
 
     output = stage.output(rows.lead, width, height)
-    pass = Pass { from: rows, to: Rows { start: margin, step: output.step }, width, height }
+    pass = Pass {
+      from: rows,
+      to: Rows { start: margin, step: output.step },
+      width,
+      height,
+      is_mirrored,
+    }
+
     if i == 0 {
       stage.run(from, edit scratch[..half], pass)
     } else if i % 2 == 0 {
