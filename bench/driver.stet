@@ -1,6 +1,7 @@
 // Times a display driver's work: 100 frames for each pair of formats, half of them sideways, with
 // 500 small copies after each. Its argument is how many times to repeat that, which is 1 by
-// default. It prints a hash of what was written, and logs the median times.
+// default. With `parallel`, frames are copied on several cores. It prints a hash of what was
+// written, and logs the median times.
 
 import blitter { Format, Plan, Rect, Surface, Turn, bgr888, gray1, gray4, rgb565, rgb888, xrgb8888 }
 import io
@@ -59,7 +60,7 @@ fn small_copies(edit rng: Rng, plan: Plan, from: [u8], edit to: [u8]) {
 fn median(times: [Duration]) -> Int { times.sorted()[times.size / 2].micros() }
 
 // Returns a hash of the last frame that each plan wrote.
-fn run(pair: Pair, canvas: Surface, picture: [u8], repeats: Int) -> u64 {
+fn run(pair: Pair, canvas: Surface, picture: [u8], repeats: Int, in_parallel: Bool) -> u64 {
   source = Surface(pair.from, width, height)
   var from = source.new_buffer(), to = Surface(pair.to, width, height).new_buffer()
   _ = Plan(canvas, source).update(picture, edit from)
@@ -72,7 +73,12 @@ fn run(pair: Pair, canvas: Surface, picture: [u8], repeats: Int) -> u64 {
     var frame_times = List<Duration>(), copy_times = List<Duration>()
     for _ in 0..count {
       start = Clock.monotonic()
-      _ = plan.update(from, edit to)
+      _ = if in_parallel {
+        plan.update_in_parallel(from, edit to)
+      } else {
+        plan.update(from, edit to)
+      }
+
       middle = Clock.monotonic()
       small_copies(edit rng, plan, from, edit to)
       copy_times.push(Clock.monotonic() - middle)
@@ -90,11 +96,13 @@ fn run(pair: Pair, canvas: Surface, picture: [u8], repeats: Int) -> u64 {
 }
 
 fn main() -> u8 {
-  repeats = match Env.args().map(arg => arg.to_int()) {
+  args = Env.args()
+  in_parallel = args.last() is some(last) and last == "parallel"
+  repeats = match args[..args.size - Int(in_parallel)].map(arg => arg.to_int()) {
     [] => 1
     [some(n)] if n > 0 => n
     else => {
-      Log.line("usage: driver [REPEATS]")
+      Log.line("usage: driver [REPEATS] [parallel]")
       return 2
     }
   }
@@ -106,7 +114,7 @@ fn main() -> u8 {
     "us a frame + its copies" + turns.map(turn => turn.name.first_bytes(13).pad_start(15)).join("")
   )
   for pair in pairs() {
-    Console.print("{pair.name}: {run(pair, canvas, picture, repeats).hex(16)}")
+    Console.print("{pair.name}: {run(pair, canvas, picture, repeats, in_parallel).hex(16)}")
   }
 
   0

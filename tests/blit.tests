@@ -70,6 +70,7 @@ test "a short buffer is refused, and nothing is written" {
   var short = List.filled(7, u8(0)), enough = List.filled(8, u8(0))
   expect plan.update("abcd", edit short) fails :target(8)
   expect plan.update("abc", edit enough) fails :source(4)
+  expect plan.update_in_parallel("abcd", edit short) fails :target(8)
   expect (short + enough).all(byte => byte == 0)
 }
 

@@ -3,7 +3,7 @@
 
 import blitter { Rect, Turn }
 import random { Rng }
-import ./jobs { agrees, any_job, any_layout, depths, pick }
+import ./jobs { agrees, agrees_in_parallel, any_job, any_layout, depths, pick }
 import ./plain { Job, Layout }
 
 const xrgb8888 = Layout {
@@ -38,6 +38,14 @@ fn main() -> u8 {
   for job in all_jobs {
     if not agrees(edit rng, job) {
       Console.print("differs from the plain version: {job}")
+      return 1
+    }
+  }
+
+  for _ in 0..200 {
+    job = made_up_job(edit rng, rng.between(500, 2500), rng.between(500, 1500))
+    if not agrees_in_parallel(edit rng, job) {
+      Console.print("differs on several cores: {job}")
       return 1
     }
   }

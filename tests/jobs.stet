@@ -32,6 +32,16 @@ pub fn agrees(edit rng: Rng, job: Job) -> Bool {
   fast == slow
 }
 
+// Whether an update on several cores leaves the same bytes as on one, and reports the same area.
+pub fn agrees_in_parallel(edit rng: Rng, job: Job) -> Bool {
+  plan = Plan(surface_of(job.source), surface_of(job.target), job.turn)
+  from = rng.bytes(plan.source.min_bytes())
+  var several = rng.bytes(plan.target.min_bytes())
+  var one = copy several
+  plan.update_in_parallel(from, edit several, job.area) == plan.update(from, edit one, job.area)
+    and several == one
+}
+
 // A copy of an area of the given size, at any offset within a byte. It sometimes sticks out.
 pub fn any_job(
   edit rng: Rng,

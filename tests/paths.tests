@@ -2,7 +2,7 @@
 
 import blitter { Rect, Turn }
 import random
-import ./jobs { agrees, any_job, any_palette, depths }
+import ./jobs { agrees, agrees_in_parallel, any_job, any_palette, depths }
 import ./plain { Job, Layout, Sheet }
 
 fn gray(depth: Int, is_high_first: Bool) -> Layout {
@@ -184,4 +184,12 @@ test "shifting between the usual formats, in either byte order" {
 
   to = Layout { ..each(rgb565, rgb888, argb8888), is_high_first: each(true, false) }
   expect agrees_at_every_offset(from, to, :mirrored)
+}
+
+// Tests run the bands one after another. test/optimized.sh runs them at the same time.
+test "an update in bands, and one that is too small for that" {
+  var rng = random.new(9)
+  turn = each(Turn.upside_down, Turn.clockwise)
+  job = any_job(edit rng, argb8888, argb8888, turn, each(450, 20), 330)
+  expect agrees_in_parallel(edit rng, job)
 }
