@@ -29,7 +29,7 @@ fn main() -> u8 {
   }
 
   for _ in 0..1000 {
-    (long, short) = (rng.below(1200), rng.below(12))
+    (long, short) = (rng.below(2600), rng.below(12))
     all_jobs.push(made_up_job(edit rng, long, short))
     all_jobs.push(made_up_job(edit rng, short, long))
     all_jobs.push(made_up_job(edit rng, rng.below(150), rng.below(150)))

@@ -2,7 +2,7 @@
 
 import blitter { Rect, Turn }
 import random
-import ./jobs { agrees, agrees_in_parallel, any_job, any_palette, depths }
+import ./jobs { agrees, agrees_in_parallel, any_job, any_palette, depths, pick }
 import ./plain { Job, Layout, Sheet }
 
 fn gray(depth: Int, is_high_first: Bool) -> Layout {
@@ -46,7 +46,7 @@ test "mirroring, at every offset" {
   expect agrees_at_every_offset(layout, layout, :mirrored)
 }
 
-test "mirroring rows that are longer than its buffer" {
+test "mirroring long rows" {
   var rng = random.new(3)
   layout = gray(each(depths), each(true, false))
   job = any_job(edit rng, layout, layout, :upside_down, each(511, 512, 513, 1100), 3)
@@ -97,10 +97,10 @@ test "converting between packed depths and orders, at every offset" {
   expect agrees_at_every_offset(from, gray(each(1, 2, 4), each(true, false)), :upright)
 }
 
-// At three pixels into a byte, one strip ends in the byte where the next begins.
-fn agrees_across_strips(from: Layout, to: Layout) -> Bool {
+// At three pixels into a byte, one tile ends in the byte where the next begins.
+fn agrees_across_tiles(from: Layout, to: Layout) -> Bool {
   var rng = random.new(6)
-  [509, 512, 513, 1100].all(width => agrees(edit rng, Job {
+  [509, 512, 513, 1100, 2045, 2048, 2049].all(width => agrees(edit rng, Job {
     source: one_row(from, width + 5),
     target: one_row(to, width + 4),
     turn: :upright,
@@ -110,9 +110,9 @@ fn agrees_across_strips(from: Layout, to: Layout) -> Bool {
   }))
 }
 
-test "shifting rows that are longer than a strip" {
-  expect agrees_across_strips(rgb565, argb8888) and agrees_across_strips(argb8888, rgb565)
-  expect agrees_across_strips(gray(4, true), gray(1, false))
+test "shifting rows that are longer than a tile" {
+  expect agrees_across_tiles(rgb565, argb8888) and agrees_across_tiles(argb8888, rgb565)
+  expect agrees_across_tiles(gray(4, true), gray(1, false))
 }
 
 fn indexed(depth: Int, size: Int) -> Layout {
@@ -122,11 +122,11 @@ fn indexed(depth: Int, size: Int) -> Layout {
 
 test "a table of bytes, with every size of entry" {
   (from, to) = (each(1, 2, 4, 8), each(depths))
-  expect agrees_across_strips(indexed(from, (1 << from) - 1), gray(to, false))
+  expect agrees_across_tiles(indexed(from, (1 << from) - 1), gray(to, false))
 }
 
 test "a table of pixels" {
-  expect agrees_across_strips(indexed(8, 256), each(indexed(4, 16), gray(2, true)))
+  expect agrees_across_tiles(indexed(8, 256), each(indexed(4, 16), gray(2, true)))
 }
 
 test "brightness, from channels of every width" {
@@ -137,19 +137,19 @@ test "brightness, from channels of every width" {
   expect agrees(edit rng, job)
 }
 
-test "brightness, in rows that are longer than a strip" {
-  expect agrees_across_strips(each(rgb565, argb8888), gray(each(1, 4, 8), true))
+test "brightness, in rows that are longer than a tile" {
+  expect agrees_across_tiles(each(rgb565, argb8888), gray(each(1, 4, 8), true))
 }
 
 test "matching deep pixels to a full palette" {
-  expect agrees_across_strips(each(rgb565, argb8888, gray(24, false)), indexed(8, 256))
+  expect agrees_across_tiles(each(rgb565, argb8888, gray(24, false)), indexed(8, 256))
 }
 
 test "a palette with repeated colors keeps its indexes at another depth" {
   colors = List.filled_by(4, i => blitter.Color { red: u8(i / 2), green: 0, blue: 0 })
   small = Layout { depth: 2, is_high_first: true, kind: :indexed(colors) }
   large = Layout { depth: 8, is_high_first: false, kind: :indexed(colors) }
-  expect agrees_across_strips(small, large) and agrees_across_strips(large, small)
+  expect agrees_across_tiles(small, large) and agrees_across_tiles(large, small)
 }
 
 test "brightness, from whole bytes in any order" {
@@ -192,4 +192,35 @@ test "an update in bands, and one that is too small for that" {
   turn = each(Turn.upside_down, Turn.clockwise)
   job = any_job(edit rng, argb8888, argb8888, turn, each(450, 20), 330)
   expect agrees_in_parallel(edit rng, job)
+}
+
+test "mirroring rows that are longer than a tile, while they're converted or not" {
+  var rng = random.new(10)
+  (from, to) = each((gray(1, true), gray(1, true)), (rgb888, rgb888), (argb8888, gray(4, false)))
+  job = any_job(edit rng, from, to, :upside_down, each(2048, 4200), 2)
+  expect agrees(edit rng, job)
+}
+
+// These sizes need each of the buffers that a copy can choose, and the last needs several tiles.
+test "converting sideways, with every size of buffer" {
+  var rng = random.new(11)
+  (from, to) = each((gray(1, false), rgb565), (rgb888, rgb888), (argb8888, gray(1, true)))
+  (width, height) = each((8, 16), (17, 24), (33, 31), (45, 45), (64, 64), (131, 70))
+  job = any_job(edit rng, from, to, pick(edit rng, sideways), width, height)
+  expect agrees(edit rng, job)
+}
+
+test "matching translucent pixels to translucent entries" {
+  var rng = random.new(12)
+  palette = List.filled_by(30, i => blitter.Color {
+    red: u8(8 * i),
+    green: 9,
+    blue: u8(i),
+    alpha: u8(i * 77 % 256),
+  })
+
+  to = Layout { depth: 8, is_high_first: false, kind: :indexed(palette) }
+  from = Layout { ..argb8888, is_high_first: each(true, false) }
+  job = any_job(edit rng, from, to, each(Turn.upright, Turn.mirrored, Turn.clockwise), 21, 9)
+  expect agrees(edit rng, job)
 }
