@@ -89,7 +89,7 @@ simd fn shift_bytes(from: [u8], edit to: [u8], pass: Pass, straddle: Straddle) {
   require 0 < straddle.shift < 8
 
   simd512.enable()
-  each_group<64, 1, 1>(pass, false, (at, place, count) => {
+  each_group<64, 1, 1>(pass, is_backward: false, (at, place, count) => {
     (high, low) = (load(from, at + straddle.high, count), load(from, at + straddle.low, count))
     var bytes: Vector = [0; 64]
     for k in 0..64 {

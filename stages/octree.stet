@@ -27,6 +27,8 @@ pub type Octree { nodes: List<Node>, colors: List<u32> }
 data Cube { low: Color, span: u8 }
 
 fn Cube.eighth(self, number: Int) -> Cube {
+  claim result.span == @span / 2
+
   half = @span / 2 + 1
   low = Color {
     red: @low.red + half * u8(number / 4),
@@ -53,6 +55,8 @@ pub fn Octree.new(palette: Palette) -> Octree {
 }
 
 fn Builder.fill_roots(edit self, palette: Palette, cube: Cube, entries: [u8]) {
+  decreases cube.span
+
   if cube.span < root_size {
     node = @node_for(palette, cube, entries)
     low = cube.low
@@ -64,12 +68,15 @@ fn Builder.fill_roots(edit self, palette: Palette, cube: Cube, entries: [u8]) {
 }
 
 fn Builder.node_for(edit self, palette: Palette, cube: Cube, entries: [u8]) -> Node {
+  decreases cube.span
+
   left = candidates(palette, cube, entries)
   if left.size <= 4 {
     last = left.size - 1
     return [left[0], left[min(1, last)], left[min(2, last)], left[last]].load_le32(0)
   }
 
+  if cube.span == 0 { panic("one color has only one nearest entry") }
   var children: [Node; 8] = [0; 8]
   for number in 0..8 {
     children[number] = @node_for(palette, cube.eighth(number), left)

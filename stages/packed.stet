@@ -44,7 +44,7 @@ pub simd fn unpack<depth>(from: [u8], edit to: [u8], pass: Pass, order: Order) {
   }
 
   in_bytes = pass.part(0, 0, (pass.from.lead + pass.width * depth + 7) / 8)
-  map_groups<8 * depth, 1, 8 / depth>(from, edit to, in_bytes, false, bytes => {
+  map_groups<8 * depth, 1, 8 / depth>(from, edit to, in_bytes, is_backward: false, bytes => {
     var spread: Vector = [0; 64], pixels: Vector = [0; 64]
     for k in 0..64 { spread[k] = bytes[k * depth / 8] }
     for bit in 0..depth {
@@ -95,7 +95,7 @@ pub simd fn pack<depth>(from: [u8], edit to: [u8], pass: Pass, order: Order) {
   for k in 0..64 { places[k] = u8(k % 16) ^ flip }
 
   middle = pass.part(8 / depth * first - skipped, first, past - first)
-  map_groups<8 * depth, 8 / depth, 1>(from, edit to, middle, false, pixels => {
+  map_groups<8 * depth, 8 / depth, 1>(from, edit to, middle, is_backward: false, pixels => {
     var bytes: Vector = [0; 64]
     if depth == 1 {
       ordered = simd.shuffle_u8x64(pixels, places)

@@ -127,14 +127,14 @@ pub inline fn map_values<from_size, to_size>(
     var opposite: Group = [0; 16]
     last = u32(min(pass.width, 16)) -% 1
     for k in 0..16 { opposite[k] = last -% u32(k) }
-    map_groups<16, from_size, to_size>(from, edit to, pass, true, bytes => {
+    map_groups<16, from_size, to_size>(from, edit to, pass, is_backward: true, bytes => {
       converted = convert(widen<from_size>(bytes))
       var reversed: Group = [0; 16]
       for k in 0..16 { reversed[k] = converted[opposite[k] & 15] }
       narrow<to_size>(reversed)
     })
   } else {
-    map_groups<16, from_size, to_size>(from, edit to, pass, false, bytes => {
+    map_groups<16, from_size, to_size>(from, edit to, pass, is_backward: false, bytes => {
       narrow<to_size>(convert(widen<from_size>(bytes)))
     })
   }

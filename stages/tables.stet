@@ -26,7 +26,7 @@ pub simd fn SmallTable.run<size>(self, from: [u8], edit to: [u8], pass: Pass) {
     for k in 0..64 { planes[i][k] = @planes[i][k % 16] }
   }
 
-  map_groups<16 * (4 / size), 1, size>(from, edit to, pass, false, values => {
+  map_groups<16 * (4 / size), 1, size>(from, edit to, pass, is_backward: false, values => {
     var spread: Vector = [0; 64], bytes: Vector = [0; 64]
     for k in 0..64 { spread[k] = values[k / size] }
     for i in 0..size {

@@ -3,7 +3,6 @@
 // The first stage reads the source and the last writes the target. Between them, a tile goes back
 // and forth between two buffers on the stack.
 
-import hint
 import cpu/simd512
 import ../geometry { Clipped, Length, Rect }
 import ../surface { Surface }
@@ -39,9 +38,9 @@ inline fn rows_of(surface: Surface, area: Rect, is_bottom_up: Bool) -> Rows {
   }
 }
 
-// Asks for all of a block's cache lines at once, so that the waits for them overlap.
-fn prefetch(buffer: [u8], rows: Rows, bits: Distance, height: Length) {
-  hint.no_inline()
+// Asks for all of a block's cache lines at once, so that the waits for them overlap. It's `simd`
+// only to keep it from being inlined, where its loops would run out of registers.
+simd fn prefetch(buffer: [u8], rows: Rows, bits: Distance, height: Length) {
   last = (rows.lead + bits - 1) >> 3
   if last < 64 {
     prefetch_lines<1>(buffer, rows, last, height)
@@ -141,7 +140,6 @@ simd fn run_tiles(pipeline: Pipeline, from: [u8], edit to: [u8], whole: Pass) {
 
 // Tiles are as wide as they can be, so that both pictures are visited in order.
 fn run_level(pipeline: Pipeline, from: [u8], edit to: [u8], whole: Pass, edit scratch: [u8]) {
-  hint.no_inline()
   columns = min(whole.width, level_pixels)
 
   // A small tile lets reading and writing overlap, but packed pixels take little time for either.
@@ -172,7 +170,6 @@ fn run_level(pipeline: Pipeline, from: [u8], edit to: [u8], whole: Pass, edit sc
 // Goes down a band of the source's columns, and so along some of the target's rows. A band is at
 // least a cache line wide.
 fn run_sideways(pipeline: Pipeline, from: [u8], edit to: [u8], whole: Pass, edit scratch: [u8]) {
-  hint.no_inline()
   columns = 64
 
   // Short tiles keep the prefetches of both pictures close together, but each stage has a cost.
@@ -202,7 +199,6 @@ fn run_sideways(pipeline: Pipeline, from: [u8], edit to: [u8], whole: Pass, edit
 }
 
 fn run_stages(pipeline: Pipeline, from: [u8], edit to: [u8], tile: Pass, edit scratch: [u8]) {
-  hint.no_inline()
   half = if pipeline.stages.size > 2 { scratch.size / 2 } else { scratch.size }
   var rows = tile.from, width = tile.width, height = tile.height
   for i, stage in pipeline.stages {

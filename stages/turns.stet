@@ -36,9 +36,9 @@ inline fn mirror_groups<size, n>(from: [u8], edit to: [u8], pass: Pass) {
 // Writes each column as a row. A tall block gives each of the target's rows a whole vector.
 pub simd fn transpose<size>(from: [u8], edit to: [u8], pass: Pass) {
   simd512.enable()
-  if pass.width >= 16 and pass.height >= 64 / size {
-    transpose_blocks<size, 16 - size % 4 / 2 * 8, 64 / size>(from, edit to, pass)
-  } else if size < 4 and pass.width >= 16 and pass.height >= 16 {
+  if size < 4 and pass.width >= 16 / size and pass.height >= 64 / size {
+    transpose_blocks<size, 16 / size, 64 / size>(from, edit to, pass)
+  } else if pass.width >= 16 and pass.height >= 16 {
     transpose_blocks<size, 16, 16>(from, edit to, pass)
   } else if pass.width >= 8 and pass.height >= 8 {
     transpose_blocks<size, 8, 8>(from, edit to, pass)
