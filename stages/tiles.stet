@@ -173,7 +173,7 @@ fn run_sideways(pipeline: Pipeline, from: [u8], edit to: [u8], whole: Pass, edit
   columns = 64
 
   // Short tiles keep the prefetches of both pictures close together, but each stage has a cost.
-  rows = if pipeline.stages.size == 1 and pipeline.from > 8 {
+  usual_rows = if pipeline.stages.size == 1 and pipeline.from > 8 {
     16
   } else if pipeline.pixel_size > 2 {
     32
@@ -181,6 +181,8 @@ fn run_sideways(pipeline: Pipeline, from: [u8], edit to: [u8], whole: Pass, edit
     64
   }
 
+  // A narrow copy has room for more.
+  rows = usual_rows * (row_size(pipeline, columns) / row_size(pipeline, min(columns, whole.width)))
   band = max(columns, 512 / pipeline.from)
   for left in 0..whole.width by band {
     for y in 0..whole.height by rows {

@@ -118,12 +118,46 @@ inline fn transpose_block<size, columns, rows>(
   }
 }
 
+// The inner loop goes along the block's longer side.
 inline fn transpose_singly<size>(from: [u8], edit to: [u8], pass: Pass) {
-  for y in 0..pass.height {
-    row = from[pass.from.at(y)..pass.from.at(y) + size * pass.width]
-    for x in 0..pass.width {
-      at = pass.to.at(x) + size * y
-      to[at..at + size].copy_from(row[size * x..size * x + size])
+  if pass.width > pass.height {
+    for y in 0..pass.height {
+      copy_line<size>(
+        from,
+        pass.from.at(y),
+        size,
+        edit to,
+        pass.to.start + size * y,
+        pass.to.step,
+        pass.width,
+      )
     }
+  } else {
+    for x in 0..pass.width {
+      copy_line<size>(
+        from,
+        pass.from.start + size * x,
+        pass.from.step,
+        edit to,
+        pass.to.at(x),
+        size,
+        pass.height,
+      )
+    }
+  }
+}
+
+inline fn copy_line<size>(
+  from: [u8],
+  at: Size,
+  step: Step,
+  edit to: [u8],
+  start: Size,
+  pitch: Step,
+  count: Length,
+) {
+  for i in 0..count {
+    (source, target) = (at + i * step, start + i * pitch)
+    to[target..target + size].copy_from(from[source..source + size])
   }
 }
