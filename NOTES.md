@@ -7,6 +7,8 @@
 - **Is it still the "original value" if a palette lists a color twice?** After a trip through a
   format with channels, the color is the same, but the index is the first one that has it.
 - **What if a rectangle sticks out of a surface?** It's clipped, and the copy reports what it wrote.
+- **May `update` use several cores?** That would copy frames over twice as fast, but threads need the
+  heap, and `update` and `blit` promise to use none. So a caller has to ask, by `update_in_parallel`.
 
 ## Rules that must always hold
 1. Whichever fast path a copy takes, I get the same bytes as if it had gone pixel by pixel.

@@ -36,10 +36,11 @@ demo/main.stet drives a 1-bit panel and prints it. To see it, run
 | `Surface(format, width, height, stride)` | Says where the pixels are in a buffer, which stays yours |
 | `Plan(source, target, turn)` | Chooses the inner loop, which `method()` names. The turn is `:upright`, `:clockwise`, `:upside_down`, `:counterclockwise`, `:mirrored`, `:flipped`, `:transposed` or `:antitransposed` |
 | `plan.update(from, edit to, changed)` | Copies the whole picture, or only the area that changed, to its place in the turned whole |
+| `plan.update_in_parallel(from, edit to, changed)` | Does the same on several cores, if the area is large. Use it for whole frames, if your program may have threads |
 | `plan.blit(from, edit to, area, x, y)` | Copies an area to any place |
 
-Both copies clip to both surfaces, and return the rectangle that they wrote, or none. They fail only
-if a buffer is too short. They use no heap, and under 64 KB of stack.
+All three copies clip to both surfaces, and return the rectangle that they wrote, or none. They fail
+only if a buffer is too short. `update` and `blit` use no heap, and under 32 KB of stack.
 
 ## How colors are converted
 - Between equal formats, every bit is copied. Otherwise, bits that belong to no channel become 0.
@@ -51,27 +52,37 @@ if a buffer is too short. They use no heap, and under 64 KB of stack.
   same color there. An index that its palette lacks is opaque black.
 
 ## Speed
-Sideways copies are transposed in tiles of 34 KB. These are nanoseconds a pixel for 1920 x 1080 of
-noise, on one core of a Xeon server. bench/main.stet measures them.
+A copy goes through a few stages, such as converting, turning and packing, in tiles of up to 8 KB.
+These are nanoseconds a pixel for 1920 x 1080 of noise, on one core of a Xeon server with AVX-512.
+They're the best of several runs of bench/main.stet.
 
 | Formats | Inner loop | Upright | Sideways |
 |-|-|-:|-:|
-| xrgb8888, unchanged | slices | 0.34 | 0.46 |
-| gray1, unchanged | slices | 0.01 | 0.07 |
-| gray1 to rgb565 | a table of bytes | 0.14 | 0.19 |
-| rgb565 to 256 colors | a table of pixels | 0.69 | 0.91 |
-| xrgb8888 to rgb565 | vector shifts | 0.39 | 0.60 |
-| xrgb8888 to gray4 | vector luma | 0.56 | 0.82 |
-| xrgb8888 to 256 colors | a search of a few entries | 9.2 | 9.3 |
+| xrgb8888, unchanged | slices | 0.34 | 0.35 |
+| gray1, unchanged | slices | 0.004 | 0.09 |
+| gray1 to rgb565 | a small table, in registers | 0.10 | 0.21 |
+| rgb565 to 256 colors | a table of pixels | 0.37 | 0.57 |
+| xrgb8888 to rgb565 | vector shifts | 0.27 | 0.30 |
+| xrgb8888 to gray4 | vector luma | 0.20 | 0.30 |
+| xrgb8888 to 256 colors | a search of four entries | 2.5 | 2.9 |
+
+bench/driver.stet times a display driver's work, with frames of panels, text and photographs, and
+500 small copies after each. There a small copy takes 0.2 to 0.7 microseconds on average, or 1.2 if
+it's matched to a palette, and `update_in_parallel` copies frames 2.3 times as fast on four cores.
+
+A plan takes microseconds to make and has up to 2 KB of tables, unless pixels of more than 8 bits are
+matched to a palette. Then it usually takes 5 to 10 ms and about 150 KB. A ramp of 256 grays takes a
+tenth of a second. If both the pixels and the palette are translucent, a plan may have megabytes, and
+a pixel may take over 100 ns.
 
 ## What's proved
 - Widening a channel and narrowing it again returns the original value, for any widths and masks.
   So does converting one pixel to an RGB format with channels at least as wide, and back. Zero stays
   zero, and full stays full.
 - Clipping keeps exactly the pixels that are in the area and in both surfaces, and moves none.
-- The function that writes a piece of a row changes no bit outside that piece, even in a shared
-  byte. That it's given the right pieces is only tested.
-- A copy never allocates, so it makes no temporary picture.
+- The mask for a byte that a row shares with its neighbors has exactly the row's bits, and blending
+  under a mask changes no other bit.
+- `update` and `blit` never allocate, so they make no temporary picture.
 - A copy fails exactly when a buffer is shorter than its surface's `min_bytes()`, and has then written
   nothing.
 - The simple rule for matching a color to a palette picks an entry that no other is nearer than.
@@ -81,6 +92,8 @@ noise, on one core of a Xeon server. bench/main.stet measures them.
   pixel-by-pixel version, on made-up formats, strides and rectangles, at every offset within a byte,
   and in optimized builds up to 3840 x 2160. The proofs about colors are of the one-pixel rules, so
   it's these tests that carry them over to whole copies.
+- That a whole copy changes nothing outside its rectangle.
+- That `update_in_parallel` writes what `update` does, also with real threads.
 - Round trips of grays and of palettes, and the refusal of impossible formats and surfaces.
 - That a sideways copy, in a simulated cache, has under one first-level miss for four pixels, and
   under 1.5 second-level misses for each cache line of the two pictures.

@@ -25,7 +25,7 @@ ShortBuffer is Shown {
   }
 }
 
-// Chooses the inner loop and builds its tables. That takes microseconds, or some milliseconds if
+// Chooses the inner loop and builds its tables. That takes microseconds, or milliseconds if
 // pixels of more than 8 bits have to be matched to a palette.
 pub fn Plan.new(take source: Surface, take target: Surface, turn: Turn = :upright) -> Plan {
   pipeline = Pipeline(source.format, target.format, turn)
