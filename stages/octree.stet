@@ -128,6 +128,8 @@ inline fn root_of(color: u32) -> u32 {
 
 // Reads words with blue in the low byte, then green and red, and writes their nearest entries.
 pub simd fn Octree.run(self, from: [u8], edit to: [u8], pass: Pass) {
+  require pass.fits<4, 1>(from, to)
+
   simd512.enable()
   simd.enable_gathers()
 

@@ -25,6 +25,18 @@ pub inline fn Rows.moved(self, bits: Size, y: Length, ahead: Distance) -> Rows {
 // can be asked to mirror the rows as it converts them.
 pub data Pass { from: Rows, to: Rows, width: Length, height: Length, is_mirrored: Bool = false }
 
+// Whether a buffer has a block's first and last rows, and so all of them.
+pub inline fn has_block(buffer: [u8], at: Size, step: Step, bytes: Size, rows: Length) -> Bool {
+  last = at + (rows - 1) * step
+  at + bytes <= buffer.size and 0 <= last and last + bytes <= buffer.size
+}
+
+// Whether two buffers have all of a pass's pixels, which have these many bytes in each.
+pub inline fn Pass.fits<from_size, to_size>(self, from: [u8], to: [u8]) -> Bool {
+  has_block(from, @from.start, @from.step, from_size * @width, @height)
+    and has_block(to, @to.start, @to.step, to_size * @width, @height)
+}
+
 // The same rows from further along, by some bytes in each buffer, and with another width.
 pub inline fn Pass.part(self, from_skip: Distance, to_skip: Distance, width: Length) -> Pass {
   Pass {

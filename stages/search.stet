@@ -54,6 +54,8 @@ fn batch_of(indexes: [u8], palette: Palette) -> Batch {
 
 // Reads words, and writes their nearest entries.
 pub simd fn Search.run(self, from: [u8], edit to: [u8], pass: Pass) {
+  require pass.fits<4, 1>(from, to)
+
   // Screens are mostly runs of one color, so the last answer is kept.
   var color = u32(0)
   var index = @find(color)

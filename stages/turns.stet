@@ -2,7 +2,7 @@
 
 import cpu/simd512
 import ../geometry { Length }
-import ./pass { Pass, Step, each_start }
+import ./pass { Pass, Step, each_start, has_block }
 
 // Reverses the order of each row's pixels, which have `size` bytes.
 pub simd fn mirror<size>(from: [u8], edit to: [u8], pass: Pass) {
@@ -69,12 +69,6 @@ inline fn transpose_blocks<size, columns, rows>(from: [u8], edit to: [u8], pass:
       pass.to.step,
     )
   }))
-}
-
-// Whether a buffer has a block's first and last rows, and so all of them.
-inline fn has_block(buffer: [u8], at: Size, step: Step, bytes: Length, rows: Length) -> Bool {
-  last = at + (rows - 1) * step
-  at + bytes <= buffer.size and 0 <= last and last + bytes <= buffer.size
 }
 
 inline fn transpose_block<size, columns, rows>(
