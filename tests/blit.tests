@@ -58,6 +58,16 @@ test "an update puts a changed area where it belongs in the whole" {
   expect plan.update("abcdef", edit bytes, Rect { x: Int.min_value(), width: 1, height: 1 }) is none
 }
 
+test "a smaller target shows the top left corner of the turned whole" {
+  (turn, corner) =
+    each((Turn.mirrored, "cb"), (Turn.upside_down, "fe"), (Turn.counterclockwise, "cf"))
+  plan = Plan(Surface(gray8, 3, 2), Surface(gray8, 2, 1), turn)
+  var one = List.filled(2, u8('.')), several = List.filled(2, u8('.'))
+  expect plan.update("abcdef", edit one) == Rect { width: 2, height: 1 }
+  expect plan.update_in_parallel("abcdef", edit several) == Rect { width: 2, height: 1 }
+  expect one.utf8_lossy() == corner and several.utf8_lossy() == corner
+}
+
 test "a buffer can be scrolled onto itself" {
   surface = Surface(gray8, 2, 3)
   var bytes = copy "abcdef".bytes

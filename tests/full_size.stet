@@ -3,7 +3,9 @@
 
 import blitter { Rect, Turn }
 import random { Rng }
-import ./jobs { agrees, agrees_in_parallel, any_job, any_layout, depths, pick }
+import ./jobs {
+  agrees, agrees_in_parallel, any_job, any_layout, depths, pick, updates_agree, with_any_target,
+}
 import ./plain { Job, Layout }
 
 const xrgb8888 = Layout {
@@ -46,6 +48,15 @@ fn main() -> u8 {
     job = made_up_job(edit rng, rng.between(500, 2500), rng.between(500, 1500))
     if not agrees_in_parallel(edit rng, job) {
       Console.print("differs on several cores: {job}")
+      return 1
+    }
+  }
+
+  for _ in 0..24 {
+    fitting = made_up_job(edit rng, rng.between(700, 1600), rng.between(700, 1200))
+    job = with_any_target(edit rng, fitting)
+    if not updates_agree(edit rng, job) {
+      Console.print("an update differs from the plain version: {job}")
       return 1
     }
   }

@@ -20,16 +20,28 @@ pub fn surface_of(sheet: Sheet) -> Surface {
   Surface(format_of(sheet.layout), sheet.width, sheet.height, sheet.stride)
 }
 
-// Whether the package and the plain version leave the same bytes. Both buffers start as noise, and
-// have no spare bytes at the end.
+// Whether the package and the plain version leave the same bytes, and report the same area. Both
+// buffers start as noise, and have no spare bytes at the end.
 pub fn agrees(edit rng: Rng, job: Job) -> Bool {
   plan = Plan(surface_of(job.source), surface_of(job.target), job.turn)
   from = rng.bytes(plan.source.min_bytes())
   var fast = rng.bytes(plan.target.min_bytes())
   var slow = copy fast
-  _ = plan.blit(from, edit fast, job.area, job.x, job.y)
-  plain.blit(job, from, edit slow)
-  fast == slow
+  plan.blit(from, edit fast, job.area, job.x, job.y) == plain.blit(job, from, edit slow)
+    and fast == slow
+}
+
+// The same for an update of the job's area, on one core and on several.
+pub fn updates_agree(edit rng: Rng, job: Job) -> Bool {
+  plan = Plan(surface_of(job.source), surface_of(job.target), job.turn)
+  from = rng.bytes(plan.source.min_bytes())
+  var slow = rng.bytes(plan.target.min_bytes())
+  var one = copy slow, several = copy slow
+  written = plain.update(job, from, edit slow)
+  plan.update(from, edit one, job.area) == written
+    and plan.update_in_parallel(from, edit several, job.area) == written
+    and one == slow
+    and several == slow
 }
 
 // Whether an update on several cores leaves the same bytes as on one, and reports the same area.
@@ -57,6 +69,13 @@ pub fn any_job(
   source = any_sheet(edit rng, from, area.x + width, area.y + height)
   target = any_sheet(edit rng, to, x + across, y + down)
   Job { source, target, turn, area, x, y }
+}
+
+// The same copy to a target that may be much smaller or larger, in each direction.
+pub fn with_any_target(edit rng: Rng, job: Job) -> Job {
+  (width, height) = (job.target.width, job.target.height)
+  (right, bottom) = (rng.between(width / 2, width * 3 / 2), rng.between(height / 2, height * 3 / 2))
+  Job { ..job, target: any_sheet(edit rng, job.target.layout, right, bottom) }
 }
 
 fn any_sheet(edit rng: Rng, layout: Layout, right: Int, bottom: Int) -> Sheet {

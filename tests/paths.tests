@@ -2,7 +2,7 @@
 
 import blitter { Rect, Turn }
 import random
-import ./jobs { agrees, agrees_in_parallel, any_job, any_palette, depths, pick }
+import ./jobs { agrees, any_job, any_palette, depths, pick, updates_agree }
 import ./plain { Job, Layout, Sheet }
 
 fn gray(depth: Int, is_high_first: Bool) -> Layout {
@@ -191,7 +191,21 @@ test "an update in bands, and one that is too small for that" {
   var rng = random.new(9)
   turn = each(Turn.upside_down, Turn.clockwise)
   job = any_job(edit rng, argb8888, argb8888, turn, each(450, 20), 330)
-  expect agrees_in_parallel(edit rng, job)
+  expect updates_agree(edit rng, job)
+}
+
+test "an update in bands, to a target that is smaller both ways" {
+  var rng = random.new(13)
+  job = Job {
+    source: Sheet { ..one_row(argb8888, 380), height: 380 },
+    target: Sheet { ..one_row(argb8888, 365), height: 370 },
+    turn: each(Turn.upside_down, Turn.antitransposed),
+    area: Rect { x: 1, y: 2, width: 380, height: 377 },
+    x: 0,
+    y: 0,
+  }
+
+  expect updates_agree(edit rng, job)
 }
 
 test "mirroring rows that are longer than a tile, while they're converted or not" {

@@ -10,13 +10,25 @@ pub data Layout { depth: Int, is_high_first: Bool, kind: Kind }
 pub data Sheet { layout: Layout, width: Int, height: Int, stride: Int }
 pub data Job { source: Sheet, target: Sheet, turn: Turn, area: Rect, x: Int, y: Int }
 
-pub fn blit(job: Job, from: [u8], edit to: [u8]) {
+// Returns the smallest rectangle around the pixels that it wrote.
+pub fn blit(job: Job, from: [u8], edit to: [u8]) -> Rect? {
+  copy_pixels(job, job.area, from, edit to)
+}
+
+// Copies the whole source to the target's corner, but skips the pixels outside the job's area.
+pub fn update(job: Job, from: [u8], edit to: [u8]) -> Rect? {
+  whole = Rect { width: job.source.width, height: job.source.height }
+  copy_pixels(Job { ..job, area: whole, x: 0, y: 0 }, job.area, from, edit to)
+}
+
+fn copy_pixels(job: Job, wanted: Rect, from: [u8], edit to: [u8]) -> Rect? {
   (source, target) = (job.source.layout, job.target.layout)
   is_same = source == target
-  for row in 0..job.area.height {
-    for column in 0..job.area.width {
+  var written: Rect? = none
+  for from_y in wanted.y..wanted.y + wanted.height {
+    for from_x in wanted.x..wanted.x + wanted.width {
+      (column, row) = (from_x - job.area.x, from_y - job.area.y)
       (right, down) = turned(job.turn, column, row, job.area.width - 1, job.area.height - 1)
-      (from_x, from_y) = (job.area.x + column, job.area.y + row)
       (to_x, to_y) = (job.x + right, job.y + down)
       if job.source.has(from_x, from_y) and job.target.has(to_x, to_y) {
         value = job.source.get(from, from_x, from_y)
@@ -26,9 +38,19 @@ pub fn blit(job: Job, from: [u8], edit to: [u8]) {
           to_y,
           if is_same { value } else { convert(value, source, target) },
         )
+        written = including(written, to_x, to_y)
       }
     }
   }
+
+  written
+}
+
+fn including(so_far: Rect?, x: Int, y: Int) -> Rect {
+  area = so_far else Rect { x, y, width: 1, height: 1 }
+  (left, top) = (min(area.x, x), min(area.y, y))
+  (right, bottom) = (max(area.x + area.width, x + 1), max(area.y + area.height, y + 1))
+  Rect { x: left, y: top, width: right - left, height: bottom - top }
 }
 
 fn turned(turn: Turn, x: Int, y: Int, last_x: Int, last_y: Int) -> (Int, Int) {

@@ -2,7 +2,9 @@
 
 import blitter { Plan, Surface, Turn }
 import random
-import ./jobs { agrees, any_job, any_layout, depths, pick, surface_of }
+import ./jobs {
+  agrees, any_job, any_layout, depths, pick, surface_of, updates_agree, with_any_target,
+}
 
 test "any copy matches the plain version" (seed: u64) {
   var rng = random.new(seed)
@@ -11,6 +13,15 @@ test "any copy matches the plain version" (seed: u64) {
   turn = pick(edit rng, Turn.all)
   job = any_job(edit rng, from, to, turn, rng.below(40), rng.below(40))
   expect agrees(edit rng, job)
+}
+
+test "any update matches the plain version, on a target of any size" (seed: u64) {
+  var rng = random.new(seed)
+  from = any_layout(edit rng, pick(edit rng, depths))
+  to = if rng.chance(0.3) { from } else { any_layout(edit rng, pick(edit rng, depths)) }
+  job = any_job(edit rng, from, to, pick(edit rng, Turn.all), rng.below(40), rng.below(40))
+  resized = with_any_target(edit rng, job)
+  expect updates_agree(edit rng, resized)
 }
 
 test "every pair of depths matches the plain version, in every turn" {
