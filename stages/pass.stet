@@ -1,6 +1,7 @@
 // What every stage is told: where a block of pixels is, and where to put it.
 
 import ../geometry { Length }
+import ./block { Block }
 
 // The bytes from one row to the next, which is negative if the rows are taken from the bottom up.
 pub type Step = Int where -(1 << 31) < it < 1 << 31
@@ -16,6 +17,10 @@ pub type Distance = Int where -(1 << 48) < it < 1 << 48
 
 pub inline fn Rows.at(self, row: Length) -> Int { @start + row * @step }
 
+pub spec fn Rows.block(self, size: Int, rows: Int) -> Block {
+  Block { start: @start, step: @step, size, rows }
+}
+
 // The rows from a pixel that is further along and further down.
 pub inline fn Rows.moved(self, bits: Size, y: Length, ahead: Distance) -> Rows {
   Rows { start: @at(y) + (@lead + bits) / 8, lead: (@lead + bits) % 8, step: @step, ahead }
@@ -24,6 +29,13 @@ pub inline fn Rows.moved(self, bits: Size, y: Length, ahead: Distance) -> Rows {
 // The width and height are those of the block that is read. Only a stage that goes by `map_values`
 // can be asked to mirror the rows as it converts them.
 pub data Pass { from: Rows, to: Rows, width: Length, height: Length, is_mirrored: Bool = false }
+
+// The bytes that a pass reads, and those that it writes, if a pixel has `size` bytes there.
+pub spec fn Pass.source(self, size: Int) -> Block { @from.block(size * @width, @height) }
+pub spec fn Pass.target(self, size: Int) -> Block { @to.block(size * @width, @height) }
+
+// A transposition's target has a row for each of the source's columns.
+pub spec fn Pass.sideways_target(self, size: Int) -> Block { @to.block(size * @height, @width) }
 
 // Whether a buffer has a block's first and last rows, and so all of them.
 pub inline fn has_block(buffer: [u8], at: Size, step: Step, bytes: Size, rows: Length) -> Bool {

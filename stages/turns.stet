@@ -2,10 +2,15 @@
 
 import cpu/simd512
 import ../geometry { Length }
+import ./block { Block }
 import ./pass { Pass, Step, each_start, has_block }
 
 // Reverses the order of each row's pixels, which have `size` bytes.
 pub simd fn mirror<size>(from: [u8], edit to: [u8], pass: Pass) {
+  proved require pass.source(size).fits(from.size), pass.target(size).fits(to.size)
+  claim never panics
+  claim pass.target(size).has_changes(old to, to)
+
   simd512.enable()
   if pass.width >= 64 / size {
     mirror_groups<size, 64 / size>(from, edit to, pass)
@@ -18,10 +23,21 @@ pub simd fn mirror<size>(from: [u8], edit to: [u8], pass: Pass) {
 
 inline fn mirror_groups<size, n>(from: [u8], edit to: [u8], pass: Pass) {
   require pass.width >= n
+  proved require pass.source(size).fits(from.size), pass.target(size).fits(to.size)
+  claim never panics
+  claim pass.target(size).has_changes(old to, to)
 
+  proof pass.target(size).no_change(to)
   for y in 0..pass.height {
+    invariant pass.target(size).has_changes(old to, to)
+
     (source, target) = (pass.from.at(y), pass.to.at(y))
     each_start<n>(pass.width, x => {
+      invariant pass.target(size).has_changes(old to, to)
+
+      proof pass.source(size).in_row(from.size, y, source + size * (pass.width - n - x), size * n)
+      proof pass.target(size).in_row(to.size, y, target + size * x, size * n)
+      spec before = to
       at = source + size * (pass.width - n - x)
       group = from[at..at + size * n]
       var bytes = [u8(0); size * n], reversed = [u8(0); size * n]
@@ -29,12 +45,17 @@ inline fn mirror_groups<size, n>(from: [u8], edit to: [u8], pass: Pass) {
       for k in 0..size * n { reversed[k] = bytes[size * (n - 1 - k / size) + k % size] }
       edit place = to[target + size * x..target + size * x + size * n]
       for k in 0..size * n { place[k] = reversed[k] }
+      proof pass.target(size).wrote(old to, before, to, target + size * x, size * n)
     })
   }
 }
 
 // Writes each column as a row. A tall block gives each of the target's rows a whole vector.
 pub simd fn transpose<size>(from: [u8], edit to: [u8], pass: Pass) {
+  proved require pass.source(size).fits(from.size), pass.sideways_target(size).fits(to.size)
+  claim never panics
+  claim pass.sideways_target(size).has_changes(old to, to)
+
   simd512.enable()
   if size < 4 and pass.width >= 16 / size and pass.height >= 64 / size {
     transpose_blocks<size, 16 / size, 64 / size>(from, edit to, pass)
@@ -49,8 +70,31 @@ pub simd fn transpose<size>(from: [u8], edit to: [u8], pass: Pass) {
 
 inline fn transpose_blocks<size, columns, rows>(from: [u8], edit to: [u8], pass: Pass) {
   require pass.width >= columns, pass.height >= rows
+  proved require pass.source(size).fits(from.size), pass.sideways_target(size).fits(to.size)
+  claim never panics
+  claim pass.sideways_target(size).has_changes(old to, to)
 
+  proof pass.sideways_target(size).no_change(to)
   each_start<rows>(pass.height, y => each_start<columns>(pass.width, x => {
+    invariant pass.sideways_target(size).has_changes(old to, to)
+
+    spec taken = Block {
+      ..pass.source(size),
+      start: pass.from.at(y) + size * x,
+      size: size * columns,
+      rows,
+    }
+
+    spec given = Block {
+      ..pass.sideways_target(size),
+      start: pass.to.at(x) + size * y,
+      size: size * rows,
+      rows: columns,
+    }
+
+    proof pass.source(size).has_part(from.size, y, taken)
+    proof pass.sideways_target(size).has_part(to.size, x, given)
+    spec before = to
     (source, target) = (pass.from.at(y) + size * x, pass.to.at(x) + size * y)
     if pass.from.ahead != 0 and size * x % 64 < size * columns {
       for k in 0..rows { from.prefetch(source + pass.from.ahead + k * pass.from.step) }
@@ -68,6 +112,7 @@ inline fn transpose_blocks<size, columns, rows>(from: [u8], edit to: [u8], pass:
       target,
       pass.to.step,
     )
+    proof pass.sideways_target(size).wrote_part(old to, before, to, given)
   }))
 }
 
@@ -79,9 +124,14 @@ inline fn transpose_block<size, columns, rows>(
   start: Size,
   pitch: Step,
 ) {
+  spec target = Block { start, step: pitch, size: size * rows, rows: columns }
+
   require has_block(from, at, step, size * columns, rows),
     has_block(to, start, pitch, size * rows, columns)
+  claim never panics
+  claim target.has_changes(old to, to)
 
+  proof target.no_change(to)
   if size == 4 {
     var block = [[u32(0); columns]; rows]
     for y in 0..rows {
@@ -89,7 +139,12 @@ inline fn transpose_block<size, columns, rows>(
     }
 
     for x in 0..columns {
+      invariant target.has_changes(old to, to)
+
+      proof target.in_row(to.size, x, start + x * pitch, size * rows)
+      spec before = to
       for y in 0..rows { to.store_le32(start + x * pitch + size * y, block[y][x]) }
+      proof target.wrote(old to, before, to, start + x * pitch, size * rows)
     }
   } else if size == 2 {
     var block = [[u16(0); columns]; rows]
@@ -98,7 +153,12 @@ inline fn transpose_block<size, columns, rows>(
     }
 
     for x in 0..columns {
+      invariant target.has_changes(old to, to)
+
+      proof target.in_row(to.size, x, start + x * pitch, size * rows)
+      spec before = to
       for y in 0..rows { to.store_le16(start + x * pitch + size * y, block[y][x]) }
+      proof target.wrote(old to, before, to, start + x * pitch, size * rows)
     }
   } else {
     var block = [[u8(0); columns]; rows]
@@ -107,15 +167,33 @@ inline fn transpose_block<size, columns, rows>(
     }
 
     for x in 0..columns {
+      invariant target.has_changes(old to, to)
+
+      proof target.in_row(to.size, x, start + x * pitch, size * rows)
+      spec before = to
       for y in 0..rows { to[start + x * pitch + y] = block[y][x] }
+      proof target.wrote(old to, before, to, start + x * pitch, size * rows)
     }
   }
 }
 
 // The inner loop goes along the block's longer side.
 inline fn transpose_singly<size>(from: [u8], edit to: [u8], pass: Pass) {
+  spec target = pass.sideways_target(size)
+
+  proved require pass.source(size).fits(from.size), target.fits(to.size)
+  claim never panics
+  claim target.has_changes(old to, to)
+
+  proof target.no_change(to)
   if pass.width > pass.height {
     for y in 0..pass.height {
+      invariant target.has_changes(old to, to)
+
+      spec column = Block { ..target, start: target.start + size * y, size }
+      proof pass.source(size).in_row(from.size, y, pass.from.at(y), size * pass.width)
+      proof target.has_part(to.size, 0, column)
+      spec before = to
       copy_line<size>(
         from,
         pass.from.at(y),
@@ -125,9 +203,25 @@ inline fn transpose_singly<size>(from: [u8], edit to: [u8], pass: Pass) {
         pass.to.step,
         pass.width,
       )
+      proof target.wrote_part(old to, before, to, column)
     }
   } else {
     for x in 0..pass.width {
+      invariant target.has_changes(old to, to)
+
+      spec row = Block { start: target.row(x), step: size, size, rows: pass.height }
+      proof pass.source(size).has_part(from.size, 0, Block {
+        ..pass.source(size),
+        start: pass.from.start + size * x,
+        size,
+      })
+
+      proof target.in_row(to.size, x, row.start, target.size)
+      prove every y in 0..row.rows { target.has(row.row(y), size) } by {
+        target.in_row(to.size, x, row.row(y), size)
+      }
+
+      spec before = to
       copy_line<size>(
         from,
         pass.from.start + size * x,
@@ -137,6 +231,7 @@ inline fn transpose_singly<size>(from: [u8], edit to: [u8], pass: Pass) {
         size,
         pass.height,
       )
+      proof target.wrote_part(old to, before, to, row)
     }
   }
 }
@@ -150,8 +245,22 @@ inline fn copy_line<size>(
   pitch: Step,
   count: Length,
 ) {
+  spec taken = Block { start: at, step, size, rows: count }
+  spec given = Block { start, step: pitch, size, rows: count }
+
+  proved require taken.fits(from.size), given.fits(to.size)
+  claim never panics
+  claim given.has_changes(old to, to)
+
+  proof given.no_change(to)
   for i in 0..count {
+    invariant given.has_changes(old to, to)
+
+    proof taken.in_row(from.size, i, taken.row(i), size)
+    proof given.in_row(to.size, i, given.row(i), size)
+    spec before = to
     (source, target) = (at + i * step, start + i * pitch)
     to[target..target + size].copy_from(from[source..source + size])
+    proof given.wrote(old to, before, to, target, size)
   }
 }
