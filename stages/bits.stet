@@ -5,7 +5,8 @@
 
 import cpu/simd512
 import ../pixels/format { Order }
-import ./pass { BitOffset, Distance, Pass, Vector, each_group, load, store }
+import ./block { Block, bit_of, is_same_outside }
+import ./pass { BitOffset, Distance, Pass, Rows, Vector, each_group, load, store }
 import ./slices { copy_bytes }
 
 // The bits that each of the target's rows is given.
@@ -25,22 +26,44 @@ pub inline fn write_shared<Source: Plain>(
   source_of: fn(Size) -> Source,
   value: fn(Int, Source) -> u8,
 ) {
+  spec count = run.end - run.start
+  spec target = pass.to.bits(count, pass.height)
+
+  proved require run.start == pass.to.lead, pass.to.touched(count, pass.height).fits(to.size)
+  claim target.has_bit_changes(old to, to, order)
+
+  proof target.no_bit_change(to, order)
+
   // Reading a device's memory is slow, so it's only done where a byte is shared.
   if run.start == 0 and run.end % 8 == 0 { return }
 
   left = if run.start > 0 { 0 } else { run.past_whole() }
   right = if run.end % 8 > 0 { run.past_whole() } else { 0 }
   for byte in left..=right by max(right - left, 1) {
+    invariant target.has_bit_changes(old to, to, order)
+
     (source, mask) = (source_of(byte), mask_of_run(run.start, run.end, byte, order))
     for y in 0..pass.height {
+      invariant target.has_bit_changes(old to, to, order)
+
       place = pass.to.at(y) + byte
+      proof pass.to.touched(count, pass.height).in_row(to.size, y, place, 1)
+      spec before = to
       to[place] = blend(value(pass.from.at(y), source), to[place], mask)
+      proof wrote_shared_byte(target, old to, before, to, y, place, byte, run, order)
     }
   }
 }
 
 // Copies the first `count` bits of each row.
 pub fn copy_bits(from: [u8], edit to: [u8], pass: Pass, count: Size, order: Order) {
+  spec source = pass.from.touched(count, pass.height)
+
+  proved require 0 < count <= 8 * ((1 << 31) - 1)
+  proved require source.fits(from.size), pass.to.touched(count, pass.height).fits(to.size)
+  claim never panics
+  claim pass.to.bits(count, pass.height).has_bit_changes(old to, to, order)
+
   run = Run { start: pass.to.lead, end: pass.to.lead + count }
   offset = pass.from.lead - run.start
 
@@ -65,11 +88,20 @@ pub fn copy_bits(from: [u8], edit to: [u8], pass: Pass, count: Size, order: Orde
   (first, past) = (run.first_whole(), run.past_whole())
   if first >= past { return }
   middle = pass.part((8 * first + offset) >> 3, first, past - first)
+  proof source.has_part(
+    from.size,
+    0,
+    middle.from.block(middle.width + Int(offset != 0), pass.height),
+  )
+  proof pass.to.touched(count, pass.height).has_part(to.size, 0, middle.target(1))
+  spec before = to
   if offset == 0 {
     copy_bytes(from, edit to, middle)
   } else {
     shift_bytes(from, edit to, middle, Straddle(offset & 7, order))
   }
+
+  proof wrote_whole_bytes(pass.to, count, middle.target(1), old to, before, to, order)
 }
 
 // How to get eight bits that may lie across two bytes: one gives the result's high bits, by a shift
@@ -87,9 +119,19 @@ inline fn Straddle.new(position: Int, order: Order) -> Straddle {
 
 simd fn shift_bytes(from: [u8], edit to: [u8], pass: Pass, straddle: Straddle) {
   require 0 < straddle.shift < 8
+  proved require 0 <= straddle.high <= 1, 0 <= straddle.low <= 1
+  proved require pass.source(1).fits(from.size - 1), pass.target(1).fits(to.size)
+  claim never panics
+  claim pass.target(1).has_changes(old to, to)
 
   simd512.enable()
+  proof pass.target(1).no_change(to)
   each_group<64, 1, 1>(pass, is_backward: false, (at, place, count) => {
+    invariant pass.target(1).has_changes(old to, to)
+
+    proof pass.source(1).in_buffer(from.size - 1, at, count)
+    proof pass.target(1).in_buffer(to.size, place, count)
+    spec before = to
     (high, low) = (load(from, at + straddle.high, count), load(from, at + straddle.low, count))
     var bytes: Vector = [0; 64]
     for k in 0..64 {
@@ -97,6 +139,7 @@ simd fn shift_bytes(from: [u8], edit to: [u8], pass: Pass, straddle: Straddle) {
     }
 
     store(edit to, place, count, bytes)
+    proof pass.target(1).wrote(old to, before, to, place, count)
   })
 }
 
@@ -139,4 +182,90 @@ spec fn bits_before(offset: Int, order: Order) -> u8 {
   }
 
   masks[offset - 1]
+}
+
+proof fn mask_has_run(
+  after: u8,
+  before: u8,
+  start: Int,
+  end: Int,
+  byte: Int,
+  order: Order,
+  bit: Int,
+) {
+  require is_same_except(after, before, bits_between(start, end, byte, order)), 0 <= bit < 8
+  claim bit_of(after, bit, order) == bit_of(before, bit, order) or start <= 8 * byte + bit < end
+
+  prove bit_of(bits_before(end - 8 * byte, order), bit, order) == (bit < end - 8 * byte) by {
+    cases bit, order
+  }
+
+  prove bit_of(bits_before(start - 8 * byte, order), bit, order) == (bit < start - 8 * byte) by {
+    cases bit, order
+  }
+
+  bit_is_kept(
+    after,
+    before,
+    bits_before(end - 8 * byte, order),
+    bits_before(start - 8 * byte, order),
+    bit,
+    order,
+  )
+}
+
+proof fn bit_is_kept(after: u8, before: u8, high: u8, low: u8, bit: Int, order: Order) {
+  require after | (high & ~low) == before | (high & ~low), 0 <= bit < 8
+  claim bit_of(after, bit, order) == bit_of(before, bit, order)
+    or (bit_of(high, bit, order) and not bit_of(low, bit, order))
+}
+
+proof fn wrote_shared_byte(
+  target: Block,
+  first: [u8],
+  before: [u8],
+  after: [u8],
+  y: Int,
+  place: Int,
+  byte: Int,
+  run: Run,
+  order: Order,
+) {
+  require target.has_bit_changes(first, before, order), 0 <= y < target.rows
+  require target.row(y) == 8 * (place - byte) + run.start, target.size == run.end - run.start
+  require 0 <= place < before.size, is_same_outside(before, after, place, 1)
+  require is_same_except(after[place], before[place], bits_between(run.start, run.end, byte, order))
+  claim target.has_bit_changes(first, after, order)
+
+  prove every at in 0..8 * before.size {
+    bit_of(after[at / 8], at % 8, order) == bit_of(before[at / 8], at % 8, order)
+      or target.has(at, 1)
+  } by {
+    mask_has_run(after[place], before[place], run.start, run.end, byte, order, at % 8)
+  }
+}
+
+// Writing the whole bytes in the middle of each row stays inside the rows' bits.
+pub proof fn wrote_whole_bytes(
+  rows: Rows,
+  count: Int,
+  middle: Block,
+  first: [u8],
+  before: [u8],
+  after: [u8],
+  order: Order,
+) {
+  spec target = rows.bits(count, middle.rows)
+
+  require rows.touched(count, middle.rows).fits(before.size),
+    middle.step == rows.step,
+    middle.size > 0
+  require target.start <= 8 * middle.start, 8 * (middle.start + middle.size) <= target.start + count
+  require target.has_bit_changes(first, before, order), middle.has_changes(before, after)
+
+  claim target.has_bit_changes(first, after, order)
+
+  middle.bytes_are_bits(before, after, order)
+  target.has_part(8 * before.size, 0, middle.in_bits())
+  target.wrote_bits(first, before, after, middle.in_bits(), order)
 }

@@ -1,6 +1,8 @@
 // The words in which claims say where a copy reads and writes, and the lemmas about them. None of
 // this is compiled.
 
+import ../pixels/format { Order }
+
 // Some rows of a buffer, which start `step` apart. It's measured either in bytes or in bits.
 pub spec data Block { start: Int, step: Int, size: Int, rows: Int }
 
@@ -32,6 +34,26 @@ pub spec fn Block.has_changes(self, before: [u8], after: [u8]) -> Bool {
 pub spec fn is_same_outside(before: [u8], after: [u8], at: Int, count: Int) -> Bool {
   after.size == before.size
     and every i in 0..before.size { after[i] == before[i] or at <= i < at + count }
+}
+
+// The same block of bytes, measured in bits.
+pub spec fn Block.in_bits(self) -> Block {
+  Block { start: 8 * @start, step: 8 * @step, size: 8 * @size, rows: @rows }
+}
+
+// Within a byte, a position counts from the end that the order puts first.
+pub spec fn bit_of(byte: u8, position: Int, order: Order) -> Bool {
+  require 0 <= position < 8
+
+  (byte >> (if order is :low_first { position } else { 7 - position })) & 1 == 1
+}
+
+// Whether two buffers differ only in this block of bits.
+pub spec fn Block.has_bit_changes(self, before: [u8], after: [u8], order: Order) -> Bool {
+  opaque
+  after.size == before.size and every at in 0..8 * before.size {
+    bit_of(after[at / 8], at % 8, order) == bit_of(before[at / 8], at % 8, order) or @has(at, 1)
+  }
 }
 
 pub proof fn Block.no_change(self, bytes: [u8]) { claim @has_changes(bytes, bytes) }
@@ -69,4 +91,41 @@ pub proof fn Block.has_part(self, room: Int, top: Int, inner: Block) {
 pub proof fn Block.wrote_part(self, first: [u8], before: [u8], after: [u8], inner: Block) {
   require @has_changes(first, before), @contains(inner), inner.has_changes(before, after)
   claim @has_changes(first, after)
+}
+
+pub proof fn Block.no_bit_change(self, bytes: [u8], order: Order) {
+  claim @has_bit_changes(bytes, bytes, order)
+}
+
+pub proof fn Block.wrote_bits(
+  self,
+  first: [u8],
+  before: [u8],
+  after: [u8],
+  inner: Block,
+  order: Order,
+) {
+  require @has_bit_changes(first, before, order), @contains(inner)
+  require inner.has_bit_changes(before, after, order)
+  claim @has_bit_changes(first, after, order)
+
+  prove every at in 0..8 * first.size {
+    if inner.has(at, 1) { @has(at, 1) }
+  }
+}
+
+pub proof fn Block.bytes_are_bits(self, before: [u8], after: [u8], order: Order) {
+  require @has_changes(before, after)
+  claim @in_bits().has_bit_changes(before, after, order)
+
+  prove every at in 0..8 * before.size {
+    if @has(at / 8, 1) { @in_bits().has(at, 1) }
+  } by {
+    prove every y in 0..@rows { @in_bits().row(y) == 8 * @row(y) }
+  }
+}
+
+pub proof fn Block.fits_in_bits(self, room: Int) {
+  require @fits(room)
+  claim @in_bits().fits(8 * room)
 }

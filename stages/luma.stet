@@ -30,6 +30,10 @@ fn byte_of(channel: Channel, packing: Packing) -> u8? {
 }
 
 pub simd fn ByteLuma.run<size>(self, from: [u8], edit to: [u8], pass: Pass) {
+  proved require pass.source(size).fits(from.size), pass.target(1).fits(to.size)
+  claim never panics
+  claim pass.target(1).has_changes(old to, to)
+
   simd512.enable()
   var places: Vector = [0; 64], shifts: Group = [u32(@level_shift); 16]
   for k in 0..16 {
@@ -104,6 +108,10 @@ pub fn Luma.new(from: Rgb, to: Gray) -> Luma {
 // Nothing here wraps, since a share has 16 bits and the weights add up to 2^16. The wrapping
 // operators only keep checks out of the vector loop.
 pub simd fn Luma.run(self, from: [u8], edit to: [u8], pass: Pass) {
+  proved require pass.source(4).fits(from.size), pass.target(4).fits(to.size)
+  claim never panics
+  claim pass.target(4).has_changes(old to, to)
+
   simd512.enable()
   shares = copy @shares
   map_values<4, 4>(from, edit to, pass, group => {

@@ -129,6 +129,9 @@ inline fn root_of(color: u32) -> u32 {
 // Reads words with blue in the low byte, then green and red, and writes their nearest entries.
 pub simd fn Octree.run(self, from: [u8], edit to: [u8], pass: Pass) {
   require pass.fits<4, 1>(from, to)
+  proved require pass.source(4).fits(from.size), pass.target(1).fits(to.size)
+  claim never panics
+  claim pass.target(1).has_changes(old to, to)
 
   simd512.enable()
   simd.enable_gathers()

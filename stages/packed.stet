@@ -4,7 +4,8 @@ import masks
 import cpu/simd
 import cpu/simd512
 import ../pixels/format { Order }
-import ./bits { Run, write_shared }
+import ./bits { Run, write_shared, wrote_whole_bytes }
+import ./block { Block }
 import ./pass { Pass, Vector, map_groups }
 
 // The lowest bit of a byte's pixel number `place`.
@@ -33,6 +34,12 @@ const high_first_bits = [
 
 // Unpacks every byte that has some of a row's pixels, and so the neighbors that share one too.
 pub simd fn unpack<depth>(from: [u8], edit to: [u8], pass: Pass, order: Order) {
+  spec source = pass.from.touched(pass.width * depth, pass.height)
+  spec target = pass.to.block(8 / depth * source.size, pass.height)
+
+  proved require source.fits(from.size), target.fits(to.size)
+  claim never panics
+
   simd512.enable()
   var lowest: Vector = [0; 64]
   for k in 0..64 {
@@ -69,6 +76,15 @@ inline fn gathering_factor<depth>(order: Order) -> u64 {
 
 // The source needs 8 bytes to spare on each side of its rows, whose values make no difference.
 pub simd fn pack<depth>(from: [u8], edit to: [u8], pass: Pass, order: Order) {
+  spec count = pass.width * depth
+  spec padded = Block { ..pass.source(1), start: pass.from.start - 8, size: pass.width + 16 }
+
+  proved require count > 0,
+    padded.fits(from.size),
+    pass.to.touched(count, pass.height).fits(to.size)
+  claim never panics
+  claim pass.to.bits(count, pass.height).has_bit_changes(old to, to, order)
+
   simd512.enable()
   run = Run { start: pass.to.lead, end: pass.to.lead + pass.width * depth }
   skipped = run.start / depth
@@ -95,6 +111,9 @@ pub simd fn pack<depth>(from: [u8], edit to: [u8], pass: Pass, order: Order) {
   for k in 0..64 { places[k] = u8(k % 16) ^ flip }
 
   middle = pass.part(8 / depth * first - skipped, first, past - first)
+  proof padded.has_part(from.size, 0, middle.source(8 / depth))
+  proof pass.to.touched(count, pass.height).has_part(to.size, 0, middle.target(1))
+  spec before = to
   map_groups<8 * depth, 8 / depth, 1>(from, edit to, middle, is_backward: false, pixels => {
     var bytes: Vector = [0; 64]
     if depth == 1 {
@@ -118,6 +137,8 @@ pub simd fn pack<depth>(from: [u8], edit to: [u8], pass: Pass, order: Order) {
 
     bytes
   })
+
+  proof wrote_whole_bytes(pass.to, count, middle.target(1), old to, before, to, order)
 }
 
 // Packed rows are mirrored this many bytes at a time.
@@ -126,8 +147,16 @@ pub const mirror_chunk = 16
 // Reverses the pixels of each row's whole chunks. So the target's rows have to be whole chunks too,
 // and what followed the pixels in the last one then comes before them.
 pub simd fn mirror_packed<depth>(from: [u8], edit to: [u8], pass: Pass) {
+  spec taken = pass.from.touched(pass.width * depth, pass.height)
+  spec given = pass.to.block(taken.size.round_up(mirror_chunk), pass.height)
+
+  proved require taken.fits(from.size), given.fits(to.size)
+  claim never panics
+
   size = (pass.from.lead + pass.width * depth + 7) / 8
   for y in 0..pass.height {
+    proof taken.in_row(from.size, y, taken.row(y), size)
+    proof given.in_row(to.size, y, given.row(y), given.size)
     (source, end) = (pass.from.at(y), pass.to.at(y) + size.round_up(mirror_chunk))
     for x in 0..size by mirror_chunk {
       var bytes = [u8(0); mirror_chunk], reversed = [u8(0); mirror_chunk]

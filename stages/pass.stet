@@ -1,7 +1,7 @@
 // What every stage is told: where a block of pixels is, and where to put it.
 
 import ../geometry { Length }
-import ./block { Block }
+import ./block { Block, is_same_outside }
 
 // The bytes from one row to the next, which is negative if the rows are taken from the bottom up.
 pub type Step = Int where -(1 << 31) < it < 1 << 31
@@ -19,6 +19,15 @@ pub inline fn Rows.at(self, row: Length) -> Int { @start + row * @step }
 
 pub spec fn Rows.block(self, size: Int, rows: Int) -> Block {
   Block { start: @start, step: @step, size, rows }
+}
+
+// The first `count` bits of some rows, after their lead, and the bytes that those touch.
+pub spec fn Rows.bits(self, count: Int, rows: Int) -> Block {
+  Block { start: 8 * @start + @lead, step: 8 * @step, size: count, rows }
+}
+
+pub spec fn Rows.touched(self, count: Int, rows: Int) -> Block {
+  @block((@lead + count + 7) / 8, rows)
 }
 
 // The rows from a pixel that is further along and further down.
@@ -103,6 +112,8 @@ pub inline fn load(from: [u8], at: Int, count: Size) -> Vector {
 }
 
 pub inline fn store(edit to: [u8], at: Int, count: Size, bytes: Vector) {
+  claim is_same_outside(old to, to, at, count)
+
   // Left to itself, AVX2 would send three quarters of a vector through the stack.
   if count == 48 {
     to[at..at + 32].copy_from(bytes[..32])
@@ -123,7 +134,19 @@ pub inline fn map_groups<n, from_size, to_size>(
   is_backward: Bool,
   convert: fn(Vector) -> Vector,
 ) {
+  spec source = pass.source(from_size)
+  spec target = pass.target(to_size)
+
+  proved require source.fits(from.size), target.fits(to.size)
+  claim target.has_changes(old to, to)
+
+  proof target.no_change(to)
   each_group<n, from_size, to_size>(pass, is_backward, (at, place, count) => {
+    invariant target.has_changes(old to, to)
+
+    proof source.in_buffer(from.size, at, count * from_size)
+    proof target.in_buffer(to.size, place, count * to_size)
+    spec before = to
     from.prefetch(at + pass.from.ahead)
     to.prefetch(place + pass.to.ahead)
 
@@ -132,6 +155,7 @@ pub inline fn map_groups<n, from_size, to_size>(
     is_exact = count == 8 or count == n or at > from.size - 64
     bytes = if is_exact { load(from, at, count * from_size) } else { load(from, at, 64) }
     store(edit to, place, count * to_size, convert(bytes))
+    proof target.wrote(old to, before, to, place, count * to_size)
   })
 }
 
@@ -146,6 +170,9 @@ pub inline fn map_values<from_size, to_size>(
   pass: Pass,
   convert: fn(Group) -> Group,
 ) {
+  proved require pass.source(from_size).fits(from.size), pass.target(to_size).fits(to.size)
+  claim pass.target(to_size).has_changes(old to, to)
+
   // Each case gets its own loops, so that neither pays for the other.
   if pass.is_mirrored {
     var opposite: Group = [0; 16]

@@ -17,10 +17,15 @@ data Batch { colors: [u32; lanes], indexes: [u8; lanes] }
 
 // A cell's batches go from its start to the next cell's.
 pub type Search { starts: List<u32>, batches: List<Batch> }
+  claim @starts.size == 4097
+  claim every cell in 0..4096 { @starts[cell] <= @starts[cell + 1] <= @batches.size }
 
 pub fn Search.new(palette: Palette) -> Search {
   var starts: List<u32> = [0], batches = List<Batch>(), candidates = List<u8>()
   for cell in 0..4096 {
+    invariant starts.size == cell + 1 and starts[cell] == batches.size
+    invariant every done in 0..cell { starts[done] <= starts[done + 1] <= batches.size }
+
     (red, green, blue) = (u8(cell / 256 * 16), u8(cell / 16 % 16 * 16), u8(cell % 16 * 16))
     low = Color { red, green, blue, alpha: 0 }
     high = Color { red: red + 15, green: green + 15, blue: blue + 15 }
@@ -55,11 +60,20 @@ fn batch_of(indexes: [u8], palette: Palette) -> Batch {
 // Reads words, and writes their nearest entries.
 pub simd fn Search.run(self, from: [u8], edit to: [u8], pass: Pass) {
   require pass.fits<4, 1>(from, to)
+  proved require pass.source(4).fits(from.size), pass.target(1).fits(to.size)
+  claim never panics
+  claim pass.target(1).has_changes(old to, to)
 
   // Screens are mostly runs of one color, so the last answer is kept.
   var color = u32(0)
   var index = @find(color)
+  proof pass.target(1).no_change(to)
   for y in 0..pass.height {
+    invariant pass.target(1).has_changes(old to, to)
+
+    proof pass.source(4).in_row(from.size, y, pass.from.at(y), 4 * pass.width)
+    proof pass.target(1).in_row(to.size, y, pass.to.at(y), pass.width)
+    spec before = to
     row = from[pass.from.at(y)..pass.from.at(y) + 4 * pass.width]
     edit indexes = to[pass.to.at(y)..pass.to.at(y) + pass.width]
     for x in 0..pass.width {
@@ -67,6 +81,8 @@ pub simd fn Search.run(self, from: [u8], edit to: [u8], pass: Pass) {
       if value != color { (color, index) = (value, @find(value)) }
       indexes[x] = index
     }
+
+    proof pass.target(1).wrote(old to, before, to, pass.to.at(y), pass.width)
   }
 }
 

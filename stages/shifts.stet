@@ -90,6 +90,11 @@ pub fn Shifts.has_few(self, from: Depth, to: Depth) -> Bool {
   @left.size <= (if (from, to) == (16, 32) { widening_few } else { few }) and @right.size <= few
 }
 
+// Whether `run_few` has a loop for these depths.
+pub spec fn has_loop(from: Depth, to: Depth) -> Bool {
+  from >= 8 and to >= 8 and (from, to) is not (8, 16) | (8, 24) | (24, 24)
+}
+
 pub fn Shifts.run_few(
   self,
   from: [u8],
@@ -99,6 +104,11 @@ pub fn Shifts.run_few(
   pass: Pass,
 ) {
   require @has_few(from_depth, to_depth)
+  proved require has_loop(from_depth, to_depth)
+  proved require pass.source(from_depth / 8).fits(from.size),
+    pass.target(to_depth / 8).fits(to.size)
+  claim never panics
+  claim pass.target(to_depth / 8).has_changes(old to, to)
 
   match (from_depth, to_depth) {
     (8, 8) => @run_sized<1, 1>(from, edit to, pass)
@@ -120,6 +130,10 @@ pub fn Shifts.run_few(
 
 // Each shape is a copy of the loops, so only the sizes that often need one have it.
 inline fn Shifts.run_sized<from_size, to_size>(self, from: [u8], edit to: [u8], pass: Pass) {
+  proved require pass.source(from_size).fits(from.size), pass.target(to_size).fits(to.size)
+  claim never panics
+  claim pass.target(to_size).has_changes(old to, to)
+
   if from_size >= 3 and @left.is_empty() {
     @run_fixed<from_size, to_size, 0>(from, edit to, pass)
   } else if from_size == 2 and to_size == 4 and @left.size > few {
@@ -131,6 +145,10 @@ inline fn Shifts.run_sized<from_size, to_size>(self, from: [u8], edit to: [u8], 
 
 // A move that isn't needed has an empty mask, which costs less than a branch around it.
 simd fn Shifts.run_fixed<from_size, to_size, lefts>(self, from: [u8], edit to: [u8], pass: Pass) {
+  proved require pass.source(from_size).fits(from.size), pass.target(to_size).fits(to.size)
+  claim never panics
+  claim pass.target(to_size).has_changes(old to, to)
+
   simd512.enable()
   left = first_moves<lefts>(@left)
   right = first_moves<few>(@right)
@@ -156,6 +174,10 @@ inline fn first_moves<n>(moves: [Move]) -> [Move; n] {
 
 // Makes any number of moves, from words to words.
 pub simd fn Shifts.run(self, from: [u8], edit to: [u8], pass: Pass) {
+  proved require pass.source(4).fits(from.size), pass.target(4).fits(to.size)
+  claim never panics
+  claim pass.target(4).has_changes(old to, to)
+
   simd512.enable()
   map_values<4, 4>(from, edit to, pass, group => @apply(group))
 }

@@ -20,6 +20,10 @@ pub fn SmallTable.new(entries: [u32]) -> SmallTable {
 }
 
 pub simd fn SmallTable.run<size>(self, from: [u8], edit to: [u8], pass: Pass) {
+  proved require pass.source(1).fits(from.size), pass.target(size).fits(to.size)
+  claim never panics
+  claim pass.target(size).has_changes(old to, to)
+
   simd512.enable()
   var planes = [[u8(0); 64]; size]
   for i in 0..size {
@@ -46,6 +50,10 @@ pub type ByteTable { entries: List<u32> } where entries.size == 256
 pub fn ByteTable.new(take entries: List<u32>) -> ByteTable { ByteTable { entries } }
 
 pub simd fn ByteTable.run<size>(self, from: [u8], edit to: [u8], pass: Pass) {
+  proved require pass.source(1).fits(from.size), pass.target(size).fits(to.size)
+  claim never panics
+  claim pass.target(size).has_changes(old to, to)
+
   simd512.enable()
   simd.enable_gathers()
   entries = @entries[..256]
@@ -67,6 +75,10 @@ pub fn LargeTable.new(entries: [u8]) -> LargeTable {
 }
 
 pub simd fn LargeTable.run(self, from: [u8], edit to: [u8], pass: Pass) {
+  proved require pass.source(2).fits(from.size), pass.target(1).fits(to.size)
+  claim never panics
+  claim pass.target(1).has_changes(old to, to)
+
   simd512.enable()
   simd.enable_gathers()
   entries = @entries[..large_size + 3]
