@@ -42,11 +42,18 @@ pub data Extent { width: Length, height: Length }
 
 // Returns the part of a rectangle that is on a surface, which may be empty.
 internal fn Rect.within(self, extent: Extent) -> Rect {
+  claim result == Rect { width: 0, height: 0 } or fits(result, extent)
+
   clip(self, extent, :upright, @x, @y, extent)?.from else Rect { width: 0, height: 0 }
 }
 
 // The pixels that a copy reads, and those that it writes.
 pub data Clipped { from: Rect, to: Rect }
+
+pub spec fn Clipped.has_turned_size(self, turn: Turn) -> Bool {
+  (@to.width, @to.height)
+    == if turn.is_sideways { (@from.height, @from.width) } else { (@from.width, @from.height) }
+}
 
 // Clips a copy of `area` whose top left corner, once it's turned, is at (x, y) in the target.
 // Returns none if no pixel is left.
@@ -75,14 +82,7 @@ pub fn clip(area: Rect, source: Extent, turn: Turn, x: Int, y: Int, target: Exte
   }
 
   claim if result is some(kept) { fits(kept.from, source) and fits(kept.to, target) }
-  claim if result is some(kept) {
-    (kept.to.width, kept.to.height)
-      == if turn.is_sideways {
-        (kept.from.height, kept.from.width)
-      } else {
-        (kept.from.width, kept.from.height)
-      }
-  }
+  claim if result is some(kept) { kept.has_turned_size(turn) }
 
   (to_x, room_x) = if turn.is_sideways { (y, target.height) } else { (x, target.width) }
   (to_y, room_y) = if turn.is_sideways { (x, target.width) } else { (y, target.height) }
@@ -150,7 +150,7 @@ spec fn is_inside(extent: Extent, column: Int, row: Int) -> Bool {
   0 <= column < extent.width and 0 <= row < extent.height
 }
 
-spec fn fits(area: Rect, extent: Extent) -> Bool {
+pub spec fn fits(area: Rect, extent: Extent) -> Bool {
   0 <= area.x < area.x + area.width <= extent.width
     and 0 <= area.y < area.y + area.height <= extent.height
 }

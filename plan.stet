@@ -1,10 +1,11 @@
 // A plan for copying from one surface to another, which is made once and used for many copies.
 
-import ./geometry { Extent, Rect, Turn, clip }
+import ./geometry { Clipped, Extent, Rect, Turn, clip, fits }
+import ./stages/block { is_same_bit }
 import ./stages/conversion { Method }
 import ./stages/pipeline { Pipeline }
 import ./stages/tiles { copy_area }
-import ./surface { Surface }
+import ./surface { Surface, bytes_for }
 
 pub type Plan {
   pub readonly source: Surface,
@@ -12,6 +13,8 @@ pub type Plan {
   pub readonly turn: Turn,
   pipeline: Pipeline,
 }
+  claim @pipeline.from == @source.format.depth and @pipeline.to == @target.format.depth
+  claim @pipeline.turn == @turn and @pipeline.writes(@target.format.order)
 
 // Each case has the number of bytes that the surface needs.
 pub type ShortBuffer = source(Int) | target(Int)
@@ -42,10 +45,14 @@ pub fn Plan.blit(self, from: [u8], edit to: [u8], area: Rect, x: Int, y: Int) ->
     fails ShortBuffer {
   claim fails == (from.size < @source.min_bytes() or to.size < @target.min_bytes())
   claim if fails { to == old to }
+  claim if succeeds { @target.differs_only_in(result, old to, to) }
+  claim never panics
   claim never allocates
 
   @check_buffers(from, to)
   kept = try clip(area, @source.extent(), @turn, x, y, @target.extent())
+  proof @source.holds_any_area(kept.from, from.size)
+  proof @target.holds_any_area(kept.to, to.size)
   copy_area(@pipeline, @source, @target, kept, from, edit to)
   kept.to
 }
@@ -56,6 +63,8 @@ pub fn Plan.update(self, from: [u8], edit to: [u8], changed: Rect? = none) -> Re
     fails ShortBuffer {
   claim fails == (from.size < @source.min_bytes() or to.size < @target.min_bytes())
   claim if fails { to == old to }
+  claim if succeeds { @target.differs_only_in(result, old to, to) }
+  claim never panics
   claim never allocates
 
   area = (changed else @source.bounds()).within(@source.extent())
@@ -69,28 +78,98 @@ pub fn Plan.update_in_parallel(self, from: [u8], edit to: [u8], changed: Rect? =
     fails ShortBuffer {
   claim fails == (from.size < @source.min_bytes() or to.size < @target.min_bytes())
   claim if fails { to == old to }
+  claim if succeeds { @target.differs_only_in(result, old to, to) }
+  claim never panics
 
   @check_buffers(from, to)
   area = (changed else @source.bounds()).within(@source.extent())
   place = @turn.apply(area, @source.width, @source.height)
-  whole = (try clip(area, @source.extent(), @turn, place.x, place.y, @target.extent())).to
+  whole = try clip(area, @source.extent(), @turn, place.x, place.y, @target.extent())
   bits = @source.format.depth + @target.format.depth
-  if whole.width * whole.height < 8 * parallel_bytes / bits {
+  if whole.to.width * whole.to.height < 8 * parallel_bytes / bits {
     return @blit(from, edit to, area, place.x, place.y)
   }
 
-  // Every row starts at a whole byte, so bands of the target's rows share none.
-  stride = @target.stride
-  edit rows = to[whole.y * stride..min((whole.y + whole.height) * stride, to.size)]
+  @copy_in_bands(from, edit to, whole)
+  whole.to
+}
+
+// Every row starts at a whole byte, so bands of the target's rows share none.
+fn Plan.copy_in_bands(self, from: [u8], edit to: [u8], whole: Clipped) {
+  spec order = @target.format.order
+
+  proved require from.size >= @source.min_bytes(),
+    to.size >= @target.min_bytes(),
+    @is_clipped(whole)
+  claim never panics
+  claim @target.bits_of(whole.to).has_bit_changes(old to, to, order)
+
+  (top, height, stride) = (whole.to.y, whole.to.height, @target.stride)
+  spec block = @target.bits_of(Rect { ..whole.to, y: 0 })
+  proof @target.rows_hold_area(whole.to, to.size)
+  edit rows = to[top * stride..min((top + height) * stride, to.size)]
+  spec first = rows
   rows.parallel_chunks(band_rows * stride, (start, edit band) => {
-    top = whole.y + start / stride
-    extent = Extent { width: @target.width, height: min(band_rows, whole.y + whole.height - top) }
-    kept = clip(area, @source.extent(), @turn, place.x, place.y - top, extent)
-      else panic("a band is inside the area")
-    copy_area(@pipeline, @source, @target, kept, from, edit band)
+    invariant rows.size == first.size
+      and every at in 0..8 * first.size { is_same_bit(first, rows, at, order) or block.has(at, 1) }
+
+    proof @target.band_holds_area(whole.to, first.size, start, band_rows)
+    @copy_band(from, edit band, whole, start)
   })
 
-  whole
+  proof @target.bits_of(whole.to).wrote_slice(old to, to, top * stride, first.size, order)
+}
+
+// The band's buffer begins `start` bytes after the copy's first row.
+fn Plan.copy_band(self, from: [u8], edit band: [u8], whole: Clipped, start: Size) {
+  spec order = @target.format.order
+  spec block = @target.bits_of(Rect { ..whole.to, y: 0 })
+
+  // These are tested, since a proof can't assume much about a band that another core may run ahead
+  // of.
+  require @target.stride > 0, start % @target.stride == 0, start / @target.stride < whole.to.height
+  require from.size >= @source.min_bytes(), @is_clipped(whole)
+  require band.size
+    >= (min(band_rows, whole.to.height - start / @target.stride) - 1) * @target.stride
+      + bytes_for(whole.to.x + whole.to.width, @target.format.depth)
+  claim never panics
+  claim every at in 0..8 * band.size {
+    is_same_bit(old band, band, at, order) or block.has(8 * start + at, 1)
+  }
+
+  down = start / @target.stride
+  extent = Extent { width: @target.width, height: min(band_rows, whole.to.height - down) }
+  kept = clip(whole.from, @source.extent(), @turn, whole.to.x, -down, extent)
+    else panic("a band is inside the area")
+  prove kept.to == Rect { ..whole.to, y: 0, height: extent.height }
+  proof @source.holds_any_area(kept.from, from.size)
+  copy_area(@pipeline, @source, @target, kept, from, edit band)
+  proof block.wrote_band(start, down, @target.bits_of(kept.to), old band, band, order)
+}
+
+fn Plan.is_clipped(self, kept: Clipped) -> Bool {
+  claim result
+    == (fits(kept.from, @source.extent())
+      and fits(kept.to, @target.extent())
+      and kept.has_turned_size(@turn))
+
+  (width, height) = if @turn.is_sideways {
+    (kept.to.height, kept.to.width)
+  } else {
+    (kept.to.width, kept.to.height)
+  }
+
+  kept.from.width == width
+    and kept.from.height == height
+    and is_on(kept.from, @source)
+    and is_on(kept.to, @target)
+}
+
+fn is_on(area: Rect, surface: Surface) -> Bool {
+  area.x >= 0
+    and area.y >= 0
+    and 0 < area.width <= surface.width - area.x
+    and 0 < area.height <= surface.height - area.y
 }
 
 // A copy that reads and writes less than this is quicker in one core's cache.

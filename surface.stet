@@ -1,8 +1,9 @@
 // Where a picture's pixels are in a buffer. The buffer itself stays with the caller, since it's
 // often a device's memory.
 
-import ./geometry { Extent, Length, Rect }
+import ./geometry { Extent, Length, Rect, fits }
 import ./pixels/format { Depth, Format, largest_value }
+import ./stages/block { Block }
 
 // The stride is the number of bytes from the start of one row to the start of the next.
 pub type Surface {
@@ -46,6 +47,63 @@ internal fn Surface.extent(self) -> Extent { Extent { width: @width, height: @he
 pub fn Surface.min_bytes(self) -> Int {
   if @width == 0 or @height == 0 { return 0 }
   (@height - 1) * @stride + bytes_for(@width, @format.depth)
+}
+
+// The bits of a buffer that an area's pixels are in.
+internal spec fn Surface.bits_of(self, area: Rect) -> Block {
+  Block {
+    start: 8 * area.y * @stride + area.x * @format.depth,
+    step: 8 * @stride,
+    size: area.width * @format.depth,
+    rows: area.height,
+  }
+}
+
+// Whether an area has some pixels, which are all on the surface and in a buffer of this size.
+internal spec fn Surface.holds(self, area: Rect, room: Int) -> Bool {
+  fits(area, @extent()) and @bits_of(area).fits(8 * room)
+}
+
+// Whether two buffers differ only in the pixels of an area, or not at all if there is none.
+internal spec fn Surface.differs_only_in(self, area: Rect?, before: [u8], after: [u8]) -> Bool {
+  match area {
+    some(inside) => @bits_of(inside).has_bit_changes(before, after, @format.order)
+    none => after == before
+  }
+}
+
+internal proof fn Surface.holds_any_area(self, area: Rect, room: Int) {
+  require fits(area, @extent()), room >= @min_bytes()
+  claim @holds(area, room)
+}
+
+// The slice of a buffer that has just an area's rows.
+internal proof fn Surface.rows_hold_area(self, area: Rect, room: Int) {
+  spec size = min((area.y + area.height) * @stride, room) - area.y * @stride
+
+  require fits(area, @extent()), room >= @min_bytes()
+
+  claim @stride > 0 and area.y * @stride >= 0 and 0 < size <= area.height * @stride
+  claim @holds(Rect { ..area, y: 0 }, size)
+
+  @holds_any_area(area, room)
+}
+
+// A chunk of that slice, with up to `height` rows.
+internal proof fn Surface.band_holds_area(self, area: Rect, size: Int, start: Int, height: Length) {
+  require @stride > 0,
+    height > 0,
+    @holds(Rect { ..area, y: 0 }, size),
+    size <= area.height * @stride
+  require 0 <= start < size, start % (height * @stride) == 0
+  claim start == start / @stride * @stride and 0 <= start / @stride < area.height
+  claim @holds(
+    Rect { ..area, y: 0, height: min(height, area.height - start / @stride) },
+    min(height * @stride, size - start),
+  )
+
+  prove start == start / (height * @stride) * height * @stride
+  prove start / @stride == start / (height * @stride) * height
 }
 
 // Returns a buffer of zeros, in which every row has its padding.

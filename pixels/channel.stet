@@ -21,6 +21,8 @@ pub fn Channel.of_mask(mask: u32) -> Channel? {
 
 pub fn Channel.mask(self) -> u32 { u32.wrap(((u64(1) << @width) - 1) << @shift) }
 
+pub spec fn Channel.fits(self, depth: Int) -> Bool { @shift + @width <= depth }
+
 pub fn Channel.is_apart(self, other: Channel) -> Bool { @mask() & other.mask() == 0 }
 
 // Widens this channel of a pixel by repeating its bits, so that zero stays zero and full stays

@@ -24,6 +24,22 @@ pub data Gray { level: Channel, alpha: Channel } where level.is_apart(alpha)
 pub type Colors = rgb(Rgb) | gray(Gray) | indexed(Palette)
 
 pub type Format { pub readonly depth: Depth, pub readonly order: Order, colors: Colors }
+  claim @colors.fit(@depth)
+
+// Whether every color's value has at most this many bits.
+spec fn Colors.fit(self, depth: Depth) -> Bool {
+  match self {
+    :rgb(rgb) => rgb.fits(depth)
+    :gray(gray) => gray.fits(depth)
+    :indexed(palette) => depth <= 8 and palette.size <= 1 << depth
+  }
+}
+
+pub spec fn Rgb.fits(self, depth: Int) -> Bool {
+  @red.fits(depth) and @green.fits(depth) and @blue.fits(depth) and @alpha.fits(depth)
+}
+
+pub spec fn Gray.fits(self, depth: Int) -> Bool { @level.fits(depth) and @alpha.fits(depth) }
 
 pub type FormatError =
   | unsupported_depth(Int)
@@ -89,6 +105,8 @@ pub fn largest_value(depth: Depth) -> u32 { u32((1 << depth) - 1) }
 
 // Most hardware is little-endian, and yet puts the leftmost pixel in a byte's highest bits.
 fn with_usual_order(depth: Depth, take colors: Colors) -> Format {
+  proved require colors.fit(depth)
+
   Format { depth, order: if depth < 8 { :high_first } else { :low_first }, colors }
 }
 
@@ -97,6 +115,10 @@ fn checked_depth(depth: Int) -> Depth {
 }
 
 fn check_masks(depth: Depth, masks: [u32]) {
+  claim if succeeds {
+    every mask in masks { mask <= largest_value(depth) }
+  }
+
   var used = u32(0)
   for mask in masks {
     if mask > largest_value(depth) { fail FormatError.mask_outside_pixel(mask) }
@@ -108,5 +130,11 @@ fn check_masks(depth: Depth, masks: [u32]) {
 }
 
 fn channel_of(mask: u32) -> Channel {
+  claim if succeeds {
+    every depth: Depth {
+      if mask <= largest_value(depth) { result.fits(depth) }
+    }
+  }
+
   Channel.of_mask(mask) else fail FormatError.mask_has_gap(mask)
 }

@@ -48,12 +48,17 @@ pub spec fn bit_of(byte: u8, position: Int, order: Order) -> Bool {
   (byte >> (if order is :low_first { position } else { 7 - position })) & 1 == 1
 }
 
+pub spec fn is_same_bit(before: [u8], after: [u8], at: Int, order: Order) -> Bool {
+  require 0 <= at < 8 * before.size, after.size == before.size
+
+  bit_of(after[at / 8], at % 8, order) == bit_of(before[at / 8], at % 8, order)
+}
+
 // Whether two buffers differ only in this block of bits.
 pub spec fn Block.has_bit_changes(self, before: [u8], after: [u8], order: Order) -> Bool {
   opaque
-  after.size == before.size and every at in 0..8 * before.size {
-    bit_of(after[at / 8], at % 8, order) == bit_of(before[at / 8], at % 8, order) or @has(at, 1)
-  }
+  after.size == before.size
+    and every at in 0..8 * before.size { is_same_bit(before, after, at, order) or @has(at, 1) }
 }
 
 pub proof fn Block.no_change(self, bytes: [u8]) { claim @has_changes(bytes, bytes) }
@@ -128,4 +133,57 @@ pub proof fn Block.bytes_are_bits(self, before: [u8], after: [u8], order: Order)
 pub proof fn Block.fits_in_bits(self, room: Int) {
   require @fits(room)
   claim @in_bits().fits(8 * room)
+}
+
+// A band is a slice of the buffer, from byte `start`, where the block's row `top` is.
+pub proof fn Block.wrote_band(
+  self,
+  start: Int,
+  top: Int,
+  inner: Block,
+  before: [u8],
+  after: [u8],
+  order: Order,
+) {
+  require inner == Block { ..self, rows: inner.rows }, 8 * start == top * @step
+  require 0 <= top <= @rows - inner.rows, inner.has_bit_changes(before, after, order)
+  claim after.size == before.size and every at in 0..8 * before.size {
+    is_same_bit(before, after, at, order) or @has(8 * start + at, 1)
+  }
+
+  prove every y in 0..inner.rows { @row(top + y) == 8 * start + inner.row(y) }
+  prove every at in 0..8 * before.size {
+    if inner.has(at, 1) { @has(8 * start + at, 1) }
+  }
+}
+
+pub proof fn Block.wrote_slice(
+  self,
+  before: [u8],
+  after: [u8],
+  start: Int,
+  count: Int,
+  order: Order,
+) {
+  spec inner = Block { ..self, start: @start - 8 * start }
+
+  require 0 <= start <= start + count <= before.size, is_same_outside(before, after, start, count)
+  require every at in 0..8 * count {
+    is_same_bit(before[start..start + count], after[start..start + count], at, order)
+      or inner.has(at, 1)
+  }
+
+  claim @has_bit_changes(before, after, order)
+
+  prove every y in 0..@rows { @row(y) == 8 * start + inner.row(y) }
+  prove every at in 0..8 * before.size { is_same_bit(before, after, at, order) or @has(at, 1) } by {
+    if start <= at / 8 < start + count {
+      prove is_same_bit(
+        before[start..start + count],
+        after[start..start + count],
+        at - 8 * start,
+        order,
+      ) or inner.has(at - 8 * start, 1)
+    }
+  }
 }

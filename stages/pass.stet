@@ -30,6 +30,11 @@ pub spec fn Rows.touched(self, count: Int, rows: Int) -> Block {
   @block((@lead + count + 7) / 8, rows)
 }
 
+pub proof fn Rows.bits_fit(self, count: Int, rows: Int, room: Int) {
+  require @bits(count, rows).fits(8 * room)
+  claim @touched(count, rows).fits(room)
+}
+
 // The rows from a pixel that is further along and further down.
 pub inline fn Rows.moved(self, bits: Size, y: Length, ahead: Distance) -> Rows {
   Rows { start: @at(y) + (@lead + bits) / 8, lead: (@lead + bits) % 8, step: @step, ahead }

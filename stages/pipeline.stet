@@ -1,10 +1,10 @@
 // The stages that a copy's pixels go through, which are chosen once for two formats and a turn.
 
 import ../geometry { Turn }
-import ../pixels/format { Depth, Format }
-import ./conversion { Conversion, Method, repacking }
+import ../pixels/format { Depth, Format, Order }
+import ./conversion { Conversion, Method, convert_between, repacking }
 import ./shifts { Packing, word }
-import ./stage { Action, Stage }
+import ./stage { Action, Stage, is_chain }
 
 pub type Pipeline {
   pub readonly stages: List<Stage>,
@@ -19,10 +19,34 @@ pub type Pipeline {
   // The most bytes that a pixel has between two stages.
   pub readonly pixel_size: PixelSize,
 }
+  claim is_in_order(@stages, @from, @to) and transposes(@stages) == Int(@turn.is_sideways)
+  claim every i in 1..@stages.size { @stages[i].from <= 8 * @pixel_size }
+
+// Pixels stay packed between two stages only on their way to be copied as bits. Only the last stage
+// shares bytes with its neighbors, and `pack` needs a buffer to read from.
+pub spec fn is_in_order(stages: [Stage], from: Int, to: Int) -> Bool {
+  stages.size > 0
+    and is_chain(stages, from, to)
+    and stages[0].action is not :pack(_)
+    and not stages[stages.size - 1].takes_neighbors()
+    and (every i in 0..stages.size - 1 { stages[i].action is not :bits(_) | :pack(_) })
+    and every i in 1..stages.size {
+      if stages[i].from < 8 { stages[i].action is :bits(_) }
+    }
+}
+
+pub spec fn transposes(stages: [Stage]) -> Int { stages.count(stage => stage.action is :transpose) }
+
+pub spec fn Pipeline.writes(self, order: Order) -> Bool {
+  @stages[@stages.size - 1].can_finish(order)
+}
 
 pub type PixelSize = Int where 1 <= it <= 4
 
 pub fn Pipeline.new(from: Format, to: Format, turn: Turn) -> Pipeline {
+  claim result.from == from.depth and result.to == to.depth and result.turn == turn
+  claim result.writes(to.order)
+
   conversion = Conversion(from, to)
   first_mirrors = turn.reverses_x
     and not turn.is_sideways
@@ -55,6 +79,16 @@ fn bit_stages(format: Format, turn: Turn) -> List<Stage> {
 
 // Otherwise they get a byte each, while they're turned or converted.
 fn byte_stages(take stages: List<Stage>, from: Format, to: Format, turn: Turn) -> List<Stage> {
+  proved require if stages.is_empty() {
+    from.depth == to.depth and (from.depth >= 8 or turn.is_sideways)
+  } else {
+    convert_between(stages, max(from.depth, 8), max(to.depth, 8))
+  }
+
+  claim is_in_order(result, from.depth, to.depth) and transposes(result) == Int(turn.is_sideways)
+  claim result[result.size - 1].can_finish(to.order)
+
+  prove transposes(stages) == 0
   if turn.is_sideways or turn.reverses_x {
     add_turn(edit stages, max(from.depth, 8), if turn.is_sideways { :transpose } else { :mirror })
   }
@@ -76,6 +110,15 @@ fn byte_stages(take stages: List<Stage>, from: Format, to: Format, turn: Turn) -
 
 // Pixels are turned where they're smallest, but not while they have three bytes.
 fn add_turn(edit stages: List<Stage>, depth: Depth, take action: Action) {
+  spec last = if (old stages).is_empty() { depth } else { (old stages)[(old stages).size - 1].to }
+
+  proved require depth >= 8, action is :mirror | :transpose
+  proved require stages.is_empty() or convert_between(stages, depth, last)
+  claim stages.size > 0
+    and is_chain(stages, depth, last)
+    and transposes(stages) == Int(action is :transpose)
+  claim every stage in stages { stage.from >= 8 and stage.to >= 8 }
+
   if stages.is_empty() and depth == 24 {
     bytes = Packing { depth, order: :low_first }
     stages = [repacking(bytes, word), repacking(word, bytes)]
@@ -83,5 +126,8 @@ fn add_turn(edit stages: List<Stage>, depth: Depth, take action: Action) {
 
   depths = [depth] + stages.map(stage => stage.to)
   at = depths.find_min_by(bits => (bits == 24, bits)) else panic("there's a first depth")
+  prove transposes(stages) == 0
+  prove any bits in depths { bits != 24 }
+  prove depths[at] != 24
   stages.insert(at, Stage { action, from: depths[at], to: depths[at] })
 }

@@ -10,7 +10,7 @@ import ../pixels/format { Depth, Format, Order }
 import ./pass { Group, Pass, map_values }
 
 // How pixels are stored, apart from what they mean.
-pub data Packing { depth: Depth, order: Order }
+pub data Packing { depth: Depth, order: Order } where depth >= 8
 
 // Pixels that share a byte have been given one each by the time that they're converted.
 pub fn packing_of(format: Format) -> Packing {

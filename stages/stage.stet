@@ -3,12 +3,13 @@
 import ../geometry { Length }
 import ../pixels/format { Depth, Order }
 import ./bits { copy_bits }
+import ./block { Block }
 import ./luma { ByteLuma, Luma }
 import ./octree { Octree }
 import ./packed { mirror_chunk, mirror_packed, pack, unpack }
 import ./pass { BitOffset, Pass, Rows }
 import ./search { Search }
-import ./shifts { Shifts }
+import ./shifts { Shifts, has_loop }
 import ./slices { copy_bytes }
 import ./tables { ByteTable, LargeTable, SmallTable }
 import ./turns { mirror, transpose }
@@ -33,8 +34,110 @@ pub type Action =
 // `from` and `to` are the depths that it reads and writes.
 pub data Stage { action: Action, from: Depth, to: Depth }
 
+// Whether its action has a loop for its depths.
+pub spec fn Stage.is_valid(self) -> Bool {
+  match @action {
+    :slices => @from == @to and @from >= 8
+    :bits(_) => @from == @to and @from < 8
+    :unpack(_) => @from < 8 and @to == 8
+    :pack(_) => @from == 8 and @to < 8
+    :mirror => @from == @to and @from != 24
+    :transpose => @from == @to and @from is 8 | 16 | 32
+    :few_shifts(shifts) => has_loop(@from, @to) and shifts.has_few(@from, @to)
+    :shifts(_) | :luma(_) => @from == 32 and @to == 32
+    :byte_luma(_) => @from >= 24 and @to == 8
+    :small_table(_) | :byte_table(_) => @from == 8 and @to >= 8
+    :large_table(_) => @from == 16 and @to == 8
+    :octree(_) | :search(_) => @from == 32 and @to == 8
+  }
+}
+
+// Whether each stage reads pixels of the depth that the one before it wrote.
+pub spec fn is_chain(stages: [Stage], from: Int, to: Int) -> Bool {
+  (every stage in stages { stage.is_valid() })
+    and (every i in 1..stages.size { stages[i].from == stages[i - 1].to })
+    and if stages.size == 0 {
+      from == to
+    } else {
+      stages[0].from == from and stages[stages.size - 1].to == to
+    }
+}
+
+// Whether it gives pixels of whole bytes new values, and leaves them in their places.
+pub spec fn Stage.converts(self) -> Bool {
+  @action is not :slices | :bits(_) | :unpack(_) | :pack(_) | :mirror | :transpose
+}
+
+// These stages also write the neighbors that share a byte with the pixels, so they need a buffer.
+pub spec fn Stage.takes_neighbors(self) -> Bool { @from < 8 and @action is not :bits(_) }
+
+// Whether it can be the stage that writes a target in this order.
+pub spec fn Stage.can_finish(self, order: Order) -> Bool {
+  match @action {
+    :bits(own) | :pack(own) => own == order
+    else => not @takes_neighbors()
+  }
+}
+
+// The bytes that it may read.
+pub spec fn Stage.source(self, pass: Pass) -> Block {
+  block = pass.from.touched(pass.width * @from, pass.height)
+  if @action is :pack(_) {
+    Block { ..block, start: block.start - 8, size: block.size + 16 }
+  } else {
+    block
+  }
+}
+
+// The bits that its pixels go to.
+pub spec fn Stage.target_bits(self, pass: Pass) -> Block {
+  if @action is :transpose {
+    pass.to.bits(pass.height * @to, pass.width)
+  } else {
+    pass.to.bits(pass.width * @to, pass.height)
+  }
+}
+
+// The bytes that it may write.
+pub spec fn Stage.target(self, pass: Pass) -> Block {
+  bytes = @source(pass).size
+  match @action {
+    :unpack(_) => pass.to.block(8 / @from * bytes, pass.height)
+    :mirror if @from < 8 => pass.to.block(bytes.round_up(mirror_chunk), pass.height)
+    else => pass.to.touched(@target_bits(pass).size, @target_bits(pass).rows)
+  }
+}
+
+// Whether a pass has some pixels, and stays inside buffers of these sizes.
+pub spec fn Stage.can_run(self, pass: Pass, from_room: Int, to_room: Int) -> Bool {
+  @is_valid()
+    and 0 < pass.width * @from <= 8 * ((1 << 31) - 1)
+    and (@from < 8 or pass.from.lead == 0)
+    and (@to < 8 or pass.to.lead == 0)
+    and @source(pass).fits(from_room)
+    and @target(pass).fits(to_room)
+}
+
 // Where a block's pixels will be in a buffer that this stage fills from its start.
 pub inline fn Stage.output(self, lead: BitOffset, width: Length, height: Length) -> Rows {
+  spec across = if @action is :transpose { height } else { width }
+  spec down = if @action is :transpose { width } else { height }
+  spec most = if @from < 8 { width + 15 } else { across * (@to / 8) }
+
+  proved require @is_valid(),
+    @action is not :bits(_) | :pack(_),
+    width > 0,
+    height > 0,
+    most < 1 << 31
+  claim never panics
+  claim 0 < result.step <= most and (@to < 8 or result.lead == 0)
+  claim result.start + result.touched(across * @to, down).size <= result.step
+  claim every from: Rows, to: Rows {
+    if from.lead == lead and to.lead == 0 {
+      @target(Pass { from, to, width, height }) == to.block(result.step, down)
+    }
+  }
+
   if @from >= 8 {
     return Rows { start: 0, step: (if @action is :transpose { height } else { width }) * @to / 8 }
   }
@@ -52,6 +155,12 @@ pub inline fn Stage.output(self, lead: BitOffset, width: Length, height: Length)
 }
 
 pub fn Stage.run(self, from: [u8], edit to: [u8], pass: Pass) {
+  proved require @can_run(pass, from.size, to.size)
+  claim never panics
+  claim every order: Order {
+    if @can_finish(order) { @target_bits(pass).has_bit_changes(old to, to, order) }
+  }
+
   match @action {
     :slices => copy_bytes(from, edit to, pass.part(0, 0, pass.width * @from / 8))
     :bits(order) => copy_bits(from, edit to, pass, pass.width * @from, order)
@@ -98,5 +207,11 @@ pub fn Stage.run(self, from: [u8], edit to: [u8], pass: Pass) {
       24 => lookup.run<3>(from, edit to, pass)
       else => lookup.run<4>(from, edit to, pass)
     }
+  }
+
+  prove every order: Order {
+    if @to >= 8 and not @takes_neighbors() { @target_bits(pass).has_bit_changes(old to, to, order) }
+  } by {
+    @target(pass).bytes_are_bits(old to, to, order)
   }
 }

@@ -3,11 +3,15 @@
 // The first stage reads the source and the last writes the target. Between them, a tile goes back
 // and forth between two buffers on the stack.
 
+part proofs/tiles
+
 import cpu/simd512
 import ../geometry { Clipped, Length, Rect }
+import ../pixels/format { Order }
 import ../surface { Surface }
+import ./block { Block }
 import ./pass { Distance, Pass, Rows }
-import ./pipeline { Pipeline }
+import ./pipeline { Pipeline, transposes }
 
 // A copy of up to this many pixels is one tile, and is fetched all at once.
 const small_copy = 4096
@@ -69,6 +73,12 @@ pub inline fn copy_area(
   from: [u8],
   edit to: [u8],
 ) {
+  proved require pipeline.from == source.format.depth, pipeline.to == target.format.depth
+  proved require pipeline.writes(target.format.order), kept.has_turned_size(pipeline.turn)
+  proved require source.holds(kept.from, from.size), target.holds(kept.to, to.size)
+  claim never panics
+  claim target.bits_of(kept.to).has_bit_changes(old to, to, target.format.order)
+
   // The source's rows are in the order that they have in the target, whether they're rows or
   // columns there.
   turn = pipeline.turn
@@ -78,6 +88,19 @@ pub inline fn copy_area(
     width: kept.from.width,
     height: kept.from.height,
     is_mirrored: pipeline.first_mirrors,
+  }
+
+  proof rows_have_area(source, kept.from, whole.from, turn.reverses_y, from.size)
+  proof rows_have_area(target, kept.to, whole.to, turn.is_sideways and turn.reverses_x, to.size)
+  prove is_inside(pipeline, whole, from.size, to.size)
+  prove every after: [u8] {
+    if target_of(pipeline, whole).has_bit_changes(to, after, target.format.order) {
+      target.bits_of(kept.to).has_bit_changes(to, after, target.format.order)
+    }
+  } by {
+    target.bits_of(kept.to).no_bit_change(to, target.format.order)
+    target.bits_of(kept.to)
+      .wrote_bits(to, to, after, target_of(pipeline, whole), target.format.order)
   }
 
   is_small = whole.width * whole.height <= small_copy
@@ -123,12 +146,21 @@ inline fn scratch_size(pipeline: Pipeline, width: Length, height: Length) -> Int
 }
 
 simd fn run_one_tile<size>(pipeline: Pipeline, from: [u8], edit to: [u8], tile: Pass) {
+  proved require is_inside(pipeline, tile, from.size, to.size)
+  proved require has_room(pipeline, tile.width, tile.height, size)
+  claim never panics
+  claim writes_only(pipeline, tile, old to, to)
+
   simd512.enable()
   var scratch = [u8(0); size]
   run_stages(pipeline, from, edit to, tile, edit scratch)
 }
 
 simd fn run_tiles(pipeline: Pipeline, from: [u8], edit to: [u8], whole: Pass) {
+  proved require is_inside(pipeline, whole, from.size, to.size)
+  claim never panics
+  claim writes_only(pipeline, whole, old to, to)
+
   simd512.enable()
   var scratch = [u8(0); max_scratch]
   if pipeline.turn.is_sideways {
@@ -140,6 +172,11 @@ simd fn run_tiles(pipeline: Pipeline, from: [u8], edit to: [u8], whole: Pass) {
 
 // Tiles are as wide as they can be, so that both pictures are visited in order.
 fn run_level(pipeline: Pipeline, from: [u8], edit to: [u8], whole: Pass, edit scratch: [u8]) {
+  proved require is_inside(pipeline, whole, from.size, to.size)
+  proved require not pipeline.turn.is_sideways, scratch.size == max_scratch
+  claim never panics
+  claim writes_only(pipeline, whole, old to, to)
+
   columns = min(whole.width, level_pixels)
 
   // A small tile lets reading and writing overlap, but packed pixels take little time for either.
@@ -150,10 +187,17 @@ fn run_level(pipeline: Pipeline, from: [u8], edit to: [u8], whole: Pass, edit sc
   }
 
   rows = max(room / row_size(pipeline, columns), 1)
+  prove rows <= buffer_size and rows * row_size(pipeline, columns) <= buffer_size
+  proof nothing_written(pipeline, whole, to)
   for y in 0..whole.height by rows {
+    invariant writes_only(pipeline, whole, old to, to) and to.size == (old to).size
+
     for x in 0..whole.width by columns {
+      invariant writes_only(pipeline, whole, old to, to) and to.size == (old to).size
+
       (width, height) = (min(columns, whole.width - x), min(rows, whole.height - y))
       from_x = if pipeline.turn.reverses_x { whole.width - width - x } else { x }
+      proof pixel_is_inside(pipeline, whole, from_x, y, x, y, from.size, to.size)
       tile = Pass {
         from: whole.from.moved(from_x * pipeline.from, y, rows * whole.from.step),
         to: whole.to.moved(x * pipeline.to, y, rows * whole.to.step),
@@ -162,7 +206,11 @@ fn run_level(pipeline: Pipeline, from: [u8], edit to: [u8], whole: Pass, edit sc
         is_mirrored: whole.is_mirrored,
       }
 
+      proof tile_is_inside(pipeline, whole, tile, from_x, y, x, y, from.size, to.size)
+      proof tile_has_room(pipeline, width, height, columns, rows)
+      spec before = to
       run_stages(pipeline, from, edit to, tile, edit scratch)
+      proof tile_written(pipeline, whole, tile, old to, before, to)
     }
   }
 }
@@ -170,6 +218,11 @@ fn run_level(pipeline: Pipeline, from: [u8], edit to: [u8], whole: Pass, edit sc
 // Goes down a band of the source's columns, and so along some of the target's rows. A band is at
 // least a cache line wide.
 fn run_sideways(pipeline: Pipeline, from: [u8], edit to: [u8], whole: Pass, edit scratch: [u8]) {
+  proved require is_inside(pipeline, whole, from.size, to.size)
+  proved require pipeline.turn.is_sideways, scratch.size == max_scratch
+  claim never panics
+  claim writes_only(pipeline, whole, old to, to)
+
   columns = 64
 
   // Short tiles keep the prefetches of both pictures close together, but each stage has a cost.
@@ -184,9 +237,18 @@ fn run_sideways(pipeline: Pipeline, from: [u8], edit to: [u8], whole: Pass, edit
   // A narrow copy has room for more.
   rows = usual_rows * (row_size(pipeline, columns) / row_size(pipeline, min(columns, whole.width)))
   band = max(columns, 512 / pipeline.from)
+  prove rows > 0 and rows * row_size(pipeline, min(columns, whole.width)) <= buffer_size
+  proof nothing_written(pipeline, whole, to)
   for left in 0..whole.width by band {
+    invariant writes_only(pipeline, whole, old to, to) and to.size == (old to).size
+
     for y in 0..whole.height by rows {
+      invariant writes_only(pipeline, whole, old to, to) and to.size == (old to).size
+
       for x in left..min(left + band, whole.width) by columns {
+        invariant writes_only(pipeline, whole, old to, to) and to.size == (old to).size
+
+        proof pixel_is_inside(pipeline, whole, x, y, y, x, from.size, to.size)
         tile = Pass {
           from: whole.from.moved(x * pipeline.from, y, rows_ahead * whole.from.step),
           to: whole.to.moved(y * pipeline.to, x, bytes_ahead),
@@ -194,23 +256,66 @@ fn run_sideways(pipeline: Pipeline, from: [u8], edit to: [u8], whole: Pass, edit
           height: min(rows, whole.height - y),
         }
 
+        proof tile_is_inside(pipeline, whole, tile, x, y, y, x, from.size, to.size)
+        proof tile_has_room(pipeline, tile.width, tile.height, min(columns, whole.width), rows)
+        spec before = to
         run_stages(pipeline, from, edit to, tile, edit scratch)
+        proof tile_written(pipeline, whole, tile, old to, before, to)
       }
     }
   }
 }
 
 fn run_stages(pipeline: Pipeline, from: [u8], edit to: [u8], tile: Pass, edit scratch: [u8]) {
+  proved require is_inside(pipeline, tile, from.size, to.size)
+  proved require has_room(pipeline, tile.width, tile.height, scratch.size),
+    scratch.size <= max_scratch
+  claim never panics
+  claim writes_only(pipeline, tile, old to, to)
+
   half = if pipeline.stages.size > 2 { scratch.size / 2 } else { scratch.size }
   var rows = tile.from, width = tile.width, height = tile.height
   for i, stage in pipeline.stages {
+    invariant to == old to and scratch.size == (old scratch).size and i < pipeline.stages.size
+    invariant (width, height)
+      == if transposes(pipeline.stages[..i]) == 0 {
+        (tile.width, tile.height)
+      } else {
+        (tile.height, tile.width)
+      }
+
+    invariant if i == 0 {
+      rows == tile.from
+    } else {
+      is_in_buffer(rows, width * pipeline.stages[i].from, height, half)
+        and (pipeline.stages[i].from < 8 or rows.lead == 0)
+    }
+
+    prove transposes(pipeline.stages[..i + 1]) <= transposes(pipeline.stages)
+    prove transposes(pipeline.stages[..i + 1])
+      == transposes(pipeline.stages[..i]) + Int(stage.action is :transpose)
+    prove stage.source(Pass { from: rows, to: tile.to, width, height })
+      .fits(if i == 0 { from.size } else { half })
     is_mirrored = i == 0 and tile.is_mirrored
     if i == pipeline.stages.size - 1 {
       input = if i == 0 { from } else if i % 2 == 1 { scratch[..half] } else { scratch[half..] }
+      prove stage.target_bits(Pass { from: rows, to: tile.to, width, height })
+        == target_of(pipeline, tile)
+      proof tile.to.bits_fit(
+        target_of(pipeline, tile).size,
+        target_of(pipeline, tile).rows,
+        to.size,
+      )
       return stage.run(input, edit to, Pass { from: rows, to: tile.to, width, height, is_mirrored })
     }
 
+    prove width * height * pipeline.pixel_size + 2 * margin <= half
+    prove if stage.from < 8 { i == 0 and (width + neighbors) * height + 2 * margin <= half }
+    prove stage.to <= 8 * pipeline.pixel_size
+    prove if stage.to >= 8 { width * height * (stage.to / 8) + 2 * margin <= half }
     output = stage.output(rows.lead, width, height)
+    prove output.step * (if stage.action is :transpose { width } else { height }) + 2 * margin
+      <= half
     pass = Pass {
       from: rows,
       to: Rows { start: margin, step: output.step },
@@ -219,6 +324,9 @@ fn run_stages(pipeline: Pipeline, from: [u8], edit to: [u8], tile: Pass, edit sc
       is_mirrored,
     }
 
+    prove stage.target(pass)
+      == pass.to.block(output.step, if stage.action is :transpose { width } else { height })
+    prove stage.target(pass).fits(half)
     if i == 0 {
       stage.run(from, edit scratch[..half], pass)
     } else if i % 2 == 0 {
