@@ -44,7 +44,7 @@ pub fn Levels.luma(self) -> Level {
 pub const alpha_weight = 4
 
 pub fn distance(a: Color, b: Color) -> Int {
-  claim result >= 0 and (result == 0) == (a == b)
+  claim 0 <= result < 1 << 19 and (result == 0) == (a == b)
 
   squared_gap(a.red, b.red)
     + squared_gap(a.green, b.green)
@@ -56,9 +56,18 @@ fn squared_gap(a: u8, b: u8) -> Int { (Int(a) - b) * (Int(a) - b) }
 
 pub type Palette = List<Color> where 1 <= it.size <= 256
 
+// Whether no entry is nearer to a color than this one, and no earlier one is as near.
+pub spec fn is_nearest(palette: Palette, color: Color, index: Int) -> Bool {
+  opaque
+  0 <= index < palette.size and every other in 0..palette.size {
+    distance(palette[index], color) + Int(other < index) <= distance(palette[other], color)
+  }
+}
+
 // Returns the index of the entry that is nearest to a color. The first one wins a tie.
 pub fn nearest(palette: Palette, color: Color) -> u8 {
-  claim result < palette.size
+  claim never panics
+  claim result < palette.size and is_nearest(palette, color, result)
   claim every entry in palette { distance(palette[result], color) <= distance(entry, color) }
   claim if palette.has(color) { palette[result] == color }
 
@@ -68,10 +77,24 @@ pub fn nearest(palette: Palette, color: Color) -> u8 {
 
     // No entry so far is nearer than the best one.
     invariant every earlier in palette[..index] { least <= distance(earlier, color) }
+    invariant best <= index
+      and every earlier in 0..best { least < distance(palette[earlier], color) }
 
     gap = distance(entry, color)
     if gap < least { (best, least) = (u8(index), gap) }
   }
 
   best
+}
+
+pub proof fn only_one_is_nearest(palette: Palette, color: Color, index: Int) {
+  require is_nearest(palette, color, index)
+  claim index == nearest(palette, color)
+}
+
+// The searches compare these. The least is that of the nearest entry, whose index is its low byte.
+pub spec fn key_of(palette: Palette, color: Color, index: Int) -> Int {
+  require 0 <= index < palette.size
+
+  256 * distance(palette[index], color) + index
 }

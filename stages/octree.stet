@@ -6,10 +6,12 @@
 // at single colors at the latest, so the answer is exact, and no color takes more than eight
 // lookups.
 
+part proofs/octree
+
 import cpu/simd
 import cpu/simd512
-import ../pixels/color { Color, Palette, alpha_weight, distance }
-import ./pass { Group, Pass, add_products, map_values }
+import ../pixels/color { Color, Palette, alpha_weight, distance, is_nearest, key_of, nearest }
+import ./pass { Group, Pass, add_products, byte_of, is_sum, map_values }
 
 // A leaf has the indexes of four entries in its bytes. They rise from the low byte, and the last is
 // repeated to fill it. So no leaf is from 1 to 2^24 - 1, and such a node is a branch, whose
@@ -20,14 +22,19 @@ const roots = 32 * 32 * 32
 const root_size = 8
 
 // The colors have blue in their low byte, then green, red and how far their alpha is from opaque.
-pub type Octree { nodes: List<Node>, colors: List<u32> }
+pub type Octree { nodes: List<Node>, colors: List<u32>, pub readonly palette: ProofOnly<Palette> }
   where nodes.size >= roots and colors.size == 256
+  claim every i in 0..@palette.size { entry_color(@colors[i]) == @palette[i] }
+  claim every color: Color {
+    if color.alpha == 255 { is_found(@nodes, @palette, color) }
+  }
 
 // The opaque colors from `low` up to `span` levels more in each channel.
 data Cube { low: Color, span: u8 }
 
 fn Cube.eighth(self, number: Int) -> Cube {
   claim result.span == @span / 2
+  claim if @is_aligned() and @span > 0 and 0 <= number < 8 { result == @part(number) }
 
   half = @span / 2 + 1
   low = Color {
@@ -41,49 +48,104 @@ fn Cube.eighth(self, number: Int) -> Cube {
 
 // Equal sets of children are stored once, since a ramp of close colors makes thousands of them.
 type Builder { nodes: List<Node>, branches: Map<[Node; 8], Node> }
+  claim @nodes.size >= roots and @nodes.size % 8 == 0
+  claim every children, branch in @branches { has_children(@nodes, branch, children) }
 
 pub fn Octree.new(palette: Palette) -> Octree {
+  claim result.palette == palette
+
   var builder = Builder { nodes: List.filled(roots, u32(0)), branches: Map() }, firsts = List<u8>()
   for index, color in palette {
+    invariant is_rising(firsts, index)
+    invariant every i in 0..index { firsts.has(u8(i)) or palette[..i].has(palette[i]) }
+
     if not palette[..index].has(color) { firsts.push(u8(index)) }
   }
 
-  builder.fill_roots(palette, Cube { low: Color { red: 0, green: 0, blue: 0 }, span: 255 }, firsts)
-  var colors = palette.map(color => [color.blue, color.green, color.red, ~color.alpha].load_le32(0))
+  whole = Cube { low: Color { red: 0, green: 0, blue: 0 }, span: 255 }
+  proof repeats_are_never_nearest(palette, whole, firsts)
+  builder.fill_roots(palette, whole, firsts)
+  var colors = palette.map(color => word_of(color))
   colors.grow_to(256, 0)
-  Octree { nodes: copy builder.nodes[..], colors }
+  Octree { nodes: copy builder.nodes[..], colors, palette: proof_only(palette) }
+}
+
+fn word_of(color: Color) -> u32 {
+  claim entry_color(result) == color
+
+  [color.blue, color.green, color.red, ~color.alpha].load_le32(0)
 }
 
 fn Builder.fill_roots(edit self, palette: Palette, cube: Cube, entries: [u8]) {
   decreases cube.span
+  proved require cube.is_aligned(), cube.span >= root_size - 1, are_enough(palette, cube, entries)
+  claim every color: Color {
+    if cube.has(color) or (color.alpha == 255 and is_found(old @nodes, palette, color)) {
+      is_found(@nodes, palette, color)
+    }
+  }
 
   if cube.span < root_size {
     node = @node_for(palette, cube, entries)
     low = cube.low
+    spec grown = @nodes
     @nodes[root_of([low.blue, low.green, low.red, 0].load_le32(0))] = node
+    proof root_is_filled(old @nodes, grown, @nodes, palette, cube, node)
   } else {
     left = candidates(palette, cube, entries)
-    for number in 0..8 { @fill_roots(palette, cube.eighth(number), left) }
+    for number in 0..8 {
+      invariant every color: Color {
+        if (cube.has(color) and eighth_of(color, cube.span) < number)
+            or (color.alpha == 255 and is_found(old @nodes, palette, color)) {
+          is_found(@nodes, palette, color)
+        }
+      }
+
+      proof part_has_its_colors(palette, cube, left, number)
+      @fill_roots(palette, cube.eighth(number), left)
+    }
   }
 }
 
 fn Builder.node_for(edit self, palette: Palette, cube: Cube, entries: [u8]) -> Node {
   decreases cube.span
+  proved require cube.is_aligned(), are_enough(palette, cube, entries)
+  claim (old @nodes).is_prefix_of(@nodes) and covers(@nodes, palette, result, cube)
 
   left = candidates(palette, cube, entries)
   if left.size <= 4 {
     last = left.size - 1
-    return [left[0], left[min(1, last)], left[min(2, last)], left[last]].load_le32(0)
+    leaf = [left[0], left[min(1, last)], left[min(2, last)], left[last]].load_le32(0)
+    proof leaf_covers(@nodes, palette, cube, left, leaf)
+    return leaf
   }
 
   if cube.span == 0 { panic("one color has only one nearest entry") }
   var children: [Node; 8] = [0; 8]
   for number in 0..8 {
+    invariant (old @nodes).is_prefix_of(@nodes)
+    invariant every done in 0..number { covers(@nodes, palette, children[done], cube.part(done)) }
+
+    proof part_has_its_colors(palette, cube, left, number)
+    spec before = @nodes
     children[number] = @node_for(palette, cube.eighth(number), left)
+    prove every done in 0..number { covers(@nodes, palette, children[done], cube.part(done)) } by {
+      still_covers(before, @nodes, palette, children[done], cube.part(done))
+    }
   }
+
+  spec before = @nodes
+  branch = @branch_to(children)
+  proof branch_covers(before, @nodes, palette, cube, branch, children)
+  branch
+}
+
+fn Builder.branch_to(edit self, children: [Node; 8]) -> Node {
+  claim (old @nodes).is_prefix_of(@nodes) and has_children(@nodes, result, children)
 
   if @branches.get(children) is some(branch) { return branch }
   branch = u32(@nodes.size / 8)
+  if not is_branch(branch) { panic("the whole cube of colors has under 2^22 branches") }
   @nodes.extend(children)
   @branches[children] = branch
   branch
@@ -92,10 +154,23 @@ fn Builder.node_for(edit self, palette: Palette, cube: Cube, entries: [u8]) -> N
 // Leaves out entries that some rival beats everywhere in a cube. Any entry would do as the rival,
 // but the one nearest to the middle rules out the most. A short list is worth trying in pairs.
 fn candidates(palette: Palette, cube: Cube, entries: [u8]) -> List<u8> {
+  proved require cube.is_aligned(), are_enough(palette, cube, entries)
+  claim are_enough(palette, cube, result)
+
   middle = cube.eighth(0).high()
   rival = entries.min_by(index => distance(palette[index], middle)) else panic("no entry is left")
   left = entries.filter(index => not is_beaten(palette, index, rival, cube))
+  proof filter_keeps_rising(
+    entries,
+    palette.size,
+    index => not is_beaten(palette, index, rival, cube),
+  )
   if not (3 <= left.size <= 8) { return left }
+  proof filter_keeps_rising(
+    left,
+    palette.size,
+    index => not left.any(other => is_beaten(palette, index, other, cube)),
+  )
   left.filter(index => not left.any(other => is_beaten(palette, index, other, cube)))
 }
 
@@ -104,12 +179,27 @@ fn Cube.high(self) -> Color {
 }
 
 inline fn is_beaten(palette: Palette, index: u8, rival: u8, cube: Cube) -> Bool {
+  claim every color: Color {
+    if result and cube.has(color) { not is_nearest(palette, color, index) }
+  }
+
   lead = best_lead(palette[index], palette[rival], cube.low, cube.high())
   lead < 0 or (lead == 0 and index > rival)
 }
 
+pub spec fn is_between(color: Color, low: Color, high: Color) -> Bool {
+  low.red <= color.red <= high.red
+    and low.green <= color.green <= high.green
+    and low.blue <= color.blue <= high.blue
+    and low.alpha <= color.alpha <= high.alpha
+}
+
 // Returns the most by which an entry is nearer than its rival, to any color from `low` to `high`.
 pub inline fn best_lead(entry: Color, rival: Color, low: Color, high: Color) -> Int {
+  claim every color: Color {
+    if is_between(color, low, high) { distance(rival, color) - distance(entry, color) <= result }
+  }
+
   channel_lead(entry.red, rival.red, low.red, high.red)
     + channel_lead(entry.green, rival.green, low.green, high.green)
     + channel_lead(entry.blue, rival.blue, low.blue, high.blue)
@@ -118,12 +208,25 @@ pub inline fn best_lead(entry: Color, rival: Color, low: Color, high: Color) -> 
 
 // The difference between the two squared gaps is linear, so it's largest at one end of the range.
 inline fn channel_lead(entry: u8, rival: u8, low: u8, high: u8) -> Int {
+  claim every level: u8 {
+    if low <= level <= high {
+      (rival - level) * (rival - level) - (entry - level) * (entry - level) <= result
+    }
+  }
+
   end = if entry > rival { high } else { low }
   (Int(entry) - rival) * (2 * Int(end) - entry - rival)
 }
 
 inline fn root_of(color: u32) -> u32 {
+  claim result == cell_of(opaque_color(color))
+
   ((color >> 9) & 0x7c00) | ((color >> 6) & 0x3e0) | ((color >> 3) & 0x1f)
+}
+
+// The color of a word that a search reads.
+pub spec fn opaque_color(word: u32) -> Color {
+  Color { red: byte_of(word, 2), green: byte_of(word, 1), blue: byte_of(word, 0) }
 }
 
 // Reads words with blue in the low byte, then green and red, and writes their nearest entries.
@@ -148,6 +251,8 @@ pub simd fn Octree.run(self, from: [u8], edit to: [u8], pass: Pass) {
 }
 
 inline fn any_lane(test: fn(Int) -> Bool) -> Bool {
+  claim result == any k in 0..16 { test(k) }
+
   var lanes = u32(0)
   for k in 0..16 {
     lanes |= if test(k) { u32(1) << k } else { 0 }
@@ -158,28 +263,14 @@ inline fn any_lane(test: fn(Int) -> Bool) -> Bool {
 
 inline fn is_branch(node: Node) -> Bool { node -% 1 < 0xff_ffff }
 
-inline fn Octree.find(self, colors: Group) -> Group {
-  var nodes: Group = [0; 16]
-  cells = @nodes[..roots]
-  for k in 0..16 { nodes[k] = cells[root_of(colors[k])] }
-
-  var bits = colors
-  for _ in 0..3 {
-    if not any_lane(k => is_branch(nodes[k])) { break }
-    var places: Group = [0; 16], children: Group = [0; 16]
-    for k in 0..16 {
-      eighth = ((bits[k] >> 16) & 4) | ((bits[k] >> 9) & 2) | ((bits[k] >> 2) & 1)
-      places[k] = if is_branch(nodes[k]) { (nodes[k] <<% 3) | eighth } else { 0 }
-    }
-
-    for k in 0..16 { children[k] = @nodes[places[k]] }
-    for k in 0..16 {
-      nodes[k] = if is_branch(nodes[k]) { children[k] } else { nodes[k] }
-    }
-
-    for k in 0..16 { bits[k] = bits[k] <<% 1 }
+// Each lane's answer is in its low byte.
+pub inline fn Octree.find(self, colors: Group) -> Group {
+  claim never panics
+  claim every k in 0..16 {
+    is_nearest(@palette, opaque_color(colors[k]), result[k] & 0xff)
   }
 
+  nodes = @leaves_of(colors)
   if not any_lane(k => nodes[k] & 0xff != nodes[k] >> 24) { return nodes }
 
   // With the index in the low byte, the least key is the nearest entry, and the first of a tie.
@@ -190,37 +281,146 @@ inline fn Octree.find(self, colors: Group) -> Group {
     keep_least(edit keys, @keys<2>(nodes, colors))
   }
 
+  prove every k in 0..16 {
+    is_nearest(@palette, opaque_color(colors[k]), keys[k] & 0xff)
+  } by {
+    least_key_is_nearest(@palette, nodes[k], opaque_color(colors[k]), keys[k])
+  }
+
   keys
 }
 
+inline fn Octree.leaves_of(self, colors: Group) -> Group {
+  claim never panics
+  claim @has_leaves(result, colors)
+
+  var nodes: Group = [0; 16]
+  cells = @nodes[..roots]
+  for k in 0..16 { nodes[k] = cells[root_of(colors[k])] }
+
+  prove every k in 0..16 { is_found(@nodes, @palette, opaque_color(colors[k])) }
+  var bits = colors
+  for level in 0..3 {
+    invariant every k in 0..16 {
+      bits[k] == colors[k] <<% level
+        and leads(@nodes, @palette, nodes[k], opaque_color(colors[k]), u8(7) >> level)
+    }
+
+    if not any_lane(k => is_branch(nodes[k])) { break }
+    prove every k in 0..16 {
+      next_eighth(bits[k]) == eighth_of(opaque_color(colors[k]), u8(7) >> level)
+    } by {
+      eighth_is_in_bits(colors[k], level)
+    }
+
+    var places: Group = [0; 16], children: Group = [0; 16]
+    for k in 0..16 {
+      places[k] = if is_branch(nodes[k]) { (nodes[k] <<% 3) | next_eighth(bits[k]) } else { 0 }
+    }
+
+    prove every k in 0..16 {
+      places[k] == if is_branch(nodes[k]) { 8 * nodes[k] + next_eighth(bits[k]) } else { 0 }
+    }
+
+    for k in 0..16 { children[k] = @nodes[places[k]] }
+    for k in 0..16 {
+      nodes[k] = if is_branch(nodes[k]) { children[k] } else { nodes[k] }
+    }
+
+    for k in 0..16 { bits[k] = bits[k] <<% 1 }
+  }
+
+  nodes
+}
+
+inline fn next_eighth(bits: u32) -> u32 {
+  ((bits >> 16) & 4) | ((bits >> 9) & 2) | ((bits >> 2) & 1)
+}
+
 inline fn keep_least(edit keys: Group, others: Group) {
+  claim every k in 0..16 { keys[k] == min((old keys)[k], others[k]) }
+
   for k in 0..16 { keys[k] = min(keys[k], others[k]) }
 }
 
 // The distances to one of each leaf's four entries. Nothing here wraps, since they're under 2^19.
 inline fn Octree.keys<slot>(self, leaves: Group, colors: Group) -> Group {
+  proved require @has_leaves(leaves, colors)
+  claim never panics
+  claim every k in 0..16 { result[k] == @key_at(leaves[k], slot, colors[k]) }
+
   palette = @colors[..256]
   var indexes: Group = [0; 16], entries: Group = [0; 16], keys: Group = [0; 16]
   for k in 0..16 { indexes[k] = (leaves[k] >> (8 * slot)) & 0xff }
   for k in 0..16 { entries[k] = palette[indexes[k]] }
 
+  distances = distances_between(entries, colors)
+  for k in 0..16 { keys[k] = (distances[k] <<% 8) | indexes[k] }
+  keys
+}
+
+inline fn distances_between(entries: Group, colors: Group) -> Group {
+  claim never panics
+  claim every k in 0..16 {
+    result[k] == distance(entry_color(entries[k]), opaque_color(colors[k]))
+  }
+
   var entry_bytes = [u8(0); 64], color_bytes = [u8(0); 64]
-  for k in 0..16 { entry_bytes.store_le32(4 * k, entries[k]) }
-  for k in 0..16 { color_bytes.store_le32(4 * k, colors[k] & 0xff_ffff) }
+  for k in 0..16 {
+    invariant every j in 0..4 * k { entry_bytes[j] == byte_of(entries[j / 4], j % 4) }
+
+    entry_bytes.store_le32(4 * k, entries[k])
+  }
+
+  for k in 0..16 {
+    invariant every j in 0..4 * k { color_bytes[j] == byte_of(colors[j / 4] & 0xff_ffff, j % 4) }
+
+    color_bytes.store_le32(4 * k, colors[k] & 0xff_ffff)
+  }
 
   // These are the gaps in blue and red, and in green and alpha.
   var even = [i16(0); 32], odd = [i16(0); 32], weighted = [i16(0); 32]
   for k in 0..32 {
+    invariant every j in 0..k {
+      even[j] == entry_bytes[2 * j] - color_bytes[2 * j]
+        and odd[j] == entry_bytes[2 * j + 1] - color_bytes[2 * j + 1]
+    }
+
     (entry, color) = (entry_bytes.load_le16(2 * k), color_bytes.load_le16(2 * k))
     even[k] = i16(entry & 0xff) -% i16(color & 0xff)
     odd[k] = i16(entry >> 8) -% i16(color >> 8)
   }
 
   for k in 0..32 {
+    invariant every j in 0..k {
+      weighted[j] == if j % 2 == 0 { odd[j] } else { alpha_weight * odd[j] }
+    }
+
     weighted[k] = odd[k] *% if k % 2 == 0 { i16(1) } else { alpha_weight }
   }
 
+  var sums: Group = [0; 16]
   (a, b) = (add_products(even, even), add_products(odd, weighted))
-  for k in 0..16 { keys[k] = ((a[k] +% b[k]) <<% 8) | indexes[k] }
-  keys
+  for k in 0..16 {
+    invariant every j in 0..k {
+      sums[j] == distance(entry_color(entries[j]), opaque_color(colors[j]))
+    }
+
+    spec (entry, color) = (entry_color(entries[k]), opaque_color(colors[k]))
+    prove even[2 * k] == entry.blue - color.blue and even[2 * k + 1] == entry.red - color.red
+    prove odd[2 * k] == entry.green - color.green and odd[2 * k + 1] == color.alpha - entry.alpha
+    proof products_are_distance(
+      entry,
+      color,
+      even[2 * k],
+      even[2 * k + 1],
+      odd[2 * k],
+      odd[2 * k + 1],
+      a[k],
+      b[k],
+    )
+    sums[k] = a[k] +% b[k]
+  }
+
+  sums
 }

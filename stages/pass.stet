@@ -212,10 +212,23 @@ inline fn narrow<size>(group: Group) -> Vector {
 
 // Multiplies lane by lane, and adds each pair of products. That's one instruction.
 pub inline fn add_products(a: [i16; 32], b: [i16; 32]) -> Group {
+  claim every k in 0..16 {
+    is_sum(result[k], a[2 * k] * b[2 * k] + a[2 * k + 1] * b[2 * k + 1])
+  }
+
   var sums: Group = [0; 16]
   for k in 0..16 {
     sums[k] = u32.wrap(i32(a[2 * k]) *% i32(b[2 * k]) +% i32(a[2 * k + 1]) *% i32(b[2 * k + 1]))
   }
 
   sums
+}
+
+// Whether a lane has this sum, if the sum is one that it can hold.
+pub spec fn is_sum(lane: u32, sum: Int) -> Bool { sum < 0 or lane == sum }
+
+pub spec fn byte_of(word: u32, i: Int) -> u8 {
+  require 0 <= i < 4
+
+  u8((word >> (8 * i)) & 0xff)
 }
