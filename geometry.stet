@@ -43,6 +43,10 @@ pub data Extent { width: Length, height: Length }
 // Returns the part of a rectangle that is on a surface, which may be empty.
 internal fn Rect.within(self, extent: Extent) -> Rect {
   claim result == Rect { width: 0, height: 0 } or fits(result, extent)
+  claim every point: Point {
+    has(result, point.column, point.row)
+      == (has(self, point.column, point.row) and is_inside(extent, point.column, point.row))
+  }
 
   clip(self, extent, :upright, @x, @y, extent)?.from else Rect { width: 0, height: 0 }
 }
@@ -81,6 +85,7 @@ pub fn clip(area: Rect, source: Extent, turn: Turn, x: Int, y: Int, target: Exte
     }
   }
 
+  claim Request { area, frame: area, turn, x, y }.fills(result?.to, source, target)
   claim if result is some(kept) { fits(kept.from, source) and fits(kept.to, target) }
   claim if result is some(kept) { kept.has_turned_size(turn) }
 
@@ -142,7 +147,26 @@ fn cut_axis(
   }
 }
 
-spec fn has(area: Rect, column: Int, row: Int) -> Bool {
+// The source's pixels that a copy is asked for, and where they go: it turns `frame`, and puts its
+// new top left corner at (x, y).
+pub spec data Request { area: Rect, frame: Rect, turn: Turn, x: Int, y: Int }
+
+// A spec type's numbers have no limit, so these are all the pixels of the plane.
+spec data Point { column: Int, row: Int }
+
+// Whether a rectangle has exactly the places in the target where the pixels that were asked for
+// land, or is none if there are no such places.
+pub spec fn Request.fills(self, written: Rect?, source: Extent, target: Extent) -> Bool {
+  (if written is some(inside) { fits(inside, target) }) and every point: Point {
+    (column, row) = (point.column, point.row)
+    x = landing_x(@frame, @turn, @x, column, row)
+    y = landing_y(@frame, @turn, @y, column, row)
+    (written is some(inside) and has(inside, x, y))
+      == (has(@area, column, row) and is_inside(source, column, row) and is_inside(target, x, y))
+  }
+}
+
+pub spec fn has(area: Rect, column: Int, row: Int) -> Bool {
   area.x <= column < area.x + area.width and area.y <= row < area.y + area.height
 }
 

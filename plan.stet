@@ -1,6 +1,6 @@
 // A plan for copying from one surface to another, which is made once and used for many copies.
 
-import ./geometry { Clipped, Extent, Rect, Turn, clip, fits }
+import ./geometry { Clipped, Extent, Rect, Request, Turn, clip, fits }
 import ./stages/block { is_same_bit }
 import ./stages/conversion { Method }
 import ./stages/pipeline { Pipeline }
@@ -45,6 +45,10 @@ pub fn Plan.blit(self, from: [u8], edit to: [u8], area: Rect, x: Int, y: Int) ->
     fails ShortBuffer {
   claim fails == (from.size < @source.min_bytes() or to.size < @target.min_bytes())
   claim if fails { to == old to }
+  claim if succeeds {
+    @reports(Request { area, frame: area, turn: @turn, x, y }, result)
+  }
+
   claim if succeeds { @target.differs_only_in(result, old to, to) }
   claim never panics
   claim never allocates
@@ -63,6 +67,7 @@ pub fn Plan.update(self, from: [u8], edit to: [u8], changed: Rect? = none) -> Re
     fails ShortBuffer {
   claim fails == (from.size < @source.min_bytes() or to.size < @target.min_bytes())
   claim if fails { to == old to }
+  claim if succeeds { @reports(@update_of(changed), result) }
   claim if succeeds { @target.differs_only_in(result, old to, to) }
   claim never panics
   claim never allocates
@@ -78,6 +83,7 @@ pub fn Plan.update_in_parallel(self, from: [u8], edit to: [u8], changed: Rect? =
     fails ShortBuffer {
   claim fails == (from.size < @source.min_bytes() or to.size < @target.min_bytes())
   claim if fails { to == old to }
+  claim if succeeds { @reports(@update_of(changed), result) }
   claim if succeeds { @target.differs_only_in(result, old to, to) }
   claim never panics
 
@@ -92,6 +98,16 @@ pub fn Plan.update_in_parallel(self, from: [u8], edit to: [u8], changed: Rect? =
 
   @copy_in_bands(from, edit to, whole)
   whole.to
+}
+
+// An update turns the whole source, whatever part of it has changed.
+spec fn Plan.update_of(self, changed: Rect?) -> Request {
+  whole = Rect { width: @source.width, height: @source.height }
+  Request { area: changed else whole, frame: whole, turn: @turn, x: 0, y: 0 }
+}
+
+spec fn Plan.reports(self, request: Request, written: Rect?) -> Bool {
+  request.fills(written, @source.extent(), @target.extent())
 }
 
 // Every row starts at a whole byte, so bands of the target's rows share none.

@@ -1,9 +1,11 @@
 // Where a picture's pixels are in a buffer. The buffer itself stays with the caller, since it's
 // often a device's memory.
 
-import ./geometry { Extent, Length, Rect, fits }
-import ./pixels/format { Depth, Format, largest_value }
-import ./stages/block { Block }
+part proofs/surface
+
+import ./geometry { Extent, Length, Rect, fits, has }
+import ./pixels/format { Depth, Format, Order, largest_value }
+import ./stages/block { Block, bit_of, is_same_bit }
 
 // The stride is the number of bytes from the start of one row to the start of the next.
 pub type Surface {
@@ -70,40 +72,6 @@ internal spec fn Surface.differs_only_in(self, area: Rect?, before: [u8], after:
     some(inside) => @bits_of(inside).has_bit_changes(before, after, @format.order)
     none => after == before
   }
-}
-
-internal proof fn Surface.holds_any_area(self, area: Rect, room: Int) {
-  require fits(area, @extent()), room >= @min_bytes()
-  claim @holds(area, room)
-}
-
-// The slice of a buffer that has just an area's rows.
-internal proof fn Surface.rows_hold_area(self, area: Rect, room: Int) {
-  spec size = min((area.y + area.height) * @stride, room) - area.y * @stride
-
-  require fits(area, @extent()), room >= @min_bytes()
-
-  claim @stride > 0 and area.y * @stride >= 0 and 0 < size <= area.height * @stride
-  claim @holds(Rect { ..area, y: 0 }, size)
-
-  @holds_any_area(area, room)
-}
-
-// A chunk of that slice, with up to `height` rows.
-internal proof fn Surface.band_holds_area(self, area: Rect, size: Int, start: Int, height: Length) {
-  require @stride > 0,
-    height > 0,
-    @holds(Rect { ..area, y: 0 }, size),
-    size <= area.height * @stride
-  require 0 <= start < size, start % (height * @stride) == 0
-  claim start == start / @stride * @stride and 0 <= start / @stride < area.height
-  claim @holds(
-    Rect { ..area, y: 0, height: min(height, area.height - start / @stride) },
-    min(height * @stride, size - start),
-  )
-
-  prove start == start / (height * @stride) * height * @stride
-  prove start / @stride == start / (height * @stride) * height
 }
 
 // Returns a buffer of zeros, in which every row has its padding.
