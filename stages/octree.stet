@@ -242,8 +242,16 @@ pub simd fn Octree.run(self, from: [u8], edit to: [u8], pass: Pass) {
   // Screens are mostly runs of one color, so the last answers are kept.
   var last: Group = [0; 16], found: Group = [0; 16], is_first = true
   map_values<4, 1>(from, edit to, pass, colors => {
+    invariant is_first
+      or every k in 0..16 { is_nearest(@palette, opaque_color(last[k]), found[k] & 0xff) }
+
     if any_lane(k => colors[k] != last[k]) or is_first {
       (last, found, is_first) = (colors, @find(colors), false)
+    }
+
+    // The answers that were kept are never stale.
+    prove every k in 0..16 {
+      is_nearest(@palette, opaque_color(colors[k]), found[k] & 0xff)
     }
 
     found
@@ -264,7 +272,7 @@ inline fn any_lane(test: fn(Int) -> Bool) -> Bool {
 inline fn is_branch(node: Node) -> Bool { node -% 1 < 0xff_ffff }
 
 // Each lane's answer is in its low byte.
-pub inline fn Octree.find(self, colors: Group) -> Group {
+inline fn Octree.find(self, colors: Group) -> Group {
   claim never panics
   claim every k in 0..16 {
     is_nearest(@palette, opaque_color(colors[k]), result[k] & 0xff)

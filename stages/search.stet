@@ -3,10 +3,11 @@
 // The cube of colors is cut into 16 x 16 x 16 cells, and each lists the entries that could be the
 // nearest to some color in it. That's seldom more than a few, and the answer is still exact.
 
-import ../pixels/color { Color, Palette, alpha_weight, nearest }
-import ./octree { best_lead }
-import ./pass { Pass }
-import ./shifts { Distance }
+part proofs/search
+
+import ../pixels/color { Color, Palette, alpha_weight, distance, is_nearest, key_of, nearest }
+import ./octree { best_lead, is_between, opaque_color }
+import ./pass { Pass, byte_of }
 
 // Candidates are compared this many at a time, which is enough for most cells.
 const lanes = 8
@@ -16,42 +17,115 @@ const lanes = 8
 data Batch { colors: [u32; lanes], indexes: [u8; lanes] }
 
 // A cell's batches go from its start to the next cell's.
-pub type Search { starts: List<u32>, batches: List<Batch> }
-  claim @starts.size == 4097
-  claim every cell in 0..4096 { @starts[cell] <= @starts[cell + 1] <= @batches.size }
+pub type Search {
+  starts: List<u32>,
+  batches: List<Batch>,
+  pub readonly palette: ProofOnly<Palette>,
+}
+  claim @starts.size == 4097 and every batch in @batches { batch.is_from(@palette) }
+  claim every cell in 0..4096 {
+    lists_cell(@batches, @starts[cell], @starts[cell + 1], @palette, cell)
+  }
+
+// The color of a word that a search reads.
+pub spec fn color_in(word: u32) -> Color { Color { ..opaque_color(word), alpha: byte_of(word, 3) } }
 
 pub fn Search.new(palette: Palette) -> Search {
+  claim result.palette == palette
+
   var starts: List<u32> = [0], batches = List<Batch>(), candidates = List<u8>()
   for cell in 0..4096 {
     invariant starts.size == cell + 1 and starts[cell] == batches.size
-    invariant every done in 0..cell { starts[done] <= starts[done + 1] <= batches.size }
-
-    (red, green, blue) = (u8(cell / 256 * 16), u8(cell / 16 % 16 * 16), u8(cell % 16 * 16))
-    low = Color { red, green, blue, alpha: 0 }
-    high = Color { red: red + 15, green: green + 15, blue: blue + 15 }
-
-    // Any entry would do as the rival, but the one nearest to the middle rules out the most.
-    rival = nearest(palette, Color { red: red + 8, green: green + 8, blue: blue + 8 })
-    candidates.clear()
-    for index, color in palette {
-      lead = best_lead(color, palette[rival], low, high)
-      if lead > 0 or (lead == 0 and index <= rival) { candidates.push(u8(index)) }
+    invariant every batch in batches { batch.is_from(palette) }
+    invariant every done in 0..cell {
+      lists_cell(batches, starts[done], starts[done + 1], palette, done)
     }
 
-    for indexes in candidates.chunks(lanes) { batches.push(batch_of(indexes, palette)) }
+    spec before = batches
+    find_candidates(palette, cell, edit candidates)
+    add_batches(palette, candidates, edit batches)
+    prove lists_cell(batches, before.size, batches.size, palette, cell)
+    prove every done in 0..cell {
+      lists_cell(batches, starts[done], starts[done + 1], palette, done)
+    } by {
+      still_lists(before, batches, starts[done], starts[done + 1], palette, done)
+    }
+
     starts.push(u32(batches.size))
   }
 
-  Search { starts, batches }
+  Search { starts, batches, palette: proof_only(palette) }
+}
+
+fn find_candidates(palette: Palette, cell: Int, edit candidates: List<u8>) {
+  require 0 <= cell < 4096
+  claim every color: Color, index: u8 {
+    if cell_of(color) == cell and is_nearest(palette, color, index) { candidates.has(index) }
+  }
+
+  (red, green, blue) = (u8(cell / 256 * 16), u8(cell / 16 % 16 * 16), u8(cell % 16 * 16))
+  low = Color { red, green, blue, alpha: 0 }
+  high = Color { red: red + 15, green: green + 15, blue: blue + 15 }
+  prove every color: Color {
+    if cell_of(color) == cell { is_between(color, low, high) }
+  }
+
+  // Any entry would do as the rival, but the one nearest to the middle rules out the most.
+  rival = nearest(palette, Color { red: red + 8, green: green + 8, blue: blue + 8 })
+  candidates.clear()
+  for index, entry in palette {
+    invariant every color: Color, done: u8 {
+      if done < index and is_between(color, low, high) and is_nearest(palette, color, done) {
+        candidates.has(done)
+      }
+    }
+
+    lead = best_lead(entry, palette[rival], low, high)
+    prove every color: Color {
+      if is_between(color, low, high) and is_nearest(palette, color, index) {
+        lead >= Int(index > rival)
+      }
+    }
+
+    if lead > 0 or (lead == 0 and index <= rival) { candidates.push(u8(index)) }
+  }
+}
+
+fn add_batches(palette: Palette, candidates: [u8], edit batches: List<Batch>) {
+  spec first = (old batches).size
+
+  claim (old batches).is_prefix_of(batches)
+  claim every at in first..batches.size { batches[at].is_from(palette) }
+  claim every index in candidates { is_listed(batches, first, batches.size, index) }
+
+  for number in 0..candidates.size.ceil_div(lanes) {
+    invariant (old batches).is_prefix_of(batches) and batches.size == first + number
+    invariant every at in first..batches.size { batches[at].is_from(palette) }
+    invariant every i in 0..min(lanes * number, candidates.size) {
+      batches[first + i / lanes].indexes[i % lanes] == candidates[i]
+    }
+
+    batches.push(batch_of(candidates[lanes * number..].first_items(lanes), palette))
+  }
+
+  prove every i in 0..candidates.size { batches[first + i / lanes].indexes.has(candidates[i]) }
 }
 
 fn batch_of(indexes: [u8], palette: Palette) -> Batch {
+  claim result.is_from(palette)
+    and every k in 0..min(indexes.size, lanes) { result.indexes[k] == indexes[k] }
+
   var batch = Batch { colors: [0; lanes], indexes: [0; lanes] }
   for k in 0..lanes {
+    invariant every done in 0..k {
+      batch.has_entry(palette, done) and batch.indexes[done] == indexes[min(done, indexes.size - 1)]
+    }
+
     index = indexes[min(k, indexes.size - 1)]
     color = palette[index]
     batch.colors[k] = [color.blue, color.green, color.red, color.alpha].load_le32(0)
     batch.indexes[k] = index
+    prove color_in(batch.colors[k]) == color
   }
 
   batch
@@ -70,6 +144,7 @@ pub simd fn Search.run(self, from: [u8], edit to: [u8], pass: Pass) {
   proof pass.target(1).no_change(to)
   for y in 0..pass.height {
     invariant pass.target(1).has_changes(old to, to)
+      and is_nearest(@palette, color_in(color), index)
 
     proof pass.source(4).in_row(from.size, y, pass.from.at(y), 4 * pass.width)
     proof pass.target(1).in_row(to.size, y, pass.to.at(y), pass.width)
@@ -77,38 +152,88 @@ pub simd fn Search.run(self, from: [u8], edit to: [u8], pass: Pass) {
     row = from[pass.from.at(y)..pass.from.at(y) + 4 * pass.width]
     edit indexes = to[pass.to.at(y)..pass.to.at(y) + pass.width]
     for x in 0..pass.width {
+      invariant is_nearest(@palette, color_in(color), index)
+
       value = row.load_le32(4 * x)
       if value != color { (color, index) = (value, @find(value)) }
       indexes[x] = index
+
+      // The answer that was kept is never stale.
+      prove is_nearest(@palette, color_in(value), indexes[x])
     }
 
     proof pass.target(1).wrote(old to, before, to, pass.to.at(y), pass.width)
   }
 }
 
-// Nothing here wraps, since a distance is under 2^19.
 inline fn Search.find(self, color: u32) -> u8 {
+  claim never panics
+  claim is_nearest(@palette, color_in(color), result)
+
   cell = Int(((color >> 12) & 0xf00) | ((color >> 8) & 0xf0) | ((color >> 4) & 0xf))
+  prove cell == cell_of(color_in(color))
+  spec (first, past) = (@starts[cell], @starts[cell + 1])
+  spec best = nearest(@palette, color_in(color))
+  spec best_key = key_of(@palette, color_in(color), best)
+  prove lists_cell(@batches, first, past, @palette, cell)
+  prove first <= past <= @batches.size and is_listed(@batches, first, past, best)
+  prove every index in 0..@palette.size { best_key <= key_of(@palette, color_in(color), index) }
 
   // With the index in the low byte, the least key is the nearest entry, and the first of a tie.
   var keys = [i32.max_value(); lanes]
-  for batch in @batches[@starts[cell]..@starts[cell + 1]] {
+  for done, batch in @batches[@starts[cell]..@starts[cell + 1]] {
+    invariant every k in 0..lanes { keys[k] >= best_key }
+    invariant every at in first..first + done {
+      every k in 0..lanes {
+        if @batches[at].indexes[k] == best { keys[k] == best_key }
+      }
+    }
+
+    spec before = keys
     for k in 0..lanes {
-      entry = batch.colors[k]
-      distance = squared_gap(entry, color, 0)
-        +% squared_gap(entry, color, 8)
-        +% squared_gap(entry, color, 16)
-        +% alpha_weight *% squared_gap(entry, color, 24)
-      keys[k] = min(keys[k], (distance <<% 8) | i32(batch.indexes[k]))
+      invariant every j in 0..lanes {
+        keys[j]
+          == if j < k {
+            min(before[j], key_of(@palette, color_in(color), batch.indexes[j]))
+          } else {
+            before[j]
+          }
+      }
+
+      keys[k] = min(keys[k], key(batch.colors[k], batch.indexes[k], color))
     }
   }
 
+  prove any k in 0..lanes { keys[k] == best_key }
   var least = i32.max_value()
-  for k in 0..lanes { least = min(least, keys[k]) }
+  for k in 0..lanes {
+    invariant least >= best_key and every j in 0..k { least <= keys[j] }
+
+    least = min(least, keys[k])
+  }
+
+  prove least == best_key
   u8.wrap(least)
 }
 
-inline fn squared_gap(a: u32, b: u32, shift: Distance) -> i32 {
-  gap = i32((a >> shift) & 0xff) - i32((b >> shift) & 0xff)
+// Nothing here wraps, since a distance is under 2^19.
+inline fn key(entry: u32, index: u8, color: u32) -> i32 {
+  claim never panics
+  claim result == 256 * distance(color_in(entry), color_in(color)) + index
+
+  sum = squared_gap(entry, color, 0)
+    +% squared_gap(entry, color, 1)
+    +% squared_gap(entry, color, 2)
+    +% alpha_weight *% squared_gap(entry, color, 3)
+  prove sum == distance(color_in(entry), color_in(color))
+  (sum <<% 8) | i32(index)
+}
+
+inline fn squared_gap(a: u32, b: u32, byte: Int) -> i32 {
+  require 0 <= byte < 4
+  claim 0 <= result < 1 << 16
+    and result == (byte_of(a, byte) - byte_of(b, byte)) * (byte_of(a, byte) - byte_of(b, byte))
+
+  gap = i32((a >> (8 * byte)) & 0xff) - i32((b >> (8 * byte)) & 0xff)
   gap *% gap
 }

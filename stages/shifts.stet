@@ -4,9 +4,11 @@
 // the source. The bits that move by the same distance share one shift, whatever their channel. A
 // byte order only changes where the bits are, so it costs at most a few more shifts.
 
+part proofs/shifts
+
 import cpu/simd512
-import ../pixels/channel { Channel }
-import ../pixels/format { Depth, Format, Order }
+import ../pixels/channel { Channel, full }
+import ../pixels/format { Depth, Format, Order, largest_value }
 import ./pass { Group, Pass, map_values }
 
 // How pixels are stored, apart from what they mean.
@@ -30,6 +32,15 @@ pub fn Packing.stored(self, value: u32) -> u32 {
   if @order is :low_first { value } else { value.swap_bytes() >> (32 - @depth) }
 }
 
+// The value of a pixel whose bytes are the low ones of a word. The others have no meaning.
+pub spec fn Packing.value_in(self, bytes: u32) -> u32 {
+  if @order is :low_first {
+    bytes & largest_value(@depth)
+  } else {
+    (bytes <<% (32 - @depth)).swap_bytes()
+  }
+}
+
 pub type Distance = Int where 0 <= it < 32
 data Move { distance: Distance, mask: u32 }
 
@@ -45,6 +56,22 @@ pub type Shifts { ones: u32, left: List<Move>, right: List<Move> }
 // Each pair is a channel of the source, and the channel of the target that it becomes.
 pub data Routes { colors: List<(Channel, Channel)>, alpha: (Channel, Channel) }
 
+// What the moves make of a pixel's bytes.
+pub spec fn Shifts.value(self, bytes: u32) -> u32 {
+  opaque
+  @ones | moved_by(@left, bytes, is_left: true) | moved_by(@right, bytes, is_left: false)
+}
+
+// What the one-pixel rules make of a value that takes these routes.
+pub spec fn Routes.value(self, value: u32) -> u32 {
+  (source, target) = @alpha
+  routed(@colors, value) | target.place(if source.width == 0 { full } else { source.level(value) })
+}
+
+pub spec fn Routes.fit(self, from: Depth, to: Depth) -> Bool {
+  every (source, target) in @colors + [@alpha] { source.fits(from) and target.fits(to) }
+}
+
 const no_channel = Channel { shift: 0, width: 0 }
 
 // The routes that leave a pixel's value as it is.
@@ -54,34 +81,117 @@ pub fn same_value(depth: Depth) -> Routes {
 }
 
 pub fn Shifts.new(routes: Routes, from: Packing, to: Packing) -> Shifts {
-  var shifts = Shifts { ones: 0, left: [], right: [] }
-  for (source, target) in routes.colors + [routes.alpha] {
-    if source.width == 0 { continue }
-    for below_top in 0..target.width {
-      shifts.add_bit(
-        from.place_of(source.shift + source.width - 1 - below_top % source.width),
-        to.place_of(target.shift + target.width - 1 - below_top),
+  proved require routes.fit(from.depth, to.depth)
+  claim every bytes: u32 {
+    result.value(bytes) == to.stored(routes.value(from.value_in(bytes)))
+  }
+
+  (source, target) = routes.alpha
+  ones = if source.width == 0 { to.stored(target.mask()) } else { 0 }
+  var shifts = Shifts { ones, left: [], right: [] }
+  for i, route in routes.colors {
+    invariant every bytes: u32 {
+      shifts.value(bytes) == ones | to.stored(routed(routes.colors[..i], from.value_in(bytes)))
+    }
+
+    shifts.add_route(route.0, from, route.1, to)
+    prove every bytes: u32 {
+      shifts.value(bytes) == ones | to.stored(routed(routes.colors[..i + 1], from.value_in(bytes)))
+    } by {
+      in_any_order(
+        ones,
+        to.stored(routed(routes.colors[..i], from.value_in(bytes))),
+        to.stored(route.1.place(route.0.level(from.value_in(bytes)))),
+      )
+      stores_both(
+        to,
+        routed(routes.colors[..i], from.value_in(bytes)),
+        route.1.place(route.0.level(from.value_in(bytes))),
       )
     }
   }
 
-  (source, target) = routes.alpha
-  if source.width == 0 {
-    for bit in target.shift..target.shift + target.width {
-      shifts.ones |= u32(1) << to.place_of(bit)
-    }
+  shifts.add_route(source, from, target, to)
+  prove every bytes: u32 {
+    shifts.value(bytes) == to.stored(routes.value(from.value_in(bytes)))
+  } by {
+    alpha_is_added(
+      to,
+      routed(routes.colors, from.value_in(bytes)),
+      source,
+      target,
+      from.value_in(bytes),
+    )
   }
 
   shifts
 }
 
+fn Shifts.add_route(edit self, source: Channel, from: Packing, target: Channel, to: Packing) {
+  proved require source.fits(from.depth), target.fits(to.depth)
+  claim every bytes: u32 {
+    @value(bytes)
+      == (old self).value(bytes) | to.stored(target.place(source.level(from.value_in(bytes))))
+  }
+
+  prove every bytes: u32 { ends_are_right(source, from, target, to, bytes) } by {
+    route_has_ends(source, from, target, to, bytes)
+  }
+
+  if source.width == 0 { return }
+  for below_top in 0..target.width {
+    invariant every bytes: u32 {
+      @value(bytes)
+        == (old self).value(bytes) | top_bits(source, from, target, to, bytes, below_top)
+    }
+
+    from_bit = from.place_of(source.shift + source.width - 1 - below_top % source.width)
+    to_bit = to.place_of(target.shift + target.width - 1 - below_top)
+    @add_bit(from_bit, to_bit)
+    prove every bytes: u32 {
+      @value(bytes)
+        == (old self).value(bytes) | top_bits(source, from, target, to, bytes, below_top + 1)
+    } by {
+      one_more_bit(source, from, target, to, bytes, below_top)
+      in_any_order(
+        (old self).value(bytes),
+        top_bits(source, from, target, to, bytes, below_top),
+        copied_bit(bytes, from_bit, to_bit),
+      )
+    }
+  }
+}
+
 fn Shifts.add_bit(edit self, from: Distance, to: Distance) {
+  claim every bytes: u32 {
+    @value(bytes) == (old self).value(bytes) | copied_bit(bytes, from, to)
+  }
+
   edit moves = if to > from { @left } else { @right }
-  distance = (to - from).abs()
-  if edit moves.first_where(move => move.distance == distance) is some(move) {
-    move.mask |= u32(1) << to
+  add_move(edit moves, Move { distance: (to - from).abs(), mask: u32(1) << to })
+  prove every bytes: u32 {
+    @value(bytes) == (old self).value(bytes) | copied_bit(bytes, from, to)
+  } by {
+    move_is_added(old self, self, bytes, from, to)
+  }
+}
+
+fn add_move(edit moves: List<Move>, added: Move) {
+  claim every bytes: u32, is_left: Bool {
+    moved_by(moves, bytes, is_left)
+      == moved_by(old moves, bytes, is_left) | added.of(bytes, is_left)
+  }
+
+  if moves.find_where(move => move.distance == added.distance) is some(at) {
+    moves[at].mask |= added.mask
+    prove every bytes: u32, is_left: Bool {
+      moved_by(moves, bytes, is_left)
+        == moved_by(old moves, bytes, is_left) | added.of(bytes, is_left)
+    } by {
+      masks_join(old moves, moves, at, added, bytes, is_left)
+    }
   } else {
-    moves.push(Move { distance, mask: u32(1) << to })
+    moves.push(added)
   }
 }
 
@@ -130,6 +240,7 @@ pub fn Shifts.run_few(
 
 // Each shape is a copy of the loops, so only the sizes that often need one have it.
 inline fn Shifts.run_sized<from_size, to_size>(self, from: [u8], edit to: [u8], pass: Pass) {
+  proved require @has_few(8 * from_size, 8 * to_size)
   proved require pass.source(from_size).fits(from.size), pass.target(to_size).fits(to.size)
   claim never panics
   claim pass.target(to_size).has_changes(old to, to)
@@ -145,6 +256,7 @@ inline fn Shifts.run_sized<from_size, to_size>(self, from: [u8], edit to: [u8], 
 
 // A move that isn't needed has an empty mask, which costs less than a branch around it.
 simd fn Shifts.run_fixed<from_size, to_size, lefts>(self, from: [u8], edit to: [u8], pass: Pass) {
+  proved require @left.size <= lefts, @right.size <= few
   proved require pass.source(from_size).fits(from.size), pass.target(to_size).fits(to.size)
   claim never panics
   claim pass.target(to_size).has_changes(old to, to)
@@ -153,22 +265,65 @@ simd fn Shifts.run_fixed<from_size, to_size, lefts>(self, from: [u8], edit to: [
   left = first_moves<lefts>(@left)
   right = first_moves<few>(@right)
   map_values<from_size, to_size>(from, edit to, pass, group => {
-    var moved = [@ones; 16]
-    for i in 0..lefts {
-      for k in 0..16 { moved[k] |= (group[k] <<% left[i].distance) & left[i].mask }
-    }
+    moved = apply_few<lefts>(@ones, left, right, group)
 
-    for i in 0..few {
-      for k in 0..16 { moved[k] |= (group[k] >> right[i].distance) & right[i].mask }
-    }
-
+    // No move has been left out.
+    prove every k in 0..16 { moved[k] == @value(group[k]) }
     moved
   })
 }
 
+inline fn apply_few<lefts>(
+  ones: u32,
+  left: [Move; lefts],
+  right: [Move; few],
+  group: Group,
+) -> Group {
+  claim every k in 0..16 {
+    result[k]
+      == ones | moved_by(left, group[k], is_left: true) | moved_by(right, group[k], is_left: false)
+  }
+
+  var moved = [ones; 16]
+  for i in 0..lefts {
+    invariant every k in 0..16 {
+      moved[k] == ones | moved_by(left[..i], group[k], is_left: true)
+    }
+
+    for k in 0..16 { moved[k] |= (group[k] <<% left[i].distance) & left[i].mask }
+  }
+
+  for i in 0..few {
+    invariant every k in 0..16 {
+      moved[k]
+        == ones
+          | moved_by(left, group[k], is_left: true)
+          | moved_by(right[..i], group[k], is_left: false)
+    }
+
+    for k in 0..16 { moved[k] |= (group[k] >> right[i].distance) & right[i].mask }
+  }
+
+  moved
+}
+
 inline fn first_moves<n>(moves: [Move]) -> [Move; n] {
+  claim if moves.size <= n {
+    every bytes: u32, is_left: Bool {
+      moved_by(result, bytes, is_left) == moved_by(moves, bytes, is_left)
+    }
+  }
+
   var first = [Move { distance: 0, mask: 0 }; n]
   for i in 0..n { first[i] = moves.get(i) else first[i] }
+  prove every bytes: u32, is_left: Bool {
+    if moves.size <= n {
+      moved_by(first, bytes, is_left) == moved_by(moves, bytes, is_left)
+    }
+  } by {
+    empty_moves_do_nothing(moves, first, bytes, is_left)
+  }
+
   first
 }
 
@@ -183,12 +338,25 @@ pub simd fn Shifts.run(self, from: [u8], edit to: [u8], pass: Pass) {
 }
 
 pub inline fn Shifts.apply(self, group: Group) -> Group {
+  claim every k in 0..16 { result[k] == @value(group[k]) }
+
   var moved = [@ones; 16]
-  for move in @left {
+  for i, move in @left {
+    invariant every k in 0..16 {
+      moved[k] == @ones | moved_by(@left[..i], group[k], is_left: true)
+    }
+
     for k in 0..16 { moved[k] |= (group[k] <<% move.distance) & move.mask }
   }
 
-  for move in @right {
+  for i, move in @right {
+    invariant every k in 0..16 {
+      moved[k]
+        == @ones
+          | moved_by(@left, group[k], is_left: true)
+          | moved_by(@right[..i], group[k], is_left: false)
+    }
+
     for k in 0..16 { moved[k] |= (group[k] >> move.distance) & move.mask }
   }
 

@@ -3,16 +3,26 @@
 
 import cpu/simd
 import cpu/simd512
-import ./pass { Group, Pass, Vector, map_groups, map_values }
+import ./pass { Group, Pass, Vector, byte_of, map_groups, map_values }
 
 // A table of up to 16 entries, which is kept in registers. Plane i has byte i of each entry.
 pub type SmallTable { planes: [[u8; 16]; 4] }
 
+pub spec fn SmallTable.value(self, bytes: u32) -> u32 {
+  index = bytes & 15
+  [@planes[0][index], @planes[1][index], @planes[2][index], @planes[3][index]].load_le32(0)
+}
+
 pub fn SmallTable.new(entries: [u32]) -> SmallTable {
   require entries.size <= 16
+  claim every i in 0..entries.size { result.value(u32(i)) == entries[i] }
 
   var planes = [[u8(0); 16]; 4]
   for value, entry in entries {
+    invariant every done in 0..value {
+      every i in 0..4 { planes[i][done] == byte_of(entries[done], i) }
+    }
+
     for i, byte in entry.le_bytes() { planes[i][value] = byte }
   }
 
@@ -27,25 +37,53 @@ pub simd fn SmallTable.run<size>(self, from: [u8], edit to: [u8], pass: Pass) {
   simd512.enable()
   var planes = [[u8(0); 64]; size]
   for i in 0..size {
+    invariant every done in 0..i {
+      every k in 0..64 { planes[done][k] == @planes[done][k % 16] }
+    }
+
     for k in 0..64 { planes[i][k] = @planes[i][k % 16] }
   }
 
   map_groups<16 * (4 / size), 1, size>(from, edit to, pass, is_backward: false, values => {
-    var spread: Vector = [0; 64], bytes: Vector = [0; 64]
-    for k in 0..64 { spread[k] = values[k / size] }
-    for i in 0..size {
-      found = simd.shuffle_u8x64(planes[i], spread)
-      for k in 0..64 {
-        bytes[k] = if k % size == i { found[k] } else { bytes[k] }
-      }
+    bytes = look_up<size>(planes, values)
+
+    // Each pixel gets the low bytes of its entry. It's been unpacked, so it has at most 4 bits.
+    prove every k in 0..64 {
+      if values[k / size] < 16 { bytes[k] == byte_of(@value(values[k / size]), k % size) }
     }
 
     bytes
   })
 }
 
+inline fn look_up<size>(planes: [Vector; size], values: Vector) -> Vector {
+  claim never panics
+  claim every k in 0..64 {
+    if values[k / size] < 16 {
+      result[k] == planes[k % size][k / 16 * 16 + values[k / size]]
+    }
+  }
+
+  var spread: Vector = [0; 64], bytes: Vector = [0; 64]
+  for k in 0..64 { spread[k] = values[k / size] }
+  for i in 0..size {
+    invariant every k in 0..64 {
+      if k % size < i and spread[k] < 16 { bytes[k] == planes[k % size][k / 16 * 16 + spread[k]] }
+    }
+
+    found = simd.shuffle_u8x64(planes[i], spread)
+    for k in 0..64 {
+      bytes[k] = if k % size == i { found[k] } else { bytes[k] }
+    }
+  }
+
+  bytes
+}
+
 // A table with an entry for each value of a byte.
 pub type ByteTable { entries: List<u32> } where entries.size == 256
+
+pub spec fn ByteTable.value(self, bytes: u32) -> u32 { @entries[bytes & 0xff] }
 
 pub fn ByteTable.new(take entries: List<u32>) -> ByteTable { ByteTable { entries } }
 
@@ -60,6 +98,9 @@ pub simd fn ByteTable.run<size>(self, from: [u8], edit to: [u8], pass: Pass) {
   map_values<1, size>(from, edit to, pass, group => {
     var found: Group = [0; 16]
     for k in 0..16 { found[k] = entries[group[k] & 0xff] }
+
+    // Each lane gets its own entry.
+    prove every k in 0..16 { found[k] == @value(group[k]) }
     found
   })
 }
@@ -69,6 +110,8 @@ pub simd fn ByteTable.run<size>(self, from: [u8], edit to: [u8], pass: Pass) {
 pub type LargeTable { entries: List<u8> } where entries.size == large_size + 3
 
 pub const large_size = 1 << 16
+
+pub spec fn LargeTable.value(self, bytes: u32) -> u32 { @entries[bytes & 0xffff] }
 
 pub fn LargeTable.new(entries: [u8]) -> LargeTable {
   LargeTable { entries: concat([entries, [0, 0, 0]]) }
@@ -85,6 +128,9 @@ pub simd fn LargeTable.run(self, from: [u8], edit to: [u8], pass: Pass) {
   map_values<2, 1>(from, edit to, pass, group => {
     var found: Group = [0; 16]
     for k in 0..16 { found[k] = entries.load_le32(group[k] & 0xffff) }
+
+    // Each lane gets its own entry, in its low byte.
+    prove every k in 0..16 { found[k] & 0xff == @value(group[k]) }
     found
   })
 }
