@@ -2,7 +2,7 @@
 
 import ./geometry { Clipped, Extent, Rect, Request, Turn, clip, fits }
 import ./stages/block { is_same_bit }
-import ./stages/conversion { Method }
+import ./stages/conversion { Method, convert_rightly }
 import ./stages/pipeline { Pipeline }
 import ./stages/tiles { copy_area }
 import ./surface { Surface, bytes_for }
@@ -15,6 +15,7 @@ pub type Plan {
 }
   claim @pipeline.from == @source.format.depth and @pipeline.to == @target.format.depth
   claim @pipeline.turn == @turn and @pipeline.writes(@target.format.order)
+  claim convert_rightly(@pipeline.stages, @source.format, @target.format)
 
 // Each case has the number of bytes that the surface needs.
 pub type ShortBuffer = source(Int) | target(Int)

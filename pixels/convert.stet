@@ -10,6 +10,8 @@ pub fn Format.value_of(self, color: Color) -> u32 { value_at(self, color.levels(
 
 // Returns the value that a pixel has after a copy from one format to a different one.
 pub fn convert(value: u32, from: Format, to: Format) -> u32 {
+  claim never panics
+
   match (from.colors, to.colors) {
     // A palette may list a color twice, and a copy that keeps the palette should keep the index.
     (:indexed(source), :indexed(target))
@@ -28,18 +30,24 @@ const missing_entry = Color { red: 0, green: 0, blue: 0 }
 
 fn levels_of(format: Format, value: u32) -> Levels {
   match format.colors {
-    :rgb(rgb) => Levels {
-      red: rgb.red.level(value),
-      green: rgb.green.level(value),
-      blue: rgb.blue.level(value),
-      alpha: alpha_at(rgb.alpha, value),
-    }
-    :gray(gray) => {
-      level = gray.level.level(value)
-      Levels { red: level, green: level, blue: level, alpha: alpha_at(gray.alpha, value) }
-    }
+    :rgb(rgb) => rgb.levels(value)
+    :gray(gray) => gray.levels(value)
     :indexed(palette) => (palette.get(value) else missing_entry).levels()
   }
+}
+
+pub fn Rgb.levels(self, value: u32) -> Levels {
+  Levels {
+    red: @red.level(value),
+    green: @green.level(value),
+    blue: @blue.level(value),
+    alpha: alpha_at(@alpha, value),
+  }
+}
+
+pub fn Gray.levels(self, value: u32) -> Levels {
+  level = @level.level(value)
+  Levels { red: level, green: level, blue: level, alpha: alpha_at(@alpha, value) }
 }
 
 fn alpha_at(alpha: Channel, value: u32) -> Level {
@@ -54,9 +62,47 @@ fn value_at(format: Format, levels: Levels) -> u32 {
   }
 }
 
-fn Rgb.pack(self, levels: Levels) -> u32 {
+pub fn Rgb.pack(self, levels: Levels) -> u32 {
   @red.place(levels.red)
     | @green.place(levels.green)
     | @blue.place(levels.blue)
     | @alpha.place(levels.alpha)
+}
+
+// A converted pixel has no more bits than its format does.
+pub proof fn value_fits(value: u32, from: Format, to: Format) {
+  claim convert(value, from, to) <= largest_value(to.depth)
+
+  levels = levels_of(from, value)
+  if to.colors is :rgb(rgb) {
+    adding_fits(0, rgb.red, levels.red, to.depth)
+    adding_fits(rgb.red.place(levels.red), rgb.green, levels.green, to.depth)
+    adding_fits(
+      rgb.red.place(levels.red) | rgb.green.place(levels.green),
+      rgb.blue,
+      levels.blue,
+      to.depth,
+    )
+    adding_fits(
+      rgb.red.place(levels.red) | rgb.green.place(levels.green) | rgb.blue.place(levels.blue),
+      rgb.alpha,
+      levels.alpha,
+      to.depth,
+    )
+  }
+
+  if to.colors is :gray(gray) {
+    level = if from.colors is :gray(_) { levels.red } else { levels.luma() }
+    adding_fits(0, gray.level, level, to.depth)
+    adding_fits(gray.level.place(level), gray.alpha, levels.alpha, to.depth)
+  }
+}
+
+pub proof fn adding_fits(value: u32, channel: Channel, level: Level, depth: Depth) {
+  require value <= largest_value(depth), channel.fits(depth)
+  claim (value | channel.place(level)) <= largest_value(depth) by { cases depth }
+
+  prove channel.mask() <= largest_value(depth) by bits
+
+  stays_under_mask(channel, level)
 }

@@ -1,14 +1,18 @@
 // Chooses the inner loop that changes one format's pixels to another's.
 
-import ../pixels/channel { Channel }
-import ../pixels/color { Palette }
-import ../pixels/format { Format, Gray, Rgb, colors_of, convert }
-import ./luma { ByteLuma, Luma }
-import ./octree { Octree }
+part proofs/conversion
+
+import ../pixels/channel { Channel, full }
+import ../pixels/color {
+  Color, Levels, Palette, distance, is_nearest, nearest, only_one_is_nearest,
+}
+import ../pixels/format { Format, Gray, Rgb, Depth, colors_of, convert, largest_value, value_fits }
+import ./luma { ByteLuma, Luma, gray_of }
+import ./octree { Octree, opaque_color }
 import ./pass { Pass, Rows }
-import ./search { Search }
+import ./search { Search, color_in }
 import ./shifts { Packing, Routes, Shifts, packing_of, same_value, word }
-import ./stage { Action, Stage, is_chain }
+import ./stage { Action, Stage, give_the_same, is_chain, value_after }
 import ./tables { ByteTable, LargeTable, SmallTable, large_size }
 
 // The kinds of inner loop, for callers who want to know which one a plan chose.
@@ -17,8 +21,25 @@ pub type Method = slices | byte_table | pixel_table | shifts | luma | palette_se
 // The stages read and write pixels of at least a byte. There are none between equal formats.
 pub data Conversion { method: Method, stages: List<Stage> }
 
+// Between two of these stages a pixel is a whole word, so no byte without a meaning is passed on.
 pub spec fn convert_between(stages: [Stage], from: Int, to: Int) -> Bool {
-  stages.size > 0 and is_chain(stages, from, to) and every stage in stages { stage.converts() }
+  stages.size > 0
+    and is_chain(stages, from, to)
+    and (every stage in stages { stage.converts() })
+    and every i in 1..stages.size { stages[i].from == 32 }
+}
+
+// Whether some stages give each pixel the value that it should have after a copy. This leaves out
+// 16-bit pixels that are matched to a palette, whose table is filled by running other stages.
+pub spec fn convert_rightly(stages: [Stage], from: Format, to: Format) -> Bool {
+  opaque
+  (from.depth == 16 and colors_of(to) is :indexed(_)) or every bytes: u32 {
+    value = packing_of(from).value_in(bytes)
+    if value <= largest_value(from.depth) {
+      packing_of(to).value_in(value_after(stages, bytes))
+        == if from == to { value } else { convert(value, from, to) }
+    }
+  }
 }
 
 pub fn Conversion.new(from: Format, to: Format) -> Conversion {
@@ -28,43 +49,66 @@ pub fn Conversion.new(from: Format, to: Format) -> Conversion {
     convert_between(result.stages, max(from.depth, 8), max(to.depth, 8))
   }
 
+  claim convert_rightly(result.stages, from, to)
+
   if from == to { return Conversion { method: :slices, stages: [] } }
   if from.depth <= 8 and from.depth <= to.depth {
-    return Conversion { method: :byte_table, stages: [lookup(from, to)] }
+    return Conversion { method: :byte_table, stages: lookup(from, to) }
   }
 
-  (input, output) = (packing_of(from), packing_of(to))
+  prove every levels: Levels { color_in(search_channels.pack(levels)) == levels.color() } by {
+    search_reads_color(levels)
+  }
+
   match (colors_of(from), colors_of(to)) {
-    (:rgb(source), :rgb(target)) => by_shifts(rgb_to_rgb(source, target), input, output)
-    (:gray(source), :rgb(target)) => by_shifts(gray_to_rgb(source, target), input, output)
-    (:gray(source), :gray(target)) => by_shifts(gray_to_gray(source, target), input, output)
-    (:rgb(source), :gray(target)) => by_luma(source, input, target, output)
+    (:rgb(source), :rgb(target)) => by_shifts(rgb_to_rgb(source, target), from, to)
+    (:gray(source), :rgb(target)) => by_shifts(gray_to_rgb(source, target), from, to)
+    (:gray(source), :gray(target)) => by_shifts(gray_to_gray(source, target), from, to)
+    (:rgb(source), :gray(target)) => by_luma(source, target, from, to)
     (:rgb(source), :indexed(palette)) if from.depth > 8 =>
-      by_search(rgb_to_rgb(source, search_channels), input, palette)
+      by_search(rgb_to_rgb(source, search_channels), palette, from, to)
     (:gray(source), :indexed(palette)) if from.depth > 8 =>
-      by_search(gray_to_rgb(source, search_channels), input, palette)
+      by_search(gray_to_rgb(source, search_channels), palette, from, to)
     (:indexed(_), _) | (_, :indexed(_)) => Conversion {
       method: :pixel_table,
-      stages: [lookup(from, to)],
+      stages: lookup(from, to),
     }
   }
 }
 
-fn by_shifts(routes: Routes, from: Packing, to: Packing) -> Conversion {
-  proved require (from.depth, to.depth) is not (8, 16) | (8, 24)
+fn by_shifts(routes: Routes, from: Format, to: Format) -> Conversion {
+  spec input = packing_of(from)
+  spec output = packing_of(to)
 
-  Conversion { method: :shifts, stages: shifting(routes, from, to) }
+  proved require from != to, from.depth > 8 or to.depth <= 8, routes.fit(input.depth, output.depth)
+  proved require every value: u32 { routes.value(value) == convert(value, from, to) }
+  claim convert_between(result.stages, input.depth, output.depth)
+    and convert_rightly(result.stages, from, to)
+
+  stages = shifting(routes, packing_of(from), packing_of(to))
+  proof stored_rightly(stages, from, to)
+  Conversion { method: :shifts, stages }
 }
 
-fn by_luma(from: Rgb, input: Packing, to: Gray, output: Packing) -> Conversion {
-  proved require from.fits(input.depth)
-  claim convert_between(result.stages, input.depth, output.depth)
+fn by_luma(source: Rgb, target: Gray, from: Format, to: Format) -> Conversion {
+  proved require colors_of(from) == :rgb(source), colors_of(to) == :gray(target)
+  claim convert_between(result.stages, max(from.depth, 8), max(to.depth, 8))
+    and convert_rightly(result.stages, from, to)
 
-  stages: List<Stage> = match ByteLuma.of(from, input, to, output) {
-    some(luma) => [Stage { action: :byte_luma(luma), from: input.depth, to: 8 }]
-    none => by_words(:luma(Luma(from, to)), input, output)
+  (input, output) = (packing_of(from), packing_of(to))
+  prove every value: u32 {
+    gray_of(value, source, target) == convert(value, from, to)
+      and convert(value, from, to) <= largest_value(output.depth)
+  } by {
+    value_fits(value, from, to)
   }
 
+  stages: List<Stage> = match ByteLuma.of(source, input, target, output) {
+    some(luma) => [Stage { action: :byte_luma(luma), from: input.depth, to: 8 }]
+    none => by_words(:luma(Luma(source, target)), input, output)
+  }
+
+  proof stored_rightly(stages, from, to)
   Conversion { method: :luma, stages }
 }
 
@@ -76,9 +120,31 @@ const search_channels = Rgb {
   alpha: Channel { shift: 24, width: 8 },
 }
 
-fn by_search(routes: Routes, from: Packing, palette: Palette) -> Conversion {
-  proved require from.depth > 8
-  claim convert_between(result.stages, from.depth, 8)
+fn by_search(routes: Routes, palette: Palette, from: Format, to: Format) -> Conversion {
+  proved require from.depth > 8,
+    colors_of(to) == :indexed(palette),
+    are_for_search(routes),
+    routes.fit(from.depth, 32)
+  proved require every value: u32 {
+    nearest(palette, color_in(routes.value(value))) == convert(value, from, to)
+  }
+
+  claim convert_between(result.stages, from.depth, 8) and convert_rightly(result.stages, from, to)
+
+  stages = searching(routes, packing_of(from), palette)
+  proof stored_rightly(stages, from, to)
+  if from.depth > 16 { return Conversion { method: :palette_search, stages } }
+
+  // A source of 16 bits has few enough values to search for them all now.
+  Conversion { method: :pixel_table, stages: [tabulated(stages)] }
+}
+
+fn searching(routes: Routes, from: Packing, palette: Palette) -> List<Stage> {
+  proved require from.depth > 8, are_for_search(routes), routes.fit(from.depth, 32)
+  claim convert_between(result, from.depth, 8)
+  claim every bytes: u32 {
+    value_after(result, bytes) == nearest(palette, color_in(routes.value(from.value_in(bytes))))
+  }
 
   // If every entry has the same alpha, a pixel's alpha is equally far from them all.
   ignores_alpha = routes.alpha.0.width == 0 or palette.all(entry => entry.alpha == palette[0].alpha)
@@ -87,11 +153,23 @@ fn by_search(routes: Routes, from: Packing, palette: Palette) -> Conversion {
     and (ignores_alpha or routes.alpha.0 == routes.alpha.1)
   var stages = if is_ready { List<Stage>() } else { shifting(routes, from, word) }
   action: Action = if ignores_alpha { :octree(Octree(palette)) } else { :search(Search(palette)) }
-  stages.push(Stage { action, from: 32, to: 8 })
-  if from.depth > 16 { return Conversion { method: :palette_search, stages } }
+  prove every bytes: u32 {
+    action.value(value_after(stages, bytes))
+      == nearest(palette, color_in(routes.value(from.value_in(bytes))))
+  } by {
+    routed = routes.value(from.value_in(bytes))
+    words_are_values(bytes)
+    color_is_routed(routes, from.value_in(bytes))
+    prove opaque_color(value_after(stages, bytes)) == opaque_color(routed)
+    if ignores_alpha {
+      alpha_is_ignored(palette, color_in(routed))
+    } else {
+      prove color_in(value_after(stages, bytes)) == color_in(routed)
+    }
+  }
 
-  // A source of 16 bits has few enough values to search for them all now.
-  Conversion { method: :pixel_table, stages: [tabulated(stages)] }
+  stages.push(Stage { action, from: 32, to: 8 })
+  stages
 }
 
 // Returns one lookup that does the work of some stages from 16 bits to 8.
@@ -117,21 +195,41 @@ fn tabulated(stages: [Stage]) -> Stage {
   Stage { action: :large_table(LargeTable(pixels)), from: 16, to: 8 }
 }
 
-fn lookup(from: Format, to: Format) -> Stage {
+fn lookup(from: Format, to: Format) -> List<Stage> {
+  proved require from.depth <= 8, from != to
+  claim convert_between(result, 8, max(to.depth, 8)) and convert_rightly(result, from, to)
+
   output = packing_of(to)
   entries = List.filled_by(1 << from.depth, value => output.stored(convert(u32(value), from, to)))
+  spec listed = entries
   action: Action = if from.depth < 8 {
     :small_table(SmallTable(entries))
   } else {
     :byte_table(ByteTable(entries))
   }
 
-  Stage { action, from: 8, to: output.depth }
+  stages: List<Stage> = [Stage { action, from: 8, to: output.depth }]
+  prove every bytes: u32 {
+    if bytes & 0xff < listed.size { value_after(stages, bytes) == listed[bytes & 0xff] }
+  } by {
+    prove stages[0].action.value(bytes) == stages[0].action.value(bytes & 0xff)
+  }
+
+  proof stored_rightly(stages, from, to)
+  stages
 }
 
 fn shifting(routes: Routes, from: Packing, to: Packing) -> List<Stage> {
-  proved require (from.depth, to.depth) is not (8, 16) | (8, 24)
+  proved require (from.depth, to.depth) is not (8, 16) | (8, 24), routes.fit(from.depth, to.depth)
   claim convert_between(result, from.depth, to.depth)
+  claim every bytes: u32 {
+    value_after(result, bytes) == to.stored(routes.value(from.value_in(bytes)))
+  }
+
+  prove every value: u32 { word.value_in(value) == value } by { words_are_values(value) }
+  prove every value: u32 { routes.value(value) <= largest_value(to.depth) } by {
+    routes.value_fits(from.depth, to.depth, value)
+  }
 
   // Pixels of three bytes can't be turned, so there has to be a point where they have four.
   middle = if from.depth == 24 and to.depth == 24 { word } else { to }
@@ -148,20 +246,50 @@ fn shifting(routes: Routes, from: Packing, to: Packing) -> List<Stage> {
 fn by_words(take action: Action, from: Packing, to: Packing) -> List<Stage> {
   proved require action is :shifts(_) | :luma(_)
   claim convert_between(result, from.depth, to.depth)
+  claim every bytes: u32 {
+    value = action.value(from.value_in(bytes))
+    if value <= largest_value(to.depth) { value_after(result, bytes) == to.stored(value) }
+  }
+
+  prove every value: u32 {
+    word.value_in(value) == value and from.value_in(value) <= largest_value(from.depth)
+  } by {
+    words_are_values(value)
+    stored_is_read(from, value)
+  }
 
   var stages: List<Stage> = [Stage { action, from: 32, to: 32 }]
   if from != word { stages.insert(0, repacking(from, word)) }
+  prove every bytes: u32 {
+    value_after(stages, bytes) == (old action).value(from.value_in(bytes))
+  } by {
+    unfold value_after(stages, bytes) 3
+  }
+
   if to != word { stages.push(repacking(word, to)) }
   stages
 }
 
 // The stage that stores the same values in another way.
 pub fn repacking(from: Packing, to: Packing) -> Stage {
+  spec depth = min(from.depth, to.depth)
+
   proved require from == word or to == word
   claim result.is_valid()
     and result.converts()
     and result.from == from.depth
     and result.to == to.depth
+  claim every bytes: u32 {
+    if from.value_in(bytes) <= largest_value(depth) {
+      result.action.value(bytes) == to.stored(from.value_in(bytes))
+    }
+  }
+
+  prove every value: u32 {
+    if value <= largest_value(depth) { same_value(depth).value(value) == value }
+  } by {
+    value_is_same(depth, value)
+  }
 
   shifts = Shifts(same_value(min(from.depth, to.depth)), from, to)
   if not shifts.has_few(from.depth, to.depth) { panic("swapping bytes takes two moves each way") }
@@ -169,6 +297,8 @@ pub fn repacking(from: Packing, to: Packing) -> Stage {
 }
 
 fn rgb_to_rgb(from: Rgb, to: Rgb) -> Routes {
+  claim every value: u32 { result.value(value) == to.pack(from.levels(value)) }
+
   Routes {
     colors: [(from.red, to.red), (from.green, to.green), (from.blue, to.blue)],
     alpha: (from.alpha, to.alpha),
@@ -176,6 +306,8 @@ fn rgb_to_rgb(from: Rgb, to: Rgb) -> Routes {
 }
 
 fn gray_to_rgb(from: Gray, to: Rgb) -> Routes {
+  claim every value: u32 { result.value(value) == to.pack(from.levels(value)) }
+
   Routes {
     colors: [(from.level, to.red), (from.level, to.green), (from.level, to.blue)],
     alpha: (from.alpha, to.alpha),

@@ -2,9 +2,11 @@
 
 import ../geometry { Turn }
 import ../pixels/format { Depth, Format, Order }
-import ./conversion { Conversion, Method, convert_between, repacking }
+import ./conversion {
+  Conversion, Method, convert_between, convert_rightly, repacking, still_rightly,
+}
 import ./shifts { Packing, word }
-import ./stage { Action, Stage, is_chain }
+import ./stage { Action, Stage, give_the_same, is_chain, moving_keeps_value, value_after }
 
 pub type Pipeline {
   pub readonly stages: List<Stage>,
@@ -45,7 +47,7 @@ pub type PixelSize = Int where 1 <= it <= 4
 
 pub fn Pipeline.new(from: Format, to: Format, turn: Turn) -> Pipeline {
   claim result.from == from.depth and result.to == to.depth and result.turn == turn
-  claim result.writes(to.order)
+  claim result.writes(to.order) and convert_rightly(result.stages, from, to)
 
   conversion = Conversion(from, to)
   first_mirrors = turn.reverses_x
@@ -53,12 +55,14 @@ pub fn Pipeline.new(from: Format, to: Format, turn: Turn) -> Pipeline {
     and from.depth >= 8
     and conversion.stages.first() is some(first)
     and first.action is not :search(_)
+  spec converting = conversion.stages
   stages = if from == to and from.depth < 8 and not turn.is_sideways {
     bit_stages(from, turn)
   } else {
     byte_stages(take conversion.stages, from, to, if first_mirrors { :upright } else { turn })
   }
 
+  proof still_rightly(converting, stages, from, to)
   pixel_size = stages[1..].map(stage => max(stage.from / 8, 1)).max() else 1
   Pipeline {
     stages,
@@ -73,6 +77,8 @@ pub fn Pipeline.new(from: Format, to: Format, turn: Turn) -> Pipeline {
 
 // Pixels that share a byte stay packed, if they keep their values and their rows.
 fn bit_stages(format: Format, turn: Turn) -> List<Stage> {
+  claim every bytes: u32 { value_after(result, bytes) == bytes }
+
   bits = Stage { action: :bits(format.order), from: format.depth, to: format.depth }
   if turn.reverses_x { [Stage { ..bits, action: :mirror }, bits] } else { [bits] }
 }
@@ -87,6 +93,7 @@ fn byte_stages(take stages: List<Stage>, from: Format, to: Format, turn: Turn) -
 
   claim is_in_order(result, from.depth, to.depth) and transposes(result) == Int(turn.is_sideways)
   claim result[result.size - 1].can_finish(to.order)
+  claim give_the_same(old stages, result, max(to.depth, 8))
 
   prove transposes(stages) == 0
   if turn.is_sideways or turn.reverses_x {
@@ -98,7 +105,9 @@ fn byte_stages(take stages: List<Stage>, from: Format, to: Format, turn: Turn) -
   }
 
   if from.depth < 8 {
+    spec before = stages
     stages.insert(0, Stage { action: :unpack(from.order), from: from.depth, to: 8 })
+    proof moving_keeps_value(before, stages, 0)
   }
 
   if to.depth < 8 {
@@ -118,10 +127,14 @@ fn add_turn(edit stages: List<Stage>, depth: Depth, take action: Action) {
     and is_chain(stages, depth, last)
     and transposes(stages) == Int(action is :transpose)
   claim every stage in stages { stage.from >= 8 and stage.to >= 8 }
+  claim give_the_same(old stages, stages, last)
 
   if stages.is_empty() and depth == 24 {
     bytes = Packing { depth, order: :low_first }
     stages = [repacking(bytes, word), repacking(word, bytes)]
+    prove every pixel: u32 { value_after(stages, pixel) == pixel & 0xff_ffff } by {
+      unfold value_after(stages, pixel) 3
+    }
   }
 
   depths = [depth] + stages.map(stage => stage.to)
@@ -129,5 +142,7 @@ fn add_turn(edit stages: List<Stage>, depth: Depth, take action: Action) {
   prove transposes(stages) == 0
   prove any bits in depths { bits != 24 }
   prove depths[at] != 24
+  spec before = stages
   stages.insert(at, Stage { action, from: depths[at], to: depths[at] })
+  proof moving_keeps_value(before, stages, at)
 }

@@ -1,14 +1,15 @@
 // One step of a copy, which reads a block of pixels and writes it in another form.
 
 import ../geometry { Length }
-import ../pixels/format { Depth, Order }
+import ../pixels/color { nearest }
+import ../pixels/format { Depth, Order, largest_value }
 import ./bits { copy_bits }
 import ./block { Block }
 import ./luma { ByteLuma, Luma }
-import ./octree { Octree }
+import ./octree { Octree, opaque_color }
 import ./packed { mirror_chunk, mirror_packed, pack, unpack }
 import ./pass { BitOffset, Pass, Rows }
-import ./search { Search }
+import ./search { Search, color_in }
 import ./shifts { Shifts, has_loop }
 import ./slices { copy_bytes }
 import ./tables { ByteTable, LargeTable, SmallTable }
@@ -66,6 +67,46 @@ pub spec fn is_chain(stages: [Stage], from: Int, to: Int) -> Bool {
 // Whether it gives pixels of whole bytes new values, and leaves them in their places.
 pub spec fn Stage.converts(self) -> Bool {
   @action is not :slices | :bits(_) | :unpack(_) | :pack(_) | :mirror | :transpose
+}
+
+// What it makes of a pixel's bytes, as a little-endian number. Each converting loop claims that its
+// lanes have this. The other stages only move pixels.
+pub spec fn Action.value(self, bytes: u32) -> u32 {
+  match self {
+    :few_shifts(shifts) | :shifts(shifts) => shifts.value(bytes)
+    :byte_luma(luma) => luma.value(bytes)
+    :luma(luma) => luma.value(bytes)
+    :small_table(lookup) => lookup.value(bytes)
+    :byte_table(lookup) => lookup.value(bytes)
+    :large_table(lookup) => lookup.value(bytes)
+    :octree(octree) => nearest(octree.palette, opaque_color(bytes))
+    :search(search) => nearest(search.palette, color_in(bytes))
+    :slices | :bits(_) | :unpack(_) | :pack(_) | :mirror | :transpose => bytes
+  }
+}
+
+pub spec fn value_after(stages: [Stage], bytes: u32) -> u32 {
+  last = stages.last() else return bytes
+  last.action.value(value_after(stages[..stages.size - 1], bytes))
+}
+
+// Whether two lists of stages give each pixel the same bytes, of those that it has at this depth.
+pub spec fn give_the_same(a: [Stage], b: [Stage], depth: Depth) -> Bool {
+  every bytes: u32 {
+    value_after(a, bytes) & largest_value(depth) == value_after(b, bytes) & largest_value(depth)
+  }
+}
+
+pub proof fn moving_keeps_value(before: [Stage], after: [Stage], at: Int) {
+  require 0 <= at < after.size, not after[at].converts(), before == after.without(at)
+  decreases after.size
+  claim every bytes: u32 { value_after(after, bytes) == value_after(before, bytes) }
+
+  if at < before.size {
+    moving_keeps_value(before[..before.size - 1], after[..before.size], at)
+  } else {
+    prove after[..at] == before
+  }
 }
 
 // These stages also write the neighbors that share a byte with the pixels, so they need a buffer.

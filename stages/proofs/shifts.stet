@@ -191,3 +191,44 @@ proof fn empty_moves_do_nothing(moves: [Move], padded: [Move], bytes: u32, is_le
     empty_moves_do_nothing(moves, padded[..padded.size - 1], bytes, is_left)
   }
 }
+
+pub proof fn Routes.has_three_colors(self, value: u32) {
+  spec (red, green, blue, alpha) = (@colors[0], @colors[1], @colors[2], @alpha)
+
+  require @colors.size == 3
+
+  claim @value(value)
+    == red.1.place(red.0.level(value))
+      | green.1.place(green.0.level(value))
+      | blue.1.place(blue.0.level(value))
+      | alpha.1.place(if alpha.0.width == 0 { full } else { alpha.0.level(value) })
+
+  unfold routed(@colors, value) 4
+}
+
+pub proof fn Routes.value_fits(self, from: Depth, to: Depth, value: u32) {
+  require @fit(from, to)
+  claim @value(value) <= largest_value(to)
+
+  prove every i in 0..@colors.size { (@colors + [@alpha])[i].1.fits(to) }
+  prove (@colors + [@alpha])[@colors.size].1.fits(to)
+
+  routed_fits(@colors, to, value)
+  adding_fits(
+    routed(@colors, value),
+    @alpha.1,
+    if @alpha.0.width == 0 { full } else { @alpha.0.level(value) },
+    to,
+  )
+}
+
+proof fn routed_fits(routes: [(Channel, Channel)], depth: Depth, value: u32) {
+  require every route in routes { route.1.fits(depth) }
+  decreases routes.size
+  claim routed(routes, value) <= largest_value(depth)
+
+  if routes.last() is some(last) {
+    routed_fits(routes[..routes.size - 1], depth, value)
+    adding_fits(routed(routes[..routes.size - 1], value), last.1, last.0.level(value), depth)
+  }
+}
