@@ -94,15 +94,17 @@ pub simd fn ByteTable.run<size>(self, from: [u8], edit to: [u8], pass: Pass) {
 
   simd512.enable()
   simd.enable_gathers()
-  entries = @entries[..256]
-  map_values<1, size>(from, edit to, pass, group => {
-    var found: Group = [0; 16]
-    for k in 0..16 { found[k] = entries[group[k] & 0xff] }
+  map_values<1, size>(from, edit to, pass, group => @apply(group))
+}
 
-    // Each lane gets its own entry.
-    prove every k in 0..16 { found[k] == @value(group[k]) }
-    found
-  })
+inline fn ByteTable.apply(self, group: Group) -> Group {
+  claim never panics
+  claim every k in 0..16 { result[k] == @value(group[k]) }
+
+  entries = @entries[..256]
+  var found: Group = [0; 16]
+  for k in 0..16 { found[k] = entries[group[k] & 0xff] }
+  found
 }
 
 // A table with a byte for each value of two bytes. It's gathered as words, so it has three to
@@ -124,13 +126,15 @@ pub simd fn LargeTable.run(self, from: [u8], edit to: [u8], pass: Pass) {
 
   simd512.enable()
   simd.enable_gathers()
-  entries = @entries[..large_size + 3]
-  map_values<2, 1>(from, edit to, pass, group => {
-    var found: Group = [0; 16]
-    for k in 0..16 { found[k] = entries.load_le32(group[k] & 0xffff) }
+  map_values<2, 1>(from, edit to, pass, group => @apply(group))
+}
 
-    // Each lane gets its own entry, in its low byte.
-    prove every k in 0..16 { found[k] & 0xff == @value(group[k]) }
-    found
-  })
+inline fn LargeTable.apply(self, group: Group) -> Group {
+  claim never panics
+  claim every k in 0..16 { result[k] & 0xff == @value(group[k]) }
+
+  entries = @entries[..large_size + 3]
+  var found: Group = [0; 16]
+  for k in 0..16 { found[k] = entries.load_le32(group[k] & 0xffff) }
+  found
 }
