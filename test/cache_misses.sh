@@ -9,25 +9,65 @@ fi
 
 stet build tests/turn_frames.stet -o tmp/turn_frames
 
-# Prints the misses at each level, for a depth and a number of frames.
+# Prints the misses at each level, for two formats, a turn and a number of frames.
 misses() {
   valgrind --tool=cachegrind --cache-sim=yes --D1=32768,8,64 --LL=262144,8,64 \
-    --cachegrind-out-file=/dev/null tmp/turn_frames "$1" "$2" 2>&1 |
+    --cachegrind-out-file=/dev/null tmp/turn_frames "$@" 2>&1 |
     awk '/D1  misses|LLd misses/ { gsub(",", ""); printf "%s ", $4 }'
 }
 
 pixels=$((2048 * 2048))
-for depth in 1 2 4 8 16 24 32; do
+
+# Takes two formats, a turn, and the limit on second-level misses for 100 cache lines.
+check() {
+  name="$1 to $2, $3"
+  limit=${4:-150}
+  lines=$((pixels * (${1##*[a-z]} + ${2##*[a-z]}) / 512))
+
   # The difference between one frame and two leaves out the program's start.
-  set -- $(misses $depth 1) $(misses $depth 2)
+  set -- $(misses "$1" "$2" "$3" 1) $(misses "$1" "$2" "$3" 2)
   first=$(($3 - $1))
   second=$(($4 - $2))
-  lines=$((2 * pixels * depth / 512))
-  echo "depth $depth: $first and $second misses, for $pixels pixels in $lines cache lines"
+  echo "$name: $first and $second misses, for $pixels pixels in $lines cache lines"
 
   test $first -lt $((pixels / 4))
 
   # Each line of the two pictures has to be fetched once, so far fewer means that nothing was copied.
   test $second -gt $((lines * 3 / 4))
-  test $second -lt $((lines * 3 / 2))
+  test $second -lt $((lines * limit / 100))
+}
+
+for depth in 1 2 4 8 16 24 32; do
+  check gray$depth gray$depth clockwise
 done
+
+# The other turns go up the source's rows, or the target's.
+for turn in counterclockwise transposed antitransposed; do
+  check gray1 gray1 $turn
+  check rgb32 rgb32 $turn
+done
+
+# Pixels are turned where they're smallest. These are turned before they're converted,
+check gray1 rgb16 clockwise
+check gray2 gray4 antitransposed
+check gray4 rgb24 transposed
+check indexed8 rgb32 counterclockwise
+check rgb16 rgb24 counterclockwise
+check rgb16 rgb32 transposed
+
+# and these afterward.
+check rgb16 indexed8 antitransposed
+check rgb24 rgb32 antitransposed
+check rgb24 gray8 clockwise
+check rgb32 rgb16 transposed
+check rgb32 gray4 clockwise
+check rgb32 gray1 counterclockwise
+check rgb32 indexed8 transposed
+
+# This has words between its stages, so its tiles are shorter.
+check rgb32 rgb24 antitransposed
+
+# A band of 1-bit pixels has 512 of the target's rows, and a tile writes only part of a line in each.
+# At these strides that many lines don't stay in the cache, so most are fetched twice.
+check gray1 gray2 counterclockwise 200
+check gray1 gray4 transposed 200

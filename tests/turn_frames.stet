@@ -1,15 +1,29 @@
-// Turns a frame clockwise some number of times, for test/cache_misses.sh to watch.
-// Its sides are a power of two, which is the worst case for a cache.
+// Turns a frame some number of times, for test/cache_misses.sh to watch. Its arguments are two
+// formats, a turn and that number. Its sides are a power of two, which is the worst case for a
+// cache.
 
-import blitter { Format, Plan, Surface }
+import blitter { Color, Format, Plan, Surface, Turn }
+
+// A name is a kind of format and a depth, as in gray4.
+fn format_named(name: Str) -> Format? {
+  match name {
+    "rgb16" => blitter.rgb565
+    "rgb24" => blitter.rgb888
+    "rgb32" => blitter.xrgb8888
+    "indexed8" =>
+      Format.indexed(8, List.filled_by(8, i => Color { red: u8(36 * i), green: 9, blue: 9 }))
+    else => Format.gray(try (try name.strip_prefix("gray")).to_int())
+  }
+}
 
 fn main() -> u8 {
-  [some(depth), some(times)] = Env.args().map(arg => arg.to_int()) else return 2
-  surface = Surface(Format.gray(depth), 2048, 2048)
-  plan = Plan(surface, surface, :clockwise)
-  from = List.filled(surface.min_bytes(), u8(1))
-  var to = surface.new_buffer()
-  for _ in 0..times { _ = plan.update(from, edit to) }
+  [from_name, to_name, turn_name, count] = Env.args() else return 2
+  source = Surface(format_named(from_name.utf8_lossy()) else return 2, 2048, 2048)
+  target = Surface(format_named(to_name.utf8_lossy()) else return 2, 2048, 2048)
+  plan = Plan(source, target, Turn.from_name(turn_name.utf8_lossy()) else return 2)
+  from = List.filled(source.min_bytes(), u8(1))
+  var to = target.new_buffer()
+  for _ in 0..(count.to_int() else return 2) { _ = plan.update(from, edit to) }
   Console.print("{to[0]}")
   0
 }
