@@ -41,7 +41,7 @@ for depth in 1 2 4 8 16 24 32; do
   check gray$depth gray$depth clockwise
 done
 
-# The other turns go up the source's rows, or the target's.
+# The other turns take the source's rows, or the target's, in the opposite order.
 for turn in counterclockwise transposed antitransposed; do
   check gray1 gray1 $turn
   check rgb32 rgb32 $turn
