@@ -1,8 +1,8 @@
 // Each fast path against the plain version, at the sizes and offsets where it changes gear.
 
-import blitter { Rect, Turn }
+import blitter { Plan, Rect, Turn }
 import random
-import ./jobs { agrees, any_job, any_palette, depths, pick, updates_agree }
+import ./jobs { agrees, any_job, any_palette, depths, pick, surface_of, updates_agree }
 import ./plain { Job, Layout, Sheet }
 
 fn gray(depth: Int, is_high_first: Bool) -> Layout {
@@ -143,6 +143,34 @@ test "brightness, in rows that are longer than a tile" {
 
 test "matching deep pixels to a full palette" {
   expect agrees_across_tiles(each(rgb565, argb8888, gray(24, false)), indexed(8, 256))
+}
+
+// This is the one table that isn't proved, so all of its entries are tried.
+test "every 16-bit pixel is matched to a palette as in the plain version" {
+  set_time_limit(120s)
+  argb4444 = Layout { depth: 16, is_high_first: false, kind: :rgb([0xf00, 0xf0, 0xf, 0xf000]) }
+  entries = List.filled_by(5, i => blitter.Color {
+    red: u8(60 * i),
+    green: u8(i * 111 % 256),
+    blue: u8(i * 201 % 256),
+    alpha: u8(255 - i * 77 % 256),
+  })
+
+  count = 1 << 16
+  job = Job {
+    source: one_row(each(rgb565, argb4444), count),
+    target: one_row(Layout { depth: 8, is_high_first: false, kind: :indexed(entries) }, count),
+    turn: :upright,
+    area: Rect { width: count, height: 1 },
+    x: 0,
+    y: 0,
+  }
+
+  var from = List<u8>(), fast = List.filled(count, u8(9)), slow = List.filled(count, u8(9))
+  for value in 0..count { from.put_le16(u16(value)) }
+  _ = Plan(surface_of(job.source), surface_of(job.target)).update(from, edit fast)
+  _ = plain.blit(job, from, edit slow)
+  expect fast == slow
 }
 
 test "a palette with repeated colors keeps its indexes at another depth" {
