@@ -29,6 +29,19 @@ SurfaceError is Shown {
 // By default, each row starts at the byte after the one above it.
 pub fn Surface.new(take format: Format, width: Int, height: Int, stride: Int? = none) -> Surface
     fails SurfaceError {
+  spec row_bits = width * (old format).depth
+  spec row_bytes = stride else ((row_bits + 7) / 8)
+
+  claim succeeds
+    == (0 <= width < 1 << 31
+      and 0 <= height < 1 << 31
+      and row_bytes < 1 << 31
+      and 8 * row_bytes >= row_bits)
+  claim if succeeds {
+    (result.width, result.height, result.stride) == (width, height, row_bytes)
+      and result.format == old format
+  }
+
   columns = checked_length(width)
   needed = bytes_for(columns, format.depth)
   spacing = checked_length(stride else needed)

@@ -10,8 +10,12 @@ type BitCount = Int where 0 <= it <= 32
 // A run of bits in a pixel. One with no bits stands for a channel that the format doesn't have.
 pub data Channel { shift: BitCount, width: BitCount } where shift + width <= 32
 
+// Whether a mask has no gap. Adding one to the bits up to its lowest then clears all of it.
+pub spec fn is_run(mask: u32) -> Bool { ((mask | (mask -% 1)) +% 1) & mask == 0 }
+
 // Returns none if the mask's bits aren't all next to each other.
 pub fn Channel.of_mask(mask: u32) -> Channel? {
+  claim (result is not none) == is_run(mask) by bits
   claim if result is some(channel) { channel.mask() == mask }
 
   shift = if mask == 0 { 0 } else { mask.trailing_zeros() }

@@ -2,7 +2,7 @@
 
 part convert, round_trip
 
-import ./channel { Channel, Level, full, widening_is_undone }
+import ./channel { Channel, Level, full, is_run, widening_is_undone }
 import ./color { Color, Levels, Palette, nearest }
 
 // The number of bits in a pixel.
@@ -64,9 +64,24 @@ FormatError is Shown {
   }
 }
 
+// Whether these can be the masks of a pixel that has this many bits.
+spec fn are_masks(depth: Int, a: u32, b: u32, c: u32, d: u32) -> Bool {
+  depth is 1 | 2 | 4 | 8 | 16 | 24 | 32
+    and 0 < max(max(a, b), max(c, d)) < 1 << depth
+    and is_run(a)
+    and is_run(b)
+    and is_run(c)
+    and is_run(d)
+    and a & b == 0
+    and (a | b) & c == 0
+    and (a | b | c) & d == 0
+}
+
 // A format with a mask for each channel. A mask of 0 leaves its channel out.
 pub fn Format.rgb(depth: Int, red: u32, green: u32, blue: u32, alpha: u32 = 0) -> Format
     fails FormatError {
+  claim succeeds == are_masks(depth, red, green, blue, alpha)
+
   bits = checked_depth(depth)
   check_masks(bits, [red, green, blue, alpha])
   with_usual_order(bits, :rgb(Rgb {
@@ -79,14 +94,23 @@ pub fn Format.rgb(depth: Int, red: u32, green: u32, blue: u32, alpha: u32 = 0) -
 
 // A format of grays, in which 0 is black. By default, the level has every bit that alpha doesn't.
 pub fn Format.gray(depth: Int, level: u32? = none, alpha: u32 = 0) -> Format fails FormatError {
+  claim if level is some(mask) { succeeds == are_masks(depth, mask, alpha, 0, 0) }
+  claim if level is none {
+    succeeds
+      == (depth is 1 | 2 | 4 | 8 | 16 | 24 | 32
+        and are_masks(depth, largest_value(depth) & ~alpha, alpha, 0, 0))
+  }
+
   bits = checked_depth(depth)
   level_mask = level else (largest_value(bits) & ~alpha)
-  check_masks(bits, [level_mask, alpha])
+  check_masks(bits, [level_mask, alpha, 0, 0])
   with_usual_order(bits, :gray(Gray { level: channel_of(level_mask), alpha: channel_of(alpha) }))
 }
 
 // A format whose pixels are indexes into a palette.
 pub fn Format.indexed(depth: Int, palette: [Color]) -> Format fails FormatError {
+  claim succeeds == (depth is 1 | 2 | 4 | 8 and 1 <= palette.size <= 1 << depth)
+
   bits = checked_depth(depth)
   if bits > 8 { fail FormatError.palette_too_deep(depth) }
   if not (1 <= palette.size <= 1 << bits) { fail FormatError.bad_palette_size(palette.size) }
@@ -114,11 +138,7 @@ fn checked_depth(depth: Int) -> Depth {
   Depth.of(depth) else fail FormatError.unsupported_depth(depth)
 }
 
-fn check_masks(depth: Depth, masks: [u32]) {
-  claim if succeeds {
-    every mask in masks { mask <= largest_value(depth) }
-  }
-
+fn check_masks(depth: Depth, masks: [u32; 4]) {
   var used = u32(0)
   for mask in masks {
     if mask > largest_value(depth) { fail FormatError.mask_outside_pixel(mask) }
