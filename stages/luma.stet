@@ -74,13 +74,9 @@ pub simd fn ByteLuma.run<size>(self, from: [u8], edit to: [u8], pass: Pass) {
     places.store_le32(4 * k, @places.load_le32(0) +% u32(k % 4) * 0x0404_0404)
   }
 
-  map_values<size, 1>(from, edit to, pass, group => {
-    grays = @apply(places, shifts, group)
-
-    // The two vectors that were made above are the right ones.
-    prove every k in 0..16 { grays[k] == @value(group[k]) }
-    grays
-  })
+  // This is what `apply` needs for its claim.
+  prove @is_spread_in(places) and shifts == [u32(@level_shift); 16]
+  map_values<size, 1>(from, edit to, pass, group => @apply(places, shifts, group))
 }
 
 inline fn ByteLuma.apply(self, places: Vector, shifts: Group, group: Group) -> Group {
@@ -200,13 +196,7 @@ pub simd fn Luma.run(self, from: [u8], edit to: [u8], pass: Pass) {
 
   simd512.enable()
   shares = copy @shares
-  map_values<4, 4>(from, edit to, pass, group => {
-    grays = @apply(shares, group)
-
-    // The copy of the shares is the right one.
-    prove every k in 0..16 { grays[k] == @value(group[k]) }
-    grays
-  })
+  map_values<4, 4>(from, edit to, pass, group => @apply(shares, group))
 }
 
 // Nothing here wraps, since a share has 16 bits and the weights add up to 2^16. The wrapping

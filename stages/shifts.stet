@@ -264,13 +264,20 @@ simd fn Shifts.run_fixed<from_size, to_size, lefts>(self, from: [u8], edit to: [
   simd512.enable()
   left = first_moves<lefts>(@left)
   right = first_moves<few>(@right)
-  map_values<from_size, to_size>(from, edit to, pass, group => {
-    moved = apply_few<lefts>(@ones, left, right, group)
 
-    // No move has been left out.
-    prove every k in 0..16 { moved[k] == @value(group[k]) }
-    moved
-  })
+  // No move has been left out.
+  prove every group: Group {
+    every k in 0..16 {
+      apply_few<lefts>(@ones, left, right, group)[k] == @value(group[k])
+    }
+  }
+
+  map_values<from_size, to_size>(
+    from,
+    edit to,
+    pass,
+    group => apply_few<lefts>(@ones, left, right, group),
+  )
 }
 
 inline fn apply_few<lefts>(
@@ -279,6 +286,7 @@ inline fn apply_few<lefts>(
   right: [Move; few],
   group: Group,
 ) -> Group {
+  claim never panics
   claim every k in 0..16 {
     result[k]
       == ones | moved_by(left, group[k], is_left: true) | moved_by(right, group[k], is_left: false)

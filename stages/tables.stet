@@ -44,16 +44,22 @@ pub simd fn SmallTable.run<size>(self, from: [u8], edit to: [u8], pass: Pass) {
     for k in 0..64 { planes[i][k] = @planes[i][k % 16] }
   }
 
-  map_groups<16 * (4 / size), 1, size>(from, edit to, pass, is_backward: false, values => {
-    bytes = look_up<size>(planes, values)
-
-    // Each pixel gets the low bytes of its entry. It's been unpacked, so it has at most 4 bits.
-    prove every k in 0..64 {
-      if values[k / size] < 16 { bytes[k] == byte_of(@value(values[k / size]), k % size) }
+  // Each pixel gets the low bytes of its entry. It's been unpacked, so it has at most 4 bits.
+  prove every values: Vector {
+    every k in 0..64 {
+      if values[k / size] < 16 {
+        look_up<size>(planes, values)[k] == byte_of(@value(values[k / size]), k % size)
+      }
     }
+  }
 
-    bytes
-  })
+  map_groups<16 * (4 / size), 1, size>(
+    from,
+    edit to,
+    pass,
+    is_backward: false,
+    values => look_up<size>(planes, values),
+  )
 }
 
 inline fn look_up<size>(planes: [Vector; size], values: Vector) -> Vector {
