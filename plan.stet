@@ -57,7 +57,6 @@ pub fn Plan.blit(self, from: [u8], edit to: [u8], area: Rect, x: Int, y: Int) ->
   @check_buffers(from, to)
   kept = try clip(area, @source.extent(), @turn, x, y, @target.extent())
   proof @source.holds_any_area(kept.from, from.size)
-  proof @target.holds_any_area(kept.to, to.size)
   copy_area(@pipeline, @source, @target, kept, from, edit to)
   kept.to
 }
@@ -142,8 +141,8 @@ fn Plan.copy_band(self, from: [u8], edit band: [u8], whole: Clipped, start: Size
   spec order = @target.format.order
   spec block = @target.bits_of(Rect { ..whole.to, y: 0 })
 
-  // These are tested, since a proof can't assume much about a band that another core may run ahead
-  // of.
+  // A parallel loop's closure can't meet a `proved require` from what its caller knows, so these
+  // are plain ones. `copy_in_bands` is still proved never to break them.
   require @target.stride > 0, start % @target.stride == 0, start / @target.stride < whole.to.height
   require from.size >= @source.min_bytes(), @is_clipped(whole)
   require band.size

@@ -87,11 +87,6 @@ pub fn nearest(palette: Palette, color: Color) -> u8 {
   best
 }
 
-pub proof fn only_one_is_nearest(palette: Palette, color: Color, index: Int) {
-  require is_nearest(palette, color, index)
-  claim index == nearest(palette, color)
-}
-
 // The searches compare these. The least is that of the nearest entry, whose index is its low byte.
 pub spec fn key_of(palette: Palette, color: Color, index: Int) -> Int {
   require 0 <= index < palette.size

@@ -133,7 +133,6 @@ proof fn channels_stay_apart(rgb: Rgb, levels: Levels) {
 
   stays_under_mask(rgb.red, levels.red)
   stays_under_mask(rgb.green, levels.green)
-  stays_under_mask(rgb.blue, levels.blue)
   stays_under_mask(rgb.alpha, levels.alpha)  // Alpha is like the other three.
   masks_separate(
     red,
@@ -178,8 +177,6 @@ proof fn gray_stays_apart(gray: Gray, level: Level, alpha: Level) {
   claim value & gray.level.mask() == gray.level.place(level)
   claim value & gray.alpha.mask() == gray.alpha.place(alpha)
 
-  stays_under_mask(gray.level, level)
-  stays_under_mask(gray.alpha, alpha)
   masks_separate(
     gray.level.place(level),
     gray.alpha.place(alpha),

@@ -15,8 +15,6 @@ internal proof fn Surface.rows_hold_area(self, area: Rect, room: Int) {
 
   claim @stride > 0 and area.y * @stride >= 0 and 0 < size <= area.height * @stride
   claim @holds(Rect { ..area, y: 0 }, size)
-
-  @holds_any_area(area, room)
 }
 
 // A chunk of that slice, with up to `height` rows.
@@ -31,9 +29,6 @@ internal proof fn Surface.band_holds_area(self, area: Rect, size: Int, start: In
     Rect { ..area, y: 0, height: min(height, area.height - start / @stride) },
     min(height * @stride, size - start),
   )
-
-  prove start == start / (height * @stride) * height * @stride
-  prove start / @stride == start / (height * @stride) * height
 }
 
 // A copy's claim is about bits. This says what it means for a caller who reads the pixels.

@@ -32,20 +32,14 @@ pub inline fn write_shared<Source: Plain>(
   proved require run.start == pass.to.lead, pass.to.touched(count, pass.height).fits(to.size)
   claim target.has_bit_changes(old to, to, order)
 
-  proof target.no_bit_change(to, order)
-
   // Reading a device's memory is slow, so it's only done where a byte is shared.
   if run.start == 0 and run.end % 8 == 0 { return }
 
   left = if run.start > 0 { 0 } else { run.past_whole() }
   right = if run.end % 8 > 0 { run.past_whole() } else { 0 }
   for byte in left..=right by max(right - left, 1) {
-    invariant target.has_bit_changes(old to, to, order)
-
     (source, mask) = (source_of(byte), mask_of_run(run.start, run.end, byte, order))
     for y in 0..pass.height {
-      invariant target.has_bit_changes(old to, to, order)
-
       place = pass.to.at(y) + byte
       proof pass.to.touched(count, pass.height).in_row(to.size, y, place, 1)
       spec before = to
@@ -88,12 +82,6 @@ pub fn copy_bits(from: [u8], edit to: [u8], pass: Pass, count: Size, order: Orde
   (first, past) = (run.first_whole(), run.past_whole())
   if first >= past { return }
   middle = pass.part((8 * first + offset) >> 3, first, past - first)
-  proof source.has_part(
-    from.size,
-    0,
-    middle.from.block(middle.width + Int(offset != 0), pass.height),
-  )
-  proof pass.to.touched(count, pass.height).has_part(to.size, 0, middle.target(1))
   spec before = to
   if offset == 0 {
     copy_bytes(from, edit to, middle)
@@ -125,13 +113,11 @@ simd fn shift_bytes(from: [u8], edit to: [u8], pass: Pass, straddle: Straddle) {
   claim pass.target(1).has_changes(old to, to)
 
   simd512.enable()
-  proof pass.target(1).no_change(to)
   each_group<64, 1, 1>(pass, is_backward: false, (at, place, count) => {
     invariant pass.target(1).has_changes(old to, to)
 
     proof pass.source(1).in_buffer(from.size - 1, at, count)
     proof pass.target(1).in_buffer(to.size, place, count)
-    spec before = to
     (high, low) = (load(from, at + straddle.high, count), load(from, at + straddle.low, count))
     var bytes: Vector = [0; 64]
     for k in 0..64 {
@@ -139,7 +125,6 @@ simd fn shift_bytes(from: [u8], edit to: [u8], pass: Pass, straddle: Straddle) {
     }
 
     store(edit to, place, count, bytes)
-    proof pass.target(1).wrote(old to, before, to, place, count)
   })
 }
 
@@ -196,28 +181,9 @@ proof fn mask_has_run(
   require is_same_except(after, before, bits_between(start, end, byte, order)), 0 <= bit < 8
   claim bit_of(after, bit, order) == bit_of(before, bit, order) or start <= 8 * byte + bit < end
 
-  prove bit_of(bits_before(end - 8 * byte, order), bit, order) == (bit < end - 8 * byte) by {
-    cases bit, order
-  }
+  prove bit_of(bits_before(end - 8 * byte, order), bit, order) == (bit < end - 8 * byte)
 
-  prove bit_of(bits_before(start - 8 * byte, order), bit, order) == (bit < start - 8 * byte) by {
-    cases bit, order
-  }
-
-  bit_is_kept(
-    after,
-    before,
-    bits_before(end - 8 * byte, order),
-    bits_before(start - 8 * byte, order),
-    bit,
-    order,
-  )
-}
-
-proof fn bit_is_kept(after: u8, before: u8, high: u8, low: u8, bit: Int, order: Order) {
-  require after | (high & ~low) == before | (high & ~low), 0 <= bit < 8
-  claim bit_of(after, bit, order) == bit_of(before, bit, order)
-    or (bit_of(high, bit, order) and not bit_of(low, bit, order))
+  prove bit_of(bits_before(start - 8 * byte, order), bit, order) == (bit < start - 8 * byte)
 }
 
 proof fn wrote_shared_byte(
@@ -266,6 +232,5 @@ pub proof fn wrote_whole_bytes(
   claim target.has_bit_changes(first, after, order)
 
   middle.bytes_are_bits(before, after, order)
-  target.has_part(8 * before.size, 0, middle.in_bits())
   target.wrote_bits(first, before, after, middle.in_bits(), order)
 }

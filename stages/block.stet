@@ -63,6 +63,7 @@ pub spec fn Block.has_bit_changes(self, before: [u8], after: [u8], order: Order)
 
 pub proof fn Block.no_change(self, bytes: [u8]) { claim @has_changes(bytes, bytes) }
 
+// What is in a block that fits is in the buffer.
 pub proof fn Block.in_buffer(self, room: Int, at: Int, count: Int) {
   require @fits(room), @has(at, count)
   claim 0 <= at and at + count <= room
@@ -73,6 +74,7 @@ pub proof fn Block.in_row(self, room: Int, y: Int, at: Int, count: Int) {
   claim @has(at, count) and 0 <= @row(y) and @row(y) + @size <= room
 }
 
+// One more write keeps the changes inside a block. So do the other lemmas that are named `wrote`.
 pub proof fn Block.wrote(self, first: [u8], before: [u8], after: [u8], at: Int, count: Int) {
   require @has_changes(first, before), @has(at, count), is_same_outside(before, after, at, count)
   claim @has_changes(first, after)
@@ -88,18 +90,11 @@ pub proof fn Block.has_part(self, room: Int, top: Int, inner: Block) {
   prove every y in 0..inner.rows { @has(inner.row(y), inner.size) } by {
     @in_row(room, top + y, inner.row(y), inner.size)
   }
-
-  @in_row(room, top, inner.start, inner.size)
-  @in_row(room, top + inner.rows - 1, inner.row(inner.rows - 1), inner.size)
 }
 
 pub proof fn Block.wrote_part(self, first: [u8], before: [u8], after: [u8], inner: Block) {
   require @has_changes(first, before), @contains(inner), inner.has_changes(before, after)
   claim @has_changes(first, after)
-}
-
-pub proof fn Block.no_bit_change(self, bytes: [u8], order: Order) {
-  claim @has_bit_changes(bytes, bytes, order)
 }
 
 pub proof fn Block.wrote_bits(
@@ -113,26 +108,11 @@ pub proof fn Block.wrote_bits(
   require @has_bit_changes(first, before, order), @contains(inner)
   require inner.has_bit_changes(before, after, order)
   claim @has_bit_changes(first, after, order)
-
-  prove every at in 0..8 * first.size {
-    if inner.has(at, 1) { @has(at, 1) }
-  }
 }
 
 pub proof fn Block.bytes_are_bits(self, before: [u8], after: [u8], order: Order) {
   require @has_changes(before, after)
   claim @in_bits().has_bit_changes(before, after, order)
-
-  prove every at in 0..8 * before.size {
-    if @has(at / 8, 1) { @in_bits().has(at, 1) }
-  } by {
-    prove every y in 0..@rows { @in_bits().row(y) == 8 * @row(y) }
-  }
-}
-
-pub proof fn Block.fits_in_bits(self, room: Int) {
-  require @fits(room)
-  claim @in_bits().fits(8 * room)
 }
 
 // A band is a slice of the buffer, from byte `start`, where the block's row `top` is.
@@ -152,11 +132,9 @@ pub proof fn Block.wrote_band(
   }
 
   prove every y in 0..inner.rows { @row(top + y) == 8 * start + inner.row(y) }
-  prove every at in 0..8 * before.size {
-    if inner.has(at, 1) { @has(8 * start + at, 1) }
-  }
 }
 
+// The same for a slice that has all of the block.
 pub proof fn Block.wrote_slice(
   self,
   before: [u8],
@@ -175,7 +153,6 @@ pub proof fn Block.wrote_slice(
 
   claim @has_bit_changes(before, after, order)
 
-  prove every y in 0..@rows { @row(y) == 8 * start + inner.row(y) }
   prove every at in 0..8 * before.size { is_same_bit(before, after, at, order) or @has(at, 1) } by {
     if start <= at / 8 < start + count {
       prove is_same_bit(

@@ -2,11 +2,9 @@
 
 part proofs/conversion
 
-import ../pixels/channel { Channel, full }
-import ../pixels/color {
-  Color, Levels, Palette, distance, is_nearest, nearest, only_one_is_nearest,
-}
-import ../pixels/format { Format, Gray, Rgb, Depth, colors_of, convert, largest_value, value_fits }
+import ../pixels/channel { Channel }
+import ../pixels/color { Color, Levels, Palette, nearest }
+import ../pixels/format { Depth, Format, Gray, Rgb, colors_of, convert, largest_value, value_fits }
 import ./luma { ByteLuma, Luma, gray_of }
 import ./octree { Octree, opaque_color }
 import ./pass { Pass, Rows }
@@ -56,9 +54,7 @@ pub fn Conversion.new(from: Format, to: Format) -> Conversion {
     return Conversion { method: :byte_table, stages: lookup(from, to) }
   }
 
-  prove every levels: Levels { color_in(search_channels.pack(levels)) == levels.color() } by {
-    search_reads_color(levels)
-  }
+  prove every levels: Levels { color_in(search_channels.pack(levels)) == levels.color() }
 
   match (colors_of(from), colors_of(to)) {
     (:rgb(source), :rgb(target)) => by_shifts(rgb_to_rgb(source, target), from, to)
@@ -160,12 +156,7 @@ fn searching(routes: Routes, from: Packing, palette: Palette) -> List<Stage> {
     routed = routes.value(from.value_in(bytes))
     words_are_values(bytes)
     color_is_routed(routes, from.value_in(bytes))
-    prove opaque_color(value_after(stages, bytes)) == opaque_color(routed)
-    if ignores_alpha {
-      alpha_is_ignored(palette, color_in(routed))
-    } else {
-      prove color_in(value_after(stages, bytes)) == color_in(routed)
-    }
+    if ignores_alpha { alpha_is_ignored(palette, color_in(routed)) }
   }
 
   stages.push(Stage { action, from: 32, to: 8 })
@@ -211,8 +202,6 @@ fn lookup(from: Format, to: Format) -> List<Stage> {
   stages: List<Stage> = [Stage { action, from: 8, to: output.depth }]
   prove every bytes: u32 {
     if bytes & 0xff < listed.size { value_after(stages, bytes) == listed[bytes & 0xff] }
-  } by {
-    prove stages[0].action.value(bytes) == stages[0].action.value(bytes & 0xff)
   }
 
   proof stored_rightly(stages, from, to)
@@ -226,7 +215,7 @@ fn shifting(routes: Routes, from: Packing, to: Packing) -> List<Stage> {
     value_after(result, bytes) == to.stored(routes.value(from.value_in(bytes)))
   }
 
-  prove every value: u32 { word.value_in(value) == value } by { words_are_values(value) }
+  prove every value: u32 { word.value_in(value) == value }
   prove every value: u32 { routes.value(value) <= largest_value(to.depth) } by {
     routes.value_fits(from.depth, to.depth, value)
   }
@@ -253,17 +242,12 @@ fn by_words(take action: Action, from: Packing, to: Packing) -> List<Stage> {
 
   prove every value: u32 {
     word.value_in(value) == value and from.value_in(value) <= largest_value(from.depth)
-  } by {
-    words_are_values(value)
-    stored_is_read(from, value)
   }
 
   var stages: List<Stage> = [Stage { action, from: 32, to: 32 }]
   if from != word { stages.insert(0, repacking(from, word)) }
   prove every bytes: u32 {
     value_after(stages, bytes) == (old action).value(from.value_in(bytes))
-  } by {
-    unfold value_after(stages, bytes) 3
   }
 
   if to != word { stages.push(repacking(word, to)) }

@@ -56,14 +56,10 @@ pub fn Octree.new(palette: Palette) -> Octree {
 
   var builder = Builder { nodes: List.filled(roots, u32(0)), branches: Map() }, firsts = List<u8>()
   for index, color in palette {
-    invariant is_rising(firsts, index)
-    invariant every i in 0..index { firsts.has(u8(i)) or palette[..i].has(palette[i]) }
-
     if not palette[..index].has(color) { firsts.push(u8(index)) }
   }
 
   whole = Cube { low: Color { red: 0, green: 0, blue: 0 }, span: 255 }
-  proof repeats_are_never_nearest(palette, whole, firsts)
   builder.fill_roots(palette, whole, firsts)
   var colors = palette.map(color => word_of(color))
   colors.grow_to(256, 0)
@@ -123,9 +119,6 @@ fn Builder.node_for(edit self, palette: Palette, cube: Cube, entries: [u8]) -> N
   if cube.span == 0 { panic("one color has only one nearest entry") }
   var children: [Node; 8] = [0; 8]
   for number in 0..8 {
-    invariant (old @nodes).is_prefix_of(@nodes)
-    invariant every done in 0..number { covers(@nodes, palette, children[done], cube.part(done)) }
-
     proof part_has_its_colors(palette, cube, left, number)
     spec before = @nodes
     children[number] = @node_for(palette, cube.eighth(number), left)
@@ -306,7 +299,6 @@ inline fn Octree.leaves_of(self, colors: Group) -> Group {
   cells = @nodes[..roots]
   for k in 0..16 { nodes[k] = cells[root_of(colors[k])] }
 
-  prove every k in 0..16 { is_found(@nodes, @palette, opaque_color(colors[k])) }
   var bits = colors
   for level in 0..3 {
     invariant every k in 0..16 {
@@ -400,20 +392,12 @@ inline fn distances_between(entries: Group, colors: Group) -> Group {
   }
 
   for k in 0..32 {
-    invariant every j in 0..k {
-      weighted[j] == if j % 2 == 0 { odd[j] } else { alpha_weight * odd[j] }
-    }
-
     weighted[k] = odd[k] *% if k % 2 == 0 { i16(1) } else { alpha_weight }
   }
 
   var sums: Group = [0; 16]
   (a, b) = (add_products(even, even), add_products(odd, weighted))
   for k in 0..16 {
-    invariant every j in 0..k {
-      sums[j] == distance(entry_color(entries[j]), opaque_color(colors[j]))
-    }
-
     spec (entry, color) = (entry_color(entries[k]), opaque_color(colors[k]))
     prove even[2 * k] == entry.blue - color.blue and even[2 * k + 1] == entry.red - color.red
     prove odd[2 * k] == entry.green - color.green and odd[2 * k + 1] == color.alpha - entry.alpha

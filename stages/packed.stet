@@ -111,8 +111,6 @@ pub simd fn pack<depth>(from: [u8], edit to: [u8], pass: Pass, order: Order) {
   for k in 0..64 { places[k] = u8(k % 16) ^ flip }
 
   middle = pass.part(8 / depth * first - skipped, first, past - first)
-  proof padded.has_part(from.size, 0, middle.source(8 / depth))
-  proof pass.to.touched(count, pass.height).has_part(to.size, 0, middle.target(1))
   spec before = to
   map_groups<8 * depth, 8 / depth, 1>(from, edit to, middle, is_backward: false, pixels => {
     var bytes: Vector = [0; 64]

@@ -147,8 +147,6 @@ pub inline fn map_groups<n, from_size, to_size>(
 
   proof target.no_change(to)
   each_group<n, from_size, to_size>(pass, is_backward, (at, place, count) => {
-    invariant target.has_changes(old to, to)
-
     proof source.in_buffer(from.size, at, count * from_size)
     proof target.in_buffer(to.size, place, count * to_size)
     spec before = to

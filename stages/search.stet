@@ -36,20 +36,12 @@ pub fn Search.new(palette: Palette) -> Search {
   var starts: List<u32> = [0], batches = List<Batch>(), candidates = List<u8>()
   for cell in 0..4096 {
     invariant starts.size == cell + 1 and starts[cell] == batches.size
-    invariant every batch in batches { batch.is_from(palette) }
     invariant every done in 0..cell {
       lists_cell(batches, starts[done], starts[done + 1], palette, done)
     }
 
-    spec before = batches
     find_candidates(palette, cell, edit candidates)
     add_batches(palette, candidates, edit batches)
-    prove lists_cell(batches, before.size, batches.size, palette, cell)
-    prove every done in 0..cell {
-      lists_cell(batches, starts[done], starts[done + 1], palette, done)
-    } by {
-      still_lists(before, batches, starts[done], starts[done + 1], palette, done)
-    }
 
     starts.push(u32(batches.size))
   }
@@ -81,11 +73,6 @@ fn find_candidates(palette: Palette, cell: Int, edit candidates: List<u8>) {
     }
 
     lead = best_lead(entry, palette[rival], low, high)
-    prove every color: Color {
-      if is_between(color, low, high) and is_nearest(palette, color, index) {
-        lead >= Int(index > rival)
-      }
-    }
 
     if lead > 0 or (lead == 0 and index <= rival) { candidates.push(u8(index)) }
   }
@@ -99,16 +86,8 @@ fn add_batches(palette: Palette, candidates: [u8], edit batches: List<Batch>) {
   claim every index in candidates { is_listed(batches, first, batches.size, index) }
 
   for number in 0..candidates.size.ceil_div(lanes) {
-    invariant (old batches).is_prefix_of(batches) and batches.size == first + number
-    invariant every at in first..batches.size { batches[at].is_from(palette) }
-    invariant every i in 0..min(lanes * number, candidates.size) {
-      batches[first + i / lanes].indexes[i % lanes] == candidates[i]
-    }
-
     batches.push(batch_of(candidates[lanes * number..].first_items(lanes), palette))
   }
-
-  prove every i in 0..candidates.size { batches[first + i / lanes].indexes.has(candidates[i]) }
 }
 
 fn batch_of(indexes: [u8], palette: Palette) -> Batch {
@@ -117,15 +96,10 @@ fn batch_of(indexes: [u8], palette: Palette) -> Batch {
 
   var batch = Batch { colors: [0; lanes], indexes: [0; lanes] }
   for k in 0..lanes {
-    invariant every done in 0..k {
-      batch.has_entry(palette, done) and batch.indexes[done] == indexes[min(done, indexes.size - 1)]
-    }
-
     index = indexes[min(k, indexes.size - 1)]
     color = palette[index]
     batch.colors[k] = [color.blue, color.green, color.red, color.alpha].load_le32(0)
     batch.indexes[k] = index
-    prove color_in(batch.colors[k]) == color
   }
 
   batch
@@ -141,19 +115,15 @@ pub simd fn Search.run(self, from: [u8], edit to: [u8], pass: Pass) {
   // Screens are mostly runs of one color, so the last answer is kept.
   var color = u32(0)
   var index = @find(color)
-  proof pass.target(1).no_change(to)
   for y in 0..pass.height {
     invariant pass.target(1).has_changes(old to, to)
       and is_nearest(@palette, color_in(color), index)
 
-    proof pass.source(4).in_row(from.size, y, pass.from.at(y), 4 * pass.width)
     proof pass.target(1).in_row(to.size, y, pass.to.at(y), pass.width)
     spec before = to
     row = from[pass.from.at(y)..pass.from.at(y) + 4 * pass.width]
     edit indexes = to[pass.to.at(y)..pass.to.at(y) + pass.width]
     for x in 0..pass.width {
-      invariant is_nearest(@palette, color_in(color), index)
-
       value = row.load_le32(4 * x)
       if value != color { (color, index) = (value, @find(value)) }
       indexes[x] = index
@@ -175,9 +145,7 @@ inline fn Search.find(self, color: u32) -> u8 {
   spec (first, past) = (@starts[cell], @starts[cell + 1])
   spec best = nearest(@palette, color_in(color))
   spec best_key = key_of(@palette, color_in(color), best)
-  prove lists_cell(@batches, first, past, @palette, cell)
   prove first <= past <= @batches.size and is_listed(@batches, first, past, best)
-  prove every index in 0..@palette.size { best_key <= key_of(@palette, color_in(color), index) }
 
   // With the index in the low byte, the least key is the nearest entry, and the first of a tie.
   var keys = [i32.max_value(); lanes]
@@ -189,17 +157,7 @@ inline fn Search.find(self, color: u32) -> u8 {
       }
     }
 
-    spec before = keys
     for k in 0..lanes {
-      invariant every j in 0..lanes {
-        keys[j]
-          == if j < k {
-            min(before[j], key_of(@palette, color_in(color), batch.indexes[j]))
-          } else {
-            before[j]
-          }
-      }
-
       keys[k] = min(keys[k], key(batch.colors[k], batch.indexes[k], color))
     }
   }

@@ -153,11 +153,6 @@ fn Shifts.add_route(edit self, source: Channel, from: Packing, target: Channel, 
         == (old self).value(bytes) | top_bits(source, from, target, to, bytes, below_top + 1)
     } by {
       one_more_bit(source, from, target, to, bytes, below_top)
-      in_any_order(
-        (old self).value(bytes),
-        top_bits(source, from, target, to, bytes, below_top),
-        copied_bit(bytes, from_bit, to_bit),
-      )
     }
   }
 }

@@ -10,7 +10,6 @@ pub simd fn copy_bytes(from: [u8], edit to: [u8], pass: Pass) {
   claim pass.target(1).has_changes(old to, to)
 
   simd512.enable()
-  proof pass.target(1).no_change(to)
   match pass.width {
     1..=3 => copy_groups<1>(from, edit to, pass)
     4..=7 => copy_groups<4>(from, edit to, pass)
@@ -19,14 +18,10 @@ pub simd fn copy_bytes(from: [u8], edit to: [u8], pass: Pass) {
     32..=63 => copy_groups<32>(from, edit to, pass)
     64..=1023 => copy_groups<64>(from, edit to, pass)
     else => for y in 0..pass.height {
-      invariant pass.target(1).has_changes(old to, to)
-
       (at, place) = (pass.from.at(y), pass.to.at(y))
       proof pass.source(1).in_row(from.size, y, at, pass.width)
       proof pass.target(1).in_row(to.size, y, place, pass.width)
-      spec before = to
       to[place..place + pass.width].copy_from(from[at..at + pass.width])
-      proof pass.target(1).wrote(old to, before, to, place, pass.width)
     }
   }
 }
@@ -36,19 +31,12 @@ inline fn copy_groups<n>(from: [u8], edit to: [u8], pass: Pass) {
   claim never panics
   claim pass.target(1).has_changes(old to, to)
 
-  proof pass.target(1).no_change(to)
   for y in 0..pass.height {
-    invariant pass.target(1).has_changes(old to, to)
-
     (at, place) = (pass.from.at(y), pass.to.at(y))
     each_start<n>(pass.width, x => {
-      invariant pass.target(1).has_changes(old to, to)
-
       proof pass.source(1).in_row(from.size, y, at + x, n)
       proof pass.target(1).in_row(to.size, y, place + x, n)
-      spec before = to
       to[place + x..place + x + n].copy_from(from[at + x..at + x + n])
-      proof pass.target(1).wrote(old to, before, to, place + x, n)
     })
   }
 }

@@ -104,8 +104,6 @@ pub proof fn moving_keeps_value(before: [Stage], after: [Stage], at: Int) {
 
   if at < before.size {
     moving_keeps_value(before[..before.size - 1], after[..before.size], at)
-  } else {
-    prove after[..at] == before
   }
 }
 

@@ -19,10 +19,6 @@ pub fn SmallTable.new(entries: [u32]) -> SmallTable {
 
   var planes = [[u8(0); 16]; 4]
   for value, entry in entries {
-    invariant every done in 0..value {
-      every i in 0..4 { planes[i][done] == byte_of(entries[done], i) }
-    }
-
     for i, byte in entry.le_bytes() { planes[i][value] = byte }
   }
 
@@ -73,10 +69,6 @@ inline fn look_up<size>(planes: [Vector; size], values: Vector) -> Vector {
   var spread: Vector = [0; 64], bytes: Vector = [0; 64]
   for k in 0..64 { spread[k] = values[k / size] }
   for i in 0..size {
-    invariant every k in 0..64 {
-      if k % size < i and spread[k] < 16 { bytes[k] == planes[k % size][k / 16 * 16 + spread[k]] }
-    }
-
     found = simd.shuffle_u8x64(planes[i], spread)
     for k in 0..64 {
       bytes[k] = if k % size == i { found[k] } else { bytes[k] }

@@ -98,7 +98,6 @@ pub inline fn copy_area(
       target.bits_of(kept.to).has_bit_changes(to, after, target.format.order)
     }
   } by {
-    target.bits_of(kept.to).no_bit_change(to, target.format.order)
     target.bits_of(kept.to)
       .wrote_bits(to, to, after, target_of(pipeline, whole), target.format.order)
   }
@@ -187,14 +186,11 @@ fn run_level(pipeline: Pipeline, from: [u8], edit to: [u8], whole: Pass, edit sc
   }
 
   rows = max(room / row_size(pipeline, columns), 1)
-  prove rows <= buffer_size and rows * row_size(pipeline, columns) <= buffer_size
-  proof nothing_written(pipeline, whole, to)
+
+  // This is why the largest tile fits a buffer.
+  prove rows * row_size(pipeline, columns) <= buffer_size
   for y in 0..whole.height by rows {
-    invariant writes_only(pipeline, whole, old to, to) and to.size == (old to).size
-
     for x in 0..whole.width by columns {
-      invariant writes_only(pipeline, whole, old to, to) and to.size == (old to).size
-
       (width, height) = (min(columns, whole.width - x), min(rows, whole.height - y))
       from_x = if pipeline.turn.reverses_x { whole.width - width - x } else { x }
       proof pixel_is_inside(pipeline, whole, from_x, y, x, y, from.size, to.size)
@@ -236,18 +232,13 @@ fn run_sideways(pipeline: Pipeline, from: [u8], edit to: [u8], whole: Pass, edit
 
   // A narrow copy has room for more.
   rows = usual_rows * (row_size(pipeline, columns) / row_size(pipeline, min(columns, whole.width)))
+
+  // This is why the largest tile fits a buffer.
+  prove rows * row_size(pipeline, min(columns, whole.width)) <= buffer_size
   band = max(columns, 512 / pipeline.from)
-  prove rows > 0 and rows * row_size(pipeline, min(columns, whole.width)) <= buffer_size
-  proof nothing_written(pipeline, whole, to)
   for left in 0..whole.width by band {
-    invariant writes_only(pipeline, whole, old to, to) and to.size == (old to).size
-
     for y in 0..whole.height by rows {
-      invariant writes_only(pipeline, whole, old to, to) and to.size == (old to).size
-
       for x in left..min(left + band, whole.width) by columns {
-        invariant writes_only(pipeline, whole, old to, to) and to.size == (old to).size
-
         proof pixel_is_inside(pipeline, whole, x, y, y, x, from.size, to.size)
         tile = Pass {
           from: whole.from.moved(x * pipeline.from, y, rows_ahead * whole.from.step),
@@ -276,7 +267,7 @@ fn run_stages(pipeline: Pipeline, from: [u8], edit to: [u8], tile: Pass, edit sc
   half = if pipeline.stages.size > 2 { scratch.size / 2 } else { scratch.size }
   var rows = tile.from, width = tile.width, height = tile.height
   for i, stage in pipeline.stages {
-    invariant to == old to and scratch.size == (old scratch).size and i < pipeline.stages.size
+    // The block is on its side once it has been transposed.
     invariant (width, height)
       == if transposes(pipeline.stages[..i]) == 0 {
         (tile.width, tile.height)
@@ -284,6 +275,7 @@ fn run_stages(pipeline: Pipeline, from: [u8], edit to: [u8], tile: Pass, edit sc
         (tile.height, tile.width)
       }
 
+    // Each stage after the first finds its pixels in a buffer, clear of the margins.
     invariant if i == 0 {
       rows == tile.from
     } else {
@@ -311,7 +303,6 @@ fn run_stages(pipeline: Pipeline, from: [u8], edit to: [u8], tile: Pass, edit sc
 
     prove width * height * pipeline.pixel_size + 2 * margin <= half
     prove if stage.from < 8 { i == 0 and (width + neighbors) * height + 2 * margin <= half }
-    prove stage.to <= 8 * pipeline.pixel_size
     prove if stage.to >= 8 { width * height * (stage.to / 8) + 2 * margin <= half }
     output = stage.output(rows.lead, width, height)
     prove output.step * (if stage.action is :transpose { width } else { height }) + 2 * margin

@@ -27,17 +27,11 @@ inline fn mirror_groups<size, n>(from: [u8], edit to: [u8], pass: Pass) {
   claim never panics
   claim pass.target(size).has_changes(old to, to)
 
-  proof pass.target(size).no_change(to)
   for y in 0..pass.height {
-    invariant pass.target(size).has_changes(old to, to)
-
     (source, target) = (pass.from.at(y), pass.to.at(y))
     each_start<n>(pass.width, x => {
-      invariant pass.target(size).has_changes(old to, to)
-
       proof pass.source(size).in_row(from.size, y, source + size * (pass.width - n - x), size * n)
       proof pass.target(size).in_row(to.size, y, target + size * x, size * n)
-      spec before = to
       at = source + size * (pass.width - n - x)
       group = from[at..at + size * n]
       var bytes = [u8(0); size * n], reversed = [u8(0); size * n]
@@ -45,7 +39,6 @@ inline fn mirror_groups<size, n>(from: [u8], edit to: [u8], pass: Pass) {
       for k in 0..size * n { reversed[k] = bytes[size * (n - 1 - k / size) + k % size] }
       edit place = to[target + size * x..target + size * x + size * n]
       for k in 0..size * n { place[k] = reversed[k] }
-      proof pass.target(size).wrote(old to, before, to, target + size * x, size * n)
     })
   }
 }
@@ -74,10 +67,7 @@ inline fn transpose_blocks<size, columns, rows>(from: [u8], edit to: [u8], pass:
   claim never panics
   claim pass.sideways_target(size).has_changes(old to, to)
 
-  proof pass.sideways_target(size).no_change(to)
   each_start<rows>(pass.height, y => each_start<columns>(pass.width, x => {
-    invariant pass.sideways_target(size).has_changes(old to, to)
-
     spec taken = Block {
       ..pass.source(size),
       start: pass.from.at(y) + size * x,
@@ -131,7 +121,6 @@ inline fn transpose_block<size, columns, rows>(
   claim never panics
   claim target.has_changes(old to, to)
 
-  proof target.no_change(to)
   if size == 4 {
     var block = [[u32(0); columns]; rows]
     for y in 0..rows {
@@ -139,12 +128,7 @@ inline fn transpose_block<size, columns, rows>(
     }
 
     for x in 0..columns {
-      invariant target.has_changes(old to, to)
-
-      proof target.in_row(to.size, x, start + x * pitch, size * rows)
-      spec before = to
       for y in 0..rows { to.store_le32(start + x * pitch + size * y, block[y][x]) }
-      proof target.wrote(old to, before, to, start + x * pitch, size * rows)
     }
   } else if size == 2 {
     var block = [[u16(0); columns]; rows]
@@ -153,12 +137,7 @@ inline fn transpose_block<size, columns, rows>(
     }
 
     for x in 0..columns {
-      invariant target.has_changes(old to, to)
-
-      proof target.in_row(to.size, x, start + x * pitch, size * rows)
-      spec before = to
       for y in 0..rows { to.store_le16(start + x * pitch + size * y, block[y][x]) }
-      proof target.wrote(old to, before, to, start + x * pitch, size * rows)
     }
   } else {
     var block = [[u8(0); columns]; rows]
@@ -167,12 +146,7 @@ inline fn transpose_block<size, columns, rows>(
     }
 
     for x in 0..columns {
-      invariant target.has_changes(old to, to)
-
-      proof target.in_row(to.size, x, start + x * pitch, size * rows)
-      spec before = to
       for y in 0..rows { to[start + x * pitch + y] = block[y][x] }
-      proof target.wrote(old to, before, to, start + x * pitch, size * rows)
     }
   }
 }
@@ -210,16 +184,8 @@ inline fn transpose_singly<size>(from: [u8], edit to: [u8], pass: Pass) {
       invariant target.has_changes(old to, to)
 
       spec row = Block { start: target.row(x), step: size, size, rows: pass.height }
-      proof pass.source(size).has_part(from.size, 0, Block {
-        ..pass.source(size),
-        start: pass.from.start + size * x,
-        size,
-      })
 
       proof target.in_row(to.size, x, row.start, target.size)
-      prove every y in 0..row.rows { target.has(row.row(y), size) } by {
-        target.in_row(to.size, x, row.row(y), size)
-      }
 
       spec before = to
       copy_line<size>(
@@ -252,15 +218,9 @@ inline fn copy_line<size>(
   claim never panics
   claim given.has_changes(old to, to)
 
-  proof given.no_change(to)
   for i in 0..count {
-    invariant given.has_changes(old to, to)
-
-    proof taken.in_row(from.size, i, taken.row(i), size)
     proof given.in_row(to.size, i, given.row(i), size)
-    spec before = to
     (source, target) = (at + i * step, start + i * pitch)
     to[target..target + size].copy_from(from[source..source + size])
-    proof given.wrote(old to, before, to, target, size)
   }
 }

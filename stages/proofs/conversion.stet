@@ -50,10 +50,6 @@ proof fn value_is_same(depth: Depth, value: u32) {
   prove all.place(all.level(value)) == value by bits
 }
 
-proof fn search_reads_color(levels: Levels) {
-  claim color_in(search_channels.pack(levels)) == levels.color() by bits
-}
-
 proof fn color_is_routed(routes: Routes, value: u32) {
   spec color = color_in(routes.value(value))
 
@@ -65,15 +61,7 @@ proof fn color_is_routed(routes: Routes, value: u32) {
     opaque_color(routes.value(value)) == opaque_color(value)
   }
 
-  levels = Levels {
-    red: routes.colors[0].0.level(value),
-    green: routes.colors[1].0.level(value),
-    blue: routes.colors[2].0.level(value),
-    alpha: if routes.alpha.0.width == 0 { full } else { routes.alpha.0.level(value) },
-  }
-
   routes.has_three_colors(value)
-  search_reads_color(levels)
   prove search_channels.levels(value).color() == color_in(value) by bits
 }
 
@@ -83,14 +71,6 @@ proof fn alpha_is_ignored(palette: Palette, color: Color) {
   require color.alpha == 255 or every entry in palette { entry.alpha == palette[0].alpha }
 
   claim nearest(palette, solid) == nearest(palette, color)
-
-  prove every entry in palette {
-    distance(entry, color) - distance(entry, solid)
-      == distance(palette[0], color) - distance(palette[0], solid)
-  }
-
-  prove is_nearest(palette, color, nearest(palette, solid))
-  only_one_is_nearest(palette, color, nearest(palette, solid))
 }
 
 pub proof fn still_rightly(before: [Stage], after: [Stage], from: Format, to: Format) {

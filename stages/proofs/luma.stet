@@ -128,11 +128,7 @@ proof fn shares_give_gray(luma: Luma, from: Rgb, to: Gray, value: u32) {
 
   sum = sum_of_shares(luma.shares, 3, value)
   prove sum
-      == red.of(value) * red_weight
-        + green.of(value) * green_weight
-        + blue.of(value) * blue_weight by {
-    unfold sum_of_shares(luma.shares, 3, value) 4
-  }
+    == red.of(value) * red_weight + green.of(value) * green_weight + blue.of(value) * blue_weight
 
   shift_places_level(to.level, luma.level_shift, (sum & 0xffff_0000) | (sum >> 16))
   unfold gray_of

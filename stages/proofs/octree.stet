@@ -103,12 +103,6 @@ proof fn filter_keeps_rising(entries: [u8], limit: Int, keeps: fn(u8) -> Bool) {
   }
 }
 
-proof fn repeats_are_never_nearest(palette: Palette, cube: Cube, firsts: [u8]) {
-  require is_rising(firsts, palette.size)
-  require every i in 0..palette.size { firsts.has(u8(i)) or palette[..i].has(palette[i]) }
-  claim are_enough(palette, cube, firsts)
-}
-
 proof fn color_is_in_part(cube: Cube, color: Color, number: Int) {
   require cube.is_aligned(), cube.span > 0, 0 <= number < 8
   claim cube.part(number).is_aligned() by bits
@@ -118,7 +112,7 @@ proof fn color_is_in_part(cube: Cube, color: Color, number: Int) {
 
 proof fn part_has_its_colors(palette: Palette, cube: Cube, entries: [u8], number: Int) {
   require cube.is_aligned(), cube.span > 0, 0 <= number < 8, are_enough(palette, cube, entries)
-  claim cube.part(number).is_aligned() by { color_is_in_part(cube, cube.low, number) }
+  claim cube.part(number).is_aligned()
   claim every color: Color {
     cube.part(number).has(color) == (cube.has(color) and eighth_of(color, cube.span) == number)
   } by {
@@ -165,8 +159,6 @@ proof fn leaf_covers(nodes: [Node], palette: Palette, cube: Cube, entries: [u8],
 
   claim covers(nodes, palette, leaf, cube)
 
-  prove slot_of(leaf, 0) <= slot_of(leaf, 1) <= slot_of(leaf, 2) <= slot_of(leaf, 3) < palette.size
-  prove not is_branch(leaf)
   prove every color: Color {
     if cube.has(color) { has_nearest(palette, leaf, color) }
   } by {
@@ -195,7 +187,6 @@ proof fn branch_covers(
     number = eighth_of(color, cube.span)
     color_is_in_part(cube, color, number)
     still_covers(before, after, palette, children[number], cube.part(number))
-    prove leads(after, palette, children[number], color, cube.span / 2)
   }
 }
 
@@ -217,11 +208,6 @@ proof fn root_is_filled(
     }
   } by {
     prove cube.has(color) == (cell_of(color) == cell_of(cube.low))
-    if cube.has(color) {
-      still_leads(grown, after, palette, node, color, root_size - 1)
-    } else {
-      still_leads(first, after, palette, first[cell_of(color)], color, root_size - 1)
-    }
   }
 }
 
@@ -245,8 +231,6 @@ proof fn least_key_is_nearest(palette: Palette, leaf: Node, color: Color, key: u
   ) or (b == d and key == min(key_of(palette, color, a), key_of(palette, color, d)))
 
   claim is_nearest(palette, color, key & 0xff)
-
-  unfold is_nearest
 }
 
 proof fn eighth_is_in_bits(color: u32, level: Int) {

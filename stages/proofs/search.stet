@@ -30,15 +30,3 @@ spec fn lists_cell(batches: [Batch], first: Int, past: Int, palette: Palette, ce
     }
   }
 }
-
-proof fn still_lists(
-  before: [Batch],
-  after: [Batch],
-  first: Int,
-  past: Int,
-  palette: Palette,
-  cell: Int,
-) {
-  require before.is_prefix_of(after), lists_cell(before, first, past, palette, cell)
-  claim lists_cell(after, first, past, palette, cell)
-}

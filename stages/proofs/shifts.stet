@@ -60,7 +60,6 @@ proof fn route_has_ends(source: Channel, from: Packing, target: Channel, to: Pac
   prove source.width > 0 or level == 0 by bits
   prove target.place(level) & top_of(target, 0).mask() == 0 by bits
   prove target.place(level) & target.mask() == target.place(level) by bits
-  prove target.place(0) == 0 and to.stored(0) == 0 by bits
 }
 
 proof fn in_any_order(a: u32, b: u32, c: u32) {
@@ -156,7 +155,6 @@ proof fn masks_join(
   if at < last {
     masks_join(before[..last], after[..last], at, added, bytes, is_left)
   } else {
-    prove after[..last] == before[..last]
     move_has_both(before[at], added, bytes, is_left)
   }
 }
@@ -178,8 +176,6 @@ proof fn move_is_added(before: Shifts, after: Shifts, bytes: u32, from: Distance
   claim after.value(bytes) == before.value(bytes) | copied_bit(bytes, from, to)
 
   move_copies_bit(bytes, from, to)
-  in_any_order(before.ones, left, added)
-  in_any_order(before.ones | left, right, added)
 }
 
 proof fn empty_moves_do_nothing(moves: [Move], padded: [Move], bytes: u32, is_left: Bool) {
@@ -202,16 +198,11 @@ pub proof fn Routes.has_three_colors(self, value: u32) {
       | green.1.place(green.0.level(value))
       | blue.1.place(blue.0.level(value))
       | alpha.1.place(if alpha.0.width == 0 { full } else { alpha.0.level(value) })
-
-  unfold routed(@colors, value) 4
 }
 
 pub proof fn Routes.value_fits(self, from: Depth, to: Depth, value: u32) {
   require @fit(from, to)
   claim @value(value) <= largest_value(to)
-
-  prove every i in 0..@colors.size { (@colors + [@alpha])[i].1.fits(to) }
-  prove (@colors + [@alpha])[@colors.size].1.fits(to)
 
   routed_fits(@colors, to, value)
   adding_fits(

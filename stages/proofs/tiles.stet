@@ -118,12 +118,6 @@ proof fn tile_has_room(
 ) {
   require width <= columns, height <= rows, rows * row_size(pipeline, columns) <= buffer_size
   claim has_room(pipeline, width, height, max_scratch)
-
-  prove row_size(pipeline, width) <= row_size(pipeline, columns)
-}
-
-proof fn nothing_written(pipeline: Pipeline, whole: Pass, bytes: [u8]) {
-  claim writes_only(pipeline, whole, bytes, bytes)
 }
 
 proof fn tile_written(
