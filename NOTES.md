@@ -26,5 +26,7 @@
   negative stride, and is copied with `:flipped`.
 - Every row starts at a whole byte. The last row needs no padding, and padding is never written.
 - A rectangle may be anywhere. One with a negative size is empty.
+- An update puts the turned whole at the target's top left corner. So a smaller target shows that
+  corner of the turned picture, even if the turn mirrors it.
 - A buffer that is too short is refused even if the rectangle wouldn't have reached its end.
 - A copy's two buffers are separate. To scroll a buffer onto itself, the caller passes a copy of it.

@@ -76,27 +76,52 @@ tenth of a second. If both the pixels and the palette are translucent, a plan ma
 a pixel may take over 100 ns.
 
 ## What's proved
-- Widening a channel and narrowing it again returns the original value, for any widths and masks.
-  So does converting one pixel to an RGB format with channels at least as wide, and back. Zero stays
-  zero, and full stays full.
-- Clipping keeps exactly the pixels that are in the area and in both surfaces, and moves none.
-- The mask for a byte that a row shares with its neighbors has exactly the row's bits, and blending
-  under a mask changes no other bit.
-- `update` and `blit` never allocate, so they make no temporary picture.
+These hold for `update`, `update_in_parallel` and `blit`, with any plan, rectangle and buffers.
+- A copy changes no bit of the target's buffer outside the rectangle that it returns, not even in a
+  byte that the rectangle shares, or in padding. So `get` finds every other pixel as it was.
+- That rectangle has exactly the places where the area's pixels land, of those that are on both
+  surfaces. An update lands where it would in the turned whole, whatever the target's size.
+- A copy never panics. So every tile fits its scratch buffer, and no stage reads past a buffer's end.
 - A copy fails exactly when a buffer is shorter than its surface's `min_bytes()`, and has then written
   nothing.
-- The simple rule for matching a color to a palette picks an entry that no other is nearer than.
+- `update` and `blit` never allocate, so they make no temporary picture.
+- Clipping keeps exactly the pixels that are in the area and in both surfaces, and moves none.
+
+These are about colors. The one-pixel rules are `convert`, in pixels/convert.stet.
+- The arithmetic of a plan's stages gives each pixel the value that the one-pixel rules do, for any
+  masks, byte orders and palettes. That covers the shifts, both loops for grays, the tables and both
+  palette searches. **The proof is of a pixel that is already in a vector's lane,** and stops before
+  the code that calls each loop, fills its lanes and stores them. It also leaves out the table that
+  matches 16-bit pixels to a palette.
+- A color is matched to the palette's nearest entry, and to the first of a tie. The searches never
+  rule that entry out.
+- By the one-pixel rules, a pixel that goes to a wider format and back has its channels as they were.
+  That's from colors to colors whose channels are at least as wide, and from grays to such grays or
+  colors. When a channel is widened or narrowed, zero stays zero and full stays full.
+- An index comes back with the same color from any palette that has that color, and from colors with
+  at least 8 bits a channel. Those need no alpha if the color is opaque. An index that its palette
+  lacks isn't covered.
+
+And a format or a surface is refused exactly if it breaks the limits in NOTES.md, or has a depth that
+isn't listed above, or rows that would overlap.
 
 ## What's only tested
-- That the fast paths give the right pixels. They're compared with tests/plain.stet, a separate
-  pixel-by-pixel version, on made-up formats, strides and rectangles, at every offset within a byte,
-  and in optimized builds up to 3840 x 2160. The proofs about colors are of the one-pixel rules, so
-  it's these tests that carry them over to whole copies.
-- That a whole copy changes nothing outside its rectangle.
-- That `update_in_parallel` writes what `update` does, also with real threads.
-- Round trips of grays and of palettes, and the refusal of impossible formats and surfaces.
-- That a sideways copy, in a simulated cache, has under one first-level miss for four pixels, and
-  under 1.5 second-level misses for each cache line of the two pictures.
+- That each pixel of a copy is written, and with the value of the right source pixel. Cutting into
+  tiles, loading, turning, unpacking and packing are only proved to stay inside their bounds. All
+  three copies are compared with tests/plain.stet, a separate pixel-by-pixel version, on made-up
+  formats, strides and rectangles. So is `blit` at every offset within a byte, and in optimized builds
+  up to 3840 x 2160. `update_in_parallel` is also run with real threads.
+- That the one-pixel rules are those under "How colors are converted", by the same comparisons.
+- The table for 16-bit pixels and a palette. All of its entries are tried, for two formats.
+- The bytes of each ready-made format, and which error a refusal gives.
+- That `update` and `blit` use under 32 KB of stack. The compiler's figure for their deepest calls is
+  about 20 KB, which leaves out the C library's functions.
+- That a sideways copy of 2048 x 2048, in a simulated cache, has under one first-level miss for four
+  pixels, and under 1.5 second-level misses for each cache line of the two pictures. That's tried for
+  each depth, each sideways turn and 16 conversions. Two of those, gray1 to gray2 and to gray4, take
+  1.8 second-level misses, and are held to 2.
 
-The inner loops' indexes are checked at run time wherever they aren't proved. `get` and `set` panic
-if the pixel is outside the surface, the buffer is too short or the value has too many bits.
+## What's checked at run time
+Making a plan isn't proved free of panics. Its indexes and sums are checked as it runs, and so are a
+few assumptions, such as that an octree has under 2^24 branches. `get` and `set` panic if the pixel is
+outside the surface, the buffer is too short or the value has too many bits.
