@@ -9,7 +9,7 @@ fi
 
 stet build tests/turn_frames.stet -o tmp/turn_frames
 
-# Prints the misses at each level, for two formats, a turn and a number of frames.
+# Prints the misses at each level, for the arguments of tests/turn_frames.stet.
 misses() {
   valgrind --tool=cachegrind --cache-sim=yes --D1=32768,8,64 --LL=262144,8,64 \
     --cachegrind-out-file=/dev/null tmp/turn_frames "$@" 2>&1 |
@@ -25,7 +25,7 @@ check() {
   lines=$((pixels * (${1##*[a-z]} + ${2##*[a-z]}) / 512))
 
   # The difference between one frame and two leaves out the program's start.
-  set -- $(misses "$1" "$2" "$3" 1) $(misses "$1" "$2" "$3" 2)
+  set -- $(misses $1 $2 $3 0 0 2048 2048 1) $(misses $1 $2 $3 0 0 2048 2048 2)
   first=$(($3 - $1))
   second=$(($4 - $2))
   echo "$name: $first and $second misses, for $pixels pixels in $lines cache lines"
@@ -71,3 +71,18 @@ check rgb32 rgb24 antitransposed
 # At these strides that many lines don't stay in the cache, so most are fetched twice.
 check gray1 gray2 counterclockwise 200
 check gray1 gray4 transposed 200
+
+# Takes two formats, a turn and an area, in which under half of the pixels may miss the first level.
+check_strip() {
+  name="$*"
+  size=$(($6 * $7))
+  set -- $(misses "$@" 1) $(misses "$@" 2)
+  echo "$name: $(($3 - $1)) misses, for $size pixels"
+  test $(($3 - $1)) -lt $((size / 2))
+}
+
+# These are too thin to be turned in blocks, like a progress bar or a scroll bar.
+check_strip rgb32 rgb32 clockwise 0 0 2048 7
+check_strip rgb32 rgb32 clockwise 0 0 7 2048
+check_strip rgb32 rgb16 counterclockwise 0 0 500 7
+check_strip gray8 gray8 transposed 0 0 3 500

@@ -1,8 +1,8 @@
-// Turns a frame some number of times, for test/cache_misses.sh to watch. Its arguments are two
-// formats, a turn and that number. Its sides are a power of two, which is the worst case for a
-// cache.
+// Turns an area of a frame some number of times, for test/cache_misses.sh to watch. Its arguments
+// are two formats, a turn, the area's x, y, width and height, and that number. The frame's sides
+// are a power of two, which is the worst case for a cache.
 
-import blitter { Color, Format, Plan, Surface, Turn }
+import blitter { Color, Format, Plan, Rect, Surface, Turn }
 
 // A name is a kind of format and a depth, as in gray4.
 fn format_named(name: Str) -> Format? {
@@ -17,13 +17,16 @@ fn format_named(name: Str) -> Format? {
 }
 
 fn main() -> u8 {
-  [from_name, to_name, turn_name, count] = Env.args() else return 2
+  args = Env.args()
+  [from_name, to_name, turn_name, _, _, _, _, count] = args else return 2
+  [x, y, width, height] = args[3..7].filter_map(arg => arg.to_int()) else return 2
+  area = Rect { x, y, width, height }
   source = Surface(format_named(from_name.utf8_lossy()) else return 2, 2048, 2048)
   target = Surface(format_named(to_name.utf8_lossy()) else return 2, 2048, 2048)
   plan = Plan(source, target, Turn.from_name(turn_name.utf8_lossy()) else return 2)
   from = List.filled(source.min_bytes(), u8(1))
   var to = target.new_buffer()
-  for _ in 0..(count.to_int() else return 2) { _ = plan.update(from, edit to) }
+  for _ in 0..(count.to_int() else return 2) { _ = plan.update(from, edit to, area) }
   Console.print("{to[0]}")
   0
 }
