@@ -1,6 +1,6 @@
-// Turns an area of a frame some number of times, for test/cache_misses.sh to watch. Its arguments
-// are two formats, a turn, the area's x, y, width and height, and that number. The frame's sides
-// are a power of two, which is the worst case for a cache.
+// Turns an area of a frame, for test/cache_misses.sh to watch. Its arguments are two formats, a
+// turn, the area's x, y, width and height, and then any number of steps, each `copy` or `touch`.
+// The frame's sides are a power of two, which is the worst case for a cache.
 
 import blitter { Color, Format, Plan, Rect, Surface, Turn }
 
@@ -16,9 +16,23 @@ fn format_named(name: Str) -> Format? {
   }
 }
 
+// Visits the area's pixels in one picture and then in the other, a row at a time. That fetches each
+// cache line once, so no copy can miss less often.
+fn touch(plan: Plan, from: [u8], edit to: [u8], area: Rect) {
+  var bits = u32(0)
+  for y in area.y..area.y + area.height {
+    for x in area.x..area.x + area.width { bits |= plan.source.get(from, x, y) }
+  }
+
+  place = plan.turn.apply(area, plan.source.width, plan.source.height)
+  for y in place.y..place.y + place.height {
+    for x in place.x..place.x + place.width { plan.target.set(edit to, x, y, bits & 1) }
+  }
+}
+
 fn main() -> u8 {
   args = Env.args()
-  [from_name, to_name, turn_name, _, _, _, _, count] = args else return 2
+  [from_name, to_name, turn_name, _, _, _, _, ..] = args else return 2
   [x, y, width, height] = args[3..7].filter_map(arg => arg.to_int()) else return 2
   area = Rect { x, y, width, height }
   source = Surface(format_named(from_name.utf8_lossy()) else return 2, 2048, 2048)
@@ -26,7 +40,14 @@ fn main() -> u8 {
   plan = Plan(source, target, Turn.from_name(turn_name.utf8_lossy()) else return 2)
   from = List.filled(source.min_bytes(), u8(1))
   var to = target.new_buffer()
-  for _ in 0..(count.to_int() else return 2) { _ = plan.update(from, edit to, area) }
+  for step in args[7..] {
+    match step.utf8_lossy() {
+      "copy" => _ = plan.update(from, edit to, area)
+      "touch" => touch(plan, from, edit to, area)
+      else => return 2
+    }
+  }
+
   Console.print("{to[0]}")
   0
 }
