@@ -37,9 +37,15 @@ pub inline fn write_shared<Source: Plain>(
 
   left = if run.start > 0 { 0 } else { run.past_whole() }
   right = if run.end % 8 > 0 { run.past_whole() } else { 0 }
-  for byte in left..=right by max(right - left, 1) {
-    (source, mask) = (source_of(byte), mask_of_run(run.start, run.end, byte, order))
-    for y in 0..pass.height {
+  ends = [
+    (left, source_of(left), mask_of_run(run.start, run.end, left, order)),
+    (right, source_of(right), mask_of_run(run.start, run.end, right, order)),
+  ]
+
+  // A row's two ends are written together, since its cache line may be gone by another trip.
+  for y in 0..pass.height {
+    for i, (byte, source, mask) in ends {
+      if i == 1 and left == right { break }
       place = pass.to.at(y) + byte
       proof pass.to.touched(count, pass.height).in_row(to.size, y, place, 1)
       spec before = to

@@ -151,7 +151,8 @@ inline fn transpose_block<size, columns, rows>(
   }
 }
 
-// The inner loop goes along the block's longer side.
+// The inner loop goes across the block's shorter side, if that has more than one pixel. Along the
+// longer side, one picture has a cache line for each pixel, which may be gone by the next trip.
 inline fn transpose_singly<size>(from: [u8], edit to: [u8], pass: Pass) {
   spec target = pass.sideways_target(size)
 
@@ -160,7 +161,7 @@ inline fn transpose_singly<size>(from: [u8], edit to: [u8], pass: Pass) {
   claim target.has_changes(old to, to)
 
   proof target.no_change(to)
-  if pass.width > pass.height {
+  if pass.height == 1 or 1 < pass.width < pass.height {
     for y in 0..pass.height {
       invariant target.has_changes(old to, to)
 
