@@ -120,8 +120,13 @@ isn't listed above, or rows that would overlap.
   pixels, and under 1.5 second-level misses for each cache line of the two pictures. That's tried for
   each depth, each sideways turn and 16 conversions. Two of those, gray1 to gray2 and to gray4, take
   1.8 second-level misses, and are held to 2.
+- That a sideways strip, from 1 to 40 pixels thick, misses the first level for under half of its
+  pixels, or else under 2.5 times as often as just touching them would. So one that is only 1 to 3
+  pixels thick may still miss for most of its pixels.
 
 ## What's checked at run time
-Making a plan isn't proved free of panics. Its indexes and sums are checked as it runs, and so are a
-few assumptions, such as that an octree has under 2^24 branches. `get` and `set` panic if the pixel is
-outside the surface, the buffer is too short or the value has too many bits.
+Making a format, a surface or a plan isn't proved free of panics. Their indexes and sums are checked
+as they run, and so are a few assumptions, such as that an octree has under 2^24 branches. `get` and
+`set` panic if the pixel is outside the surface, the buffer is too short or the value has too many
+bits. `Turn.apply` doesn't clip, and panics if a rectangle is so far away or so large that an Int
+overflows.
