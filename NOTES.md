@@ -1,27 +1,24 @@
 # Notes
 
 ## Open questions about the spec
-- **How is a color widened and narrowed?** The spec only asks that the round trip be exact. A channel
-  is widened by repeating its bits, so that full stays full, and narrowed by dropping its low bits.
-  There's no rounding and no dithering.
-- **Is it still the "original value" if a palette lists a color twice?** After a trip through a
-  format with channels, the color is the same, but the index is the first one that has it.
-- **What if a rectangle sticks out of a surface?** It's clipped, and the copy reports what it wrote.
-- **May `update` use several cores?** That would copy frames over twice as fast, but threads need the
-  heap, and `update` and `blit` promise to use none. So a caller has to ask, by `update_in_parallel`.
-- **May a sideways strip of 1 or 2 pixels miss the cache for each of them?** Each of its rows has a
-  cache line of its own, so one miss a row can't be helped. It may take a second, since a short row
-  is converted by reading a whole vector. Reading only the row is up to three times slower without
-  AVX-512, so that's allowed.
+- **When it's dithered, is a color "exactly a target gray" if one of its channels has fewer bits
+  than that gray,** as from rgb565 to gray8? I took it that the gray is what's widened, to each
+  channel's width, and never the channel. So such a color is dithered like any other. No round trip
+  depends on it.
 
 ## Rules that must always hold
 1. Whichever fast path a copy takes, I get the same bytes as if it had gone pixel by pixel.
-2. If I widen a color and narrow it again, I get my original value back.
+2. If I widen a color and narrow it again, I get my original value back. With dithering too, at
+   every place on the screen.
 3. Nothing outside the target rectangle changes, even a pixel that shares a byte with one inside it.
 4. A sideways copy makes no temporary picture, and doesn't miss the cache for every pixel, unless
    it's a strip of 1 or 2 pixels.
 5. A rectangle that sticks out loses only the part that sticks out, and the rest doesn't move.
 6. A description or a buffer that can't be right is refused before anything is written.
+7. A dithered screen has no seams. I get the same pixels whether I copy it whole, in pieces in any
+   order, clipped, on several cores, or through a small buffer whose place I give.
+8. `update` and `blit` use no heap, with dithering or without. Threads need it, so I have to ask for
+   several cores, by `update_in_parallel`.
 
 ## Other rules
 - A mask's bits are next to each other, inside the pixel, and in no other mask. Any mask may be
@@ -35,3 +32,11 @@
   corner of the turned picture, even if the turn mirrors it.
 - A buffer that is too short is refused even if the rectangle wouldn't have reached its end.
 - A copy's two buffers are separate. To scroll a buffer onto itself, the caller passes a copy of it.
+- Unless a plan dithers, a narrowed channel isn't rounded.
+- If a palette lists a color twice, a trip through a format with channels gives the same color, but
+  the first index that has it.
+- A sideways strip of 1 or 2 pixels has a cache line for each row, so one miss a row can't be helped.
+  It may take a second, since a short row is converted by reading a whole vector.
+- Packed formats may fetch a cache line several times from beyond the second-level cache.
+- Only `blit` can be told where the target is on the screen. An update takes it to be at (0, 0).
+- A color's gray has 16 bits, so it isn't dithered if the target's gray has 16 bits or more.
