@@ -5,7 +5,7 @@ pub type Level = u32
 
 pub const full: Level = 0xffff_ffff
 
-type BitCount = Int where 0 <= it <= 32
+pub type BitCount = Int where 0 <= it <= 32
 
 // A run of bits in a pixel. One with no bits stands for a channel that the format doesn't have.
 pub data Channel { shift: BitCount, width: BitCount } where shift + width <= 32
@@ -44,6 +44,33 @@ pub fn Channel.level(self, pixel: u32) -> Level {
 // Narrows a level by dropping its low bits, and returns a pixel that has only this channel set.
 pub fn Channel.place(self, level: Level) -> u32 {
   u32(u64(level) >> (32 - @shift - @width)) & @mask()
+}
+
+// A place's number in the dithering pattern. The lower it is, the sooner a value is rounded up.
+pub type Threshold = Int where 0 <= it < 64
+
+// Whether a value of this many bits loses some, but not all, in this channel.
+pub fn Channel.narrows(self, bits: BitCount) -> Bool { 0 < @width < bits }
+
+// Like `place`, but dithers a level that was widened from more bits than this channel has.
+pub fn Channel.dither(self, level: Level, bits: BitCount, threshold: Threshold) -> u32 {
+  if not @narrows(bits) { return @place(level) }
+  narrowed(level >> (32 - bits), bits, @width, threshold) <<% @shift
+}
+
+// Chooses between the two narrow values whose widened forms are on either side of a value.
+fn narrowed(value: u32, from: BitCount, to: BitCount, threshold: Threshold) -> u32 {
+  require 0 < to < from, value < 1 << from
+
+  dropped = value >> (from - to)
+  if widened(dropped, to, from) == value { return dropped }
+  below = if widened(dropped, to, from) < value { dropped } else { dropped - 1 }
+  (a, b) = (Int(widened(below, to, from)), Int(widened(below + 1, to, from)))
+  if 128 * (value - a) > (2 * threshold + 1) * (b - a) { below + 1 } else { below }
+}
+
+fn widened(value: u32, from: BitCount, to: BitCount) -> u32 {
+  Channel { shift: 0, width: to }.place(Channel { shift: 0, width: from }.level(value))
 }
 
 // A channel that is moved to one with at least as many bits, and then moved back, is unchanged.

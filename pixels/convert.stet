@@ -13,9 +13,7 @@ pub fn convert(value: u32, from: Format, to: Format) -> u32 {
   claim never panics
 
   match (from.colors, to.colors) {
-    // A palette may list a color twice, and a copy that keeps the palette should keep the index.
-    (:indexed(source), :indexed(target))
-      if value < min(source.size, target.size) and source[value] == target[value] => value
+    (:indexed(source), :indexed(target)) if keeps_index(value, source, target) => value
 
     // Going by way of luma would keep only 16 bits.
     (:gray(source), :gray(target)) => target.level.place(source.level.level(value))
@@ -23,6 +21,11 @@ pub fn convert(value: u32, from: Format, to: Format) -> u32 {
 
     else => value_at(to, levels_of(from, value))
   }
+}
+
+// A palette may list a color twice, and a copy that keeps the palette should keep the index.
+fn keeps_index(value: u32, from: Palette, to: Palette) -> Bool {
+  value < min(from.size, to.size) and from[value] == to[value]
 }
 
 // A picture may use an index that its palette lacks. Like PNG decoders, we show that as black.

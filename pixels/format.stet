@@ -1,9 +1,10 @@
 // How a pixel is stored, and what color each of its values stands for.
 
-part convert, round_trip
+part convert, dither, round_trip
 
-import ./channel { Channel, Level, full, is_run, widening_is_undone }
+import ./channel { BitCount, Channel, Level, Threshold, full, is_run, widening_is_undone }
 import ./color { Color, Levels, Palette, nearest }
+import ./mixing { mix }
 
 // The number of bits in a pixel.
 pub type Depth = Int where it is 1 | 2 | 4 | 8 | 16 | 24 | 32

@@ -1,0 +1,64 @@
+// What one pixel becomes in another format, when it's dithered.
+
+part of format
+
+// Like `convert`, for a dithered pixel whose place has this threshold.
+pub fn dither(value: u32, from: Format, to: Format, threshold: Threshold) -> u32 {
+  levels = levels_of(from, value)
+  bits = bits_of(from)
+  match to.colors {
+    :rgb(rgb) => rgb.dither(levels, bits, threshold)
+    :gray(gray) if from.colors is :gray(_) =>
+      gray.level.dither(levels.red, bits.red, threshold) | gray.alpha.place(levels.alpha)
+    :gray(gray) => gray.dither(levels, bits, threshold)
+    :indexed(palette) => mix_of(value, from, palette)[threshold / 4]
+  }
+}
+
+// The indexes that a pixel gets in a palette, for each four thresholds in turn.
+pub fn mix_of(value: u32, from: Format, palette: Palette) -> List<u8> {
+  if from.colors is :indexed(source) and keeps_index(value, source, palette) {
+    return List.filled(mixing.picks, u8(value))
+  }
+
+  mix(palette, from.color_of(value))
+}
+
+// How many bits a source's colors have, before they're widened to levels.
+pub data Bits { red: BitCount, green: BitCount, blue: BitCount }
+
+pub fn Rgb.bits(self) -> Bits {
+  Bits { red: @red.width, green: @green.width, blue: @blue.width }
+}
+
+fn bits_of(format: Format) -> Bits {
+  match format.colors {
+    :rgb(rgb) => rgb.bits()
+    :gray(gray) => Bits { red: gray.level.width, green: gray.level.width, blue: gray.level.width }
+    :indexed(_) => Bits { red: 8, green: 8, blue: 8 }
+  }
+}
+
+fn Rgb.dither(self, levels: Levels, bits: Bits, threshold: Threshold) -> u32 {
+  @red.dither(levels.red, bits.red, threshold)
+    | @green.dither(levels.green, bits.green, threshold)
+    | @blue.dither(levels.blue, bits.blue, threshold)
+    | @alpha.place(levels.alpha)
+}
+
+// A gray that was widened to colors may not have that gray's luma, since each channel cuts off the
+// repeated bits at its own width. So it has to be recognized, or it wouldn't come back unchanged.
+pub fn Gray.dither(self, levels: Levels, bits: Bits, threshold: Threshold) -> u32 {
+  gray = @level.place(levels.red)
+  is_exact = is_gray(@level, gray, levels.red, bits.red)
+    and is_gray(@level, gray, levels.green, bits.green)
+    and is_gray(@level, gray, levels.blue, bits.blue)
+  (if is_exact { gray } else { @level.dither(levels.luma(), 16, threshold) })
+    | @alpha.place(levels.alpha)
+}
+
+// Whether a level, at the bits that it came from, is a gray that was widened or kept its width.
+fn is_gray(channel: Channel, gray: u32, level: Level, bits: BitCount) -> Bool {
+  source = Channel { shift: 0, width: bits }
+  bits >= channel.width and source.place(level) == source.place(channel.level(gray))
+}
