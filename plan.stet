@@ -3,6 +3,7 @@
 import ./geometry { Clipped, Extent, Rect, Request, Turn, clip, fits }
 import ./stages/block { is_same_bit }
 import ./stages/conversion { Method, convert_rightly }
+import ./stages/pattern { Spot }
 import ./stages/pipeline { Pipeline }
 import ./stages/tiles { copy_area }
 import ./surface { Surface, bytes_for }
@@ -42,8 +43,19 @@ pub fn Plan.method(self) -> Method { @pipeline.method }
 // Turns an area of the source, and copies it so that its new top left corner is at (x, y) in the
 // target. What's outside either surface is left out. Returns the part of the target that was
 // written, if there is any.
-pub fn Plan.blit(self, from: [u8], edit to: [u8], area: Rect, x: Int, y: Int) -> Rect?
-    fails ShortBuffer {
+//
+// If the target is only a piece of the screen, `screen_x` and `screen_y` say where its top left
+// corner lies there. That places the dithering pattern, and moves no pixel.
+pub fn Plan.blit(
+  self,
+  from: [u8],
+  edit to: [u8],
+  area: Rect,
+  x: Int,
+  y: Int,
+  screen_x: Int = 0,
+  screen_y: Int = 0,
+) -> Rect? fails ShortBuffer {
   claim fails == (from.size < @source.min_bytes() or to.size < @target.min_bytes())
   claim if fails { to == old to }
   claim if succeeds {
@@ -57,7 +69,7 @@ pub fn Plan.blit(self, from: [u8], edit to: [u8], area: Rect, x: Int, y: Int) ->
   @check_buffers(from, to)
   kept = try clip(area, @source.extent(), @turn, x, y, @target.extent())
   proof @source.holds_any_area(kept.from, from.size)
-  copy_area(@pipeline, @source, @target, kept, from, edit to)
+  copy_area(@pipeline, @source, @target, kept, Spot(screen_x, screen_y), from, edit to)
   kept.to
 }
 
@@ -159,7 +171,7 @@ fn Plan.copy_band(self, from: [u8], edit band: [u8], whole: Clipped, start: Size
     else panic("a band is inside the area")
   prove kept.to == Rect { ..whole.to, y: 0, height: extent.height }
   proof @source.holds_any_area(kept.from, from.size)
-  copy_area(@pipeline, @source, @target, kept, from, edit band)
+  copy_area(@pipeline, @source, @target, kept, Spot(0, whole.to.y + down), from, edit band)
   proof block.wrote_band(start, down, @target.bits_of(kept.to), old band, band, order)
 }
 

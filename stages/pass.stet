@@ -2,6 +2,7 @@
 
 import ../geometry { Length }
 import ./block { Block, is_same_outside }
+import ./pattern { Pattern, no_pattern }
 
 // The bytes from one row to the next, which is negative if the rows are taken from the bottom up.
 pub type Step = Int where -(1 << 31) < it < 1 << 31
@@ -41,8 +42,16 @@ pub inline fn Rows.moved(self, bits: Size, y: Length, ahead: Distance) -> Rows {
 }
 
 // The width and height are those of the block that is read. Only a stage that goes by `map_values`
-// can be asked to mirror the rows as it converts them.
-pub data Pass { from: Rows, to: Rows, width: Length, height: Length, is_mirrored: Bool = false }
+// can be asked to mirror the rows as it converts them. The pattern is as it lies on the source's
+// rows, so it's no use to a stage after they're mirrored or turned.
+pub data Pass {
+  from: Rows,
+  to: Rows,
+  width: Length,
+  height: Length,
+  is_mirrored: Bool = false,
+  pattern: Pattern = no_pattern,
+}
 
 // The bytes that a pass reads, and those that it writes, if a pixel has `size` bytes there.
 pub spec fn Pass.source(self, size: Int) -> Block { @from.block(size * @width, @height) }

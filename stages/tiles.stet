@@ -11,6 +11,7 @@ import ../pixels/format { Order }
 import ../surface { Surface }
 import ./block { Block }
 import ./pass { Distance, Pass, Rows }
+import ./pattern { Pattern, Spot }
 import ./pipeline { Pipeline, transposes }
 
 // A copy of up to this many pixels is one tile, and is fetched all at once.
@@ -65,11 +66,13 @@ inline fn prefetch_lines<n>(buffer: [u8], rows: Rows, last: Distance, height: Le
   }
 }
 
+// `corner` is where the target's top left corner lies on the screen.
 pub inline fn copy_area(
   pipeline: Pipeline,
   source: Surface,
   target: Surface,
   kept: Clipped,
+  corner: Spot,
   from: [u8],
   edit to: [u8],
 ) {
@@ -88,6 +91,7 @@ pub inline fn copy_area(
     width: kept.from.width,
     height: kept.from.height,
     is_mirrored: pipeline.first_mirrors,
+    pattern: Pattern(corner.moved(kept.to.x, kept.to.y), turn, kept.from.width),
   }
 
   proof rows_have_area(source, kept.from, whole.from, turn.reverses_y, from.size)
@@ -200,6 +204,7 @@ fn run_level(pipeline: Pipeline, from: [u8], edit to: [u8], whole: Pass, edit sc
         width,
         height,
         is_mirrored: whole.is_mirrored,
+        pattern: whole.pattern.moved(from_x, y),
       }
 
       proof tile_is_inside(pipeline, whole, tile, from_x, y, x, y, from.size, to.size)
@@ -245,6 +250,7 @@ fn run_sideways(pipeline: Pipeline, from: [u8], edit to: [u8], whole: Pass, edit
           to: whole.to.moved(y * pipeline.to, x, bytes_ahead),
           width: min(columns, whole.width - x),
           height: min(rows, whole.height - y),
+          pattern: whole.pattern.moved(x, y),
         }
 
         proof tile_is_inside(pipeline, whole, tile, x, y, y, x, from.size, to.size)
@@ -298,7 +304,14 @@ fn run_stages(pipeline: Pipeline, from: [u8], edit to: [u8], tile: Pass, edit sc
         target_of(pipeline, tile).rows,
         to.size,
       )
-      return stage.run(input, edit to, Pass { from: rows, to: tile.to, width, height, is_mirrored })
+      return stage.run(input, edit to, Pass {
+        from: rows,
+        to: tile.to,
+        width,
+        height,
+        is_mirrored,
+        pattern: tile.pattern,
+      })
     }
 
     prove width * height * pipeline.pixel_size + 2 * margin <= half
@@ -313,6 +326,7 @@ fn run_stages(pipeline: Pipeline, from: [u8], edit to: [u8], tile: Pass, edit sc
       width,
       height,
       is_mirrored,
+      pattern: tile.pattern,
     }
 
     prove stage.target(pass)
