@@ -12,11 +12,12 @@ pub type Plan {
   pub readonly source: Surface,
   pub readonly target: Surface,
   pub readonly turn: Turn,
+  pub readonly dithers: Bool,
   pipeline: Pipeline,
 }
   claim @pipeline.from == @source.format.depth and @pipeline.to == @target.format.depth
   claim @pipeline.turn == @turn and @pipeline.writes(@target.format.order)
-  claim convert_rightly(@pipeline.stages, @source.format, @target.format)
+  claim @dithers or convert_rightly(@pipeline.stages, @source.format, @target.format)
 
 // Each case has the number of bytes that the surface needs.
 pub type ShortBuffer = source(Int) | target(Int)
@@ -31,10 +32,16 @@ ShortBuffer is Shown {
 }
 
 // Chooses the inner loop and builds its tables. That takes microseconds, or milliseconds if
-// pixels of more than 8 bits have to be matched to a palette.
-pub fn Plan.new(take source: Surface, take target: Surface, turn: Turn = :upright) -> Plan {
-  pipeline = Pipeline(source.format, target.format, turn)
-  Plan { source, target, turn, pipeline }
+// pixels of more than 8 bits have to be matched to a palette. With `dither`, what the target can't
+// show is mixed from what it can, in a pattern that is fixed to the screen.
+pub fn Plan.new(
+  take source: Surface,
+  take target: Surface,
+  turn: Turn = :upright,
+  dither: Bool = false,
+) -> Plan {
+  pipeline = Pipeline(source.format, target.format, turn, dither)
+  Plan { source, target, turn, dithers: dither, pipeline }
 }
 
 // The inner loop that converts each row.

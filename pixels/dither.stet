@@ -15,6 +15,17 @@ pub fn dither(value: u32, from: Format, to: Format, threshold: Threshold) -> u32
   }
 }
 
+// Whether a pixel's threshold could make a difference between two formats.
+pub fn can_dither(from: Format, to: Format) -> Bool {
+  bits = bits_of(from)
+  match to.colors {
+    :rgb(rgb) =>
+      rgb.red.narrows(bits.red) or rgb.green.narrows(bits.green) or rgb.blue.narrows(bits.blue)
+    :gray(gray) => gray.level.narrows(if from.colors is :gray(_) { bits.red } else { 16 })
+    :indexed(_) => true
+  }
+}
+
 // The indexes that a pixel gets in a palette, for each four thresholds in turn.
 pub fn mix_of(value: u32, from: Format, palette: Palette) -> List<u8> {
   if from.colors is :indexed(source) and keeps_index(value, source, palette) {

@@ -119,7 +119,7 @@ simd fn shift_bytes(from: [u8], edit to: [u8], pass: Pass, straddle: Straddle) {
   claim pass.target(1).has_changes(old to, to)
 
   simd512.enable()
-  each_group<64, 1, 1>(pass, is_backward: false, (at, place, count) => {
+  each_group<64, 1, 1>(pass, is_backward: false, (at, place, count, _, _) => {
     invariant pass.target(1).has_changes(old to, to)
 
     proof pass.source(1).in_buffer(from.size - 1, at, count)

@@ -1,11 +1,14 @@
 // Chooses the inner loop that changes one format's pixels to another's.
 
-part proofs/conversion
+part dithering, proofs/conversion
 
 import ../pixels/channel { Channel }
 import ../pixels/color { Color, Levels, Palette, nearest }
-import ../pixels/format { Depth, Format, Gray, Rgb, colors_of, convert, largest_value, value_fits }
+import ../pixels/format {
+  Depth, Format, Gray, Rgb, can_dither, colors_of, convert, largest_value, value_fits,
+}
 import ./luma { ByteLuma, Luma, gray_of }
+import ./narrowing { ChannelDither }
 import ./octree { Octree, opaque_color }
 import ./pass { Pass, Rows }
 import ./search { Search, color_in }
@@ -233,7 +236,7 @@ fn shifting(routes: Routes, from: Packing, to: Packing) -> List<Stage> {
 
 // Surrounds an action on little-endian words with the stages that it needs for other pixels.
 fn by_words(take action: Action, from: Packing, to: Packing) -> List<Stage> {
-  proved require action is :shifts(_) | :luma(_)
+  proved require action is :shifts(_) | :luma(_) | :channel_dither(_)
   claim convert_between(result, from.depth, to.depth)
   claim every bytes: u32 {
     value = action.value(from.value_in(bytes))

@@ -51,17 +51,23 @@ pub simd fn unpack<depth>(from: [u8], edit to: [u8], pass: Pass, order: Order) {
   }
 
   in_bytes = pass.part(0, 0, (pass.from.lead + pass.width * depth + 7) / 8)
-  map_groups<8 * depth, 1, 8 / depth>(from, edit to, in_bytes, is_backward: false, bytes => {
-    var spread: Vector = [0; 64], pixels: Vector = [0; 64]
-    for k in 0..64 { spread[k] = bytes[k * depth / 8] }
-    for bit in 0..depth {
-      for k in 0..64 {
-        pixels[k] |= if spread[k] & (lowest[k] <<% bit) != 0 { u8(1) << bit } else { 0 }
+  map_groups<8 * depth, 1, 8 / depth>(
+    from,
+    edit to,
+    in_bytes,
+    is_backward: false,
+    (bytes, _, _) => {
+      var spread: Vector = [0; 64], pixels: Vector = [0; 64]
+      for k in 0..64 { spread[k] = bytes[k * depth / 8] }
+      for bit in 0..depth {
+        for k in 0..64 {
+          pixels[k] |= if spread[k] & (lowest[k] <<% bit) != 0 { u8(1) << bit } else { 0 }
+        }
       }
-    }
 
-    pixels
-  })
+      pixels
+    },
+  )
 }
 
 // Multiplying a byte's pixels by this, as one number, moves them all to its top byte.
@@ -112,7 +118,7 @@ pub simd fn pack<depth>(from: [u8], edit to: [u8], pass: Pass, order: Order) {
 
   middle = pass.part(8 / depth * first - skipped, first, past - first)
   spec before = to
-  map_groups<8 * depth, 8 / depth, 1>(from, edit to, middle, is_backward: false, pixels => {
+  map_groups<8 * depth, 8 / depth, 1>(from, edit to, middle, is_backward: false, (pixels, _, _) => {
     var bytes: Vector = [0; 64]
     if depth == 1 {
       ordered = simd.shuffle_u8x64(pixels, places)

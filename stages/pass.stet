@@ -41,7 +41,7 @@ pub inline fn Rows.moved(self, bits: Size, y: Length, ahead: Distance) -> Rows {
   Rows { start: @at(y) + (@lead + bits) / 8, lead: (@lead + bits) % 8, step: @step, ahead }
 }
 
-// The width and height are those of the block that is read. Only a stage that goes by `map_values`
+// The width and height are those of the block that is read. Only a stage that goes by `map_placed`
 // can be asked to mirror the rows as it converts them. The pattern is as it lies on the source's
 // rows, so it's no use to a stage after they're mirrored or turned.
 pub data Pass {
@@ -91,17 +91,18 @@ pub inline fn each_start<n>(count: Length, visit: fn(Length)) {
 }
 
 // Goes through a block n pixels at a time, which have `from_size` bytes each and become `to_size`.
-// `visit` is given a group's place in each buffer, and its number of pixels. That's n, unless the
-// rows are shorter. If `is_backward`, a row's groups go to the target in the opposite order.
+// `visit` is given a group's place in each buffer, its number of pixels, and its x and y in the
+// block that is read. The number is n, unless the rows are shorter. If `is_backward`, a row's
+// groups go to the target in the opposite order.
 pub inline fn each_group<n, from_size, to_size>(
   pass: Pass,
   is_backward: Bool,
-  visit: fn(Int, Int, Size),
+  visit: fn(Int, Int, Size, Int, Int),
 ) {
   if pass.width == 8 {
     // A glyph's rows are moved at their own size, since a masked vector may touch one more cache
     // line.
-    for y in 0..pass.height { visit(pass.from.at(y), pass.to.at(y), 8) }
+    for y in 0..pass.height { visit(pass.from.at(y), pass.to.at(y), 8, 0, y) }
   } else if pass.width >= n {
     for y in 0..pass.height {
       (source, target) = (pass.from.at(y), pass.to.at(y))
@@ -110,11 +111,13 @@ pub inline fn each_group<n, from_size, to_size>(
           source + from_size * x,
           target + to_size * (if is_backward { pass.width - n - x } else { x }),
           n,
+          x,
+          y,
         )
       })
     }
   } else {
-    for y in 0..pass.height { visit(pass.from.at(y), pass.to.at(y), pass.width) }
+    for y in 0..pass.height { visit(pass.from.at(y), pass.to.at(y), pass.width, 0, y) }
   }
 }
 
@@ -140,13 +143,13 @@ pub inline fn store(edit to: [u8], at: Int, count: Size, bytes: Vector) {
 pub type Vector = [u8; 64]
 
 // Converts each group of a block. Its bytes are at the start of the vector, before and after, and
-// the rest have no meaning.
+// the rest have no meaning. `convert` is also told the group's x and y.
 pub inline fn map_groups<n, from_size, to_size>(
   from: [u8],
   edit to: [u8],
   pass: Pass,
   is_backward: Bool,
-  convert: fn(Vector) -> Vector,
+  convert: fn(Vector, Int, Int) -> Vector,
 ) {
   spec source = pass.source(from_size)
   spec target = pass.target(to_size)
@@ -155,7 +158,7 @@ pub inline fn map_groups<n, from_size, to_size>(
   claim target.has_changes(old to, to)
 
   proof target.no_change(to)
-  each_group<n, from_size, to_size>(pass, is_backward, (at, place, count) => {
+  each_group<n, from_size, to_size>(pass, is_backward, (at, place, count, x, y) => {
     proof source.in_buffer(from.size, at, count * from_size)
     proof target.in_buffer(to.size, place, count * to_size)
     spec before = to
@@ -166,7 +169,7 @@ pub inline fn map_groups<n, from_size, to_size>(
     // vector.
     is_exact = count == 8 or count == n or at > from.size - 64
     bytes = if is_exact { load(from, at, count * from_size) } else { load(from, at, 64) }
-    store(edit to, place, count * to_size, convert(bytes))
+    store(edit to, place, count * to_size, convert(bytes, x, y))
     proof target.wrote(old to, before, to, place, count * to_size)
   })
 }
@@ -185,20 +188,47 @@ pub inline fn map_values<from_size, to_size>(
   proved require pass.source(from_size).fits(from.size), pass.target(to_size).fits(to.size)
   claim pass.target(to_size).has_changes(old to, to)
 
+  map_placed<from_size, to_size>(from, edit to, pass, (group, _, _) => convert(group))
+}
+
+// The same, but `convert` is also given each pixel's threshold.
+pub inline fn map_dithered<from_size, to_size>(
+  from: [u8],
+  edit to: [u8],
+  pass: Pass,
+  convert: fn(Group, Group) -> Group,
+) {
+  proved require pass.source(from_size).fits(from.size), pass.target(to_size).fits(to.size)
+  claim pass.target(to_size).has_changes(old to, to)
+
+  map_placed<from_size, to_size>(from, edit to, pass, (group, x, y) => {
+    convert(group, pass.pattern.row_at(x, y))
+  })
+}
+
+inline fn map_placed<from_size, to_size>(
+  from: [u8],
+  edit to: [u8],
+  pass: Pass,
+  convert: fn(Group, Int, Int) -> Group,
+) {
+  proved require pass.source(from_size).fits(from.size), pass.target(to_size).fits(to.size)
+  claim pass.target(to_size).has_changes(old to, to)
+
   // Each case gets its own loops, so that neither pays for the other.
   if pass.is_mirrored {
     var opposite: Group = [0; 16]
     last = u32(min(pass.width, 16)) -% 1
     for k in 0..16 { opposite[k] = last -% u32(k) }
-    map_groups<16, from_size, to_size>(from, edit to, pass, is_backward: true, bytes => {
-      converted = convert(widen<from_size>(bytes))
+    map_groups<16, from_size, to_size>(from, edit to, pass, is_backward: true, (bytes, x, y) => {
+      converted = convert(widen<from_size>(bytes), x, y)
       var reversed: Group = [0; 16]
       for k in 0..16 { reversed[k] = converted[opposite[k] & 15] }
       narrow<to_size>(reversed)
     })
   } else {
-    map_groups<16, from_size, to_size>(from, edit to, pass, is_backward: false, bytes => {
-      narrow<to_size>(convert(widen<from_size>(bytes)))
+    map_groups<16, from_size, to_size>(from, edit to, pass, is_backward: false, (bytes, x, y) => {
+      narrow<to_size>(convert(widen<from_size>(bytes), x, y))
     })
   }
 }

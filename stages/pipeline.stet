@@ -18,6 +18,9 @@ pub type Pipeline {
   // Whether the first stage mirrors the rows, which saves a stage for that.
   pub readonly first_mirrors: Bool,
 
+  // Whether a stage needs to know where its pixels lie in the dithering pattern.
+  pub readonly uses_pattern: Bool,
+
   // The most bytes that a pixel has between two stages.
   pub readonly pixel_size: PixelSize,
 }
@@ -45,14 +48,16 @@ pub spec fn Pipeline.writes(self, order: Order) -> Bool {
 
 pub type PixelSize = Int where 1 <= it <= 4
 
-pub fn Pipeline.new(from: Format, to: Format, turn: Turn) -> Pipeline {
+pub fn Pipeline.new(from: Format, to: Format, turn: Turn, dither: Bool) -> Pipeline {
   claim result.from == from.depth and result.to == to.depth and result.turn == turn
-  claim result.writes(to.order) and convert_rightly(result.stages, from, to)
+  claim result.writes(to.order) and (dither or convert_rightly(result.stages, from, to))
 
-  conversion = Conversion(from, to)
+  conversion = if dither { Conversion.dithered(from, to) } else { Conversion(from, to) }
+  turn_from = first_place_to_turn(conversion.stages)
   first_mirrors = turn.reverses_x
     and not turn.is_sideways
     and from.depth >= 8
+    and turn_from <= 1
     and conversion.stages.first() is some(first)
     and first.action is not :search(_)
   spec converting = conversion.stages
@@ -71,8 +76,15 @@ pub fn Pipeline.new(from: Format, to: Format, turn: Turn) -> Pipeline {
     from: from.depth,
     to: to.depth,
     first_mirrors,
+    uses_pattern: turn_from > 0,
     pixel_size,
   }
+}
+
+// A tile's pattern fits its pixels as they are in the source, so they stay that way until they've
+// been dithered.
+fn first_place_to_turn(stages: [Stage]) -> Size {
+  (stages.find_last_where(stage => stage.dithers()) else -1) + 1
 }
 
 // Pixels that share a byte stay packed, if they keep their values and their rows.
@@ -138,7 +150,9 @@ fn add_turn(edit stages: List<Stage>, depth: Depth, take action: Action) {
   }
 
   depths = [depth] + stages.map(stage => stage.to)
-  at = depths.find_min_by(bits => (bits == 24, bits)) else panic("there's a first depth")
+  first = first_place_to_turn(stages)
+  at = first
+    + (depths[first..].find_min_by(bits => (bits == 24, bits)) else panic("there's a last depth"))
   prove transposes(stages) == 0
   prove any bits in depths { bits != 24 }
   prove depths[at] != 24

@@ -54,7 +54,7 @@ pub simd fn SmallTable.run<size>(self, from: [u8], edit to: [u8], pass: Pass) {
     edit to,
     pass,
     is_backward: false,
-    values => look_up<size>(planes, values),
+    (values, _, _) => look_up<size>(planes, values),
   )
 }
 

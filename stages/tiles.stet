@@ -11,7 +11,7 @@ import ../pixels/format { Order }
 import ../surface { Surface }
 import ./block { Block }
 import ./pass { Distance, Pass, Rows }
-import ./pattern { Pattern, Spot }
+import ./pattern { Pattern, Spot, no_pattern }
 import ./pipeline { Pipeline, transposes }
 
 // A copy of up to this many pixels is one tile, and is fetched all at once.
@@ -91,7 +91,11 @@ pub inline fn copy_area(
     width: kept.from.width,
     height: kept.from.height,
     is_mirrored: pipeline.first_mirrors,
-    pattern: Pattern(corner.moved(kept.to.x, kept.to.y), turn, kept.from.width),
+    pattern: if pipeline.uses_pattern {
+      Pattern(corner.moved(kept.to.x, kept.to.y), turn, kept.from.width)
+    } else {
+      no_pattern
+    },
   }
 
   proof rows_have_area(source, kept.from, whole.from, turn.reverses_y, from.size)

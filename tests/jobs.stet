@@ -20,20 +20,24 @@ pub fn surface_of(sheet: Sheet) -> Surface {
   Surface(format_of(sheet.layout), sheet.width, sheet.height, sheet.stride)
 }
 
+pub fn plan_of(job: Job) -> Plan {
+  Plan(surface_of(job.source), surface_of(job.target), job.turn, job.dither)
+}
+
 // Whether the package and the plain version leave the same bytes, and report the same area. Both
 // buffers start as noise, and have no spare bytes at the end.
 pub fn agrees(edit rng: Rng, job: Job) -> Bool {
-  plan = Plan(surface_of(job.source), surface_of(job.target), job.turn)
+  plan = plan_of(job)
   from = rng.bytes(plan.source.min_bytes())
   var fast = rng.bytes(plan.target.min_bytes())
   var slow = copy fast
-  plan.blit(from, edit fast, job.area, job.x, job.y) == plain.blit(job, from, edit slow)
-    and fast == slow
+  written = plan.blit(from, edit fast, job.area, job.x, job.y, job.screen.0, job.screen.1)
+  written == plain.blit(job, from, edit slow) and fast == slow
 }
 
 // The same for an update of the job's area, on one core and on several.
 pub fn updates_agree(edit rng: Rng, job: Job) -> Bool {
-  plan = Plan(surface_of(job.source), surface_of(job.target), job.turn)
+  plan = plan_of(job)
   from = rng.bytes(plan.source.min_bytes())
   var slow = rng.bytes(plan.target.min_bytes())
   var one = copy slow, several = copy slow
@@ -46,7 +50,7 @@ pub fn updates_agree(edit rng: Rng, job: Job) -> Bool {
 
 // Whether an update on several cores leaves the same bytes as on one, and reports the same area.
 pub fn agrees_in_parallel(edit rng: Rng, job: Job) -> Bool {
-  plan = Plan(surface_of(job.source), surface_of(job.target), job.turn)
+  plan = plan_of(job)
   from = rng.bytes(plan.source.min_bytes())
   var several = rng.bytes(plan.target.min_bytes())
   var one = copy several
@@ -76,6 +80,15 @@ pub fn with_any_target(edit rng: Rng, job: Job) -> Job {
   (width, height) = (job.target.width, job.target.height)
   (right, bottom) = (rng.between(width / 2, width * 3 / 2), rng.between(height / 2, height * 3 / 2))
   Job { ..job, target: any_sheet(edit rng, job.target.layout, right, bottom) }
+}
+
+// The same copy with dithering, to a target that may be anywhere on the screen.
+pub fn dithered(edit rng: Rng, job: Job) -> Job {
+  Job { ..job, dither: true, screen: (any_place(edit rng), any_place(edit rng)) }
+}
+
+fn any_place(edit rng: Rng) -> Int {
+  pick(edit rng, [Int.min_value(), -300, 0, Int.max_value() - 15]) + rng.below(16)
 }
 
 fn any_sheet(edit rng: Rng, layout: Layout, right: Int, bottom: Int) -> Sheet {

@@ -8,7 +8,18 @@ pub type Kind = rgb([u32; 4]) | gray([u32; 2]) | indexed(List<Color>)
 
 pub data Layout { depth: Int, is_high_first: Bool, kind: Kind }
 pub data Sheet { layout: Layout, width: Int, height: Int, stride: Int }
-pub data Job { source: Sheet, target: Sheet, turn: Turn, area: Rect, x: Int, y: Int }
+
+// `screen` is where the target's top left corner lies on the screen.
+pub data Job {
+  source: Sheet,
+  target: Sheet,
+  turn: Turn,
+  area: Rect,
+  x: Int,
+  y: Int,
+  dither: Bool = false,
+  screen: (Int, Int) = (0, 0),
+}
 
 // Returns the smallest rectangle around the pixels that it wrote.
 pub fn blit(job: Job, from: [u8], edit to: [u8]) -> Rect? {
@@ -18,7 +29,7 @@ pub fn blit(job: Job, from: [u8], edit to: [u8]) -> Rect? {
 // Copies the whole source to the target's corner, but skips the pixels outside the job's area.
 pub fn update(job: Job, from: [u8], edit to: [u8]) -> Rect? {
   whole = Rect { width: job.source.width, height: job.source.height }
-  copy_pixels(Job { ..job, area: whole, x: 0, y: 0 }, job.area, from, edit to)
+  copy_pixels(Job { ..job, area: whole, x: 0, y: 0, screen: (0, 0) }, job.area, from, edit to)
 }
 
 fn copy_pixels(job: Job, wanted: Rect, from: [u8], edit to: [u8]) -> Rect? {
@@ -32,11 +43,17 @@ fn copy_pixels(job: Job, wanted: Rect, from: [u8], edit to: [u8]) -> Rect? {
       (to_x, to_y) = (job.x + right, job.y + down)
       if job.source.has(from_x, from_y) and job.target.has(to_x, to_y) {
         value = job.source.get(from, from_x, from_y)
+        t: Int? = if job.dither {
+          threshold(i128(to_x) + job.screen.0, i128(to_y) + job.screen.1)
+        } else {
+          none
+        }
+
         job.target.set(
           edit to,
           to_x,
           to_y,
-          if is_same { value } else { convert(value, source, target) },
+          if is_same { value } else { convert(value, source, target, t) },
         )
         written = including(written, to_x, to_y)
       }
@@ -44,6 +61,15 @@ fn copy_pixels(job: Job, wanted: Rect, from: [u8], edit to: [u8]) -> Rect? {
   }
 
   written
+}
+
+// The table is made of the square 0 2 / 3 1, at three scales. The finest counts for the most.
+pub fn threshold(x: i128, y: i128) -> Int {
+  (column, row) = (Int((x % 8 + 8) % 8), Int((y % 8 + 8) % 8))
+  square = [[0, 2], [3, 1]]
+  16 * square[row % 2][column % 2]
+    + 4 * square[row / 2 % 2][column / 2 % 2]
+    + square[row / 4][column / 4]
 }
 
 fn including(so_far: Rect?, x: Int, y: Int) -> Rect {
@@ -114,6 +140,25 @@ fn Sample.under(self, mask: u32) -> Int {
   if mask == 0 { 0 } else { @resized(mask.count_ones()) << mask.trailing_zeros() }
 }
 
+// Like `under`, but with a threshold it dithers a sample that loses bits.
+fn Sample.dithered(self, mask: u32, threshold: Int?) -> Int {
+  bits = mask.count_ones()
+  if threshold is some(t) and 0 < bits < @bits {
+    // This finds the last of the target's values that isn't above the sample, bit by bit.
+    var below = 0
+    for bit in reverse 0..bits {
+      if Sample { value: below + (1 << bit), bits }.resized(@bits) <= @value { below += 1 << bit }
+    }
+
+    a = Sample { value: below, bits }.resized(@bits)
+    is_up = a != @value
+      and 128 * (@value - a) > (2 * t + 1) * (Sample { value: below + 1, bits }.resized(@bits) - a)
+    return (below + Int(is_up)) << mask.trailing_zeros()
+  }
+
+  @under(mask)
+}
+
 fn sample(value: Int, mask: u32) -> Sample {
   Sample { value: (value & mask) >> mask.trailing_zeros(), bits: mask.count_ones() }
 }
@@ -140,14 +185,15 @@ fn samples(value: Int, kind: Kind) -> [Sample; 4] {
 
 fn byte(value: u8) -> Sample { Sample { value, bits: 8 } }
 
-fn convert(value: Int, from: Layout, to: Layout) -> Int {
+fn convert(value: Int, from: Layout, to: Layout, t: Int?) -> Int {
   [red, green, blue, alpha] = samples(value, from.kind)
   match to.kind {
-    :rgb([r, g, b, a]) => red.under(r) + green.under(g) + blue.under(b) + alpha.under(a)
+    :rgb([r, g, b, a]) =>
+      red.dithered(r, t) + green.dithered(g, t) + blue.dithered(b, t) + alpha.under(a)
     :gray([v, a]) => {
       sum = 19_595 * red.resized(16) + 38_470 * green.resized(16) + 7_471 * blue.resized(16)
       level = if from.kind is :gray(_) { red } else { Sample { value: sum / 65_536, bits: 16 } }
-      level.under(v) + alpha.under(a)
+      level.dithered(v, t) + alpha.under(a)
     }
     :indexed(palette) => {
       if from.kind is :indexed(own) and value < own.size and palette.get(value) == own[value] {

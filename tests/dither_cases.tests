@@ -1,0 +1,91 @@
+// Dithered copies that were worked out by hand.
+
+import blitter {
+  Format, Plan, Rect, Surface, Turn, argb4444, argb8888, gray1, gray8, rgb565, xrgb8888,
+}
+import codec
+import ./plain
+
+fn plan_for(from: Format, to: Format, turn: Turn = :upright, dither: Bool = true) -> Plan {
+  Plan(Surface(from, 8, 8), Surface(to, 8, 8), turn, dither)
+}
+
+fn filled(surface: Surface, value: u32) -> List<u8> {
+  var bytes = surface.new_buffer()
+  for i in 0..64 { surface.set(edit bytes, i % 8, i / 8, value) }
+  bytes
+}
+
+// The target's bytes, after a whole update from a source that is all one value.
+fn updated(plan: Plan, value: u32) -> List<u8> {
+  var bytes = plan.target.new_buffer()
+  _ = plan.update(filled(plan.source, value), edit bytes)
+  bytes
+}
+
+fn rows(plan: Plan, value: u32) -> Text { codec.hex(updated(plan, value)) }
+
+// Whether each of the target's pixels has the value that its threshold calls for.
+fn gives(from: Format, value: u32, to: Format, expected: fn(Int) -> u32) -> Bool {
+  plan = plan_for(from, to)
+  bytes = updated(plan, value)
+  List
+    .filled_by(64, i => (i % 8, i / 8))
+    .all(((x, y)) => plan.target.get(bytes, x, y) == expected(plain.threshold(x, y)))
+}
+
+test "a gray has the same pattern in every turn" {
+  expect rows(plan_for(gray8, gray1, each(Turn.all)), 100) == "aa54aa11aa44aa11"
+}
+
+test "dithering is off unless it's asked for" {
+  expect rows(Plan(Surface(gray8, 8, 8), Surface(gray1, 8, 8)), 100) == "0000000000000000"
+}
+
+test "grays that are almost black or white" {
+  plan = plan_for(gray8, gray1)
+  expect rows(plan, 1) == "0000000000000000"
+  expect rows(plan, 2) == "8000000000000000"
+  expect rows(plan, 254) == "ffffffffffffffff"
+}
+
+test "an update of an area has that area's part of the pattern" {
+  plan = plan_for(gray8, gray1)
+  var bytes = List.filled(8, u8(0xff))
+  _ = plan.update(filled(plan.source, 100), edit bytes, Rect { x: 3, y: 1, width: 4, height: 1 })
+  expect codec.hex(bytes) == "fff5ffffffffffff"
+}
+
+fn blitted(x: Int, screen_x: Int, screen_y: Int) -> Text {
+  plan = plan_for(gray8, gray1)
+  var bytes = plan.target.new_buffer()
+  _ = plan.blit(
+    filled(plan.source, 100),
+    edit bytes,
+    plan.source.bounds(),
+    x,
+    0,
+    screen_x,
+    screen_y,
+  )
+  codec.hex(bytes)
+}
+
+test "the pattern moves with the screen, and not with the picture" {
+  expect blitted(-3, 0, 0) == "a850a810a840a810"
+  expect blitted(0, 3, -2) == "558855a255885522"
+  expect blitted(0, Int.max_value() - 4, Int.min_value() + 6) == "558855a255885522"
+}
+
+test "each color is dithered by itself, and alpha isn't" {
+  plan = plan_for(xrgb8888, rgb565.with_order(:high_first))
+  expect rows(plan, 0x80_0aff).starts_with("807f805f807f785f807f805f807f785f")
+  expect gives(xrgb8888, 0x84_08ff, rgb565, _ => 0x805f)
+  expect gives(argb8888, 0x1919_1919, argb4444, t => if t < 30 { 0x1222 } else { 0x1111 })
+}
+
+test "deep grays are compared exactly, and a tie is rounded down" {
+  expect rows(plan_for(Format.gray(32), gray1), 0x8000_0000) == "aa55aa55aa55aa55"
+  expect gives(Format.gray(16), 1, Format.gray(16, 0x1ff), _ => 0)
+  expect gives(Format.gray(16), 2, Format.gray(16, 0x1ff), t => u32(t == 0))
+}
