@@ -7,6 +7,7 @@ import ../pixels/color { Color, Levels, Palette, nearest }
 import ../pixels/format {
   Depth, Format, Gray, Rgb, can_dither, colors_of, convert, largest_value, value_fits,
 }
+import ./gray_dither { GrayDither }
 import ./luma { ByteLuma, Luma, gray_of }
 import ./narrowing { ChannelDither }
 import ./octree { Octree, opaque_color }
@@ -236,7 +237,7 @@ fn shifting(routes: Routes, from: Packing, to: Packing) -> List<Stage> {
 
 // Surrounds an action on little-endian words with the stages that it needs for other pixels.
 fn by_words(take action: Action, from: Packing, to: Packing) -> List<Stage> {
-  proved require action is :shifts(_) | :luma(_) | :channel_dither(_)
+  proved require action is :shifts(_) | :luma(_) | :channel_dither(_) | :gray_dither(_)
   claim convert_between(result, from.depth, to.depth)
   claim every bytes: u32 {
     value = action.value(from.value_in(bytes))

@@ -9,6 +9,7 @@ pub fn Conversion.dithered(from: Format, to: Format) -> Conversion {
     (:rgb(source), :rgb(target)) => by_channels(rgb_to_rgb(source, target), from, to)
     (:gray(source), :rgb(target)) => by_channels(gray_to_rgb(source, target), from, to)
     (:gray(source), :gray(target)) => by_channels(gray_to_gray(source, target), from, to)
+    (:rgb(source), :gray(target)) => by_dithered_luma(source, target, from, to)
     else => Conversion(from, to)
   }
 }
@@ -16,4 +17,9 @@ pub fn Conversion.dithered(from: Format, to: Format) -> Conversion {
 fn by_channels(routes: Routes, from: Format, to: Format) -> Conversion {
   stages = by_words(:channel_dither(ChannelDither(routes)), packing_of(from), packing_of(to))
   Conversion { method: :shifts, stages }
+}
+
+fn by_dithered_luma(source: Rgb, target: Gray, from: Format, to: Format) -> Conversion {
+  stages = by_words(:gray_dither(GrayDither(source, target)), packing_of(from), packing_of(to))
+  Conversion { method: :luma, stages }
 }

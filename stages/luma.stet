@@ -199,6 +199,9 @@ pub simd fn Luma.run(self, from: [u8], edit to: [u8], pass: Pass) {
   map_values<4, 4>(from, edit to, pass, group => @apply(shares, group))
 }
 
+// For another loop that starts from the colors' grays.
+pub inline fn Luma.grays(self, group: Group) -> Group { @apply(@shares, group) }
+
 // Nothing here wraps, since a share has 16 bits and the weights add up to 2^16. The wrapping
 // operators only keep checks out of the vector loop.
 inline fn Luma.apply(self, shares: [Share; 3], group: Group) -> Group {

@@ -5,6 +5,7 @@ import ../pixels/color { nearest }
 import ../pixels/format { Depth, Order, largest_value }
 import ./bits { copy_bits }
 import ./block { Block }
+import ./gray_dither { GrayDither }
 import ./luma { ByteLuma, Luma }
 import ./narrowing { ChannelDither }
 import ./octree { Octree, opaque_color }
@@ -33,12 +34,13 @@ pub type Action =
   | octree(Octree)
   | search(Search)
   | channel_dither(ChannelDither)
+  | gray_dither(GrayDither)
 
 // `from` and `to` are the depths that it reads and writes.
 pub data Stage { action: Action, from: Depth, to: Depth }
 
 // Whether what it makes of a pixel depends on the pixel's place.
-pub fn Stage.dithers(self) -> Bool { @action is :channel_dither(_) }
+pub fn Stage.dithers(self) -> Bool { @action is :channel_dither(_) | :gray_dither(_) }
 
 // Whether its action has a loop for its depths.
 pub spec fn Stage.is_valid(self) -> Bool {
@@ -50,7 +52,7 @@ pub spec fn Stage.is_valid(self) -> Bool {
     :mirror => @from == @to and @from != 24
     :transpose => @from == @to and @from is 8 | 16 | 32
     :few_shifts(shifts) => has_loop(@from, @to) and shifts.has_few(@from, @to)
-    :shifts(_) | :luma(_) | :channel_dither(_) => @from == 32 and @to == 32
+    :shifts(_) | :luma(_) | :channel_dither(_) | :gray_dither(_) => @from == 32 and @to == 32
     :byte_luma(_) => @from >= 24 and @to == 8
     :small_table(_) | :byte_table(_) => @from == 8 and @to >= 8
     :large_table(_) => @from == 16 and @to == 8
@@ -238,6 +240,7 @@ pub fn Stage.run(self, from: [u8], edit to: [u8], pass: Pass) {
     :byte_luma(luma) => luma.run<4>(from, edit to, pass)
     :luma(luma) => luma.run(from, edit to, pass)
     :channel_dither(dither) => dither.run(from, edit to, pass)
+    :gray_dither(dither) => dither.run(from, edit to, pass)
     :octree(octree) => octree.run(from, edit to, pass)
     :search(search) => search.run(from, edit to, pass)
     :large_table(lookup) => lookup.run(from, edit to, pass)

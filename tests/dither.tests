@@ -1,9 +1,9 @@
 // The rules in NOTES.md, with dithering.
 
-import blitter { Turn }
+import blitter { Format, Plan, Rect, Surface, Turn }
 import random
-import ./jobs { agrees, any_job, dithered }
-import ./plain { Layout }
+import ./jobs { agrees, any_job, dithered, plan_of }
+import ./plain { Job, Layout, Sheet }
 
 fn gray(depth: Int, bits: Int) -> Layout {
   Layout { depth, is_high_first: depth < 8, kind: :gray([u32((1 << bits) - 1), 0]) }
@@ -26,7 +26,8 @@ test "a channel of any width is dithered to any narrower one" {
 // These are dithered by the first stage, by the second, and after they're unpacked.
 test "the pattern goes on from tile to tile, in every turn" {
   var rng = random.new(2)
-  (from, to) = each((xrgb8888, rgb565), (rgb888, rgb666), (gray(4, 4), gray(1, 1)))
+  (from, to) =
+    each((xrgb8888, rgb565), (rgb888, rgb666), (rgb565, gray(2, 2)), (gray(4, 4), gray(1, 1)))
   turn = each(Turn.all)
   (width, height) = if turn.is_sideways {
     each((67, 35), (19, 110))
@@ -36,4 +37,63 @@ test "the pattern goes on from tile to tile, in every turn" {
 
   job = any_job(edit rng, from, to, turn, width, height)
   expect agrees(edit rng, dithered(edit rng, job))
+}
+
+// Noise is hardly ever an exact gray. These are the grays, and the colors that are one bit away.
+test "exact grays, and colors that almost are, match the plain version" {
+  masks: [u32; 4] =
+    each([0xf800, 0x07e0, 0x1f, 0], [0xe0, 0x1c, 0x3, 0xf00], [0x7ff, 0xffe0_0000, 0x1f_f800, 0])
+  bits = each(1..=11)
+  (colors, grays) = (Layout { ..xrgb8888, kind: :rgb(masks) }, gray(16, bits))
+  job = Job {
+    source: Sheet { layout: colors, width: 33, height: 16, stride: 132 },
+    target: Sheet { layout: grays, width: 33, height: 16, stride: 66 },
+    turn: :upright,
+    area: Rect { width: 33, height: 16 },
+    x: 0,
+    y: 0,
+    dither: true,
+  }
+
+  plan = plan_of(job)
+  var rng = random.new(3)
+  var from = plan.source.new_buffer(), fast = rng.bytes(plan.target.min_bytes())
+  var slow = copy fast
+  _ = Plan(plan.target, plan.source).update(fast, edit from)
+  for y in 0..16 {
+    for x in 0..32 {
+      plan.source.set(edit from, x, y, plan.source.get(from, x, y) ^ (u32(1) << x))
+    }
+  }
+
+  expect plan.update(from, edit fast) == plain.update(job, from, edit slow) and fast == slow
+}
+
+// Whether each value of a format comes back from another format, at each of the pattern's places.
+fn survives(small: Format, large: Format) -> Bool {
+  width = 8 << small.depth
+  (row, column) = (Surface(small, width, 8), Surface(large, 8, width))
+  var original = row.new_buffer(), wide = column.new_buffer(), returned = row.new_buffer()
+  for y in 0..8 {
+    for x in 0..width { row.set(edit original, x, y, u32(x / 8)) }
+  }
+
+  _ = Plan(row, column, :clockwise, dither: true).update(original, edit wide)
+  _ = Plan(column, row, :counterclockwise, dither: true).update(wide, edit returned)
+  returned == original
+}
+
+test "every color comes back from a wider format, at every place" {
+  expect survives(blitter.rgb332, each(blitter.rgb565, blitter.bgr888, blitter.xrgb2101010))
+  expect survives(Format.rgb(8, 0xc0, 0x30, 0xc, alpha: 0x3), blitter.argb8888)
+}
+
+test "every gray comes back from a wider gray, or from colors, at every place" {
+  expect survives(each(blitter.gray1, blitter.gray2), each(blitter.gray4, blitter.rgb332))
+  expect survives(blitter.gray4, each(blitter.gray8, blitter.rgb565, blitter.argb4444))
+  expect survives(Format.gray(4, 0xe, alpha: 0x1), each(blitter.argb1555, blitter.argb8888))
+}
+
+test "every 8-bit gray comes back, at every place" {
+  expect survives(blitter.gray8, each(Format.gray(32), blitter.rgb888, blitter.xrgb2101010))
 }

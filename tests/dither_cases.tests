@@ -1,7 +1,8 @@
 // Dithered copies that were worked out by hand.
 
 import blitter {
-  Format, Plan, Rect, Surface, Turn, argb4444, argb8888, gray1, gray8, rgb565, xrgb8888,
+  Format, Plan, Rect, Surface, Turn, argb4444, argb8888, gray1, gray2, gray4, gray8, rgb565,
+  xrgb8888,
 }
 import codec
 import ./plain
@@ -82,6 +83,12 @@ test "each color is dithered by itself, and alpha isn't" {
   expect rows(plan, 0x80_0aff).starts_with("807f805f807f785f807f805f807f785f")
   expect gives(xrgb8888, 0x84_08ff, rgb565, _ => 0x805f)
   expect gives(argb8888, 0x1919_1919, argb4444, t => if t < 30 { 0x1222 } else { 0x1111 })
+}
+
+test "a color's gray is dithered, unless the color is exactly one of the target's grays" {
+  expect gives(xrgb8888, 0xff_0000, gray2, t => u32(t < 57))
+  expect gives(rgb565, 0x1082, gray4, _ => 1)
+  expect gives(rgb565, 0x1083, gray4, t => if t == 0 { 2 } else { 1 })
 }
 
 test "deep grays are compared exactly, and a tie is rounded down" {

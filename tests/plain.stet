@@ -185,14 +185,35 @@ fn samples(value: Int, kind: Kind) -> [Sample; 4] {
 
 fn byte(value: u8) -> Sample { Sample { value, bits: 8 } }
 
+fn luma(red: Sample, green: Sample, blue: Sample) -> Sample {
+  sum = 19_595 * red.resized(16) + 38_470 * green.resized(16) + 7_471 * blue.resized(16)
+  Sample { value: sum / 65_536, bits: 16 }
+}
+
+// The gray of this many bits that each of the colors is, if there is one.
+fn exact_gray(colors: [Sample; 3], bits: Int) -> Sample? {
+  gray = Sample { value: colors[1].resized(bits), bits }
+  if colors.all(color => color.bits >= bits and color.value == gray.resized(color.bits)) {
+    gray
+  } else {
+    none
+  }
+}
+
 fn convert(value: Int, from: Layout, to: Layout, t: Int?) -> Int {
   [red, green, blue, alpha] = samples(value, from.kind)
   match to.kind {
     :rgb([r, g, b, a]) =>
       red.dithered(r, t) + green.dithered(g, t) + blue.dithered(b, t) + alpha.under(a)
     :gray([v, a]) => {
-      sum = 19_595 * red.resized(16) + 38_470 * green.resized(16) + 7_471 * blue.resized(16)
-      level = if from.kind is :gray(_) { red } else { Sample { value: sum / 65_536, bits: 16 } }
+      level = if from.kind is :gray(_) {
+        red
+      } else if t is not none and exact_gray([red, green, blue], v.count_ones()) is some(gray) {
+        gray
+      } else {
+        luma(red, green, blue)
+      }
+
       level.dithered(v, t) + alpha.under(a)
     }
     :indexed(palette) => {

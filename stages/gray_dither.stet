@@ -1,0 +1,90 @@
+// Dithers colors to grays, many pixels at once.
+
+import cpu/simd512
+import ../pixels/channel { Channel }
+import ../pixels/format { Gray, Rgb }
+import ./luma { Luma }
+import ./narrowing { Narrowing, Widening }
+import ./pass { Group, Pass, map_dithered }
+import ./shifts { Distance, Routes, Shifts, word }
+
+// Converts words to words, by way of a 16-bit gray.
+pub type GrayDither { luma: Luma, narrowing: Narrowing, exact: ExactGray?, alpha: Shifts }
+
+const deep_gray = Gray {
+  level: Channel { shift: 0, width: 16 },
+  alpha: Channel { shift: 0, width: 0 },
+}
+
+pub fn GrayDither.new(from: Rgb, to: Gray) -> GrayDither {
+  require to.level.narrows(16)
+
+  GrayDither {
+    luma: Luma(from, deep_gray),
+    narrowing: Narrowing(deep_gray.level, to.level),
+    exact: ExactGray.of(from, to.level),
+    alpha: Shifts(Routes { colors: [], alpha: (from.alpha, to.alpha) }, word, word),
+  }
+}
+
+pub simd fn GrayDither.run(self, from: [u8], edit to: [u8], pass: Pass) {
+  proved require pass.source(4).fits(from.size), pass.target(4).fits(to.size)
+  claim never panics
+  claim pass.target(4).has_changes(old to, to)
+
+  simd512.enable()
+  map_dithered<4, 4>(from, edit to, pass, (group, thresholds) => @apply(group, thresholds))
+}
+
+inline fn GrayDither.apply(self, group: Group, thresholds: Group) -> Group {
+  var grays = @luma.grays(group)
+  for k in 0..16 { grays[k] = @narrowing.apply(grays[k], thresholds[k]) }
+  if @exact is some(exact) {
+    for k in 0..16 { grays[k] = exact.gray_or(group[k], grays[k]) }
+  }
+
+  alphas = @alpha.apply(group)
+  for k in 0..16 { grays[k] |= alphas[k] }
+  grays
+}
+
+// Where a channel is in a pixel. The shift is the number of bits above it.
+data Place { shift: Distance, mask: u32 }
+
+fn place_of(channel: Channel) -> Place {
+  Place { shift: 32 - channel.shift - channel.width, mask: channel.mask() }
+}
+
+inline fn Place.of(self, level: u32) -> u32 { (level >> @shift) & @mask }
+
+// Recognizes the colors that the target's grays are widened to. Red's high bits say which gray a
+// color could be.
+type ExactGray {
+  red: Place,
+  green: Place,
+  blue: Place,
+  gray: Place,
+  lost: Distance,
+  widening: Widening,
+}
+
+// Returns none if a channel has too few bits to hold a gray.
+fn ExactGray.of(from: Rgb, to: Channel) -> ExactGray? {
+  require to.narrows(16)
+
+  if min(from.red.width, min(from.green.width, from.blue.width)) < to.width { return none }
+  ExactGray {
+    red: place_of(from.red),
+    green: place_of(from.green),
+    blue: place_of(from.blue),
+    gray: place_of(to),
+    lost: from.red.shift + from.red.width - to.width,
+    widening: Widening(to.width),
+  }
+}
+
+inline fn ExactGray.gray_or(self, pixel: u32, otherwise: u32) -> u32 {
+  level = @widening.level((pixel & @red.mask) >> @lost)
+  color = @red.of(level) | @green.of(level) | @blue.of(level)
+  if pixel & (@red.mask | @green.mask | @blue.mask) == color { @gray.of(level) } else { otherwise }
+}
