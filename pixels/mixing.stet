@@ -27,6 +27,8 @@ fn Goal.nearest(self, palette: Palette) -> u8 {
   best
 }
 
+pub const rank_bits = 24
+
 // Picks are sorted by this, which has an entry's 16-bit gray above its index.
 pub fn rank(entry: Color, index: u8) -> u32 { ((entry.levels().luma() >> 16) << 8) | u32(index) }
 

@@ -9,6 +9,7 @@ import ../pixels/format {
 }
 import ./gray_dither { GrayDither }
 import ./luma { ByteLuma, Luma, gray_of }
+import ./mixer { Mixer }
 import ./narrowing { ChannelDither }
 import ./octree { Octree, opaque_color }
 import ./pass { Pass, Rows }

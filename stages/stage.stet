@@ -7,6 +7,7 @@ import ./bits { copy_bits }
 import ./block { Block }
 import ./gray_dither { GrayDither }
 import ./luma { ByteLuma, Luma }
+import ./mixer { Mixer }
 import ./narrowing { ChannelDither }
 import ./octree { Octree, opaque_color }
 import ./packed { mirror_chunk, mirror_packed, pack, unpack }
@@ -35,12 +36,13 @@ pub type Action =
   | search(Search)
   | channel_dither(ChannelDither)
   | gray_dither(GrayDither)
+  | mixer(Mixer)
 
 // `from` and `to` are the depths that it reads and writes.
 pub data Stage { action: Action, from: Depth, to: Depth }
 
 // Whether what it makes of a pixel depends on the pixel's place.
-pub fn Stage.dithers(self) -> Bool { @action is :channel_dither(_) | :gray_dither(_) }
+pub fn Stage.dithers(self) -> Bool { @action is :channel_dither(_) | :gray_dither(_) | :mixer(_) }
 
 // Whether its action has a loop for its depths.
 pub spec fn Stage.is_valid(self) -> Bool {
@@ -56,7 +58,7 @@ pub spec fn Stage.is_valid(self) -> Bool {
     :byte_luma(_) => @from >= 24 and @to == 8
     :small_table(_) | :byte_table(_) => @from == 8 and @to >= 8
     :large_table(_) => @from == 16 and @to == 8
-    :octree(_) | :search(_) => @from == 32 and @to == 8
+    :octree(_) | :search(_) | :mixer(_) => @from == 32 and @to == 8
   }
 }
 
@@ -241,6 +243,7 @@ pub fn Stage.run(self, from: [u8], edit to: [u8], pass: Pass) {
     :luma(luma) => luma.run(from, edit to, pass)
     :channel_dither(dither) => dither.run(from, edit to, pass)
     :gray_dither(dither) => dither.run(from, edit to, pass)
+    :mixer(mixer) => mixer.run(from, edit to, pass)
     :octree(octree) => octree.run(from, edit to, pass)
     :search(search) => search.run(from, edit to, pass)
     :large_table(lookup) => lookup.run(from, edit to, pass)

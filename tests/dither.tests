@@ -1,8 +1,8 @@
 // The rules in NOTES.md, with dithering.
 
-import blitter { Format, Plan, Rect, Surface, Turn }
+import blitter { Color, Format, Plan, Rect, Surface, Turn }
 import random
-import ./jobs { agrees, any_job, dithered, plan_of }
+import ./jobs { agrees, any_job, any_palette, dithered, plan_of }
 import ./plain { Job, Layout, Sheet }
 
 fn gray(depth: Int, bits: Int) -> Layout {
@@ -67,6 +67,42 @@ test "exact grays, and colors that almost are, match the plain version" {
   }
 
   expect plan.update(from, edit fast) == plain.update(job, from, edit slow) and fast == slow
+}
+
+fn indexed(depth: Int, take palette: List<Color>) -> Layout {
+  Layout { depth, is_high_first: depth < 8, kind: :indexed(palette) }
+}
+
+const argb8888 = Layout { ..xrgb8888, kind: :rgb([0xff_0000, 0xff00, 0xff, 0xff00_0000]) }
+
+test "deep pixels are mixed from a palette of any size" {
+  size = each(1, 2, 7, 256)
+  var rng = random.new(size)
+  to = indexed(8, any_palette(edit rng, size))
+  job = any_job(
+    edit rng,
+    each(argb8888, rgb565, gray(24, 20)),
+    to,
+    each(Turn.mirrored, Turn.clockwise),
+    17,
+    4,
+  )
+  expect agrees(edit rng, dithered(edit rng, job))
+}
+
+// These entries are all in one corner, so errors grow as large as they can. The first two have the
+// same 16-bit gray, so their indexes decide their order.
+test "a palette that can't mix most colors" {
+  var rng = random.new(4)
+  low = each(u8(0), u8(190))
+  palette = [(54, 0, 18), (0, 31, 0), (0, 0, 0), (0, 0, 0)].map(((red, green, blue)) => Color {
+    red: low + u8(red),
+    green: low + u8(green),
+    blue: low + u8(blue),
+  })
+
+  job = any_job(edit rng, argb8888, indexed(2, palette), :upright, 40, 20)
+  expect agrees(edit rng, dithered(edit rng, job))
 }
 
 // Whether each value of a format comes back from another format, at each of the pattern's places.

@@ -1,7 +1,7 @@
 // Dithered copies that were worked out by hand.
 
 import blitter {
-  Format, Plan, Rect, Surface, Turn, argb4444, argb8888, gray1, gray2, gray4, gray8, rgb565,
+  Color, Format, Plan, Rect, Surface, Turn, argb4444, argb8888, gray1, gray2, gray4, gray8, rgb565,
   xrgb8888,
 }
 import codec
@@ -95,4 +95,16 @@ test "deep grays are compared exactly, and a tie is rounded down" {
   expect rows(plan_for(Format.gray(32), gray1), 0x8000_0000) == "aa55aa55aa55aa55"
   expect gives(Format.gray(16), 1, Format.gray(16, 0x1ff), _ => 0)
   expect gives(Format.gray(16), 2, Format.gray(16, 0x1ff), t => u32(t == 0))
+}
+
+test "a color is mixed from a palette's entries, darkest first" {
+  black = Color { red: 0, green: 0, blue: 0 }
+  inks = Format.indexed(2, [
+    Color { red: 255, green: 255, blue: 255 },
+    black,
+    Color { ..black, red: 255 },
+  ])
+  expect gives(xrgb8888, 0xff_0000, inks, _ => 2)
+  expect gives(xrgb8888, 0xc0_4040, inks, t => if t < 16 { 1 } else if t < 48 { 2 } else { 0 })
+  expect gives(xrgb8888, 0x00_ff00, inks, t => u32(t < 44))
 }

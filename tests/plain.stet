@@ -222,14 +222,31 @@ fn convert(value: Int, from: Layout, to: Layout, t: Int?) -> Int {
       }
 
       (r, g, b, a) = (red.resized(8), green.resized(8), blue.resized(8), alpha.resized(8))
-      palette.find_min_by(entry => {
-        square(r - entry.red)
-          + square(g - entry.green)
-          + square(b - entry.blue)
-          + 4 * square(a - entry.alpha)
-      }) else panic("a palette isn't empty")
+      threshold_here = t else return nearest(palette, r, g, b, a)
+      var picks = List<Int>(), error = [0, 0, 0]
+      for _ in 0..16 {
+        index = nearest(palette, r + error[0], g + error[1], b + error[2], a)
+        entry = palette[index]
+        error = [error[0] + r - entry.red, error[1] + g - entry.green, error[2] + b - entry.blue]
+        picks.push(index)
+      }
+
+      picks.sorted_by(index => (brightness(palette[index]), index))[threshold_here / 4]
     }
   }
+}
+
+fn brightness(color: Color) -> Int {
+  luma(byte(color.red), byte(color.green), byte(color.blue)).value
+}
+
+fn nearest(palette: [Color], r: Int, g: Int, b: Int, a: Int) -> Int {
+  palette.find_min_by(entry => {
+    square(r - entry.red)
+      + square(g - entry.green)
+      + square(b - entry.blue)
+      + 4 * square(a - entry.alpha)
+  }) else panic("a palette isn't empty")
 }
 
 fn square(n: Int) -> Int { n * n }
