@@ -5,7 +5,8 @@ part dithering, proofs/conversion
 import ../pixels/channel { Channel }
 import ../pixels/color { Color, Levels, Palette, nearest }
 import ../pixels/format {
-  Depth, Format, Gray, Rgb, can_dither, colors_of, convert, largest_value, value_fits,
+  Depth, Format, Gray, Rgb, can_dither, colors_of, convert, dither, largest_value, mix_of,
+  value_fits,
 }
 import ./gray_dither { GrayDither }
 import ./luma { ByteLuma, Luma, gray_of }
@@ -16,7 +17,7 @@ import ./pass { Pass, Rows }
 import ./search { Search, color_in }
 import ./shifts { Packing, Routes, Shifts, packing_of, same_value, word }
 import ./stage { Action, Stage, give_the_same, is_chain, value_after }
-import ./tables { ByteTable, LargeTable, SmallTable, large_size }
+import ./tables { ByteTable, DitherTable, LargeTable, SmallTable, large_size }
 
 // The kinds of inner loop, for callers who want to know which one a plan chose.
 pub type Method = slices | byte_table | pixel_table | shifts | luma | palette_search

@@ -15,7 +15,7 @@ import ./pass { BitOffset, Pass, Rows }
 import ./search { Search, color_in }
 import ./shifts { Shifts, has_loop }
 import ./slices { copy_bytes }
-import ./tables { ByteTable, LargeTable, SmallTable }
+import ./tables { ByteTable, DitherTable, LargeTable, SmallTable }
 import ./turns { mirror, transpose }
 
 pub type Action =
@@ -37,12 +37,15 @@ pub type Action =
   | channel_dither(ChannelDither)
   | gray_dither(GrayDither)
   | mixer(Mixer)
+  | dither_table(DitherTable)
 
 // `from` and `to` are the depths that it reads and writes.
 pub data Stage { action: Action, from: Depth, to: Depth }
 
 // Whether what it makes of a pixel depends on the pixel's place.
-pub fn Stage.dithers(self) -> Bool { @action is :channel_dither(_) | :gray_dither(_) | :mixer(_) }
+pub fn Stage.dithers(self) -> Bool {
+  @action is :channel_dither(_) | :gray_dither(_) | :mixer(_) | :dither_table(_)
+}
 
 // Whether its action has a loop for its depths.
 pub spec fn Stage.is_valid(self) -> Bool {
@@ -57,6 +60,7 @@ pub spec fn Stage.is_valid(self) -> Bool {
     :shifts(_) | :luma(_) | :channel_dither(_) | :gray_dither(_) => @from == 32 and @to == 32
     :byte_luma(_) => @from >= 24 and @to == 8
     :small_table(_) | :byte_table(_) => @from == 8 and @to >= 8
+    :dither_table(_) => @from == 8 and @to == 8
     :large_table(_) => @from == 16 and @to == 8
     :octree(_) | :search(_) | :mixer(_) => @from == 32 and @to == 8
   }
@@ -244,6 +248,7 @@ pub fn Stage.run(self, from: [u8], edit to: [u8], pass: Pass) {
     :channel_dither(dither) => dither.run(from, edit to, pass)
     :gray_dither(dither) => dither.run(from, edit to, pass)
     :mixer(mixer) => mixer.run(from, edit to, pass)
+    :dither_table(lookup) => lookup.run(from, edit to, pass)
     :octree(octree) => octree.run(from, edit to, pass)
     :search(search) => search.run(from, edit to, pass)
     :large_table(lookup) => lookup.run(from, edit to, pass)

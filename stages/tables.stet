@@ -3,7 +3,7 @@
 
 import cpu/simd
 import cpu/simd512
-import ./pass { Group, Pass, Vector, byte_of, map_groups, map_values }
+import ./pass { Group, Pass, Vector, byte_of, map_dithered, map_groups, map_values }
 
 // A table of up to 16 entries, which is kept in registers. Plane i has byte i of each entry.
 pub type SmallTable { planes: [[u8; 16]; 4] }
@@ -134,5 +134,41 @@ inline fn LargeTable.apply(self, group: Group) -> Group {
   entries = @entries[..large_size + 3]
   var found: Group = [0; 16]
   for k in 0..16 { found[k] = entries.load_le32(group[k] & 0xffff) }
+  found
+}
+
+// A table with a row for each value of a pixel, which has the byte that it's dithered to at each
+// threshold. A palette's entries each serve four thresholds, so no table has more than 4 KB.
+pub type DitherTable { entries: List<u8>, row_bits: RowBits } where entries.size == dither_size + 3
+
+type RowBits = Int where it is 4 | 6
+
+const dither_size = 1 << 12
+
+pub fn DitherTable.new(take entries: List<u8>, row_bits: RowBits) -> DitherTable {
+  require entries.size <= dither_size
+
+  entries.grow_to(dither_size + 3, 0)
+  DitherTable { entries, row_bits }
+}
+
+pub simd fn DitherTable.run(self, from: [u8], edit to: [u8], pass: Pass) {
+  proved require pass.source(1).fits(from.size), pass.target(1).fits(to.size)
+  claim never panics
+  claim pass.target(1).has_changes(old to, to)
+
+  simd512.enable()
+  simd.enable_gathers()
+  map_dithered<1, 1>(from, edit to, pass, (group, thresholds) => @apply(group, thresholds))
+}
+
+inline fn DitherTable.apply(self, group: Group, thresholds: Group) -> Group {
+  entries = @entries[..dither_size + 3]
+  var found: Group = [0; 16]
+  for k in 0..16 {
+    at = (group[k] <<% @row_bits) | (thresholds[k] >> (6 - @row_bits))
+    found[k] = entries.load_le32(at & (dither_size - 1))
+  }
+
   found
 }

@@ -2,7 +2,10 @@
 
 import blitter { Color, Format, Plan, Rect, Surface, Turn }
 import random
-import ./jobs { agrees, any_job, any_palette, dithered, plan_of }
+import ./jobs {
+  agrees, any_job, any_layout, any_palette, depths, dithered, pick, plan_of, updates_agree,
+  with_any_target,
+}
 import ./plain { Job, Layout, Sheet }
 
 fn gray(depth: Int, bits: Int) -> Layout {
@@ -13,6 +16,28 @@ const rgb565 = Layout { depth: 16, is_high_first: true, kind: :rgb([0xf800, 0x07
 const rgb666 = Layout { depth: 24, is_high_first: false, kind: :rgb([0xfc_0000, 0xfc00, 0xfc, 0]) }
 const rgb888 = Layout { depth: 24, is_high_first: false, kind: :rgb([0xff_0000, 0xff00, 0xff, 0]) }
 const xrgb8888 = Layout { ..rgb888, depth: 32 }
+
+test "any dithered copy or update matches the plain version" (seed: u64) {
+  var rng = random.new(seed)
+  from = any_layout(edit rng, pick(edit rng, depths))
+  to = if rng.chance(0.1) { from } else { any_layout(edit rng, pick(edit rng, depths)) }
+  fitting = any_job(edit rng, from, to, pick(edit rng, Turn.all), rng.below(40), rng.below(12))
+  job = dithered(edit rng, fitting)
+  expect agrees(edit rng, job)
+  expect updates_agree(edit rng, with_any_target(edit rng, job))
+}
+
+test "every pair of depths matches the plain version when it's dithered, in every turn" {
+  from_depth = each(depths)
+  var rng = random.new(from_depth)
+  for to_depth in depths {
+    for turn in Turn.all {
+      (from, to) = (any_layout(edit rng, from_depth), any_layout(edit rng, to_depth))
+      job = any_job(edit rng, from, to, turn, 19, 9)
+      expect agrees(edit rng, dithered(edit rng, job))
+    }
+  }
+}
 
 test "a channel of any width is dithered to any narrower one" {
   var rng = random.new(1)
@@ -105,6 +130,29 @@ test "a palette that can't mix most colors" {
   expect agrees(edit rng, dithered(edit rng, job))
 }
 
+test "a palette's colors are dithered to any kind of format" {
+  var rng = random.new(5)
+  depth = each(2, 8)
+  from = indexed(depth, any_palette(edit rng, (1 << depth) - 1))
+  to = each(
+    gray(1, 1),
+    gray(4, 3),
+    gray(16, 12),
+    rgb565,
+    rgb666,
+    indexed(4, any_palette(edit rng, 7)),
+  )
+  job = any_job(edit rng, from, to, each(Turn.mirrored, Turn.counterclockwise), 40, 20)
+  expect agrees(edit rng, dithered(edit rng, job))
+}
+
+test "a dithered index is kept, even if its palette has that color twice" {
+  var rng = random.new(6)
+  colors = List.filled_by(4, i => Color { red: u8(i / 2 * 99), green: 0, blue: 0 })
+  job = any_job(edit rng, indexed(each(2, 8), colors), indexed(4, colors), :upright, 40, 20)
+  expect agrees(edit rng, dithered(edit rng, job))
+}
+
 // Whether each value of a format comes back from another format, at each of the pattern's places.
 fn survives(small: Format, large: Format) -> Bool {
   width = 8 << small.depth
@@ -132,4 +180,18 @@ test "every gray comes back from a wider gray, or from colors, at every place" {
 
 test "every 8-bit gray comes back, at every place" {
   expect survives(blitter.gray8, each(Format.gray(32), blitter.rgb888, blitter.xrgb2101010))
+}
+
+test "every index of a palette without repeats comes back, at every place" {
+  palette = List.filled_by(16, i => Color { red: u8(i), green: 7, blue: 9, alpha: u8(i % 2) })
+  expect survives(
+    Format.indexed(4, palette),
+    each(blitter.argb8888, Format.indexed(8, palette.reversed())),
+  )
+}
+
+// At 8 bits, these grays are cut off partway through a repeat.
+test "every gray comes back from a palette that has it, at every place" {
+  small = Format.gray(4, 0xe, alpha: 0x1)
+  expect survives(small, Format.indexed(8, List.filled_by(16, i => small.color_of(u32(15 - i)))))
 }
