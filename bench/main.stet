@@ -1,12 +1,13 @@
 // Times whole frames between common formats, in nanoseconds a pixel. Build it with optimization.
-// Its arguments are the frame's width and height, which are 1920 and 1080 by default.
+// Its arguments are the frame's width and height, which are 1920 and 1080 by default. A ~ in a
+// pair's name means that it's dithered.
 
 import blitter { Color, Format, Plan, Surface, Turn }
 import random
 
 const turns: [Turn; 3] = [:upright, :mirrored, :clockwise]
 
-data Pair { name: Text, from: Format, to: Format }
+data Pair { name: Text, from: Format, to: Format, dither: Bool = false }
 
 fn pairs() -> List<Pair> {
   var rng = random.new(1)
@@ -15,6 +16,7 @@ fn pairs() -> List<Pair> {
   })
 
   indexed8 = Format.indexed(8, colors)
+  seven = Format.indexed(4, colors[..7])
   [
     Pair { name: "xrgb8888", from: blitter.xrgb8888, to: blitter.xrgb8888 },
     Pair { name: "rgb888", from: blitter.rgb888, to: blitter.rgb888 },
@@ -33,16 +35,25 @@ fn pairs() -> List<Pair> {
     Pair { name: "xrgb8888 to gray4", from: blitter.xrgb8888, to: blitter.gray4 },
     Pair { name: "rgb565 to indexed8", from: blitter.rgb565, to: indexed8 },
     Pair { name: "xrgb8888 to indexed8", from: blitter.xrgb8888, to: indexed8 },
+    Pair { name: "xrgb8888 ~ rgb565", from: blitter.xrgb8888, to: blitter.rgb565, dither: true },
+    Pair { name: "xrgb8888 ~ gray1", from: blitter.xrgb8888, to: blitter.gray1, dither: true },
+    Pair { name: "gray8 ~ gray1", from: blitter.gray8, to: blitter.gray1, dither: true },
+    Pair { name: "gray4 ~ gray1", from: blitter.gray4, to: blitter.gray1, dither: true },
+    Pair { name: "indexed8 ~ 7 colors", from: indexed8, to: seven, dither: true },
+    Pair { name: "xrgb8888 ~ 7 colors", from: blitter.xrgb8888, to: seven, dither: true },
+    Pair { name: "xrgb8888 ~ indexed8", from: blitter.xrgb8888, to: indexed8, dither: true },
   ]
 }
 
-// Returns the time of the fastest of several frames of noise.
+// Returns the time of the fastest of several frames of noise. Slow ones get fewer tries.
 fn frame_time(plan: Plan) -> Duration {
   var rng = random.new(2)
   from = rng.bytes(plan.source.min_bytes())
   var to = plan.target.new_buffer(), best = 24h
+  first = Clock.monotonic()
   for _ in 0..20 {
     start = Clock.monotonic()
+    if start - first > 1s { break }
     _ = plan.update(from, edit to)
     best = min(best, Clock.monotonic() - start)
   }
@@ -57,7 +68,8 @@ fn report(width: Int, height: Int) {
     for turn in turns {
       source = Surface(pair.from, width, height)
       turned = turn.apply(source.bounds(), width, height)
-      time = frame_time(Plan(source, Surface(pair.to, turned.width, turned.height), turn))
+      time =
+        frame_time(Plan(source, Surface(pair.to, turned.width, turned.height), turn, pair.dither))
       line.add((time.float_seconds() * 1e9 / F64(width * height)).to_fixed(3).pad_start(11))
     }
 

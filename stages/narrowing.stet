@@ -47,14 +47,12 @@ pub fn Narrowing.new(from: Channel, to: Channel) -> Narrowing {
 pub inline fn Narrowing.apply(self, pixel: u32, threshold: u32) -> u32 {
   value = (pixel & @from_mask) >> @from_shift
   dropped = value >> @lost
-  near = @widening.level(dropped) >> @excess
-  is_over = near > value
-  other = if is_over { dropped -% 1 } else { dropped +% 1 }
-  far = @widening.level(other) >> @excess
-  (a, b) = if is_over { (far, near) } else { (near, far) }
-  is_up = value -% a > share_of(b -% a, threshold)
-  (if is_up == is_over { dropped } else { other }) <<% @to_shift
+  below = dropped -% u32(@widened(dropped) > value)
+  (a, b) = (@widened(below), @widened(below +% 1))
+  (below +% u32(value -% a > share_of(b -% a, threshold))) <<% @to_shift
 }
+
+inline fn Narrowing.widened(self, value: u32) -> u32 { @widening.level(value) >> @excess }
 
 // (2 threshold + 1) gap / 128, in two parts, since the whole product may need 39 bits.
 inline fn share_of(gap: u32, threshold: u32) -> u32 {
