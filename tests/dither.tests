@@ -3,8 +3,8 @@
 import blitter { Color, Format, Plan, Rect, Surface, Turn }
 import random
 import ./jobs {
-  agrees, any_job, any_layout, any_palette, depths, dithered, pick, plan_of, updates_agree,
-  with_any_target,
+  agrees, any_job, any_layout, any_palette, depths, dithered, format_of, has_no_seams, pick,
+  plan_of, updates_agree, with_any_target,
 }
 import ./plain { Job, Layout, Sheet }
 
@@ -37,6 +37,39 @@ test "every pair of depths matches the plain version when it's dithered, in ever
       expect agrees(edit rng, dithered(edit rng, job))
     }
   }
+}
+
+test "a dithered screen has no seams" (seed: u64) {
+  var rng = random.new(seed)
+  source = Surface(
+    format_of(any_layout(edit rng, pick(edit rng, depths))),
+    rng.between(1, 40),
+    rng.between(1, 20),
+  )
+  turn = pick(edit rng, Turn.all)
+  turned = turn.apply(source.bounds(), source.width, source.height)
+  screen =
+    Surface(format_of(any_layout(edit rng, pick(edit rng, depths))), turned.width, turned.height)
+  plan = Plan(source, screen, turn, dither: true)
+  expect has_no_seams(edit rng, plan, rng.between(3, 20), rng.between(3, 20), rng.between(1, 13))
+}
+
+// The target's area doesn't start at a multiple of 8, and so neither do its bands.
+test "the pattern goes on from band to band" {
+  set_time_limit(120s)
+  var rng = random.new(7)
+  source = Sheet { layout: gray(32, 32), width: 380, height: 380, stride: 1520 }
+  job = Job {
+    source,
+    target: Sheet { ..source, layout: gray(32, 3) },
+    turn: each(Turn.upside_down, Turn.clockwise),
+    area: Rect { x: 3, y: 1, width: 370, height: 374 },
+    x: 0,
+    y: 0,
+    dither: true,
+  }
+
+  expect updates_agree(edit rng, job)
 }
 
 test "a channel of any width is dithered to any narrower one" {

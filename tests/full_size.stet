@@ -1,10 +1,11 @@
 // Compares the built package with the plain version, on whole screens and on many small copies.
 // test/optimized.sh builds and runs it.
 
-import blitter { Rect, Turn }
+import blitter { Plan, Rect, Surface, Turn }
 import random { Rng }
 import ./jobs {
-  agrees, agrees_in_parallel, any_job, any_layout, depths, pick, updates_agree, with_any_target,
+  agrees, agrees_in_parallel, any_job, any_layout, depths, dithered, has_no_seams, pick,
+  updates_agree, with_any_target,
 }
 import ./plain { Job, Layout }
 
@@ -22,7 +23,46 @@ fn made_up_job(edit rng: Rng, width: Int, height: Int) -> Job {
   any_job(edit rng, from, to, pick(edit rng, Turn.all), width, height)
 }
 
+// Returns what went wrong, if anything did.
+fn try_dithering() -> Text? {
+  var rng = random.new(2)
+  frame = Plan(
+    Surface(blitter.xrgb8888, 1920, 1080),
+    Surface(blitter.gray4, 1080, 1920),
+    :clockwise,
+    dither: true,
+  )
+  if not has_no_seams(edit rng, frame, 37, 23, 13) { return "a dithered frame has seams" }
+
+  var all_jobs: List<Job> = [any_job(edit rng, xrgb8888, rgb565, :clockwise, 1920, 1080)]
+  for _ in 0..500 {
+    (long, short) = (rng.below(2600), rng.below(12))
+    all_jobs.push(made_up_job(edit rng, long, short))
+    all_jobs.push(made_up_job(edit rng, short, long))
+    all_jobs.push(made_up_job(edit rng, rng.below(150), rng.below(150)))
+  }
+
+  for job in all_jobs {
+    placed = dithered(edit rng, job)
+    if not agrees(edit rng, placed) { return "differs from the plain version: {placed}" }
+  }
+
+  for _ in 0..60 {
+    job = made_up_job(edit rng, rng.between(500, 2500), rng.between(500, 1500))
+    if not agrees_in_parallel(edit rng, Job { ..job, dither: true }) {
+      return "differs on several cores, when it's dithered: {job}"
+    }
+  }
+
+  none
+}
+
 fn main() -> u8 {
+  if try_dithering() is some(problem) {
+    Console.print(problem)
+    return 1
+  }
+
   var rng = random.new(1)
   var all_jobs: List<Job> = [any_job(edit rng, xrgb8888, rgb565, :clockwise, 3840, 2160)]
   for depth in depths {

@@ -58,6 +58,35 @@ pub fn agrees_in_parallel(edit rng: Rng, job: Job) -> Bool {
     and several == one
 }
 
+// Whether a picture of noise gives the same bytes when it's updated whole, on several cores, in
+// pieces from the last to the first, and a few rows at a time through a small buffer.
+pub fn has_no_seams(edit rng: Rng, plan: Plan, width: Int, height: Int, rows: Int) -> Bool {
+  (source, screen) = (plan.source, plan.target)
+  from = rng.bytes(source.min_bytes())
+  var whole = screen.new_buffer(), several = screen.new_buffer(), pieces = screen.new_buffer()
+  _ = plan.update(from, edit whole)
+  _ = plan.update_in_parallel(from, edit several)
+  for down in reverse 0..source.height.ceil_div(height) {
+    for across in reverse 0..source.width.ceil_div(width) {
+      _ = plan.update(from, edit pieces, Rect {
+        x: across * width,
+        y: down * height,
+        width,
+        height,
+      })
+    }
+  }
+
+  small = Plan(source, Surface(screen.format, screen.width, rows), plan.turn, plan.dithers)
+  var buffer = small.target.new_buffer(), sent = List<u8>()
+  for top in 0..screen.height by rows {
+    _ = small.blit(from, edit buffer, source.bounds(), 0, -top, screen_y: top)
+    sent.extend(buffer[..min(rows, screen.height - top) * screen.stride])
+  }
+
+  several == whole and pieces == whole and sent == whole
+}
+
 // A copy of an area of the given size, at any offset within a byte. It sometimes sticks out.
 pub fn any_job(
   edit rng: Rng,

@@ -19,5 +19,5 @@ export fn Copier.blit(
   width: Int,
   height: Int,
 ) -> Bool {
-  (@plan.blit(from, edit to, Rect { x, y, width, height }, y, x) catch _ { none }) is not none
+  (@plan.blit(from, edit to, Rect { x, y, width, height }, y, x, x, y) catch _ { none }) is not none
 }
