@@ -1,8 +1,14 @@
 // Turns an area of a frame, for test/cache_misses.sh to watch. Its arguments are two formats, a
 // turn, the area's x, y, width and height, and then any number of steps, each `copy` or `touch`.
+// A target whose name starts with `dithered-` is dithered.
 // The frame's sides are a power of two, which is the worst case for a cache.
 
 import blitter { Color, Format, Plan, Rect, Surface, Turn }
+import random
+
+fn reds(count: Int) -> List<Color> {
+  List.filled_by(count, i => Color { red: u8(36 * i), green: 9, blue: 9 })
+}
 
 // A name is a kind of format and a depth, as in gray4.
 fn format_named(name: Str) -> Format? {
@@ -10,8 +16,9 @@ fn format_named(name: Str) -> Format? {
     "rgb16" => blitter.rgb565
     "rgb24" => blitter.rgb888
     "rgb32" => blitter.xrgb8888
-    "indexed8" =>
-      Format.indexed(8, List.filled_by(8, i => Color { red: u8(36 * i), green: 9, blue: 9 }))
+    "indexed1" => Format.indexed(1, reds(2))
+    "indexed4" => Format.indexed(4, reds(7))
+    "indexed8" => Format.indexed(8, reds(8))
     else => Format.gray(try (try name.strip_prefix("gray")).to_int())
   }
 }
@@ -36,9 +43,18 @@ fn main() -> u8 {
   [x, y, width, height] = args[3..7].filter_map(arg => arg.to_int()) else return 2
   area = Rect { x, y, width, height }
   source = Surface(format_named(from_name.utf8_lossy()) else return 2, 2048, 2048)
-  target = Surface(format_named(to_name.utf8_lossy()) else return 2, 2048, 2048)
-  plan = Plan(source, target, Turn.from_name(turn_name.utf8_lossy()) else return 2)
-  from = List.filled(source.min_bytes(), u8(1))
+  dither = to_name.utf8_lossy().starts_with("dithered-")
+  target =
+    Surface(format_named(to_name.utf8_lossy().trim_prefix("dithered-")) else return 2, 2048, 2048)
+  plan = Plan(source, target, Turn.from_name(turn_name.utf8_lossy()) else return 2, dither)
+
+  // Noise reaches all of a dithering table. It's repeated, since making it is slow under valgrind.
+  var rng = random.new(1), from = List.filled(source.min_bytes(), u8(1))
+  if dither {
+    noise = rng.bytes(9973)
+    for at in 0..from.size - noise.size by noise.size { from[at..at + noise.size].copy_from(noise) }
+  }
+
   var to = target.new_buffer()
   for step in args[7..] {
     match step.utf8_lossy() {

@@ -1,0 +1,36 @@
+#!/bin/sh
+# Holds dithered copies to the limits that test/cache_misses.sh sets for the others.
+set -e
+
+program=tmp/turn_dithered_frames
+. tests/cache_checks.sh
+
+# These go through each kind of stage that dithers, from deep pixels,
+check rgb32 dithered-rgb16 clockwise
+check rgb32 dithered-gray1 counterclockwise
+check rgb24 dithered-gray8 transposed
+check gray32 dithered-gray24 clockwise
+
+# and from small ones, which would be turned first if they weren't dithered.
+check gray8 dithered-gray1 transposed
+check gray8 dithered-indexed4 counterclockwise
+check gray2 dithered-gray1 antitransposed
+check indexed1 dithered-rgb16 clockwise
+check indexed8 dithered-gray4 transposed
+
+# Mixing is slow under valgrind, so this is only part of a frame.
+check rgb32 dithered-indexed4 antitransposed 150 256
+
+# This is fetched twice for the same reason as gray1 to gray4.
+check gray1 dithered-indexed4 transposed 200
+
+check_strip rgb32 dithered-rgb16 counterclockwise 0 0 500 7
+check_strip rgb32 dithered-gray1 clockwise 0 0 7 2048
+
+# Only a strip of 1 or 2 pixels may miss for every pixel. Three to a row need 34 misses.
+check_strip rgb32 dithered-gray1 clockwise 0 0 2048 3
+check_strip rgb32 dithered-rgb16 transposed 0 0 3 2048
+check_strip indexed8 dithered-indexed4 transposed 0 0 3 500
+
+formats="gray1 gray2 gray4 gray8 indexed4 indexed8 rgb16 rgb24 rgb32"
+check_shapes dithered-
