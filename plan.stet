@@ -17,7 +17,7 @@ pub type Plan {
 }
   claim @pipeline.from == @source.format.depth and @pipeline.to == @target.format.depth
   claim @pipeline.turn == @turn and @pipeline.writes(@target.format.order)
-  claim @dithers or convert_rightly(@pipeline.stages, @source.format, @target.format)
+  claim convert_rightly(@pipeline.stages, @source.format, @target.format, @dithers)
 
 // Each case has the number of bytes that the surface needs.
 pub type ShortBuffer = source(Int) | target(Int)

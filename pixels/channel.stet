@@ -54,23 +54,107 @@ pub fn Channel.narrows(self, bits: BitCount) -> Bool { 0 < @width < bits }
 
 // Like `place`, but dithers a level that was widened from more bits than this channel has.
 pub fn Channel.dither(self, level: Level, bits: BitCount, threshold: Threshold) -> u32 {
+  claim never panics
+  claim result & @mask() == result
+
   if not @narrows(bits) { return @place(level) }
   narrowed(level >> (32 - bits), bits, @width, threshold) <<% @shift
 }
 
 // Chooses between the two narrow values whose widened forms are on either side of a value.
-fn narrowed(value: u32, from: BitCount, to: BitCount, threshold: Threshold) -> u32 {
+pub fn narrowed(value: u32, from: BitCount, to: BitCount, threshold: Threshold) -> u32 {
   require 0 < to < from, value < 1 << from
+  claim never panics
+  claim result < 1 << to
+  claim every narrow: u32 {
+    if narrow < 1 << to and widened(narrow, to, from) == value { result == narrow }
+  }
+
+  claim every narrow: u32 {
+    if narrow < (1 << to) - 1 {
+      (a, b) = (widened(narrow, to, from), widened(narrow + 1, to, from))
+      if a < value < b {
+        result == narrow + Int(128 * (value - a) > (2 * threshold + 1) * (b - a))
+      }
+    }
+  }
+
+  // Dithering never strays by more than a step from what dropping the low bits gives.
+  claim -1 <= result - (value >> (from - to)) <= 1
 
   dropped = value >> (from - to)
+  proof has_neighbors(value, from, to)
+  prove every narrow: u32 {
+    if narrow < 1 << to {
+      (narrow >= dropped or widened(narrow, to, from) < value)
+        and (narrow <= dropped or widened(narrow, to, from) > value)
+    }
+  } by {
+    widened_keeps_order(narrow, value, to, from)
+  }
+
   if widened(dropped, to, from) == value { return dropped }
   below = if widened(dropped, to, from) < value { dropped } else { dropped - 1 }
   (a, b) = (Int(widened(below, to, from)), Int(widened(below + 1, to, from)))
   if 128 * (value - a) > (2 * threshold + 1) * (b - a) { below + 1 } else { below }
 }
 
-fn widened(value: u32, from: BitCount, to: BitCount) -> u32 {
+pub fn widened(value: u32, from: BitCount, to: BitCount) -> u32 {
   Channel { shift: 0, width: to }.place(Channel { shift: 0, width: from }.level(value))
+}
+
+// A narrow value is the high bits of its widened form.
+pub proof fn widened_keeps_order(narrow: u32, wide: u32, from: BitCount, to: BitCount) {
+  require 0 < from < to, narrow < 1 << from
+  claim narrow >= wide >> (to - from) or widened(narrow, from, to) < wide
+  claim narrow <= wide >> (to - from) or widened(narrow, from, to) > wide
+
+  level_has_ends(narrow, from)
+  low_bits_are_dropped(Channel { shift: 0, width: from }.level(narrow), from, to)
+  prove widened(narrow, from, to) >> (to - from) == narrow
+  shift_keeps_order(widened(narrow, from, to), wide, to - from)
+  shift_keeps_order(wide, widened(narrow, from, to), to - from)
+}
+
+// No value is below the lowest of the widened ones, or above the highest.
+pub proof fn has_neighbors(value: u32, from: BitCount, to: BitCount) {
+  spec dropped = value >> (from - to)
+
+  require 0 < to < from, value < 1 << from
+
+  claim dropped < 1 << to by bits
+  claim dropped > 0 or widened(dropped, to, from) <= value
+  claim dropped < (1 << to) - 1 or widened(dropped, to, from) >= value
+
+  prove dropped < 1 << to by bits
+  level_has_ends(dropped, to)
+  prove Channel { shift: 0, width: from }.place(0) == 0 by bits
+  prove Channel { shift: 0, width: from }.place(full) == (1 << from) - 1 by { cases from }
+}
+
+proof fn level_has_ends(value: u32, width: BitCount) {
+  spec channel = Channel { shift: 0, width }
+
+  require width > 0, value < 1 << width
+
+  claim channel.level(value) >> (32 - width) == value
+  claim value != 0 or channel.level(value) == 0
+  claim value != (1 << width) - 1 or channel.level(value) == full
+
+  prove value & channel.mask() == value by bits
+  prove channel.mask() == (1 << width) - 1 by { cases width }
+  prove channel.level(value) >> (32 - width) == value & channel.mask() by { cases width }
+  prove channel.level(0) == 0 and channel.level(channel.mask()) == full by { cases width }
+}
+
+proof fn low_bits_are_dropped(level: Level, from: BitCount, to: BitCount) {
+  require 0 < from < to
+  claim Channel { shift: 0, width: to }.place(level) >> (to - from) == level >> (32 - from) by bits
+}
+
+proof fn shift_keeps_order(a: u32, b: u32, distance: Int) {
+  require 0 <= distance < 32
+  claim a > b or a >> distance <= b >> distance by { cases distance }
 }
 
 // A channel that is moved to one with at least as many bits, and then moved back, is unchanged.
@@ -84,4 +168,26 @@ pub proof fn extremes_are_kept(from: Channel, to: Channel) {
   require from.width > 0
   claim to.place(from.level(0)) == 0 by bits
   claim to.place(from.level(from.mask())) == to.mask() by bits
+}
+
+// Dithering leaves alone a level that is one of the channel's values, widened.
+pub proof fn dithering_undoes_widening(
+  small: Channel,
+  level: Level,
+  bits: BitCount,
+  threshold: Threshold,
+) {
+  spec large = Channel { shift: 0, width: bits }
+
+  require large.place(level) == large.place(small.level(small.place(level)))
+
+  claim small.dither(level, bits, threshold) == small.place(level)
+
+  if small.narrows(bits) {
+    own = Channel { shift: 0, width: small.width }
+    prove large.place(level) == level >> (32 - bits) and large.place(level) < 1 << bits by bits
+    prove own.place(level) < 1 << small.width
+      and own.place(level) <<% small.shift == small.place(level) by bits
+    prove own.level(own.place(level)) == small.level(small.place(level)) by bits
+  }
 }

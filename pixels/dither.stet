@@ -4,6 +4,8 @@ part of format
 
 // Like `convert`, for a dithered pixel whose place has this threshold.
 pub fn dither(value: u32, from: Format, to: Format, threshold: Threshold) -> u32 {
+  claim never panics
+
   levels = levels_of(from, value)
   bits = bits_of(from)
   match to.colors {
@@ -28,6 +30,9 @@ pub fn can_dither(from: Format, to: Format) -> Bool {
 
 // The indexes that a pixel gets in a palette, for each four thresholds in turn.
 pub fn mix_of(value: u32, from: Format, palette: Palette) -> List<u8> {
+  claim never panics
+  claim result.size == mixing.picks and every index in result { index < palette.size }
+
   if from.colors is :indexed(source) and keeps_index(value, source, palette) {
     return List.filled(mixing.picks, u8(value))
   }
@@ -42,15 +47,19 @@ pub fn Rgb.bits(self) -> Bits {
   Bits { red: @red.width, green: @green.width, blue: @blue.width }
 }
 
+pub fn Gray.bits(self) -> Bits {
+  Bits { red: @level.width, green: @level.width, blue: @level.width }
+}
+
 fn bits_of(format: Format) -> Bits {
   match format.colors {
     :rgb(rgb) => rgb.bits()
-    :gray(gray) => Bits { red: gray.level.width, green: gray.level.width, blue: gray.level.width }
+    :gray(gray) => gray.bits()
     :indexed(_) => Bits { red: 8, green: 8, blue: 8 }
   }
 }
 
-fn Rgb.dither(self, levels: Levels, bits: Bits, threshold: Threshold) -> u32 {
+pub fn Rgb.dither(self, levels: Levels, bits: Bits, threshold: Threshold) -> u32 {
   @red.dither(levels.red, bits.red, threshold)
     | @green.dither(levels.green, bits.green, threshold)
     | @blue.dither(levels.blue, bits.blue, threshold)
@@ -69,7 +78,97 @@ pub fn Gray.dither(self, levels: Levels, bits: Bits, threshold: Threshold) -> u3
 }
 
 // Whether a level, at the bits that it came from, is a gray that was widened or kept its width.
-fn is_gray(channel: Channel, gray: u32, level: Level, bits: BitCount) -> Bool {
+pub fn is_gray(channel: Channel, gray: u32, level: Level, bits: BitCount) -> Bool {
   source = Channel { shift: 0, width: bits }
   bits >= channel.width and source.place(level) == source.place(channel.level(gray))
+}
+
+// A dithered pixel has no more bits than its format does.
+pub proof fn dither_fits(value: u32, from: Format, to: Format, threshold: Threshold) {
+  claim dither(value, from, to, threshold) <= largest_value(to.depth)
+
+  if to.colors is :rgb(rgb) {
+    (levels, bits) = (levels_of(from, value), bits_of(from))
+    red = rgb.red.dither(levels.red, bits.red, threshold)
+    green = rgb.green.dither(levels.green, bits.green, threshold)
+    blue = rgb.blue.dither(levels.blue, bits.blue, threshold)
+    part_fits(0, rgb.red, red, to.depth)
+    part_fits(red, rgb.green, green, to.depth)
+    part_fits(red | green, rgb.blue, blue, to.depth)
+    adding_fits(red | green | blue, rgb.alpha, levels.alpha, to.depth)
+  }
+
+  if to.colors is :gray(gray) {
+    levels = levels_of(from, value)
+    own = gray.level.dither(levels.red, bits_of(from).red, threshold)
+    luma = gray.level.dither(levels.luma(), 16, threshold)
+    stays_under_mask(gray.level, levels.red)
+    gray_fits(gray, own, levels.alpha, to.depth)
+    gray_fits(gray, luma, levels.alpha, to.depth)
+    gray_fits(gray, gray.level.place(levels.red), levels.alpha, to.depth)
+    prove gray.dither(levels, bits_of(from), threshold) <= largest_value(to.depth)
+  }
+}
+
+proof fn gray_fits(gray: Gray, part: u32, alpha: Level, depth: Depth) {
+  require gray.fits(depth), part & gray.level.mask() == part
+  claim part | gray.alpha.place(alpha) <= largest_value(depth)
+
+  part_fits(0, gray.level, part, depth)
+  adding_fits(part, gray.alpha, alpha, depth)
+}
+
+proof fn part_fits(value: u32, channel: Channel, part: u32, depth: Depth) {
+  require value <= largest_value(depth), channel.fits(depth), part & channel.mask() == part
+  claim value | part <= largest_value(depth) by { cases depth }
+
+  prove channel.mask() <= largest_value(depth) by bits
+}
+
+// Where no channel loses bits, a plan that dithers gives what any other does.
+pub proof fn dithers_nothing(value: u32, from: Format, to: Format, threshold: Threshold) {
+  claim can_dither(from, to) or dither(value, from, to, threshold) == convert(value, from, to)
+
+  if from.colors is not :gray(_) and to.colors is :gray(gray) and not can_dither(from, to) {
+    prove every level: Level { gray.level.width > 0 or gray.level.place(level) == 0 }
+    if from.colors is :rgb(rgb) { one_is_narrower(rgb.red, rgb.green, rgb.blue) }
+  }
+}
+
+proof fn one_is_narrower(a: Channel, b: Channel, c: Channel) {
+  require a.is_apart(b), a.is_apart(c), b.is_apart(c)
+  claim a.width < 16 or b.width < 16 or c.width < 16 by bits
+}
+
+// A palette's color is dithered as it would be from a format that has a byte for each channel.
+pub proof fn palette_is_bytes(
+  value: u32,
+  from: Format,
+  bytes: Format,
+  to: Format,
+  threshold: Threshold,
+) {
+  require from.colors is :indexed(_), to.colors is not :indexed(_)
+  require bytes.colors is :rgb(rgb) and rgb.bits() == bits_of(from) and rgb.alpha.width == 8
+  claim dither(convert(value, from, bytes), bytes, to, threshold)
+    == dither(value, from, to, threshold)
+
+  if from.colors is :indexed(palette) and bytes.colors is :rgb(rgb) {
+    color = palette.get(value) else missing_entry
+    wide = convert(value, from, bytes)
+    channels_stay_apart(rgb, color.levels())
+    level_returns(color.red, wide, rgb.red)
+    level_returns(color.green, wide, rgb.green)
+    level_returns(color.blue, wide, rgb.blue)
+    level_returns(color.alpha, wide, rgb.alpha)
+    prove rgb.levels(wide) == color.levels()
+  }
+}
+
+proof fn level_returns(byte: u8, wide: u32, channel: Channel) {
+  spec level = Channel { shift: 0, width: 8 }.level(byte)
+
+  claim channel.width != 8
+    or wide & channel.mask() != channel.place(level)
+    or channel.level(wide) == level by bits
 }

@@ -1,8 +1,10 @@
 // How a pixel is stored, and what color each of its values stands for.
 
-part convert, dither, round_trip
+part convert, dither, dithered_round_trip, round_trip
 
-import ./channel { BitCount, Channel, Level, Threshold, full, is_run, widening_is_undone }
+import ./channel {
+  BitCount, Channel, Level, Threshold, full, is_run, dithering_undoes_widening, widening_is_undone,
+}
 import ./color { Color, Levels, Palette, nearest }
 import ./mixing { mix }
 

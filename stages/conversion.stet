@@ -1,12 +1,12 @@
 // Chooses the inner loop that changes one format's pixels to another's.
 
-part dithering, proofs/conversion
+part dithering, proofs/conversion, proofs/dithering
 
-import ../pixels/channel { Channel }
+import ../pixels/channel { Channel, Threshold }
 import ../pixels/color { Color, Levels, Palette, nearest }
 import ../pixels/format {
-  Depth, Format, Gray, Rgb, can_dither, colors_of, convert, dither, largest_value, mix_of,
-  value_fits,
+  Depth, Format, Gray, Rgb, can_dither, colors_of, convert, dither, dither_fits, dithers_nothing,
+  palette_is_bytes, largest_value, mix_of, value_fits,
 }
 import ./gray_dither { GrayDither }
 import ./luma { ByteLuma, Luma, gray_of }
@@ -34,16 +34,24 @@ pub spec fn convert_between(stages: [Stage], from: Int, to: Int) -> Bool {
 }
 
 // Whether some stages give each pixel the value that it should have after a copy. This leaves out
-// 16-bit pixels that are matched to a palette, whose table is filled by running other stages.
-pub spec fn convert_rightly(stages: [Stage], from: Format, to: Format) -> Bool {
+// 16-bit pixels that are matched to a palette without dithering, whose table is filled by running
+// other stages.
+pub spec fn convert_rightly(stages: [Stage], from: Format, to: Format, dithers: Bool) -> Bool {
   opaque
-  (from.depth == 16 and colors_of(to) is :indexed(_)) or every bytes: u32 {
-    value = packing_of(from).value_in(bytes)
-    if value <= largest_value(from.depth) {
-      packing_of(to).value_in(value_after(stages, bytes))
-        == if from == to { value } else { convert(value, from, to) }
+  (from.depth == 16 and colors_of(to) is :indexed(_) and not dithers)
+    or every bytes: u32, threshold: Threshold {
+      value = packing_of(from).value_in(bytes)
+      if value <= largest_value(from.depth) {
+        packing_of(to).value_in(value_after(stages, bytes, threshold))
+          == if from == to {
+            value
+          } else if dithers {
+            dither(value, from, to, threshold)
+          } else {
+            convert(value, from, to)
+          }
+      }
     }
-  }
 }
 
 pub fn Conversion.new(from: Format, to: Format) -> Conversion {
@@ -53,7 +61,7 @@ pub fn Conversion.new(from: Format, to: Format) -> Conversion {
     convert_between(result.stages, max(from.depth, 8), max(to.depth, 8))
   }
 
-  claim convert_rightly(result.stages, from, to)
+  claim convert_rightly(result.stages, from, to, dithers: false)
 
   if from == to { return Conversion { method: :slices, stages: [] } }
   if from.depth <= 8 and from.depth <= to.depth {
@@ -85,7 +93,7 @@ fn by_shifts(routes: Routes, from: Format, to: Format) -> Conversion {
   proved require from != to, from.depth > 8 or to.depth <= 8, routes.fit(input.depth, output.depth)
   proved require every value: u32 { routes.value(value) == convert(value, from, to) }
   claim convert_between(result.stages, input.depth, output.depth)
-    and convert_rightly(result.stages, from, to)
+    and convert_rightly(result.stages, from, to, dithers: false)
 
   stages = shifting(routes, packing_of(from), packing_of(to))
   proof stored_rightly(stages, from, to)
@@ -95,7 +103,7 @@ fn by_shifts(routes: Routes, from: Format, to: Format) -> Conversion {
 fn by_luma(source: Rgb, target: Gray, from: Format, to: Format) -> Conversion {
   proved require colors_of(from) == :rgb(source), colors_of(to) == :gray(target)
   claim convert_between(result.stages, max(from.depth, 8), max(to.depth, 8))
-    and convert_rightly(result.stages, from, to)
+    and convert_rightly(result.stages, from, to, dithers: false)
 
   (input, output) = (packing_of(from), packing_of(to))
   prove every value: u32 {
@@ -131,7 +139,8 @@ fn by_search(routes: Routes, palette: Palette, from: Format, to: Format) -> Conv
     nearest(palette, color_in(routes.value(value))) == convert(value, from, to)
   }
 
-  claim convert_between(result.stages, from.depth, 8) and convert_rightly(result.stages, from, to)
+  claim convert_between(result.stages, from.depth, 8)
+    and convert_rightly(result.stages, from, to, dithers: false)
 
   stages = searching(routes, packing_of(from), palette)
   proof stored_rightly(stages, from, to)
@@ -144,8 +153,9 @@ fn by_search(routes: Routes, palette: Palette, from: Format, to: Format) -> Conv
 fn searching(routes: Routes, from: Packing, palette: Palette) -> List<Stage> {
   proved require from.depth > 8, are_for_search(routes), routes.fit(from.depth, 32)
   claim convert_between(result, from.depth, 8)
-  claim every bytes: u32 {
-    value_after(result, bytes) == nearest(palette, color_in(routes.value(from.value_in(bytes))))
+  claim every bytes: u32, threshold: Threshold {
+    value_after(result, bytes, threshold)
+      == nearest(palette, color_in(routes.value(from.value_in(bytes))))
   }
 
   // If every entry has the same alpha, a pixel's alpha is equally far from them all.
@@ -155,8 +165,8 @@ fn searching(routes: Routes, from: Packing, palette: Palette) -> List<Stage> {
     and (ignores_alpha or routes.alpha.0 == routes.alpha.1)
   var stages = if is_ready { List<Stage>() } else { shifting(routes, from, word) }
   action: Action = if ignores_alpha { :octree(Octree(palette)) } else { :search(Search(palette)) }
-  prove every bytes: u32 {
-    action.value(value_after(stages, bytes))
+  prove every bytes: u32, threshold: Threshold {
+    action.value(value_after(stages, bytes, threshold), threshold)
       == nearest(palette, color_in(routes.value(from.value_in(bytes))))
   } by {
     routed = routes.value(from.value_in(bytes))
@@ -194,7 +204,8 @@ fn tabulated(stages: [Stage]) -> Stage {
 
 fn lookup(from: Format, to: Format) -> List<Stage> {
   proved require from.depth <= 8, from != to
-  claim convert_between(result, 8, max(to.depth, 8)) and convert_rightly(result, from, to)
+  claim convert_between(result, 8, max(to.depth, 8))
+    and convert_rightly(result, from, to, dithers: false)
 
   output = packing_of(to)
   entries = List.filled_by(1 << from.depth, value => output.stored(convert(u32(value), from, to)))
@@ -206,8 +217,10 @@ fn lookup(from: Format, to: Format) -> List<Stage> {
   }
 
   stages: List<Stage> = [Stage { action, from: 8, to: output.depth }]
-  prove every bytes: u32 {
-    if bytes & 0xff < listed.size { value_after(stages, bytes) == listed[bytes & 0xff] }
+  prove every bytes: u32, threshold: Threshold {
+    if bytes & 0xff < listed.size {
+      value_after(stages, bytes, threshold) == listed[bytes & 0xff]
+    }
   }
 
   proof stored_rightly(stages, from, to)
@@ -217,8 +230,8 @@ fn lookup(from: Format, to: Format) -> List<Stage> {
 fn shifting(routes: Routes, from: Packing, to: Packing) -> List<Stage> {
   proved require (from.depth, to.depth) is not (8, 16) | (8, 24), routes.fit(from.depth, to.depth)
   claim convert_between(result, from.depth, to.depth)
-  claim every bytes: u32 {
-    value_after(result, bytes) == to.stored(routes.value(from.value_in(bytes)))
+  claim every bytes: u32, threshold: Threshold {
+    value_after(result, bytes, threshold) == to.stored(routes.value(from.value_in(bytes)))
   }
 
   prove every value: u32 { word.value_in(value) == value }
@@ -241,9 +254,11 @@ fn shifting(routes: Routes, from: Packing, to: Packing) -> List<Stage> {
 fn by_words(take action: Action, from: Packing, to: Packing) -> List<Stage> {
   proved require action is :shifts(_) | :luma(_) | :channel_dither(_) | :gray_dither(_)
   claim convert_between(result, from.depth, to.depth)
-  claim every bytes: u32 {
-    value = action.value(from.value_in(bytes))
-    if value <= largest_value(to.depth) { value_after(result, bytes) == to.stored(value) }
+  claim every bytes: u32, threshold: Threshold {
+    value = action.value(from.value_in(bytes), threshold)
+    if value <= largest_value(to.depth) {
+      value_after(result, bytes, threshold) == to.stored(value)
+    }
   }
 
   prove every value: u32 {
@@ -252,8 +267,8 @@ fn by_words(take action: Action, from: Packing, to: Packing) -> List<Stage> {
 
   var stages: List<Stage> = [Stage { action, from: 32, to: 32 }]
   if from != word { stages.insert(0, repacking(from, word)) }
-  prove every bytes: u32 {
-    value_after(stages, bytes) == (old action).value(from.value_in(bytes))
+  prove every bytes: u32, threshold: Threshold {
+    value_after(stages, bytes, threshold) == (old action).value(from.value_in(bytes), threshold)
   }
 
   if to != word { stages.push(repacking(word, to)) }
@@ -269,9 +284,9 @@ pub fn repacking(from: Packing, to: Packing) -> Stage {
     and result.converts()
     and result.from == from.depth
     and result.to == to.depth
-  claim every bytes: u32 {
+  claim every bytes: u32, threshold: Threshold {
     if from.value_in(bytes) <= largest_value(depth) {
-      result.action.value(bytes) == to.stored(from.value_in(bytes))
+      result.action.value(bytes, threshold) == to.stored(from.value_in(bytes))
     }
   }
 
@@ -288,6 +303,9 @@ pub fn repacking(from: Packing, to: Packing) -> Stage {
 
 fn rgb_to_rgb(from: Rgb, to: Rgb) -> Routes {
   claim every value: u32 { result.value(value) == to.pack(from.levels(value)) }
+  claim every value: u32, threshold: Threshold {
+    result.dithered_value(value, threshold) == to.dither(from.levels(value), from.bits(), threshold)
+  }
 
   Routes {
     colors: [(from.red, to.red), (from.green, to.green), (from.blue, to.blue)],
@@ -297,6 +315,9 @@ fn rgb_to_rgb(from: Rgb, to: Rgb) -> Routes {
 
 fn gray_to_rgb(from: Gray, to: Rgb) -> Routes {
   claim every value: u32 { result.value(value) == to.pack(from.levels(value)) }
+  claim every value: u32, threshold: Threshold {
+    result.dithered_value(value, threshold) == to.dither(from.levels(value), from.bits(), threshold)
+  }
 
   Routes {
     colors: [(from.level, to.red), (from.level, to.green), (from.level, to.blue)],

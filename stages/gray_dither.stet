@@ -1,9 +1,11 @@
 // Dithers colors to grays, many pixels at once.
 
+part proofs/gray_dither
+
 import cpu/simd512
-import ../pixels/channel { Channel }
-import ../pixels/format { Gray, Rgb }
-import ./luma { Luma }
+import ../pixels/channel { Channel, Threshold, full }
+import ../pixels/format { Gray, Rgb, is_gray }
+import ./luma { Luma, gray_of }
 import ./narrowing { Narrowing, Widening }
 import ./pass { Group, Pass, map_dithered }
 import ./shifts { Distance, Routes, Shifts, word }
@@ -18,13 +20,29 @@ const deep_gray = Gray {
 
 pub fn GrayDither.new(from: Rgb, to: Gray) -> GrayDither {
   require to.level.narrows(16)
+  claim every value: u32, threshold: Threshold {
+    result.value(value, threshold) == to.dither(from.levels(value), from.bits(), threshold)
+  }
 
-  GrayDither {
+  dither = GrayDither {
     luma: Luma(from, deep_gray),
     narrowing: Narrowing(deep_gray.level, to.level),
     exact: ExactGray.of(from, to.level),
     alpha: Shifts(Routes { colors: [], alpha: (from.alpha, to.alpha) }, word, word),
   }
+
+  prove every value: u32, threshold: Threshold {
+    dither.value(value, threshold) == to.dither(from.levels(value), from.bits(), threshold)
+  } by {
+    levels = from.levels(value)
+    luma_is_deep_gray(from, value)
+    prove word.value_in(value) == value
+    prove dither.alpha.value(value) == to.alpha.place(levels.alpha)
+    prove dither.narrowing.apply(dither.luma.value(value), u32(threshold))
+      == to.level.dither(levels.luma(), 16, threshold)
+  }
+
+  dither
 }
 
 pub simd fn GrayDither.run(self, from: [u8], edit to: [u8], pass: Pass) {
@@ -37,6 +55,11 @@ pub simd fn GrayDither.run(self, from: [u8], edit to: [u8], pass: Pass) {
 }
 
 inline fn GrayDither.apply(self, group: Group, thresholds: Group) -> Group {
+  claim never panics
+  claim every k in 0..16 {
+    thresholds[k] >= 64 or result[k] == @value(group[k], thresholds[k])
+  }
+
   var grays = @luma.grays(group)
   for k in 0..16 { grays[k] = @narrowing.apply(grays[k], thresholds[k]) }
   if @exact is some(exact) {
@@ -52,6 +75,10 @@ inline fn GrayDither.apply(self, group: Group, thresholds: Group) -> Group {
 data Place { shift: Distance, mask: u32 }
 
 fn place_of(channel: Channel) -> Place {
+  require channel.width > 0
+  claim result.mask == channel.mask()
+  claim every level: u32 { result.of(level) == channel.place(level) }
+
   Place { shift: 32 - channel.shift - channel.width, mask: channel.mask() }
 }
 
@@ -71,9 +98,13 @@ type ExactGray {
 // Returns none if a channel has too few bits to hold a gray.
 fn ExactGray.of(from: Rgb, to: Channel) -> ExactGray? {
   require to.narrows(16)
+  claim every pixel: u32, otherwise: u32 {
+    (if result is some(exact) { exact.gray_or(pixel, otherwise) } else { otherwise })
+      == if is_exact(from, to, pixel) { to.place(from.red.level(pixel)) } else { otherwise }
+  }
 
   if min(from.red.width, min(from.green.width, from.blue.width)) < to.width { return none }
-  ExactGray {
+  exact = ExactGray {
     red: place_of(from.red),
     green: place_of(from.green),
     blue: place_of(from.blue),
@@ -81,6 +112,18 @@ fn ExactGray.of(from: Rgb, to: Channel) -> ExactGray? {
     lost: from.red.shift + from.red.width - to.width,
     widening: Widening(to.width),
   }
+
+  prove every pixel: u32, otherwise: u32 {
+    exact.gray_or(pixel, otherwise)
+      == if is_exact(from, to, pixel) { to.place(from.red.level(pixel)) } else { otherwise }
+  } by {
+    gray = to.place(from.red.level(pixel))
+    high_bits_are_gray(from.red, to, pixel)
+    prove exact.widening.level((pixel & exact.red.mask) >> exact.lost) == to.level(gray)
+    colors_are_compared(from, pixel, to.level(gray))
+  }
+
+  exact
 }
 
 inline fn ExactGray.gray_or(self, pixel: u32, otherwise: u32) -> u32 {

@@ -200,7 +200,12 @@ pub simd fn Luma.run(self, from: [u8], edit to: [u8], pass: Pass) {
 }
 
 // For another loop that starts from the colors' grays.
-pub inline fn Luma.grays(self, group: Group) -> Group { @apply(@shares, group) }
+pub inline fn Luma.grays(self, group: Group) -> Group {
+  claim never panics
+  claim every k in 0..16 { result[k] == @value(group[k]) }
+
+  @apply(@shares, group)
+}
 
 // Nothing here wraps, since a share has 16 bits and the weights add up to 2^16. The wrapping
 // operators only keep checks out of the vector loop.

@@ -1,7 +1,7 @@
 // The dithering pattern, as it lies on a block of pixels. It belongs to the screen, and pixels are
 // dithered before they're turned, so a block sees it turned the other way.
 
-import ../geometry { Length, Turn }
+import ../geometry { Turn }
 
 const thresholds: [[u8; 8]; 8] = [
   [0, 32, 8, 40, 2, 34, 10, 42],
@@ -19,7 +19,9 @@ pub data Spot { x: u8, y: u8 }
 
 pub inline fn Spot.new(x: Int, y: Int) -> Spot { Spot { x: u8.wrap(x), y: u8.wrap(y) } }
 
-pub inline fn Spot.moved(self, x: Int, y: Int) -> Spot { Spot(@x + (x & 7), @y + (y & 7)) }
+pub inline fn Spot.moved(self, x: Int, y: Int) -> Spot {
+  Spot { x: @x +% u8.wrap(x), y: @y +% u8.wrap(y) }
+}
 
 // Where in `lines` a block's first row starts. It's one number, so that passing it from stage to
 // stage doesn't slow down a glyph that isn't dithered.
@@ -29,9 +31,9 @@ pub const no_pattern = Pattern { start: 0 }
 
 // The pattern for a block of this width, whose top left corner will be at `place` once it's turned.
 // Its rows have to be in the order that they'll have there, whether as rows or as columns.
-pub inline fn Pattern.new(place: Spot, turn: Turn, width: Length) -> Pattern {
+pub inline fn Pattern.new(place: Spot, turn: Turn, width: Int) -> Pattern {
   (along, line) = if turn.is_sideways { (place.y, place.x) } else { (place.x, place.y) }
-  first = if turn.reverses_x { -(Int(along) + width - 1) } else { Int(along) }
+  first = if turn.reverses_x { 1 -% along -% u8.wrap(width) } else { along }
   direction = 2 * Int(turn.is_sideways) + Int(turn.reverses_x)
   Pattern { start: u16(8 * line_size * direction) }.moved(first, line)
 }

@@ -1,6 +1,7 @@
 // The stages that a copy's pixels go through, which are chosen once for two formats and a turn.
 
 import ../geometry { Turn }
+import ../pixels/channel { Threshold }
 import ../pixels/format { Depth, Format, Order }
 import ./conversion {
   Conversion, Method, convert_between, convert_rightly, repacking, still_rightly,
@@ -50,7 +51,7 @@ pub type PixelSize = Int where 1 <= it <= 4
 
 pub fn Pipeline.new(from: Format, to: Format, turn: Turn, dither: Bool) -> Pipeline {
   claim result.from == from.depth and result.to == to.depth and result.turn == turn
-  claim result.writes(to.order) and (dither or convert_rightly(result.stages, from, to))
+  claim result.writes(to.order) and convert_rightly(result.stages, from, to, dither)
 
   conversion = if dither { Conversion.dithered(from, to) } else { Conversion(from, to) }
   turn_from = first_place_to_turn(conversion.stages)
@@ -67,7 +68,7 @@ pub fn Pipeline.new(from: Format, to: Format, turn: Turn, dither: Bool) -> Pipel
     byte_stages(take conversion.stages, from, to, if first_mirrors { :upright } else { turn })
   }
 
-  proof still_rightly(converting, stages, from, to)
+  proof still_rightly(converting, stages, from, to, dither)
   pixel_size = stages[1..].map(stage => max(stage.from / 8, 1)).max() else 1
   Pipeline {
     stages,
@@ -89,7 +90,7 @@ fn first_place_to_turn(stages: [Stage]) -> Size {
 
 // Pixels that share a byte stay packed, if they keep their values and their rows.
 fn bit_stages(format: Format, turn: Turn) -> List<Stage> {
-  claim every bytes: u32 { value_after(result, bytes) == bytes }
+  claim every bytes: u32, threshold: Threshold { value_after(result, bytes, threshold) == bytes }
 
   bits = Stage { action: :bits(format.order), from: format.depth, to: format.depth }
   if turn.reverses_x { [Stage { ..bits, action: :mirror }, bits] } else { [bits] }
@@ -144,8 +145,10 @@ fn add_turn(edit stages: List<Stage>, depth: Depth, take action: Action) {
   if stages.is_empty() and depth == 24 {
     bytes = Packing { depth, order: :low_first }
     stages = [repacking(bytes, word), repacking(word, bytes)]
-    prove every pixel: u32 { value_after(stages, pixel) == pixel & 0xff_ffff } by {
-      unfold value_after(stages, pixel) 3
+    prove every pixel: u32, threshold: Threshold {
+      value_after(stages, pixel, threshold) == pixel & 0xff_ffff
+    } by {
+      unfold value_after(stages, pixel, threshold) 3
     }
   }
 

@@ -7,7 +7,7 @@
 part proofs/shifts
 
 import cpu/simd512
-import ../pixels/channel { Channel, full }
+import ../pixels/channel { Channel, Threshold, full }
 import ../pixels/format { Depth, Format, Order, adding_fits, largest_value }
 import ./pass { Group, Pass, map_values }
 
@@ -66,6 +66,12 @@ pub spec fn Shifts.value(self, bytes: u32) -> u32 {
 pub spec fn Routes.value(self, value: u32) -> u32 {
   (source, target) = @alpha
   routed(@colors, value) | target.place(if source.width == 0 { full } else { source.level(value) })
+}
+
+pub spec fn Routes.dithered_value(self, value: u32, threshold: Threshold) -> u32 {
+  (source, target) = @alpha
+  dithered(@colors, value, threshold)
+    | target.place(if source.width == 0 { full } else { source.level(value) })
 }
 
 pub spec fn Routes.fit(self, from: Depth, to: Depth) -> Bool {

@@ -1,6 +1,7 @@
 // One step of a copy, which reads a block of pixels and writes it in another form.
 
 import ../geometry { Length }
+import ../pixels/channel { Threshold }
 import ../pixels/color { nearest }
 import ../pixels/format { Depth, Order, largest_value }
 import ./bits { copy_bits }
@@ -82,9 +83,9 @@ pub spec fn Stage.converts(self) -> Bool {
   @action is not :slices | :bits(_) | :unpack(_) | :pack(_) | :mirror | :transpose
 }
 
-// What it makes of a pixel's bytes, as a little-endian number. Each converting loop claims that its
-// lanes have this. The other stages only move pixels.
-pub spec fn Action.value(self, bytes: u32) -> u32 {
+// What it makes of a pixel's bytes, as a little-endian number, at a place with this threshold. Each
+// converting loop claims that its lanes have this. The other stages only move pixels.
+pub spec fn Action.value(self, bytes: u32, threshold: Threshold) -> u32 {
   match self {
     :few_shifts(shifts) | :shifts(shifts) => shifts.value(bytes)
     :byte_luma(luma) => luma.value(bytes)
@@ -94,27 +95,33 @@ pub spec fn Action.value(self, bytes: u32) -> u32 {
     :large_table(lookup) => lookup.value(bytes)
     :octree(octree) => nearest(octree.palette, opaque_color(bytes))
     :search(search) => nearest(search.palette, color_in(bytes))
+    :channel_dither(dither) => dither.value(bytes, threshold)
+    :gray_dither(dither) => dither.value(bytes, threshold)
+    :mixer(mixer) => mixer.value(bytes, threshold)
+    :dither_table(lookup) => lookup.value(bytes, threshold)
     :slices | :bits(_) | :unpack(_) | :pack(_) | :mirror | :transpose => bytes
-    else => bytes  // No claim says yet what a stage that dithers makes of a pixel.
   }
 }
 
-pub spec fn value_after(stages: [Stage], bytes: u32) -> u32 {
+pub spec fn value_after(stages: [Stage], bytes: u32, threshold: Threshold) -> u32 {
   last = stages.last() else return bytes
-  last.action.value(value_after(stages[..stages.size - 1], bytes))
+  last.action.value(value_after(stages[..stages.size - 1], bytes, threshold), threshold)
 }
 
 // Whether two lists of stages give each pixel the same bytes, of those that it has at this depth.
 pub spec fn give_the_same(a: [Stage], b: [Stage], depth: Depth) -> Bool {
-  every bytes: u32 {
-    value_after(a, bytes) & largest_value(depth) == value_after(b, bytes) & largest_value(depth)
+  every bytes: u32, threshold: Threshold {
+    value_after(a, bytes, threshold) & largest_value(depth)
+      == value_after(b, bytes, threshold) & largest_value(depth)
   }
 }
 
 pub proof fn moving_keeps_value(before: [Stage], after: [Stage], at: Int) {
   require 0 <= at < after.size, not after[at].converts(), before == after.without(at)
   decreases after.size
-  claim every bytes: u32 { value_after(after, bytes) == value_after(before, bytes) }
+  claim every bytes: u32, threshold: Threshold {
+    value_after(after, bytes, threshold) == value_after(before, bytes, threshold)
+  }
 
   if at < before.size {
     moving_keeps_value(before[..before.size - 1], after[..before.size], at)

@@ -3,6 +3,7 @@
 
 import cpu/simd
 import cpu/simd512
+import ../pixels/channel { Threshold }
 import ./pass { Group, Pass, Vector, byte_of, map_dithered, map_groups, map_values }
 
 // A table of up to 16 entries, which is kept in registers. Plane i has byte i of each entry.
@@ -145,8 +146,27 @@ type RowBits = Int where it is 4 | 6
 
 const dither_size = 1 << 12
 
+pub spec fn DitherTable.value(self, bytes: u32, threshold: Threshold) -> u32 {
+  @entries[
+    (if @row_bits == 6 {
+      64 * (bytes & 0xff) + threshold
+    } else {
+      16 * (bytes & 0xff) + threshold / 4
+    }) % dither_size
+  ]
+}
+
 pub fn DitherTable.new(take entries: List<u8>, row_bits: RowBits) -> DitherTable {
   require entries.size <= dither_size
+  claim every bytes: u32, threshold: Threshold {
+    at = if row_bits == 6 {
+      64 * (bytes & 0xff) + threshold
+    } else {
+      16 * (bytes & 0xff) + threshold / 4
+    }
+
+    if at < (old entries).size { result.value(bytes, threshold) == (old entries)[at] }
+  }
 
   entries.grow_to(dither_size + 3, 0)
   DitherTable { entries, row_bits }
@@ -163,6 +183,11 @@ pub simd fn DitherTable.run(self, from: [u8], edit to: [u8], pass: Pass) {
 }
 
 inline fn DitherTable.apply(self, group: Group, thresholds: Group) -> Group {
+  claim never panics
+  claim every k in 0..16 {
+    thresholds[k] >= 64 or result[k] & 0xff == @value(group[k], thresholds[k])
+  }
+
   entries = @entries[..dither_size + 3]
   var found: Group = [0; 16]
   for k in 0..16 {

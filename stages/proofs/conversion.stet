@@ -24,13 +24,14 @@ proof fn stored_rightly(stages: [Stage], from: Format, to: Format) {
   spec (input, output) = (packing_of(from), packing_of(to))
 
   require from != to
-  require every bytes: u32 {
+  require every bytes: u32, threshold: Threshold {
     if input.value_in(bytes) <= largest_value(from.depth) {
-      value_after(stages, bytes) == output.stored(convert(input.value_in(bytes), from, to))
+      value_after(stages, bytes, threshold)
+        == output.stored(convert(input.value_in(bytes), from, to))
     }
   }
 
-  claim convert_rightly(stages, from, to)
+  claim convert_rightly(stages, from, to, dithers: false)
 
   prove every value: u32 {
     output.value_in(output.stored(convert(value, from, to))) == convert(value, from, to)
@@ -73,17 +74,28 @@ proof fn alpha_is_ignored(palette: Palette, color: Color) {
   claim nearest(palette, solid) == nearest(palette, color)
 }
 
-pub proof fn still_rightly(before: [Stage], after: [Stage], from: Format, to: Format) {
+pub proof fn still_rightly(
+  before: [Stage],
+  after: [Stage],
+  from: Format,
+  to: Format,
+  dithers: Bool,
+) {
   spec output = packing_of(to)
 
-  require convert_rightly(before, from, to), give_the_same(before, after, output.depth)
+  require convert_rightly(before, from, to, dithers), give_the_same(before, after, output.depth)
 
-  claim convert_rightly(after, from, to)
+  claim convert_rightly(after, from, to, dithers)
 
-  prove every bytes: u32 {
-    output.value_in(value_after(after, bytes)) == output.value_in(value_after(before, bytes))
+  prove every bytes: u32, threshold: Threshold {
+    output.value_in(value_after(after, bytes, threshold))
+      == output.value_in(value_after(before, bytes, threshold))
   } by {
-    high_bytes_are_ignored(output, value_after(after, bytes), value_after(before, bytes))
+    high_bytes_are_ignored(
+      output,
+      value_after(after, bytes, threshold),
+      value_after(before, bytes, threshold),
+    )
   }
 }
 

@@ -11,9 +11,15 @@ spec fn moved_by(moves: [Move], bytes: u32, is_left: Bool) -> u32 {
   moved_by(moves[..moves.size - 1], bytes, is_left) | last.of(bytes, is_left)
 }
 
-spec fn routed(routes: [(Channel, Channel)], value: u32) -> u32 {
+pub spec fn routed(routes: [(Channel, Channel)], value: u32) -> u32 {
   (source, target) = routes.last() else return 0
   routed(routes[..routes.size - 1], value) | target.place(source.level(value))
+}
+
+pub spec fn dithered(routes: [(Channel, Channel)], value: u32, threshold: Threshold) -> u32 {
+  (source, target) = routes.last() else return 0
+  dithered(routes[..routes.size - 1], value, threshold)
+    | target.dither(source.level(value), source.width, threshold)
 }
 
 spec fn copied_bit(bytes: u32, from: Distance, to: Distance) -> u32 { ((bytes >> from) & 1) << to }
@@ -62,7 +68,7 @@ proof fn route_has_ends(source: Channel, from: Packing, target: Channel, to: Pac
   prove target.place(level) & target.mask() == target.place(level) by bits
 }
 
-proof fn in_any_order(a: u32, b: u32, c: u32) {
+pub proof fn in_any_order(a: u32, b: u32, c: u32) {
   claim a | b | c == a | (b | c) and a | b | c == a | c | b by bits
 }
 
