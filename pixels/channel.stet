@@ -111,9 +111,9 @@ pub proof fn widened_keeps_order(narrow: u32, wide: u32, from: BitCount, to: Bit
 
   level_has_ends(narrow, from)
   low_bits_are_dropped(Channel { shift: 0, width: from }.level(narrow), from, to)
+
+  // Both claims follow from this, since a shift keeps numbers in order.
   prove widened(narrow, from, to) >> (to - from) == narrow
-  shift_keeps_order(widened(narrow, from, to), wide, to - from)
-  shift_keeps_order(wide, widened(narrow, from, to), to - from)
 }
 
 // No value is below the lowest of the widened ones, or above the highest.
@@ -126,10 +126,7 @@ pub proof fn has_neighbors(value: u32, from: BitCount, to: BitCount) {
   claim dropped > 0 or widened(dropped, to, from) <= value
   claim dropped < (1 << to) - 1 or widened(dropped, to, from) >= value
 
-  prove dropped < 1 << to by bits
   level_has_ends(dropped, to)
-  prove Channel { shift: 0, width: from }.place(0) == 0 by bits
-  prove Channel { shift: 0, width: from }.place(full) == (1 << from) - 1 by { cases from }
 }
 
 proof fn level_has_ends(value: u32, width: BitCount) {
@@ -141,20 +138,12 @@ proof fn level_has_ends(value: u32, width: BitCount) {
   claim value != 0 or channel.level(value) == 0
   claim value != (1 << width) - 1 or channel.level(value) == full
 
-  prove value & channel.mask() == value by bits
-  prove channel.mask() == (1 << width) - 1 by { cases width }
-  prove channel.level(value) >> (32 - width) == value & channel.mask() by { cases width }
-  prove channel.level(0) == 0 and channel.level(channel.mask()) == full by { cases width }
+  prove channel.level(0) == 0 and channel.level(channel.mask()) == full
 }
 
 proof fn low_bits_are_dropped(level: Level, from: BitCount, to: BitCount) {
   require 0 < from < to
   claim Channel { shift: 0, width: to }.place(level) >> (to - from) == level >> (32 - from) by bits
-}
-
-proof fn shift_keeps_order(a: u32, b: u32, distance: Int) {
-  require 0 <= distance < 32
-  claim a > b or a >> distance <= b >> distance by { cases distance }
 }
 
 // A channel that is moved to one with at least as many bits, and then moved back, is unchanged.

@@ -102,11 +102,9 @@ pub proof fn dither_fits(value: u32, from: Format, to: Format, threshold: Thresh
     levels = levels_of(from, value)
     own = gray.level.dither(levels.red, bits_of(from).red, threshold)
     luma = gray.level.dither(levels.luma(), 16, threshold)
-    stays_under_mask(gray.level, levels.red)
     gray_fits(gray, own, levels.alpha, to.depth)
     gray_fits(gray, luma, levels.alpha, to.depth)
     gray_fits(gray, gray.level.place(levels.red), levels.alpha, to.depth)
-    prove gray.dither(levels, bits_of(from), threshold) <= largest_value(to.depth)
   }
 }
 
@@ -114,13 +112,12 @@ proof fn gray_fits(gray: Gray, part: u32, alpha: Level, depth: Depth) {
   require gray.fits(depth), part & gray.level.mask() == part
   claim part | gray.alpha.place(alpha) <= largest_value(depth)
 
-  part_fits(0, gray.level, part, depth)
   adding_fits(part, gray.alpha, alpha, depth)
 }
 
 proof fn part_fits(value: u32, channel: Channel, part: u32, depth: Depth) {
   require value <= largest_value(depth), channel.fits(depth), part & channel.mask() == part
-  claim value | part <= largest_value(depth) by { cases depth }
+  claim value | part <= largest_value(depth)
 
   prove channel.mask() <= largest_value(depth) by bits
 }
@@ -161,7 +158,6 @@ pub proof fn palette_is_bytes(
     level_returns(color.green, wide, rgb.green)
     level_returns(color.blue, wide, rgb.blue)
     level_returns(color.alpha, wide, rgb.alpha)
-    prove rgb.levels(wide) == color.levels()
   }
 }
 

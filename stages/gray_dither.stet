@@ -119,7 +119,6 @@ fn ExactGray.of(from: Rgb, to: Channel) -> ExactGray? {
   } by {
     gray = to.place(from.red.level(pixel))
     high_bits_are_gray(from.red, to, pixel)
-    prove exact.widening.level((pixel & exact.red.mask) >> exact.lost) == to.level(gray)
     colors_are_compared(from, pixel, to.level(gray))
   }
 

@@ -67,7 +67,6 @@ inline fn Mixer.apply(self, colors: Group, thresholds: Group) -> Group {
     picked = ranks_of(@palette, color_in(colors[k]), picks)
     if thresholds[k] < 64 {
       lane_is_counted(ranks, k, picked, chosen[k], picks)
-      lane_is_counted(ranks, k, picked, chosen[k] + 1, picks)
       has_sorted_place(picked, chosen[k], thresholds[k] / 4)
     }
   }
@@ -149,7 +148,6 @@ inline fn Mixer.nearest(self, goals: Goals) -> Entries {
     invariant every k in 0..16 { @is_best(goals.goal(k), done, least[k], colors[k], ranks[k]) }
 
     distances = goals.distances(entry.color)
-    spec (first_least, first_colors, first_ranks) = (least, colors, ranks)
     for k in 0..16 {
       colors[k] = if distances[k] < least[k] { entry.color } else { colors[k] }
     }
@@ -159,11 +157,6 @@ inline fn Mixer.nearest(self, goals: Goals) -> Entries {
     }
 
     for k in 0..16 { least[k] = min(least[k], distances[k]) }
-    prove every k in 0..16 {
-      @is_best(goals.goal(k), done + 1, least[k], colors[k], ranks[k])
-    } by {
-      @best_goes_on(goals.goal(k), done, first_least[k], first_colors[k], first_ranks[k])
-    }
   }
 
   prove every k in 0..16 {
@@ -217,12 +210,6 @@ inline fn choose(ranks: [Group; picks], thresholds: Group) -> Group {
   }
 
   var chosen: Group = [0; 16]
-  prove every k in 0..16 {
-    thresholds[k] >= 64 or is_around(ranks, k, 0, 1 << rank_bits, thresholds[k] / 4)
-  } by {
-    ends_are_counted(ranks, k, picks)
-  }
-
   for done in 0..rank_bits {
     invariant every k in 0..16 {
       thresholds[k] >= 64
@@ -246,6 +233,7 @@ inline fn count_below(ranks: [Group; picks], limits: Group) -> Group {
 
   var counts: Group = [0; 16]
   for pick in 0..picks {
+    // No count is over 16, so nothing wraps.
     invariant every k in 0..16 { counts[k] == lane_count(ranks, k, limits[k], pick) }
 
     for k in 0..16 { counts[k] +%= u32(ranks[pick][k] < limits[k]) }

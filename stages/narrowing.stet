@@ -137,7 +137,6 @@ pub fn ChannelDither.new(routes: Routes) -> ChannelDither {
   } by {
     (source, target) = routes.alpha
     prove word.value_in(value) == value
-    prove dither.others.value(value) == others.value(value)
     in_any_order(
       routed(others.colors, value),
       narrowed_by(dither.narrowings, value, u32(threshold)),

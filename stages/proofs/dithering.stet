@@ -51,10 +51,7 @@ proof fn stages_join(first: [Stage], rest: [Stage], bytes: u32, threshold: Thres
   claim value_after(first + rest, bytes, threshold)
     == value_after(rest, value_after(first, bytes, threshold), threshold)
 
-  if rest.size > 0 {
-    prove (first + rest)[..first.size + rest.size - 1] == first + rest[..rest.size - 1]
-    stages_join(first, rest[..rest.size - 1], bytes, threshold)
-  }
+  if rest.size > 0 { stages_join(first, rest[..rest.size - 1], bytes, threshold) }
 }
 
 proof fn looked_up_rightly(first: [Stage], rest: [Stage], from: Format, to: Format) {
@@ -74,7 +71,6 @@ proof fn looked_up_rightly(first: [Stage], rest: [Stage], from: Format, to: Form
     }
   } by {
     stages_join(first, rest, bytes, threshold)
-    words_are_values(value_after(first, bytes, threshold))
     palette_is_bytes(packing_of(from).value_in(bytes), from, palette_colors, to, threshold)
   }
 }

@@ -20,17 +20,7 @@ proof fn luma_is_deep_gray(from: Rgb, value: u32) {
   prove every sum: u32 {
     luma = (sum & 0xffff_0000) | (sum >> 16)
     deep_gray.level.level(deep_gray.level.place(luma)) == luma
-  } by {
-    sum_is_deep_gray(sum)
   }
-
-  prove every level: u32 { deep_gray.alpha.place(level) == 0 }
-}
-
-proof fn sum_is_deep_gray(sum: u32) {
-  spec luma = (sum & 0xffff_0000) | (sum >> 16)
-
-  claim deep_gray.level.level(deep_gray.level.place(luma)) == luma by bits
 }
 
 proof fn high_bits_are_gray(red: Channel, to: Channel, pixel: u32) {

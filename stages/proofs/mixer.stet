@@ -29,23 +29,6 @@ spec fn Mixer.is_best(self, goal: Goal, count: Int, least: Int, color: u32, pick
   }
 }
 
-proof fn Mixer.best_goes_on(self, goal: Goal, count: Int, least: Int, color: u32, picked: u32) {
-  require goal.is_within(picks),
-    0 <= count < @entries.size,
-    @is_best(goal, count, least, color, picked)
-  claim if goal.distance(@palette[count]) < least {
-    @is_best(
-      goal,
-      count + 1,
-      goal.distance(@palette[count]),
-      @entries[count].color,
-      @entries[count].rank,
-    )
-  } else {
-    @is_best(goal, count + 1, least, color, picked)
-  }
-}
-
 proof fn Mixer.best_is_nearest(self, goal: Goal, least: Int, color: u32, picked: u32) {
   require goal.is_within(picks), @is_best(goal, @entries.size, least, color, picked)
   claim @entries[goal.nearest(@palette)] == Entry { color, rank: picked }
@@ -70,15 +53,6 @@ spec fn is_around(ranks: [Group; picks], k: Int, low: Int, span: Int, number: In
     and lane_count(ranks, k, low, picks) <= number < lane_count(ranks, k, low + span, picks)
 }
 
-proof fn ends_are_counted(ranks: [Group; picks], k: Int, count: Int) {
-  require 0 <= k < 16,
-    0 <= count <= picks,
-    every pick in 0..picks { ranks[pick][k] < 1 << rank_bits }
-  claim lane_count(ranks, k, 0, count) == 0 and lane_count(ranks, k, 1 << rank_bits, count) == count
-
-  if count > 0 { ends_are_counted(ranks, k, count - 1) }
-}
-
 proof fn lane_is_counted(ranks: [Group; picks], k: Int, picked: [u32], limit: Int, count: Int) {
   require 0 <= k < 16,
     0 <= count <= picks,
@@ -96,8 +70,6 @@ proof fn has_sorted_place(picked: [u32], chosen: Int, number: Int) {
   claim number < picked.size and picked.sorted()[number] == chosen
 
   sorted = picked.sorted()
-  prove sorted.count(other => other < chosen) == picked.count(other => other < chosen)
-  prove sorted.count(other => other < chosen + 1) == picked.count(other => other < chosen + 1)
   sorted_is_split(sorted, chosen, number)
   sorted_is_split(sorted, chosen + 1, number)
 }
@@ -107,11 +79,5 @@ proof fn sorted_is_split(sorted: [u32], limit: Int, at: Int) {
   claim (sorted[at] < limit) == (at < sorted.count(other => other < limit))
 
   cut = if sorted[at] < limit { at + 1 } else { at }
-  prove sorted == sorted[..cut] + sorted[cut..]
-  count_join(sorted[..cut], sorted[cut..], other => other < limit)
-  if sorted[at] < limit {
-    prove sorted[..cut].count(other => other < limit) == cut
-  } else {
-    prove sorted[cut..].count(other => other < limit) == 0
-  }
+  if sorted[at] < limit { prove sorted[..cut].count(other => other < limit) == cut }
 }

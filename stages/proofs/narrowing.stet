@@ -16,7 +16,7 @@ proof fn widening_repeats(widening: Widening, width: Int, value: u32) {
   require widening.repeat == ((1 << 32) - (1 << (32 % width))) / ((1 << width) - 1)
   claim widening.level(value) == Channel { shift: 0, width }.level(value)
 
-  prove value *% widening.repeat == copies(value, width) by { cases width }
+  prove value *% widening.repeat == copies(value, width)
 
   prove value & Channel { shift: 0, width }.mask() == value by bits
 
@@ -83,13 +83,6 @@ proof fn narrowing_dithers(
 
   value = (pixel & from.mask()) >> from.shift
   prove value == from.level(pixel) >> (32 - from.width) and value < 1 << from.width by bits
-  prove every level: u32 {
-    Channel { shift: 0, width: from.width }.place(level) == level >> (32 - from.width)
-  }
-
-  prove every narrow: u32 {
-    narrow >= 1 << to.width or narrowing.widened(narrow) == widened(narrow, to.width, from.width)
-  }
 
   choice_is_right(narrowing, value, from.width, to.width, threshold)
 }
@@ -114,17 +107,9 @@ proof fn choice_is_right(
   widened_keeps_order(below, value, to, from)
   a = narrowing.widened(below)
   b = narrowing.widened(below + 1)
-  prove a == widened(below, to, from) and a <= value
-  prove narrowing.choose(value, u32(threshold))
-    == below + u32(value - a > share_of(b -% a, u32(threshold)))
   if a < value {
     widened_keeps_order(below + 1, value, to, from)
-    prove below + 1 < 1 << to and b == widened(below + 1, to, from) and value < b
     prove (value - a > share_of(b - a, u32(threshold)))
       == (128 * (value - a) > (2 * threshold + 1) * (b - a))
-    prove narrowed(value, from, to, threshold)
-      == below + Int(128 * (value - a) > (2 * threshold + 1) * (b - a))
-  } else {
-    prove narrowed(value, from, to, threshold) == below
   }
 }
