@@ -34,13 +34,14 @@ demo/main.stet drives a 1-bit panel and prints it. To see it, run
 | `Format.gray(depth)`, `Format.indexed(depth, palette)` | Describes grays, or indexes of up to 8 bits |
 | `format.with_order(order)` | Sets the byte order, or the order within a byte. The defaults are little-endian, and the leftmost pixel in the high bits |
 | `Surface(format, width, height, stride)` | Says where the pixels are in a buffer, which stays yours |
-| `Plan(source, target, turn)` | Chooses the inner loop, which `method()` names. The turn is `:upright`, `:clockwise`, `:upside_down`, `:counterclockwise`, `:mirrored`, `:flipped`, `:transposed` or `:antitransposed` |
+| `Plan(source, target, turn, dither)` | Chooses the inner loop, which `method()` names. The turn is `:upright`, `:clockwise`, `:upside_down`, `:counterclockwise`, `:mirrored`, `:flipped`, `:transposed` or `:antitransposed`. Dithering is off by default |
 | `plan.update(from, edit to, changed)` | Copies the whole picture, or only the area that changed, to its place in the turned whole |
 | `plan.update_in_parallel(from, edit to, changed)` | Does the same on several cores, if the area is large. Use it for whole frames, if your program may have threads |
-| `plan.blit(from, edit to, area, x, y)` | Copies an area to any place |
+| `plan.blit(from, edit to, area, x, y, screen_x, screen_y)` | Copies an area to any place. The last two are optional, and only matter to dithering |
 
 All three copies clip to both surfaces, and return the rectangle that they wrote, or none. They fail
-only if a buffer is too short. `update` and `blit` use no heap, and under 32 KB of stack.
+only if a buffer is too short. `update` and `blit` use no heap, and under 32 KB of stack, with
+dithering or without.
 
 ## How colors are converted
 - Between equal formats, every bit is copied. Otherwise, bits that belong to no channel become 0.
@@ -50,6 +51,36 @@ only if a buffer is too short. `update` and `blit` use no heap, and under 32 KB 
 - A color becomes the palette's nearest entry, by squared distance at 8 bits a channel, with alpha
   counted four times. The first entry wins a tie, but an index is kept if both palettes have the
   same color there. An index that its palette lacks is opaque black.
+
+## Dithering
+A plan that is made with `dither: true` mixes the colors that the target lacks from those that it
+has. The target's pixel (x, y) has a threshold t, from 0 to 63, in row y mod 8 and column x mod 8 of
+the Bayer matrix in stages/pattern.stet. The pattern doesn't turn or move with the picture, so pieces
+of a screen join without seams.
+
+To send a screen through one small buffer, tell `blit` where the buffer's top left corner lies on the
+screen. That may be any two integers. They're added to x and y to find t, and move no pixel.
+
+```stet
+strip = Surface(blitter.gray1, 240, 16)
+plan = Plan(canvas, strip, :clockwise, dither: true)
+var buffer = strip.new_buffer()
+for top in 0..320 by 16 {
+  _ = plan.blit(pixels, edit buffer, canvas.bounds(), 0, -top, screen_y: top)
+  send(buffer)
+}
+```
+
+- A red, green, blue or gray v that loses bits is compared with the target's values, widened to its
+  own bits. If none equals v, it's between two of them, a and b. It gets b's value if
+  128 (v - a) > (2t + 1)(b - a), and else a's. A palette's channels have 8 bits.
+- A color's 16-bit gray is dithered in the same way. But if its red, green and blue are each exactly
+  the same target gray, widened or at that gray's own width, it gets that gray.
+- For a palette, sixteen entries are picked. Each is the nearest to the color plus the error of the
+  picks before it, which isn't clamped. They're sorted by their 16-bit gray and then by index, and
+  the pixel gets number t / 4, counted from 0.
+- Alpha, channels that lose no bits or are missing, indexes that are kept and copies between equal
+  formats are as they are without dithering.
 
 ## Speed
 A copy goes through a few stages, such as converting, turning and packing, in tiles of up to 8 KB.
@@ -66,17 +97,33 @@ They're the best of several runs of bench/main.stet.
 | xrgb8888 to gray4 | vector luma | 0.20 | 0.30 |
 | xrgb8888 to 256 colors | a search of four entries | 2.5 | 2.9 |
 
-bench/driver.stet times a display driver's work, with frames of panels, text and photographs, and
-500 small copies after each. There a small copy takes 0.2 to 0.7 microseconds on average, or 1.2 if
-it's matched to a palette, and `update_in_parallel` copies frames 2.3 times as fast on four cores.
+These are dithered. The times are for a whole frame, upright and sideways. Without AVX-512 they're
+up to twice as long, or 6 to 7 ms for rgb565.
+
+| Formats | Frame | Upright | Sideways |
+|-|-|-:|-:|
+| xrgb8888 to rgb565 | 1920 x 1080 | 3.3 ms | 4.1 ms |
+| xrgb8888 to gray1 | 1920 x 1080 | 2.8 ms | 3.0 ms |
+| gray8 to gray1 | 1920 x 1080 | 1.7 ms | 1.9 ms |
+| xrgb8888 to 7 colors | 800 x 480 | 15 ms | 15 ms |
+| xrgb8888 to 256 colors | 800 x 480 | 0.5 s | 0.5 s |
+| xrgb8888 to 256 colors | 1920 x 1080 | 2.5 s | 2.5 s |
+| 256 colors to 7 colors | 1920 x 1080 | 0.6 ms | 0.8 ms |
+
+bench/driver.stet times a display driver's work without dithering, with frames of panels, text and
+photographs, and 500 small copies after each. There a small copy takes 0.2 to 0.7 microseconds on
+average, or 1.2 if it's matched to a palette, and `update_in_parallel` copies frames 2.3 times as fast
+on four cores.
 
 A plan takes microseconds to make and has up to 2 KB of tables, unless pixels of more than 8 bits are
 matched to a palette. Then it usually takes 5 to 10 ms and about 150 KB. A ramp of 256 grays takes a
 tenth of a second. If both the pixels and the palette are translucent, a plan may have megabytes, and
-a pixel may take over 100 ns.
+a pixel may take over 100 ns. A plan that dithers has up to about 4 KB of tables. It takes up to 7 ms
+to make if pixels of 8 bits or fewer go to a palette, and otherwise microseconds.
 
 ## What's proved
-These hold for `update`, `update_in_parallel` and `blit`, with any plan, rectangle and buffers.
+These hold for `update`, `update_in_parallel` and `blit`, with any plan, rectangle and buffers,
+whether it dithers or not.
 - A copy changes no bit of the target's buffer outside the rectangle that it returns, not even in a
   byte that the rectangle shares, or in padding. So `get` finds every other pixel as it was.
 - That rectangle has exactly the places where the area's pixels land, of those that are on both
@@ -87,20 +134,25 @@ These hold for `update`, `update_in_parallel` and `blit`, with any plan, rectang
 - `update` and `blit` never allocate, so they make no temporary picture.
 - Clipping keeps exactly the pixels that are in the area and in both surfaces, and moves none.
 
-These are about colors. The one-pixel rules are `convert`, in pixels/convert.stet.
+These are about colors. The one-pixel rules are `convert`, in pixels/convert.stet, and `dither`, in
+pixels/dither.stet.
 - The arithmetic of a plan's stages gives each pixel the value that the one-pixel rules do, for any
-  masks, byte orders and palettes. That covers the shifts, both loops for grays, the tables and both
-  palette searches. **The proof is of a pixel that is already in a vector's lane,** and stops before
-  the code that calls each loop, fills its lanes and stores them. It also leaves out the table that
-  matches 16-bit pixels to a palette.
-- A color is matched to the palette's nearest entry, and to the first of a tie. The searches never
-  rule that entry out.
+  masks, byte orders and palettes. That covers the shifts, both loops for grays, the tables, both
+  palette searches and the four loops that dither, at any threshold. **The proof is of a pixel and a
+  threshold that are already in a vector's lane,** and stops before the code that calls each loop,
+  fills its lanes and stores them. It also leaves out the table that matches 16-bit pixels to a
+  palette without dithering.
+- Without dithering, a color is matched to the palette's nearest entry, and to the first of a tie.
+  The searches never rule that entry out.
 - By the one-pixel rules, a pixel that goes to a wider format and back has its channels as they were.
   That's from colors to colors whose channels are at least as wide, and from grays to such grays or
   colors. When a channel is widened or narrowed, zero stays zero and full stays full.
 - An index comes back with the same color from any palette that has that color, and from colors with
   at least 8 bits a channel. Those need no alpha if the color is opaque. An index that its palette
   lacks isn't covered.
+- Those round trips hold with dithering too, by the one-pixel rules, at any threshold each way.
+- By those rules, a dithered channel is never more than a step from what dropping its low bits gives,
+  and a color that a palette has is never mixed from other colors.
 
 And a format or a surface is refused exactly if it breaks the limits in NOTES.md, or has a depth that
 isn't listed above, or rows that would overlap.
@@ -111,18 +163,23 @@ isn't listed above, or rows that would overlap.
   three copies are compared with tests/plain.stet, a separate pixel-by-pixel version, on made-up
   formats, strides and rectangles. So is `blit` at every offset within a byte, and in optimized builds
   up to 3840 x 2160. `update_in_parallel` is also run with real threads.
-- That the one-pixel rules are those under "How colors are converted", by the same comparisons.
+- That each dithered pixel gets the threshold of its place, and so that a screen has no seams. The
+  same comparisons are made with dithering, up to 1920 x 1080, with the target anywhere on the screen.
+  Whole copies are also compared with copies in pieces, on several cores and through a small buffer.
+- That the one-pixel rules are those under "How colors are converted" and "Dithering", by the same
+  comparisons.
 - The table for 16-bit pixels and a palette. All of its entries are tried, for two formats.
 - The bytes of each ready-made format, and which error a refusal gives.
 - That `update` and `blit` use under 32 KB of stack. The compiler's figure for their deepest calls is
-  about 20 KB, which leaves out the C library's functions.
+  about 21 KB, which leaves out the C library's functions.
 - That a sideways copy of 2048 x 2048, in a simulated cache, has under one first-level miss for four
   pixels, and under 1.5 second-level misses for each cache line of the two pictures. That's tried for
   each depth, each sideways turn and 16 conversions. Two of those, gray1 to gray2 and to gray4, take
-  1.8 second-level misses, and are held to 2.
-- That a sideways strip, from 1 to 40 pixels thick, misses the first level for under half of its
-  pixels, or else under 2.5 times as often as just touching them would. So one that is only 1 to 3
-  pixels thick may still miss for most of its pixels.
+  1.8 second-level misses, and are held to 2. It's also tried for 11 dithered conversions, one of them
+  on an eighth of a frame. Of those, gray1 to a 4-bit palette takes 1.8 too.
+- That a sideways strip, from 1 to 40 pixels thick and dithered or not, misses the first level for
+  under half of its pixels, or else under 2.5 times as often as just touching them would. So one that
+  is only 1 to 3 pixels thick may still miss for most of its pixels.
 
 ## What's checked at run time
 Making a format, a surface or a plan isn't proved free of panics. Their indexes and sums are checked
