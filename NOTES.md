@@ -1,10 +1,10 @@
 # Notes
 
 ## Open questions about the spec
-- **When it's dithered, is a color "exactly a target gray" if one of its channels has fewer bits
-  than that gray,** as from rgb565 to gray8? I took it that the gray is what's widened, to each
-  channel's width, and never the channel. So such a color is dithered like any other. No round trip
-  depends on it.
+- **When `blit` copies only an area, which "picture" is the pattern fixed to?** I took it to be the
+  whole source, turned, and not the area. If the pattern started again at each area's corner, a
+  picture that is copied in pieces would have seams, against rule 7. So an icon from a sheet has the
+  same pixels wherever it's drawn, but they depend on where it is in the sheet.
 
 ## Rules that must always hold
 1. Whichever fast path a copy takes, I get the same bytes as if it had gone pixel by pixel.
@@ -16,9 +16,12 @@
 5. A rectangle that sticks out loses only the part that sticks out, and the rest doesn't move.
 6. A description or a buffer that can't be right is refused before anything is written.
 7. A dithered screen has no seams. I get the same pixels whether I copy it whole, in pieces in any
-   order, clipped, on several cores, or through a small buffer whose place I give.
+   order, clipped, on several cores, or through a small buffer whose place I give. That's so whether
+   the pattern is fixed to the screen or to the picture.
 8. `update` and `blit` use no heap, with dithering or without. Threads need it, so I have to ask for
    several cores, by `update_in_parallel`.
+9. With the pattern fixed to the picture, moving the picture changes where its pixels are, and never
+   what they are.
 
 ## Other rules
 - A mask's bits are next to each other, inside the pixel, and in no other mask. Any mask may be
@@ -40,3 +43,8 @@
 - Packed formats may fetch a cache line several times from beyond the second-level cache.
 - Only `blit` can be told where the target is on the screen. An update takes it to be at (0, 0).
 - A color's gray has 16 bits, so it isn't dithered if the target's gray has 16 bits or more.
+- To tell whether a color is exactly a target gray, the gray is widened, and never the channel. So a
+  color with a channel narrower than the gray, as from rgb565 to gray8, is dithered like any other.
+- A pattern that is fixed to the picture starts at the turned source's top left corner, even if that
+  corner is clipped or isn't in the area. Where the target is on the screen makes no difference to it.
+- A plan that doesn't dither may be told what the pattern is fixed to, and ignores it.
