@@ -7,8 +7,10 @@ import ./pixels/color
 import ./pixels/format
 import ./plan
 import ./stages/conversion
+import ./stages/pattern
 import ./surface
 
+pub type Anchor = pattern.Anchor
 pub type Color = color.Color
 pub type Depth = format.Depth
 pub type Format = format.Format

@@ -3,7 +3,7 @@
 import ./geometry { Clipped, Extent, Rect, Request, Turn, clip, fits }
 import ./stages/block { is_same_bit }
 import ./stages/conversion { Method, convert_rightly }
-import ./stages/pattern { Spot }
+import ./stages/pattern { Anchor, Spot }
 import ./stages/pipeline { Pipeline }
 import ./stages/tiles { copy_area }
 import ./surface { Surface, bytes_for }
@@ -13,6 +13,7 @@ pub type Plan {
   pub readonly target: Surface,
   pub readonly turn: Turn,
   pub readonly dithers: Bool,
+  pub readonly anchor: Anchor,
   pipeline: Pipeline,
 }
   claim @pipeline.from == @source.format.depth and @pipeline.to == @target.format.depth
@@ -33,15 +34,17 @@ ShortBuffer is Shown {
 
 // Chooses the inner loop and builds its tables. That takes microseconds, or milliseconds if
 // pixels of more than 8 bits have to be matched to a palette. With `dither`, what the target can't
-// show is mixed from what it can, in a pattern that is fixed to the screen.
+// show is mixed from what it can, in a pattern that is fixed to the screen. With
+// `anchor: :picture` it's fixed to the source, which then has the same pixels wherever it's put.
 pub fn Plan.new(
   take source: Surface,
   take target: Surface,
   turn: Turn = :upright,
   dither: Bool = false,
+  anchor: Anchor = :screen,
 ) -> Plan {
   pipeline = Pipeline(source.format, target.format, turn, dither)
-  Plan { source, target, turn, dithers: dither, pipeline }
+  Plan { source, target, turn, dithers: dither, anchor, pipeline }
 }
 
 // The inner loop that converts each row.
@@ -52,7 +55,7 @@ pub fn Plan.method(self) -> Method { @pipeline.method }
 // written, if there is any.
 //
 // If the target is only a piece of the screen, `screen_x` and `screen_y` say where its top left
-// corner lies there. That places the dithering pattern, and moves no pixel.
+// corner lies there. That places a pattern that is fixed to the screen, and moves no pixel.
 pub fn Plan.blit(
   self,
   from: [u8],
@@ -76,7 +79,7 @@ pub fn Plan.blit(
   @check_buffers(from, to)
   kept = try clip(area, @source.extent(), @turn, x, y, @target.extent())
   proof @source.holds_any_area(kept.from, from.size)
-  copy_area(@pipeline, @source, @target, kept, Spot(screen_x, screen_y), from, edit to)
+  copy_area(@pipeline, @source, @target, kept, @anchor, Spot(screen_x, screen_y), from, edit to)
   kept.to
 }
 
@@ -178,7 +181,7 @@ fn Plan.copy_band(self, from: [u8], edit band: [u8], whole: Clipped, start: Size
     else panic("a band is inside the area")
   prove kept.to == Rect { ..whole.to, y: 0, height: extent.height }
   proof @source.holds_any_area(kept.from, from.size)
-  copy_area(@pipeline, @source, @target, kept, Spot(0, whole.to.y + down), from, edit band)
+  copy_area(@pipeline, @source, @target, kept, @anchor, Spot(0, whole.to.y + down), from, edit band)
   proof block.wrote_band(start, down, @target.bits_of(kept.to), old band, band, order)
 }
 

@@ -1,7 +1,7 @@
-// The dithering pattern, as it lies on a block of pixels. It belongs to the screen, and pixels are
-// dithered before they're turned, so a block sees it turned the other way.
+// The dithering pattern, as it lies on a block of pixels. It's upright on the target, and pixels
+// are dithered before they're turned, so a block sees it turned the other way.
 
-import ../geometry { Turn }
+import ../geometry { Clipped, Extent, Turn }
 
 const thresholds: [[u8; 8]; 8] = [
   [0, 32, 8, 40, 2, 34, 10, 42],
@@ -14,13 +14,35 @@ const thresholds: [[u8; 8]; 8] = [
   [63, 31, 55, 23, 61, 29, 53, 21],
 ]
 
-// A place on the screen. The pattern repeats every 8 pixels, so these are meant to wrap.
+// What the pattern is fixed to. It starts at the top left corner of the screen, or of the whole
+// source once that's turned.
+pub type Anchor = screen | picture
+
+// A place in the pattern. It repeats every 8 pixels, so these are meant to wrap.
 pub data Spot { x: u8, y: u8 }
 
 pub inline fn Spot.new(x: Int, y: Int) -> Spot { Spot { x: u8.wrap(x), y: u8.wrap(y) } }
 
 pub inline fn Spot.moved(self, x: Int, y: Int) -> Spot {
   Spot { x: @x +% u8.wrap(x), y: @y +% u8.wrap(y) }
+}
+
+// Where the top left pixel that a copy writes lies in the pattern. `corner` is where the target's
+// top left corner lies on the screen.
+pub inline fn first_spot(
+  anchor: Anchor,
+  kept: Clipped,
+  source: Extent,
+  turn: Turn,
+  corner: Spot,
+) -> Spot {
+  match anchor {
+    :screen => corner.moved(kept.to.x, kept.to.y)
+    :picture => {
+      place = turn.apply(kept.from, source.width, source.height)
+      Spot(place.x, place.y)
+    }
+  }
 }
 
 // Where in `lines` a block's first row starts. It's one number, so that passing it from stage to

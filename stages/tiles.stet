@@ -11,7 +11,7 @@ import ../pixels/format { Order }
 import ../surface { Surface }
 import ./block { Block }
 import ./pass { Distance, Pass, Rows }
-import ./pattern { Pattern, Spot, no_pattern }
+import ./pattern { Anchor, Pattern, Spot, first_spot, no_pattern }
 import ./pipeline { Pipeline, transposes }
 
 // A copy of up to this many pixels is one tile, and is fetched all at once.
@@ -72,6 +72,7 @@ pub inline fn copy_area(
   source: Surface,
   target: Surface,
   kept: Clipped,
+  anchor: Anchor,
   corner: Spot,
   from: [u8],
   edit to: [u8],
@@ -92,7 +93,7 @@ pub inline fn copy_area(
     height: kept.from.height,
     is_mirrored: pipeline.first_mirrors,
     pattern: if pipeline.uses_pattern {
-      Pattern(corner.moved(kept.to.x, kept.to.y), turn, kept.from.width)
+      Pattern(first_spot(anchor, kept, source.extent(), turn, corner), turn, kept.from.width)
     } else {
       no_pattern
     },
