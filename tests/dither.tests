@@ -1,10 +1,10 @@
 // The rules in NOTES.md, with dithering.
 
-import blitter { Color, Format, Plan, Rect, Surface, Turn }
+import blitter { Anchor, Color, Format, Plan, Rect, Surface, Turn }
 import random
 import ./jobs {
   agrees, any_job, any_layout, any_palette, depths, dithered, format_of, has_no_seams, pick,
-  plan_of, updates_agree, with_any_target,
+  plan_of, survives_moving, updates_agree, with_any_target,
 }
 import ./plain { Job, Layout, Sheet }
 
@@ -22,9 +22,11 @@ test "any dithered copy or update matches the plain version" (seed: u64) {
   from = any_layout(edit rng, pick(edit rng, depths))
   to = if rng.chance(0.1) { from } else { any_layout(edit rng, pick(edit rng, depths)) }
   fitting = any_job(edit rng, from, to, pick(edit rng, Turn.all), rng.below(40), rng.below(12))
-  job = dithered(edit rng, fitting)
-  expect agrees(edit rng, job)
-  expect updates_agree(edit rng, with_any_target(edit rng, job))
+  for anchor in Anchor.all {
+    job = dithered(edit rng, fitting, anchor)
+    expect agrees(edit rng, job)
+    expect updates_agree(edit rng, with_any_target(edit rng, job))
+  }
 }
 
 test "every pair of depths matches the plain version when it's dithered, in every turn" {
@@ -34,7 +36,7 @@ test "every pair of depths matches the plain version when it's dithered, in ever
     for turn in Turn.all {
       (from, to) = (any_layout(edit rng, from_depth), any_layout(edit rng, to_depth))
       job = any_job(edit rng, from, to, turn, 19, 9)
-      expect agrees(edit rng, dithered(edit rng, job))
+      for anchor in Anchor.all { expect agrees(edit rng, dithered(edit rng, job, anchor)) }
     }
   }
 }
@@ -50,8 +52,25 @@ test "a dithered screen has no seams" (seed: u64) {
   turned = turn.apply(source.bounds(), source.width, source.height)
   screen =
     Surface(format_of(any_layout(edit rng, pick(edit rng, depths))), turned.width, turned.height)
-  plan = Plan(source, screen, turn, dither: true)
-  expect has_no_seams(edit rng, plan, rng.between(3, 20), rng.between(3, 20), rng.between(1, 13))
+  for anchor in Anchor.all {
+    plan = Plan(source, screen, turn, dither: true, anchor: anchor)
+    expect has_no_seams(edit rng, plan, rng.between(3, 20), rng.between(3, 20), rng.between(1, 13))
+  }
+}
+
+test "moving a picture that has the pattern doesn't change its pixels" (seed: u64) {
+  var rng = random.new(seed)
+  (from, to) =
+    (any_layout(edit rng, pick(edit rng, depths)), any_layout(edit rng, pick(edit rng, depths)))
+  job = any_job(
+    edit rng,
+    from,
+    to,
+    pick(edit rng, Turn.all),
+    rng.between(1, 30),
+    rng.between(1, 12),
+  )
+  expect survives_moving(edit rng, dithered(edit rng, job, :picture))
 }
 
 // The target's area doesn't start at a multiple of 8, and so neither do its bands.
@@ -67,6 +86,7 @@ test "the pattern goes on from band to band" {
     x: 0,
     y: 0,
     dither: true,
+    anchor: each(Anchor.all),
   }
 
   expect updates_agree(edit rng, job)
@@ -94,7 +114,7 @@ test "the pattern goes on from tile to tile, in every turn" {
   }
 
   job = any_job(edit rng, from, to, turn, width, height)
-  expect agrees(edit rng, dithered(edit rng, job))
+  expect agrees(edit rng, dithered(edit rng, job, each(Anchor.all)))
 }
 
 // Noise is hardly ever an exact gray. These are the grays, and the colors that are one bit away.

@@ -1,11 +1,11 @@
 // Compares the built package with the plain version, on whole screens and on many small copies.
 // test/optimized.sh builds and runs it.
 
-import blitter { Plan, Rect, Surface, Turn }
+import blitter { Anchor, Plan, Rect, Surface, Turn }
 import random { Rng }
 import ./jobs {
   agrees, agrees_in_parallel, any_job, any_layout, depths, dithered, has_no_seams, pick,
-  updates_agree, with_any_target,
+  survives_moving, updates_agree, with_any_target,
 }
 import ./plain { Job, Layout }
 
@@ -24,15 +24,18 @@ fn made_up_job(edit rng: Rng, width: Int, height: Int) -> Job {
 }
 
 // Returns what went wrong, if anything did.
-fn try_dithering() -> Text? {
+fn try_dithering(anchor: Anchor) -> Text? {
   var rng = random.new(2)
   frame = Plan(
     Surface(blitter.xrgb8888, 1920, 1080),
     Surface(blitter.gray4, 1080, 1920),
     :clockwise,
     dither: true,
+    anchor: anchor,
   )
-  if not has_no_seams(edit rng, frame, 37, 23, 13) { return "a dithered frame has seams" }
+  if not has_no_seams(edit rng, frame, 37, 23, 13) {
+    return "a frame has seams, with the pattern on the {anchor}"
+  }
 
   var all_jobs: List<Job> = [any_job(edit rng, xrgb8888, rgb565, :clockwise, 1920, 1080)]
   for _ in 0..500 {
@@ -43,14 +46,17 @@ fn try_dithering() -> Text? {
   }
 
   for job in all_jobs {
-    placed = dithered(edit rng, job)
+    placed = dithered(edit rng, job, anchor)
     if not agrees(edit rng, placed) { return "differs from the plain version: {placed}" }
+    if anchor is :picture and not survives_moving(edit rng, placed) {
+      return "changes when it's moved: {placed}"
+    }
   }
 
   for _ in 0..60 {
     job = made_up_job(edit rng, rng.between(500, 2500), rng.between(500, 1500))
-    if not agrees_in_parallel(edit rng, Job { ..job, dither: true }) {
-      return "differs on several cores, when it's dithered: {job}"
+    if not agrees_in_parallel(edit rng, Job { ..job, dither: true, anchor }) {
+      return "differs on several cores, with the pattern on the {anchor}: {job}"
     }
   }
 
@@ -58,9 +64,11 @@ fn try_dithering() -> Text? {
 }
 
 fn main() -> u8 {
-  if try_dithering() is some(problem) {
-    Console.print(problem)
-    return 1
+  for anchor in Anchor.all {
+    if try_dithering(anchor) is some(problem) {
+      Console.print(problem)
+      return 1
+    }
   }
 
   var rng = random.new(1)

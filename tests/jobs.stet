@@ -1,6 +1,6 @@
 // Makes up copies, and runs them through both the package and the plain version.
 
-import blitter { Color, Format, Plan, Rect, Surface, Turn }
+import blitter { Anchor, Color, Format, Plan, Rect, Surface, Turn }
 import random { Rng }
 import ./plain { Job, Kind, Layout, Sheet }
 
@@ -21,7 +21,7 @@ pub fn surface_of(sheet: Sheet) -> Surface {
 }
 
 pub fn plan_of(job: Job) -> Plan {
-  Plan(surface_of(job.source), surface_of(job.target), job.turn, job.dither)
+  Plan(surface_of(job.source), surface_of(job.target), job.turn, job.dither, job.anchor)
 }
 
 // Whether the package and the plain version leave the same bytes, and report the same area. Both
@@ -59,32 +59,62 @@ pub fn agrees_in_parallel(edit rng: Rng, job: Job) -> Bool {
 }
 
 // Whether a picture of noise gives the same bytes when it's updated whole, on several cores, in
-// pieces from the last to the first, and a few rows at a time through a small buffer.
+// pieces from the last to the first by `update` and by `blit`, and a few rows at a time through a
+// small buffer.
 pub fn has_no_seams(edit rng: Rng, plan: Plan, width: Int, height: Int, rows: Int) -> Bool {
   (source, screen) = (plan.source, plan.target)
   from = rng.bytes(source.min_bytes())
   var whole = screen.new_buffer(), several = screen.new_buffer(), pieces = screen.new_buffer()
+  var blitted = screen.new_buffer()
   _ = plan.update(from, edit whole)
   _ = plan.update_in_parallel(from, edit several)
   for down in reverse 0..source.height.ceil_div(height) {
     for across in reverse 0..source.width.ceil_div(width) {
-      _ = plan.update(from, edit pieces, Rect {
-        x: across * width,
-        y: down * height,
-        width,
-        height,
-      })
+      piece = Rect { x: across * width, y: down * height, width, height }
+      place = plan.turn.apply(piece, source.width, source.height)
+      _ = plan.update(from, edit pieces, piece)
+      _ = plan.blit(from, edit blitted, piece, place.x, place.y)
     }
   }
 
-  small = Plan(source, Surface(screen.format, screen.width, rows), plan.turn, plan.dithers)
+  strip = Surface(screen.format, screen.width, rows)
+  small = Plan(source, strip, plan.turn, plan.dithers, plan.anchor)
   var buffer = small.target.new_buffer(), sent = List<u8>()
   for top in 0..screen.height by rows {
     _ = small.blit(from, edit buffer, source.bounds(), 0, -top, screen_y: top)
     sent.extend(buffer[..min(rows, screen.height - top) * screen.stride])
   }
 
-  several == whole and pieces == whole and sent == whole
+  several == whole and pieces == whole and blitted == whole and sent == whole
+}
+
+// Whether the job's area has the same pixels at its place and at another, wherever both are
+// written. The other place may stick out on any side, and the target is then somewhere else on the
+// screen.
+pub fn survives_moving(edit rng: Rng, job: Job) -> Bool {
+  plan = plan_of(job)
+  target = plan.target
+  from = rng.bytes(plan.source.min_bytes())
+  (right, down) = (rng.between(-9, 9), rng.between(-9, 9))
+  var before = rng.bytes(target.min_bytes()), after = rng.bytes(target.min_bytes())
+  first = plan.blit(from, edit before, job.area, job.x, job.y, job.screen.0, job.screen.1)
+    else return true
+  _ = plan.blit(
+    from,
+    edit after,
+    job.area,
+    job.x + right,
+    job.y + down,
+    any_place(edit rng),
+    any_place(edit rng),
+  )
+  for y in max(first.y, -down)..min(first.y + first.height, target.height - down) {
+    for x in max(first.x, -right)..min(first.x + first.width, target.width - right) {
+      if target.get(before, x, y) != target.get(after, x + right, y + down) { return false }
+    }
+  }
+
+  true
 }
 
 // A copy of an area of the given size, at any offset within a byte. It sometimes sticks out.
@@ -112,8 +142,8 @@ pub fn with_any_target(edit rng: Rng, job: Job) -> Job {
 }
 
 // The same copy with dithering, to a target that may be anywhere on the screen.
-pub fn dithered(edit rng: Rng, job: Job) -> Job {
-  Job { ..job, dither: true, screen: (any_place(edit rng), any_place(edit rng)) }
+pub fn dithered(edit rng: Rng, job: Job, anchor: Anchor = :screen) -> Job {
+  Job { ..job, dither: true, anchor, screen: (any_place(edit rng), any_place(edit rng)) }
 }
 
 fn any_place(edit rng: Rng) -> Int {

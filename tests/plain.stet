@@ -1,7 +1,7 @@
 // The plain version: a slow copy, pixel by pixel and often bit by bit, which follows the README.
 // It has its own description of a surface, and calls nothing in the package.
 
-import blitter { Color, Rect, Turn }
+import blitter { Anchor, Color, Rect, Turn }
 
 // The masks are red, green, blue and alpha, or level and alpha.
 pub type Kind = rgb([u32; 4]) | gray([u32; 2]) | indexed(List<Color>)
@@ -18,6 +18,7 @@ pub data Job {
   x: Int,
   y: Int,
   dither: Bool = false,
+  anchor: Anchor = :screen,
   screen: (Int, Int) = (0, 0),
 }
 
@@ -43,12 +44,7 @@ fn copy_pixels(job: Job, wanted: Rect, from: [u8], edit to: [u8]) -> Rect? {
       (to_x, to_y) = (job.x + right, job.y + down)
       if job.source.has(from_x, from_y) and job.target.has(to_x, to_y) {
         value = job.source.get(from, from_x, from_y)
-        t: Int? = if job.dither {
-          threshold(i128(to_x) + job.screen.0, i128(to_y) + job.screen.1)
-        } else {
-          none
-        }
-
+        t = job.threshold_of(from_x, from_y, to_x, to_y)
         job.target.set(
           edit to,
           to_x,
@@ -61,6 +57,18 @@ fn copy_pixels(job: Job, wanted: Rect, from: [u8], edit to: [u8]) -> Rect? {
   }
 
   written
+}
+
+// The threshold of a source's pixel that lands at (to_x, to_y), if the job dithers.
+fn Job.threshold_of(self, from_x: Int, from_y: Int, to_x: Int, to_y: Int) -> Int? {
+  if not @dither { return none }
+  match @anchor {
+    :screen => threshold(i128(to_x) + @screen.0, i128(to_y) + @screen.1)
+    :picture => {
+      (right, down) = turned(@turn, from_x, from_y, @source.width - 1, @source.height - 1)
+      threshold(right, down)
+    }
+  }
 }
 
 // The table is made of the square 0 2 / 3 1, at three scales. The finest counts for the most.
