@@ -180,7 +180,7 @@ pub spec fn fits(area: Rect, extent: Extent) -> Bool {
 }
 
 // These two say where a pixel lands, for each turn by name, without the table's columns.
-spec fn landing_x(area: Rect, turn: Turn, x: Int, column: Int, row: Int) -> Int {
+pub spec fn landing_x(area: Rect, turn: Turn, x: Int, column: Int, row: Int) -> Int {
   x + match turn {
     :upright | :flipped => column - area.x
     :mirrored | :upside_down => area.x + area.width - 1 - column
@@ -189,7 +189,7 @@ spec fn landing_x(area: Rect, turn: Turn, x: Int, column: Int, row: Int) -> Int 
   }
 }
 
-spec fn landing_y(area: Rect, turn: Turn, y: Int, column: Int, row: Int) -> Int {
+pub spec fn landing_y(area: Rect, turn: Turn, y: Int, column: Int, row: Int) -> Int {
   y + match turn {
     :upright | :mirrored => row - area.y
     :flipped | :upside_down => area.y + area.height - 1 - row

@@ -1,7 +1,7 @@
 // The dithering pattern, as it lies on a block of pixels. It's upright on the target, and pixels
 // are dithered before they're turned, so a block sees it turned the other way.
 
-import ../geometry { Clipped, Extent, Turn }
+import ../geometry { Clipped, Extent, Rect, Turn, landing_x, landing_y }
 
 const thresholds: [[u8; 8]; 8] = [
   [0, 32, 8, 40, 2, 34, 10, 42],
@@ -36,6 +36,19 @@ pub inline fn first_spot(
   turn: Turn,
   corner: Spot,
 ) -> Spot {
+  spec whole = Rect { width: source.width, height: source.height }
+
+  // Counted from there, each pixel has its place in the turned whole. So it doesn't matter where
+  // the copy goes, or which of the other pixels it has.
+  claim if anchor is :picture {
+    every column: Int, row: Int {
+      x = landing_x(kept.from, turn, result.x, column, row)
+      y = landing_y(kept.from, turn, result.y, column, row)
+      (x - landing_x(whole, turn, 0, column, row)) % 8 == 0
+        and (y - landing_y(whole, turn, 0, column, row)) % 8 == 0
+    }
+  }
+
   match anchor {
     :screen => corner.moved(kept.to.x, kept.to.y)
     :picture => {
