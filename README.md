@@ -34,10 +34,10 @@ demo/main.stet drives a 1-bit panel and prints it. To see it, run
 | `Format.gray(depth)`, `Format.indexed(depth, palette)` | Describes grays, or indexes of up to 8 bits |
 | `format.with_order(order)` | Sets the byte order, or the order within a byte. The defaults are little-endian, and the leftmost pixel in the high bits |
 | `Surface(format, width, height, stride)` | Says where the pixels are in a buffer, which stays yours |
-| `Plan(source, target, turn, dither)` | Chooses the inner loop, which `method()` names. The turn is `:upright`, `:clockwise`, `:upside_down`, `:counterclockwise`, `:mirrored`, `:flipped`, `:transposed` or `:antitransposed`. Dithering is off by default |
+| `Plan(source, target, turn, dither, anchor)` | Chooses the inner loop, which `method()` names. The turn is `:upright`, `:clockwise`, `:upside_down`, `:counterclockwise`, `:mirrored`, `:flipped`, `:transposed` or `:antitransposed`. Dithering is off by default, and its pattern is fixed to the `:screen`, or else to the `:picture` |
 | `plan.update(from, edit to, changed)` | Copies the whole picture, or only the area that changed, to its place in the turned whole |
 | `plan.update_in_parallel(from, edit to, changed)` | Does the same on several cores, if the area is large. Use it for whole frames, if your program may have threads |
-| `plan.blit(from, edit to, area, x, y, screen_x, screen_y)` | Copies an area to any place. The last two are optional, and only matter to dithering |
+| `plan.blit(from, edit to, area, x, y, screen_x, screen_y)` | Copies an area to any place. The last two are optional, and only matter to a dithering pattern that is fixed to the screen |
 
 All three copies clip to both surfaces, and return the rectangle that they wrote, or none. They fail
 only if a buffer is too short. `update` and `blit` use no heap, and under 32 KB of stack, with
@@ -55,8 +55,8 @@ dithering or without.
 ## Dithering
 A plan that is made with `dither: true` mixes the colors that the target lacks from those that it
 has. The target's pixel (x, y) has a threshold t, from 0 to 63, in row y mod 8 and column x mod 8 of
-the Bayer matrix in stages/pattern.stet. The pattern doesn't turn or move with the picture, so pieces
-of a screen join without seams.
+the Bayer matrix in stages/pattern.stet. By default the pattern is fixed to the screen. It doesn't
+turn or move with the picture, so pieces of a screen join without seams.
 
 To send a screen through one small buffer, tell `blit` where the buffer's top left corner lies on the
 screen. That may be any two integers. They're added to x and y to find t, and move no pixel.
@@ -82,6 +82,26 @@ for top in 0..320 by 16 {
 - Alpha, channels that lose no bits or are missing, indexes that are kept and copies between equal
   formats are as they are without dithering.
 
+### Pictures that move
+A picture shimmers as it slides over a pattern that stays still, and an icon looks a little different
+in each place. For those, make the plan with `anchor: :picture` as well as `dither: true`. The picture
+then has the same pixels wherever you put it.
+
+```stet
+plan = Plan(icon, panel, :clockwise, dither: true, anchor: :picture)
+_ = plan.blit(icon_pixels, edit memory, icon.bounds(), x, y)
+```
+
+- Row 0 and column 0 of the pattern are at the picture's top left corner, once it's turned. The columns
+  run to the right and the rows down, as on the target. `screen_x` and `screen_y` make no difference.
+- The picture is the whole source, even if you copy only an area of it, or some of it is clipped. So
+  its pieces join without seams, and you can scroll by changing the area. An icon in a sheet has its
+  own part of the sheet's pattern.
+- An update puts the picture's corner at the target's, so it gives the same bytes with either anchor.
+
+Keep the default for separate pictures that should blend into each other or into a dithered
+background. With a pattern each, their edges may show.
+
 ## Speed
 A copy goes through a few stages, such as converting, turning and packing, in tiles of up to 8 KB.
 These are nanoseconds a pixel for 1920 x 1080 of noise, on one core of a Xeon server with AVX-512.
@@ -98,7 +118,7 @@ They're the best of several runs of bench/main.stet.
 | xrgb8888 to 256 colors | a search of four entries | 2.5 | 2.9 |
 
 These are dithered. The times are for a whole frame, upright and sideways. Without AVX-512 they're
-up to twice as long, or 6 to 7 ms for rgb565.
+up to twice as long, or 6 to 7 ms for rgb565. The anchor makes no difference to them.
 
 | Formats | Frame | Upright | Sideways |
 |-|-|-:|-:|
@@ -123,7 +143,7 @@ to make if pixels of 8 bits or fewer go to a palette, and otherwise microseconds
 
 ## What's proved
 These hold for `update`, `update_in_parallel` and `blit`, with any plan, rectangle and buffers,
-whether it dithers or not.
+whether it dithers or not, and with either anchor.
 - A copy changes no bit of the target's buffer outside the rectangle that it returns, not even in a
   byte that the rectangle shares, or in padding. So `get` finds every other pixel as it was.
 - That rectangle has exactly the places where the area's pixels land, of those that are on both
@@ -154,6 +174,10 @@ pixels/dither.stet.
 - By those rules, a dithered channel is never more than a step from what dropping its low bits gives,
   and a color that a palette has is never mixed from other colors.
 
+If the pattern is fixed to the picture, a copy's top left pixel lies in the pattern where it lies in
+the turned source, whatever the area, the clipping and the place that it goes to. **The proof is of
+the function that finds that spot.** Calling it, and carrying its answer to each pixel, is only tested.
+
 And a format or a surface is refused exactly if it breaks the limits in NOTES.md, or has a depth that
 isn't listed above, or rows that would overlap.
 
@@ -166,6 +190,9 @@ isn't listed above, or rows that would overlap.
 - That each dithered pixel gets the threshold of its place, and so that a screen has no seams. The
   same comparisons are made with dithering, up to 1920 x 1080, with the target anywhere on the screen.
   Whole copies are also compared with copies in pieces, on several cores and through a small buffer.
+  All of that is done with both anchors.
+- That a picture with the pattern fixed to it keeps its pixels when it moves. Made-up copies are drawn
+  in two places, which may stick out, and compared.
 - That the one-pixel rules are those under "How colors are converted" and "Dithering", by the same
   comparisons.
 - The table for 16-bit pixels and a palette. All of its entries are tried, for two formats.
