@@ -142,44 +142,46 @@ a pixel may take over 100 ns. A plan that dithers has up to about 4 KB of tables
 to make if pixels of 8 bits or fewer go to a palette, and otherwise microseconds.
 
 ## What's proved
+Where a copy may write is proved of the whole copy. What it writes there is proved only in parts, and
+the whole is tested.
+
 These hold for `update`, `update_in_parallel` and `blit`, with any plan, rectangle and buffers,
 whether it dithers or not, and with either anchor.
 - A copy changes no bit of the target's buffer outside the rectangle that it returns, not even in a
   byte that the rectangle shares, or in padding. So `get` finds every other pixel as it was.
-- That rectangle has exactly the places where the area's pixels land, of those that are on both
-  surfaces. An update lands where it would in the turned whole, whatever the target's size.
+- That rectangle is exactly where the area lands, less what is outside either surface. An update
+  lands where it would in the turned whole, whatever the target's size.
 - A copy never panics. So every tile fits its scratch buffer, and no stage reads past a buffer's end.
 - A copy fails exactly when a buffer is shorter than its surface's `min_bytes()`, and has then written
   nothing.
 - `update` and `blit` never allocate, so they make no temporary picture.
 - Clipping keeps exactly the pixels that are in the area and in both surfaces, and moves none.
 
-These are about colors. The one-pixel rules are `convert`, in pixels/convert.stet, and `dither`, in
-pixels/dither.stet.
-- The arithmetic of a plan's stages gives each pixel the value that the one-pixel rules do, for any
-  masks, byte orders and palettes. That covers the shifts, both loops for grays, the tables, both
-  palette searches and the four loops that dither, at any threshold. **The proof is of a pixel and a
-  threshold that are already in a vector's lane,** and stops before the code that calls each loop,
-  fills its lanes and stores them. It also leaves out the table that matches 16-bit pixels to a
-  palette without dithering.
-- Without dithering, a color is matched to the palette's nearest entry, and to the first of a tie.
-  The searches never rule that entry out.
-- By the one-pixel rules, a pixel that goes to a wider format and back has its channels as they were.
-  That's from colors to colors whose channels are at least as wide, and from grays to such grays or
-  colors. When a channel is widened or narrowed, zero stays zero and full stays full.
-- An index comes back with the same color from any palette that has that color, and from colors with
-  at least 8 bits a channel. Those need no alpha if the color is opaque. An index that its palette
-  lacks isn't covered.
-- Those round trips hold with dithering too, by the one-pixel rules, at any threshold each way.
-- By those rules, a dithered channel is never more than a step from what dropping its low bits gives,
-  and a color that a palette has is never mixed from other colors.
+The next ones are about a single pixel. **Bringing each pixel and its threshold to the proved code, and
+storing the answer, is only tested.** The one-pixel rules are `convert`, in pixels/convert.stet, and
+`dither`, in pixels/dither.stet.
+- A plan's fast arithmetic gives a pixel the value that the one-pixel rules do, for any formats and
+  threshold. The table that matches 16-bit pixels to a palette without dithering is left out.
+- Without dithering, matching a color to a palette finds the nearest entry, and the first of a tie.
+- A pixel that goes to a wider format and straight back has its channels as they were. That's from
+  colors to colors, and from grays to grays or colors, if no channel gets narrower, not even alpha.
+- An index comes back with the same color from any palette that has that color. So it does from
+  colors with at least 8 bits a channel, which need no alpha if the color is opaque. An index that its
+  palette lacks isn't covered.
+- Those round trips hold with dithering too, at any threshold each way. A trip through two wider
+  formats isn't covered, and dithering may change it.
+- When a channel is widened or narrowed, zero stays zero and full stays full.
+- Dithering a channel to fewer bits gives a value within one step of the undithered one.
+- A color that a palette has is never mixed from other colors. Nothing is proved of how near any other
+  color's mix is, or that it keeps the color's alpha.
 
-If the pattern is fixed to the picture, a copy's top left pixel lies in the pattern where it lies in
-the turned source, whatever the area, the clipping and the place that it goes to. **The proof is of
-the function that finds that spot.** Calling it, and carrying its answer to each pixel, is only tested.
+If the pattern is fixed to the picture, a copy's first pixel gets the place in the pattern that it has
+in the whole turned source, however the copy is clipped and wherever it goes. **Only the function that
+finds that place is proved.** Calling it, and carrying its answer to each pixel, is tested.
 
-And a format or a surface is refused exactly if it breaks the limits in NOTES.md, or has a depth that
-isn't listed above, or rows that would overlap.
+A format or a surface is refused exactly if it breaks the limits in NOTES.md, or has a depth that
+isn't listed above, or rows that would overlap. That a format then has the masks, palette and order
+that you gave it is only tested.
 
 ## What's only tested
 - That each pixel of a copy is written, and with the value of the right source pixel. Cutting into
