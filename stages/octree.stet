@@ -193,18 +193,27 @@ pub inline fn best_lead(entry: Color, rival: Color, low: Color, high: Color) -> 
     if is_between(color, low, high) { distance(rival, color) - distance(entry, color) <= result }
   }
 
-  channel_lead(entry.red, rival.red, low.red, high.red)
-    + channel_lead(entry.green, rival.green, low.green, high.green)
-    + channel_lead(entry.blue, rival.blue, low.blue, high.blue)
-    + alpha_weight * channel_lead(entry.alpha, rival.alpha, low.alpha, high.alpha)
+  red = channel_lead(entry.red, rival.red, low.red, high.red)
+  green = channel_lead(entry.green, rival.green, low.green, high.green)
+  blue = channel_lead(entry.blue, rival.blue, low.blue, high.blue)
+  alpha = channel_lead(entry.alpha, rival.alpha, low.alpha, high.alpha)
+
+  // Taken a channel at a time, this is a short search. A user's release gives up on a long one.
+  prove every color: Color {
+    if is_between(color, low, high) {
+      distance(rival, color) - distance(entry, color) <= red + green + blue + alpha_weight * alpha
+    }
+  } by {
+    leads_add_up(entry, rival, color)
+  }
+
+  red + green + blue + alpha_weight * alpha
 }
 
 // The difference between the two squared gaps is linear, so it's largest at one end of the range.
 inline fn channel_lead(entry: u8, rival: u8, low: u8, high: u8) -> Int {
   claim every level: u8 {
-    if low <= level <= high {
-      (rival - level) * (rival - level) - (entry - level) * (entry - level) <= result
-    }
+    if low <= level <= high { lead_at(entry, rival, level) <= result }
   }
 
   end = if entry > rival { high } else { low }

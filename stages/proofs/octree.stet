@@ -93,6 +93,20 @@ spec fn has_children(nodes: [Node], branch: Node, children: [Node; 8]) -> Bool {
     and every number in 0..8 { nodes[8 * branch + number] == children[number] }
 }
 
+// How much nearer an entry is than its rival, in one channel.
+spec fn lead_at(entry: u8, rival: u8, level: u8) -> Int {
+  opaque
+  (rival - level) * (rival - level) - (entry - level) * (entry - level)
+}
+
+proof fn leads_add_up(entry: Color, rival: Color, color: Color) {
+  claim distance(rival, color) - distance(entry, color)
+    == lead_at(entry.red, rival.red, color.red)
+      + lead_at(entry.green, rival.green, color.green)
+      + lead_at(entry.blue, rival.blue, color.blue)
+      + alpha_weight * lead_at(entry.alpha, rival.alpha, color.alpha)
+}
+
 proof fn filter_keeps_rising(entries: [u8], limit: Int, keeps: fn(u8) -> Bool) {
   require is_rising(entries, limit)
   decreases entries.size
