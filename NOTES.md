@@ -23,6 +23,7 @@
 9. With the pattern fixed to the picture, moving the picture changes where its pixels are, and never
    what they are.
 10. A program that uses the package can be released, with no step but `stet add`.
+11. Dithering never changes a pixel's alpha.
 
 ## Other rules
 - A mask's bits are next to each other, inside the pixel, and in no other mask. Any mask may be

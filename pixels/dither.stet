@@ -83,6 +83,49 @@ pub fn is_gray(channel: Channel, gray: u32, level: Level, bits: BitCount) -> Boo
   bits >= channel.width and source.place(level) == source.place(channel.level(gray))
 }
 
+// Dithering never changes a pixel's alpha.
+pub proof fn dither_keeps_alpha(value: u32, from: Format, to: Format, threshold: Threshold) {
+  claim levels_of(to, dither(value, from, to, threshold)).alpha
+    == levels_of(to, convert(value, from, to)).alpha
+
+  (levels, bits) = (levels_of(from, value), bits_of(from))
+  (dithered, usual) = (dither(value, from, to, threshold), convert(value, from, to))
+  if to.colors is :rgb(rgb) {
+    channels_stay_apart(rgb, levels)
+    masks_separate(
+      rgb.red.dither(levels.red, bits.red, threshold),
+      rgb.green.dither(levels.green, bits.green, threshold),
+      rgb.blue.dither(levels.blue, bits.blue, threshold),
+      rgb.alpha.place(levels.alpha),
+      rgb.red.mask(),
+      rgb.green.mask(),
+      rgb.blue.mask(),
+      rgb.alpha.mask(),
+    )
+    same_bits_are_same_level(rgb.alpha, dithered, usual)
+  }
+
+  if to.colors is :gray(gray) {
+    alpha_is_apart(gray, gray.level.place(levels.red), levels.alpha)
+    alpha_is_apart(gray, gray.level.place(levels.luma()), levels.alpha)
+    alpha_is_apart(gray, gray.level.dither(levels.red, bits.red, threshold), levels.alpha)
+    alpha_is_apart(gray, gray.level.dither(levels.luma(), 16, threshold), levels.alpha)
+    same_bits_are_same_level(gray.alpha, dithered, usual)
+  }
+}
+
+proof fn alpha_is_apart(gray: Gray, part: u32, alpha: Level) {
+  require part & gray.level.mask() == part
+  claim (part | gray.alpha.place(alpha)) & gray.alpha.mask() == gray.alpha.place(alpha)
+
+  masks_separate(part, gray.alpha.place(alpha), 0, 0, gray.level.mask(), gray.alpha.mask(), 0, 0)
+}
+
+proof fn same_bits_are_same_level(channel: Channel, a: u32, b: u32) {
+  require a & channel.mask() == b & channel.mask()
+  claim channel.level(a) == channel.level(b) by bits
+}
+
 // A dithered pixel has no more bits than its format does.
 pub proof fn dither_fits(value: u32, from: Format, to: Format, threshold: Threshold) {
   claim dither(value, from, to, threshold) <= largest_value(to.depth)

@@ -1,0 +1,36 @@
+// What a copy to a palette must never do. These don't use the plain version's rules, since it would
+// share any mistake in those.
+
+import blitter { Color, Format, Plan, Surface }
+import random { Rng }
+import ./jobs { any_layout, any_palette, depths, format_of, pick }
+
+const pixels = 64
+
+// The colors that an 8 x 8 picture has after a copy to another format.
+fn colors_after(picture: [u8], from: Format, to: Format, dither: Bool = false) -> List<Color> {
+  plan = Plan(Surface(from, 8, 8), Surface(to, 8, 8), dither: dither)
+  var bytes = plan.target.new_buffer()
+  _ = plan.update(picture, edit bytes)
+  List.filled_by(pixels, i => to.color_of(plan.target.get(bytes, i % 8, i / 8)))
+}
+
+fn any_format(edit rng: Rng) -> Format { format_of(any_layout(edit rng, pick(edit rng, depths))) }
+
+fn noise(edit rng: Rng, format: Format) -> List<u8> { rng.bytes(pixels * format.depth / 8) }
+
+// Its entries are clear, opaque or in between.
+fn any_translucent_palette(edit rng: Rng) -> List<Color> {
+  any_palette(edit rng, rng.between(2, 12))
+    .map(entry => Color { ..entry, alpha: pick(edit rng, [u8(0), 1, 128, 254, 255]) })
+}
+
+test "dithering never changes a pixel's alpha" (seed: u64) {
+  var rng = random.new(seed)
+  from = any_format(edit rng)
+  picture = noise(edit rng, from)
+  for to in [any_format(edit rng), Format.indexed(4, any_translucent_palette(edit rng))] {
+    expect colors_after(picture, from, to, dither: true).map(color => color.alpha)
+      == colors_after(picture, from, to).map(color => color.alpha)
+  }
+}
