@@ -76,9 +76,10 @@ for top in 0..320 by 16 {
   128 (v - a) > (2t + 1)(b - a), and else a's. A palette's channels have 8 bits.
 - A color's 16-bit gray is dithered in the same way. But if its red, green and blue are each exactly
   the same target gray, widened or at that gray's own width, it gets that gray.
-- For a palette, sixteen entries are picked. Each is the nearest to the color plus the error of the
-  picks before it, which isn't clamped. They're sorted by their 16-bit gray and then by index, and
-  the pixel gets number t / 4, counted from 0.
+- For a palette, sixteen entries are picked. They all have the alpha of the entry that the pixel
+  gets without dithering. Of the entries that have it, each is the nearest to the color plus the
+  error of the picks before it, which isn't clamped. They're sorted by their 16-bit gray and then by
+  index, and the pixel gets number t / 4, counted from 0.
 - Alpha, channels that lose no bits or are missing, indexes that are kept and copies between equal
   formats are as they are without dithering.
 
@@ -172,8 +173,9 @@ storing the answer, is only tested.** The one-pixel rules are `convert`, in pixe
   formats isn't covered, and dithering may change it.
 - When a channel is widened or narrowed, zero stays zero and full stays full.
 - Dithering a channel to fewer bits gives a value within one step of the undithered one.
+- A dithered pixel has the alpha that it would have without dithering, in any format.
 - A color that a palette has is never mixed from other colors. Nothing is proved of how near any other
-  color's mix is, or that it keeps the color's alpha.
+  color's mix is.
 
 If the pattern is fixed to the picture, a copy's first pixel gets the place in the pattern that it has
 in the whole turned source, however the copy is clipped and wherever it goes. **Only the function that

@@ -1,11 +1,12 @@
 // How a color that a palette lacks is mixed from its entries.
 
-import ./color { Color, Palette, alpha_weight }
+import ./color { Color, Palette, nearest }
 
 // A mix has this many picks, and so one for every four thresholds.
 pub const picks = 16
 
-// A color plus the error of the picks so far. It may be far outside the cube of colors.
+// A color plus the error of the picks so far. It may be far outside the cube of colors. Its alpha
+// is the one that each pick must have.
 pub data Goal { red: Int, green: Int, blue: Int, alpha: u8 }
 
 // Each pick moves a goal by at most 255.
@@ -14,15 +15,19 @@ pub spec fn Goal.is_within(self, count: Int) -> Bool {
     and max(@red, max(@green, @blue)) <= 255 * (count + 1)
 }
 
+// This is more than any error adds up to, so an entry with another alpha is never picked.
+pub const wrong_alpha = 1 << 27
+
 pub fn Goal.distance(self, entry: Color) -> Int {
   proved require @is_within(picks)
   claim never panics
-  claim 0 <= result < 1 << 27 and (result == 0) == (self == Goal.of(entry))
+  claim 0 <= result < 2 * wrong_alpha and (result == 0) == (self == Goal.of(entry))
+  claim (result < wrong_alpha) == (@alpha == entry.alpha)
 
   square(@red - entry.red)
     + square(@green - entry.green)
     + square(@blue - entry.blue)
-    + alpha_weight * square(Int(@alpha) - entry.alpha)
+    + if @alpha == entry.alpha { 0 } else { wrong_alpha }
 }
 
 fn square(gap: Int) -> Int {
@@ -44,6 +49,7 @@ pub fn Goal.nearest(self, palette: Palette) -> u8 {
   claim never panics
   claim @prefers(palette, palette.size, result)
   claim every entry in palette { self != Goal.of(entry) or palette[result] == entry }
+  claim every entry in palette { @alpha != entry.alpha or palette[result].alpha == @alpha }
 
   var best = u8(0)
   for index, entry in palette {
@@ -57,6 +63,11 @@ pub fn Goal.nearest(self, palette: Palette) -> u8 {
 
 pub fn Goal.of(color: Color) -> Goal {
   Goal { red: color.red, green: color.green, blue: color.blue, alpha: color.alpha }
+}
+
+// A mix has the alpha that its color would get without dithering.
+pub fn Goal.first(palette: Palette, color: Color) -> Goal {
+  Goal { ..Goal.of(color), alpha: palette[nearest(palette, color)].alpha }
 }
 
 pub fn Goal.after(self, color: Color, entry: Color) -> Goal {
@@ -89,17 +100,22 @@ pub fn mix(palette: Palette, color: Color) -> List<u8> {
     result[n] == u8.wrap(ranks_of(palette, color, picks).sorted()[n])
   }
 
-  claim every index in result { index < palette.size }
+  claim every index in result {
+    index < palette.size and palette[index].alpha == palette[nearest(palette, color)].alpha
+  }
 
   // A color that the palette has is never mixed from others.
   claim if palette.has(color) {
     every index in result { palette[index] == color }
   }
 
-  var goal = Goal.of(color), ranks = List<u32>()
+  var goal = Goal.first(palette, color), ranks = List<u32>()
   for count in 0..picks {
     invariant goal == goal_after(palette, color, count) and ranks == ranks_of(palette, color, count)
-    invariant every picked in ranks { u8.wrap(picked) < palette.size }
+    invariant every picked in ranks {
+      u8.wrap(picked) < palette.size and palette[u8.wrap(picked)].alpha == goal.alpha
+    }
+
     invariant if palette.has(color) {
       goal == Goal.of(color) and every picked in ranks { palette[u8.wrap(picked)] == color }
     }
@@ -114,9 +130,9 @@ pub fn mix(palette: Palette, color: Color) -> List<u8> {
 
 pub spec fn goal_after(palette: Palette, color: Color, count: Int) -> Goal {
   require 0 <= count <= picks
-  claim result.is_within(count) and result.alpha == color.alpha
+  claim result.is_within(count) and result.alpha == Goal.first(palette, color).alpha
 
-  if count == 0 { return Goal.of(color) }
+  if count == 0 { return Goal.first(palette, color) }
   goal = goal_after(palette, color, count - 1)
   goal.after(color, palette[goal.nearest(palette)])
 }

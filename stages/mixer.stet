@@ -7,10 +7,10 @@ part proofs/mixer
 
 import cpu/simd512
 import ../pixels/channel { Threshold }
-import ../pixels/color { Color, Palette, alpha_weight }
-import ../pixels/mixing { Goal, goal_after, picks, rank, rank_bits, ranks_of }
+import ../pixels/color { Color, Palette, key_of, nearest }
+import ../pixels/mixing { Goal, goal_after, picks, rank, rank_bits, ranks_of, wrong_alpha }
 import ./pass { Group, Pass, byte_of, map_dithered }
-import ./search { color_in }
+import ./search { color_in, key }
 
 // The color has blue in its low byte, then green, red and alpha.
 data Entry { color: u32, rank: u32 }
@@ -81,7 +81,7 @@ inline fn Mixer.ranks(self, colors: Group) -> [Group; picks] {
     result[pick][k] == ranks_of(@palette, color_in(colors[k]), picks)[pick]
   }
 
-  var ranks = [[u32(0); 16]; picks], goals = first_goals(colors)
+  var ranks = [[u32(0); 16]; picks], goals = @first_goals(colors)
   for pick in 0..picks {
     invariant every k in 0..16 {
       goals.has(k, goal_after(@palette, color_in(colors[k]), pick))
@@ -99,16 +99,40 @@ inline fn Mixer.ranks(self, colors: Group) -> [Group; picks] {
   ranks
 }
 
-inline fn first_goals(colors: Group) -> Goals {
+inline fn Mixer.first_goals(self, colors: Group) -> Goals {
   claim never panics
-  claim every k in 0..16 { result.has(k, Goal.of(color_in(colors[k]))) }
+  claim every k in 0..16 { result.has(k, Goal.first(@palette, color_in(colors[k]))) }
 
+  undithered = @undithered(colors)
   var goals = Goals { red: [0; 16], green: [0; 16], blue: [0; 16], alpha: [0; 16] }
   for k in 0..16 { goals.red[k] = byte(colors[k], 2) }
   for k in 0..16 { goals.green[k] = byte(colors[k], 1) }
   for k in 0..16 { goals.blue[k] = byte(colors[k], 0) }
-  for k in 0..16 { goals.alpha[k] = byte(colors[k], 3) }
+  for k in 0..16 { goals.alpha[k] = byte(undithered[k], 3) }
   goals
+}
+
+// The color of the entry that each lane would get without dithering.
+inline fn Mixer.undithered(self, colors: Group) -> Group {
+  claim never panics
+  claim every k in 0..16 {
+    result[k] == @entries[nearest(@palette, color_in(colors[k]))].color
+  }
+
+  var least = [i32.max_value(); 16], found: Group = [0; 16]
+  for done, entry in @entries {
+    invariant every k in 0..16 { @has_nearest(color_in(colors[k]), done, least[k], found[k]) }
+
+    var keys = [i32(0); 16]
+    for k in 0..16 { keys[k] = key(entry.color, u8(done), colors[k]) }
+    for k in 0..16 {
+      found[k] = if keys[k] < least[k] { entry.color } else { found[k] }
+    }
+
+    for k in 0..16 { least[k] = min(least[k], keys[k]) }
+  }
+
+  found
 }
 
 inline fn Goals.after(self, colors: Group, entries: Group) -> Goals {
@@ -181,7 +205,7 @@ inline fn Goals.distances(self, entry: u32) -> [i32; 16] {
     sums[k] = square(@red[k] -% byte(entry, 2))
       +% square(@green[k] -% byte(entry, 1))
       +% square(@blue[k] -% byte(entry, 0))
-      +% alpha_weight *% square(@alpha[k] -% byte(entry, 3))
+      +% if @alpha[k] == byte(entry, 3) { i32(0) } else { wrong_alpha }
   }
 
   sums

@@ -175,7 +175,7 @@ inline fn Search.find(self, color: u32) -> u8 {
 }
 
 // Nothing here wraps, since a distance is under 2^19.
-inline fn key(entry: u32, index: u8, color: u32) -> i32 {
+pub inline fn key(entry: u32, index: u8, color: u32) -> i32 {
   claim never panics
   claim result == 256 * distance(color_in(entry), color_in(color)) + index
 

@@ -230,10 +230,13 @@ fn convert(value: Int, from: Layout, to: Layout, t: Int?) -> Int {
       }
 
       (r, g, b, a) = (red.resized(8), green.resized(8), blue.resized(8), alpha.resized(8))
-      threshold_here = t else return nearest(palette, r, g, b, a)
+      all = List.filled_by(palette.size, index => index)
+      undithered = nearest(palette, all, r, g, b, a)
+      threshold_here = t else return undithered
+      alike = all.filter(index => palette[index].alpha == palette[undithered].alpha)
       var picks = List<Int>(), error = [0, 0, 0]
       for _ in 0..16 {
-        index = nearest(palette, r + error[0], g + error[1], b + error[2], a)
+        index = nearest(palette, alike, r + error[0], g + error[1], b + error[2], a)
         entry = palette[index]
         error = [error[0] + r - entry.red, error[1] + g - entry.green, error[2] + b - entry.blue]
         picks.push(index)
@@ -248,13 +251,14 @@ fn brightness(color: Color) -> Int {
   luma(byte(color.red), byte(color.green), byte(color.blue)).value
 }
 
-fn nearest(palette: [Color], r: Int, g: Int, b: Int, a: Int) -> Int {
-  palette.find_min_by(entry => {
+fn nearest(palette: [Color], among: [Int], r: Int, g: Int, b: Int, a: Int) -> Int {
+  among.min_by(index => {
+    entry = palette[index]
     square(r - entry.red)
       + square(g - entry.green)
       + square(b - entry.blue)
       + 4 * square(a - entry.alpha)
-  }) else panic("a palette isn't empty")
+  }) else panic("some entry competes")
 }
 
 fn square(n: Int) -> Int { n * n }

@@ -16,6 +16,17 @@ spec fn Goals.has(self, k: Int, goal: Goal) -> Bool {
   0 <= k < 16 and @goal(k) == goal and 0 <= @alpha[k] < 256
 }
 
+// Whether a lane has its color's nearest entry and that entry's key, if it's among the first
+// `count`, and otherwise a greater key.
+spec fn Mixer.has_nearest(self, color: Color, count: Int, least: Int, found: u32) -> Bool {
+  best = nearest(@palette, color)
+  if best < count {
+    least == key_of(@palette, color, best) and found == @entries[best].color
+  } else {
+    least > key_of(@palette, color, best)
+  }
+}
+
 // Whether a lane has the nearest of the first `count` entries, and its distance.
 spec fn Mixer.is_best(self, goal: Goal, count: Int, least: Int, color: u32, picked: u32) -> Bool {
   opaque
