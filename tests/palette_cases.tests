@@ -41,3 +41,32 @@ test "dithering makes no holes in an opaque color" {
 test "a translucent color is mixed from the entries that have its nearest one's alpha" {
   expect mixed(0x80c0_c0c0, [clear, black, white, 0x80ff_ffff]) == [(3, 64)]
 }
+
+// The entry that a value gets without dithering, which has to be the same for all 64 pixels.
+fn matched(value: u32, palette: [u32]) -> u8? {
+  all = indexes(value, palette, dither: false)
+  if all.all(index => index == all[0]) { all[0] } else { none }
+}
+
+test "a clear pixel stays clear, though a visible entry is nearer" {
+  palette = [clear, black, white, 0x80ff_ffff]
+  expect matched(0x00ff_ffff, palette) == 0
+  expect mixed(0x00ff_ffff, palette) == [(0, 64)]
+}
+
+test "a clear pixel gets the nearest clear entry, and is mixed from those" {
+  palette = [clear, 0x10c0_c0c0, 0x00ff_ffff]
+  expect matched(0x00c0_c0c0, palette) == 2
+  expect mixed(0x00c0_c0c0, palette) == [(0, 16), (2, 48)]
+}
+
+test "the first of two equally near clear entries wins" {
+  expect matched(0x0080_0000, [0x0180_0000, 0x00c0_0000, 0x0040_0000]) == 1
+}
+
+test "every entry competes if the pixel isn't clear, or no entry is" {
+  expect matched(0x80c0_c0c0, [clear, black, white, 0x80ff_ffff]) == 3
+  expect matched(0x01ff_ffff, [clear, black, white, 0x80ff_ffff]) == 3
+  expect matched(0x0100_0000, [clear, black, white, 0x80ff_ffff]) == 0
+  expect matched(0x00ff_ffff, [black, white, 0x80ff_ffff]) == 2
+}
