@@ -24,6 +24,7 @@
    what they are.
 10. A program that uses the package can be released, with no step but `stet add`.
 11. Dithering never changes a pixel's alpha.
+12. A clear pixel stays clear if the palette has a clear entry. "Clear" is an alpha of 0 at 8 bits.
 
 ## Other rules
 - A mask's bits are next to each other, inside the pixel, and in no other mask. Any mask may be

@@ -114,6 +114,21 @@ pub proof fn dither_keeps_alpha(value: u32, from: Format, to: Format, threshold:
   }
 }
 
+// A clear pixel stays clear if the palette has a clear entry, with dithering or without.
+pub proof fn clear_stays_clear(value: u32, from: Format, to: Format, threshold: Threshold) {
+  claim if to.colors is :indexed(palette)
+      and (any entry in palette { entry.alpha == 0 })
+      and from.color_of(value).alpha == 0 {
+    to.color_of(convert(value, from, to)).alpha == 0
+      and to.color_of(dither(value, from, to, threshold)).alpha == 0
+  }
+
+  dither_keeps_alpha(value, from, to, threshold)
+  if to.colors is :indexed(palette) and palette.get(convert(value, from, to)) is some(entry) {
+    color_returns(entry)
+  }
+}
+
 proof fn alpha_is_apart(gray: Gray, part: u32, alpha: Level) {
   require part & gray.level.mask() == part
   claim (part | gray.alpha.place(alpha)) & gray.alpha.mask() == gray.alpha.place(alpha)
