@@ -51,6 +51,8 @@ dithering or without.
 - A color becomes the palette's nearest entry, by squared distance at 8 bits a channel, with alpha
   counted four times. The first entry wins a tie, but an index is kept if both palettes have the
   same color there. An index that its palette lacks is opaque black.
+- A clear pixel, whose alpha is 0 at 8 bits, becomes the nearest clear entry. If there's none, every
+  entry competes.
 
 ## Dithering
 A plan that is made with `dither: true` mixes the colors that the target lacks from those that it
@@ -164,6 +166,8 @@ storing the answer, is only tested.** The one-pixel rules are `convert`, in pixe
 - A plan's fast arithmetic gives a pixel the value that the one-pixel rules do, for any formats and
   threshold. The table that matches 16-bit pixels to a palette without dithering is left out.
 - Without dithering, matching a color to a palette finds the nearest entry, and the first of a tie.
+  For a clear color that's the nearest clear entry, if there is one.
+- A clear pixel stays clear if the palette has a clear entry, with dithering or without.
 - A pixel that goes to a wider format and straight back has its channels as they were. That's from
   colors to colors, and from grays to grays or colors, if no channel gets narrower, not even alpha.
 - An index comes back with the same color from any palette that has that color. So it does from

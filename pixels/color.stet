@@ -54,13 +54,23 @@ pub fn distance(a: Color, b: Color) -> Int {
 
 fn squared_gap(a: u8, b: u8) -> Int { (Int(a) - b) * (Int(a) - b) }
 
+// This is more than any distance.
+pub const showing_cost = 1 << 19
+
+// How badly an entry matches a color. For a clear color, any clear entry is nearer than any other.
+pub fn cost(entry: Color, color: Color) -> Int {
+  claim 0 <= result < 2 * showing_cost and (result == 0) == (entry == color)
+
+  distance(entry, color) + if color.alpha == 0 and entry.alpha != 0 { showing_cost } else { 0 }
+}
+
 pub type Palette = List<Color> where 1 <= it.size <= 256
 
 // Whether no entry is nearer to a color than this one, and no earlier one is as near.
 pub spec fn is_nearest(palette: Palette, color: Color, index: Int) -> Bool {
   opaque
   0 <= index < palette.size and every other in 0..palette.size {
-    distance(palette[index], color) + Int(other < index) <= distance(palette[other], color)
+    cost(palette[index], color) + Int(other < index) <= cost(palette[other], color)
   }
 }
 
@@ -68,19 +78,27 @@ pub spec fn is_nearest(palette: Palette, color: Color, index: Int) -> Bool {
 pub fn nearest(palette: Palette, color: Color) -> u8 {
   claim never panics
   claim result < palette.size and is_nearest(palette, color, result)
-  claim every entry in palette { distance(palette[result], color) <= distance(entry, color) }
+
+  // Only the clear entries compete for a clear color, unless there are none.
+  claim if color.alpha == 0 and (any entry in palette { entry.alpha == 0 }) {
+    palette[result].alpha == 0 and every entry in palette {
+      entry.alpha != 0 or distance(palette[result], color) <= distance(entry, color)
+    }
+  } else {
+    every entry in palette { distance(palette[result], color) <= distance(entry, color) }
+  }
+
   claim if palette.has(color) { palette[result] == color }
 
-  var best = u8(0), least = distance(palette[0], color)
+  var best = u8(0), least = cost(palette[0], color)
   for index, entry in palette {
-    invariant best < palette.size and least == distance(palette[best], color)
+    invariant best < palette.size and least == cost(palette[best], color)
 
     // No entry so far is nearer than the best one.
-    invariant every earlier in palette[..index] { least <= distance(earlier, color) }
-    invariant best <= index
-      and every earlier in 0..best { least < distance(palette[earlier], color) }
+    invariant every earlier in palette[..index] { least <= cost(earlier, color) }
+    invariant best <= index and every earlier in 0..best { least < cost(palette[earlier], color) }
 
-    gap = distance(entry, color)
+    gap = cost(entry, color)
     if gap < least { (best, least) = (u8(index), gap) }
   }
 
@@ -91,5 +109,5 @@ pub fn nearest(palette: Palette, color: Color) -> u8 {
 pub spec fn key_of(palette: Palette, color: Color, index: Int) -> Int {
   require 0 <= index < palette.size
 
-  256 * distance(palette[index], color) + index
+  256 * cost(palette[index], color) + index
 }

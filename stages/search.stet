@@ -5,7 +5,9 @@
 
 part proofs/search
 
-import ../pixels/color { Color, Palette, alpha_weight, distance, is_nearest, key_of, nearest }
+import ../pixels/color {
+  Color, Palette, alpha_weight, cost, distance, is_nearest, key_of, nearest, showing_cost,
+}
 import ./octree { best_lead, is_between, opaque_color }
 import ./pass { Pass, byte_of }
 
@@ -62,8 +64,11 @@ fn find_candidates(palette: Palette, cell: Int, edit candidates: List<u8>) {
     if cell_of(color) == cell { is_between(color, low, high) }
   }
 
-  // Any entry would do as the rival, but the one nearest to the middle rules out the most.
-  rival = nearest(palette, Color { red: red + 8, green: green + 8, blue: blue + 8 })
+  // The entry nearest to the middle is the rival that rules out the most. But only a clear rival
+  // can rule out a clear entry.
+  middle = Color { red: red + 8, green: green + 8, blue: blue + 8 }
+  usual_rival = nearest(palette, middle)
+  clear_rival = nearest(palette, Color { ..middle, alpha: 0 })
   candidates.clear()
   for index, entry in palette {
     invariant every color: Color, done: u8 {
@@ -72,8 +77,8 @@ fn find_candidates(palette: Palette, cell: Int, edit candidates: List<u8>) {
       }
     }
 
+    rival = if entry.alpha == 0 { clear_rival } else { usual_rival }
     lead = best_lead(entry, palette[rival], low, high)
-
     if lead > 0 or (lead == 0 and index <= rival) { candidates.push(u8(index)) }
   }
 }
@@ -174,17 +179,18 @@ inline fn Search.find(self, color: u32) -> u8 {
   u8.wrap(least)
 }
 
-// Nothing here wraps, since a distance is under 2^19.
+// Nothing here wraps, since a cost is under 2^20.
 pub inline fn key(entry: u32, index: u8, color: u32) -> i32 {
   claim never panics
-  claim result == 256 * distance(color_in(entry), color_in(color)) + index
+  claim result == 256 * cost(color_in(entry), color_in(color)) + index
 
   sum = squared_gap(entry, color, 0)
     +% squared_gap(entry, color, 1)
     +% squared_gap(entry, color, 2)
     +% alpha_weight *% squared_gap(entry, color, 3)
   prove sum == distance(color_in(entry), color_in(color))
-  (sum <<% 8) | i32(index)
+  showing: i32 = if color >> 24 == 0 and entry >> 24 != 0 { showing_cost } else { 0 }
+  ((sum +% showing) <<% 8) | i32(index)
 }
 
 inline fn squared_gap(a: u32, b: u32, byte: Int) -> i32 {

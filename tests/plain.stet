@@ -231,7 +231,8 @@ fn convert(value: Int, from: Layout, to: Layout, t: Int?) -> Int {
 
       (r, g, b, a) = (red.resized(8), green.resized(8), blue.resized(8), alpha.resized(8))
       all = List.filled_by(palette.size, index => index)
-      undithered = nearest(palette, all, r, g, b, a)
+      clear = all.filter(index => palette[index].alpha == 0)
+      undithered = nearest(palette, if a == 0 and clear.size > 0 { clear } else { all }, r, g, b, a)
       threshold_here = t else return undithered
       alike = all.filter(index => palette[index].alpha == palette[undithered].alpha)
       var picks = List<Int>(), error = [0, 0, 0]
