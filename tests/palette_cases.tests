@@ -70,3 +70,37 @@ test "every entry competes if the pixel isn't clear, or no entry is" {
   expect matched(0x0100_0000, [clear, black, white, 0x80ff_ffff]) == 0
   expect matched(0x00ff_ffff, [black, white, 0x80ff_ffff]) == 2
 }
+
+const green: u32 = 0xff00_ff00
+const blue: u32 = 0xff00_00ff
+const magenta: u32 = 0xffff_00ff
+
+test "a palette of black and white goes by a color's gray" {
+  palette = [white, black]
+  expect matched(green, palette) == 0
+  expect matched(magenta, palette) == 1 and matched(blue, palette) == 1
+  expect mixed(green, palette) == [(0, 36), (1, 28)]
+  expect mixed(magenta, palette) == [(0, 28), (1, 36)]
+  expect mixed(blue, palette) == [(0, 8), (1, 56)]
+  expect indexes(green, palette, dither: true)[..16]
+    == [1, 0, 1, 0, 1, 0, 1, 0, 0, 1, 0, 1, 0, 1, 0, 1]
+}
+
+test "so does a palette of four grays" {
+  palette = [white, 0xffaa_aaaa, 0xff55_5555, black]
+  expect [green, red, blue].filter_map(color => matched(color, palette)) == [1, 2, 3]
+  expect mixed(green, palette) == [(1, 48), (2, 16)]
+}
+
+test "and one whose grays have different alphas" {
+  palette = [white, black, 0x00ff_ffff, clear]
+  expect matched(green, palette) == 0 and matched(0x0000_ff00, palette) == 2
+  expect mixed(green, palette) == [(0, 36), (1, 28)]
+  expect mixed(0x0000_ff00, palette) == [(2, 36), (3, 28)]
+}
+
+test "a palette with any other color doesn't, even if that color is clear" {
+  palette = [white, black, each(red, 0x00ff_0000)]
+  expect matched(green, palette) == 1
+  expect mixed(green, palette) == [(0, 20), (1, 44)]
+}
