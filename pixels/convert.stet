@@ -72,6 +72,16 @@ pub fn Rgb.pack(self, levels: Levels) -> u32 {
     | @alpha.place(levels.alpha)
 }
 
+// In a palette of grays, a color never gets a lighter entry than a brighter one of the same alpha.
+pub proof fn grays_keep_order(to: Format, dark: Color, light: Color) {
+  claim if to.colors is :indexed(palette)
+      and (every entry in palette { entry.red == entry.green and entry.green == entry.blue })
+      and dark.alpha == light.alpha
+      and dark.levels().luma() <= light.levels().luma() {
+    palette[to.value_of(dark)].green <= palette[to.value_of(light)].green
+  }
+}
+
 // A converted pixel has no more bits than its format does.
 pub proof fn value_fits(value: u32, from: Format, to: Format) {
   claim convert(value, from, to) <= largest_value(to.depth)

@@ -56,3 +56,33 @@ test "a clear pixel stays clear, if the palette has a clear entry" (seed: u64) {
     for i in 0..pixels { expect before[i].alpha != 0 or after[i].alpha == 0 }
   }
 }
+
+test "a palette of two grays, or of all of them, shows what that gray format does" (seed: u64) {
+  var rng = random.new(seed)
+  from = any_format(edit rng)
+  picture = noise(edit rng, from)
+  gray = each(blitter.gray1, blitter.gray8)
+  var palette = List.filled_by(1 << gray.depth, value => gray.color_of(u32(value)))
+  rng.shuffle(edit palette)
+  expect colors_after(picture, from, Format.indexed(gray.depth, palette))
+    == colors_after(picture, from, gray)
+}
+
+test "colors are matched or dithered to a palette of grays as their own grays are" (seed: u64) {
+  var rng = random.new(seed)
+  from = any_format(edit rng)
+  picture = noise(edit rng, from)
+  gray = Format.gray(16, 0xff, alpha: 0xff00)
+  grays = colors_after(picture, from, gray).flat_map(color => [color.green, color.alpha])
+  for palette in [any_palette(edit rng, 5), any_translucent_palette(edit rng)] {
+    to = Format.indexed(4, palette.map(entry => Color {
+      ..entry,
+      red: entry.green,
+      blue: entry.green,
+    }))
+
+    for dither in [false, true] {
+      expect colors_after(picture, from, to, dither) == colors_after(grays, gray, to, dither)
+    }
+  }
+}
