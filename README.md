@@ -53,6 +53,9 @@ dithering or without.
   same color there. An index that its palette lacks is opaque black.
 - A clear pixel, whose alpha is 0 at 8 bits, becomes the nearest clear entry. If there's none, every
   entry competes.
+- If every entry has equal red, green and blue, whatever its alpha, a pixel is matched by its gray. Its
+  red, green and blue are first replaced by the top 8 bits of its 16-bit gray, and its alpha is kept.
+  Dithering starts from that color too. So the palette white, black is gray1 with 1 for black.
 
 ## Dithering
 A plan that is made with `dither: true` mixes the colors that the target lacks from those that it
@@ -139,10 +142,14 @@ average, or 1.2 if it's matched to a palette, and `update_in_parallel` copies fr
 on four cores.
 
 A plan takes microseconds to make and has up to 2 KB of tables, unless pixels of more than 8 bits are
-matched to a palette. Then it usually takes 5 to 10 ms and about 150 KB. A ramp of 256 grays takes a
-tenth of a second. If both the pixels and the palette are translucent, a plan may have megabytes, and
+matched to a palette. Then it usually takes 5 to 10 ms and about 150 KB. A ramp of 256 close colors
+takes a tenth of a second. If both the pixels and the palette are translucent, a plan may have megabytes, and
 a pixel may take over 100 ns. A plan that dithers has up to about 4 KB of tables. It takes up to 7 ms
 to make if pixels of 8 bits or fewer go to a palette, and otherwise microseconds.
+
+Colors that go to a palette of grays are converted to 8-bit grays and looked up, unless the pixels have
+alpha and the entries' alphas differ. That takes under 1 ns a pixel, dithered or not, and the plan
+costs about what one from gray8 does.
 
 ## What's proved
 Where a copy may write is proved of the whole copy. What it writes there is proved only in parts, and
@@ -168,6 +175,8 @@ storing the answer, is only tested.** The one-pixel rules are `convert`, in pixe
 - Without dithering, matching a color to a palette finds the nearest entry, and the first of a tie.
   For a clear color that's the nearest clear entry, if there is one.
 - A clear pixel stays clear if the palette has a clear entry, with dithering or without.
+- In a palette of grays, `value_of` never gives a color a lighter entry than it gives a brighter color
+  with the same alpha.
 - A pixel that goes to a wider format and straight back has its channels as they were. That's from
   colors to colors, and from grays to grays or colors, if no channel gets narrower, not even alpha.
 - An index comes back with the same color from any palette that has that color. So it does from

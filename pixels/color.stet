@@ -66,6 +66,20 @@ pub fn cost(entry: Color, color: Color) -> Int {
 
 pub type Palette = List<Color> where 1 <= it.size <= 256
 
+pub fn Color.is_gray(self) -> Bool { @red == @green and @green == @blue }
+
+pub fn is_all_gray(palette: Palette) -> Bool { palette.all(entry => entry.is_gray()) }
+
+// The color that a pixel is matched or mixed by. For a palette of grays, that's its own gray.
+pub fn Levels.color_for(self, palette: Palette) -> Color {
+  claim never panics
+  claim if @color().is_gray() { result == @color() }
+
+  if not is_all_gray(palette) { return @color() }
+  gray = @luma()
+  Levels { red: gray, green: gray, blue: gray, alpha: @alpha }.color()
+}
+
 // Whether no entry is nearer to a color than this one, and no earlier one is as near.
 pub spec fn is_nearest(palette: Palette, color: Color, index: Int) -> Bool {
   opaque
@@ -110,4 +124,41 @@ pub spec fn key_of(palette: Palette, color: Color, index: Int) -> Int {
   require 0 <= index < palette.size
 
   256 * cost(palette[index], color) + index
+}
+
+// Of two grays with the same alpha, the darker never has the lighter entry.
+pub proof fn nearest_keeps_order(palette: Palette, dark: Color, light: Color) {
+  spec (a, b) = (palette[nearest(palette, dark)], palette[nearest(palette, light)])
+
+  claim if is_all_gray(palette)
+      and dark.is_gray()
+      and light.is_gray()
+      and dark.alpha == light.alpha
+      and dark.green <= light.green {
+    a.green <= b.green
+  }
+
+  if is_all_gray(palette) and dark.is_gray() and light.is_gray() and dark.alpha == light.alpha {
+    prove cost(a, dark) <= cost(b, dark) and cost(b, light) <= cost(a, light)
+    costs_differ_by_gray(a, dark, light)
+    costs_differ_by_gray(b, dark, light)
+    crossing_is_further(a.green, b.green, dark.green, light.green)
+  }
+}
+
+proof fn costs_differ_by_gray(entry: Color, dark: Color, light: Color) {
+  require entry.is_gray(), dark.is_gray(), light.is_gray(), dark.alpha == light.alpha
+  claim cost(entry, dark) - cost(entry, light)
+    == 3 * nearer_by(entry.green, dark.green, light.green)
+}
+
+spec fn nearer_by(entry: u8, dark: u8, light: u8) -> Int {
+  opaque
+  squared_gap(entry, dark) - squared_gap(entry, light)
+}
+
+proof fn crossing_is_further(a: u8, b: u8, dark: u8, light: u8) {
+  claim a <= b or dark >= light or nearer_by(a, dark, light) > nearer_by(b, dark, light)
+
+  prove nearer_by(a, dark, light) - nearer_by(b, dark, light) == 2 * (a - b) * (light - dark)
 }

@@ -61,7 +61,7 @@ fn value_at(format: Format, levels: Levels) -> u32 {
   match format.colors {
     :rgb(rgb) => rgb.pack(levels)
     :gray(gray) => gray.level.place(levels.luma()) | gray.alpha.place(levels.alpha)
-    :indexed(palette) => nearest(palette, levels.color())
+    :indexed(palette) => nearest(palette, levels.color_for(palette))
   }
 }
 
@@ -79,6 +79,11 @@ pub proof fn grays_keep_order(to: Format, dark: Color, light: Color) {
       and dark.alpha == light.alpha
       and dark.levels().luma() <= light.levels().luma() {
     palette[to.value_of(dark)].green <= palette[to.value_of(light)].green
+  }
+
+  if to.colors is :indexed(palette) {
+    (low, high) = (dark.levels().color_for(palette), light.levels().color_for(palette))
+    nearest_keeps_order(palette, low, high)
   }
 }
 

@@ -37,7 +37,7 @@ pub fn mix_of(value: u32, from: Format, palette: Palette) -> List<u8> {
     return List.filled(mixing.picks, u8(value))
   }
 
-  mix(palette, from.color_of(value))
+  mix(palette, levels_of(from, value).color_for(palette))
 }
 
 // How many bits a source's colors have, before they're widened to levels.

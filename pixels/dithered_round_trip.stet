@@ -115,6 +115,7 @@ proof fn index_comes_back(
       and large.can_hold(color) {
     wide = dither(value, small, large, there)
     color_returns(color)
+    if large.colors is :indexed(other) { prove color.levels().color_for(other) == color }
     if large.colors is :rgb(rgb) {
       dithers_nothing(value, small, large, there)
       channels_stay_apart(rgb, color.levels())
@@ -125,6 +126,7 @@ proof fn index_comes_back(
     }
 
     prove large.color_of(wide) == color
+    prove levels_of(large, wide).color_for(palette) == color
   }
 }
 

@@ -5,7 +5,7 @@ part convert, dither, dithered_round_trip, round_trip
 import ./channel {
   BitCount, Channel, Level, Threshold, full, is_run, dithering_undoes_widening, widening_is_undone,
 }
-import ./color { Color, Levels, Palette, nearest }
+import ./color { Color, Levels, Palette, nearest, nearest_keeps_order }
 import ./mixing { mix }
 
 // The number of bits in a pixel.

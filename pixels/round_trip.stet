@@ -171,7 +171,7 @@ proof fn channel_returns(value: u32, wide: u32, small: Channel, large: Channel) 
   prove large.level(wide) == large.level(wide & large.mask()) by bits
 }
 
-proof fn gray_stays_apart(gray: Gray, level: Level, alpha: Level) {
+pub proof fn gray_stays_apart(gray: Gray, level: Level, alpha: Level) {
   spec value = gray.level.place(level) | gray.alpha.place(alpha)
 
   claim value & gray.level.mask() == gray.level.place(level)

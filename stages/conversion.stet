@@ -1,13 +1,14 @@
 // Chooses the inner loop that changes one format's pixels to another's.
 
-part dithering, proofs/conversion, proofs/dithering
+part dithering, gray_palettes, proofs/conversion, proofs/dithering, proofs/gray_palettes
 
-import ../pixels/channel { Channel, Threshold }
-import ../pixels/color { Color, Levels, Palette, nearest }
+import ../pixels/channel { Channel, Level, Threshold }
+import ../pixels/color { Color, Levels, Palette, is_all_gray, nearest }
 import ../pixels/format {
   Depth, Format, Gray, Rgb, can_dither, colors_of, convert, dither, dither_fits, dithers_nothing,
-  palette_is_bytes, largest_value, mix_of, value_fits,
+  gray_stays_apart, palette_is_bytes, largest_value, mix_of, value_fits,
 }
+import ../pixels/mixing
 import ./gray_dither { GrayDither }
 import ./luma { ByteLuma, Luma, gray_of }
 import ./mixer { Mixer }
@@ -25,13 +26,16 @@ pub type Method = slices | byte_table | pixel_table | shifts | luma | palette_se
 // The stages read and write pixels of at least a byte. There are none between equal formats.
 pub data Conversion { method: Method, stages: List<Stage> }
 
-// Between two of these stages a pixel is a whole word, so no byte without a meaning is passed on.
+// Between two of these stages a pixel is a whole word, or a byte that is looked up in a table. So
+// no byte without a meaning is passed on.
 pub spec fn convert_between(stages: [Stage], from: Int, to: Int) -> Bool {
   stages.size > 0
     and is_chain(stages, from, to)
     and (every stage in stages { stage.converts() })
-    and every i in 1..stages.size { stages[i].from == 32 }
+    and every i in 1..stages.size { stages[i].from == 32 or looks_up_byte(stages[i]) }
 }
+
+spec fn looks_up_byte(stage: Stage) -> Bool { stage.action is :byte_table(_) | :dither_table(_) }
 
 // Whether some stages give each pixel the value that it should have after a copy. This leaves out
 // 16-bit pixels that are matched to a palette without dithering, whose table is filled by running
@@ -75,6 +79,8 @@ pub fn Conversion.new(from: Format, to: Format) -> Conversion {
     (:gray(source), :rgb(target)) => by_shifts(gray_to_rgb(source, target), from, to)
     (:gray(source), :gray(target)) => by_shifts(gray_to_gray(source, target), from, to)
     (:rgb(source), :gray(target)) => by_luma(source, target, from, to)
+    (:rgb(source), :indexed(palette)) if from.depth > 8 and is_all_gray(palette) =>
+      by_way_of_gray(source, palette, from, to, dithers: false)
     (:rgb(source), :indexed(palette)) if from.depth > 8 =>
       by_search(rgb_to_rgb(source, search_channels), palette, from, to)
     (:gray(source), :indexed(palette)) if from.depth > 8 =>
@@ -144,10 +150,24 @@ fn by_search(routes: Routes, palette: Palette, from: Format, to: Format) -> Conv
 
   stages = searching(routes, packing_of(from), palette)
   proof stored_rightly(stages, from, to)
-  if from.depth > 16 { return Conversion { method: :palette_search, stages } }
+  matching(stages, from, to)
+}
 
-  // A source of 16 bits has few enough values to search for them all now.
+// A source of 16 bits has few enough values to search for them all now.
+fn matching(take stages: List<Stage>, from: Format, to: Format) -> Conversion {
+  proved require from.depth > 8, colors_of(to) is :indexed(_)
+  proved require convert_between(stages, from.depth, 8),
+    convert_rightly(stages, from, to, dithers: false)
+  claim convert_between(result.stages, from.depth, 8)
+    and convert_rightly(result.stages, from, to, dithers: false)
+
+  if from.depth > 16 { return Conversion { method: :palette_search, stages } }
   Conversion { method: :pixel_table, stages: [tabulated(stages)] }
+}
+
+// If every entry has the same alpha, a pixel's alpha is equally far from them all.
+fn alpha_counts(alpha: Channel, palette: Palette) -> Bool {
+  alpha.width > 0 and palette.any(entry => entry.alpha != palette[0].alpha)
 }
 
 fn searching(routes: Routes, from: Packing, palette: Palette) -> List<Stage> {
@@ -158,8 +178,7 @@ fn searching(routes: Routes, from: Packing, palette: Palette) -> List<Stage> {
       == nearest(palette, color_in(routes.value(from.value_in(bytes))))
   }
 
-  // If every entry has the same alpha, a pixel's alpha is equally far from them all.
-  ignores_alpha = routes.alpha.0.width == 0 or palette.all(entry => entry.alpha == palette[0].alpha)
+  ignores_alpha = not alpha_counts(routes.alpha.0, palette)
   is_ready = from == word
     and routes.colors.all(((source, target)) => source == target)
     and (ignores_alpha or routes.alpha.0 == routes.alpha.1)
@@ -206,6 +225,7 @@ fn lookup(from: Format, to: Format) -> List<Stage> {
   proved require from.depth <= 8, from != to
   claim convert_between(result, 8, max(to.depth, 8))
     and convert_rightly(result, from, to, dithers: false)
+  claim from.depth < 8 or looks_up_byte(result[0])
 
   output = packing_of(to)
   entries = List.filled_by(1 << from.depth, value => output.stored(convert(u32(value), from, to)))

@@ -41,7 +41,7 @@ fn by_table(take lookup: DitherTable, from: Format, to: Format) -> Conversion {
     }
   }
 
-  claim result.dithers(from, to)
+  claim result.dithers(from, to) and looks_up_byte(result.stages[0])
 
   stages: List<Stage> = [Stage { action: :dither_table(lookup), from: 8, to: 8 }]
   proof dithered_rightly(stages, from, to)
@@ -84,6 +84,8 @@ fn by_arithmetic(from: Format, to: Format) -> Conversion {
     (:gray(source), :rgb(target)) => by_channels(gray_to_rgb(source, target), from, to)
     (:gray(source), :gray(target)) => by_channels(gray_to_gray(source, target), from, to)
     (:rgb(source), :gray(target)) => by_dithered_luma(source, target, from, to)
+    (:rgb(source), :indexed(palette)) if is_all_gray(palette) =>
+      by_way_of_gray(source, palette, from, to, dithers: true)
     (:rgb(source), :indexed(palette)) =>
       by_mixing(rgb_to_rgb(source, search_channels), palette, from, to)
     (:gray(source), :indexed(palette)) =>
@@ -140,7 +142,10 @@ fn dithering_words(take action: Action, from: Format, to: Format) -> List<Stage>
 
 fn by_mixing(routes: Routes, palette: Palette, from: Format, to: Format) -> Conversion {
   proved require from.depth > 8, colors_of(to) == :indexed(palette), routes.fit(from.depth, 32)
-  proved require every value: u32 { color_in(routes.value(value)) == from.color_of(value) }
+  proved require every value: u32 {
+    mixing.mix(palette, color_in(routes.value(value))) == mix_of(value, from, palette)
+  }
+
   claim result.dithers(from, to)
 
   var stages = shifting(routes, packing_of(from), word)

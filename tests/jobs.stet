@@ -180,16 +180,23 @@ fn any_masks<n>(edit rng: Rng, depth: Int) -> [u32; n] {
   masks
 }
 
-// Half of these palettes are made of a few levels, so that they have ties and repeated colors.
+// Half of these palettes are made of a few levels, so that they have ties and repeated colors. One
+// in five is all gray.
 pub fn any_palette(edit rng: Rng, size: Int) -> List<Color> {
   is_coarse = rng.chance(0.5)
   has_alpha = rng.chance(0.3)
-  List.filled_by(size, _ => Color {
+  colors = List.filled_by(size, _ => Color {
     red: any_level(edit rng, is_coarse),
     green: any_level(edit rng, is_coarse),
     blue: any_level(edit rng, is_coarse),
     alpha: if has_alpha { any_level(edit rng, is_coarse) } else { 255 },
   })
+
+  if rng.chance(0.2) { grays_of(colors) } else { colors }
+}
+
+pub fn grays_of(palette: [Color]) -> List<Color> {
+  palette.map(entry => Color { ..entry, red: entry.green, blue: entry.green })
 }
 
 fn any_level(edit rng: Rng, is_coarse: Bool) -> u8 {

@@ -3,7 +3,7 @@
 
 import blitter { Color, Format, Plan, Surface }
 import random { Rng }
-import ./jobs { any_layout, any_palette, depths, format_of, pick }
+import ./jobs { any_layout, any_palette, depths, format_of, grays_of, pick }
 
 const pixels = 64
 
@@ -75,12 +75,7 @@ test "colors are matched or dithered to a palette of grays as their own grays ar
   gray = Format.gray(16, 0xff, alpha: 0xff00)
   grays = colors_after(picture, from, gray).flat_map(color => [color.green, color.alpha])
   for palette in [any_palette(edit rng, 5), any_translucent_palette(edit rng)] {
-    to = Format.indexed(4, palette.map(entry => Color {
-      ..entry,
-      red: entry.green,
-      blue: entry.green,
-    }))
-
+    to = Format.indexed(4, grays_of(palette))
     for dither in [false, true] {
       expect colors_after(picture, from, to, dither) == colors_after(grays, gray, to, dither)
     }

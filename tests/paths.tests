@@ -266,3 +266,27 @@ test "matching translucent pixels to translucent entries" {
   job = any_job(edit rng, from, to, each(Turn.upright, Turn.mirrored, Turn.clockwise), 21, 9)
   expect agrees(edit rng, job)
 }
+
+// These go by way of a gray byte, or by way of a word if alpha counts.
+test "colors go to a palette of grays, dithered or not, from tile to tile" {
+  var rng = random.new(13)
+  alpha_step = each(0, 85)
+  palette = List.filled_by(4, i => blitter.Color {
+    red: u8(250 - 80 * i),
+    green: u8(250 - 80 * i),
+    blue: u8(250 - 80 * i),
+    alpha: u8(255 - i % 2 * 3 * alpha_step),
+  })
+
+  to = Layout { depth: 2, is_high_first: true, kind: :indexed(palette) }
+  from = each(argb8888, rgb565, Layout {
+    ..argb8888,
+    depth: 24,
+    kind: :rgb([0x3f, 0xfc0, 0x3_f000, 0xfc_0000]),
+  })
+
+  (turn, width, height) = each((Turn.mirrored, 2051, 2), (Turn.clockwise, 67, 65))
+  job = any_job(edit rng, from, to, turn, width, height)
+  expect agrees(edit rng, job)
+  expect agrees(edit rng, Job { ..job, dither: true })
+}

@@ -1,0 +1,127 @@
+// Why a color gets the same entry by way of a gray format.
+
+part of conversion
+
+proof fn gray_has_color(levels: Levels, palette: Palette, gray: Gray) {
+  spec value = gray.level.place(levels.luma()) | gray.alpha.place(levels.alpha)
+  spec color = levels.color_for(palette)
+
+  require is_all_gray(palette)
+  require colors_of(gray_bytes) == :gray(gray) or colors_of(gray_words) == :gray(gray)
+
+  claim gray.levels(value).color_for(palette)
+    == if gray.alpha.width == 0 { Color { ..color, alpha: 255 } } else { color }
+
+  gray_stays_apart(gray, levels.luma(), levels.alpha)
+  top_byte_returns(gray.level, levels.luma(), value)
+  top_byte_returns(gray.alpha, levels.alpha, value)
+}
+
+proof fn top_byte_returns(channel: Channel, level: Level, value: u32) {
+  claim channel.width != 8
+    or value & channel.mask() != channel.place(level)
+    or channel.level(value) >> 24 == level >> 24 by bits
+}
+
+// A gray is its own gray, so the color that a search reads is the one to match.
+proof fn gray_is_routed(gray: Gray, palette: Palette, value: u32) {
+  spec levels = gray.levels(value)
+
+  claim color_in(search_channels.pack(levels)) == levels.color_for(palette)
+
+  prove color_in(search_channels.pack(levels)) == levels.color() by bits
+}
+
+proof fn alpha_is_not_mixed(palette: Palette, color: Color, count: Int) {
+  spec solid = Color { ..color, alpha: 255 }
+
+  require 0 <= count <= mixing.picks, nearest(palette, solid) == nearest(palette, color)
+  decreases count
+
+  claim mixing.goal_after(palette, solid, count) == mixing.goal_after(palette, color, count)
+  claim mixing.ranks_of(palette, solid, count) == mixing.ranks_of(palette, color, count)
+
+  if count > 0 { alpha_is_not_mixed(palette, color, count - 1) }
+}
+
+spec fn is_gray_route(from: Format, middle: Format, to: Format) -> Bool {
+  colors_of(from) is :rgb(source)
+    and colors_of(to) is :indexed(palette)
+    and is_all_gray(palette)
+    and middle == if alpha_counts(source.alpha, palette) { gray_words } else { gray_bytes }
+}
+
+proof fn palette_goes_by_color(
+  value: u32,
+  from: Format,
+  to: Format,
+  color: Color,
+  threshold: Threshold,
+) {
+  require colors_of(to) is :indexed(palette) and match colors_of(from) {
+    :rgb(rgb) => color == rgb.levels(value).color_for(palette)
+    :gray(gray) => color == gray.levels(value).color_for(palette)
+    :indexed(_) => false
+  }
+
+  claim colors_of(to) is :indexed(palette)
+    and convert(value, from, to) == nearest(palette, color)
+    and dither(value, from, to, threshold)
+      == u8.wrap(mixing.ranks_of(palette, color, mixing.picks).sorted()[threshold / 4])
+}
+
+proof fn gray_is_enough(
+  value: u32,
+  from: Format,
+  middle: Format,
+  to: Format,
+  threshold: Threshold,
+) {
+  spec grayed = convert(value, from, middle)
+
+  require is_gray_route(from, middle, to)
+
+  claim convert(grayed, middle, to) == convert(value, from, to)
+  claim dither(grayed, middle, to, threshold) == dither(value, from, to, threshold)
+
+  if colors_of(from) is :rgb(source)
+      and colors_of(middle) is :gray(gray)
+      and colors_of(to) is :indexed(palette) {
+    color = source.levels(value).color_for(palette)
+    seen = gray.levels(grayed).color_for(palette)
+    gray_has_color(source.levels(value), palette, gray)
+    palette_goes_by_color(value, from, to, color, threshold)
+    palette_goes_by_color(grayed, middle, to, seen, threshold)
+    if gray.alpha.width == 0 {
+      alpha_is_ignored(palette, color)
+      alpha_is_not_mixed(palette, color, mixing.picks)
+    }
+  }
+}
+
+proof fn grayed_rightly(
+  first: [Stage],
+  rest: [Stage],
+  from: Format,
+  middle: Format,
+  to: Format,
+  dithers: Bool,
+) {
+  require is_gray_route(from, middle, to)
+  require convert_rightly(first, from, middle, dithers: false),
+    convert_rightly(rest, middle, to, dithers)
+  claim convert_rightly(first + rest, from, to, dithers)
+
+  prove every bytes: u32, threshold: Threshold {
+    value = packing_of(from).value_in(bytes)
+    if value <= largest_value(from.depth) {
+      packing_of(to).value_in(value_after(first + rest, bytes, threshold))
+        == if dithers { dither(value, from, to, threshold) } else { convert(value, from, to) }
+    }
+  } by {
+    value = packing_of(from).value_in(bytes)
+    stages_join(first, rest, bytes, threshold)
+    value_fits(value, from, middle)
+    gray_is_enough(value, from, middle, to, threshold)
+  }
+}
