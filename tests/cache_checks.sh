@@ -14,11 +14,13 @@ misses() {
     awk '/D1  misses|LLd misses/ { gsub(",", ""); printf "%s ", $4 }'
 }
 
-# Takes two formats, a turn, the limit on second-level misses for 100 cache lines, and a height.
+# Takes two formats, a turn, the limit on second-level misses for 100 cache lines, a height, and the
+# limit on first-level misses for 100 pixels.
 check() {
   name="$1 to $2, $3"
   limit=${4:-150}
   height=${5:-2048}
+  first_limit=${6:-25}
   pixels=$((2048 * height))
   lines=$((pixels * (${1##*[a-z]} + ${2##*[a-z]}) / 512))
 
@@ -28,7 +30,7 @@ check() {
   second=$(($4 - $2))
   echo "$name: $first and $second misses, for $pixels pixels in $lines cache lines"
 
-  test $first -lt $((pixels / 4))
+  test $first -lt $((pixels * first_limit / 100))
 
   # Each line of the two pictures has to be fetched once, so far fewer means that nothing was copied.
   test $second -gt $((lines * 3 / 4))

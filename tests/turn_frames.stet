@@ -1,6 +1,7 @@
 // Turns an area of a frame, for test/cache_misses.sh to watch. Its arguments are two formats, a
 // turn, the area's x, y, width and height, and then any number of steps, each `copy` or `touch`.
-// A target whose name starts with `dithered-` is dithered.
+// A target whose name starts with `dithered-` is dithered. A source whose name starts with `noisy-`
+// is noise, and so is `opaque-argb32`, but for its alpha.
 // The frame's sides are a power of two, which is the worst case for a cache.
 
 import blitter { Color, Format, Plan, Rect, Surface, Turn }
@@ -10,12 +11,24 @@ fn reds(count: Int) -> List<Color> {
   List.filled_by(count, i => Color { red: u8(36 * i), green: 9, blue: 9 })
 }
 
+fn web_colors() -> List<Color> {
+  List.filled_by(216, i => Color {
+    red: u8(i / 36 * 51),
+    green: u8(i / 6 % 6 * 51),
+    blue: u8(i % 6 * 51),
+  })
+}
+
+const clear = Color { red: 0, green: 0, blue: 0, alpha: 0 }
+
 // A name is a kind of format and a depth, as in gray4.
 fn format_named(name: Str) -> Format? {
   match name {
     "rgb16" => blitter.rgb565
     "rgb24" => blitter.rgb888
     "rgb32" => blitter.xrgb8888
+    "argb32" | "opaque-argb32" => blitter.argb8888
+    "clear-web8" => Format.indexed(8, [clear] + web_colors())
     "indexed1" => Format.indexed(1, reds(2))
     "indexed4" => Format.indexed(4, reds(7))
     "indexed8" => Format.indexed(8, reds(8))
@@ -42,17 +55,25 @@ fn main() -> u8 {
   [from_name, to_name, turn_name, _, _, _, _, ..] = args else return 2
   [x, y, width, height] = args[3..7].filter_map(arg => arg.to_int()) else return 2
   area = Rect { x, y, width, height }
-  source = Surface(format_named(from_name.utf8_lossy()) else return 2, 2048, 2048)
+  source =
+    Surface(format_named(from_name.utf8_lossy().trim_prefix("noisy-")) else return 2, 2048, 2048)
   dither = to_name.utf8_lossy().starts_with("dithered-")
   target =
     Surface(format_named(to_name.utf8_lossy().trim_prefix("dithered-")) else return 2, 2048, 2048)
   plan = Plan(source, target, Turn.from_name(turn_name.utf8_lossy()) else return 2, dither)
 
-  // Noise reaches all of a dithering table. It's repeated, since making it is slow under valgrind.
+  // Noise reaches all of a table. It's repeated, since making it is slow under valgrind.
   var rng = random.new(1), from = List.filled(source.min_bytes(), u8(1))
-  if dither {
-    noise = rng.bytes(9973)
-    for at in 0..from.size - noise.size by noise.size { from[at..at + noise.size].copy_from(noise) }
+  if dither or from_name.starts_with("noisy-") or from_name.starts_with("opaque-") {
+    noise = rng.bytes(200_003)
+    for at in 0..from.size by noise.size {
+      count = min(noise.size, from.size - at)
+      from[at..at + count].copy_from(noise[..count])
+    }
+  }
+
+  if from_name.starts_with("opaque-") {
+    for at in 3..from.size by 4 { from[at] = 255 }
   }
 
   var to = target.new_buffer()
