@@ -24,13 +24,15 @@ check rgb16 rgb24 counterclockwise
 check rgb16 rgb32 transposed
 
 # and these afterward.
-check rgb16 indexed8 antitransposed
 check rgb24 rgb32 antitransposed
 check rgb24 gray8 clockwise
 check rgb32 rgb16 transposed
 check rgb32 gray4 clockwise
 check rgb32 gray1 counterclockwise
-check rgb32 indexed8 transposed
+
+# One color leaves out the misses in a palette's tables, which test/palette_misses.sh counts.
+check flat-rgb16 indexed8 antitransposed
+check flat-rgb32 indexed8 transposed
 
 # This has words between its stages, so its tiles are shorter.
 check rgb32 rgb24 antitransposed

@@ -77,6 +77,9 @@ check_shapes() {
         draw clockwise counterclockwise transposed antitransposed; turn=$drawn
         draw $(seq 0 47); x=$drawn
         draw $(seq 0 47); y=$drawn
+
+        # One color leaves out the misses in a palette's tables.
+        case $from-$1$to in rgb*-indexed*) from=flat-$from ;; esac
         check_shape $from $1$to $turn $x $y $shape
       done
     done
