@@ -9,13 +9,14 @@ import ../pixels/format {
   gray_stays_apart, palette_is_bytes, largest_value, mix_of, value_fits,
 }
 import ../pixels/mixing
+import ./distances { color_in }
 import ./gray_dither { GrayDither }
 import ./luma { ByteLuma, Luma, gray_of }
 import ./mixer { Mixer }
 import ./narrowing { ChannelDither }
 import ./octree { Octree, opaque_color }
 import ./pass { Pass, Rows }
-import ./search { Search, color_in }
+import ./search { Search }
 import ./shifts { Packing, Routes, Shifts, packing_of, same_value, word }
 import ./stage { Action, Stage, give_the_same, is_chain, value_after }
 import ./tables { ByteTable, DitherTable, LargeTable, SmallTable, large_size }

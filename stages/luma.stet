@@ -102,8 +102,8 @@ inline fn ByteLuma.apply(self, places: Vector, shifts: Group, group: Group) -> G
   prove every j in 0..32 { even[j] == colors[2 * j] and odd[j] == colors[2 * j + 1] }
 
   // Nothing here wraps, since the weights add up to 2^16. 257 widens a byte to 16 bits.
-  sums = add_products(even, weights(red_weight, blue_weight))
-  greens = add_products(odd, weights(green_weight / 2, green_weight / 2))
+  sums = add_products<16>(even, weights(red_weight, blue_weight))
+  greens = add_products<16>(odd, weights(green_weight / 2, green_weight / 2))
   prove every k in 0..16 {
     sums[k] == red_weight * colors[4 * k] + blue_weight * colors[4 * k + 2]
       and greens[k] == green_weight / 2 * (colors[4 * k + 1] + colors[4 * k + 3])

@@ -9,8 +9,8 @@ import cpu/simd512
 import ../pixels/channel { Threshold }
 import ../pixels/color { Color, Palette, key_of, nearest }
 import ../pixels/mixing { Goal, goal_after, picks, rank, rank_bits, ranks_of, wrong_alpha }
+import ./distances { color_in, keys_between, word_of }
 import ./pass { Group, Pass, byte_of, map_dithered }
-import ./search { color_in, key }
 
 // The color has blue in its low byte, then green, red and alpha.
 data Entry { color: u32, rank: u32 }
@@ -30,10 +30,7 @@ pub fn Mixer.new(palette: Palette) -> Mixer {
 fn entry_of(color: Color, index: u8) -> Entry {
   claim color_in(result.color) == color and result.rank == rank(color, index)
 
-  Entry {
-    color: [color.blue, color.green, color.red, color.alpha].load_le32(0),
-    rank: rank(color, index),
-  }
+  Entry { color: word_of(color), rank: rank(color, index) }
 }
 
 // Reads words like an entry's color, and writes indexes.
@@ -119,12 +116,11 @@ inline fn Mixer.undithered(self, colors: Group) -> Group {
     result[k] == @entries[nearest(@palette, color_in(colors[k]))].color
   }
 
-  var least = [i32.max_value(); 16], found: Group = [0; 16]
+  var least = [u32.max_value(); 16], found: Group = [0; 16]
   for done, entry in @entries {
     invariant every k in 0..16 { @has_nearest(color_in(colors[k]), done, least[k], found[k]) }
 
-    var keys = [i32(0); 16]
-    for k in 0..16 { keys[k] = key(entry.color, u8(done), colors[k]) }
+    keys = keys_between<16>([entry.color; 16], [u32(done); 16], colors)
     for k in 0..16 {
       found[k] = if keys[k] < least[k] { entry.color } else { found[k] }
     }

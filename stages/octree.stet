@@ -11,7 +11,8 @@ part proofs/octree
 import cpu/simd
 import cpu/simd512
 import ../pixels/color { Color, Palette, alpha_weight, distance, is_nearest, key_of, nearest }
-import ./pass { Group, Pass, add_products, byte_of, is_sum, map_values }
+import ./distances { color_in, distances_between, word_of }
+import ./pass { Group, Pass, map_values }
 
 // A leaf has the indexes of four entries in its bytes. They rise from the low byte, and the last is
 // repeated to fill it. So no leaf is from 1 to 2^24 - 1, and such a node is a branch, whose
@@ -21,10 +22,9 @@ type Node = u32
 const roots = 32 * 32 * 32
 const root_size = 8
 
-// The colors have blue in their low byte, then green, red and how far their alpha is from opaque.
 pub type Octree { nodes: List<Node>, colors: List<u32>, pub readonly palette: ProofOnly<Palette> }
   where nodes.size >= roots and colors.size == 256
-  claim every i in 0..@palette.size { entry_color(@colors[i]) == @palette[i] }
+  claim every i in 0..@palette.size { color_in(@colors[i]) == @palette[i] }
   claim every color: Color {
     if color.alpha == 255 { is_found(@nodes, @palette, color) }
   }
@@ -64,12 +64,6 @@ pub fn Octree.new(palette: Palette) -> Octree {
   var colors = palette.map(color => word_of(color))
   colors.grow_to(256, 0)
   Octree { nodes: copy builder.nodes[..], colors, palette: proof_only(palette) }
-}
-
-fn word_of(color: Color) -> u32 {
-  claim entry_color(result) == color
-
-  [color.blue, color.green, color.red, ~color.alpha].load_le32(0)
 }
 
 fn Builder.fill_roots(edit self, palette: Palette, cube: Cube, entries: [u8]) {
@@ -227,9 +221,7 @@ inline fn root_of(color: u32) -> u32 {
 }
 
 // The color of a word that a search reads.
-pub spec fn opaque_color(word: u32) -> Color {
-  Color { red: byte_of(word, 2), green: byte_of(word, 1), blue: byte_of(word, 0) }
-}
+pub spec fn opaque_color(word: u32) -> Color { Color { ..color_in(word), alpha: 255 } }
 
 // Reads words with blue in the low byte, then green and red, and writes their nearest entries.
 pub simd fn Octree.run(self, from: [u8], edit to: [u8], pass: Pass) {
@@ -363,65 +355,13 @@ inline fn Octree.keys<slot>(self, leaves: Group, colors: Group) -> Group {
   for k in 0..16 { indexes[k] = (leaves[k] >> (8 * slot)) & 0xff }
   for k in 0..16 { entries[k] = palette[indexes[k]] }
 
-  distances = distances_between(entries, colors)
+  var solid: Group = [0; 16]
+  for k in 0..16 { solid[k] = colors[k] | 0xff00_0000 }
+  prove every k in 0..16 { color_in(solid[k]) == opaque_color(colors[k]) } by {
+    full_alpha_is_opaque(colors[k])
+  }
+
+  distances = distances_between<16>(entries, solid)
   for k in 0..16 { keys[k] = (distances[k] <<% 8) | indexes[k] }
   keys
-}
-
-inline fn distances_between(entries: Group, colors: Group) -> Group {
-  claim never panics
-  claim every k in 0..16 {
-    result[k] == distance(entry_color(entries[k]), opaque_color(colors[k]))
-  }
-
-  var entry_bytes = [u8(0); 64], color_bytes = [u8(0); 64]
-  for k in 0..16 {
-    invariant every j in 0..4 * k { entry_bytes[j] == byte_of(entries[j / 4], j % 4) }
-
-    entry_bytes.store_le32(4 * k, entries[k])
-  }
-
-  for k in 0..16 {
-    invariant every j in 0..4 * k { color_bytes[j] == byte_of(colors[j / 4] & 0xff_ffff, j % 4) }
-
-    color_bytes.store_le32(4 * k, colors[k] & 0xff_ffff)
-  }
-
-  // These are the gaps in blue and red, and in green and alpha.
-  var even = [i16(0); 32], odd = [i16(0); 32], weighted = [i16(0); 32]
-  for k in 0..32 {
-    invariant every j in 0..k {
-      even[j] == entry_bytes[2 * j] - color_bytes[2 * j]
-        and odd[j] == entry_bytes[2 * j + 1] - color_bytes[2 * j + 1]
-    }
-
-    (entry, color) = (entry_bytes.load_le16(2 * k), color_bytes.load_le16(2 * k))
-    even[k] = i16(entry & 0xff) -% i16(color & 0xff)
-    odd[k] = i16(entry >> 8) -% i16(color >> 8)
-  }
-
-  for k in 0..32 {
-    weighted[k] = odd[k] *% if k % 2 == 0 { i16(1) } else { alpha_weight }
-  }
-
-  var sums: Group = [0; 16]
-  (a, b) = (add_products(even, even), add_products(odd, weighted))
-  for k in 0..16 {
-    spec (entry, color) = (entry_color(entries[k]), opaque_color(colors[k]))
-    prove even[2 * k] == entry.blue - color.blue and even[2 * k + 1] == entry.red - color.red
-    prove odd[2 * k] == entry.green - color.green and odd[2 * k + 1] == color.alpha - entry.alpha
-    proof products_are_distance(
-      entry,
-      color,
-      even[2 * k],
-      even[2 * k + 1],
-      odd[2 * k],
-      odd[2 * k + 1],
-      a[k],
-      b[k],
-    )
-    sums[k] = a[k] +% b[k]
-  }
-
-  sums
 }

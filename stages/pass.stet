@@ -248,13 +248,13 @@ inline fn narrow<size>(group: Group) -> Vector {
 }
 
 // Multiplies lane by lane, and adds each pair of products. That's one instruction.
-pub inline fn add_products(a: [i16; 32], b: [i16; 32]) -> Group {
-  claim every k in 0..16 {
+pub inline fn add_products<n>(a: [i16; 2 * n], b: [i16; 2 * n]) -> [u32; n] {
+  claim every k in 0..n {
     is_sum(result[k], a[2 * k] * b[2 * k] + a[2 * k + 1] * b[2 * k + 1])
   }
 
-  var sums: Group = [0; 16]
-  for k in 0..16 {
+  var sums = [u32(0); n]
+  for k in 0..n {
     sums[k] = u32.wrap(i32(a[2 * k]) *% i32(b[2 * k]) +% i32(a[2 * k + 1]) *% i32(b[2 * k + 1]))
   }
 

@@ -5,11 +5,10 @@
 
 part proofs/search
 
-import ../pixels/color {
-  Color, Palette, alpha_weight, cost, distance, is_nearest, key_of, nearest, showing_cost,
-}
-import ./octree { best_lead, is_between, opaque_color }
-import ./pass { Pass, byte_of }
+import ../pixels/color { Color, Palette, is_nearest, key_of, nearest }
+import ./distances { color_in, keys_between, word_of }
+import ./octree { best_lead, is_between }
+import ./pass { Pass }
 
 // Candidates are compared this many at a time, which is enough for most cells.
 const lanes = 8
@@ -28,9 +27,6 @@ pub type Search {
   claim every cell in 0..4096 {
     lists_cell(@batches, @starts[cell], @starts[cell + 1], @palette, cell)
   }
-
-// The color of a word that a search reads.
-pub spec fn color_in(word: u32) -> Color { Color { ..opaque_color(word), alpha: byte_of(word, 3) } }
 
 pub fn Search.new(palette: Palette) -> Search {
   claim result.palette == palette
@@ -102,8 +98,7 @@ fn batch_of(indexes: [u8], palette: Palette) -> Batch {
   var batch = Batch { colors: [0; lanes], indexes: [0; lanes] }
   for k in 0..lanes {
     index = indexes[min(k, indexes.size - 1)]
-    color = palette[index]
-    batch.colors[k] = [color.blue, color.green, color.red, color.alpha].load_le32(0)
+    batch.colors[k] = word_of(palette[index])
     batch.indexes[k] = index
   }
 
@@ -152,8 +147,7 @@ inline fn Search.find(self, color: u32) -> u8 {
   spec best_key = key_of(@palette, color_in(color), best)
   prove first <= past <= @batches.size and is_listed(@batches, first, past, best)
 
-  // With the index in the low byte, the least key is the nearest entry, and the first of a tie.
-  var keys = [i32.max_value(); lanes]
+  var keys = [u32.max_value(); lanes]
   for done, batch in @batches[@starts[cell]..@starts[cell + 1]] {
     invariant every k in 0..lanes { keys[k] >= best_key }
     invariant every at in first..first + done {
@@ -162,13 +156,14 @@ inline fn Search.find(self, color: u32) -> u8 {
       }
     }
 
-    for k in 0..lanes {
-      keys[k] = min(keys[k], key(batch.colors[k], batch.indexes[k], color))
-    }
+    var indexes = [u32(0); lanes]
+    for k in 0..lanes { indexes[k] = batch.indexes[k] }
+    found = keys_between<lanes>(batch.colors, indexes, [color; lanes])
+    for k in 0..lanes { keys[k] = min(keys[k], found[k]) }
   }
 
   prove any k in 0..lanes { keys[k] == best_key }
-  var least = i32.max_value()
+  var least = u32.max_value()
   for k in 0..lanes {
     invariant least >= best_key and every j in 0..k { least <= keys[j] }
 
@@ -177,27 +172,4 @@ inline fn Search.find(self, color: u32) -> u8 {
 
   prove least == best_key
   u8.wrap(least)
-}
-
-// Nothing here wraps, since a cost is under 2^20.
-pub inline fn key(entry: u32, index: u8, color: u32) -> i32 {
-  claim never panics
-  claim result == 256 * cost(color_in(entry), color_in(color)) + index
-
-  sum = squared_gap(entry, color, 0)
-    +% squared_gap(entry, color, 1)
-    +% squared_gap(entry, color, 2)
-    +% alpha_weight *% squared_gap(entry, color, 3)
-  prove sum == distance(color_in(entry), color_in(color))
-  showing: i32 = if color >> 24 == 0 and entry >> 24 != 0 { showing_cost } else { 0 }
-  ((sum +% showing) <<% 8) | i32(index)
-}
-
-inline fn squared_gap(a: u32, b: u32, byte: Int) -> i32 {
-  require 0 <= byte < 4
-  claim 0 <= result < 1 << 16
-    and result == (byte_of(a, byte) - byte_of(b, byte)) * (byte_of(a, byte) - byte_of(b, byte))
-
-  gap = i32((a >> (8 * byte)) & 0xff) - i32((b >> (8 * byte)) & 0xff)
-  gap *% gap
 }

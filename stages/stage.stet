@@ -6,6 +6,7 @@ import ../pixels/color { nearest }
 import ../pixels/format { Depth, Order, largest_value }
 import ./bits { copy_bits }
 import ./block { Block }
+import ./distances { color_in }
 import ./gray_dither { GrayDither }
 import ./luma { ByteLuma, Luma }
 import ./mixer { Mixer }
@@ -13,7 +14,7 @@ import ./narrowing { ChannelDither }
 import ./octree { Octree, opaque_color }
 import ./packed { mirror_chunk, mirror_packed, pack, unpack }
 import ./pass { BitOffset, Pass, Rows }
-import ./search { Search, color_in }
+import ./search { Search }
 import ./shifts { Shifts, has_loop }
 import ./slices { copy_bytes }
 import ./tables { ByteTable, DitherTable, LargeTable, SmallTable }

@@ -6,8 +6,7 @@ proof fn gray_has_color(levels: Levels, palette: Palette, gray: Gray) {
   spec value = gray.level.place(levels.luma()) | gray.alpha.place(levels.alpha)
   spec color = levels.color_for(palette)
 
-  require is_all_gray(palette)
-  require colors_of(gray_bytes) == :gray(gray) or colors_of(gray_words) == :gray(gray)
+  require is_all_gray(palette), gray.level.width == 8, gray.alpha.width is 0 | 8
 
   claim gray.levels(value).color_for(palette)
     == if gray.alpha.width == 0 { Color { ..color, alpha: 255 } } else { color }
@@ -42,6 +41,26 @@ proof fn alpha_is_not_mixed(palette: Palette, color: Color, count: Int) {
   claim mixing.ranks_of(palette, solid, count) == mixing.ranks_of(palette, color, count)
 
   if count > 0 { alpha_is_not_mixed(palette, color, count - 1) }
+}
+
+// A color and its gray have the same nearest entry and the same picks.
+proof fn gray_is_alike(value: u32, source: Rgb, palette: Palette, gray: Gray, grayed: u32) {
+  spec levels = source.levels(value)
+  spec (color, seen) = (levels.color_for(palette), gray.levels(grayed).color_for(palette))
+
+  require is_all_gray(palette), gray.level.width == 8
+  require gray.alpha.width == if alpha_counts(source.alpha, palette) { 8 } else { 0 }
+  require grayed == gray.level.place(levels.luma()) | gray.alpha.place(levels.alpha)
+
+  claim nearest(palette, seen) == nearest(palette, color)
+  claim mixing.ranks_of(palette, seen, mixing.picks)
+    == mixing.ranks_of(palette, color, mixing.picks)
+
+  gray_has_color(levels, palette, gray)
+  if gray.alpha.width == 0 {
+    alpha_is_ignored(palette, color)
+    alpha_is_not_mixed(palette, color, mixing.picks)
+  }
 }
 
 spec fn is_gray_route(from: Format, middle: Format, to: Format) -> Bool {
@@ -87,15 +106,11 @@ proof fn gray_is_enough(
   if colors_of(from) is :rgb(source)
       and colors_of(middle) is :gray(gray)
       and colors_of(to) is :indexed(palette) {
-    color = source.levels(value).color_for(palette)
-    seen = gray.levels(grayed).color_for(palette)
-    gray_has_color(source.levels(value), palette, gray)
+    (color, seen) =
+      (source.levels(value).color_for(palette), gray.levels(grayed).color_for(palette))
+    gray_is_alike(value, source, palette, gray, grayed)
     palette_goes_by_color(value, from, to, color, threshold)
     palette_goes_by_color(grayed, middle, to, seen, threshold)
-    if gray.alpha.width == 0 {
-      alpha_is_ignored(palette, color)
-      alpha_is_not_mixed(palette, color, mixing.picks)
-    }
   }
 }
 

@@ -252,23 +252,6 @@ proof fn eighth_is_in_bits(color: u32, level: Int) {
   claim next_eighth(color <<% level) == eighth_of(opaque_color(color), u8(7) >> level) by bits
 }
 
-spec fn entry_color(word: u32) -> Color {
-  Color { ..opaque_color(word), alpha: 255 - byte_of(word, 3) }
-}
-
-proof fn products_are_distance(
-  entry: Color,
-  color: Color,
-  blue: Int,
-  red: Int,
-  green: Int,
-  alpha: Int,
-  a: u32,
-  b: u32,
-) {
-  require blue == entry.blue - color.blue, red == entry.red - color.red
-  require green == entry.green - color.green, alpha == color.alpha - entry.alpha
-  require is_sum(a, blue * blue + red * red),
-    is_sum(b, green * green + alpha * (alpha_weight * alpha))
-  claim a +% b == distance(entry, color)
+proof fn full_alpha_is_opaque(word: u32) {
+  claim color_in(word | 0xff00_0000) == opaque_color(word) by bits
 }
