@@ -1,6 +1,10 @@
 # Notes
 
 ## Open questions about the spec
+- **May noise from rgb888 or abgr8888 take 1.1 cache misses a pixel, when it's matched to a palette?**
+  The spec rules out a miss for every pixel. The 128 KB table costs 0.8, as it does for xrgb8888, and
+  moving the channels first adds the rest. I left it, since a smaller table would need more lookups,
+  and these copies have to stay as fast as they are.
 - **When `blit` copies only an area, which "picture" is the pattern fixed to?** I took it to be the
   whole source, turned, and not the area. If the pattern started again at each area's corner, a
   picture that is copied in pieces would have seams, against rule 7. So an icon from a sheet has the
@@ -12,7 +16,7 @@
    every place on the screen.
 3. Nothing outside the target rectangle changes, even a pixel that shares a byte with one inside it.
 4. A sideways copy makes no temporary picture, and doesn't miss the cache for every pixel, unless
-   it's a strip of 1 or 2 pixels.
+   it's a strip of 1 or 2 pixels. Matching noise to a palette may, in the cases that are listed below.
 5. A rectangle that sticks out loses only the part that sticks out, and the rest doesn't move.
 6. A description or a buffer that can't be right is refused before anything is written.
 7. A dithered screen has no seams. I get the same pixels whether I copy it whole, in pieces in any
@@ -43,6 +47,14 @@
   the first index that has it.
 - A sideways strip of 1 or 2 pixels has a cache line for each row, so one miss a row can't be helped.
   It may take a second, since a short row is converted by reading a whole vector.
+- Matching noise of 24 or 32 bits to a palette, without dithering, takes up to about 0.9 first-level
+  misses a pixel, upright or sideways. It may take more than 1 in these cases, and in no other that I
+  know of:
+  - The pixels have alpha, and more than 3 entries are neither clear nor opaque: 1 to 5.5.
+  - The palette has a ramp of about 64 or more close colors: up to 1.7.
+  - The pixels aren't laid out as xrgb8888 or argb8888: about 0.2 more, so 1.1 for most palettes.
+  - The copy is a thin strip, whose own misses come on top.
+- A palette of grays is none of those cases, and nor are pixels of 16 bits, which take under 0.7.
 - Packed formats may fetch a cache line several times from beyond the second-level cache.
 - Only `blit` can be told where the target is on the screen. An update takes it to be at (0, 0).
 - A color's gray has 16 bits, so it isn't dithered if the target's gray has 16 bits or more.

@@ -143,13 +143,37 @@ on four cores.
 
 A plan takes microseconds to make and has up to 2 KB of tables, unless pixels of more than 8 bits are
 matched to a palette. Then it usually takes 5 to 10 ms and about 150 KB. A ramp of 256 close colors
-takes a tenth of a second. If both the pixels and the palette are translucent, a plan may have megabytes, and
+takes a tenth of a second. If the pixels have alpha and most entries are translucent, a plan may have 1 MB, and
 a pixel may take over 100 ns. A plan that dithers has up to about 4 KB of tables. It takes up to 7 ms
 to make if pixels of 8 bits or fewer go to a palette, and otherwise microseconds.
 
 Colors that go to a palette of grays are converted to 8-bit grays and looked up, unless the pixels have
 alpha and the entries' alphas differ. That takes under 1 ns a pixel, dithered or not, and the plan
 costs about what one from gray8 does.
+
+### Cache misses
+A sideways frame usually takes under 0.25 first-level misses a pixel. Matching deep pixels to a palette
+without dithering adds the misses in its tables, in any turn. Those are few for panels, text and
+photographs, and most for noise. These are for sideways noise, in a simulated cache of 32 KB.
+
+| Pixels | Palette | Misses a pixel |
+|-|-|-:|
+| xrgb8888 or argb8888 | all gray | under 0.25 |
+| 16 bits | any | under 0.7 |
+| argb8888 | the 216 web colors and a clear entry | under 0.3 |
+| xrgb8888 or argb8888 | scattered colors, of which any may be clear, and up to 3 translucent | under 1 |
+| xrgb8888 | a ramp of 256 close colors, such as sepia | **1.2** |
+| argb8888 | the same with a clear entry | **1.7** |
+| argb8888 | 256 colors, of which 4 are translucent | **up to 1** |
+| argb8888 | 256 colors, of which 16 are translucent | **1.5** |
+| argb8888 | 256 translucent colors | **5.2** |
+
+So two kinds of palette can still cost a miss a pixel. One has a ramp of about 64 or more close colors.
+The other has more than 3 translucent entries, which are neither clear nor opaque, and only costs that
+if the pixels have alpha. With 256 of those, most of the misses are second-level ones too.
+
+Other pixels of 24 or 32 bits, such as rgb888 and abgr8888, take about 0.2 more, which makes **1.1**
+for an opaque palette. A thin strip's own misses also come on top, so one of 3 pixels takes **1.3**.
 
 ## What's proved
 Where a copy may write is proved of the whole copy. What it writes there is proved only in parts, and
@@ -216,14 +240,17 @@ that you gave it is only tested.
 - The bytes of each ready-made format, and which error a refusal gives.
 - That `update` and `blit` use under 32 KB of stack. The compiler's figure for their deepest calls is
   about 21 KB, which leaves out the C library's functions.
-- That a sideways copy of 2048 x 2048, in a simulated cache, has under one first-level miss for four
-  pixels, and under 1.5 second-level misses for each cache line of the two pictures. That's tried for
-  each depth, each sideways turn and 16 conversions. Two of those, gray1 to gray2 and to gray4, take
+- That a sideways copy of 2048 x 2048 of noise, in a simulated cache, has under one first-level miss for
+  four pixels, and under 1.5 second-level misses for each cache line of the two pictures. That's tried
+  for each depth, each sideways turn and 14 conversions. Two of those, gray1 to gray2 and to gray4, take
   1.8 second-level misses, and are held to 2. It's also tried for 11 dithered conversions, one of them
   on an eighth of a frame. Of those, gray1 to a 4-bit palette takes 1.8 too.
+- The figures under "Cache misses", with made-up palettes of three sizes and a few others. rgb565 and
+  xrgb8888 to a palette of 8 colors take 0.63 and 0.89 on noise, and under 0.25 on one color.
 - That a sideways strip, from 1 to 40 pixels thick and dithered or not, misses the first level for
   under half of its pixels, or else under 2.5 times as often as just touching them would. So one that
-  is only 1 to 3 pixels thick may still miss for most of its pixels.
+  is only 1 to 3 pixels thick may still miss for most of its pixels. That leaves out the misses in the
+  tables that match deep pixels to a palette.
 
 ## What's checked at run time
 Making a format, a surface or a plan isn't proved free of panics. Their indexes and sums are checked

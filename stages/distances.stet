@@ -1,7 +1,7 @@
 // How far some colors are from some entries, lane by lane. Both are words with blue in the low
 // byte, then green, red and alpha.
 
-import ../pixels/color { Color, alpha_weight, cost, distance, showing_cost }
+import ../pixels/color { Color, Palette, alpha_weight, cost, distance, showing_cost }
 import ./pass { add_products, byte_of, is_sum }
 
 pub spec fn color_in(word: u32) -> Color {
@@ -17,6 +17,15 @@ pub fn word_of(color: Color) -> u32 {
   claim color_in(result) == color
 
   [color.blue, color.green, color.red, color.alpha].load_le32(0)
+}
+
+// A table that any byte can be looked up in.
+pub fn words_of(palette: Palette) -> List<u32> {
+  claim result.size == 256 and every i in 0..palette.size { color_in(result[i]) == palette[i] }
+
+  var words = palette.map(color => word_of(color))
+  words.grow_to(256, 0)
+  words
 }
 
 // With the index in the low byte, the least key is the nearest entry, and the first of a tie.

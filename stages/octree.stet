@@ -11,7 +11,7 @@ part proofs/octree
 import cpu/simd
 import cpu/simd512
 import ../pixels/color { Color, Palette, alpha_weight, distance, is_nearest, key_of, nearest }
-import ./distances { color_in, distances_between, word_of }
+import ./distances { color_in, distances_between, words_of }
 import ./pass { Group, Pass, map_values }
 
 // A leaf has the indexes of four entries in its bytes. They rise from the low byte, and the last is
@@ -61,9 +61,7 @@ pub fn Octree.new(palette: Palette) -> Octree {
 
   whole = Cube { low: Color { red: 0, green: 0, blue: 0 }, span: 255 }
   builder.fill_roots(palette, whole, firsts)
-  var colors = palette.map(color => word_of(color))
-  colors.grow_to(256, 0)
-  Octree { nodes: copy builder.nodes[..], colors, palette: proof_only(palette) }
+  Octree { nodes: copy builder.nodes[..], colors: words_of(palette), palette: proof_only(palette) }
 }
 
 fn Builder.fill_roots(edit self, palette: Palette, cube: Cube, entries: [u8]) {

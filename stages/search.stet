@@ -1,57 +1,63 @@
 // Finds the nearest entry of a palette when alpha counts, which an octree of colors can't.
 //
 // The cube of colors is cut into 16 x 16 x 16 cells, and each lists the entries that could be the
-// nearest to some color in it. That's seldom more than a few, and the answer is still exact.
+// nearest to some color in it. That's seldom more than a few, and the answer is still exact. A list
+// has only a byte for each entry, so that the lists usually stay in the first-level cache.
 
 part proofs/search
 
+import cpu/simd
 import ../pixels/color { Color, Palette, is_nearest, key_of, nearest }
-import ./distances { color_in, keys_between, word_of }
+import ./distances { color_in, keys_between, words_of }
 import ./octree { best_lead, is_between }
 import ./pass { Pass }
 
 // Candidates are compared this many at a time, which is enough for most cells.
 const lanes = 8
 
-// The colors have blue in their low byte, then green, red and alpha. A batch that isn't full
-// repeats an entry.
-data Batch { colors: [u32; lanes], indexes: [u8; lanes] }
-
-// A cell's batches go from its start to the next cell's.
+// A cell's indexes go from its start to the next cell's. The last few lanes may read on into the
+// next list, which does no harm, since any entry may be compared.
 pub type Search {
   starts: List<u32>,
-  batches: List<Batch>,
+  indexes: List<u8>,
+  colors: List<u32>,
   pub readonly palette: ProofOnly<Palette>,
-}
-  claim @starts.size == 4097 and every batch in @batches { batch.is_from(@palette) }
+} where colors.size == 256
+  claim every i in 0..@palette.size { color_in(@colors[i]) == @palette[i] }
+  claim @starts.size == 4097 and every index in @indexes { index < @palette.size }
   claim every cell in 0..4096 {
-    lists_cell(@batches, @starts[cell], @starts[cell + 1], @palette, cell)
+    @starts[cell + 1] + lanes <= @indexes.size
+      and lists_cell(@indexes, @starts[cell], @starts[cell + 1], @palette, cell)
   }
 
 pub fn Search.new(palette: Palette) -> Search {
   claim result.palette == palette
 
-  var starts: List<u32> = [0], batches = List<Batch>(), candidates = List<u8>()
+  var starts: List<u32> = [0], indexes = List<u8>()
   for cell in 0..4096 {
-    invariant starts.size == cell + 1 and starts[cell] == batches.size
+    invariant starts.size == cell + 1 and starts[cell] == indexes.size
+    invariant every index in indexes { index < palette.size }
     invariant every done in 0..cell {
-      lists_cell(batches, starts[done], starts[done + 1], palette, done)
+      starts[done + 1] <= indexes.size
+        and lists_cell(indexes, starts[done], starts[done + 1], palette, done)
     }
 
-    find_candidates(palette, cell, edit candidates)
-    add_batches(palette, candidates, edit batches)
-
-    starts.push(u32(batches.size))
+    add_candidates(palette, cell, edit indexes)
+    starts.push(u32(indexes.size))
   }
 
-  Search { starts, batches, palette: proof_only(palette) }
+  indexes.grow_by(lanes, 0)
+  Search { starts, indexes, colors: words_of(palette), palette: proof_only(palette) }
 }
 
-fn find_candidates(palette: Palette, cell: Int, edit candidates: List<u8>) {
+fn add_candidates(palette: Palette, cell: Int, edit indexes: List<u8>) {
+  spec first = (old indexes).size
+
   require 0 <= cell < 4096
-  claim every color: Color, index: u8 {
-    if cell_of(color) == cell and is_nearest(palette, color, index) { candidates.has(index) }
-  }
+
+  claim (old indexes).is_prefix_of(indexes)
+  claim every at in first..indexes.size { indexes[at] < palette.size }
+  claim lists_cell(indexes, first, indexes.size, palette, cell)
 
   (red, green, blue) = (u8(cell / 256 * 16), u8(cell / 16 % 16 * 16), u8(cell % 16 * 16))
   low = Color { red, green, blue, alpha: 0 }
@@ -65,44 +71,19 @@ fn find_candidates(palette: Palette, cell: Int, edit candidates: List<u8>) {
   middle = Color { red: red + 8, green: green + 8, blue: blue + 8 }
   usual_rival = nearest(palette, middle)
   clear_rival = nearest(palette, Color { ..middle, alpha: 0 })
-  candidates.clear()
   for index, entry in palette {
+    invariant (old indexes).is_prefix_of(indexes)
+    invariant every at in first..indexes.size { indexes[at] < palette.size }
     invariant every color: Color, done: u8 {
       if done < index and is_between(color, low, high) and is_nearest(palette, color, done) {
-        candidates.has(done)
+        is_listed(indexes, first, indexes.size, done)
       }
     }
 
     rival = if entry.alpha == 0 { clear_rival } else { usual_rival }
     lead = best_lead(entry, palette[rival], low, high)
-    if lead > 0 or (lead == 0 and index <= rival) { candidates.push(u8(index)) }
+    if lead > 0 or (lead == 0 and index <= rival) { indexes.push(u8(index)) }
   }
-}
-
-fn add_batches(palette: Palette, candidates: [u8], edit batches: List<Batch>) {
-  spec first = (old batches).size
-
-  claim (old batches).is_prefix_of(batches)
-  claim every at in first..batches.size { batches[at].is_from(palette) }
-  claim every index in candidates { is_listed(batches, first, batches.size, index) }
-
-  for number in 0..candidates.size.ceil_div(lanes) {
-    batches.push(batch_of(candidates[lanes * number..].first_items(lanes), palette))
-  }
-}
-
-fn batch_of(indexes: [u8], palette: Palette) -> Batch {
-  claim result.is_from(palette)
-    and every k in 0..min(indexes.size, lanes) { result.indexes[k] == indexes[k] }
-
-  var batch = Batch { colors: [0; lanes], indexes: [0; lanes] }
-  for k in 0..lanes {
-    index = indexes[min(k, indexes.size - 1)]
-    batch.colors[k] = word_of(palette[index])
-    batch.indexes[k] = index
-  }
-
-  batch
 }
 
 // Reads words, and writes their nearest entries.
@@ -111,6 +92,8 @@ pub simd fn Search.run(self, from: [u8], edit to: [u8], pass: Pass) {
   proved require pass.source(4).fits(from.size), pass.target(1).fits(to.size)
   claim never panics
   claim pass.target(1).has_changes(old to, to)
+
+  simd.enable_gathers()
 
   // Screens are mostly runs of one color, so the last answer is kept.
   var color = u32(0)
@@ -142,24 +125,23 @@ inline fn Search.find(self, color: u32) -> u8 {
 
   cell = Int(((color >> 12) & 0xf00) | ((color >> 8) & 0xf0) | ((color >> 4) & 0xf))
   prove cell == cell_of(color_in(color))
-  spec (first, past) = (@starts[cell], @starts[cell + 1])
+  (first, past) = (Int(@starts[cell]), Int(@starts[cell + 1]))
   spec best = nearest(@palette, color_in(color))
   spec best_key = key_of(@palette, color_in(color), best)
-  prove first <= past <= @batches.size and is_listed(@batches, first, past, best)
+  prove first <= past and is_listed(@indexes, first, past, best)
 
-  var keys = [u32.max_value(); lanes]
-  for done, batch in @batches[@starts[cell]..@starts[cell + 1]] {
-    invariant every k in 0..lanes { keys[k] >= best_key }
-    invariant every at in first..first + done {
-      every k in 0..lanes {
-        if @batches[at].indexes[k] == best { keys[k] == best_key }
+  var keys = [u32.max_value(); lanes], next = first
+  while next < past {
+    invariant first <= next < past + lanes and every k in 0..lanes { keys[k] >= best_key }
+    invariant every at in first..next {
+      if @indexes[at] == best {
+        any k in 0..lanes { keys[k] == best_key }
       }
     }
 
-    var indexes = [u32(0); lanes]
-    for k in 0..lanes { indexes[k] = batch.indexes[k] }
-    found = keys_between<lanes>(batch.colors, indexes, [color; lanes])
+    found = @keys(next, color)
     for k in 0..lanes { keys[k] = min(keys[k], found[k]) }
+    next += lanes
   }
 
   prove any k in 0..lanes { keys[k] == best_key }
@@ -172,4 +154,19 @@ inline fn Search.find(self, color: u32) -> u8 {
 
   prove least == best_key
   u8.wrap(least)
+}
+
+// The keys of the entries that are listed from a place on.
+inline fn Search.keys(self, at: Int, color: u32) -> [u32; lanes] {
+  proved require 0 <= at <= @indexes.size - lanes
+  claim never panics
+  claim every k in 0..lanes {
+    result[k] == key_of(@palette, color_in(color), @indexes[at + k])
+  }
+
+  (listed, palette) = (@indexes[at..at + lanes], @colors[..256])
+  var indexes = [u32(0); lanes], entries = [u32(0); lanes]
+  for k in 0..lanes { indexes[k] = listed[k] }
+  for k in 0..lanes { entries[k] = palette[indexes[k] & 0xff] }
+  keys_between<lanes>(entries, indexes, [color; lanes])
 }

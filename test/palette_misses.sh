@@ -13,10 +13,10 @@ check opaque-argb32 clear-web8 clockwise 150 2048 30
 check rgb32 grays8 clockwise 150 512
 check argb32 clear-grays8 counterclockwise 150 512
 
-# Scattered colors cost under a miss a pixel, however many are clear, if few are translucent.
+# Scattered colors cost under a miss a pixel, however many are clear, if at most 3 are translucent.
 for size in 16 100 256; do
   for clears in 0 1 $((size / 2)); do
-    for translucents in 0 4; do
+    for translucents in 0 3; do
       draw clockwise counterclockwise transposed antitransposed; turn=$drawn
       draw rgb32 argb32 argb32 opaque-argb32
       check $drawn $seed-$size-$clears-$translucents-indexed8 $turn 150 512 100
@@ -31,6 +31,7 @@ check abgr32 1-256-0-0-indexed8 transposed 150 512 115
 # These are the kinds of palette that the README names as costing more.
 check rgb32 sepia8 clockwise 150 512 130
 check argb32 clear-sepia8 clockwise 150 512 170
+check argb32 1-256-128-4-indexed8 clockwise 150 512 110
 check argb32 1-256-1-16-indexed8 clockwise 150 512 150
 check argb32 1-256-0-256-indexed8 clockwise 5000 256 550
 

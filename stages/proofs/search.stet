@@ -6,27 +6,17 @@ spec fn cell_of(color: Color) -> Int {
   color.red / 16 * 256 + color.green / 16 * 16 + color.blue / 16
 }
 
-spec fn Batch.has_entry(self, palette: Palette, lane: Int) -> Bool {
-  require 0 <= lane < lanes
+spec fn is_listed(indexes: [u8], first: Int, past: Int, index: u8) -> Bool {
+  require 0 <= first, past <= indexes.size
 
-  @indexes[lane] < palette.size and color_in(@colors[lane]) == palette[@indexes[lane]]
+  any at in first..past { indexes[at] == index }
 }
 
-spec fn Batch.is_from(self, palette: Palette) -> Bool {
-  every k in 0..lanes { @has_entry(palette, k) }
-}
-
-spec fn is_listed(batches: [Batch], first: Int, past: Int, index: u8) -> Bool {
-  require 0 <= first, past <= batches.size
-
-  any at in first..past { batches[at].indexes.has(index) }
-}
-
-spec fn lists_cell(batches: [Batch], first: Int, past: Int, palette: Palette, cell: Int) -> Bool {
+spec fn lists_cell(indexes: [u8], first: Int, past: Int, palette: Palette, cell: Int) -> Bool {
   opaque
-  0 <= first <= past <= batches.size and every color: Color, index: u8 {
+  0 <= first <= past <= indexes.size and every color: Color, index: u8 {
     if cell_of(color) == cell and is_nearest(palette, color, index) {
-      is_listed(batches, first, past, index)
+      is_listed(indexes, first, past, index)
     }
   }
 }
