@@ -5,10 +5,6 @@
   The spec rules out a miss for every pixel. The 128 KB table costs 0.8, as it does for xrgb8888, and
   moving the channels first adds the rest. I left it, since a smaller table would need more lookups,
   and these copies have to stay as fast as they are.
-- **When `blit` copies only an area, which "picture" is the pattern fixed to?** I took it to be the
-  whole source, turned, and not the area. If the pattern started again at each area's corner, a
-  picture that is copied in pieces would have seams, against rule 7. So an icon from a sheet has the
-  same pixels wherever it's drawn, but they depend on where it is in the sheet.
 
 ## Rules that must always hold
 1. Whichever fast path a copy takes, I get the same bytes as if it had gone pixel by pixel.
@@ -60,6 +56,7 @@
 - A color's gray has 16 bits, so it isn't dithered if the target's gray has 16 bits or more.
 - To tell whether a color is exactly a target gray, the gray is widened, and never the channel. So a
   color with a channel narrower than the gray, as from rgb565 to gray8, is dithered like any other.
-- A pattern that is fixed to the picture starts at the turned source's top left corner, even if that
-  corner is clipped or isn't in the area. Where the target is on the screen makes no difference to it.
+- The picture is the whole turned source. A pattern that is fixed to it starts at its top left corner,
+  even if that corner is clipped or isn't in the area. Where the target is on the screen makes no
+  difference to it.
 - A plan that doesn't dither may be told what the pattern is fixed to, and ignores it.

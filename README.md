@@ -102,7 +102,8 @@ _ = plan.blit(icon_pixels, edit memory, icon.bounds(), x, y)
   run to the right and the rows down, as on the target. `screen_x` and `screen_y` make no difference.
 - The picture is the whole source, even if you copy only an area of it, or some of it is clipped. So
   its pieces join without seams, and you can scroll by changing the area. An icon in a sheet has its
-  own part of the sheet's pattern.
+  own part of the sheet's pattern. Frames in a sheet share a pattern if they're the same size and a
+  multiple of 8 pixels apart, both ways.
 - An update puts the picture's corner at the target's, so it gives the same bytes with either anchor.
 
 Keep the default for separate pictures that should blend into each other or into a dithered

@@ -105,3 +105,15 @@ test "an area has its own part of the whole picture's pattern" {
   _ = plan.blit(filled(square, 100), edit to, Rect { x: 3, y: 1, width: 4, height: 2 }, 0, 0)
   expect rows(plan.target, to) == "a0 50"
 }
+
+test "frames of one size share a pattern if they're a multiple of 8 pixels apart, both ways" {
+  sheet = Surface(gray8, 27, 19)
+  plan = anchored(sheet, Surface(gray1, 8, 8), each(Turn.all))
+  [first, second, third] = [(3, 2), (19, 10), (12, 2)].map(((x, y)) => {
+    var to = plan.target.new_buffer()
+    _ = plan.blit(filled(sheet, 100), edit to, Rect { x, y, width: 7, height: 5 }, 0, 0)
+    to
+  }) else panic("there are three frames")
+
+  expect first == second and first != third
+}
