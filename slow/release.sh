@@ -29,6 +29,10 @@ awk '/^```$/ { exit } is_code; /^```stet$/ { is_code = 1 }' README.md | check_re
 check_release panels "16 plans, 3072 pixels" <<'END'
 import panels/blitter { Anchor, Color, Format, Plan, Rect, Surface, Turn }
 
+fn plan_to(target: Format, turn: Turn, dither: Bool, anchor: Anchor) -> Plan {
+  Plan(Surface(blitter.argb8888, 8, 8), Surface(target, 8, 8), turn, dither, anchor)
+}
+
 fn pixels_in(written: Rect?) -> Int {
   if written is some(area) { area.width * area.height } else { 0 }
 }
@@ -66,8 +70,7 @@ fn main() {
   for target in targets {
     for anchor in Anchor.all {
       for dither in [false, true] {
-        (canvas, panel) = (Surface(blitter.argb8888, 8, 8), Surface(target, 8, 8))
-        pixels += copy_thrice(Plan(canvas, panel, Turn.all[plans % 8].inverse(), dither, anchor))
+        pixels += copy_thrice(plan_to(target, Turn.all[plans % 8].inverse(), dither, anchor))
         plans += 1
       }
     }

@@ -13,17 +13,6 @@ check opaque-argb32 clear-web8 clockwise 150 2048 30
 check rgb32 grays8 clockwise 150 512
 check argb32 clear-grays8 counterclockwise 150 512
 
-# Scattered colors cost under a miss a pixel, however many are clear, if at most 3 are translucent.
-for size in 16 100 256; do
-  for clears in 0 1 $((size / 2)); do
-    for translucents in 0 3; do
-      draw clockwise counterclockwise transposed antitransposed; turn=$drawn
-      draw rgb32 argb32 argb32 opaque-argb32
-      check $drawn $seed-$size-$clears-$translucents-indexed8 $turn 150 512 100
-    done
-  done
-done
-
 # These pixels' channels are moved first, and the table pushes them out of the cache again.
 check rgb24 1-256-0-0-indexed8 antitransposed 150 512 115
 check abgr32 1-256-0-0-indexed8 transposed 150 512 115

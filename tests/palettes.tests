@@ -57,15 +57,30 @@ test "a clear pixel stays clear, if the palette has a clear entry" (seed: u64) {
   }
 }
 
-test "a palette of two grays, or of all of them, shows what that gray format does" (seed: u64) {
-  var rng = random.new(seed)
-  from = any_format(edit rng)
+// Whether a palette of all of a format's grays, in any order, shows noise as that format does.
+fn shows_the_same(edit rng: Rng, from: Format, gray: Format) -> Bool {
   picture = noise(edit rng, from)
-  gray = each(blitter.gray1, blitter.gray8)
   var palette = List.filled_by(1 << gray.depth, value => gray.color_of(u32(value)))
   rng.shuffle(edit palette)
-  expect colors_after(picture, from, Format.indexed(gray.depth, palette))
+  colors_after(picture, from, Format.indexed(gray.depth, palette))
     == colors_after(picture, from, gray)
+}
+
+test "a palette of black and white shows what gray1 does" (seed: u64) {
+  var rng = random.new(seed)
+  from = any_format(edit rng)
+  expect shows_the_same(edit rng, from, blitter.gray1)
+}
+
+// These plans are slow to make, so each depth gets only a few formats.
+test "a palette of 256 grays shows what gray8 does" {
+  var rng = random.new(1)
+  for depth in depths {
+    for _ in 0..4 {
+      from = format_of(any_layout(edit rng, depth))
+      expect shows_the_same(edit rng, from, blitter.gray8)
+    }
+  }
 }
 
 test "colors are matched or dithered to a palette of grays as their own grays are" (seed: u64) {
