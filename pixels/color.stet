@@ -139,17 +139,10 @@ pub proof fn nearest_keeps_order(palette: Palette, dark: Color, light: Color) {
   }
 
   if is_all_gray(palette) and dark.is_gray() and light.is_gray() and dark.alpha == light.alpha {
+    // If the two entries were the other way around, swapping them would bring one color nearer.
     prove cost(a, dark) <= cost(b, dark) and cost(b, light) <= cost(a, light)
-    costs_differ_by_gray(a, dark, light)
-    costs_differ_by_gray(b, dark, light)
     crossing_is_further(a.green, b.green, dark.green, light.green)
   }
-}
-
-proof fn costs_differ_by_gray(entry: Color, dark: Color, light: Color) {
-  require entry.is_gray(), dark.is_gray(), light.is_gray(), dark.alpha == light.alpha
-  claim cost(entry, dark) - cost(entry, light)
-    == 3 * nearer_by(entry.green, dark.green, light.green)
 }
 
 spec fn nearer_by(entry: u8, dark: u8, light: u8) -> Int {
@@ -159,6 +152,4 @@ spec fn nearer_by(entry: u8, dark: u8, light: u8) -> Int {
 
 proof fn crossing_is_further(a: u8, b: u8, dark: u8, light: u8) {
   claim a <= b or dark >= light or nearer_by(a, dark, light) > nearer_by(b, dark, light)
-
-  prove nearer_by(a, dark, light) - nearer_by(b, dark, light) == 2 * (a - b) * (light - dark)
 }

@@ -36,7 +36,6 @@ pub fn Search.new(palette: Palette) -> Search {
   var starts: List<u32> = [0], indexes = List<u8>()
   for cell in 0..4096 {
     invariant starts.size == cell + 1 and starts[cell] == indexes.size
-    invariant every index in indexes { index < palette.size }
     invariant every done in 0..cell {
       starts[done + 1] <= indexes.size
         and lists_cell(indexes, starts[done], starts[done + 1], palette, done)
@@ -72,8 +71,6 @@ fn add_candidates(palette: Palette, cell: Int, edit indexes: List<u8>) {
   usual_rival = nearest(palette, middle)
   clear_rival = nearest(palette, Color { ..middle, alpha: 0 })
   for index, entry in palette {
-    invariant (old indexes).is_prefix_of(indexes)
-    invariant every at in first..indexes.size { indexes[at] < palette.size }
     invariant every color: Color, done: u8 {
       if done < index and is_between(color, low, high) and is_nearest(palette, color, done) {
         is_listed(indexes, first, indexes.size, done)

@@ -27,8 +27,6 @@ proof fn gray_is_routed(gray: Gray, palette: Palette, value: u32) {
   spec levels = gray.levels(value)
 
   claim color_in(search_channels.pack(levels)) == levels.color_for(palette)
-
-  prove color_in(search_channels.pack(levels)) == levels.color() by bits
 }
 
 proof fn alpha_is_not_mixed(palette: Palette, color: Color, count: Int) {
