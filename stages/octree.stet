@@ -150,13 +150,30 @@ fn candidates(palette: Palette, cube: Cube, entries: [u8]) -> List<u8> {
     palette.size,
     index => not is_beaten(palette, index, rival, cube),
   )
+
+  // An entry that is nearest to some color isn't beaten, so it's kept.
+  prove every color: Color, index: u8 {
+    if cube.has(color) and is_nearest(palette, color, index) { left.has(index) }
+  } by {
+    prove entries.has(index) and not is_beaten(palette, index, rival, cube)
+  }
+
   if not (3 <= left.size <= 8) { return left }
   proof filter_keeps_rising(
     left,
     palette.size,
     index => not left.any(other => is_beaten(palette, index, other, cube)),
   )
-  left.filter(index => not left.any(other => is_beaten(palette, index, other, cube)))
+  unbeaten = left.filter(index => not left.any(other => is_beaten(palette, index, other, cube)))
+
+  // The same goes for these.
+  prove every color: Color, index: u8 {
+    if cube.has(color) and is_nearest(palette, color, index) { unbeaten.has(index) }
+  } by {
+    prove left.has(index) and every other in left { not is_beaten(palette, index, other, cube) }
+  }
+
+  unbeaten
 }
 
 fn Cube.high(self) -> Color {
