@@ -198,7 +198,8 @@ storing the answer, is only tested.** The one-pixel rules are `convert`, in pixe
 - A plan's fast arithmetic gives a pixel the value that the one-pixel rules do, for any formats and
   threshold. The table that matches 16-bit pixels to a palette without dithering is left out.
 - Without dithering, matching a color to a palette finds the nearest entry, and the first of a tie.
-  For a clear color that's the nearest clear entry, if there is one.
+  For a clear color that's the nearest clear entry, if there is one. For a palette of grays, what's
+  matched is the color's gray.
 - A clear pixel stays clear if the palette has a clear entry, with dithering or without.
 - In a palette of grays, `value_of` never gives a color a lighter entry than it gives a brighter color
   with the same alpha.
@@ -238,6 +239,11 @@ that you gave it is only tested.
 - That the one-pixel rules are those under "How colors are converted" and "Dithering", by the same
   comparisons.
 - The table for 16-bit pixels and a palette. All of its entries are tried, for two formats.
+- That a palette of black and white shows what gray1 does, and one of 256 grays what gray8 does, without
+  dithering.
+- That a program which uses the package can be released. Its release proves the package's claims again,
+  which takes a few minutes the first time. slow/release.sh tries the first example above, and a program
+  that calls everything. `stet test --scripts` doesn't run it.
 - The bytes of each ready-made format, and which error a refusal gives.
 - That `update` and `blit` use under 32 KB of stack. The compiler's figure for their deepest calls is
   about 21 KB, which leaves out the C library's functions.
