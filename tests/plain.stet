@@ -1,7 +1,6 @@
 // The plain version: a slow copy, pixel by pixel and often bit by bit, which follows the README.
 // It has its own description of a surface, and calls nothing in the package.
 
-import arrays
 import blitter { Anchor, Color, Rect, Turn }
 
 // The masks are red, green, blue and alpha, or level and alpha.
@@ -231,9 +230,12 @@ fn convert(value: Int, from: Layout, to: Layout, t: Int?) -> Int {
       }
 
       is_gray = palette.all(entry => entry.red == entry.green and entry.red == entry.blue)
-      [r, g, b] = arrays.map([red, green, blue], color => {
-        (if is_gray { luma(red, green, blue) } else { color }).resized(8)
-      })
+      gray = luma(red, green, blue).resized(8)
+      (r, g, b) = if is_gray {
+        (gray, gray, gray)
+      } else {
+        (red.resized(8), green.resized(8), blue.resized(8))
+      }
 
       a = alpha.resized(8)
       all = List.filled_by(palette.size, index => index)
