@@ -1,24 +1,10 @@
 // Copies with the pattern fixed to the picture, which were worked out by hand.
 
-import blitter { Anchor, Color, Format, Plan, Rect, Surface, Turn, gray1, gray8, rgb565, xrgb8888 }
-import codec
+import blitter { Anchor, Plan, Rect, Surface, Turn, gray1, gray8, rgb565, xrgb8888 }
+import ./pictures { black, filled, palette_format, red, rows, white }
 
 fn anchored(source: Surface, target: Surface, turn: Turn = :upright) -> Plan {
   Plan(source, target, turn, dither: true, anchor: :picture)
-}
-
-fn filled(surface: Surface, value: u32) -> List<u8> {
-  var bytes = surface.new_buffer()
-  for y in 0..surface.height {
-    for x in 0..surface.width { surface.set(edit bytes, x, y, value) }
-  }
-
-  bytes
-}
-
-// Each row's bytes, in hex.
-fn rows(surface: Surface, bytes: [u8]) -> Text {
-  bytes.chunks(surface.stride).map(row => codec.hex(row)).join(" ")
 }
 
 // The target's rows, once a source that is all 100 has been copied to (x, y).
@@ -79,9 +65,7 @@ test "channels are dithered from the picture's corner" {
 }
 
 test "a palette's entries are mixed from the picture's corner" {
-  black = Color { red: 0, green: 0, blue: 0 }
-  white = Color { red: 255, green: 255, blue: 255 }
-  inks = Format.indexed(2, [white, black, Color { ..black, red: 255 }])
+  inks = palette_format(2, [white, black, red])
   expect written(anchored(Surface(xrgb8888, 4, 2), Surface(inks, 16, 10)), 0xc0_4040, 1, 0)
     == [1, 2, 1, 2, 0, 2, 0, 2]
 }

@@ -6,16 +6,8 @@ import ./jobs {
   agrees, any_job, any_layout, any_palette, depths, dithered, format_of, has_no_seams, pick,
   plan_of, survives_moving, updates_agree, with_any_target,
 }
-import ./plain { Job, Layout, Sheet }
-
-fn gray(depth: Int, bits: Int) -> Layout {
-  Layout { depth, is_high_first: depth < 8, kind: :gray([u32((1 << bits) - 1), 0]) }
-}
-
-const rgb565 = Layout { depth: 16, is_high_first: true, kind: :rgb([0xf800, 0x07e0, 0x1f, 0]) }
-const rgb666 = Layout { depth: 24, is_high_first: false, kind: :rgb([0xfc_0000, 0xfc00, 0xfc, 0]) }
-const rgb888 = Layout { depth: 24, is_high_first: false, kind: :rgb([0xff_0000, 0xff00, 0xff, 0]) }
-const xrgb8888 = Layout { ..rgb888, depth: 32 }
+import ./layouts { argb8888, gray, indexed, rgb, rgb565, rgb666, rgb888, xrgb8888 }
+import ./plain { Job, Sheet }
 
 test "any dithered copy or update matches the plain version" (seed: u64) {
   var rng = random.new(seed)
@@ -77,10 +69,10 @@ test "moving a picture that has the pattern doesn't change its pixels" (seed: u6
 test "the pattern goes on from band to band" {
   set_time_limit(120s)
   var rng = random.new(7)
-  source = Sheet { layout: gray(32, 32), width: 380, height: 380, stride: 1520 }
+  source = Sheet { layout: gray(32), width: 380, height: 380, stride: 1520 }
   job = Job {
     source,
-    target: Sheet { ..source, layout: gray(32, 3) },
+    target: Sheet { ..source, layout: gray(32, bits: 3) },
     turn: each(Turn.upside_down, Turn.clockwise),
     area: Rect { x: 3, y: 1, width: 370, height: 374 },
     x: 0,
@@ -96,7 +88,7 @@ test "a channel of any width is dithered to any narrower one" {
   var rng = random.new(1)
   from = each(2..=32)
   for to in 1..from {
-    job = any_job(edit rng, gray(32, from), gray(32, to), :upright, 17, 3)
+    job = any_job(edit rng, gray(32, bits: from), gray(32, bits: to), :upright, 17, 3)
     expect agrees(edit rng, dithered(edit rng, job))
   }
 }
@@ -104,8 +96,7 @@ test "a channel of any width is dithered to any narrower one" {
 // These are dithered by the first stage, by the second, and after they're unpacked.
 test "the pattern goes on from tile to tile, in every turn" {
   var rng = random.new(2)
-  (from, to) =
-    each((xrgb8888, rgb565), (rgb888, rgb666), (rgb565, gray(2, 2)), (gray(4, 4), gray(1, 1)))
+  (from, to) = each((xrgb8888, rgb565), (rgb888, rgb666), (rgb565, gray(2)), (gray(4), gray(1)))
   turn = each(Turn.all)
   (width, height) = if turn.is_sideways {
     each((67, 35), (19, 110))
@@ -122,7 +113,7 @@ test "exact grays, and colors that almost are, match the plain version" {
   masks: [u32; 4] =
     each([0xf800, 0x07e0, 0x1f, 0], [0xe0, 0x1c, 0x3, 0xf00], [0x7ff, 0xffe0_0000, 0x1f_f800, 0])
   bits = each(1..=11)
-  (colors, grays) = (Layout { ..xrgb8888, kind: :rgb(masks) }, gray(16, bits))
+  (colors, grays) = (rgb(32, masks), gray(16, bits))
   job = Job {
     source: Sheet { layout: colors, width: 33, height: 16, stride: 132 },
     target: Sheet { layout: grays, width: 33, height: 16, stride: 66 },
@@ -147,19 +138,13 @@ test "exact grays, and colors that almost are, match the plain version" {
   expect plan.update(from, edit fast) == plain.update(job, from, edit slow) and fast == slow
 }
 
-fn indexed(depth: Int, take palette: List<Color>) -> Layout {
-  Layout { depth, is_high_first: depth < 8, kind: :indexed(palette) }
-}
-
-const argb8888 = Layout { ..xrgb8888, kind: :rgb([0xff_0000, 0xff00, 0xff, 0xff00_0000]) }
-
 test "deep pixels are mixed from a palette of any size" {
   size = each(1, 2, 7, 256)
   var rng = random.new(size)
   to = indexed(8, any_palette(edit rng, size))
   job = any_job(
     edit rng,
-    each(argb8888, rgb565, gray(24, 20)),
+    each(argb8888, rgb565, gray(24, bits: 20)),
     to,
     each(Turn.mirrored, Turn.clockwise),
     17,
@@ -188,9 +173,9 @@ test "a palette's colors are dithered to any kind of format" {
   depth = each(2, 8)
   from = indexed(depth, any_palette(edit rng, (1 << depth) - 1))
   to = each(
-    gray(1, 1),
-    gray(4, 3),
-    gray(16, 12),
+    gray(1),
+    gray(4, bits: 3),
+    gray(16, bits: 12),
     rgb565,
     rgb666,
     indexed(4, any_palette(edit rng, 7)),

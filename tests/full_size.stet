@@ -7,15 +7,8 @@ import ./jobs {
   agrees, agrees_in_parallel, any_job, any_layout, depths, dithered, has_no_seams, pick,
   survives_moving, updates_agree, with_any_target,
 }
-import ./plain { Job, Layout }
-
-const xrgb8888 = Layout {
-  depth: 32,
-  is_high_first: false,
-  kind: :rgb([0xff_0000, 0xff00, 0xff, 0]),
-}
-
-const rgb565 = Layout { depth: 16, is_high_first: true, kind: :rgb([0xf800, 0x07e0, 0x1f, 0]) }
+import ./layouts { rgb565, xrgb8888 }
+import ./plain { Job }
 
 fn made_up_job(edit rng: Rng, width: Int, height: Int) -> Job {
   from = any_layout(edit rng, pick(edit rng, depths))

@@ -1,20 +1,13 @@
 // Copies to palettes that were worked out by hand. Colors are 0xAARRGGBB.
 
-import blitter { Color, Format, Plan, Surface, argb8888 }
-
-const clear: u32 = 0x0000_0000
-const black: u32 = 0xff00_0000
-const white: u32 = 0xffff_ffff
-const red: u32 = 0xffff_0000
+import blitter { Plan, Surface, argb8888 }
+import ./layouts { web_colors }
+import ./pictures { black, clear, palette_format, red, updated, white }
 
 // The indexes that 8 x 8 of one value become, row by row.
 fn indexes(value: u32, palette: [u32], dither: Bool) -> List<u8> {
-  format = Format.indexed(8, palette.map(entry => argb8888.color_of(entry)))
-  plan = Plan(Surface(argb8888, 8, 8), Surface(format, 8, 8), dither: dither)
-  var from = List<u8>(), to = plan.target.new_buffer()
-  for _ in 0..64 { from.put_le32(value) }
-  _ = plan.update(from, edit to)
-  to
+  target = Surface(palette_format(8, palette), 8, 8)
+  updated(Plan(Surface(argb8888, 8, 8), target, dither: dither), value)
 }
 
 // Each entry that a dithered value gets, and how many of the 64 pixels have it.
@@ -22,13 +15,10 @@ fn mixed(value: u32, palette: [u32]) -> List<(u8, Int)> {
   indexes(value, palette, dither: true).sorted().chunks_by(i => i).map(run => (run[0], run.size))
 }
 
-fn web_colors() -> List<u32> {
-  List.filled_by(216, i => black + u32(i / 36 * 0x33_0000 + i / 6 % 6 * 0x3300 + i % 6 * 0x33))
-}
-
 test "dithering leaves a clear pixel clear" {
+  web = web_colors().map(color => argb8888.value_of(color))
   expect mixed(0x00ff_ffff, [clear, black, white]) == [(0, 64)]
-  expect mixed(0x00ff_ffff, [clear] + web_colors()) == [(0, 64)]
+  expect mixed(0x00ff_ffff, [clear] + web) == [(0, 64)]
   expect mixed(clear, [0x00ff_00ff, black, white, red]) == [(0, 64)]
 }
 

@@ -3,11 +3,8 @@
 import blitter { Plan, Rect, Turn }
 import random
 import ./jobs { agrees, any_job, any_palette, depths, pick, surface_of, updates_agree }
+import ./layouts { argb1555, argb4444, argb8888, gray, indexed, rgb, rgb565, rgb888 }
 import ./plain { Job, Layout, Sheet }
-
-fn gray(depth: Int, is_high_first: Bool) -> Layout {
-  Layout { depth, is_high_first, kind: :gray([u32((1 << depth) - 1), 0]) }
-}
 
 // Tries every pair of offsets within a byte, in buffers that end where the row does.
 fn agrees_at_every_offset(from: Layout, to: Layout, turn: Turn) -> Bool {
@@ -37,18 +34,18 @@ fn one_row(layout: Layout, width: Int) -> Sheet {
 }
 
 test "slices, at every offset" {
-  layout = gray(each(depths), each(true, false))
+  layout = gray(each(depths), is_high_first: each(true, false))
   expect agrees_at_every_offset(layout, layout, :upright)
 }
 
 test "mirroring, at every offset" {
-  layout = gray(each(depths), each(true, false))
+  layout = gray(each(depths), is_high_first: each(true, false))
   expect agrees_at_every_offset(layout, layout, :mirrored)
 }
 
 test "mirroring long rows" {
   var rng = random.new(3)
-  layout = gray(each(depths), each(true, false))
+  layout = gray(each(depths), is_high_first: each(true, false))
   job = any_job(edit rng, layout, layout, :upside_down, each(511, 512, 513, 1100), 3)
   expect agrees(edit rng, job)
 }
@@ -58,7 +55,7 @@ const sideways: [Turn; 4] = [:clockwise, :counterclockwise, :transposed, :antitr
 // The first two sizes cross a tile's edge in each direction, and the third has whole blocks.
 test "transposing more than a tile" {
   var rng = random.new(4)
-  layout = gray(each(depths), each(true, false))
+  layout = gray(each(depths), is_high_first: each(true, false))
   columns = max(32, 512 / layout.depth)
   for i, (width, height) in [(columns + 3, 5), (9, 530), (columns / 2 + 9, 131)] {
     for turn in sideways[i % 2 * 2..i % 2 * 2 + 2] {
@@ -70,7 +67,7 @@ test "transposing more than a tile" {
 
 test "transposing whole blocks that reach the end of the buffer" {
   var rng = random.new(5)
-  layout = gray(each(depths), true)
+  layout = gray(each(depths), is_high_first: true)
   (width, height) = (8, 128)
   job = Job {
     source: Sheet { ..one_row(layout, width), height },
@@ -84,17 +81,13 @@ test "transposing whole blocks that reach the end of the buffer" {
   expect agrees(edit rng, job)
 }
 
-const rgb565 = Layout { depth: 16, is_high_first: true, kind: :rgb([0xf800, 0x07e0, 0x1f, 0]) }
-
-const argb8888 = Layout {
-  depth: 32,
-  is_high_first: false,
-  kind: :rgb([0xff_0000, 0xff00, 0xff, 0xff00_0000]),
-}
-
 test "converting between packed depths and orders, at every offset" {
-  from = gray(each(1, 2, 4), each(true, false))
-  expect agrees_at_every_offset(from, gray(each(1, 2, 4), each(true, false)), :upright)
+  from = gray(each(1, 2, 4), is_high_first: each(true, false))
+  expect agrees_at_every_offset(
+    from,
+    gray(each(1, 2, 4), is_high_first: each(true, false)),
+    :upright,
+  )
 }
 
 // At three pixels into a byte, one tile ends in the byte where the next begins.
@@ -112,43 +105,42 @@ fn agrees_across_tiles(from: Layout, to: Layout) -> Bool {
 
 test "shifting rows that are longer than a tile" {
   expect agrees_across_tiles(rgb565, argb8888) and agrees_across_tiles(argb8888, rgb565)
-  expect agrees_across_tiles(gray(4, true), gray(1, false))
+  expect agrees_across_tiles(gray(4), gray(1, is_high_first: false))
 }
 
-fn indexed(depth: Int, size: Int) -> Layout {
+fn made_up_indexed(depth: Int, size: Int) -> Layout {
   var rng = random.new(size)
-  Layout { depth, is_high_first: depth < 8, kind: :indexed(any_palette(edit rng, size)) }
+  indexed(depth, any_palette(edit rng, size))
 }
 
 test "a table of bytes, with every size of entry" {
   (from, to) = (each(1, 2, 4, 8), each(depths))
-  expect agrees_across_tiles(indexed(from, (1 << from) - 1), gray(to, false))
+  expect agrees_across_tiles(made_up_indexed(from, (1 << from) - 1), gray(to, is_high_first: false))
 }
 
 test "a table of pixels" {
-  expect agrees_across_tiles(indexed(8, 256), each(indexed(4, 16), gray(2, true)))
+  expect agrees_across_tiles(made_up_indexed(8, 256), each(made_up_indexed(4, 16), gray(2)))
 }
 
 test "brightness, from channels of every width" {
   var rng = random.new(7)
   width = each(0..=30)
-  from = Layout { ..argb8888, kind: :rgb([0x8000_0000, u32((1 << width) - 1), 0x4000_0000, 0]) }
-  job = any_job(edit rng, from, gray(24, true), :upright, 70, 3)
+  from = rgb(32, [0x8000_0000, u32((1 << width) - 1), 0x4000_0000, 0])
+  job = any_job(edit rng, from, gray(24, is_high_first: true), :upright, 70, 3)
   expect agrees(edit rng, job)
 }
 
 test "brightness, in rows that are longer than a tile" {
-  expect agrees_across_tiles(each(rgb565, argb8888), gray(each(1, 4, 8), true))
+  expect agrees_across_tiles(each(rgb565, argb8888), gray(each(1, 4, 8), is_high_first: true))
 }
 
 test "matching deep pixels to a full palette" {
-  expect agrees_across_tiles(each(rgb565, argb8888, gray(24, false)), indexed(8, 256))
+  expect agrees_across_tiles(each(rgb565, argb8888, gray(24)), made_up_indexed(8, 256))
 }
 
 // This is the one table that isn't proved, so all of its entries are tried.
 test "every 16-bit pixel is matched to a palette as in the plain version" {
   set_time_limit(120s)
-  argb4444 = Layout { depth: 16, is_high_first: false, kind: :rgb([0xf00, 0xf0, 0xf, 0xf000]) }
   entries = List.filled_by(5, i => blitter.Color {
     red: u8(60 * i),
     green: u8(i * 111 % 256),
@@ -159,7 +151,7 @@ test "every 16-bit pixel is matched to a palette as in the plain version" {
   count = 1 << 16
   job = Job {
     source: one_row(each(rgb565, argb4444), count),
-    target: one_row(Layout { depth: 8, is_high_first: false, kind: :indexed(entries) }, count),
+    target: one_row(indexed(8, entries), count),
     turn: :upright,
     area: Rect { width: count, height: 1 },
     x: 0,
@@ -175,22 +167,26 @@ test "every 16-bit pixel is matched to a palette as in the plain version" {
 
 test "a palette with repeated colors keeps its indexes at another depth" {
   colors = List.filled_by(4, i => blitter.Color { red: u8(i / 2), green: 0, blue: 0 })
-  small = Layout { depth: 2, is_high_first: true, kind: :indexed(colors) }
-  large = Layout { depth: 8, is_high_first: false, kind: :indexed(colors) }
+  small = indexed(2, colors)
+  large = indexed(8, colors)
   expect agrees_across_tiles(small, large) and agrees_across_tiles(large, small)
 }
 
 test "brightness, from whole bytes in any order" {
   masks: [u32; 4] = each([0xff_0000, 0xff00, 0xff, 0], [0xff00, 0xff, 0xff_0000, 0])
-  from = Layout { depth: each(24, 32), is_high_first: each(true, false), kind: :rgb(masks) }
+  from = rgb(each(24, 32), masks, is_high_first: each(true, false))
   middle_bits = Layout { depth: 8, is_high_first: false, kind: :gray([0x3c, 0]) }
-  expect agrees_at_every_offset(from, each(gray(2, false), gray(8, false), middle_bits), :upright)
+  expect agrees_at_every_offset(
+    from,
+    each(gray(2, is_high_first: false), gray(8), middle_bits),
+    :upright,
+  )
 }
 
 // Unpacking makes each of these rows a whole byte's worth of pixels wide.
 test "a column that is taller than a tile" {
   var rng = random.new(8)
-  (from, to) = (each(gray(1, true), gray(4, false), argb8888), each(gray(1, true), rgb565))
+  (from, to) = (each(gray(1), gray(4, is_high_first: false), argb8888), each(gray(1), rgb565))
   turn = each(Turn.mirrored, Turn.clockwise)
   area = Rect { width: 1, height: 2300 }
   turned = turn.apply(area, 1, 2300)
@@ -199,12 +195,8 @@ test "a column that is taller than a tile" {
   expect agrees(edit rng, Job { source, target, turn, area, x: 0, y: 0 })
 }
 
-const rgb888 = Layout { depth: 24, is_high_first: false, kind: :rgb([0xff_0000, 0xff00, 0xff, 0]) }
-
 // These need no shift to the left, a few, as many as fit in registers, and more than that.
 test "shifting between the usual formats, in either byte order" {
-  argb4444 = Layout { ..rgb565, kind: :rgb([0xf00, 0xf0, 0xf, 0xf000]) }
-  argb1555 = Layout { ..rgb565, kind: :rgb([0x7c00, 0x3e0, 0x1f, 0x8000]) }
   from = Layout {
     ..each(rgb565, argb4444, argb1555, rgb888, argb8888),
     is_high_first: each(true, false),
@@ -238,7 +230,7 @@ test "an update in bands, to a target that is smaller both ways" {
 
 test "mirroring rows that are longer than a tile, while they're converted or not" {
   var rng = random.new(10)
-  (from, to) = each((gray(1, true), gray(1, true)), (rgb888, rgb888), (argb8888, gray(4, false)))
+  (from, to) = each((gray(1), gray(1)), (rgb888, rgb888), (argb8888, gray(4, is_high_first: false)))
   job = any_job(edit rng, from, to, :upside_down, each(2048, 4200), 2)
   expect agrees(edit rng, job)
 }
@@ -246,7 +238,7 @@ test "mirroring rows that are longer than a tile, while they're converted or not
 // These sizes need each of the buffers that a copy can choose, and the last needs several tiles.
 test "converting sideways, with every size of buffer" {
   var rng = random.new(11)
-  (from, to) = each((gray(1, false), rgb565), (rgb888, rgb888), (argb8888, gray(1, true)))
+  (from, to) = each((gray(1, is_high_first: false), rgb565), (rgb888, rgb888), (argb8888, gray(1)))
   (width, height) = each((8, 16), (17, 24), (33, 31), (45, 45), (64, 64), (131, 70))
   job = any_job(edit rng, from, to, pick(edit rng, sideways), width, height)
   expect agrees(edit rng, job)
@@ -261,7 +253,7 @@ test "matching translucent pixels to translucent entries" {
     alpha: u8(i * 77 % 256),
   })
 
-  to = Layout { depth: 8, is_high_first: false, kind: :indexed(palette) }
+  to = indexed(8, palette)
   from = Layout { ..argb8888, is_high_first: each(true, false) }
   job = any_job(edit rng, from, to, each(Turn.upright, Turn.mirrored, Turn.clockwise), 21, 9)
   expect agrees(edit rng, job)
@@ -278,13 +270,8 @@ test "colors go to a palette of grays, dithered or not, from tile to tile" {
     alpha: u8(255 - i % 2 * 3 * alpha_step),
   })
 
-  to = Layout { depth: 2, is_high_first: true, kind: :indexed(palette) }
-  from = each(argb8888, rgb565, Layout {
-    ..argb8888,
-    depth: 24,
-    kind: :rgb([0x3f, 0xfc0, 0x3_f000, 0xfc_0000]),
-  })
-
+  to = indexed(2, palette)
+  from = each(argb8888, rgb565, rgb(24, [0x3f, 0xfc0, 0x3_f000, 0xfc_0000]))
   (turn, width, height) = each((Turn.mirrored, 2051, 2), (Turn.clockwise, 67, 65))
   job = any_job(edit rng, from, to, turn, width, height)
   expect agrees(edit rng, job)

@@ -6,17 +6,10 @@
 
 import blitter { Color, Format, Plan, Rect, Surface, Turn }
 import random
+import ./layouts { web_colors }
 
 fn reds(count: Int) -> List<Color> {
   List.filled_by(count, i => Color { red: u8(36 * i), green: 9, blue: 9 })
-}
-
-fn web_colors() -> List<Color> {
-  List.filled_by(216, i => Color {
-    red: u8(i / 36 * 51),
-    green: u8(i / 6 % 6 * 51),
-    blue: u8(i % 6 * 51),
-  })
 }
 
 const clear = Color { red: 0, green: 0, blue: 0, alpha: 0 }
