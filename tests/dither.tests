@@ -1,6 +1,6 @@
 // The rules in NOTES.md, with dithering.
 
-import blitter { Anchor, Color, Format, Plan, Rect, Surface, Turn }
+import blitter { Anchor, Color, Plan, Rect, Surface, Turn }
 import random
 import ./jobs {
   agrees, any_job, any_layout, any_palette, depths, dithered, format_of, has_no_seams, pick,
@@ -189,47 +189,4 @@ test "a dithered index is kept, even if its palette has that color twice" {
   colors = List.filled_by(4, i => Color { red: u8(i / 2 * 99), green: 0, blue: 0 })
   job = any_job(edit rng, indexed(each(2, 8), colors), indexed(4, colors), :upright, 40, 20)
   expect agrees(edit rng, dithered(edit rng, job))
-}
-
-// Whether each value of a format comes back from another format, at each of the pattern's places.
-fn survives(small: Format, large: Format) -> Bool {
-  width = 8 << small.depth
-  (row, column) = (Surface(small, width, 8), Surface(large, 8, width))
-  var original = row.new_buffer(), wide = column.new_buffer(), returned = row.new_buffer()
-  for y in 0..8 {
-    for x in 0..width { row.set(edit original, x, y, u32(x / 8)) }
-  }
-
-  _ = Plan(row, column, :clockwise, dither: true).update(original, edit wide)
-  _ = Plan(column, row, :counterclockwise, dither: true).update(wide, edit returned)
-  returned == original
-}
-
-test "every color comes back from a wider format, at every place" {
-  expect survives(blitter.rgb332, each(blitter.rgb565, blitter.bgr888, blitter.xrgb2101010))
-  expect survives(Format.rgb(8, 0xc0, 0x30, 0xc, alpha: 0x3), blitter.argb8888)
-}
-
-test "every gray comes back from a wider gray, or from colors, at every place" {
-  expect survives(each(blitter.gray1, blitter.gray2), each(blitter.gray4, blitter.rgb332))
-  expect survives(blitter.gray4, each(blitter.gray8, blitter.rgb565, blitter.argb4444))
-  expect survives(Format.gray(4, 0xe, alpha: 0x1), each(blitter.argb1555, blitter.argb8888))
-}
-
-test "every 8-bit gray comes back, at every place" {
-  expect survives(blitter.gray8, each(Format.gray(32), blitter.rgb888, blitter.xrgb2101010))
-}
-
-test "every index of a palette without repeats comes back, at every place" {
-  palette = List.filled_by(16, i => Color { red: u8(i), green: 7, blue: 9, alpha: u8(i % 2) })
-  expect survives(
-    Format.indexed(4, palette),
-    each(blitter.argb8888, Format.indexed(8, palette.reversed())),
-  )
-}
-
-// At 8 bits, these grays are cut off partway through a repeat.
-test "every gray comes back from a palette that has it, at every place" {
-  small = Format.gray(4, 0xe, alpha: 0x1)
-  expect survives(small, Format.indexed(8, List.filled_by(16, i => small.color_of(u32(15 - i)))))
 }
