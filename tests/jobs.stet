@@ -157,6 +157,10 @@ fn any_sheet(edit rng: Rng, layout: Layout, right: Int, bottom: Int) -> Sheet {
   Sheet { layout, width, height, stride: (width * layout.depth + 7) / 8 + padding }
 }
 
+pub fn any_format(edit rng: Rng) -> Format {
+  format_of(any_layout(edit rng, pick(edit rng, depths)))
+}
+
 pub fn any_layout(edit rng: Rng, depth: Int) -> Layout {
   kind: Kind = match rng.below(if depth <= 8 { 3 } else { 2 }) {
     0 => :rgb(any_masks<4>(edit rng, depth))
@@ -193,6 +197,12 @@ pub fn any_palette(edit rng: Rng, size: Int) -> List<Color> {
   })
 
   if rng.chance(0.2) { grays_of(colors) } else { colors }
+}
+
+// Its entries are clear, opaque or in between.
+pub fn any_translucent_palette(edit rng: Rng) -> List<Color> {
+  any_palette(edit rng, rng.between(2, 12))
+    .map(entry => Color { ..entry, alpha: pick(edit rng, [u8(0), 1, 128, 254, 255]) })
 }
 
 pub fn grays_of(palette: [Color]) -> List<Color> {

@@ -1,7 +1,8 @@
-// Makes and reads the small pictures of the cases that were worked out by hand.
+// Makes and reads small pictures, for the tests that don't use the plain version.
 
-import blitter { Format, Plan, Surface, argb8888 }
+import blitter { Color, Format, Plan, Surface, argb8888 }
 import codec
+import random { Rng }
 
 // Colors are 0xAARRGGBB.
 pub const clear: u32 = 0x0000_0000
@@ -32,4 +33,15 @@ pub fn updated(plan: Plan, value: u32) -> List<u8> {
 // Each row's bytes, in hex.
 pub fn rows(surface: Surface, bytes: [u8]) -> Text {
   bytes.chunks(surface.stride).map(row => codec.hex(row)).join(" ")
+}
+
+// An 8 x 8 picture of random pixels.
+pub fn noise(edit rng: Rng, format: Format) -> List<u8> { rng.bytes(64 * format.depth / 8) }
+
+// The colors that an 8 x 8 picture has after a copy to another format.
+pub fn colors_after(picture: [u8], from: Format, to: Format, dither: Bool = false) -> List<Color> {
+  plan = Plan(Surface(from, 8, 8), Surface(to, 8, 8), dither: dither)
+  var bytes = plan.target.new_buffer()
+  _ = plan.update(picture, edit bytes)
+  List.filled_by(64, i => to.color_of(plan.target.get(bytes, i % 8, i / 8)))
 }

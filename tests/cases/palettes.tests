@@ -1,8 +1,8 @@
 // Copies to palettes that were worked out by hand. Colors are 0xAARRGGBB.
 
 import blitter { Plan, Surface, argb8888 }
-import ./layouts { web_colors }
-import ./pictures { black, clear, palette_format, red, updated, white }
+import ../layouts { web_colors }
+import ../pictures { black, clear, palette_format, red, updated, white }
 
 // The indexes that 8 x 8 of one value become, row by row.
 fn indexes(value: u32, palette: [u32], dither: Bool) -> List<u8> {

@@ -4,8 +4,8 @@ import blitter {
   Format, Plan, Rect, Surface, Turn, argb4444, argb8888, gray1, gray2, gray4, gray8, rgb565,
   xrgb8888,
 }
-import ./pictures { black, filled, palette_format, red, rows, updated, white }
-import ./plain
+import ../pictures { black, filled, palette_format, red, rows, updated, white }
+import ../plain
 
 fn plan_for(from: Format, to: Format, turn: Turn = :upright, dither: Bool = true) -> Plan {
   Plan(Surface(from, 8, 8), Surface(to, 8, 8), turn, dither)

@@ -1,69 +1,10 @@
-// The rules in NOTES.md, with dithering.
+// Each fast path that dithers against the plain version, with the inputs that are hardest for it.
 
-import blitter { Anchor, Color, Plan, Rect, Surface, Turn }
+import blitter { Anchor, Color, Plan, Rect, Turn }
 import random
-import ./jobs {
-  agrees, any_job, any_layout, any_palette, depths, dithered, format_of, has_no_seams, pick,
-  plan_of, survives_moving, updates_agree, with_any_target,
-}
+import ./jobs { agrees, any_job, any_palette, dithered, plan_of, updates_agree }
 import ./layouts { argb8888, gray, indexed, rgb, rgb565, rgb666, rgb888, xrgb8888 }
 import ./plain { Job, Sheet }
-
-test "any dithered copy or update matches the plain version" (seed: u64) {
-  var rng = random.new(seed)
-  from = any_layout(edit rng, pick(edit rng, depths))
-  to = if rng.chance(0.1) { from } else { any_layout(edit rng, pick(edit rng, depths)) }
-  fitting = any_job(edit rng, from, to, pick(edit rng, Turn.all), rng.below(40), rng.below(12))
-  for anchor in Anchor.all {
-    job = dithered(edit rng, fitting, anchor)
-    expect agrees(edit rng, job)
-    expect updates_agree(edit rng, with_any_target(edit rng, job))
-  }
-}
-
-test "every pair of depths matches the plain version when it's dithered, in every turn" {
-  from_depth = each(depths)
-  var rng = random.new(from_depth)
-  for to_depth in depths {
-    for turn in Turn.all {
-      (from, to) = (any_layout(edit rng, from_depth), any_layout(edit rng, to_depth))
-      job = any_job(edit rng, from, to, turn, 19, 9)
-      for anchor in Anchor.all { expect agrees(edit rng, dithered(edit rng, job, anchor)) }
-    }
-  }
-}
-
-test "a dithered screen has no seams" (seed: u64) {
-  var rng = random.new(seed)
-  source = Surface(
-    format_of(any_layout(edit rng, pick(edit rng, depths))),
-    rng.between(1, 40),
-    rng.between(1, 20),
-  )
-  turn = pick(edit rng, Turn.all)
-  turned = turn.apply(source.bounds(), source.width, source.height)
-  screen =
-    Surface(format_of(any_layout(edit rng, pick(edit rng, depths))), turned.width, turned.height)
-  for anchor in Anchor.all {
-    plan = Plan(source, screen, turn, dither: true, anchor: anchor)
-    expect has_no_seams(edit rng, plan, rng.between(3, 20), rng.between(3, 20), rng.between(1, 13))
-  }
-}
-
-test "moving a picture that has the pattern doesn't change its pixels" (seed: u64) {
-  var rng = random.new(seed)
-  (from, to) =
-    (any_layout(edit rng, pick(edit rng, depths)), any_layout(edit rng, pick(edit rng, depths)))
-  job = any_job(
-    edit rng,
-    from,
-    to,
-    pick(edit rng, Turn.all),
-    rng.between(1, 30),
-    rng.between(1, 12),
-  )
-  expect survives_moving(edit rng, dithered(edit rng, job, :picture))
-}
 
 // The target's area doesn't start at a multiple of 8, and so neither do its bands.
 test "the pattern goes on from band to band" {

@@ -1,7 +1,7 @@
 // Copies with the pattern fixed to the picture, which were worked out by hand.
 
 import blitter { Anchor, Plan, Rect, Surface, Turn, gray1, gray8, rgb565, xrgb8888 }
-import ./pictures { black, filled, palette_format, red, rows, white }
+import ../pictures { black, filled, palette_format, red, rows, white }
 
 fn anchored(source: Surface, target: Surface, turn: Turn = :upright) -> Plan {
   Plan(source, target, turn, dither: true, anchor: :picture)

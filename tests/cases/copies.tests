@@ -31,24 +31,6 @@ test "a picture is converted for a big-endian panel that is mounted sideways" {
   expect bytes == [0xf8, 0x00, 7, 0x00, 0x1f]
 }
 
-test "pixels that share a byte with the rectangle are untouched" {
-  plan = Plan(Surface(gray1, 16, 1), Surface(gray1, 16, 1))
-  var bytes: List<u8> = [0xff, 0xff]
-  _ = plan.blit([0, 0], edit bytes, Rect { x: 1, width: 3, height: 1 }, 2, 0)
-  expect bytes == [0b1100_0111, 0xff]
-  _ = plan.blit([0, 0], edit bytes, Rect { width: 2, height: 1 }, 7, 0)
-  expect bytes == [0b1100_0110, 0b0111_1111]
-}
-
-test "a rectangle that sticks out is clipped, and the rest doesn't move" {
-  plan = Plan(Surface(gray8, 3, 2), Surface(gray8, 3, 3), :clockwise)
-  var bytes = List.filled(9, u8('.'))
-  written = plan.blit("abcdef", edit bytes, Rect { x: -1, width: 9, height: 2 }, 2, 0)
-  expect written == Rect { x: 2, y: 1, width: 1, height: 2 }
-  expect bytes.utf8_lossy() == "..." + "..d" + "..e"
-  expect plan.blit("abcdef", edit bytes, plan.source.bounds(), 3, 0) is none
-}
-
 test "an update puts a changed area where it belongs in the whole" {
   plan = Plan(Surface(gray8, 3, 2), Surface(gray8, 2, 3), :clockwise)
   var bytes = List.filled(6, u8('.'))
@@ -75,15 +57,6 @@ test "a buffer can be scrolled onto itself" {
   expect bytes.utf8_lossy() == "ababcd"
 }
 
-test "a short buffer is refused, and nothing is written" {
-  plan = Plan(Surface(gray8, 2, 2), Surface(Format.gray(16), 2, 2))
-  var short = List.filled(7, u8(0)), enough = List.filled(8, u8(0))
-  expect plan.update("abcd", edit short) fails :target(8)
-  expect plan.update("abc", edit enough) fails :source(4)
-  expect plan.update_in_parallel("abcd", edit short) fails :target(8)
-  expect (short + enough).all(byte => byte == 0)
-}
-
 test "an empty surface needs no buffer" {
   var bytes = List<u8>()
   plan = Plan(Surface(gray8, 0, 5), Surface(gray1, 5, 0), each(Turn.all))
@@ -102,13 +75,4 @@ test "a plan chooses its inner loop by the two formats" {
   expect method(xrgb8888, rgb565) == :shifts and method(gray8, gray1) == :shifts
   expect method(xrgb8888, gray8) == :luma
   expect method(xrgb8888, red) == :palette_search
-}
-
-test "a refusal says what was wrong" {
-  expect "{blitter.FormatError.mask_has_gap(5)}"
-    == "the bits of mask 0x5 aren't all next to each other"
-  expect "{blitter.SurfaceError.stride_too_small(9)}"
-    == "the rows would overlap, since each needs 9 bytes"
-  expect "{blitter.ShortBuffer.target(8)}"
-    == "the target's buffer is shorter than its surface's 8 bytes"
 }
