@@ -70,6 +70,17 @@ test "a palette's entries are mixed from the picture's corner" {
     == [1, 2, 1, 2, 0, 2, 0, 2]
 }
 
+test "a turned color is mixed from black and white, with either anchor" {
+  (anchor, expected) =
+    each((Anchor.picture, "00 18 08 10 08 00"), (Anchor.screen, "00 10 18 10 18 00"))
+  (source, target) = (Surface(xrgb8888, 4, 2), Surface(palette_format(1, [white, black]), 8, 6))
+  plan = Plan(source, target, :clockwise, dither: true, anchor: anchor)
+  var to = target.new_buffer()
+  expect plan.blit(filled(source, red), edit to, source.bounds(), 3, 1)
+    == Rect { x: 3, y: 1, width: 2, height: 4 }
+  expect rows(target, to) == expected
+}
+
 test "a whole update starts the pattern at the target's corner" {
   plan = anchored(square, Surface(gray1, 8, 8), :clockwise)
   var one = plan.target.new_buffer(), several = plan.target.new_buffer()

@@ -1,6 +1,9 @@
 // Copies that were worked out by hand.
 
-import blitter { Color, Format, Method, Plan, Rect, Surface, Turn, gray1, gray8, rgb565, xrgb8888 }
+import blitter {
+  Format, Method, Plan, Rect, Surface, Turn, argb8888, gray1, gray4, gray8, rgb565, xrgb8888,
+}
+import ../pictures { black, palette_format, red, updated, white }
 
 // Turns the letters   abc
 //                     def   and returns the rows of the result.
@@ -29,6 +32,16 @@ test "a picture is converted for a big-endian panel that is mounted sideways" {
   var bytes: List<u8> = [7, 7, 7, 7, 7]
   _ = Plan(Surface(xrgb8888, 2, 1), panel, :clockwise).update(red_then_blue, edit bytes)
   expect bytes == [0xf8, 0x00, 7, 0x00, 0x1f]
+}
+
+test "a byte that is in no channel is only kept between equal formats" {
+  (format, bytes) = each(
+    (xrgb8888, [u8(0x11), 0x22, 0x33, 0x44]),
+    (xrgb8888.with_order(:high_first), [u8(0x00), 0x33, 0x22, 0x11]),
+    (argb8888, [u8(0x11), 0x22, 0x33, 0xff]),
+  )
+  plan = Plan(Surface(xrgb8888, 1, 1), Surface(format, 1, 1), :clockwise, dither: true)
+  expect updated(plan, 0x4433_2211) == bytes
 }
 
 test "an update puts a changed area where it belongs in the whole" {
@@ -63,16 +76,25 @@ test "an empty surface needs no buffer" {
   expect plan.update([], edit bytes) is none
 }
 
-fn method(from: Format, to: Format) -> Method {
-  Plan(Surface(from, 8, 8), Surface(to, 8, 8)).method()
+fn method(from: Format, to: Format, dither: Bool = false) -> Method {
+  Plan(Surface(from, 8, 8), Surface(to, 8, 8), dither: dither).method()
 }
 
 test "a plan chooses its inner loop by the two formats" {
-  red = Format.indexed(4, [Color { red: 255, green: 0, blue: 0 }])
+  reds = palette_format(4, [red])
   expect method(rgb565, rgb565) == :slices
-  expect method(gray1, rgb565) == :byte_table and method(red, xrgb8888) == :byte_table
-  expect method(red, gray1) == :pixel_table and method(rgb565, red) == :pixel_table
+  expect method(gray1, rgb565) == :byte_table and method(reds, xrgb8888) == :byte_table
+  expect method(reds, gray1) == :pixel_table and method(rgb565, reds) == :pixel_table
   expect method(xrgb8888, rgb565) == :shifts and method(gray8, gray1) == :shifts
   expect method(xrgb8888, gray8) == :luma
-  expect method(xrgb8888, red) == :palette_search
+  expect method(xrgb8888, reds) == :palette_search
+}
+
+test "dithering may call for another inner loop" {
+  inks = palette_format(1, [white, black])
+  expect method(xrgb8888, inks, dither: each(false, true)) == :palette_search
+  expect method(rgb565, inks) == :pixel_table
+  expect method(rgb565, inks, dither: true) == :palette_search
+  expect method(inks, rgb565) == :byte_table and method(inks, rgb565, dither: true) == :shifts
+  expect method(gray4, gray1) == :shifts and method(gray4, gray1, dither: true) == :pixel_table
 }

@@ -1,13 +1,13 @@
 // Copies to palettes that were worked out by hand. Colors are 0xAARRGGBB.
 
-import blitter { Plan, Surface, argb8888 }
+import blitter { Format, Plan, Surface, argb8888 }
 import ../layouts { web_colors }
 import ../pictures { black, clear, palette_format, red, updated, white }
 
 // The indexes that 8 x 8 of one value become, row by row.
-fn indexes(value: u32, palette: [u32], dither: Bool) -> List<u8> {
+fn indexes(value: u32, palette: [u32], dither: Bool, from: Format = argb8888) -> List<u8> {
   target = Surface(palette_format(8, palette), 8, 8)
-  updated(Plan(Surface(argb8888, 8, 8), target, dither: dither), value)
+  updated(Plan(Surface(from, 8, 8), target, dither: dither), value)
 }
 
 // Each entry that a dithered value gets, and how many of the 64 pixels have it.
@@ -59,6 +59,20 @@ test "every entry competes if the pixel isn't clear, or no entry is" {
   expect matched(0x01ff_ffff, [clear, black, white, 0x80ff_ffff]) == 3
   expect matched(0x0100_0000, [clear, black, white, 0x80ff_ffff]) == 0
   expect matched(0x00ff_ffff, [black, white, 0x80ff_ffff]) == 2
+}
+
+test "a deeper alpha is clear if its top 8 bits are" {
+  (from, palette) = (Format.gray(32, 0xffff, alpha: 0xffff_0000), [clear, 0x80ff_ffff])
+  dither = each(false, true)
+  expect indexes(0x00ff_ffff, palette, dither, from) == [0; 64]
+  expect indexes(0x0100_ffff, palette, dither, from) == [1; 64]
+}
+
+test "an index that its palette lacks is matched as opaque black" {
+  (from, palette) = (palette_format(8, [red]), [clear, white, black, red])
+  dither = each(false, true)
+  expect indexes(0, palette, dither, from) == [3; 64]
+  expect indexes(9, palette, dither, from) == [2; 64]
 }
 
 const green: u32 = 0xff00_ff00

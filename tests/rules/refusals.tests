@@ -1,7 +1,7 @@
 // The rule on refusals. Descriptions that can't be right are tried beside the code that refuses
 // them, in pixels/format.tests and surface.tests.
 
-import blitter { Format, Plan, Surface, gray8 }
+import blitter { Format, Plan, Rect, Surface, gray8 }
 
 test "a short buffer is refused, and nothing is written" {
   plan = Plan(Surface(gray8, 2, 2), Surface(Format.gray(16), 2, 2))
@@ -10,6 +10,14 @@ test "a short buffer is refused, and nothing is written" {
   expect plan.update("abc", edit enough) fails :source(4)
   expect plan.update_in_parallel("abcd", edit short) fails :target(8)
   expect (short + enough).all(byte => byte == 0)
+}
+
+test "a short buffer is refused even if the area wouldn't reach its end" {
+  plan = Plan(Surface(gray8, 2, 2), Surface(gray8, 2, 2))
+  side = each(1, 0)
+  var short = List.filled(3, u8(0))
+  expect plan.blit("abcd", edit short, Rect { width: side, height: side }, 0, 0) fails :target(4)
+  expect short == [0, 0, 0]
 }
 
 test "a refusal says what was wrong" {
