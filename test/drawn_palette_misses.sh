@@ -2,16 +2,17 @@
 # Counts the misses of noise that is matched to made-up palettes.
 set -e
 
-program=tmp/turn_to_drawn_palettes
 . tests/cache_checks.sh
 
 # Scattered colors cost under a miss a pixel, however many are clear, if at most 3 are translucent.
 for size in 16 100 256; do
   for clears in 0 1 $((size / 2)); do
     for translucents in 0 3; do
-      draw clockwise counterclockwise transposed antitransposed; turn=$drawn
-      draw rgb32 argb32 argb32 opaque-argb32
-      check $drawn $seed-$size-$clears-$translucents-indexed8 $turn 150 512 100
+      draw $sideways_turns; turn=$drawn
+      draw xrgb8888 argb8888 argb8888 "argb8888 --picture opaque-noise"; source=$drawn
+      check_frame --from $source --to indexed8 --turn $turn --height 512 \
+        --palette scattered --seed $seed --colors $size --clear $clears --translucent $translucents \
+        --misses-a-pixel 1
     done
   done
 done

@@ -2,28 +2,38 @@
 # Counts the misses of noise that is matched to a palette, where the tables cause most of them.
 set -e
 
-program=tmp/turn_to_palettes
 . tests/cache_checks.sh
 
-check rgb16 indexed8 antitransposed 150 2048 70
-check rgb32 indexed8 transposed 150 2048 95
-check opaque-argb32 clear-web8 clockwise 150 2048 30
+check_frame --from rgb565 --to indexed8 --turn antitransposed --misses-a-pixel 0.7
+check_frame --from xrgb8888 --to indexed8 --turn transposed --misses-a-pixel 0.95
+check_frame --from argb8888 --to indexed8 --turn clockwise --picture opaque-noise \
+  --palette clear-and-web --misses-a-pixel 0.3
 
 # A palette of grays needs little of any table.
-check rgb32 grays8 clockwise 150 512
-check argb32 clear-grays8 counterclockwise 150 512
+check_frame --from xrgb8888 --to indexed8 --turn clockwise --height 512 --palette grays
+check_frame --from argb8888 --to indexed8 --turn counterclockwise --height 512 \
+  --palette clear-and-grays
 
 # These pixels' channels are moved first, and the table pushes them out of the cache again.
-check rgb24 1-256-0-0-indexed8 antitransposed 150 512 115
-check abgr32 1-256-0-0-indexed8 transposed 150 512 115
+check_frame --from rgb888 --to indexed8 --turn antitransposed --height 512 \
+  --palette scattered --misses-a-pixel 1.15
+check_frame --from abgr8888 --to indexed8 --turn transposed --height 512 \
+  --palette scattered --misses-a-pixel 1.15
 
 # These are the kinds of palette that the README names as costing more.
-check rgb32 sepia8 clockwise 150 512 130
-check argb32 clear-sepia8 clockwise 150 512 170
-check argb32 1-256-128-4-indexed8 clockwise 150 512 110
-check argb32 1-256-1-16-indexed8 clockwise 150 512 150
-check argb32 1-256-0-256-indexed8 clockwise 5000 256 550
+check_frame --from xrgb8888 --to indexed8 --turn clockwise --height 512 \
+  --palette sepia --misses-a-pixel 1.3
+check_frame --from argb8888 --to indexed8 --turn clockwise --height 512 \
+  --palette clear-and-sepia --misses-a-pixel 1.7
+check_frame --from argb8888 --to indexed8 --turn clockwise --height 512 \
+  --palette scattered --clear 128 --translucent 4 --misses-a-pixel 1.1
+check_frame --from argb8888 --to indexed8 --turn clockwise --height 512 \
+  --palette scattered --clear 1 --translucent 16 --misses-a-pixel 1.5
+check_frame --from argb8888 --to indexed8 --turn clockwise --height 256 \
+  --palette scattered --translucent 256 --misses-a-pixel 5.5 --fetches-a-line 50
 
 # A thin strip's own misses come on top of the tables'.
-check_strip rgb32 indexed8 clockwise 0 0 2048 3 140
-check_strip rgb32 indexed8 transposed 0 0 17 2048 100
+check_strip --from xrgb8888 --to indexed8 --turn clockwise --width 2048 --height 3 \
+  --misses-a-pixel 1.4
+check_strip --from xrgb8888 --to indexed8 --turn transposed --width 17 --height 2048 \
+  --misses-a-pixel 1

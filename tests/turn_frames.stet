@@ -1,30 +1,106 @@
-// Turns an area of a frame, for test/cache_misses.sh to watch. Its arguments are two formats, a
-// turn, the area's x, y, width and height, and then any number of steps, each `copy` or `touch`.
-// A target whose name starts with `dithered-` is dithered. The picture is noise, unless the
-// source's name starts with `flat-`.
-// The frame's sides are a power of two, which is the worst case for a cache.
+// Turns an area of a frame, so that its cache misses can be counted. Each test/*_misses.sh runs it
+// under valgrind, by way of tests/cache_checks.sh. It prints the number of pixels in the area, and
+// the number of cache lines that they fill in the two pictures together.
 
 import blitter { Color, Format, Plan, Rect, Surface, Turn }
+import cli
 import random
 import ./layouts { web_colors }
 
-fn reds(count: Int) -> List<Color> {
-  List.filled_by(count, i => Color { red: u8(36 * i), green: 9, blue: 9 })
+// A power of two is the worst case for a cache.
+const side = 2048
+const bits_in_line = 512
+
+// Turns an area of a frame of 2048 x 2048.
+data Options {
+  from: FormatName,
+  to: FormatName,
+  turn: Turn,
+  dither: Bool,
+  picture: Picture = :noise,
+  x: Int = 0,
+  y: Int = 0,
+  width: Int = side,
+  height: Int = side,
+  palette: PaletteName = :reds,  // the colors of each indexed format
+  seed: u64 = 1,                 // which scattered palette to make up
+  colors: Int = 256,             // how many entries it has
+  clear: Int = 0,                // how many of those are clear
+  translucent: Int = 0,          // how many are neither clear nor opaque
+  copies: Int = 1,               // how many times to copy the area
+  touch: Bool,                   // afterward, visit its pixels without copying them
 }
 
-const clear = Color { red: 0, green: 0, blue: 0, alpha: 0 }
+Options is cli.Cli {
+  from as "--from",
+  to as "--to",
+  turn as "--turn",
+  picture as "--picture",
+  palette as "--palette",
+  x as "--x",
+  y as "--y"
+}
 
-// Takes a seed, the number of colors, and how many of those are clear and how many translucent.
-fn made_up_palette(seed: Int, size: Int, clears: Int, translucents: Int) -> List<Color> {
-  var rng = random.new(u64(seed))
-  List.filled_by(size, i => Color {
-    red: u8(rng.below(256)),
-    green: u8(rng.below(256)),
-    blue: u8(rng.below(256)),
-    alpha: u8(
-      if i < clears { 0 } else if i < clears + translucents { rng.between(1, 254) } else { 255 }
-    ),
-  })
+type FormatName =
+  | gray1
+  | gray2
+  | gray4
+  | gray8
+  | gray16
+  | gray24
+  | gray32
+  | rgb565
+  | rgb888
+  | xrgb8888
+  | argb8888
+  | abgr8888
+  | indexed1
+  | indexed4
+  | indexed8
+
+type PaletteName =
+  | reds
+  | clear_and_web
+  | grays
+  | clear_and_grays
+  | sepia
+  | clear_and_sepia
+  | scattered
+
+// Noise reaches all of a palette's tables, and one color leaves out the misses in those.
+type Picture = noise | opaque_noise | one_color
+
+fn Options.format(self, name: FormatName) -> Format {
+  match name {
+    :gray1 => blitter.gray1
+    :gray2 => blitter.gray2
+    :gray4 => blitter.gray4
+    :gray8 => blitter.gray8
+    :gray16 => Format.gray(16)
+    :gray24 => Format.gray(24)
+    :gray32 => Format.gray(32)
+    :rgb565 => blitter.rgb565
+    :rgb888 => blitter.rgb888
+    :xrgb8888 => blitter.xrgb8888
+    :argb8888 => blitter.argb8888
+    :abgr8888 => blitter.abgr8888
+    :indexed1 => Format.indexed(1, @entries(red_count: 2))
+    :indexed4 => Format.indexed(4, @entries(red_count: 7))
+    :indexed8 => Format.indexed(8, @entries(red_count: 8))
+  }
+}
+
+fn Options.entries(self, red_count: Int) -> List<Color> {
+  clear = Color { red: 0, green: 0, blue: 0, alpha: 0 }
+  match @palette {
+    :reds => List.filled_by(red_count, i => Color { red: u8(36 * i), green: 9, blue: 9 })
+    :clear_and_web => [clear] + web_colors()
+    :grays => ramp(blue: 255)
+    :clear_and_grays => [clear] + ramp(blue: 255)[1..]
+    :sepia => ramp(blue: 191)
+    :clear_and_sepia => [clear] + ramp(blue: 191)[1..]
+    :scattered => @scattered_colors()
+  }
 }
 
 // From black to full red and green, with this much blue.
@@ -32,29 +108,35 @@ fn ramp(blue: Int) -> List<Color> {
   List.filled_by(256, i => Color { red: u8(i), green: u8(i), blue: u8(i * blue / 255) })
 }
 
-// A name is a kind of format and a depth, as in gray4.
-// A made-up palette's name starts with its numbers, as in 7-256-1-0-indexed8.
-fn format_named(name: Str) -> Format? {
-  if name.split('-').filter_map(part => part.to_int()) is [seed, size, clears, translucents] {
-    return Format.indexed(8, made_up_palette(seed, size, clears, translucents))
+fn Options.scattered_colors(self) -> List<Color> {
+  var rng = random.new(@seed)
+  List.filled_by(@colors, i => Color {
+    red: u8(rng.below(256)),
+    green: u8(rng.below(256)),
+    blue: u8(rng.below(256)),
+    alpha: u8(
+      if i < @clear { 0 } else if i < @clear + @translucent { rng.between(1, 254) } else { 255 }
+    ),
+  })
+}
+
+fn Picture.bytes(self, size: Int) -> List<u8> {
+  var bytes = List.filled(size, u8(1))
+  if self is :one_color { return bytes }
+
+  // The noise is repeated, since making it is slow under valgrind.
+  var rng = random.new(1)
+  noise = rng.bytes(200_003)
+  for at in 0..size by noise.size {
+    count = min(noise.size, size - at)
+    bytes[at..at + count].copy_from(noise[..count])
   }
 
-  match name {
-    "rgb16" => blitter.rgb565
-    "rgb24" => blitter.rgb888
-    "rgb32" => blitter.xrgb8888
-    "argb32" | "opaque-argb32" => blitter.argb8888
-    "abgr32" => blitter.abgr8888
-    "clear-web8" => Format.indexed(8, [clear] + web_colors())
-    "grays8" => Format.indexed(8, ramp(255))
-    "clear-grays8" => Format.indexed(8, [clear] + ramp(255)[1..])
-    "sepia8" => Format.indexed(8, ramp(191))
-    "clear-sepia8" => Format.indexed(8, [clear] + ramp(191)[1..])
-    "indexed1" => Format.indexed(1, reds(2))
-    "indexed4" => Format.indexed(4, reds(7))
-    "indexed8" => Format.indexed(8, reds(8))
-    else => Format.gray(try (try name.strip_prefix("gray")).to_int())
+  if self is :opaque_noise {
+    for at in 3..size by 4 { bytes[at] = 255 }
   }
+
+  bytes
 }
 
 // Visits the area's pixels in one picture and then in the other, a row at a time. That fetches each
@@ -72,40 +154,21 @@ fn touch(plan: Plan, from: [u8], edit to: [u8], area: Rect) {
 }
 
 fn main() -> u8 {
-  args = Env.args()
-  [from_name, to_name, turn_name, _, _, _, _, ..] = args else return 2
-  [x, y, width, height] = args[3..7].filter_map(arg => arg.to_int()) else return 2
-  area = Rect { x, y, width, height }
-  source =
-    Surface(format_named(from_name.utf8_lossy().trim_prefix("flat-")) else return 2, 2048, 2048)
-  dither = to_name.utf8_lossy().starts_with("dithered-")
-  target =
-    Surface(format_named(to_name.utf8_lossy().trim_prefix("dithered-")) else return 2, 2048, 2048)
-  plan = Plan(source, target, Turn.from_name(turn_name.utf8_lossy()) else return 2, dither)
+  options = cli.read<Options>("turn_frames") catch e { return cli.report(e) }
+  source = Surface(options.format(options.from), side, side)
+  target = Surface(options.format(options.to), side, side)
+  plan = Plan(source, target, options.turn, options.dither)
+  area = Rect { x: options.x, y: options.y, width: options.width, height: options.height }
 
-  // Noise reaches all of a table. It's repeated, since making it is slow under valgrind.
-  var rng = random.new(1), from = List.filled(source.min_bytes(), u8(1))
-  if not from_name.starts_with("flat-") {
-    noise = rng.bytes(200_003)
-    for at in 0..from.size by noise.size {
-      count = min(noise.size, from.size - at)
-      from[at..at + count].copy_from(noise[..count])
-    }
-  }
-
-  if from_name.starts_with("opaque-") {
-    for at in 3..from.size by 4 { from[at] = 255 }
-  }
-
+  from = options.picture.bytes(source.min_bytes())
   var to = target.new_buffer()
-  for step in args[7..] {
-    match step.utf8_lossy() {
-      "copy" => _ = plan.update(from, edit to, area)
-      "touch" => touch(plan, from, edit to, area)
-      else => return 2
-    }
-  }
+  for _ in 0..options.copies { _ = plan.update(from, edit to, area) }
+  if options.touch { touch(plan, from, edit to, area) }
 
-  Console.print("{to[0]}")
+  // Printing a byte of the target keeps the copies from being optimized away.
+  pixels = area.width * area.height
+  Console.print("first byte: {to[0]}")
+  Console.print("pixels: {pixels}")
+  Console.print("lines: {pixels * (source.format.depth + target.format.depth) / bits_in_line}")
   0
 }
