@@ -1,6 +1,8 @@
-// Chooses the inner loop that changes one format's pixels to another's.
+// Chooses the inner loop that changes one format's pixels to another's. The choice is in
+// to_palette.stet if the target has a palette, and otherwise in to_channels.stet. This file has the
+// pieces that both of those use.
 
-part dithering, gray_palettes, proofs/conversion, proofs/dithering, proofs/gray_palettes
+part to_channels, to_palette, proofs/conversion, proofs/to_channels, proofs/to_palette
 
 import ../pixels/channel { Channel, Level, Threshold }
 import ../pixels/color { Color, Levels, Palette, is_all_gray, nearest }
@@ -48,185 +50,57 @@ pub spec fn convert_rightly(stages: [Stage], from: Format, to: Format, dithers: 
       value = packing_of(from).value_in(bytes)
       if value <= largest_value(from.depth) {
         packing_of(to).value_in(value_after(stages, bytes, threshold))
-          == if from == to {
-            value
-          } else if dithers {
-            dither(value, from, to, threshold)
-          } else {
-            convert(value, from, to)
-          }
+          == if from == to { value } else { value_by_rule(value, from, to, dithers, threshold) }
       }
     }
 }
 
-pub fn Conversion.new(from: Format, to: Format) -> Conversion {
+pub spec fn value_by_rule(
+  value: u32,
+  from: Format,
+  to: Format,
+  dithers: Bool,
+  threshold: Threshold,
+) -> u32 {
+  if dithers { dither(value, from, to, threshold) } else { convert(value, from, to) }
+}
+
+// What every way of converting between two different formats has to do.
+spec fn Conversion.is_right(self, from: Format, to: Format, dithers: Bool) -> Bool {
+  convert_between(@stages, max(from.depth, 8), max(to.depth, 8))
+    and convert_rightly(@stages, from, to, dithers)
+}
+
+pub fn Conversion.new(from: Format, to: Format, may_dither: Bool) -> Conversion {
   claim if from == to {
     result.stages.is_empty()
   } else {
     convert_between(result.stages, max(from.depth, 8), max(to.depth, 8))
   }
 
-  claim convert_rightly(result.stages, from, to, dithers: false)
+  claim convert_rightly(result.stages, from, to, may_dither)
 
   if from == to { return Conversion { method: :slices, stages: [] } }
-  if from.depth <= 8 and from.depth <= to.depth {
-    return Conversion { method: :byte_table, stages: lookup(from, to) }
+
+  // If no pixel could depend on its place, the quicker stages give the same values.
+  dithers = may_dither and can_dither(from, to)
+  conversion = match colors_of(to) {
+    :indexed(palette) => to_palette(palette, from, to, dithers)
+    :rgb(_) | :gray(_) => to_channels(from, to, dithers)
   }
 
-  prove every levels: Levels { color_in(search_channels.pack(levels)) == levels.color() }
-
-  match (colors_of(from), colors_of(to)) {
-    (:rgb(source), :rgb(target)) => by_shifts(rgb_to_rgb(source, target), from, to)
-    (:gray(source), :rgb(target)) => by_shifts(gray_to_rgb(source, target), from, to)
-    (:gray(source), :gray(target)) => by_shifts(gray_to_gray(source, target), from, to)
-    (:rgb(source), :gray(target)) => by_luma(source, target, from, to)
-    (:rgb(source), :indexed(palette)) if from.depth > 8 and is_all_gray(palette) =>
-      by_way_of_gray(source, palette, from, to, dithers: false)
-    (:rgb(source), :indexed(palette)) if from.depth > 8 =>
-      by_search(rgb_to_rgb(source, search_channels), palette, from, to)
-    (:gray(source), :indexed(palette)) if from.depth > 8 =>
-      by_search(gray_to_rgb(source, search_channels), palette, from, to)
-    (:indexed(_), _) | (_, :indexed(_)) => Conversion {
-      method: :pixel_table,
-      stages: lookup(from, to),
-    }
-  }
+  proof undithered_stages_do(conversion.stages, from, to)
+  conversion
 }
 
-fn by_shifts(routes: Routes, from: Format, to: Format) -> Conversion {
-  spec input = packing_of(from)
-  spec output = packing_of(to)
+// A palette's colors have this format between two stages. It's the one that `color_in` reads.
+const color_words = Format.rgb(32, 0xff_0000, 0xff00, 0xff, alpha: 0xff00_0000)
 
-  proved require from != to, from.depth > 8 or to.depth <= 8, routes.fit(input.depth, output.depth)
-  proved require every value: u32 { routes.value(value) == convert(value, from, to) }
-  claim convert_between(result.stages, input.depth, output.depth)
-    and convert_rightly(result.stages, from, to, dithers: false)
-
-  stages = shifting(routes, packing_of(from), packing_of(to))
-  proof stored_rightly(stages, from, to)
-  Conversion { method: :shifts, stages }
-}
-
-fn by_luma(source: Rgb, target: Gray, from: Format, to: Format) -> Conversion {
-  proved require colors_of(from) == :rgb(source), colors_of(to) == :gray(target)
-  claim convert_between(result.stages, max(from.depth, 8), max(to.depth, 8))
-    and convert_rightly(result.stages, from, to, dithers: false)
-
-  (input, output) = (packing_of(from), packing_of(to))
-  prove every value: u32 {
-    gray_of(value, source, target) == convert(value, from, to)
-      and convert(value, from, to) <= largest_value(output.depth)
-  } by {
-    value_fits(value, from, to)
-  }
-
-  stages: List<Stage> = match ByteLuma.of(source, input, target, output) {
-    some(luma) => [Stage { action: :byte_luma(luma), from: input.depth, to: 8 }]
-    none => by_words(:luma(Luma(source, target)), input, output)
-  }
-
-  proof stored_rightly(stages, from, to)
-  Conversion { method: :luma, stages }
-}
-
-// The channels that a search reads its colors from.
-const search_channels = Rgb {
-  red: Channel { shift: 16, width: 8 },
-  green: Channel { shift: 8, width: 8 },
-  blue: Channel { shift: 0, width: 8 },
-  alpha: Channel { shift: 24, width: 8 },
-}
-
-fn by_search(routes: Routes, palette: Palette, from: Format, to: Format) -> Conversion {
-  proved require from.depth > 8,
-    colors_of(to) == :indexed(palette),
-    are_for_search(routes),
-    routes.fit(from.depth, 32)
-  proved require every value: u32 {
-    nearest(palette, color_in(routes.value(value))) == convert(value, from, to)
-  }
-
-  claim convert_between(result.stages, from.depth, 8)
-    and convert_rightly(result.stages, from, to, dithers: false)
-
-  stages = searching(routes, packing_of(from), palette)
-  proof stored_rightly(stages, from, to)
-  matching(stages, from, to)
-}
-
-// A source of 16 bits has few enough values to search for them all now.
-fn matching(take stages: List<Stage>, from: Format, to: Format) -> Conversion {
-  proved require from.depth > 8, colors_of(to) is :indexed(_)
-  proved require convert_between(stages, from.depth, 8),
-    convert_rightly(stages, from, to, dithers: false)
-  claim convert_between(result.stages, from.depth, 8)
-    and convert_rightly(result.stages, from, to, dithers: false)
-
-  if from.depth > 16 { return Conversion { method: :palette_search, stages } }
-  Conversion { method: :pixel_table, stages: [tabulated(stages)] }
-}
-
-// If every entry has the same alpha, a pixel's alpha is equally far from them all.
-fn alpha_counts(alpha: Channel, palette: Palette) -> Bool {
-  alpha.width > 0 and palette.any(entry => entry.alpha != palette[0].alpha)
-}
-
-fn searching(routes: Routes, from: Packing, palette: Palette) -> List<Stage> {
-  proved require from.depth > 8, are_for_search(routes), routes.fit(from.depth, 32)
-  claim convert_between(result, from.depth, 8)
-  claim every bytes: u32, threshold: Threshold {
-    value_after(result, bytes, threshold)
-      == nearest(palette, color_in(routes.value(from.value_in(bytes))))
-  }
-
-  ignores_alpha = not alpha_counts(routes.alpha.0, palette)
-  is_ready = from == word
-    and routes.colors.all(((source, target)) => source == target)
-    and (ignores_alpha or routes.alpha.0 == routes.alpha.1)
-  var stages = if is_ready { List<Stage>() } else { shifting(routes, from, word) }
-  action: Action = if ignores_alpha { :octree(Octree(palette)) } else { :search(Search(palette)) }
-  prove every bytes: u32, threshold: Threshold {
-    action.value(value_after(stages, bytes, threshold), threshold)
-      == nearest(palette, color_in(routes.value(from.value_in(bytes))))
-  } by {
-    routed = routes.value(from.value_in(bytes))
-    words_are_values(bytes)
-    color_is_routed(routes, from.value_in(bytes))
-    if ignores_alpha { alpha_is_ignored(palette, color_in(routed)) }
-  }
-
-  stages.push(Stage { action, from: 32, to: 8 })
-  stages
-}
-
-// Returns one lookup that does the work of some stages from 16 bits to 8.
-fn tabulated(stages: [Stage]) -> Stage {
-  proved require convert_between(stages, 16, 8)
-
-  var pixels = List<u8>()
-  for value in 0..large_size {
-    invariant pixels.size == 2 * value
-
-    pixels.put_le16(u16(value))
-  }
-
-  row = Rows { start: 0, step: 0 }
-  for i, stage in stages {
-    invariant if i < stages.size { pixels.size == large_size * stages[i].from / 8 }
-
-    var converted = List.filled(large_size * stage.to / 8, u8(0))
-    stage.run(pixels, edit converted, Pass { from: row, to: row, width: large_size, height: 1 })
-    pixels = converted
-  }
-
-  Stage { action: :large_table(LargeTable(pixels)), from: 16, to: 8 }
-}
-
-fn lookup(from: Format, to: Format) -> List<Stage> {
+// Lists what each of the source's values becomes.
+fn by_table(from: Format, to: Format) -> Conversion {
   proved require from.depth <= 8, from != to
-  claim convert_between(result, 8, max(to.depth, 8))
-    and convert_rightly(result, from, to, dithers: false)
-  claim from.depth < 8 or looks_up_byte(result[0])
+  claim result.is_right(from, to, dithers: false)
+  claim from.depth < 8 or looks_up_byte(result.stages[0])
 
   output = packing_of(to)
   entries = List.filled_by(1 << from.depth, value => output.stored(convert(u32(value), from, to)))
@@ -244,8 +118,55 @@ fn lookup(from: Format, to: Format) -> List<Stage> {
     }
   }
 
-  proof stored_rightly(stages, from, to)
-  stages
+  proof stored_rightly(stages, from, to, dithers: false)
+  Conversion { method: if from.depth <= to.depth { :byte_table } else { :pixel_table }, stages }
+}
+
+fn by_dither_table(take lookup: DitherTable, from: Format, to: Format) -> Conversion {
+  proved require from != to, from.depth <= 8, to.depth <= 8
+  proved require every bytes: u32, threshold: Threshold {
+    if bytes & 0xff < 1 << from.depth {
+      lookup.value(bytes, threshold) == dither(bytes & 0xff, from, to, threshold)
+    }
+  }
+
+  claim result.is_right(from, to, dithers: true) and looks_up_byte(result.stages[0])
+
+  stages: List<Stage> = [Stage { action: :dither_table(lookup), from: 8, to: 8 }]
+  proof stored_rightly(stages, from, to, dithers: true)
+  Conversion { method: :pixel_table, stages }
+}
+
+// Which of the source's channels each of the target's comes from.
+fn routes_between(from: Format, to: Format) -> Routes {
+  proved require has_routes(from, to)
+  claim result.fit(from.depth, to.depth)
+  claim every value: u32 { result.value(value) == convert(value, from, to) }
+  claim every value: u32, threshold: Threshold {
+    result.dithered_value(value, threshold) == dither(value, from, to, threshold)
+  }
+
+  claim if to == color_words { are_for_search(result) }
+
+  match (colors_of(from), colors_of(to)) {
+    (:rgb(source), :rgb(target)) => Routes {
+      colors: [(source.red, target.red), (source.green, target.green), (source.blue, target.blue)],
+      alpha: (source.alpha, target.alpha),
+    }
+    (:gray(source), :rgb(target)) => Routes {
+      colors: [
+        (source.level, target.red),
+        (source.level, target.green),
+        (source.level, target.blue),
+      ],
+      alpha: (source.alpha, target.alpha),
+    }
+    (:gray(source), :gray(target)) => Routes {
+      colors: [(source.level, target.level)],
+      alpha: (source.alpha, target.alpha),
+    }
+    else => panic("these formats have no routes")
+  }
 }
 
 fn shifting(routes: Routes, from: Packing, to: Packing) -> List<Stage> {
@@ -320,32 +241,4 @@ pub fn repacking(from: Packing, to: Packing) -> Stage {
   shifts = Shifts(same_value(min(from.depth, to.depth)), from, to)
   if not shifts.has_few(from.depth, to.depth) { panic("swapping bytes takes two moves each way") }
   Stage { action: :few_shifts(shifts), from: from.depth, to: to.depth }
-}
-
-fn rgb_to_rgb(from: Rgb, to: Rgb) -> Routes {
-  claim every value: u32 { result.value(value) == to.pack(from.levels(value)) }
-  claim every value: u32, threshold: Threshold {
-    result.dithered_value(value, threshold) == to.dither(from.levels(value), from.bits(), threshold)
-  }
-
-  Routes {
-    colors: [(from.red, to.red), (from.green, to.green), (from.blue, to.blue)],
-    alpha: (from.alpha, to.alpha),
-  }
-}
-
-fn gray_to_rgb(from: Gray, to: Rgb) -> Routes {
-  claim every value: u32 { result.value(value) == to.pack(from.levels(value)) }
-  claim every value: u32, threshold: Threshold {
-    result.dithered_value(value, threshold) == to.dither(from.levels(value), from.bits(), threshold)
-  }
-
-  Routes {
-    colors: [(from.level, to.red), (from.level, to.green), (from.level, to.blue)],
-    alpha: (from.alpha, to.alpha),
-  }
-}
-
-fn gray_to_gray(from: Gray, to: Gray) -> Routes {
-  Routes { colors: [(from.level, to.level)], alpha: (from.alpha, to.alpha) }
 }

@@ -53,7 +53,7 @@ pub fn Pipeline.new(from: Format, to: Format, turn: Turn, dither: Bool) -> Pipel
   claim result.from == from.depth and result.to == to.depth and result.turn == turn
   claim result.writes(to.order) and convert_rightly(result.stages, from, to, dither)
 
-  conversion = if dither { Conversion.dithered(from, to) } else { Conversion(from, to) }
+  conversion = Conversion(from, to, may_dither: dither)
   turn_from = first_place_to_turn(conversion.stages)
   first_mirrors = turn.reverses_x
     and not turn.is_sideways

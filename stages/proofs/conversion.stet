@@ -2,12 +2,10 @@
 
 part of conversion
 
-spec fn are_for_search(routes: Routes) -> Bool {
-  routes.colors.size == 3
-    and routes.colors[0].1 == search_channels.red
-    and routes.colors[1].1 == search_channels.green
-    and routes.colors[2].1 == search_channels.blue
-    and routes.alpha.1 == search_channels.alpha
+spec fn has_routes(from: Format, to: Format) -> Bool {
+  (colors_of(from), colors_of(to)) is (:rgb(_), :rgb(_))
+    | (:gray(_), :rgb(_))
+    | (:gray(_), :gray(_))
 }
 
 pub proof fn words_are_values(bytes: u32) {
@@ -20,25 +18,47 @@ pub proof fn stored_is_read(packing: Packing, value: u32) {
     or packing.value_in(packing.stored(value)) == value by bits
 }
 
-proof fn stored_rightly(stages: [Stage], from: Format, to: Format) {
+proof fn stored_rightly(stages: [Stage], from: Format, to: Format, dithers: Bool) {
   spec (input, output) = (packing_of(from), packing_of(to))
 
   require from != to
   require every bytes: u32, threshold: Threshold {
     if input.value_in(bytes) <= largest_value(from.depth) {
       value_after(stages, bytes, threshold)
-        == output.stored(convert(input.value_in(bytes), from, to))
+        == output.stored(value_by_rule(input.value_in(bytes), from, to, dithers, threshold))
     }
   }
 
-  claim convert_rightly(stages, from, to, dithers: false)
+  claim convert_rightly(stages, from, to, dithers)
 
-  prove every value: u32 {
-    output.value_in(output.stored(convert(value, from, to))) == convert(value, from, to)
+  prove every value: u32, threshold: Threshold {
+    output.value_in(output.stored(value_by_rule(value, from, to, dithers, threshold)))
+      == value_by_rule(value, from, to, dithers, threshold)
   } by {
     value_fits(value, from, to)
-    stored_is_read(output, convert(value, from, to))
+    dither_fits(value, from, to, threshold)
+    stored_is_read(output, value_by_rule(value, from, to, dithers, threshold))
   }
+}
+
+proof fn undithered_stages_do(stages: [Stage], from: Format, to: Format) {
+  claim if not can_dither(from, to) and convert_rightly(stages, from, to, dithers: false) {
+    convert_rightly(stages, from, to, dithers: true)
+  }
+
+  prove every value: u32, threshold: Threshold {
+    can_dither(from, to) or dither(value, from, to, threshold) == convert(value, from, to)
+  } by {
+    dithers_nothing(value, from, to, threshold)
+  }
+}
+
+proof fn stages_join(first: [Stage], rest: [Stage], bytes: u32, threshold: Threshold) {
+  decreases rest.size
+  claim value_after(first + rest, bytes, threshold)
+    == value_after(rest, value_after(first, bytes, threshold), threshold)
+
+  if rest.size > 0 { stages_join(first, rest[..rest.size - 1], bytes, threshold) }
 }
 
 proof fn value_is_same(depth: Depth, value: u32) {
@@ -49,29 +69,6 @@ proof fn value_is_same(depth: Depth, value: u32) {
   claim same_value(depth).value(value) == value
 
   prove all.place(all.level(value)) == value by bits
-}
-
-proof fn color_is_routed(routes: Routes, value: u32) {
-  spec color = color_in(routes.value(value))
-
-  require are_for_search(routes)
-
-  claim if routes.alpha.0.width == 0 { color.alpha == 255 }
-  claim if routes.alpha.0 == routes.alpha.1 { color.alpha == color_in(value).alpha }
-  claim if every (source, target) in routes.colors { source == target } {
-    opaque_color(routes.value(value)) == opaque_color(value)
-  }
-
-  routes.has_three_colors(value)
-  prove search_channels.levels(value).color() == color_in(value) by bits
-}
-
-proof fn alpha_is_ignored(palette: Palette, color: Color) {
-  spec solid = Color { ..color, alpha: 255 }
-
-  require color.alpha == 255 or every entry in palette { entry.alpha == palette[0].alpha }
-
-  claim nearest(palette, solid) == nearest(palette, color)
 }
 
 pub proof fn still_rightly(

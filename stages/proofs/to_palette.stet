@@ -1,6 +1,60 @@
-// Why a color gets the same entry by way of a gray format.
+// Why a color gets the same entry by way of `color_words`, or of a gray format.
 
 part of conversion
+
+// Whether a pixel is matched by its own color, and not by its gray. A gray is its own gray.
+spec fn goes_by_own_color(from: Format, palette: Palette) -> Bool {
+  colors_of(from) is :gray(_) or (colors_of(from) is :rgb(_) and not is_all_gray(palette))
+}
+
+spec fn are_for_search(routes: Routes) -> Bool {
+  colors_of(color_words) is :rgb(rgb)
+    and routes.colors.size == 3
+    and routes.colors[0].1 == rgb.red
+    and routes.colors[1].1 == rgb.green
+    and routes.colors[2].1 == rgb.blue
+    and routes.alpha.1 == rgb.alpha
+}
+
+proof fn words_have_colors(value: u32) { claim color_words.color_of(value) == color_in(value) }
+
+proof fn color_words_are_enough(palette: Palette, from: Format, to: Format) {
+  require colors_of(to) == :indexed(palette), goes_by_own_color(from, palette)
+  claim every value: u32 {
+    nearest(palette, color_in(convert(value, from, color_words))) == convert(value, from, to)
+  }
+
+  claim every value: u32 {
+    mixing.mix(palette, color_in(convert(value, from, color_words))) == mix_of(value, from, palette)
+  }
+
+  if colors_of(color_words) is :rgb(rgb) {
+    prove every levels: Levels { color_in(rgb.pack(levels)) == levels.color() }
+  }
+}
+
+proof fn color_is_routed(routes: Routes, value: u32) {
+  spec color = color_in(routes.value(value))
+
+  require are_for_search(routes)
+
+  claim if routes.alpha.0.width == 0 { color.alpha == 255 }
+  claim if routes.alpha.0 == routes.alpha.1 { color.alpha == color_in(value).alpha }
+  claim if every (source, target) in routes.colors { source == target } {
+    opaque_color(routes.value(value)) == opaque_color(value)
+  }
+
+  routes.has_three_colors(value)
+  words_have_colors(value)
+}
+
+proof fn alpha_is_ignored(palette: Palette, color: Color) {
+  spec solid = Color { ..color, alpha: 255 }
+
+  require color.alpha == 255 or every entry in palette { entry.alpha == palette[0].alpha }
+
+  claim nearest(palette, solid) == nearest(palette, color)
+}
 
 proof fn gray_has_color(levels: Levels, palette: Palette, gray: Gray) {
   spec value = gray.level.place(levels.luma()) | gray.alpha.place(levels.alpha)
@@ -20,13 +74,6 @@ proof fn top_byte_returns(channel: Channel, level: Level, value: u32) {
   claim channel.width != 8
     or value & channel.mask() != channel.place(level)
     or channel.level(value) >> 24 == level >> 24 by bits
-}
-
-// A gray is its own gray, so the color that a search reads is the one to match.
-proof fn gray_is_routed(gray: Gray, palette: Palette, value: u32) {
-  spec levels = gray.levels(value)
-
-  claim color_in(search_channels.pack(levels)) == levels.color_for(palette)
 }
 
 proof fn alpha_is_not_mixed(palette: Palette, color: Color, count: Int) {
