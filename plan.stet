@@ -5,7 +5,7 @@ import ./stages/block { is_same_bit }
 import ./stages/conversion { Method, convert_rightly }
 import ./stages/pattern { Anchor, Spot }
 import ./stages/pipeline { Pipeline }
-import ./stages/tiles { copy_area }
+import ./stages/tiles { copy_area, sideways_columns }
 import ./surface { Surface, bytes_for }
 
 pub type Plan {
@@ -213,8 +213,8 @@ fn is_on(area: Rect, surface: Surface) -> Bool {
 // A copy that reads and writes less than this is quicker in one core's cache.
 const parallel_bytes = 1 << 20
 
-// This is the height of a sideways tile in the target.
-const band_rows = 64
+// Each core takes this many of the target's rows at a time, so that no sideways tile is cut.
+const band_rows = sideways_columns
 
 inline fn Plan.check_buffers(self, from: [u8], to: [u8]) fails ShortBuffer {
   if from.size < @source.min_bytes() { fail ShortBuffer.source(@source.min_bytes()) }

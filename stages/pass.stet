@@ -41,8 +41,8 @@ pub inline fn Rows.moved(self, bits: Size, y: Length, ahead: Distance) -> Rows {
   Rows { start: @at(y) + (@lead + bits) / 8, lead: (@lead + bits) % 8, step: @step, ahead }
 }
 
-// The width and height are those of the block that is read. Only a stage that goes by `map_placed`
-// can be asked to mirror the rows as it converts them. The pattern is as it lies on the source's
+// The width and height are those of the block that is read. `Stage.can_mirror` says which stages
+// can be asked to mirror the rows as they convert them. The pattern is as it lies on the source's
 // rows, so it's no use to a stage after they're mirrored or turned.
 pub data Pass {
   from: Rows,

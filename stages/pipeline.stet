@@ -54,13 +54,9 @@ pub fn Pipeline.new(from: Format, to: Format, turn: Turn, dither: Bool) -> Pipel
   claim result.writes(to.order) and convert_rightly(result.stages, from, to, dither)
 
   conversion = Conversion(from, to, may_dither: dither)
-  turn_from = first_place_to_turn(conversion.stages)
-  first_mirrors = turn.reverses_x
-    and not turn.is_sideways
-    and from.depth >= 8
-    and turn_from <= 1
-    and conversion.stages.first() is some(first)
-    and first.action is not :search(_)
+  uses_pattern = conversion.stages.any(stage => stage.dithers())
+  first_mirrors =
+    turn.reverses_x and not turn.is_sideways and can_first_mirror(conversion.stages, from)
   spec converting = conversion.stages
   stages = if from == to and from.depth < 8 and not turn.is_sideways {
     bit_stages(from, turn)
@@ -77,9 +73,18 @@ pub fn Pipeline.new(from: Format, to: Format, turn: Turn, dither: Bool) -> Pipel
     from: from.depth,
     to: to.depth,
     first_mirrors,
-    uses_pattern: turn_from > 0,
+    uses_pattern,
     pixel_size,
   }
+}
+
+// Whether a copy's first stage can mirror the rows as it converts them. It can't if the pixels have
+// to be unpacked first, or if a later stage dithers, and so needs them in the source's order.
+fn can_first_mirror(converting: [Stage], from: Format) -> Bool {
+  from.depth >= 8
+    and converting.first() is some(first)
+    and first.can_mirror()
+    and not converting[1..].any(stage => stage.dithers())
 }
 
 // A tile's pattern fits its pixels as they are in the source, so they stay that way until they've

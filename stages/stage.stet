@@ -49,6 +49,18 @@ pub fn Stage.dithers(self) -> Bool {
   @action is :channel_dither(_) | :gray_dither(_) | :mixer(_) | :dither_table(_)
 }
 
+// Whether it can mirror a pass's rows as it converts them, which the loops that are built on
+// `map_values` or `map_dithered` can. A search takes one pixel at a time, in a loop of its own.
+pub fn Stage.can_mirror(self) -> Bool {
+  match @action {
+    :few_shifts(_) | :shifts(_) | :byte_luma(_) | :luma(_) => true
+    :byte_table(_) | :large_table(_) | :octree(_) => true
+    :channel_dither(_) | :gray_dither(_) | :mixer(_) | :dither_table(_) => true
+    :search(_) | :small_table(_) => false
+    :slices | :bits(_) | :unpack(_) | :pack(_) | :mirror | :transpose => false
+  }
+}
+
 // Whether its action has a loop for its depths.
 pub spec fn Stage.is_valid(self) -> Bool {
   match @action {

@@ -6,7 +6,7 @@
 part proofs/tiles
 
 import cpu/simd512
-import ../geometry { Clipped, Length, Rect }
+import ../geometry { Clipped, Length, Rect, fits }
 import ../pixels/format { Order }
 import ../surface { Surface }
 import ./block { Block }
@@ -14,7 +14,7 @@ import ./pass { Distance, Pass, Rows }
 import ./pattern { Anchor, Pattern, Spot, first_spot, no_pattern }
 import ./pipeline { Pipeline, transposes }
 
-// A copy of up to this many pixels is one tile, and is fetched all at once.
+// A copy of up to this many pixels is fetched all at once, and is one tile if that fits.
 const small_copy = 4096
 
 // Unpacking works on whole bytes, so a row may have up to 7 more pixels at each end. Mirroring
@@ -28,6 +28,9 @@ const margin = 64
 const level_pixels = 2048
 const buffer_size = 4 * level_pixels
 const max_scratch = 2 * (buffer_size + 2 * margin)
+
+// The source's columns in a sideways tile, which are its rows in the target.
+pub const sideways_columns = 64
 
 // How far a sideways copy prefetches, down the source and along the target.
 const rows_ahead = 16
@@ -92,11 +95,7 @@ pub inline fn copy_area(
     width: kept.from.width,
     height: kept.from.height,
     is_mirrored: pipeline.first_mirrors,
-    pattern: if pipeline.uses_pattern {
-      Pattern(first_spot(anchor, kept, source.extent(), turn, corner), turn, kept.from.width)
-    } else {
-      no_pattern
-    },
+    pattern: pattern_for(pipeline, source, kept, anchor, corner),
   }
 
   proof rows_have_area(source, kept.from, whole.from, turn.reverses_y, from.size)
@@ -111,23 +110,56 @@ pub inline fn copy_area(
       .wrote_bits(to, to, after, target_of(pipeline, whole), target.format.order)
   }
 
-  is_small = whole.width * whole.height <= small_copy
-  if is_small {
-    prefetch(from, whole.from, whole.width * source.format.depth, whole.height)
-    prefetch(to, whole.to, kept.to.width * target.format.depth, kept.to.height)
+  if whole.width * whole.height > small_copy {
+    return run_large_copy(pipeline, from, edit to, whole)
   }
 
-  if pipeline.stages is [only] and (is_small or not turn.is_sideways) {
-    return only.run(from, edit to, whole)
-  }
+  // A small copy would be over before the processor saw where it was going.
+  prefetch(from, whole.from, whole.width * source.format.depth, whole.height)
+  prefetch(to, whole.to, kept.to.width * target.format.depth, kept.to.height)
+  run_small_copy(pipeline, from, edit to, whole)
+}
 
-  // The buffers have to be cleared, so a small copy gets small ones.
-  needed = if is_small {
-    scratch_size(pipeline, whole.width, whole.height)
+// The pattern as it lies on the source's area. A copy that doesn't dither isn't slowed by finding
+// it.
+inline fn pattern_for(
+  pipeline: Pipeline,
+  source: Surface,
+  kept: Clipped,
+  anchor: Anchor,
+  corner: Spot,
+) -> Pattern {
+  proved require fits(kept.from, source.extent())
+  claim never panics
+
+  if not pipeline.uses_pattern { return no_pattern }
+  spot = first_spot(anchor, kept, source.extent(), pipeline.turn, corner)
+  Pattern(spot, pipeline.turn, kept.from.width)
+}
+
+inline fn run_large_copy(pipeline: Pipeline, from: [u8], edit to: [u8], whole: Pass) {
+  proved require is_inside(pipeline, whole, from.size, to.size)
+  claim never panics
+  claim writes_only(pipeline, whole, old to, to)
+
+  // A single stage needs no buffer, so it only needs tiles to keep a sideways copy in the cache.
+  if pipeline.stages is [only] and not pipeline.turn.is_sideways {
+    only.run(from, edit to, whole)
   } else {
-    max_scratch + 1
+    run_tiles(pipeline, from, edit to, whole)
   }
+}
 
+inline fn run_small_copy(pipeline: Pipeline, from: [u8], edit to: [u8], whole: Pass) {
+  proved require is_inside(pipeline, whole, from.size, to.size)
+  proved require whole.width * whole.height <= small_copy
+  claim never panics
+  claim writes_only(pipeline, whole, old to, to)
+
+  if pipeline.stages is [only] { return only.run(from, edit to, whole) }
+
+  // A buffer has to be cleared, so the copy gets the smallest that will do.
+  needed = scratch_size(pipeline, whole.width, whole.height)
   if needed <= 768 {
     run_one_tile<768>(pipeline, from, edit to, whole)
   } else if needed <= 2048 {
@@ -229,7 +261,7 @@ fn run_sideways(pipeline: Pipeline, from: [u8], edit to: [u8], whole: Pass, edit
   claim never panics
   claim writes_only(pipeline, whole, old to, to)
 
-  columns = 64
+  columns = sideways_columns
 
   // Short tiles keep the prefetches of both pictures close together, but each stage has a cost.
   usual_rows = if pipeline.stages.size == 1 and pipeline.from > 8 {
