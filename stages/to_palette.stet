@@ -64,7 +64,7 @@ fn straight_to_palette(palette: Palette, from: Format, to: Format, dithers: Bool
 }
 
 fn by_nearest_entry(palette: Palette, from: Format, to: Format) -> Conversion {
-  proved require from != to, from.depth > 8, colors_of(to) == :indexed(palette)
+  proved require from.depth > 8, colors_of(to) == :indexed(palette)
   proved require goes_by_own_color(from, palette)
   claim result.is_right(from, to, dithers: false)
 
@@ -94,12 +94,19 @@ fn by_nearest_entry(palette: Palette, from: Format, to: Format) -> Conversion {
 }
 
 fn by_mixing_entries(palette: Palette, from: Format, to: Format) -> Conversion {
-  proved require from != to, from.depth > 8, colors_of(to) == :indexed(palette)
+  proved require from.depth > 8, colors_of(to) == :indexed(palette)
   proved require goes_by_own_color(from, palette)
   claim result.is_right(from, to, dithers: true)
 
   var stages = shifting(routes_between(from, color_words), packing_of(from), word)
   stages.push(Stage { action: :mixer(Mixer(palette)), from: 32, to: 8 })
+
+  // Without this step the proof is a long search, which a user's release may give up on.
+  prove every bytes: u32, threshold: Threshold {
+    color = color_in(convert(packing_of(from).value_in(bytes), from, color_words))
+    value_after(stages, bytes, threshold) == mixing.mix(palette, color)[threshold / 4]
+  }
+
   proof color_words_are_enough(palette, from, to)
   proof stored_rightly(stages, from, to, dithers: true)
   Conversion { method: :palette_search, stages }
