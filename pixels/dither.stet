@@ -70,15 +70,15 @@ pub fn Rgb.dither(self, levels: Levels, bits: Bits, threshold: Threshold) -> u32
 // repeated bits at its own width. So it has to be recognized, or it wouldn't come back unchanged.
 pub fn Gray.dither(self, levels: Levels, bits: Bits, threshold: Threshold) -> u32 {
   gray = @level.place(levels.red)
-  is_exact = is_gray(@level, gray, levels.red, bits.red)
-    and is_gray(@level, gray, levels.green, bits.green)
-    and is_gray(@level, gray, levels.blue, bits.blue)
+  is_exact = is_widened_gray(@level, gray, levels.red, bits.red)
+    and is_widened_gray(@level, gray, levels.green, bits.green)
+    and is_widened_gray(@level, gray, levels.blue, bits.blue)
   (if is_exact { gray } else { @level.dither(levels.luma(), 16, threshold) })
     | @alpha.place(levels.alpha)
 }
 
 // Whether a level, at the bits that it came from, is a gray that was widened or kept its width.
-pub fn is_gray(channel: Channel, gray: u32, level: Level, bits: BitCount) -> Bool {
+pub fn is_widened_gray(channel: Channel, gray: u32, level: Level, bits: BitCount) -> Bool {
   source = Channel { shift: 0, width: bits }
   bits >= channel.width and source.place(level) == source.place(channel.level(gray))
 }

@@ -142,7 +142,7 @@ proof fn channel_is_exact(
   require small.width <= large.width, wide & large.mask() == large.place(small.level(value))
 
   claim small.place(level) == value & small.mask()
-  claim is_gray(small, value & small.mask(), level, large.width)
+  claim is_widened_gray(small, value & small.mask(), level, large.width)
   claim small.dither(level, large.width, threshold) == small.place(level)
 
   channel_returns(value, wide, small, large)

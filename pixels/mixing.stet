@@ -16,18 +16,19 @@ pub spec fn Goal.is_within(self, count: Int) -> Bool {
 }
 
 // This is more than any error adds up to, so an entry with another alpha is never picked.
-pub const wrong_alpha = 1 << 27
+pub const wrong_alpha_cost = 1 << 27
 
-pub fn Goal.distance(self, entry: Color) -> Int {
+// How badly an entry meets a goal: their squared distance, and a penalty if their alphas differ.
+pub fn Goal.cost(self, entry: Color) -> Int {
   proved require @is_within(picks)
   claim never panics
-  claim 0 <= result < 2 * wrong_alpha and (result == 0) == (self == Goal.of(entry))
-  claim (result < wrong_alpha) == (@alpha == entry.alpha)
+  claim 0 <= result < 2 * wrong_alpha_cost and (result == 0) == (self == Goal.of(entry))
+  claim (result < wrong_alpha_cost) == (@alpha == entry.alpha)
 
   square(@red - entry.red)
     + square(@green - entry.green)
     + square(@blue - entry.blue)
-    + if @alpha == entry.alpha { 0 } else { wrong_alpha }
+    + if @alpha == entry.alpha { 0 } else { wrong_alpha_cost }
 }
 
 fn square(gap: Int) -> Int {
@@ -40,7 +41,7 @@ fn square(gap: Int) -> Int {
 // Whether no entry of the first `count` is nearer than this one, and no earlier one is as near.
 pub spec fn Goal.prefers(self, palette: Palette, count: Int, index: Int) -> Bool {
   @is_within(picks) and 0 <= index < count <= palette.size and every other in 0..count {
-    @distance(palette[index]) + Int(other < index) <= @distance(palette[other])
+    @cost(palette[index]) + Int(other < index) <= @cost(palette[other])
   }
 }
 
@@ -55,7 +56,7 @@ pub fn Goal.nearest(self, palette: Palette) -> u8 {
   for index, entry in palette {
     invariant @prefers(palette, max(index, 1), best)
 
-    if @distance(entry) < @distance(palette[best]) { best = u8(index) }
+    if @cost(entry) < @cost(palette[best]) { best = u8(index) }
   }
 
   best

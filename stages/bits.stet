@@ -6,7 +6,7 @@
 import cpu/simd512
 import ../pixels/format { Order }
 import ./block { Block, bit_of, is_same_outside }
-import ./pass { BitOffset, Distance, Pass, Rows, Vector, each_group, load, store }
+import ./pass { BitOffset, ByteOffset, Pass, Rows, Vector, each_group, load, store }
 import ./slices { copy_bytes }
 
 // The bits that each of the target's rows is given.
@@ -100,7 +100,7 @@ pub fn copy_bits(from: [u8], edit to: [u8], pass: Pass, count: Size, order: Orde
 
 // How to get eight bits that may lie across two bytes: one gives the result's high bits, by a shift
 // to the left, and the other its low bits.
-data Straddle { high: Distance, low: Distance, shift: Shift }
+data Straddle { high: ByteOffset, low: ByteOffset, shift: Shift }
 type Shift = Int where 0 <= it <= 8
 
 inline fn Straddle.new(position: Int, order: Order) -> Straddle {

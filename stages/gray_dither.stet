@@ -4,11 +4,11 @@ part proofs/gray_dither
 
 import cpu/simd512
 import ../pixels/channel { Channel, Threshold, full }
-import ../pixels/format { Gray, Rgb, is_gray }
+import ../pixels/format { Gray, Rgb, is_widened_gray }
 import ./luma { Luma, gray_of }
 import ./narrowing { Narrowing, Widening }
 import ./pass { Group, Pass, map_dithered }
-import ./shifts { Distance, Routes, Shifts, word }
+import ./shifts { ShiftCount, Routes, Shifts, word }
 
 // Converts words to words, by way of a 16-bit gray.
 pub type GrayDither { luma: Luma, narrowing: Narrowing, exact: ExactGray?, alpha: Shifts }
@@ -72,7 +72,7 @@ inline fn GrayDither.apply(self, group: Group, thresholds: Group) -> Group {
 }
 
 // Where a channel is in a pixel. The shift is the number of bits above it.
-data Place { shift: Distance, mask: u32 }
+data Place { shift: ShiftCount, mask: u32 }
 
 fn place_of(channel: Channel) -> Place {
   require channel.width > 0
@@ -91,7 +91,7 @@ type ExactGray {
   green: Place,
   blue: Place,
   gray: Place,
-  lost: Distance,
+  lost: ShiftCount,
   widening: Widening,
 }
 

@@ -8,7 +8,7 @@ import ../pixels/channel { Channel, full }
 import ../pixels/color { Levels, blue_weight, green_weight, red_weight }
 import ../pixels/format { Gray, Rgb }
 import ./pass { Group, Pass, Vector, add_products, byte_of, map_values }
-import ./shifts { Distance, Packing, Routes, Shifts, word }
+import ./shifts { ShiftCount, Packing, Routes, Shifts, word }
 
 // What the one-pixel rules make of a color's value.
 pub spec fn gray_of(value: u32, from: Rgb, to: Gray) -> u32 {
@@ -27,7 +27,7 @@ pub spec fn gray_of(value: u32, from: Rgb, to: Gray) -> u32 {
 // The usual case, in which each color is a whole byte, and the gray fits in one and has no alpha.
 // `places` picks a pixel's red, green, blue and green again. Green is taken twice because half of
 // its weight fits in an i16, and then one instruction multiplies two colors and adds them.
-pub type ByteLuma { places: [u8; 4], level_mask: u32, level_shift: Distance }
+pub type ByteLuma { places: [u8; 4], level_mask: u32, level_shift: ShiftCount }
   claim every place in @places { place < 4 }
 
 // Returns none if this isn't that case.
@@ -136,7 +136,7 @@ inline fn weights(first: u32, second: u32) -> [i16; 32] {
 
 // One channel's share of the brightness. Its highest 16 bits or fewer are taken from the pixel, and
 // repeated by a multiplication. The bits past 16 are then dropped.
-data Share { shift: Distance, mask: u32, repeat: u32, excess: Distance, weight: u32 }
+data Share { shift: ShiftCount, mask: u32, repeat: u32, excess: ShiftCount, weight: u32 }
 
 fn share_of(channel: Channel, weight: u32) -> Share {
   claim result.weight == weight
@@ -165,7 +165,7 @@ fn share_of(channel: Channel, weight: u32) -> Share {
 }
 
 // Any other case, from words to words.
-pub type Luma { shares: [Share; 3], level_mask: u32, level_shift: Distance, alpha: Shifts }
+pub type Luma { shares: [Share; 3], level_mask: u32, level_shift: ShiftCount, alpha: Shifts }
 
 pub fn Luma.new(from: Rgb, to: Gray) -> Luma {
   claim every value: u32 { result.value(value) == gray_of(value, from, to) }

@@ -8,7 +8,7 @@ part proofs/mixer
 import cpu/simd512
 import ../pixels/channel { Threshold }
 import ../pixels/color { Color, Palette, key_of, nearest }
-import ../pixels/mixing { Goal, goal_after, picks, rank, rank_bits, ranks_of, wrong_alpha }
+import ../pixels/mixing { Goal, goal_after, picks, rank, rank_bits, ranks_of, wrong_alpha_cost }
 import ./distances { color_in, keys_between, word_of }
 import ./pass { Group, Pass, byte_of, map_dithered }
 
@@ -167,16 +167,16 @@ inline fn Mixer.nearest(self, goals: Goals) -> Entries {
   for done, entry in @entries {
     invariant every k in 0..16 { @is_best(goals.goal(k), done, least[k], colors[k], ranks[k]) }
 
-    distances = goals.distances(entry.color)
+    costs = goals.costs(entry.color)
     for k in 0..16 {
-      colors[k] = if distances[k] < least[k] { entry.color } else { colors[k] }
+      colors[k] = if costs[k] < least[k] { entry.color } else { colors[k] }
     }
 
     for k in 0..16 {
-      ranks[k] = if distances[k] < least[k] { entry.rank } else { ranks[k] }
+      ranks[k] = if costs[k] < least[k] { entry.rank } else { ranks[k] }
     }
 
-    for k in 0..16 { least[k] = min(least[k], distances[k]) }
+    for k in 0..16 { least[k] = min(least[k], costs[k]) }
   }
 
   prove every k in 0..16 {
@@ -189,19 +189,19 @@ inline fn Mixer.nearest(self, goals: Goals) -> Entries {
   Entries { colors, ranks }
 }
 
-inline fn Goals.distances(self, entry: u32) -> [i32; 16] {
+inline fn Goals.costs(self, entry: u32) -> [i32; 16] {
   proved require every k in 0..16 { @goal(k).is_within(picks) and 0 <= @alpha[k] < 256 }
   claim never panics
-  claim every k in 0..16 { result[k] == @goal(k).distance(color_in(entry)) }
+  claim every k in 0..16 { result[k] == @goal(k).cost(color_in(entry)) }
 
   var sums = [i32(0); 16]
   for k in 0..16 {
-    invariant every j in 0..k { sums[j] == @goal(j).distance(color_in(entry)) }
+    invariant every j in 0..k { sums[j] == @goal(j).cost(color_in(entry)) }
 
     sums[k] = square(@red[k] -% byte(entry, 2))
       +% square(@green[k] -% byte(entry, 1))
       +% square(@blue[k] -% byte(entry, 0))
-      +% if @alpha[k] == byte(entry, 3) { i32(0) } else { wrong_alpha }
+      +% if @alpha[k] == byte(entry, 3) { i32(0) } else { wrong_alpha_cost }
   }
 
   sums

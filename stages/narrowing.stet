@@ -7,10 +7,10 @@ import ../pixels/channel {
   BitCount, Channel, Threshold, full, has_neighbors, narrowed, widened, widened_keeps_order,
 }
 import ./pass { Group, Pass, map_dithered }
-import ./shifts { Distance, Routes, Shifts, dithered, in_any_order, routed, word }
+import ./shifts { ShiftCount, Routes, Shifts, dithered, in_any_order, routed, word }
 
 // Widens a value to a level. A multiplication makes its whole copies, and a shift the last part.
-pub data Widening { repeat: u32, rest: Distance }
+pub data Widening { repeat: u32, rest: ShiftCount }
 
 pub fn Widening.new(width: Int) -> Widening {
   require 0 < width < 32
@@ -40,12 +40,12 @@ pub inline fn Widening.level(self, value: u32) -> u32 { (value *% @repeat) | (va
 
 // Takes one channel from a pixel, and dithers it to a channel with fewer bits.
 pub type Narrowing {
-  from_shift: Distance,
+  from_shift: ShiftCount,
   from_mask: u32,
-  lost: Distance,
+  lost: ShiftCount,
   widening: Widening,
-  excess: Distance,
-  to_shift: Distance,
+  excess: ShiftCount,
+  to_shift: ShiftCount,
 }
 
 pub fn Narrowing.new(from: Channel, to: Channel) -> Narrowing {
@@ -82,13 +82,14 @@ inline fn Narrowing.choose(self, value: u32, threshold: u32) -> u32 {
   dropped = value >> @lost
   below = dropped -% u32(@widened(dropped) > value)
   (a, b) = (@widened(below), @widened(below +% 1))
-  below +% u32(value -% a > share_of(b -% a, threshold))
+  below +% u32(value -% a > rounding_point(b -% a, threshold))
 }
 
 inline fn Narrowing.widened(self, value: u32) -> u32 { @widening.level(value) >> @excess }
 
+// A value is rounded up if it's more than this far into the gap between its neighbors. That's
 // (2 threshold + 1) gap / 128, in two parts, since the whole product may need 39 bits.
-inline fn share_of(gap: u32, threshold: u32) -> u32 {
+inline fn rounding_point(gap: u32, threshold: u32) -> u32 {
   claim if threshold < 64 { result == (2 * threshold + 1) * gap / 128 }
 
   odd = 2 *% threshold +% 1

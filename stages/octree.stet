@@ -316,17 +316,17 @@ inline fn Octree.leaves_of(self, colors: Group) -> Group {
   for k in 0..16 { nodes[k] = cells[root_of(colors[k])] }
 
   var bits = colors
-  for level in 0..3 {
+  for cuts in 0..3 {
     invariant every k in 0..16 {
-      bits[k] == colors[k] <<% level
-        and leads(@nodes, @palette, nodes[k], opaque_color(colors[k]), u8(7) >> level)
+      bits[k] == colors[k] <<% cuts
+        and leads(@nodes, @palette, nodes[k], opaque_color(colors[k]), u8(7) >> cuts)
     }
 
     if not any_lane(k => is_branch(nodes[k])) { break }
     prove every k in 0..16 {
-      next_eighth(bits[k]) == eighth_of(opaque_color(colors[k]), u8(7) >> level)
+      next_eighth(bits[k]) == eighth_of(opaque_color(colors[k]), u8(7) >> cuts)
     } by {
-      eighth_is_in_bits(colors[k], level)
+      eighth_is_in_bits(colors[k], cuts)
     }
 
     var places: Group = [0; 16], children: Group = [0; 16]

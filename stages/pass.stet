@@ -10,11 +10,11 @@ pub type Step = Int where -(1 << 31) < it < 1 << 31
 // Some rows of a buffer. The first one's first pixel is `lead` bits into the byte at `start`,
 // counting from the end that the format's order puts first. As a stage goes, it prefetches what is
 // `ahead` bytes from where it is, since a processor can't foresee a walk down a column.
-pub data Rows { start: Size, lead: BitOffset = 0, step: Step, ahead: Distance = 0 }
+pub data Rows { start: Size, lead: BitOffset = 0, step: Step, ahead: ByteOffset = 0 }
 
 pub type BitOffset = Int where 0 <= it < 8
 
-pub type Distance = Int where -(1 << 48) < it < 1 << 48
+pub type ByteOffset = Int where -(1 << 48) < it < 1 << 48
 
 pub inline fn Rows.at(self, row: Length) -> Int { @start + row * @step }
 
@@ -37,7 +37,7 @@ pub proof fn Rows.bits_fit(self, count: Int, rows: Int, room: Int) {
 }
 
 // The rows from a pixel that is further along and further down.
-pub inline fn Rows.moved(self, bits: Size, y: Length, ahead: Distance) -> Rows {
+pub inline fn Rows.moved(self, bits: Size, y: Length, ahead: ByteOffset) -> Rows {
   Rows { start: @at(y) + (@lead + bits) / 8, lead: (@lead + bits) % 8, step: @step, ahead }
 }
 
@@ -73,7 +73,7 @@ pub inline fn Pass.fits<from_size, to_size>(self, from: [u8], to: [u8]) -> Bool 
 }
 
 // The same rows from further along, by some bytes in each buffer, and with another width.
-pub inline fn Pass.part(self, from_skip: Distance, to_skip: Distance, width: Length) -> Pass {
+pub inline fn Pass.part(self, from_skip: ByteOffset, to_skip: ByteOffset, width: Length) -> Pass {
   Pass {
     from: Rows { start: @from.start + from_skip, step: @from.step, ahead: @from.ahead },
     to: Rows { start: @to.start + to_skip, step: @to.step, ahead: @to.ahead },

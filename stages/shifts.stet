@@ -23,7 +23,7 @@ const byte = Packing { depth: 8, order: :low_first }
 pub const word = Packing { depth: 32, order: :low_first }
 
 // Where one of a pixel's bits is, when its bytes are read as a little-endian number.
-pub fn Packing.place_of(self, bit: Int) -> Distance {
+pub fn Packing.place_of(self, bit: Int) -> ShiftCount {
   if @order is :low_first { bit } else { @depth - 8 - bit / 8 * 8 + bit % 8 }
 }
 
@@ -41,8 +41,8 @@ pub spec fn Packing.value_in(self, bytes: u32) -> u32 {
   }
 }
 
-pub type Distance = Int where 0 <= it < 32
-data Move { distance: Distance, mask: u32 }
+pub type ShiftCount = Int where 0 <= it < 32
+data Move { shift: ShiftCount, mask: u32 }
 
 // This many moves in each direction stay in registers, which is enough for the usual formats.
 const few = 3
@@ -163,13 +163,13 @@ fn Shifts.add_route(edit self, source: Channel, from: Packing, target: Channel, 
   }
 }
 
-fn Shifts.add_bit(edit self, from: Distance, to: Distance) {
+fn Shifts.add_bit(edit self, from: ShiftCount, to: ShiftCount) {
   claim every bytes: u32 {
     @value(bytes) == (old self).value(bytes) | copied_bit(bytes, from, to)
   }
 
   edit moves = if to > from { @left } else { @right }
-  add_move(edit moves, Move { distance: (to - from).abs(), mask: u32(1) << to })
+  add_move(edit moves, Move { shift: (to - from).abs(), mask: u32(1) << to })
   prove every bytes: u32 {
     @value(bytes) == (old self).value(bytes) | copied_bit(bytes, from, to)
   } by {
@@ -183,7 +183,7 @@ fn add_move(edit moves: List<Move>, added: Move) {
       == moved_by(old moves, bytes, is_left) | added.of(bytes, is_left)
   }
 
-  if moves.find_where(move => move.distance == added.distance) is some(at) {
+  if moves.find_where(move => move.shift == added.shift) is some(at) {
     moves[at].mask |= added.mask
     prove every bytes: u32, is_left: Bool {
       moved_by(moves, bytes, is_left)
@@ -299,7 +299,7 @@ inline fn apply_few<lefts>(
       moved[k] == ones | moved_by(left[..i], group[k], is_left: true)
     }
 
-    for k in 0..16 { moved[k] |= (group[k] <<% left[i].distance) & left[i].mask }
+    for k in 0..16 { moved[k] |= (group[k] <<% left[i].shift) & left[i].mask }
   }
 
   for i in 0..few {
@@ -310,7 +310,7 @@ inline fn apply_few<lefts>(
           | moved_by(right[..i], group[k], is_left: false)
     }
 
-    for k in 0..16 { moved[k] |= (group[k] >> right[i].distance) & right[i].mask }
+    for k in 0..16 { moved[k] |= (group[k] >> right[i].shift) & right[i].mask }
   }
 
   moved
@@ -323,7 +323,7 @@ inline fn first_moves<n>(moves: [Move]) -> [Move; n] {
     }
   }
 
-  var first = [Move { distance: 0, mask: 0 }; n]
+  var first = [Move { shift: 0, mask: 0 }; n]
   for i in 0..n { first[i] = moves.get(i) else first[i] }
   prove every bytes: u32, is_left: Bool {
     if moves.size <= n {
@@ -355,7 +355,7 @@ pub inline fn Shifts.apply(self, group: Group) -> Group {
       moved[k] == @ones | moved_by(@left[..i], group[k], is_left: true)
     }
 
-    for k in 0..16 { moved[k] |= (group[k] <<% move.distance) & move.mask }
+    for k in 0..16 { moved[k] |= (group[k] <<% move.shift) & move.mask }
   }
 
   for i, move in @right {
@@ -366,7 +366,7 @@ pub inline fn Shifts.apply(self, group: Group) -> Group {
           | moved_by(@right[..i], group[k], is_left: false)
     }
 
-    for k in 0..16 { moved[k] |= (group[k] >> move.distance) & move.mask }
+    for k in 0..16 { moved[k] |= (group[k] >> move.shift) & move.mask }
   }
 
   moved

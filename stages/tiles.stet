@@ -10,7 +10,7 @@ import ../geometry { Clipped, Length, Rect, fits }
 import ../pixels/format { Order }
 import ../surface { Surface }
 import ./block { Block }
-import ./pass { Distance, Pass, Rows }
+import ./pass { ByteOffset, Pass, Rows }
 import ./pattern { Anchor, Pattern, Spot, first_spot, no_pattern }
 import ./pipeline { Pipeline, transposes }
 
@@ -25,8 +25,8 @@ const neighbors = 15
 const margin = 64
 
 // The pixels in a tile that isn't sideways, and the most bytes that any tile has.
-const level_pixels = 2048
-const buffer_size = 4 * level_pixels
+const wide_tile_pixels = 2048
+const buffer_size = 4 * wide_tile_pixels
 const max_scratch = 2 * (buffer_size + 2 * margin)
 
 // The source's columns in a sideways tile, which are its rows in the target.
@@ -46,9 +46,11 @@ inline fn rows_of(surface: Surface, area: Rect, is_bottom_up: Bool) -> Rows {
   }
 }
 
+type BitsInRow = Int where 0 <= it < 1 << 48
+
 // Asks for all of a block's cache lines at once, so that the waits for them overlap. It's `simd`
 // only to keep it from being inlined, where its loops would run out of registers.
-simd fn prefetch(buffer: [u8], rows: Rows, bits: Distance, height: Length) {
+simd fn prefetch(buffer: [u8], rows: Rows, bits: BitsInRow, height: Length) {
   last = (rows.lead + bits - 1) >> 3
   if last < 64 {
     prefetch_lines<1>(buffer, rows, last, height)
@@ -62,7 +64,7 @@ simd fn prefetch(buffer: [u8], rows: Rows, bits: Distance, height: Length) {
 }
 
 // The processor follows a longer row by itself.
-inline fn prefetch_lines<n>(buffer: [u8], rows: Rows, last: Distance, height: Length) {
+inline fn prefetch_lines<n>(buffer: [u8], rows: Rows, last: ByteOffset, height: Length) {
   for y in 0..height {
     for k in 0..n { buffer.prefetch(rows.at(y) + 64 * k) }
     buffer.prefetch(rows.at(y) + last)
@@ -204,26 +206,26 @@ simd fn run_tiles(pipeline: Pipeline, from: [u8], edit to: [u8], whole: Pass) {
   simd512.enable()
   var scratch = [u8(0); max_scratch]
   if pipeline.turn.is_sideways {
-    run_sideways(pipeline, from, edit to, whole, edit scratch)
+    run_sideways_tiles(pipeline, from, edit to, whole, edit scratch)
   } else {
-    run_level(pipeline, from, edit to, whole, edit scratch)
+    run_wide_tiles(pipeline, from, edit to, whole, edit scratch)
   }
 }
 
 // Tiles are as wide as they can be, so that both pictures are visited in order.
-fn run_level(pipeline: Pipeline, from: [u8], edit to: [u8], whole: Pass, edit scratch: [u8]) {
+fn run_wide_tiles(pipeline: Pipeline, from: [u8], edit to: [u8], whole: Pass, edit scratch: [u8]) {
   proved require is_inside(pipeline, whole, from.size, to.size)
   proved require not pipeline.turn.is_sideways, scratch.size == max_scratch
   claim never panics
   claim writes_only(pipeline, whole, old to, to)
 
-  columns = min(whole.width, level_pixels)
+  columns = min(whole.width, wide_tile_pixels)
 
   // A small tile lets reading and writing overlap, but packed pixels take little time for either.
   room = if max(pipeline.from, pipeline.to) < 8 {
     buffer_size
   } else {
-    level_pixels * pipeline.pixel_size
+    wide_tile_pixels * pipeline.pixel_size
   }
 
   rows = max(room / row_size(pipeline, columns), 1)
@@ -255,7 +257,13 @@ fn run_level(pipeline: Pipeline, from: [u8], edit to: [u8], whole: Pass, edit sc
 
 // Goes down a band of the source's columns, and so along some of the target's rows. A band is at
 // least a cache line wide.
-fn run_sideways(pipeline: Pipeline, from: [u8], edit to: [u8], whole: Pass, edit scratch: [u8]) {
+fn run_sideways_tiles(
+  pipeline: Pipeline,
+  from: [u8],
+  edit to: [u8],
+  whole: Pass,
+  edit scratch: [u8],
+) {
   proved require is_inside(pipeline, whole, from.size, to.size)
   proved require pipeline.turn.is_sideways, scratch.size == max_scratch
   claim never panics

@@ -9,9 +9,9 @@ pub spec fn GrayDither.value(self, pixel: u32, threshold: Threshold) -> u32 {
 
 spec fn is_exact(from: Rgb, to: Channel, pixel: u32) -> Bool {
   gray = to.place(from.red.level(pixel))
-  is_gray(to, gray, from.red.level(pixel), from.red.width)
-    and is_gray(to, gray, from.green.level(pixel), from.green.width)
-    and is_gray(to, gray, from.blue.level(pixel), from.blue.width)
+  is_widened_gray(to, gray, from.red.level(pixel), from.red.width)
+    and is_widened_gray(to, gray, from.green.level(pixel), from.green.width)
+    and is_widened_gray(to, gray, from.blue.level(pixel), from.blue.width)
 }
 
 proof fn luma_is_deep_gray(from: Rgb, value: u32) {

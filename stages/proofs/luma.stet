@@ -36,7 +36,7 @@ proof fn byte_is_level(channel: Channel, input: Packing, place: u8, bytes: u32) 
     and channel.level(input.value_in(bytes)) >> 16 == 257 * byte_of(bytes, place) by bits
 }
 
-proof fn shift_places_level(channel: Channel, shift: Distance, sum: u32) {
+proof fn shift_places_level(channel: Channel, shift: ShiftCount, sum: u32) {
   require channel.width == 0 or shift == channel.mask().leading_zeros()
   claim channel.place(sum) == (sum >> shift) & channel.mask() by bits
   claim channel.width > 16

@@ -27,7 +27,7 @@ spec fn Mixer.has_nearest(self, color: Color, count: Int, least: Int, found: u32
   }
 }
 
-// Whether a lane has the nearest of the first `count` entries, and its distance.
+// Whether a lane has the nearest of the first `count` entries, and its cost.
 spec fn Mixer.is_best(self, goal: Goal, count: Int, least: Int, color: u32, picked: u32) -> Bool {
   opaque
   index = u8.wrap(picked)
@@ -35,7 +35,7 @@ spec fn Mixer.is_best(self, goal: Goal, count: Int, least: Int, color: u32, pick
     least == i32.max_value()
   } else {
     goal.prefers(@palette, count, index)
-      and least == goal.distance(@palette[index])
+      and least == goal.cost(@palette[index])
       and @entries[index] == Entry { color, rank: picked }
   }
 }

@@ -23,7 +23,7 @@ proof fn widening_repeats(widening: Widening, width: Int, value: u32) {
   copies_make_level(value, width)
 }
 
-proof fn copies_make_level(value: u32, width: Distance) {
+proof fn copies_make_level(value: u32, width: ShiftCount) {
   spec channel = Channel { shift: 0, width }
   spec narrow = value & channel.mask()
 
@@ -35,7 +35,7 @@ proof fn copies_make_level(value: u32, width: Distance) {
 }
 
 // A proof by bits can only multiply by a constant, so this has each width's.
-spec fn copies(value: u32, width: Distance) -> u32 {
+spec fn copies(value: u32, width: ShiftCount) -> u32 {
   require 0 < width < 32
 
   match width {
@@ -109,7 +109,7 @@ proof fn choice_is_right(
   b = narrowing.widened(below + 1)
   if a < value {
     widened_keeps_order(below + 1, value, to, from)
-    prove (value - a > share_of(b - a, u32(threshold)))
+    prove (value - a > rounding_point(b - a, u32(threshold)))
       == (128 * (value - a) > (2 * threshold + 1) * (b - a))
   }
 }

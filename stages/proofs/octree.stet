@@ -247,9 +247,9 @@ proof fn least_key_is_nearest(palette: Palette, leaf: Node, color: Color, key: u
   claim is_nearest(palette, color, key & 0xff)
 }
 
-proof fn eighth_is_in_bits(color: u32, level: Int) {
-  require 0 <= level < 3
-  claim next_eighth(color <<% level) == eighth_of(opaque_color(color), u8(7) >> level) by bits
+proof fn eighth_is_in_bits(color: u32, cuts: Int) {
+  require 0 <= cuts < 3
+  claim next_eighth(color <<% cuts) == eighth_of(opaque_color(color), u8(7) >> cuts) by bits
 }
 
 proof fn full_alpha_is_opaque(word: u32) {

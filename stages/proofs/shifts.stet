@@ -3,7 +3,7 @@
 part of shifts
 
 spec fn Move.of(self, bytes: u32, is_left: Bool) -> u32 {
-  (if is_left { bytes <<% @distance } else { bytes >> @distance }) & @mask
+  (if is_left { bytes <<% @shift } else { bytes >> @shift }) & @mask
 }
 
 spec fn moved_by(moves: [Move], bytes: u32, is_left: Bool) -> u32 {
@@ -22,7 +22,9 @@ pub spec fn dithered(routes: [(Channel, Channel)], value: u32, threshold: Thresh
     | target.dither(source.level(value), source.width, threshold)
 }
 
-spec fn copied_bit(bytes: u32, from: Distance, to: Distance) -> u32 { ((bytes >> from) & 1) << to }
+spec fn copied_bit(bytes: u32, from: ShiftCount, to: ShiftCount) -> u32 {
+  ((bytes >> from) & 1) << to
+}
 
 // The highest `count` bits of a channel that has been moved, as they're stored.
 spec fn top_bits(
@@ -88,20 +90,20 @@ proof fn alpha_is_added(to: Packing, colors: u32, source: Channel, target: Chann
   stores_both(to, colors, target.place(source.level(value)))
 }
 
-proof fn level_repeats(channel: Channel, value: u32, below_top: Distance) {
+proof fn level_repeats(channel: Channel, value: u32, below_top: ShiftCount) {
   require channel.width > 0
   claim (channel.level(value) >> (31 - below_top)) & 1
     == (value >> (channel.shift + channel.width - 1 - below_top % channel.width)) & 1 by bits
 }
 
-proof fn places_one_more(target: Channel, level: u32, count: Distance) {
+proof fn places_one_more(target: Channel, level: u32, count: ShiftCount) {
   require count < target.width
   claim target.place(level) & top_of(target, count + 1).mask()
     == (target.place(level) & top_of(target, count).mask())
       | copied_bit(level, 31 - count, target.shift + target.width - 1 - count) by bits
 }
 
-proof fn bit_is_in_place(packing: Packing, bytes: u32, bit: Distance) {
+proof fn bit_is_in_place(packing: Packing, bytes: u32, bit: ShiftCount) {
   require bit < packing.depth
   claim (packing.value_in(bytes) >> bit) & 1 == (bytes >> packing.place_of(bit)) & 1 by bits
   claim packing.stored((bytes & 1) << bit) == (bytes & 1) << packing.place_of(bit) by bits
@@ -113,7 +115,7 @@ proof fn one_more_bit(
   target: Channel,
   to: Packing,
   bytes: u32,
-  count: Distance,
+  count: ShiftCount,
 ) {
   spec from_bit = source.shift + source.width - 1 - count % source.width
   spec to_bit = target.shift + target.width - 1 - count
@@ -136,8 +138,8 @@ proof fn one_more_bit(
   bit_is_in_place(to, level >> (31 - count), to_bit)
 }
 
-proof fn move_copies_bit(bytes: u32, from: Distance, to: Distance) {
-  claim Move { distance: (to - from).abs(), mask: u32(1) << to }.of(bytes, to > from)
+proof fn move_copies_bit(bytes: u32, from: ShiftCount, to: ShiftCount) {
+  claim Move { shift: (to - from).abs(), mask: u32(1) << to }.of(bytes, to > from)
     == copied_bit(bytes, from, to) by bits
 }
 
@@ -149,7 +151,7 @@ proof fn masks_join(
   bytes: u32,
   is_left: Bool,
 ) {
-  require 0 <= at < before.size, before[at].distance == added.distance
+  require 0 <= at < before.size, before[at].shift == added.shift
   require after == before.with_item_at(at, Move { ..added, mask: before[at].mask | added.mask })
   decreases before.size
   claim moved_by(after, bytes, is_left)
@@ -166,14 +168,20 @@ proof fn masks_join(
 }
 
 proof fn move_has_both(a: Move, b: Move, bytes: u32, is_left: Bool) {
-  require a.distance == b.distance
+  require a.shift == b.shift
   claim Move { ..b, mask: a.mask | b.mask }.of(bytes, is_left)
     == a.of(bytes, is_left) | b.of(bytes, is_left) by bits
 }
 
-proof fn move_is_added(before: Shifts, after: Shifts, bytes: u32, from: Distance, to: Distance) {
+proof fn move_is_added(
+  before: Shifts,
+  after: Shifts,
+  bytes: u32,
+  from: ShiftCount,
+  to: ShiftCount,
+) {
   spec (left, right) = (moved_by(before.left, bytes, true), moved_by(before.right, bytes, false))
-  spec added = Move { distance: (to - from).abs(), mask: u32(1) << to }.of(bytes, to > from)
+  spec added = Move { shift: (to - from).abs(), mask: u32(1) << to }.of(bytes, to > from)
 
   require after.ones == before.ones
   require moved_by(after.left, bytes, true) == if to > from { left | added } else { left }
