@@ -1,5 +1,7 @@
 // Colors, and the rules for matching one to a gray or to a palette's entry.
 
+part proofs/color
+
 import ./channel { Channel, Level }
 
 // An alpha of 255 is opaque. The other channels aren't multiplied by it.
@@ -124,32 +126,4 @@ pub spec fn key_of(palette: Palette, color: Color, index: Int) -> Int {
   require 0 <= index < palette.size
 
   256 * cost(palette[index], color) + index
-}
-
-// Of two grays with the same alpha, the darker never has the lighter entry.
-pub proof fn nearest_keeps_order(palette: Palette, dark: Color, light: Color) {
-  spec (a, b) = (palette[nearest(palette, dark)], palette[nearest(palette, light)])
-
-  claim if is_all_gray(palette)
-      and dark.is_gray()
-      and light.is_gray()
-      and dark.alpha == light.alpha
-      and dark.green <= light.green {
-    a.green <= b.green
-  }
-
-  if is_all_gray(palette) and dark.is_gray() and light.is_gray() and dark.alpha == light.alpha {
-    // If the two entries were the other way around, swapping them would bring one color nearer.
-    prove cost(a, dark) <= cost(b, dark) and cost(b, light) <= cost(a, light)
-    crossing_is_further(a.green, b.green, dark.green, light.green)
-  }
-}
-
-spec fn nearer_by(entry: u8, dark: u8, light: u8) -> Int {
-  opaque
-  squared_gap(entry, dark) - squared_gap(entry, light)
-}
-
-proof fn crossing_is_further(a: u8, b: u8, dark: u8, light: u8) {
-  claim a <= b or dark >= light or nearer_by(a, dark, light) > nearer_by(b, dark, light)
 }

@@ -71,56 +71,3 @@ pub fn Rgb.pack(self, levels: Levels) -> u32 {
     | @blue.place(levels.blue)
     | @alpha.place(levels.alpha)
 }
-
-// In a palette of grays, a color never gets a lighter entry than a brighter one of the same alpha.
-pub proof fn grays_keep_order(to: Format, dark: Color, light: Color) {
-  claim if to.colors is :indexed(palette)
-      and (every entry in palette { entry.red == entry.green and entry.green == entry.blue })
-      and dark.alpha == light.alpha
-      and dark.levels().luma() <= light.levels().luma() {
-    palette[to.value_of(dark)].green <= palette[to.value_of(light)].green
-  }
-
-  if to.colors is :indexed(palette) {
-    (low, high) = (dark.levels().color_for(palette), light.levels().color_for(palette))
-    nearest_keeps_order(palette, low, high)
-  }
-}
-
-// A converted pixel has no more bits than its format does.
-pub proof fn value_fits(value: u32, from: Format, to: Format) {
-  claim convert(value, from, to) <= largest_value(to.depth)
-
-  levels = levels_of(from, value)
-  if to.colors is :rgb(rgb) {
-    adding_fits(0, rgb.red, levels.red, to.depth)
-    adding_fits(rgb.red.place(levels.red), rgb.green, levels.green, to.depth)
-    adding_fits(
-      rgb.red.place(levels.red) | rgb.green.place(levels.green),
-      rgb.blue,
-      levels.blue,
-      to.depth,
-    )
-    adding_fits(
-      rgb.red.place(levels.red) | rgb.green.place(levels.green) | rgb.blue.place(levels.blue),
-      rgb.alpha,
-      levels.alpha,
-      to.depth,
-    )
-  }
-
-  if to.colors is :gray(gray) {
-    level = if from.colors is :gray(_) { levels.red } else { levels.luma() }
-    adding_fits(0, gray.level, level, to.depth)
-    adding_fits(gray.level.place(level), gray.alpha, levels.alpha, to.depth)
-  }
-}
-
-pub proof fn adding_fits(value: u32, channel: Channel, level: Level, depth: Depth) {
-  require value <= largest_value(depth), channel.fits(depth)
-  claim (value | channel.place(level)) <= largest_value(depth) by { cases depth }
-
-  prove channel.mask() <= largest_value(depth) by bits
-
-  stays_under_mask(channel, level)
-}

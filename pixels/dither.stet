@@ -82,147 +82,3 @@ pub fn is_widened_gray(channel: Channel, gray: u32, level: Level, bits: BitCount
   source = Channel { shift: 0, width: bits }
   bits >= channel.width and source.place(level) == source.place(channel.level(gray))
 }
-
-// Dithering never changes a pixel's alpha.
-pub proof fn dither_keeps_alpha(value: u32, from: Format, to: Format, threshold: Threshold) {
-  claim levels_of(to, dither(value, from, to, threshold)).alpha
-    == levels_of(to, convert(value, from, to)).alpha
-
-  (levels, bits) = (levels_of(from, value), bits_of(from))
-  (dithered, usual) = (dither(value, from, to, threshold), convert(value, from, to))
-  if to.colors is :rgb(rgb) {
-    channels_stay_apart(rgb, levels)
-    masks_separate(
-      rgb.red.dither(levels.red, bits.red, threshold),
-      rgb.green.dither(levels.green, bits.green, threshold),
-      rgb.blue.dither(levels.blue, bits.blue, threshold),
-      rgb.alpha.place(levels.alpha),
-      rgb.red.mask(),
-      rgb.green.mask(),
-      rgb.blue.mask(),
-      rgb.alpha.mask(),
-    )
-    same_bits_are_same_level(rgb.alpha, dithered, usual)
-  }
-
-  if to.colors is :gray(gray) {
-    alpha_is_apart(gray, gray.level.place(levels.red), levels.alpha)
-    alpha_is_apart(gray, gray.level.place(levels.luma()), levels.alpha)
-    alpha_is_apart(gray, gray.level.dither(levels.red, bits.red, threshold), levels.alpha)
-    alpha_is_apart(gray, gray.level.dither(levels.luma(), 16, threshold), levels.alpha)
-    same_bits_are_same_level(gray.alpha, dithered, usual)
-  }
-}
-
-// A clear pixel stays clear if the palette has a clear entry, with dithering or without.
-pub proof fn clear_stays_clear(value: u32, from: Format, to: Format, threshold: Threshold) {
-  claim if to.colors is :indexed(palette)
-      and (any entry in palette { entry.alpha == 0 })
-      and from.color_of(value).alpha == 0 {
-    to.color_of(convert(value, from, to)).alpha == 0
-      and to.color_of(dither(value, from, to, threshold)).alpha == 0
-  }
-
-  dither_keeps_alpha(value, from, to, threshold)
-  if to.colors is :indexed(palette) and palette.get(convert(value, from, to)) is some(entry) {
-    color_returns(entry)
-  }
-}
-
-proof fn alpha_is_apart(gray: Gray, part: u32, alpha: Level) {
-  require part & gray.level.mask() == part
-  claim (part | gray.alpha.place(alpha)) & gray.alpha.mask() == gray.alpha.place(alpha)
-
-  masks_separate(part, gray.alpha.place(alpha), 0, 0, gray.level.mask(), gray.alpha.mask(), 0, 0)
-}
-
-proof fn same_bits_are_same_level(channel: Channel, a: u32, b: u32) {
-  require a & channel.mask() == b & channel.mask()
-  claim channel.level(a) == channel.level(b) by bits
-}
-
-// A dithered pixel has no more bits than its format does.
-pub proof fn dither_fits(value: u32, from: Format, to: Format, threshold: Threshold) {
-  claim dither(value, from, to, threshold) <= largest_value(to.depth)
-
-  if to.colors is :rgb(rgb) {
-    (levels, bits) = (levels_of(from, value), bits_of(from))
-    red = rgb.red.dither(levels.red, bits.red, threshold)
-    green = rgb.green.dither(levels.green, bits.green, threshold)
-    blue = rgb.blue.dither(levels.blue, bits.blue, threshold)
-    part_fits(0, rgb.red, red, to.depth)
-    part_fits(red, rgb.green, green, to.depth)
-    part_fits(red | green, rgb.blue, blue, to.depth)
-    adding_fits(red | green | blue, rgb.alpha, levels.alpha, to.depth)
-  }
-
-  if to.colors is :gray(gray) {
-    levels = levels_of(from, value)
-    own = gray.level.dither(levels.red, bits_of(from).red, threshold)
-    luma = gray.level.dither(levels.luma(), 16, threshold)
-    gray_fits(gray, own, levels.alpha, to.depth)
-    gray_fits(gray, luma, levels.alpha, to.depth)
-    gray_fits(gray, gray.level.place(levels.red), levels.alpha, to.depth)
-  }
-}
-
-proof fn gray_fits(gray: Gray, part: u32, alpha: Level, depth: Depth) {
-  require gray.fits(depth), part & gray.level.mask() == part
-  claim part | gray.alpha.place(alpha) <= largest_value(depth)
-
-  adding_fits(part, gray.alpha, alpha, depth)
-}
-
-proof fn part_fits(value: u32, channel: Channel, part: u32, depth: Depth) {
-  require value <= largest_value(depth), channel.fits(depth), part & channel.mask() == part
-  claim value | part <= largest_value(depth)
-
-  prove channel.mask() <= largest_value(depth) by bits
-}
-
-// Where no channel loses bits, a plan that dithers gives what any other does.
-pub proof fn dithers_nothing(value: u32, from: Format, to: Format, threshold: Threshold) {
-  claim can_dither(from, to) or dither(value, from, to, threshold) == convert(value, from, to)
-
-  if from.colors is not :gray(_) and to.colors is :gray(gray) and not can_dither(from, to) {
-    prove every level: Level { gray.level.width > 0 or gray.level.place(level) == 0 }
-    if from.colors is :rgb(rgb) { one_is_narrower(rgb.red, rgb.green, rgb.blue) }
-  }
-}
-
-proof fn one_is_narrower(a: Channel, b: Channel, c: Channel) {
-  require a.is_apart(b), a.is_apart(c), b.is_apart(c)
-  claim a.width < 16 or b.width < 16 or c.width < 16 by bits
-}
-
-// A palette's color is dithered as it would be from a format that has a byte for each channel.
-pub proof fn palette_is_bytes(
-  value: u32,
-  from: Format,
-  bytes: Format,
-  to: Format,
-  threshold: Threshold,
-) {
-  require from.colors is :indexed(_), to.colors is not :indexed(_)
-  require bytes.colors is :rgb(rgb) and rgb.bits() == bits_of(from) and rgb.alpha.width == 8
-  claim dither(convert(value, from, bytes), bytes, to, threshold)
-    == dither(value, from, to, threshold)
-
-  if from.colors is :indexed(palette) and bytes.colors is :rgb(rgb) {
-    color = palette.get(value) else missing_entry
-    wide = convert(value, from, bytes)
-    channels_stay_apart(rgb, color.levels())
-    level_returns(color.red, wide, rgb.red)
-    level_returns(color.green, wide, rgb.green)
-    level_returns(color.blue, wide, rgb.blue)
-    level_returns(color.alpha, wide, rgb.alpha)
-  }
-}
-
-proof fn level_returns(byte: u8, wide: u32, channel: Channel) {
-  spec level = Channel { shift: 0, width: 8 }.level(byte)
-
-  claim channel.width != 8
-    or wide & channel.mask() != channel.place(level)
-    or channel.level(wide) == level by bits
-}

@@ -1,6 +1,6 @@
 // How a pixel is stored, and what color each of its values stands for.
 
-part convert, dither, dithered_round_trip, round_trip
+part convert, dither, promises, round_trip, proofs/masks, proofs/round_trip, proofs/rules
 
 import ./channel {
   BitCount, Channel, Level, Threshold, full, is_run, dithering_undoes_widening, widening_is_undone,

@@ -1,48 +1,76 @@
-// The proof that dithering spoils no round trip, wherever the pixel is each time.
+// Why each channel comes back from a wider format, and dithering doesn't disturb it.
 
 part of format
 
-// A pixel comes back from a wider format just as it does without dithering. So the round trips in
-// round_trip.stet all hold with it.
-pub proof fn dithered_round_trip(
-  value: u32,
-  small: Format,
-  large: Format,
-  there: Threshold,
-  back: Threshold,
-) {
-  spec returned = dither(dither(value, small, large, there), large, small, back)
-
-  claim if small.colors is :rgb(a) and large.colors is :rgb(b) and is_widened(a, b) {
-    has_same_channels(a, returned, value)
+proof fn channel_returns(value: u32, wide: u32, small: Channel, large: Channel) {
+  require small.width <= large.width
+  claim if wide & large.mask() == large.place(small.level(value)) {
+    small.place(large.level(wide)) == value & small.mask()
   }
 
-  claim if small.colors is :gray(a)
-      and large.colors is :gray(b)
-      and a.level.width <= b.level.width
-      and a.alpha.width <= b.alpha.width {
-    has_same_gray(a, returned, value)
+  claim if small.width == 0 {
+    small.mask() == 0 and small.place(alpha_at(large, wide)) == 0
   }
 
-  claim if small.colors is :gray(a) and large.colors is :rgb(b) and is_spread(a, b) {
-    has_same_gray(a, returned, value)
-  }
-
-  claim if small.colors is :indexed(palette)
-      and palette.get(value) is some(color)
-      and large.can_hold(color) {
-    palette.get(returned) == color
-  }
-
-  dithers_nothing(value, small, large, there)
-  round_trip(value, small, large)
-  gray_round_trip(value, small, large)
-  gray_round_trip_in_colors(value, small, large)
-  colors_come_back(value, small, large, back)
-  gray_comes_back(value, small, large, back)
-  gray_comes_back_from_colors(value, small, large, back)
-  index_comes_back(value, small, large, there, back)
+  widening_is_undone(value, small, large)
+  prove large.level(wide) == large.level(wide & large.mask()) by bits
 }
+
+// A weighted mean is between the least and the greatest, so it has the high bits that they share.
+proof fn luma_keeps_shared_bits(channel: Channel, levels: Levels) {
+  spec shared = channel.place(levels.red)
+
+  require channel.width <= 16,
+    channel.place(levels.green) == shared,
+    channel.place(levels.blue) == shared
+
+  claim channel.place(levels.luma()) == shared
+
+  (red, green, blue) = (levels.red >> 16, levels.green >> 16, levels.blue >> 16)
+  least = if red <= green and red <= blue {
+    levels.red
+  } else if green <= blue {
+    levels.green
+  } else {
+    levels.blue
+  }
+
+  most = if red >= green and red >= blue {
+    levels.red
+  } else if green >= blue {
+    levels.green
+  } else {
+    levels.blue
+  }
+
+  prove least >> 16 <= levels.luma() >> 16 <= most >> 16
+  between_shares_bits(channel, least, levels.luma(), most)
+}
+
+proof fn between_shares_bits(channel: Channel, low: Level, middle: Level, high: Level) {
+  require channel.width <= 16,
+    low >> 16 <= middle >> 16 <= high >> 16,
+    channel.place(low) == channel.place(high)
+  claim channel.place(middle) == channel.place(low) by bits
+}
+
+proof fn byte_returns(byte: u8, wide: u32, channel: Channel) {
+  spec level = Channel { shift: 0, width: 8 }.level(byte)
+
+  claim channel.width < 8
+    or wide & channel.mask() != channel.place(level)
+    or channel.level(wide) >> 24 == byte by bits
+}
+
+proof fn level_returns(byte: u8, wide: u32, channel: Channel) {
+  spec level = Channel { shift: 0, width: 8 }.level(byte)
+
+  claim channel.width != 8
+    or wide & channel.mask() != channel.place(level)
+    or channel.level(wide) == level by bits
+}
+
+proof fn color_returns(color: Color) { claim color.levels().color() == color by bits }
 
 spec fn is_undisturbed(value: u32, small: Format, large: Format, threshold: Threshold) -> Bool {
   wide = convert(value, small, large)
@@ -149,15 +177,4 @@ proof fn channel_is_exact(
   prove small.level(value & small.mask()) == small.level(value) by bits
   level_has_its_bits(large, wide, small.level(value))
   dithering_undoes_widening(small, level, large.width, threshold)
-}
-
-proof fn level_has_its_bits(channel: Channel, wide: u32, level: Level) {
-  spec own = Channel { shift: 0, width: channel.width }
-
-  claim if wide & channel.mask() == channel.place(level) {
-    own.place(channel.level(wide)) == own.place(level)
-  }
-
-  prove own.place(channel.level(wide)) == u32(u64(wide & channel.mask()) >> channel.shift) by bits
-  prove own.place(level) == u32(u64(channel.place(level)) >> channel.shift) by bits
 }
