@@ -47,10 +47,10 @@ pub proof fn dither_keeps_alpha(value: u32, from: Format, to: Format, threshold:
   }
 
   if to.colors is :gray(gray) {
-    alpha_is_apart(gray, gray.level.place(levels.red), levels.alpha)
-    alpha_is_apart(gray, gray.level.place(levels.luma()), levels.alpha)
-    alpha_is_apart(gray, gray.level.dither(levels.red, bits.red, threshold), levels.alpha)
-    alpha_is_apart(gray, gray.level.dither(levels.luma(), 16, threshold), levels.alpha)
+    gray_stays_apart(gray, gray.level.place(levels.red), levels.alpha)
+    gray_stays_apart(gray, gray.level.place(levels.luma()), levels.alpha)
+    gray_stays_apart(gray, gray.level.dither(levels.red, bits.red, threshold), levels.alpha)
+    gray_stays_apart(gray, gray.level.dither(levels.luma(), 16, threshold), levels.alpha)
     same_bits_are_same_level(gray.alpha, dithered, usual)
   }
 }

@@ -41,8 +41,8 @@ pub proof fn gray_round_trip(value: u32, small: Format, large: Format) {
       and a.level.width <= b.level.width
       and a.alpha.width <= b.alpha.width {
     wide = convert(value, small, large)
-    gray_stays_apart(b, a.level.level(value), alpha_at(a.alpha, value))
-    gray_stays_apart(a, b.level.level(wide), alpha_at(b.alpha, wide))
+    gray_stays_apart(b, b.level.place(a.level.level(value)), alpha_at(a.alpha, value))
+    gray_stays_apart(a, a.level.place(b.level.level(wide)), alpha_at(b.alpha, wide))
     channel_returns(value, wide, a.level, b.level)
     channel_returns(value, wide, a.alpha, b.alpha)
   }
@@ -58,7 +58,7 @@ pub proof fn gray_round_trip_in_colors(value: u32, small: Format, large: Format)
     wide = convert(value, small, large)
     levels = b.levels(wide)
     channels_stay_apart(b, a.levels(value))
-    gray_stays_apart(a, levels.luma(), levels.alpha)
+    gray_stays_apart(a, a.level.place(levels.luma()), levels.alpha)
     channel_returns(value, wide, a.level, b.red)
     channel_returns(value, wide, a.level, b.green)
     channel_returns(value, wide, a.level, b.blue)
@@ -81,13 +81,7 @@ pub proof fn palette_round_trip(value: u32, small: Format, large: Format) {
       and palette.get(value) is some(color)
       and large.colors is :rgb(rgb)
       and large.can_hold(color) {
-    wide = convert(value, small, large)
-    channels_stay_apart(rgb, color.levels())
-    byte_returns(color.red, wide, rgb.red)
-    byte_returns(color.green, wide, rgb.green)
-    byte_returns(color.blue, wide, rgb.blue)
-    byte_returns(color.alpha, wide, rgb.alpha)
-    prove rgb.levels(wide).color() == color
+    color_is_stored(rgb, color)
   }
 
   if small.colors is :indexed(palette) and palette.get(value) is some(color) {
@@ -144,11 +138,15 @@ spec fn is_spread(gray: Gray, rgb: Rgb) -> Bool {
 
 spec fn Format.can_hold(self, color: Color) -> Bool {
   match @colors {
-    :rgb(rgb) => min(rgb.red.width, min(rgb.green.width, rgb.blue.width)) >= 8
-      and (rgb.alpha.width >= 8 or (rgb.alpha.width == 0 and color.alpha == 255))
+    :rgb(rgb) => rgb.can_hold(color)
     :gray(_) => false
     :indexed(palette) => palette.has(color)
   }
+}
+
+spec fn Rgb.can_hold(self, color: Color) -> Bool {
+  min(@red.width, min(@green.width, @blue.width)) >= 8
+    and (@alpha.width >= 8 or (@alpha.width == 0 and color.alpha == 255))
 }
 
 spec fn has_same_gray(gray: Gray, a: u32, b: u32) -> Bool {

@@ -4,11 +4,11 @@
 
 part to_channels, to_palette, proofs/conversion, proofs/to_channels, proofs/to_palette
 
-import ../pixels/channel { Channel, Level, Threshold }
+import ../pixels/channel { Channel, Threshold }
 import ../pixels/color { Color, Levels, Palette, is_all_gray, nearest }
 import ../pixels/format {
-  Depth, Format, Gray, Rgb, can_dither, colors_of, convert, dither, dither_fits, dithers_nothing,
-  gray_stays_apart, palette_is_bytes, largest_value, mix_of, value_fits,
+  Depth, Format, Gray, Rgb, byte_returns, can_dither, colors_of, convert, dither, dither_fits,
+  dithers_nothing, gray_stays_apart, palette_is_bytes, largest_value, mix_of, value_fits,
 }
 import ../pixels/mixing
 import ./distances { color_in }

@@ -8,7 +8,7 @@ part proofs/shifts
 
 import cpu/simd512
 import ../pixels/channel { Channel, Threshold, full }
-import ../pixels/format { Depth, Format, Order, adding_fits, largest_value }
+import ../pixels/format { Depth, Format, Order, largest_value, part_fits }
 import ./pass { Group, Pass, map_values }
 
 // How pixels are stored, apart from what they mean.

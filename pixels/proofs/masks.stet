@@ -39,27 +39,13 @@ proof fn channels_stay_apart(rgb: Rgb, levels: Levels) {
   )
 }
 
-pub proof fn gray_stays_apart(gray: Gray, level: Level, alpha: Level) {
-  spec value = gray.level.place(level) | gray.alpha.place(alpha)
+pub proof fn gray_stays_apart(gray: Gray, part: u32, alpha: Level) {
+  spec value = part | gray.alpha.place(alpha)
 
-  claim value & gray.level.mask() == gray.level.place(level)
-  claim value & gray.alpha.mask() == gray.alpha.place(alpha)
-
-  masks_separate(
-    gray.level.place(level),
-    gray.alpha.place(alpha),
-    0,
-    0,
-    gray.level.mask(),
-    gray.alpha.mask(),
-    0,
-    0,
-  )
-}
-
-proof fn alpha_is_apart(gray: Gray, part: u32, alpha: Level) {
   require part & gray.level.mask() == part
-  claim (part | gray.alpha.place(alpha)) & gray.alpha.mask() == gray.alpha.place(alpha)
+
+  claim value & gray.level.mask() == part
+  claim value & gray.alpha.mask() == gray.alpha.place(alpha)
 
   masks_separate(part, gray.alpha.place(alpha), 0, 0, gray.level.mask(), gray.alpha.mask(), 0, 0)
 }
@@ -90,25 +76,30 @@ proof fn one_is_narrower(a: Channel, b: Channel, c: Channel) {
   claim a.width < 16 or b.width < 16 or c.width < 16 by bits
 }
 
-pub proof fn adding_fits(value: u32, channel: Channel, level: Level, depth: Depth) {
-  require value <= largest_value(depth), channel.fits(depth)
-  claim (value | channel.place(level)) <= largest_value(depth) by { cases depth }
-
-  prove channel.mask() <= largest_value(depth) by bits
-
-  stays_under_mask(channel, level)
-}
-
-proof fn part_fits(value: u32, channel: Channel, part: u32, depth: Depth) {
+pub proof fn part_fits(value: u32, channel: Channel, part: u32, depth: Depth) {
   require value <= largest_value(depth), channel.fits(depth), part & channel.mask() == part
   claim value | part <= largest_value(depth)
 
   prove channel.mask() <= largest_value(depth) by bits
 }
 
+proof fn colors_fit(rgb: Rgb, red: u32, green: u32, blue: u32, alpha: Level, depth: Depth) {
+  require rgb.fits(depth)
+  require red & rgb.red.mask() == red,
+    green & rgb.green.mask() == green,
+    blue & rgb.blue.mask() == blue
+  claim red | green | blue | rgb.alpha.place(alpha) <= largest_value(depth)
+
+  part_fits(0, rgb.red, red, depth)
+  part_fits(red, rgb.green, green, depth)
+  part_fits(red | green, rgb.blue, blue, depth)
+  part_fits(red | green | blue, rgb.alpha, rgb.alpha.place(alpha), depth)
+}
+
 proof fn gray_fits(gray: Gray, part: u32, alpha: Level, depth: Depth) {
   require gray.fits(depth), part & gray.level.mask() == part
   claim part | gray.alpha.place(alpha) <= largest_value(depth)
 
-  adding_fits(part, gray.alpha, alpha, depth)
+  part_fits(0, gray.level, part, depth)
+  part_fits(part, gray.alpha, gray.alpha.place(alpha), depth)
 }

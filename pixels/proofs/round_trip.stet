@@ -54,20 +54,31 @@ proof fn between_shares_bits(channel: Channel, low: Level, middle: Level, high: 
   claim channel.place(middle) == channel.place(low) by bits
 }
 
-proof fn byte_returns(byte: u8, wide: u32, channel: Channel) {
-  spec level = Channel { shift: 0, width: 8 }.level(byte)
+// A channel of 8 bits or more keeps a level's top byte, and one of exactly 8 keeps nothing else.
+pub proof fn byte_returns(channel: Channel, level: Level, value: u32) {
+  spec is_stored = value & channel.mask() == channel.place(level)
 
-  claim channel.width < 8
-    or wide & channel.mask() != channel.place(level)
-    or channel.level(wide) >> 24 == byte by bits
+  claim channel.width < 8 or not is_stored or channel.level(value) >> 24 == level >> 24 by bits
+  claim channel.width != 8
+    or not is_stored
+    or channel.level(value) == Channel { shift: 0, width: 8 }.level(level >> 24) by bits
 }
 
-proof fn level_returns(byte: u8, wide: u32, channel: Channel) {
-  spec level = Channel { shift: 0, width: 8 }.level(byte)
+proof fn color_is_stored(rgb: Rgb, color: Color) {
+  spec levels = color.levels()
+  spec value = rgb.pack(levels)
 
-  claim channel.width != 8
-    or wide & channel.mask() != channel.place(level)
-    or channel.level(wide) == level by bits
+  claim if rgb.can_hold(color) { rgb.levels(value).color() == color }
+  claim if rgb.bits() == Bits { red: 8, green: 8, blue: 8 } and rgb.alpha.width == 8 {
+    rgb.levels(value) == levels
+  }
+
+  color_returns(color)
+  channels_stay_apart(rgb, levels)
+  byte_returns(rgb.red, levels.red, value)
+  byte_returns(rgb.green, levels.green, value)
+  byte_returns(rgb.blue, levels.blue, value)
+  byte_returns(rgb.alpha, levels.alpha, value)
 }
 
 proof fn color_returns(color: Color) { claim color.levels().color() == color by bits }
@@ -99,7 +110,7 @@ proof fn gray_comes_back(value: u32, small: Format, large: Format, threshold: Th
   }
 
   if small.colors is :gray(a) and large.colors is :gray(b) and a.level.width <= b.level.width {
-    gray_stays_apart(b, a.level.level(value), alpha_at(a.alpha, value))
+    gray_stays_apart(b, b.level.place(a.level.level(value)), alpha_at(a.alpha, value))
     channel_is_exact(value, convert(value, small, large), a.level, b.level, threshold)
   }
 }
@@ -146,11 +157,7 @@ proof fn index_comes_back(
     if large.colors is :indexed(other) { prove color.levels().color_for(other) == color }
     if large.colors is :rgb(rgb) {
       dithers_nothing(value, small, large, there)
-      channels_stay_apart(rgb, color.levels())
-      byte_returns(color.red, wide, rgb.red)
-      byte_returns(color.green, wide, rgb.green)
-      byte_returns(color.blue, wide, rgb.blue)
-      byte_returns(color.alpha, wide, rgb.alpha)
+      color_is_stored(rgb, color)
     }
 
     prove large.color_of(wide) == color

@@ -8,26 +8,15 @@ pub proof fn value_fits(value: u32, from: Format, to: Format) {
 
   levels = levels_of(from, value)
   if to.colors is :rgb(rgb) {
-    adding_fits(0, rgb.red, levels.red, to.depth)
-    adding_fits(rgb.red.place(levels.red), rgb.green, levels.green, to.depth)
-    adding_fits(
-      rgb.red.place(levels.red) | rgb.green.place(levels.green),
-      rgb.blue,
-      levels.blue,
-      to.depth,
-    )
-    adding_fits(
-      rgb.red.place(levels.red) | rgb.green.place(levels.green) | rgb.blue.place(levels.blue),
-      rgb.alpha,
-      levels.alpha,
-      to.depth,
-    )
+    red = rgb.red.place(levels.red)
+    green = rgb.green.place(levels.green)
+    blue = rgb.blue.place(levels.blue)
+    colors_fit(rgb, red, green, blue, levels.alpha, to.depth)
   }
 
   if to.colors is :gray(gray) {
     level = if from.colors is :gray(_) { levels.red } else { levels.luma() }
-    adding_fits(0, gray.level, level, to.depth)
-    adding_fits(gray.level.place(level), gray.alpha, levels.alpha, to.depth)
+    gray_fits(gray, gray.level.place(level), levels.alpha, to.depth)
   }
 }
 
@@ -40,10 +29,7 @@ pub proof fn dither_fits(value: u32, from: Format, to: Format, threshold: Thresh
     red = rgb.red.dither(levels.red, bits.red, threshold)
     green = rgb.green.dither(levels.green, bits.green, threshold)
     blue = rgb.blue.dither(levels.blue, bits.blue, threshold)
-    part_fits(0, rgb.red, red, to.depth)
-    part_fits(red, rgb.green, green, to.depth)
-    part_fits(red | green, rgb.blue, blue, to.depth)
-    adding_fits(red | green | blue, rgb.alpha, levels.alpha, to.depth)
+    colors_fit(rgb, red, green, blue, levels.alpha, to.depth)
   }
 
   if to.colors is :gray(gray) {
@@ -80,12 +66,6 @@ pub proof fn palette_is_bytes(
     == dither(value, from, to, threshold)
 
   if from.colors is :indexed(palette) and bytes.colors is :rgb(rgb) {
-    color = palette.get(value) else missing_entry
-    wide = convert(value, from, bytes)
-    channels_stay_apart(rgb, color.levels())
-    level_returns(color.red, wide, rgb.red)
-    level_returns(color.green, wide, rgb.green)
-    level_returns(color.blue, wide, rgb.blue)
-    level_returns(color.alpha, wide, rgb.alpha)
+    color_is_stored(rgb, palette.get(value) else missing_entry)
   }
 }

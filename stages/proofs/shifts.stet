@@ -219,10 +219,10 @@ pub proof fn Routes.value_fits(self, from: Depth, to: Depth, value: u32) {
   claim @value(value) <= largest_value(to)
 
   routed_fits(@colors, to, value)
-  adding_fits(
+  part_fits(
     routed(@colors, value),
     @alpha.1,
-    if @alpha.0.width == 0 { full } else { @alpha.0.level(value) },
+    @alpha.1.place(if @alpha.0.width == 0 { full } else { @alpha.0.level(value) }),
     to,
   )
 }
@@ -234,6 +234,11 @@ proof fn routed_fits(routes: [(Channel, Channel)], depth: Depth, value: u32) {
 
   if routes.last() is some(last) {
     routed_fits(routes[..routes.size - 1], depth, value)
-    adding_fits(routed(routes[..routes.size - 1], value), last.1, last.0.level(value), depth)
+    part_fits(
+      routed(routes[..routes.size - 1], value),
+      last.1,
+      last.1.place(last.0.level(value)),
+      depth,
+    )
   }
 }

@@ -65,15 +65,9 @@ proof fn gray_has_color(levels: Levels, palette: Palette, gray: Gray) {
   claim gray.levels(value).color_for(palette)
     == if gray.alpha.width == 0 { Color { ..color, alpha: 255 } } else { color }
 
-  gray_stays_apart(gray, levels.luma(), levels.alpha)
-  top_byte_returns(gray.level, levels.luma(), value)
-  top_byte_returns(gray.alpha, levels.alpha, value)
-}
-
-proof fn top_byte_returns(channel: Channel, level: Level, value: u32) {
-  claim channel.width != 8
-    or value & channel.mask() != channel.place(level)
-    or channel.level(value) >> 24 == level >> 24 by bits
+  gray_stays_apart(gray, gray.level.place(levels.luma()), levels.alpha)
+  byte_returns(gray.level, levels.luma(), value)
+  byte_returns(gray.alpha, levels.alpha, value)
 }
 
 proof fn alpha_is_not_mixed(palette: Palette, color: Color, count: Int) {
