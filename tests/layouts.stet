@@ -3,7 +3,9 @@
 import blitter { Color }
 import ./plain { Layout }
 
+// Unlike the package's own rgb565, this one is big-endian, as many panels are.
 pub const rgb565 = rgb(16, [0xf800, 0x07e0, 0x1f, 0], is_high_first: true)
+
 pub const argb1555 = rgb(16, [0x7c00, 0x3e0, 0x1f, 0x8000])
 pub const argb4444 = rgb(16, [0xf00, 0xf0, 0xf, 0xf000])
 pub const rgb666 = rgb(24, [0xfc_0000, 0xfc00, 0xfc, 0])
