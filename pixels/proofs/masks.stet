@@ -90,7 +90,6 @@ proof fn colors_fit(rgb: Rgb, red: u32, green: u32, blue: u32, alpha: Level, dep
     blue & rgb.blue.mask() == blue
   claim red | green | blue | rgb.alpha.place(alpha) <= largest_value(depth)
 
-  part_fits(0, rgb.red, red, depth)
   part_fits(red, rgb.green, green, depth)
   part_fits(red | green, rgb.blue, blue, depth)
   part_fits(red | green | blue, rgb.alpha, rgb.alpha.place(alpha), depth)
@@ -100,6 +99,5 @@ proof fn gray_fits(gray: Gray, part: u32, alpha: Level, depth: Depth) {
   require gray.fits(depth), part & gray.level.mask() == part
   claim part | gray.alpha.place(alpha) <= largest_value(depth)
 
-  part_fits(0, gray.level, part, depth)
   part_fits(part, gray.alpha, gray.alpha.place(alpha), depth)
 }

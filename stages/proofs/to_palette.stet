@@ -16,8 +16,6 @@ spec fn are_for_search(routes: Routes) -> Bool {
     and routes.alpha.1 == rgb.alpha
 }
 
-proof fn words_have_colors(value: u32) { claim color_words.color_of(value) == color_in(value) }
-
 proof fn color_words_are_enough(palette: Palette, from: Format, to: Format) {
   require colors_of(to) == :indexed(palette), goes_by_own_color(from, palette)
   claim every value: u32 {
@@ -45,7 +43,6 @@ proof fn color_is_routed(routes: Routes, value: u32) {
   }
 
   routes.has_three_colors(value)
-  words_have_colors(value)
 }
 
 proof fn alpha_is_ignored(palette: Palette, color: Color) {
