@@ -22,7 +22,9 @@ check_release() (
   echo "$1: released"
 )
 
-awk '/^```$/ { exit } is_code; /^```stet$/ { is_code = 1 }' README.md | check_release me f800
+# This is the README's first example.
+awk 'is_code && /^```$/ { exit } is_code; /^```stet$/ { is_code = 1 }' README.md |
+  check_release me f800
 
 # A release only proves the claims that its program depends on, so this one calls all of the package.
 # Its plans are made from values that aren't known until it runs.
